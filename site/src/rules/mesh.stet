@@ -1,0 +1,27 @@
+// A mesh as its file gives it. Each point and face remembers the line that it came from.
+import vectors { Vec3 }
+
+pub type Position = Vec3<F64>
+
+// `number` is what the file's faces call this point.
+pub data Point { position: Position, number: Int, line: Int }
+
+// `corners` are indexes into the mesh's points. `label` is the name of the face's group, if any.
+pub data Face { corners: List<Size>, line: Int, label: Text = "" }
+
+pub type Reason =
+  | bad_coordinates
+  | bad_corner(word: Text)
+  | no_such_point(number: Int)
+  | skipped_point(number: Int)
+  | too_few_corners
+  | unknown_statement
+
+// A line that couldn't be used. It's reported, since it may have been part of the building.
+pub data Skipped { line: Int, reason: Reason }
+
+pub data Mesh { points: List<Point> = [], faces: List<Face> = [], skipped: List<Skipped> = [] }
+
+pub fn Mesh.positions(self, corners: [Size]) -> List<Position> {
+  corners.map(corner => @points[corner].position)
+}
