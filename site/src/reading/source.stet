@@ -1,0 +1,28 @@
+// A file that has been opened.
+import ../rules/mesh { Mesh, Skipped }
+import ./obj { read_obj }
+import ./off { is_off, read_off }
+import ./statements { split_lines, split_statements }
+
+// Other files can't write these fields, and nothing here does, so a source is never altered.
+pub type Source { pub readonly name: Text, pub readonly lines: List<Text>, pub readonly mesh: Mesh }
+
+pub type Refusal = not_a_mesh | wrong_counts | no_faces(first_skipped: Skipped?)
+
+pub fn Source.read(name: Str, text: Str) -> Source {
+  claim if succeeds {
+    result.lines == split_lines(text) and result.mesh.faces.size > 0
+  }
+
+  lines = split_lines(text)
+  statements = split_statements(lines)
+  mesh = if is_off(statements) {
+    read_off(statements) catch _ { fail Refusal.wrong_counts }
+  } else {
+    read_obj(statements)
+  }
+
+  if mesh.points.is_empty() { fail Refusal.not_a_mesh }
+  if mesh.faces.is_empty() { fail Refusal.no_faces(mesh.skipped.first()) }
+  Source { name, lines, mesh }
+}
