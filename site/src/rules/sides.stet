@@ -1,0 +1,73 @@
+// The words that the rules are stated in: rings, sides and edges, and ways to count them.
+
+// A face's corners in order. The last is joined to the first.
+pub type Ring = List<Size>
+
+// Two points, the lower first, so that it's the same edge whichever way a face runs along it.
+pub type Edge = (Size, Size)
+
+// One face's run along an edge.
+pub data Side { face: Size, from: Size, to: Size }
+
+pub fn Side.edge(self) -> Edge {
+  claim result == (@from, @to) or result == (@to, @from)
+  claim result.0 <= result.1
+
+  (min(@from, @to), max(@from, @to))
+}
+
+pub fn sides_of(face: Size, ring: [Size]) -> List<Side> {
+  claim result.size == ring.size
+  claim every i in 0..ring.size {
+    result[i] == Side { face, from: ring[i], to: ring[if i + 1 == ring.size { 0 } else { i + 1 }] }
+  }
+
+  List.filled_by(ring.size, i => Side { face, from: ring[i], to: ring[(i + 1) % ring.size] })
+}
+
+// How many faces an edge belongs to.
+pub spec fn face_count(faces: [List<Side>], edge: Edge) -> Int {
+  faces.count(sides => sides.any(side => side.edge() == edge))
+}
+
+// How often the faces run from one point to another, in that direction.
+pub spec fn run_count(faces: [List<Side>], from: Size, to: Size) -> Int {
+  faces.sum(sides => sides.count(side => side.from == from and side.to == to))
+}
+
+pub spec fn sides_along(faces: [List<Side>], edge: Edge) -> [Side] {
+  faces.flat_map(sides => sides.filter(side => side.edge() == edge))
+}
+
+// The side's edge belongs to exactly two faces, and each runs along it once.
+pub spec fn is_sealed(faces: [List<Side>], side: Side) -> Bool {
+  face_count(faces, side.edge()) == 2 and sides_along(faces, side.edge()).size == 2
+}
+
+// Two faces agree in direction if they run along their edge in opposite ways.
+pub spec fn is_agreed(faces: [List<Side>], side: Side) -> Bool {
+  run_count(faces, side.from, side.to) == 1 and run_count(faces, side.to, side.from) == 1
+}
+
+// The sides along an edge are enough to tell whether it belongs to two faces.
+pub proof fn sides_count_faces(faces: [List<Side>], edge: Edge) {
+  require every face, sides in faces {
+    every side in sides { side.face == face }
+  }
+
+  spec along = sides_along(faces, edge)
+  claim every side in along { side.face < faces.size and side.edge() == edge }
+  claim if along.size < 2 { face_count(faces, edge) == along.size }
+  claim if along.size == 2 {
+    (face_count(faces, edge) == 2) == (along[0].face != along[1].face)
+  }
+
+  if faces.size > 0 { sides_count_faces(faces[..faces.size - 1], edge) }
+}
+
+pub proof fn sides_count_runs(faces: [List<Side>], edge: Edge, from: Size, to: Size) {
+  require edge == (min(from, to), max(from, to))
+  claim run_count(faces, from, to) == sides_along(faces, edge).count(side => side.from == from)
+
+  if faces.size > 0 { sides_count_runs(faces[..faces.size - 1], edge, from, to) }
+}

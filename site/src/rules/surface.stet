@@ -1,0 +1,57 @@
+// Which faces share which edges. Only the numbers of points matter here, and not where they are.
+import ./sides {
+  Edge, Ring, Side, is_agreed, is_sealed, sides_along, sides_count_faces, sides_count_runs,
+  sides_of,
+}
+
+// How the faces at an edge meet. It's `crowded` if there are more than two, and `doubled_back` if
+// one face runs along it more than once.
+pub type Joint = agreeing | clashing | open | crowded | doubled_back
+
+pub type Surface { pub readonly faces: List<List<Side>>, pub readonly edges: Map<Edge, List<Side>> }
+  claim every face, outline in @faces {
+    every side in outline { side.face == face }
+  }
+  claim every edge: Edge { (@edges.get(edge) else []) == sides_along(@faces, edge) }
+
+pub fn Surface.new(rings: [Ring]) -> Surface {
+  claim result.faces.size == rings.size
+  claim every face, ring in rings { result.faces[face] == sides_of(face, ring) }
+
+  faces = List.filled_by(rings.size, face => sides_of(face, rings[face]))
+  var edges = Map<Edge, List<Side>>()
+  for face, outline in faces {
+    invariant every edge: Edge {
+      (edges.get(edge) else []) == sides_along(faces[..face], edge)
+    }
+
+    for at, side in outline {
+      invariant every edge: Edge {
+        (edges.get(edge) else [])
+          == sides_along(faces[..face], edge) + outline[..at].filter(done => done.edge() == edge)
+      }
+
+      edges.get_or_insert(side.edge(), []).push(side)
+    }
+  }
+
+  Surface { faces, edges }
+}
+
+// Every run along this side's edge, including its own.
+pub fn Surface.along(self, side: Side) -> [Side] { @edges.get(side.edge()) else [] }
+
+pub fn Surface.joint(self, side: Side) -> Joint {
+  claim (result is :agreeing | :clashing) == is_sealed(@faces, side)
+  claim (result is :agreeing) == (is_sealed(@faces, side) and is_agreed(@faces, side))
+
+  proof sides_count_faces(@faces, side.edge())
+  proof sides_count_runs(@faces, side.edge(), side.from, side.to)
+  proof sides_count_runs(@faces, side.edge(), side.to, side.from)
+  along = @along(side)
+  match along {
+    [] | [_] => :open
+    [a, b] if a.face != b.face => if a.from == b.from { :clashing } else { :agreeing }
+    else => if Set.of(along.map(run => run.face)).size > 2 { :crowded } else { :doubled_back }
+  }
+}
