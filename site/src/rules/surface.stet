@@ -55,3 +55,13 @@ pub fn Surface.joint(self, side: Side) -> Joint {
     else => if Set.of(along.map(run => run.face)).size > 2 { :crowded } else { :doubled_back }
   }
 }
+
+// Pairs of faces that share an edge. Where many do, each is paired with the first.
+pub fn Surface.neighbors(self) -> List<(Size, Size)> {
+  var pairs = List<(Size, Size)>()
+  for _, along in @edges {
+    for side in along[1..] { pairs.push((along[0].face, side.face)) }
+  }
+
+  pairs
+}

@@ -1,0 +1,30 @@
+// Measures polygons in space. One that isn't flat counts as a fan of triangles round its middle, so
+// no answer depends on which corner the file names first.
+//
+// Map coordinates run into the millions, so every product here is of differences between positions.
+// A product of the coordinates themselves would lose a building's size in rounding.
+import ./mesh { Position }
+
+pub fn middle(positions: [Position]) -> Position {
+  first = positions.first() else return Position.zero()
+  var total = Position.zero()
+  for position in positions { total += position - first }
+  first + total / F64(positions.size)
+}
+
+// Points to the side from which the corners run counterclockwise. Its length is the area.
+pub fn area_vector(polygon: [Position]) -> Position {
+  var total = Position.zero()
+  for i in 2..polygon.size {
+    total += (polygon[i - 1] - polygon[0]).cross(polygon[i] - polygon[0])
+  }
+
+  total / 2.0
+}
+
+// The cones from an apex to each polygon add up to what the polygons enclose, wherever the apex is.
+// It's negative if they face inward.
+pub fn signed_volume(polygons: [List<Position>]) -> F64 {
+  apex = middle(polygons.map(polygon => middle(polygon)))
+  polygons.sum(polygon => area_vector(polygon).dot(middle(polygon) - apex)) / 3.0
+}

@@ -1,0 +1,74 @@
+// A mesh taken apart into shells. The page's rules about "closed" and about volume are claims on
+// Model, so no other file can make one that breaks them.
+import ./geometry { signed_volume }
+import ./groups { connected_groups }
+import ./mesh { Mesh, Position }
+import ./sides { Ring, Side, face_count, is_agreed, is_sealed, sides_of }
+import ./surface { Surface }
+
+// Faces that are joined by their edges. The volume is negative if they all face inward.
+pub data Shell { faces: List<Size>, is_closed: Bool, volume: F64? }
+
+pub type Model { pub readonly surface: Surface, pub readonly shells: List<Shell> }
+  claim every shell in @shells { is_judged_fairly(@surface.faces, shell) }
+  // No face escapes judgment by being left out of the shells.
+  claim every face, outline in @surface.faces {
+    outline.is_empty() or any shell in @shells { shell.faces.has(face) }
+  }
+
+// Edges are counted over the whole mesh, so splitting it wrongly couldn't make a shell look closed.
+spec fn is_judged_fairly(faces: [List<Side>], shell: Shell) -> Bool {
+  is_all_sealed = every face in shell.faces {
+    face < faces.size and every side in faces[face] { is_sealed(faces, side) }
+  }
+
+  is_all_agreed = every face in shell.faces {
+    face < faces.size and every side in faces[face] { is_agreed(faces, side) }
+  }
+
+  shell.is_closed == is_all_sealed
+    and (shell.volume is not none) == (is_all_sealed and is_all_agreed)
+}
+
+// The mesh just as its file has it.
+pub fn Model.as_written(mesh: Mesh) -> Model {
+  claim result.surface.faces.size == mesh.faces.size
+  claim every i, face in mesh.faces { result.surface.faces[i] == sides_of(i, face.corners) }
+
+  Model(mesh, mesh.faces.map(face => face.corners))
+}
+
+fn Model.new(mesh: Mesh, rings: [Ring]) -> Model {
+  surface = Surface(rings)
+  shells = separate(surface).map(faces => judge(mesh, surface, faces))
+  Model { surface, shells }
+}
+
+// Faces that only touch at a corner are in different shells.
+fn separate(surface: Surface) -> List<List<Size>> {
+  claim every face, outline in surface.faces {
+    outline.is_empty() or any group in result { group.has(face) }
+  }
+
+  faces = List.filled_by(surface.faces.size, face => Size(face))
+  connected_groups(faces.filter(face => not surface.faces[face].is_empty()), surface.neighbors())
+}
+
+fn judge(mesh: Mesh, surface: Surface, faces: [Size]) -> Shell {
+  claim result.faces == faces and is_judged_fairly(surface.faces, result)
+
+  is_closed =
+    faces.all(face => surface.faces[face].all(side => surface.joint(side) is :agreeing | :clashing))
+  agrees = faces.all(face => surface.faces[face].all(side => surface.joint(side) is :agreeing))
+  if not agrees { return Shell { faces, is_closed, volume: none } }
+  Shell {
+    faces,
+    is_closed,
+    volume: signed_volume(faces.map(face => polygon(mesh, surface.faces[face]))),
+  }
+}
+
+// Where each of these sides begins.
+pub fn polygon(mesh: Mesh, outline: [Side]) -> List<Position> {
+  outline.map(side => mesh.points[side.from].position)
+}

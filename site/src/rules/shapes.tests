@@ -1,0 +1,53 @@
+// Builds small meshes for tests.
+import ./mesh { Face, Mesh, Point, Position }
+
+// The floor, the top, and then the south, east, north and west walls, all facing outward.
+const box_faces: List<List<Size>> = [
+  [0, 3, 2, 1],
+  [4, 5, 6, 7],
+  [0, 1, 5, 4],
+  [1, 2, 6, 5],
+  [2, 3, 7, 6],
+  [3, 0, 4, 7],
+]
+
+pub fn at(x: F64, y: F64, z: F64) -> Position { Position { x, y, z } }
+
+// Points are on the lines from 1.
+pub fn add_point(edit mesh: Mesh, position: Position) {
+  number = mesh.points.size + 1
+  mesh.points.push(Point { position, number, line: number })
+}
+
+// Faces are on the lines from 1001.
+pub fn add_face(edit mesh: Mesh, corners: [Size]) {
+  mesh.faces.push(Face { corners, line: mesh.faces.size + 1001 })
+}
+
+pub fn add_box(edit mesh: Mesh, low: Position, size: Position) {
+  first = mesh.points.size
+  for z in [0.0, size.z] {
+    for (x, y) in [(0.0, 0.0), (size.x, 0.0), (size.x, size.y), (0.0, size.y)] {
+      add_point(edit mesh, low + at(x, y, z))
+    }
+  }
+
+  for corners in box_faces { add_face(edit mesh, corners.map(corner => first + corner)) }
+}
+
+// It's 2 m from west to east, 3 m from south to north and 5 m tall, so it holds 30 m³.
+pub fn box() -> Mesh {
+  var mesh = Mesh {}
+  add_box(edit mesh, at(0, 0, 0), at(2, 3, 5))
+  mesh
+}
+
+pub fn flipped(take mesh: Mesh, faces: [Size]) -> Mesh {
+  for face in faces { mesh.faces[face].corners.reverse() }
+  mesh
+}
+
+pub fn without(take mesh: Mesh, faces: [Size]) -> Mesh {
+  for face in reverse faces.sorted() { _ = mesh.faces.remove(face) }
+  mesh
+}
