@@ -1,6 +1,7 @@
 // What the readers of every format share: points and faces as written, and turning them into a
 // mesh.
 import ../rules/mesh { Face, Mesh, Point, Position, Reason, Skipped }
+import ../rules/sides { tidy_ring }
 
 // No map has coordinates this large, and below it an area or a volume can't overflow.
 const largest_coordinate = 1.0e12
@@ -61,8 +62,7 @@ fn Draft.look_up(self, numbers: [Int]) -> List<Size> {
     corners.push(index else fail Reason.skipped_point(number))
   }
 
-  if Set.of(corners).size < 3 { fail Reason.too_few_corners }
-  corners
+  tidy_ring(corners) else fail Reason.too_few_corners
 }
 
 // Words after the third are a weight or a color.

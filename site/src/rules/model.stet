@@ -5,6 +5,7 @@ import ./groups { connected_groups }
 import ./mesh { Mesh, Position }
 import ./sides { Ring, Side, face_count, is_agreed, is_sealed, sides_of }
 import ./surface { Surface }
+import ./twins { merged_ring }
 
 // Faces that are joined by their edges. The volume is negative if they all face inward.
 pub data Shell { faces: List<Size>, is_closed: Bool, volume: F64? }
@@ -36,6 +37,12 @@ pub fn Model.as_written(mesh: Mesh) -> Model {
   claim every i, face in mesh.faces { result.surface.faces[i] == sides_of(i, face.corners) }
 
   Model(mesh, mesh.faces.map(face => face.corners))
+}
+
+// The mesh with nearby points treated as one. A face that shrinks to nothing keeps its index, but
+// has no sides and is in no shell.
+pub fn Model.merged(mesh: Mesh, stand_ins: [Size]) -> Model {
+  Model(mesh, mesh.faces.map(face => merged_ring(face.corners, stand_ins)))
 }
 
 fn Model.new(mesh: Mesh, rings: [Ring]) -> Model {

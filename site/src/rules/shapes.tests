@@ -51,3 +51,16 @@ pub fn without(take mesh: Mesh, faces: [Size]) -> Mesh {
   for face in reverse faces.sorted() { _ = mesh.faces.remove(face) }
   mesh
 }
+
+// Gives each of these faces its own copies of its points, moved by `shift`.
+pub fn detached(take mesh: Mesh, faces: [Size], shift: Position = at(0, 0, 0)) -> Mesh {
+  for face in faces {
+    for i in 0..mesh.faces[face].corners.size {
+      position = mesh.points[mesh.faces[face].corners[i]].position + shift
+      mesh.faces[face].corners[i] = mesh.points.size
+      add_point(edit mesh, position)
+    }
+  }
+
+  mesh
+}

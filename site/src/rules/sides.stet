@@ -3,6 +3,23 @@
 // A face's corners in order. The last is joined to the first.
 pub type Ring = List<Size>
 
+// Drops a corner that repeats the one before it, as when a ring ends with its first point. Returns
+// none unless there are three different points.
+pub fn tidy_ring(corners: [Size]) -> Ring? {
+  var ring = List<Size>()
+  for corner in corners {
+    if ring.last() != corner { ring.push(corner) }
+  }
+
+  [first, second, ..] = ring else return none
+  if ring.all(corner => corner == first or corner == second) { return none }
+  if ring.last() == first { _ = ring.pop() }
+  ring
+}
+
+expect tidy_ring([1, 1, 2, 3, 3, 1]) == some([1, 2, 3])
+expect tidy_ring([1, 2, 1, 2]) is none
+
 // Two points, the lower first, so that it's the same edge whichever way a face runs along it.
 pub type Edge = (Size, Size)
 

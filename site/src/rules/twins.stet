@@ -1,0 +1,62 @@
+// Finds the points that are so near each other that they may be meant as one.
+import extra/space/grid
+import ./mesh { Mesh, Position }
+import ./sides { Ring, tidy_ring }
+
+const smallest_cell = 0.01
+
+pub fn is_within(a: Position, b: Position, reach: F64) -> Bool { (a - b).length() <= reach }
+
+// Returns each point's stand-in: the earliest point within reach that stands for itself. Nearness
+// isn't passed along, so a row of close points can't shrink into one.
+pub fn find_stand_ins(mesh: Mesh, reach: F64) -> List<Size> {
+  claim are_fair(mesh, reach, result)
+
+  var nearby = grid.new(max(reach, smallest_cell)), candidates = List<Int>()
+  nearby.rebuild(mesh.points.map(point => point.position))
+  is_used = find_used(mesh)
+  var stand_ins = List.filled_by(mesh.points.size, point => Size(point))
+  for leader, point in mesh.points {
+    invariant are_fair(mesh, reach, stand_ins)
+    invariant every other, stand_in in stand_ins { stand_in == other or stand_in < leader }
+
+    if stand_ins[leader] != leader or not is_used[leader] { continue }
+    nearby.query_radius(point.position, reach, edit candidates)
+    for twin in candidates {
+      invariant are_fair(mesh, reach, stand_ins) and stand_ins[leader] == leader
+      invariant every other, stand_in in stand_ins { stand_in == other or stand_in <= leader }
+
+      is_free = twin > leader and stand_ins[twin] == twin and is_used[twin]
+      if is_free and is_within(mesh.points[twin].position, point.position, reach) {
+        stand_ins[twin] = leader
+      }
+    }
+  }
+
+  stand_ins
+}
+
+// No point moves further than `reach`, and no stand-in moves at all.
+spec fn are_fair(mesh: Mesh, reach: F64, stand_ins: [Size]) -> Bool {
+  stand_ins.size == mesh.points.size and every point, stand_in in stand_ins {
+    stand_in <= point
+      and stand_ins[stand_in] == stand_in
+      and (stand_in == point
+        or is_within(mesh.points[point].position, mesh.points[stand_in].position, reach))
+  }
+}
+
+// A point that no face uses isn't part of the building, so it has no twins.
+fn find_used(mesh: Mesh) -> List<Bool> {
+  var is_used = List.filled(mesh.points.size, false)
+  for face in mesh.faces {
+    for corner in face.corners { is_used[corner] = true }
+  }
+
+  is_used
+}
+
+// A face's ring with stand-ins for its corners. It's empty if fewer than three are left.
+pub fn merged_ring(corners: [Size], stand_ins: [Size]) -> Ring {
+  tidy_ring(corners.map(corner => stand_ins[corner])) else []
+}
