@@ -22,6 +22,10 @@ pub fn area_vector(polygon: [Position]) -> Position {
   total / 2.0
 }
 
+pub fn total_area(polygons: [List<Position>]) -> F64 {
+  polygons.sum(polygon => area_vector(polygon).length())
+}
+
 // The cones from an apex to each polygon add up to what the polygons enclose, wherever the apex is.
 // It's negative if they face inward.
 pub fn signed_volume(polygons: [List<Position>]) -> F64 {

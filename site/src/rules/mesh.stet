@@ -22,6 +22,5 @@ pub data Skipped { line: Int, reason: Reason }
 
 pub data Mesh { points: List<Point> = [], faces: List<Face> = [], skipped: List<Skipped> = [] }
 
-pub fn Mesh.positions(self, corners: [Size]) -> List<Position> {
-  corners.map(corner => @points[corner].position)
-}
+pub fn Mesh.position(self, point: Size) -> Position { @points[point].position }
+pub fn Mesh.distance(self, a: Size, b: Size) -> F64 { (@position(a) - @position(b)).length() }

@@ -57,8 +57,8 @@ fn separate(surface: Surface) -> List<List<Size>> {
     outline.is_empty() or any group in result { group.has(face) }
   }
 
-  faces = List.filled_by(surface.faces.size, face => Size(face))
-  connected_groups(faces.filter(face => not surface.faces[face].is_empty()), surface.neighbors())
+  faces = surface.face_indexes().filter(face => not surface.faces[face].is_empty())
+  connected_groups(faces, surface.neighbors())
 }
 
 fn judge(mesh: Mesh, surface: Surface, faces: [Size]) -> Shell {
@@ -77,5 +77,5 @@ fn judge(mesh: Mesh, surface: Surface, faces: [Size]) -> Shell {
 
 // Where each of these sides begins.
 pub fn polygon(mesh: Mesh, outline: [Side]) -> List<Position> {
-  outline.map(side => mesh.points[side.from].position)
+  outline.map(side => mesh.position(side.from))
 }

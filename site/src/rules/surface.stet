@@ -38,6 +38,8 @@ pub fn Surface.new(rings: [Ring]) -> Surface {
   Surface { faces, edges }
 }
 
+pub fn Surface.face_indexes(self) -> List<Size> { List.filled_by(@faces.size, face => Size(face)) }
+
 // Every run along this side's edge, including its own.
 pub fn Surface.along(self, side: Side) -> [Side] { @edges.get(side.edge()) else [] }
 

@@ -1,5 +1,5 @@
 import ./model { Model }
-import ./shapes { add_face, add_point, at, box, detached }
+import ./boxes { add_face, add_point, at, box, detached }
 
 fn scatter(positions: [Position]) -> Mesh {
   var mesh = Mesh {}

@@ -1,0 +1,133 @@
+// Sorts a surface's open edges into real gaps and seams.
+import extra/space/shapes { closest_point_on_segment }
+import ../rules/geometry { area_vector, total_area }
+import ../rules/groups { connected_groups }
+import ../rules/mesh { Mesh }
+import ../rules/model { polygon }
+import ../rules/rims { Rim, trace_rims }
+import ../rules/sides { Edge, Side }
+import ../rules/surface { Surface }
+import ./defect { Defect, Kind, ascending }
+
+// Files round their coordinates, so a point that's meant to lie on an edge may miss it by this
+// much.
+const crack_width = 0.001
+
+// `stand_ins` says which points are in the same place.
+pub type Openings {
+  mesh: read Mesh,
+  surface: read Surface,
+  stand_ins: [Size],
+  gaps: List<Side> = [],
+  seamed: List<Side> = [],
+  seam_neighbors: List<(Size, Size)> = [],
+}
+
+// An open edge is part of a seam if another open edge lies on top of it, or if its own two ends are
+// in the same place. Any other is part of a real gap.
+pub fn Openings.new(mesh: read Mesh, surface: read Surface, stand_ins: [Size]) -> Openings {
+  var openings = Openings { mesh, surface, stand_ins }
+  var by_place = Map<Edge, List<Side>>()
+  for _, along in surface.edges {
+    if along is [side] { by_place.get_or_insert(openings.place(side), []).push(side) }
+  }
+
+  for place, sides in by_place {
+    if sides.size == 1 and place.0 != place.1 {
+      openings.gaps.extend(sides)
+    } else {
+      openings.seamed.extend(sides)
+      openings.seam_neighbors.extend(sides.map(side => (sides[0].face, side.face)))
+    }
+  }
+
+  openings
+}
+
+fn Openings.place(self, side: Side) -> Edge {
+  Side { ..side, from: @stand_ins[side.from], to: @stand_ins[side.to] }.edge()
+}
+
+fn Openings.length(self, sides: [Side]) -> F64 {
+  sides.sum(side => @mesh.distance(side.from, side.to))
+}
+
+// Each piece's rims are traced by themselves, so that none strays onto a piece that it only
+// touches.
+pub fn Openings.real_gaps(self) -> List<Defect> {
+  var gaps_by_face = List.filled(@surface.faces.size, List<Side>())
+  for side in @gaps { gaps_by_face[side.face].push(side) }
+
+  var defects = List<Defect>()
+  for piece in connected_groups(@surface.face_indexes(), @surface.neighbors() + @seam_neighbors) {
+    gaps = piece.flat_map(face => gaps_by_face[face])
+    rims = trace_rims(gaps.map(side => @place(side)))
+    for rim in rims {
+      sides = @in_rim_order(rim, gaps)
+      kind = if rim.is_loop() {
+        @classify_loop(sides, if rims.size == 1 { piece } else { none })
+      } else {
+        :flap(@length(sides))
+      }
+
+      defects.push(Defect.along(kind, sides))
+    }
+  }
+
+  defects
+}
+
+fn Openings.in_rim_order(self, rim: Rim, gaps: [Side]) -> List<Side> {
+  List.filled_by(rim.links.size, i => {
+    side = gaps[rim.links[i]]
+    if @stand_ins[side.from] == rim.points[i] {
+      side
+    } else {
+      Side { ..side, from: side.to, to: side.from }
+    }
+  })
+}
+
+// `bounded` has the faces of the rim's piece, if it's that piece's only rim.
+fn Openings.classify_loop(self, rim: [Side], bounded: [Size]?) -> Kind {
+  area = area_vector(polygon(@mesh, rim)).length()
+  length = @length(rim)
+  if area <= crack_width * length and @runs_back_along_itself(rim) { return :crack(length) }
+  if bounded is some(faces) {
+    // Faces that are no larger than their own rim lie flat across it, and have no hole.
+    if total_area(faces.map(face => polygon(@mesh, @surface.faces[face]))) < area * 1.01 {
+      return :sheet(area)
+    }
+  }
+
+  :hole(area, length)
+}
+
+// A rim that twists can also have no area, so this looks for another edge beside each one's middle.
+fn Openings.runs_back_along_itself(self, rim: [Side]) -> Bool {
+  rim.all(side => {
+    halfway = @mesh.position(side.from).mix(@mesh.position(side.to), 0.5)
+    rim.any(other => {
+      nearest =
+        closest_point_on_segment(halfway, @mesh.position(other.from), @mesh.position(other.to))
+      other != side and (nearest - halfway).length() <= crack_width
+    })
+  })
+}
+
+// Seam edges that meet are one seam.
+pub fn Openings.seams(self) -> List<Defect> {
+  var by_start = Map<Size, List<Side>>()
+  for side in @seamed { by_start.get_or_insert(@stand_ins[side.from], []).push(side) }
+  groups = connected_groups(by_start.keys(), @seamed.map(side => @place(side)))
+  groups.map(starts => @seam(starts.flat_map(start => by_start[start])))
+}
+
+fn Openings.seam(self, sides: [Side]) -> Defect {
+  var length = 0.0
+  for (a, b) in Set.of(sides.map(side => @place(side))) { length += @mesh.distance(a, b) }
+  points = ascending(sides.flat_map(side => [side.from, side.to]))
+  duplicates = points.size - ascending(points.map(point => @stand_ins[point])).size
+  width = points.map(point => @mesh.distance(point, @stand_ins[point])).max() else 0.0
+  Defect.along(:seam(length, width, duplicates), sides)
+}

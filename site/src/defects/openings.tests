@@ -1,0 +1,64 @@
+import ../rules/model { Model }
+import ../rules/boxes { add_box, add_face, add_point, at, box, detached, flipped, without }
+import ../rules/twins { find_stand_ins }
+
+fn find(mesh: Mesh, reach: F64 = 0.001) -> List<Defect> {
+  model = Model.as_written(mesh)
+  stand_ins = find_stand_ins(mesh, reach)
+  openings = Openings(mesh, model.surface, stand_ins)
+  openings.real_gaps() + openings.seams()
+}
+
+fn kinds(mesh: Mesh, reach: F64 = 0.001) -> List<Kind> {
+  find(mesh, reach: reach).map(defect => defect.kind)
+}
+
+expect kinds(box()).is_empty()
+
+test "a missing lid is a hole, which is blamed on the points and faces round it" {
+  mesh = without(box(), [1])
+  expect kinds(mesh) == [:hole(6.0, 10.0)]
+  expect find(mesh)[0].lines(mesh) == [5, 6, 7, 8, 1003, 1004, 1005, 1006]
+}
+
+test "a reversed face doesn't break the rim that it's on" {
+  expect kinds(without(flipped(box(), [each(2..6)]), [1])) == [:hole(6.0, 10.0)]
+}
+
+test "a lid with its own points is a seam, which is blamed on both copies of each" {
+  mesh = detached(box(), [1])
+  expect kinds(mesh, reach: each(0.0, 0.001)) == [:seam(10.0, 0.0, 4)]
+  expect find(mesh)[0].lines(mesh) == [5, 6, 7, 8, 9, 10, 11, 12, 1002, 1003, 1004, 1005, 1006]
+}
+
+test "a raised lid is a seam only if it's within reach" {
+  mesh = detached(box(), [1], shift: at(0, 0, 0.0625))
+  expect kinds(mesh, reach: 0.1) == [:seam(10.0, 0.0625, 4)]
+  expect kinds(mesh, reach: 0.05) == [:hole(6.0, 10.0), :sheet(6.0)]
+}
+
+test "a hole is found among faces that all have their own points" {
+  mesh = without(detached(box(), [0, 1, 2, 3, 4, 5]), [1])
+  expect kinds(mesh) == [:hole(6.0, 10.0), :seam(30.0, 0.0, 12)]
+}
+
+test "an opening isn't a seam just because it rests against a closed neighbor" {
+  var mesh = box()
+  add_box(edit mesh, at(2, 0, 0), at(1, 3, 5))
+  expect kinds(without(mesh, [11])) == [:hole(15.0, 16.0)]
+}
+
+test "a point that only one of two neighbors has makes a crack" {
+  var mesh = box()
+  add_point(edit mesh, at(0.5, 0, 5))
+  mesh.faces[1].corners = [4, 8, 5, 6, 7]
+  expect kinds(mesh) == [:crack(4.0)]
+}
+
+test "a face that sticks out from an edge is a flap" {
+  var mesh = box()
+  add_point(edit mesh, at(0, -1, 5))
+  add_point(edit mesh, at(2, -1, 5))
+  add_face(edit mesh, [4, 8, 9, 5])
+  expect kinds(mesh) == [:flap(4.0)]
+}
