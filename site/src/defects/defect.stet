@@ -9,6 +9,11 @@ pub type Kind =
   | flap(length: F64)
   | sheet(area: F64)
   | seam(length: F64, width: F64, duplicates: Int)
+  | reversed(area: F64)
+  | inside_out
+  | buried
+  | one_sided
+  | flat
 
 // `faces` and `points` are indexes into the mesh, in the file's order. A hole's `sides` go round
 // its rim, each from where the last one ended.

@@ -1,9 +1,9 @@
 // Sorts a surface's open edges into real gaps and seams.
 import extra/space/shapes { closest_point_on_segment }
-import ../rules/geometry { area_vector, total_area }
+import ../rules/geometry { area_vector }
 import ../rules/groups { connected_groups }
 import ../rules/mesh { Mesh }
-import ../rules/model { polygon }
+import ../rules/model { area_of, polygon }
 import ../rules/rims { Rim, trace_rims }
 import ../rules/sides { Edge, Side }
 import ../rules/surface { Surface }
@@ -95,9 +95,7 @@ fn Openings.classify_loop(self, rim: [Side], bounded: [Size]?) -> Kind {
   if area <= crack_width * length and @runs_back_along_itself(rim) { return :crack(length) }
   if bounded is some(faces) {
     // Faces that are no larger than their own rim lie flat across it, and have no hole.
-    if total_area(faces.map(face => polygon(@mesh, @surface.faces[face]))) < area * 1.01 {
-      return :sheet(area)
-    }
+    if area_of(@mesh, @surface, faces) < area * 1.01 { return :sheet(area) }
   }
 
   :hole(area, length)

@@ -1,6 +1,6 @@
 // A mesh taken apart into shells. The page's rules about "closed" and about volume are claims on
 // Model, so no other file can make one that breaks them.
-import ./geometry { signed_volume }
+import ./geometry { signed_volume, total_area }
 import ./groups { connected_groups }
 import ./mesh { Mesh, Position }
 import ./sides { Ring, Side, face_count, is_agreed, is_sealed, sides_of }
@@ -78,4 +78,8 @@ fn judge(mesh: Mesh, surface: Surface, faces: [Size]) -> Shell {
 // Where each of these sides begins.
 pub fn polygon(mesh: Mesh, outline: [Side]) -> List<Position> {
   outline.map(side => mesh.position(side.from))
+}
+
+pub fn area_of(mesh: Mesh, surface: Surface, faces: [Size]) -> F64 {
+  total_area(faces.map(face => polygon(mesh, surface.faces[face])))
 }

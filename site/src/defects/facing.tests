@@ -1,0 +1,76 @@
+import ../rules/boxes { add_box, add_face, add_point, at, box, flipped, without }
+import ../rules/model { Model }
+import ./defect { Kind }
+
+const whole_box: List<Size> = [0, 1, 2, 3, 4, 5]
+const second_box: List<Size> = [6, 7, 8, 9, 10, 11]
+
+fn find(mesh: Mesh) -> List<(Kind, List<Size>)> {
+  find_facing_defects(mesh, Model.as_written(mesh).surface).map(found => (found.kind, found.faces))
+}
+
+expect find(box()).is_empty()
+expect find(flipped(box(), whole_box)) == [(:inside_out, whole_box)]
+
+test "the faces that are blamed are those that were turned, even if most of them were" {
+  choice = each(1..63)
+  turned = whole_box.filter(face => (choice >> face) & 1 == 1)
+  expect find(flipped(box(), turned)).flat_map(((_, faces)) => faces).sorted() == turned
+}
+
+test "reversed faces are listed together if they touch" {
+  expect find(flipped(box(), [2, 3])) == [(:reversed(25.0), [2, 3])]
+  expect find(flipped(box(), [2, 4])) == [(:reversed(10.0), [2]), (:reversed(10.0), [4])]
+}
+
+test "a reversed roof is blamed in a shed with no floor, though it's most of the area" {
+  var shed = Mesh {}
+  add_box(edit shed, at(0, 0, 0), at(50, 50, 3))
+  expect find(without(flipped(shed, [1]), [0])) == [(:reversed(2500.0), [0])]
+}
+
+test "walls that agree aren't blamed for facing a courtyard" {
+  expect find(without(flipped(box(), whole_box), [0, 1])).is_empty()
+}
+
+test "in a flat wall, the smaller part is blamed" {
+  var wall = Mesh {}
+  for x in [0.0, 1.0, 4.0] {
+    for z in [0.0, 1.0] { add_point(edit wall, at(x, 0, z)) }
+  }
+
+  add_face(edit wall, [0, 1, 3, 2])
+  add_face(edit wall, [2, 4, 5, 3])
+  expect find(wall) == [(:reversed(1.0), [0])]
+}
+
+test "a shell inside another should face inward" {
+  var mesh = box()
+  add_box(edit mesh, at(0.5, 1, 1), at(1, 1, 1))
+  expect find(mesh) == [(:buried, second_box)]
+  expect find(flipped(mesh, second_box)).is_empty()
+  expect find(flipped(mesh, second_box[1..])) == [(:reversed(1.0), [6])]
+}
+
+test "a shell that only stands within another's bounds isn't inside it" {
+  var mesh = Mesh {}
+  for corner in [at(0, 0, 0), at(9, 0, 0), at(0, 9, 0), at(0, 0, 9)] {
+    add_point(edit mesh, corner)
+  }
+
+  for (a, b, c) in [(0, 2, 1), (0, 1, 3), (0, 3, 2), (1, 2, 3)] { add_face(edit mesh, [a, b, c]) }
+  add_box(edit mesh, at(6, 6, 6), at(1, 1, 1))
+  expect find(mesh).is_empty()
+}
+
+test "a Möbius strip is one-sided, and has no face to blame" {
+  var strip = without(box(), [0, 1, 5])
+  add_face(edit strip, [3, 4, 0, 7])
+  expect find(strip).map(((kind, _)) => kind) == [:one_sided]
+}
+
+test "two faces back to back hold nothing" {
+  var sign = without(box(), [1, 2, 3, 4, 5])
+  add_face(edit sign, [0, 1, 2, 3])
+  expect find(sign) == [(:flat, [0, 1])]
+}

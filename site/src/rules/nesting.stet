@@ -1,0 +1,38 @@
+// Finds which skins lie inside which others. A skin is some polygons that agree in direction.
+import extra/space { Bounds }
+import extra/space/bvh
+import ./geometry { winding_number }
+import ./mesh { Position }
+
+pub type Skin = List<List<Position>>
+
+// Trying every corner of a large skin would take too long.
+const most_samples = 64
+
+// A winding number is 1 inside a skin and a half on it, and a small hole lowers it a little.
+const least_winding = 0.8
+
+// Whether each skin lies inside an odd number of the others, and so bounds a hollow.
+pub fn find_hollows(skins: [Skin]) -> List<Bool> {
+  boxes = skins.map(skin => Bounds.from_points(skin.flatten()))
+  tree = bvh.new(boxes)
+  var hollows = List<Bool>(), nearby = List<Int>()
+  for inner, skin in skins {
+    tree.query_box(boxes[inner], edit nearby)
+    depth = nearby.count(outer => {
+      boxes[outer] != boxes[inner]
+        and boxes[outer].contains_bounds(boxes[inner])
+        and surrounds(skins[outer], skin)
+    })
+
+    hollows.push(depth % 2 == 1)
+  }
+
+  hollows
+}
+
+fn surrounds(outer: Skin, inner: Skin) -> Bool {
+  corners = inner.flatten()
+  corners.chunks(max(1, corners.size.ceil_div(most_samples)))
+    .all(chunk => winding_number(outer, chunk[0]).abs() > least_winding)
+}
