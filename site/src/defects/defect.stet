@@ -1,9 +1,10 @@
 // Something that's wrong with a mesh, and where it is.
-import ../rules/mesh { Mesh }
+import ../rules/mesh { Mesh, Skipped }
 import ../rules/sides { Side }
 
 // Lengths are in meters, and areas in square meters.
 pub type Kind =
+  | skipped(Skipped)
   | hole(area: F64, length: F64)
   | crack(length: F64)
   | flap(length: F64)
@@ -14,6 +15,14 @@ pub type Kind =
   | buried
   | one_sided
   | flat
+  | repeated
+  | crowded_edge
+  | doubled_edge
+  | bridged_seam(length: F64, duplicates: Int)
+  | vanished
+
+// A note tells what treating nearby points as one has done, and doesn't count against the mesh.
+pub fn Kind.is_note(self) -> Bool { self is :bridged_seam(_, _) | :vanished }
 
 // `faces` and `points` are indexes into the mesh, in the file's order. A hole's `sides` go round
 // its rim, each from where the last one ended.
@@ -31,6 +40,7 @@ pub fn Defect.along(take kind: Kind, sides: [Side]) -> Defect {
 
 // The lines of the file that are to blame.
 pub fn Defect.lines(self, mesh: Mesh) -> List<Int> {
+  if @kind is :skipped(skipped) { return [skipped.line] }
   point_lines = @points.map(point => mesh.points[point].line)
   (point_lines + @faces.map(face => mesh.faces[face].line)).sorted()
 }

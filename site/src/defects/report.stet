@@ -1,0 +1,90 @@
+// All that the page says about one mesh.
+import ../rules/mesh { Mesh }
+import ../rules/model { Model }
+import ../rules/sides { face_count, is_agreed, sides_of }
+import ../rules/twins { find_stand_ins }
+import ./defect { Defect }
+import ./facing { find_facing_defects }
+import ./openings { Openings }
+import ./overlaps { find_overused_edges, find_repeated_faces }
+
+// A `flawed` mesh is closed, but has some other defect.
+pub type Verdict = watertight(volume: F64) | flawed | leaky
+
+// `merged_count` is how many points were treated as another.
+pub type Report {
+  pub readonly model: Model,
+  pub readonly defects: List<Defect>,
+  pub readonly verdict: Verdict,
+  pub readonly merged_count: Int,
+}
+  claim is_earned(@verdict, @model)
+  // The page never calls a building watertight above a list of its faults.
+  claim if @verdict is :watertight(_) {
+    every found in @defects { found.kind.is_note() }
+  }
+
+// Unless the verdict is that it leaks, there's no edge anywhere in the mesh that lets water in.
+spec fn is_earned(verdict: Verdict, judged: Model) -> Bool {
+  faces = judged.surface.faces
+  verdict is :leaky or every outline in faces {
+    every side in outline {
+      face_count(faces, side.edge()) == 2 and (verdict is :flawed or is_agreed(faces, side))
+    }
+  }
+}
+
+// `reach` is how near two points have to be to count as duplicates. Here it only tells seams from
+// gaps.
+pub fn Report.as_written(mesh: Mesh, reach: F64) -> Report {
+  claim result.merged_count == 0 and result.model.surface.faces.size == mesh.faces.size
+  claim every i, face in mesh.faces { result.model.surface.faces[i] == sides_of(i, face.corners) }
+
+  written = Model.as_written(mesh)
+  defects = find_defects(mesh, written, find_stand_ins(mesh, reach))
+  Report { verdict: judge(written, defects), model: written, defects, merged_count: 0 }
+}
+
+// The seams are still in the file, so they stay in the list as notes.
+pub fn Report.merged(mesh: Mesh, reach: F64, written: Report) -> Report {
+  stand_ins = find_stand_ins(mesh, reach)
+  joined = Model.merged(mesh, stand_ins)
+  var defects = find_defects(mesh, joined, stand_ins)
+  for found in written.defects {
+    if found.kind is :seam(length, _, duplicates) {
+      defects.push(Defect { ..found, kind: :bridged_seam(length, duplicates) })
+    }
+  }
+
+  vanished = joined.surface.face_indexes().filter(face => joined.surface.faces[face].is_empty())
+  if not vanished.is_empty() { defects.push(Defect { kind: :vanished, faces: vanished }) }
+  merged_count = stand_ins.size - Set.of(stand_ins).size
+  Report { verdict: judge(joined, defects), model: joined, defects, merged_count }
+}
+
+fn find_defects(mesh: Mesh, judged: Model, stand_ins: [Size]) -> List<Defect> {
+  openings = Openings(mesh, judged.surface, stand_ins)
+  mesh.skipped.map(skipped => Defect { kind: :skipped(skipped) })
+    + openings.real_gaps()
+    + openings.seams()
+    + find_facing_defects(mesh, judged.surface)
+    + find_repeated_faces(mesh, judged.surface)
+    + find_overused_edges(judged.surface)
+}
+
+fn judge(judged: Model, defects: [Defect]) -> Verdict {
+  claim is_earned(result, judged)
+  claim (result is :leaky)
+    == (judged.shells.is_empty() or any shell in judged.shells { not shell.is_closed })
+  claim if result is :watertight(_) {
+    every found in defects { found.kind.is_note() }
+  }
+
+  shells = judged.shells
+  if shells.is_empty() or shells.any(shell => not shell.is_closed) { return :leaky }
+  if shells.any(shell => shell.volume is none) { return :flawed }
+  if defects.any(found => not found.kind.is_note()) { return :flawed }
+
+  // With no defects, a shell whose volume is negative is a hollow in another.
+  :watertight(shells.filter_map(shell => shell.volume).sum())
+}
