@@ -1,0 +1,34 @@
+import ../defects/report { Report }
+import ../wording/defect_words { figures, title }
+
+fn described(sample: Sample) -> List<Text> {
+  mesh = sample.open().mesh
+  Report.as_written(mesh, 0.001).defects.map(found => "{title(found)}: {figures(found, mesh)}")
+}
+
+// The missing piece of roof is 6 m by √61 m, and the reversed wall is 6 m by 7 m.
+expect described(:chapel) == [
+  "Hole: 46.86 m² open, with a rim of 4 edges and 27.62 m",
+  "Free edge: 8 m along 3 edges",
+  "Seam of duplicate points: 28 m long, with 4 extra points in the same place",
+  "Reversed face: 42 m²",
+  "Edge shared by 3 faces: Between points 66 and 67",
+]
+
+expect described(:town_house) == [
+  "Seam of duplicate points: 42 m long, with 4 extra points in the same place",
+  "Seam of duplicate points: 42 m long, with 4 extra points in the same place",
+  "Seam of duplicate points: 34 m long, with 4 extra points up to 0.4 mm off",
+]
+
+expect described(:mill) == [
+  "Line left out: Line 88 names point 99, which isn't in the file",
+  "Crack: 14 m long, between 3 edges",
+  "Shell inside out: 10 faces",
+  "Repeated face: Given 2 times",
+  "Edge shared by 3 faces: Between points 42 and 43",
+  "Edge shared by 3 faces: Between points 42 and 46",
+  "Edge shared by 3 faces: Between points 43 and 46",
+]
+
+expect described(:courtyard).is_empty()
