@@ -1,0 +1,32 @@
+// Chooses the color of each face and each hole. style.css has the same colors for defects.
+import ../defects/defect { Defect }
+import ./painting { Finish, Veil, rgb }
+import ./scene { Scene }
+
+const inside = rgb(62, 80, 104)
+const wall = Finish { front: rgb(246, 240, 228), back: inside }
+const roof = Finish { front: rgb(176, 190, 204), back: inside }
+const wrong_way = Finish { front: rgb(200, 140, 40), back: rgb(255, 190, 60), is_striped: true }
+const surplus = Finish { front: rgb(205, 155, 255), back: rgb(205, 155, 255), is_striped: true }
+const hole_color = rgb(255, 98, 92)
+
+pub fn choose_finishes(shown: Scene, defects: [Defect]) -> List<Finish> {
+  var chosen = shown.panels.map(panel => if panel.normal.z > 0.1 { roof } else { wall })
+  for found in defects {
+    finish = match found.kind {
+      :reversed(_) | :inside_out | :buried => wrong_way
+      :repeated | :flat => surplus
+      else => continue
+    }
+
+    for face in found.faces { chosen[face] = finish }
+  }
+
+  chosen
+}
+
+pub fn hang_veils(shown: Scene, defects: [Defect]) -> List<Veil> {
+  defects
+    .filter(found => found.kind is :hole(_, _))
+    .map(hole => Veil { panel: shown.panel(hole.sides), color: hole_color })
+}

@@ -1,0 +1,33 @@
+// How the building is being looked at, and what can be seen from there.
+import extra/gestures { Motion }
+import ./drawing/camera { Camera, Frame }
+import ./drawing/painting { find_front_faces }
+import ./drawing/scene { Scene }
+import ./inspection
+
+pub var eye = Camera {}
+pub var frame = Frame { width: 2, height: 2 }
+
+pub live shown = Scene(inspection.source.mesh, inspection.findings.model)
+pub live lens = @eye.lens(@frame)
+pub live front = find_front_faces(@shown, @lens)
+
+pub fn resize(width: F64, height: F64) {
+  @frame = Frame {
+    width: width.round().to_int_clamped(2),
+    height: height.round().to_int_clamped(2),
+  }
+}
+
+// A drag turns the building, unless it `slides`. A pinch or the wheel zooms about its own middle.
+pub fn follow(motion: Motion, slides: Bool = false) {
+  if motion.pointer_count == 1 and not slides {
+    @eye.turn(motion.dx, motion.dy)
+    return
+  }
+
+  (x, y) = (motion.x - F64(@frame.width) / 2.0, motion.y - F64(@frame.height) / 2.0)
+  @eye.slide(motion.dx - x, motion.dy - y, @frame)
+  @eye.magnify(motion.scale)
+  @eye.slide(x, y, @frame)
+}

@@ -1,0 +1,30 @@
+// The lines of the drawing. A defect's edges show through the building, dashed.
+import ../drawing/scene { Segment }
+import ../drawing/strokes { stroke }
+import ../inspection
+import ../viewpoint
+import ../wording/defect_words { Family, family_of }
+
+pub view Linework() {
+  <svg class="linework">
+    <Edges class="plain-edges" segments={viewpoint.shown.edges} with_hidden={false}/>
+    for family in Family.all { <FaultyEdges family={family}/> }
+  </svg>
+}
+
+view FaultyEdges(family: Family) {
+  live segments = inspection.findings.defects
+    .filter(found => family_of(found.kind) == family)
+    .flat_map(found => found.sides.map(side => viewpoint.shown.segment(side)))
+
+  <Edges class="faulty-edges family-{family.name}" segments={@segments}/>
+}
+
+view Edges(segments: [Segment], with_hidden: Bool = true, ...g) {
+  live drawn = stroke(segments, viewpoint.lens, viewpoint.front, with_hidden: with_hidden)
+
+  <g ...>
+    <path class="behind" d={@drawn.hidden}/>
+    <path class="in-front" d={@drawn.visible}/>
+  </g>
+}

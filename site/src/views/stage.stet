@@ -1,0 +1,57 @@
+// The drawing of the building: a canvas for its faces, under an SVG for its lines.
+import browser
+import extra/gestures
+import ../drawing/finishes { choose_finishes, hang_veils }
+import ../drawing/painting { paint }
+import ../inspection
+import ../viewpoint
+import ./linework { Linework }
+
+pub view Stage() {
+  var pointers = gestures.Pointers()
+  var is_sliding = false
+
+  <div
+    class="drawing"
+    role="img"
+    aria-label="Drawing of the building"
+    on.mount={watch_size(element)}
+    on.pointerdown={
+      @is_sliding = event.shift or event.button != 0
+      @pointers.press(event)
+    }
+    on.pointermove={
+      if @pointers.move(event) is some(motion) { viewpoint.follow(motion, slides: @is_sliding) }
+    }
+    on.pointerup={@pointers.lift(event)}
+    on.pointercancel={@pointers.cancel(event)}
+    on.contextmenu={event.prevent_default()}
+    on.wheel.prevent={viewpoint.follow(gestures.wheel(event, always_zooms: true))}
+  >
+    <Faces/>
+    <Linework/>
+  </div>
+}
+
+fn watch_size(element: HTMLElement) {
+  ResizeObserver(_ => {
+    box = element.get_bounding_client_rect()
+    viewpoint.resize(box.width, box.height)
+  }).observe(element)
+}
+
+view Faces() {
+  live colors = choose_finishes(viewpoint.shown, inspection.findings.defects)
+  live veils = hang_veils(viewpoint.shown, inspection.findings.defects)
+
+  task repaint {
+    restart on viewpoint.lens, viewpoint.shown, @colors, @veils
+
+    await next_draw()
+    pen = document.element("canvas#faces").get_context("2d") else return
+    pixels = paint(viewpoint.shown, viewpoint.lens, viewpoint.front, @colors, @veils)
+    pen.put_image_data(ImageData(Uint8ClampedArray(pixels), viewpoint.frame.width), 0, 0)
+  }
+
+  <canvas id="faces" width={viewpoint.frame.width} height={viewpoint.frame.height}></canvas>
+}
