@@ -3,17 +3,49 @@
 @palette { color: #17608f; gray: cool }
 
 /* Each family of defects has a bright color for the drawing, and one that can be read as text. */
-.family-gap { --bright: #ff625c; --ink: light-dark(#c0271f, #ff8b86) }
+.family-gap, .leaky { --bright: #ff625c; --ink: light-dark(#c0271f, #ff8b86) }
 .family-seam { --bright: #22d3ee; --ink: light-dark(#08738a, #5ee0f3) }
-.family-facing { --bright: #ffbe3c; --ink: light-dark(#935b00, #ffca61) }
+.family-facing, .flawed { --bright: #ffbe3c; --ink: light-dark(#935b00, #ffca61) }
 .family-excess { --bright: #c084fc; --ink: light-dark(#7b35c4, #d2a8fd) }
 .family-unread { --bright: #b4bfcc; --ink: light-dark(#4c5866, #b4bfcc) }
-.family-note { --bright: #4ade9a; --ink: light-dark(#12754a, #6ee7ae) }
+.family-note, .watertight { --bright: #4ade9a; --ink: light-dark(#12754a, #6ee7ae) }
+
+.app { display: flex; flex-direction: column; min-height: 100dvh }
+
+.app.dropping::after {
+  content: "Drop it to check it";
+  position: fixed;
+  inset: 0;
+  z-index: 10;
+  display: grid;
+  place-items: center;
+  outline: 3px dashed;
+  outline-offset: -1.5rem;
+  color: white;
+  background: #0e2238dd;
+  font-size: 2rem;
+  pointer-events: none;
+}
+
+/* A defect's number looks the same wherever it is. */
+.pin {
+  display: inline-grid;
+  place-items: center;
+  min-width: 1.5rem;
+  height: 1.5rem;
+  padding: 0 0.3rem;
+  border-radius: 1rem;
+  color: #0e2238;
+  background: var(--bright);
+  font: 700 0.8rem var(--font-sans);
+}
 
 /* The drawing is dark in both themes, like a blueprint. */
 .stage {
-  position: relative;
-  height: 100%;
+  position: sticky;
+  top: 0;
+  z-index: 3;
+  height: 44dvh;
   overflow: hidden;
   background: radial-gradient(ellipse at 50% 42%, #21466b, #0e2238 85%);
 }
@@ -25,3 +57,9 @@
 .plain-edges .in-front { stroke: #1a3049; stroke-width: 1.2 }
 .faulty-edges { stroke: var(--bright); stroke-width: 3.5 }
 .faulty-edges .behind { stroke-width: 1.75; stroke-dasharray: 3 5 }
+
+@media screen and (width >= 64rem) {
+  .app { height: 100dvh }
+  main { flex: 1; min-height: 0 }
+  .stage { position: relative; z-index: 0; height: 100% }
+}

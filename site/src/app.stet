@@ -1,5 +1,50 @@
+// The page's frame: a bar, and panes for the findings, the drawing and the file.
+import site
+import uploads
+import extra/panes { Pane, Panes }
+import ./opening
+import ./views/findings_pane { FindingsPane }
 import ./views/stage { Stage }
+import ./views/top_bar { TopBar }
+
+const config = site.Config { base: "./" }
+
+// The style sheets change at the same width.
+const wide_screen = "(min-width: 64rem)"
+
+const layout = [
+  Pane { label: "Findings", size: 380, least: 320 },
+  Pane { label: "Drawing", least: 300 },
+]
+
+var is_wide = Window.matches_media(wide_screen)
+
+task follow_width {
+  loop {
+    await Window.wait_for(["resize"])
+    @is_wide = Window.matches_media(wide_screen)
+  }
+}
 
 view Page() {
-  <main class="stage" style.height="100dvh"><Stage/></main>
+  <uploads.DropZone class="app" on.files={opening.open_files(value)}>
+    <TopBar/>
+    <main>
+      if @is_wide {
+        <Panes panes={layout}>
+          view pane(index) { <Part index={index}/> }
+        </Panes>
+      } else {
+        // The drawing goes first, where it stays in sight while the rest scrolls.
+        for index in [1, 0] { <Part index={index}/> }
+      }
+    </main>
+  </uploads.DropZone>
+}
+
+view Part(index: Int) {
+  match index {
+    0 => <FindingsPane key={opening.count}/>
+    else => <Stage/>
+  }
 }

@@ -8,7 +8,7 @@ import ./inspection
 pub var eye = Camera {}
 pub var frame = Frame { width: 2, height: 2 }
 
-pub live shown = Scene(inspection.source.mesh, inspection.findings.model)
+pub live shown = Scene(inspection.opened.mesh, inspection.findings.model)
 pub live lens = @eye.lens(@frame)
 pub live front = find_front_faces(@shown, @lens)
 
@@ -31,3 +31,5 @@ pub fn follow(motion: Motion, slides: Bool = false) {
   @eye.magnify(motion.scale)
   @eye.slide(x, y, @frame)
 }
+
+pub fn start_over() { @eye = Camera {} }

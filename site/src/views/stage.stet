@@ -8,6 +8,10 @@ import ../viewpoint
 import ./linework { Linework }
 
 pub view Stage() {
+  <section class="stage" aria-label="Drawing"><Drawing/></section>
+}
+
+view Drawing() {
   var pointers = gestures.Pointers()
   var is_sliding = false
 
