@@ -4,12 +4,14 @@ import ../inspection
 import ../opening
 import ../wording/defect_words { faces_text }
 import ../wording/measures { volume_text }
-import ../wording/verdict_words { explanation, headline }
+import ../wording/verdict_words { explanation, footnote, headline }
 import ./defect_list { DefectList }
+import ./nearby_points { NearbyPoints }
 
 pub view FindingsPane() {
   <section class="findings" aria-label="Findings">
     <VerdictCard/>
+    <NearbyPoints/>
     <DefectList/>
   </section>
 }
@@ -42,5 +44,6 @@ view VerdictCard() {
         </small>
       }
     }
+    if footnote(findings, inspection.as_written) is some(words) { <p><strong>{words}</strong></p> }
   </div>
 }

@@ -1,9 +1,14 @@
 // What the page says about a building as a whole.
 import ../defects/report { Report }
+import ./defect_words { family_of }
 
 pub fn headline(findings: Report) -> Text {
   match findings.verdict {
-    :watertight(_) => "Watertight"
+    :watertight(_) => if findings.merged_count > 0 {
+      "Watertight once joined"
+    } else {
+      "Watertight"
+    }
     :flawed => "Closed, but faulty"
     :leaky => "Not watertight"
   }
@@ -23,4 +28,19 @@ pub fn explanation(findings: Report) -> Text {
         + "so it has no total volume."
     }
   }
+}
+
+// A verdict that rests on joined points always comes with the file's own.
+pub fn footnote(findings: Report, as_written: Report) -> Text? {
+  if findings.merged_count > 0 {
+    return match as_written.verdict {
+      :watertight(_) => "As written, the file is watertight."
+      :flawed => "As written, the file is closed, but faulty."
+      :leaky => "As written, the file isn't watertight."
+    }
+  }
+
+  families = findings.defects.map(found => family_of(found.kind))
+  if families.has(:gap) or not families.has(:seam) { return none }
+  "Its only openings are seams. Try treating nearby points as one."
 }

@@ -1,0 +1,40 @@
+// The choice to treat nearby points as one, and of how near that is.
+import ../inspection { reaches }
+import ../wording/measures { length_text }
+
+pub view NearbyPoints() {
+  distance = length_text(reaches[inspection.reach_step])
+
+  <div class="nearby">
+    <label>
+      <input
+        type="checkbox"
+        role="switch"
+        checked={inspection.is_merging}
+        on.change={inspection.set_merging(checked)}
+      />
+      "Treat nearby points as one"
+    </label>
+    <div class="reach">
+      <label for="reach">"Nearby is within"</label>
+      <input
+        id="reach"
+        type="range"
+        min="0"
+        max={reaches.size - 1}
+        aria-valuetext={distance}
+        value={inspection.reach_step}
+        on.input={inspection.set_reach_step(value)}
+      />
+      <output for="reach">{distance}</output>
+    </div>
+    <small class="muted">
+      if inspection.is_merging {
+        "{inspection.findings.merged_count.with_noun("point counts", "points count")} as another, "
+        "for this check only. The file isn't changed."
+      } else {
+        "While this is off, the distance only tells seams from real gaps."
+      }
+    </small>
+  </div>
+}
