@@ -9,6 +9,7 @@
 .family-excess { --bright: #c084fc; --ink: light-dark(#7b35c4, #d2a8fd) }
 .family-unread { --bright: #b4bfcc; --ink: light-dark(#4c5866, #b4bfcc) }
 .family-note, .watertight { --bright: #4ade9a; --ink: light-dark(#12754a, #6ee7ae) }
+.family-chosen { --bright: #6cb8ff; --ink: var(--primary-text) }
 
 .app { display: flex; flex-direction: column; min-height: 100dvh }
 

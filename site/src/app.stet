@@ -3,6 +3,7 @@ import site
 import uploads
 import extra/panes { Pane, Panes }
 import ./opening
+import ./views/file_pane { FilePane }
 import ./views/findings_pane { FindingsPane }
 import ./views/stage { Stage }
 import ./views/top_bar { TopBar }
@@ -15,6 +16,7 @@ const wide_screen = "(min-width: 64rem)"
 const layout = [
   Pane { label: "Findings", size: 380, least: 320 },
   Pane { label: "Drawing", least: 300 },
+  Pane { label: "File", size: 370, least: 240, collapses: true },
 ]
 
 var is_wide = Window.matches_media(wide_screen)
@@ -36,7 +38,7 @@ view Page() {
         </Panes>
       } else {
         // The drawing goes first, where it stays in sight while the rest scrolls.
-        for index in [1, 0] { <Part index={index}/> }
+        for index in [1, 0, 2] { <Part index={index}/> }
       }
     </main>
   </uploads.DropZone>
@@ -45,6 +47,7 @@ view Page() {
 view Part(index: Int) {
   match index {
     0 => <FindingsPane key={opening.count}/>
-    else => <Stage/>
+    1 => <Stage/>
+    else => <FilePane key={opening.count}/>
   }
 }

@@ -1,7 +1,9 @@
 // The file that's open, and what has been found in it.
 import ./defects/report { Report }
+import ./defects/selection { Choice, Highlight, highlight_of }
 import ./reading/source { Source }
 import ./samples/samples { Sample }
+import ./wording/defect_words { Family, family_of }
 
 // The distances, in meters, within which points can count as nearby.
 pub const reaches = [0.0, 0.0001, 0.0005, 0.001, 0.002, 0.005, 0.01, 0.02, 0.05, 0.1]
@@ -13,6 +15,9 @@ pub var opened = Sample.chapel.open()
 pub var reach_step = 3
 pub var is_merging = false
 
+// This holds an index into the findings, so whatever changes those has to clear it.
+pub var chosen: Choice? = none
+
 live reach = reaches[@reach_step] * rounding_allowance
 pub live as_written = Report.as_written(@opened.mesh, @reach)
 
@@ -22,12 +27,32 @@ pub live findings = if @is_merging {
   @as_written
 }
 
+pub live lit = if @chosen is some(choice) {
+  highlight_of(choice, @opened.mesh, @findings)
+} else {
+  Highlight {}
+}
+
+pub live chosen_family: Family? = if @chosen is some(:defect(index)) {
+  family_of(@findings.defects[index].kind)
+} else {
+  none
+}
+
 // Each file is first judged as it's written.
 pub fn begin(take next: Source) {
   @opened = next
-  @is_merging = false
+  set_merging(false)
 }
 
-pub fn set_merging(is_on: Bool) { @is_merging = is_on }
+pub fn set_merging(is_on: Bool) {
+  @is_merging = is_on
+  @chosen = none
+}
 
-pub fn set_reach_step(step: Int) { @reach_step = step }
+pub fn set_reach_step(step: Int) {
+  @reach_step = step
+  @chosen = none
+}
+
+pub fn set_chosen(choice: Choice?) { @chosen = choice }

@@ -42,3 +42,10 @@ pub fn open_sample(tab: BrowserTab, title: Str) {
 pub fn verdict(tab: BrowserTab) -> List<Text> { tab.texts(css(".verdict h2, .verdict .volume")) }
 
 pub fn defect_titles(tab: BrowserTab) -> List<Text> { tab.texts(css(".defect .summary strong")) }
+
+pub fn choose_defect(tab: BrowserTab, title: Str) {
+  tab.click(css(".defect .summary strong", text: title))
+  wait(1s)
+}
+
+pub fn marked_lines(tab: BrowserTab) -> Text { tab.texts(css(".marked .line-number")).join(" ") }

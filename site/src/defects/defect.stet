@@ -41,8 +41,7 @@ pub fn Defect.along(take kind: Kind, sides: [Side]) -> Defect {
 // The lines of the file that are to blame.
 pub fn Defect.lines(self, mesh: Mesh) -> List<Int> {
   if @kind is :skipped(skipped) { return [skipped.line] }
-  point_lines = @points.map(point => mesh.points[point].line)
-  (point_lines + @faces.map(face => mesh.faces[face].line)).sorted()
+  mesh.lines_of(@points, @faces)
 }
 
 // Sorts indexes, and drops the repeats.

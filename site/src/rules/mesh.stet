@@ -24,3 +24,7 @@ pub data Mesh { points: List<Point> = [], faces: List<Face> = [], skipped: List<
 
 pub fn Mesh.position(self, point: Size) -> Position { @points[point].position }
 pub fn Mesh.distance(self, a: Size, b: Size) -> F64 { (@position(a) - @position(b)).length() }
+
+pub fn Mesh.lines_of(self, points: [Size], faces: [Size]) -> List<Int> {
+  (points.map(point => @points[point].line) + faces.map(face => @faces[face].line)).sorted()
+}

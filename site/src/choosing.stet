@@ -1,0 +1,24 @@
+// Choosing something in one pane brings it into view in the others.
+import ./defects/selection { Choice }
+import ./inspection
+
+// A line that's scrolled to has this many pixels of the file above it.
+const lead_in = 66.0
+
+pub type Origin = findings | drawing | file
+
+// Choosing a thing again lets go of it.
+pub fn choose(choice: Choice, origin: Origin) {
+  if inspection.chosen == choice { return inspection.set_chosen(none) }
+  inspection.set_chosen(choice)
+  line = if choice is :face(face) {
+    inspection.opened.mesh.faces[face].line
+  } else {
+    inspection.lit.lines[0]
+  }
+
+  if origin != :file { scroll_to_line(line) }
+  if origin != :findings and choice is :defect(index) { Window.reveal_row("defects", "{index}") }
+}
+
+pub fn scroll_to_line(line: Int) { Window.scroll_to_row("lines", "{line}", -lead_in) }

@@ -1,0 +1,72 @@
+// Ties the lists, the drawing and the file together: what a choice in one points to in the others.
+import ../rules/mesh { Mesh }
+import ../rules/sides { Side }
+import ./defect { ascending }
+import ./report { Report }
+
+// Each case has an index into the report or the mesh.
+pub type Choice = defect(Size) | shell(Size) | face(Size) | point(Size)
+
+// What to light up for a choice.
+pub data Highlight {
+  faces: List<Size> = [],
+  sides: List<Side> = [],
+  points: List<Size> = [],
+  lines: List<Int> = [],
+}
+
+pub fn highlight_of(choice: Choice, mesh: Mesh, findings: Report) -> Highlight {
+  outlines = findings.model.surface.faces
+  match choice {
+    :defect(index) => {
+      found = findings.defects[index]
+      if found.sides.is_empty() {
+        Highlight { ..whole_faces(found.faces, mesh, outlines), lines: found.lines(mesh) }
+      } else {
+        faces: List<Size> = if found.kind is :crowded_edge | :doubled_edge {
+          found.faces
+        } else {
+          []
+        }
+
+        Highlight { faces, sides: found.sides, points: found.points, lines: found.lines(mesh) }
+      }
+    }
+    :shell(index) => whole_faces(findings.model.shells[index].faces, mesh, outlines)
+    :face(face) => {
+      points = ascending(mesh.faces[face].corners)
+      Highlight {
+        faces: [face],
+        sides: outlines[face],
+        lines: mesh.lines_of(points, [face]),
+        points,
+      }
+    }
+    :point(point) => Highlight { points: [point], lines: mesh.lines_of([point], []) }
+  }
+}
+
+fn whole_faces(faces: [Size], mesh: Mesh, outlines: [List<Side>]) -> Highlight {
+  points: List<Size> = if faces is [face] { ascending(mesh.faces[face].corners) } else { [] }
+  Highlight {
+    faces,
+    sides: faces.flat_map(face => outlines[face]),
+    points,
+    lines: mesh.lines_of([], faces),
+  }
+}
+
+// The point or face that a line of the file gives, and the defects that it's part of.
+pub data LineNote { subject: Choice? = none, defects: List<Size> = [] }
+
+// Returns a note for each line, so line 1's is at index 0.
+pub fn annotate(line_count: Size, mesh: Mesh, findings: Report) -> List<LineNote> {
+  var notes = List.filled(line_count, LineNote {})
+  for index, point in mesh.points { notes[point.line - 1].subject = :point(index) }
+  for index, face in mesh.faces { notes[face.line - 1].subject = :face(index) }
+  for index, found in findings.defects {
+    for line in found.lines(mesh) { notes[line - 1].defects.push(index) }
+  }
+
+  notes
+}

@@ -1,0 +1,57 @@
+import test_tabs { css, open_tab, wait }
+import ../steps { choose_defect, closed_box, drop_file, marked_lines, open_box, open_with }
+
+with test_tabs
+
+test "choosing a hole marks the points and faces of its rim, until it's chosen again" {
+  tab = open_with(open_box)
+  choose_defect(tab, "Hole")
+  expect tab.texts(css(".line-links button")) == ["5–8", "10–13"]
+  expect marked_lines(tab) == "5 6 7 8 10 11 12 13"
+  choose_defect(tab, "Hole")
+  expect marked_lines(tab) == ""
+}
+
+test "the file scrolls to a defect that's far down it, and can show only those lines" {
+  tab = open_tab("/")
+  choose_defect(tab, "Edge shared by 3 faces")
+  expect marked_lines(tab) == "132 133 140 144 147"
+  expect tab.texts(css(".marked .point-number")) == ["#66", "#67"]
+  tab.click("Only the 5 marked lines")
+  expect tab.texts(css(".line code"))[2..] == ["f 64 65 66 67", "f 69 68 67 66", "f 67 72 73 66"]
+}
+
+test "a line leads to its defect, and a face's line to its points" {
+  tab = open_with("{open_box}\nf 8 7 6 5")
+  expect tab.texts(css(".line:has(.pin) .line-number")) == ["14"]
+  tab.click(css(".line .pin"))
+  expect tab.texts(css(".defect.chosen strong")) == ["Reversed face"]
+  tab.click("f 2 3 7 6")
+  expect marked_lines(tab) == "2 3 6 7 11" and tab.count(css(".defect.chosen")) == 0
+}
+
+test "a line that was left out is linked too" {
+  tab = open_with("{closed_box}\nf 1 2 x")
+  choose_defect(tab, "Line left out")
+  expect marked_lines(tab) == "15"
+}
+
+test "treating points as one leaves every line of the file as it was" {
+  text = "{open_box}\nv 0 0 5.0004\nf 9 6 7 8"
+  tab = open_with(text)
+  tab.click("Treat nearby points as one")
+  expect steps.verdict(tab) == ["Watertight once joined", "30 m³"]
+  expect tab.texts(css(".line code")).join("\n") == text
+}
+
+test "a choice is dropped when the defects are numbered afresh" {
+  tab = open_tab("/")
+  choose_defect(tab, "Edge shared by 3 faces")
+  match each(0..3) {
+    0 => tab.click("Treat nearby points as one")
+    1 => tab.type("Nearby is within", "0")
+    else => drop_file(tab, "box.obj", open_box)
+  }
+
+  expect marked_lines(tab) == "" and tab.count(css(".defect.chosen")) == 0
+}
