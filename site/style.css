@@ -11,6 +11,7 @@
 .family-note, .watertight { --bright: #4ade9a; --ink: light-dark(#12754a, #6ee7ae) }
 .family-chosen { --bright: #6cb8ff; --ink: var(--primary-text) }
 
+h1, h2, p { margin: 0 }
 .app { display: flex; flex-direction: column; min-height: 100dvh }
 
 .app.dropping::after {

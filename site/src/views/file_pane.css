@@ -32,7 +32,7 @@ ol { flex: 1; margin: 0; padding: 0.4rem 0; overflow: auto; list-style: none }
   box-shadow: inset 3px 0 var(--ink);
 }
 
-.line > button { display: flex; flex: 1; gap: 1ch; min-height: 0; padding: 0; background: none }
+.line > button { flex: 1; justify-content: start; gap: 1ch; min-height: 0; background: none }
 .line > button[aria-pressed="true"] { font-weight: 700 }
 code { padding: 0; border: 0; background: none; font: inherit; white-space: pre }
 .line-number { min-width: 6.5ch; padding-inline: 1ch 1.5ch; text-align: end; user-select: none }
