@@ -48,7 +48,7 @@ h1, h2, p { margin: 0 }
   top: 0;
   z-index: 3;
   height: 44dvh;
-  overflow: hidden;
+  overflow: clip;
   background: radial-gradient(ellipse at 50% 42%, #21466b, #0e2238 85%);
 }
 
@@ -57,6 +57,9 @@ h1, h2, p { margin: 0 }
 .drawing, .drawing > * { position: absolute; inset: 0; width: 100%; height: 100% }
 .drawing path { fill: none; stroke-linecap: round }
 .plain-edges .in-front { stroke: #1a3049; stroke-width: 1.2 }
+.lit-edges { stroke: white; stroke-width: 2.5 }
+.lit-edges.halo .in-front { stroke-width: 7 }
+.lit-edges .behind { stroke-width: 1.5; stroke-dasharray: 3 5 }
 .faulty-edges { stroke: var(--bright); stroke-width: 3.5 }
 .faulty-edges .behind { stroke-width: 1.75; stroke-dasharray: 3 5 }
 

@@ -1,6 +1,7 @@
 // Choosing something in one pane brings it into view in the others.
 import ./defects/selection { Choice }
 import ./inspection
+import ./viewpoint
 
 // A line that's scrolled to has this many pixels of the file above it.
 const lead_in = 66.0
@@ -18,7 +19,16 @@ pub fn choose(choice: Choice, origin: Origin) {
   }
 
   if origin != :file { scroll_to_line(line) }
+  if origin != :drawing { viewpoint.face_the_choice() }
   if origin != :findings and choice is :defect(index) { Window.reveal_row("defects", "{index}") }
+}
+
+pub fn choose_at(x: F64, y: F64) {
+  if viewpoint.front.owner_at(x, y) is some(face) {
+    choose(:face(face), :drawing)
+  } else {
+    inspection.set_chosen(none)
+  }
 }
 
 pub fn scroll_to_line(line: Int) { Window.scroll_to_row("lines", "{line}", -lead_in) }

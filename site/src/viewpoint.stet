@@ -1,9 +1,12 @@
 // How the building is being looked at, and what can be seen from there.
 import extra/gestures { Motion }
+import ./drawing/aiming { aim }
 import ./drawing/camera { Camera, Frame }
 import ./drawing/painting { find_front_faces }
 import ./drawing/scene { Scene }
 import ./inspection
+
+const flight_milliseconds = 550.0
 
 pub var eye = Camera {}
 pub var frame = Frame { width: 2, height: 2 }
@@ -21,6 +24,7 @@ pub fn resize(width: F64, height: F64) {
 
 // A drag turns the building, unless it `slides`. A pinch or the wheel zooms about its own middle.
 pub fn follow(motion: Motion, slides: Bool = false) {
+  fly_to.stop()
   if motion.pointer_count == 1 and not slides {
     @eye.turn(motion.dx, motion.dy)
     return
@@ -32,4 +36,29 @@ pub fn follow(motion: Motion, slides: Bool = false) {
   @eye.slide(x, y, @frame)
 }
 
-pub fn start_over() { @eye = Camera {} }
+pub fn start_over() {
+  fly_to.stop()
+  @eye = Camera {}
+}
+
+pub fn face_the_choice() {
+  fly_to(aim(@eye, @shown, inspection.lit, inspection.chosen_family == :facing))
+}
+
+action fly_to(goal: Camera) {
+  restart if running
+
+  if not Window.matches_media("(prefers-reduced-motion: reduce)") {
+    from = @eye
+    start = await Window.next_frame()
+    loop {
+      share = (await Window.next_frame() - start) / flight_milliseconds
+      if share >= 1.0 { break }
+
+      // It eases in and out.
+      @eye = from.toward(goal, share * share * (3.0 - 2.0 * share))
+    }
+  }
+
+  @eye = goal
+}

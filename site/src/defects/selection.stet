@@ -13,6 +13,7 @@ pub data Highlight {
   sides: List<Side> = [],
   points: List<Size> = [],
   lines: List<Int> = [],
+  is_rim: Bool = false,
 }
 
 pub fn highlight_of(choice: Choice, mesh: Mesh, findings: Report) -> Highlight {
@@ -29,7 +30,13 @@ pub fn highlight_of(choice: Choice, mesh: Mesh, findings: Report) -> Highlight {
           []
         }
 
-        Highlight { faces, sides: found.sides, points: found.points, lines: found.lines(mesh) }
+        Highlight {
+          faces,
+          sides: found.sides,
+          points: found.points,
+          lines: found.lines(mesh),
+          is_rim: found.kind is :hole(_, _),
+        }
       }
     }
     :shell(index) => whole_faces(findings.model.shells[index].faces, mesh, outlines)

@@ -8,6 +8,7 @@ const wall = Finish { front: rgb(246, 240, 228), back: inside }
 const roof = Finish { front: rgb(176, 190, 204), back: inside }
 const wrong_way = Finish { front: rgb(200, 140, 40), back: rgb(255, 190, 60), is_striped: true }
 const surplus = Finish { front: rgb(205, 155, 255), back: rgb(205, 155, 255), is_striped: true }
+const lit = Finish { front: rgb(120, 190, 255), back: rgb(70, 125, 190) }
 const hole_color = rgb(255, 98, 92)
 
 pub fn choose_finishes(shown: Scene, defects: [Defect]) -> List<Finish> {
@@ -23,6 +24,14 @@ pub fn choose_finishes(shown: Scene, defects: [Defect]) -> List<Finish> {
   }
 
   chosen
+}
+
+pub fn light_up(take finishes: List<Finish>, faces: [Size]) -> List<Finish> {
+  for face in faces {
+    if not finishes[face].is_striped { finishes[face] = lit }
+  }
+
+  finishes
 }
 
 pub fn hang_veils(shown: Scene, defects: [Defect]) -> List<Veil> {

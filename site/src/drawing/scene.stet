@@ -13,10 +13,12 @@ pub type UpAxis = z | y
 pub data Panel { corners: List<Position>, normal: Position, triangles: List<Triangle> }
 pub type Segment = (Position, Position)
 
-// `places` is by point. `shifts` and `panels` are by face, and a shift is how far that face's shell
-// has been pulled from the others. `meters` is how long one of the scene's units really is.
+// `places` and `users` are by point, and a user is one of the faces that have it. `shifts` and
+// `panels` are by face, and a shift is how far that face's shell has been pulled from the others.
+// `meters` is how long one of the scene's units really is.
 pub type Scene {
   places: List<Position>,
+  users: List<Size?>,
   shifts: List<Position>,
   pub readonly panels: List<Panel> = [],
   pub readonly edges: List<Segment> = [],
@@ -28,14 +30,18 @@ pub type Scene {
 pub fn Scene.new(mesh: Mesh, judged: Model, up: UpAxis = :z, spread: F64 = 0.0) -> Scene {
   upright = mesh.points.map(point => stand_up(point.position, up))
   shifts = pull_apart(judged, upright, spread)
-  var bounds = Bounds.empty<F64>()
+  var bounds = Bounds.empty<F64>(), users: List<Size?> = List.filled(upright.size, none)
   for i, face in mesh.faces {
-    for corner in face.corners { bounds = bounds.expand_to_point(upright[corner] + shifts[i]) }
+    for corner in face.corners {
+      bounds = bounds.expand_to_point(upright[corner] + shifts[i])
+      users[corner] = i
+    }
   }
 
   meters = max(bounds.size().length() / 2.0, 1.0e-9)
   var made = Scene {
     places: upright.map(position => (position - bounds.center()) / meters),
+    users,
     shifts: shifts.map(shift => shift / meters),
     ground: -bounds.size().z / 2.0 / meters,
     meters,
@@ -72,6 +78,10 @@ fn pull_apart(judged: Model, upright: [Position], spread: F64) -> List<Position>
 
 // A point may be in several shells, so where it's drawn depends on the face.
 pub fn Scene.place(self, face: Size, point: Size) -> Position { @places[point] + @shifts[face] }
+
+pub fn Scene.point(self, point: Size) -> Position {
+  if @users[point] is some(face) { @place(face, point) } else { @places[point] }
+}
 
 pub fn Scene.segment(self, side: Side) -> Segment {
   (@place(side.face, side.from), @place(side.face, side.to))

@@ -24,7 +24,9 @@ pub fn stroke(segments: [Segment], lens: Lens, front: Raster, with_hidden: Bool 
   drawn
 }
 
-pub fn line(a: Spot, b: Spot) -> Text {
+// It always runs rightward, so that the dashes of a seam's two edges don't fill each other's gaps.
+fn line(from: Spot, to: Spot) -> Text {
+  (a, b) = if (from.x, from.y) <= (to.x, to.y) { (from, to) } else { (to, from) }
   "M{a.x.round_to(1)} {a.y.round_to(1)}L{b.x.round_to(1)} {b.y.round_to(1)}"
 }
 

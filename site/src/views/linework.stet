@@ -6,8 +6,15 @@ import ../viewpoint
 import ../wording/defect_words { Family, family_of }
 
 pub view Linework() {
+  live lit = inspection.lit.sides.map(side => viewpoint.shown.segment(side))
+
   <svg class="linework">
     <Edges class="plain-edges" segments={viewpoint.shown.edges} with_hidden={false}/>
+    <Edges
+      class="lit-edges"
+      class.halo={not inspection.lit.points.is_empty() and inspection.lit.faces.size != 1}
+      segments={@lit}
+    />
     for family in Family.all { <FaultyEdges family={family}/> }
   </svg>
 }

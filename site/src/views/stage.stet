@@ -1,14 +1,27 @@
 // The drawing of the building: a canvas for its faces, under an SVG for its lines.
 import browser
 import extra/gestures
-import ../drawing/finishes { choose_finishes, hang_veils }
+import ../drawing/finishes { choose_finishes, hang_veils, light_up }
 import ../drawing/painting { paint }
 import ../inspection
 import ../viewpoint
+import ../choosing
+import ../wording/caption { caption_of }
+import ./callouts { Callouts }
 import ./linework { Linework }
 
 pub view Stage() {
-  <section class="stage" aria-label="Drawing"><Drawing/></section>
+  <section class="stage" aria-label="Drawing">
+    <Drawing/>
+    <Callouts/>
+    <p class="caption" aria-live="polite">
+      if inspection.chosen is some(choice) {
+        <span>{caption_of(choice, inspection.opened.mesh, inspection.findings)}</span>
+      } else {
+        <span>"Drag to turn it. Pick a face to find its line."</span>
+      }
+    </p>
+  </section>
 }
 
 view Drawing() {
@@ -27,7 +40,9 @@ view Drawing() {
     on.pointermove={
       if @pointers.move(event) is some(motion) { viewpoint.follow(motion, slides: @is_sliding) }
     }
-    on.pointerup={@pointers.lift(event)}
+    on.pointerup={
+      if @pointers.lift(event) and event.button == 0 { choosing.choose_at(event.x, event.y) }
+    }
     on.pointercancel={@pointers.cancel(event)}
     on.contextmenu={event.prevent_default()}
     on.wheel.prevent={viewpoint.follow(gestures.wheel(event, always_zooms: true))}
@@ -45,7 +60,8 @@ fn watch_size(element: HTMLElement) {
 }
 
 view Faces() {
-  live colors = choose_finishes(viewpoint.shown, inspection.findings.defects)
+  live colors =
+    light_up(choose_finishes(viewpoint.shown, inspection.findings.defects), inspection.lit.faces)
   live veils = hang_veils(viewpoint.shown, inspection.findings.defects)
 
   task repaint {

@@ -1,18 +1,73 @@
-import test_tabs { css, open_tab, wait }
+import test_tabs { BrowserTab, css, open_tab, wait }
+import ../steps { choose_defect, closed_box, drop_file, marked_lines, open_box, open_with }
 
 with test_tabs
 
-test "the page opens on a drawing of the chapel, which a drag turns" {
-  tab = open_tab("/")
-  wait(100ms)
-  edges = css(".plain-edges .in-front")
-  before = tab.attribute(edges, "d")
-  tab.point_at(css(".drawing"), 100.0, 100.0)
+fn point_from_middle(tab: BrowserTab, dx: F64, dy: F64) {
+  box = tab.bounding_box(css(".drawing"))
+  tab.point_at(css(".drawing"), box.width / 2.0 + dx, box.height / 2.0 + dy)
+}
+
+fn drag_by(tab: BrowserTab, dx: F64, dy: F64) {
+  point_from_middle(tab, 0.0, 0.0)
   tab.pointer_down()
-  tab.point_at(css(".drawing"), 180.0, 100.0)
+  point_from_middle(tab, dx, dy)
   tab.pointer_up()
-  turned = tab.attribute(edges, "d")
-  expect turned != before
-  tab.point_at(css(".drawing"), 250.0, 100.0)
-  expect tab.attribute(edges, "d") == turned
+}
+
+// Clicks the middle of the drawing, and returns its caption.
+fn pick_middle(tab: BrowserTab) -> Text {
+  drag_by(tab, 0.0, 0.0)
+  tab.texts(css(".caption")).join("")
+}
+
+fn is_middle_amber(tab: BrowserTab) -> Bool {
+  wait(100ms)
+  box = tab.bounding_box(css("canvas"))
+  color = tab.color_at(css("canvas"), box.width / 2.0, box.height / 2.0)
+  color.r > 150 and color.b < 90
+}
+
+test "a click picks the face in front, and a drag turns another to the front" {
+  tab = open_with(closed_box)
+  expect pick_middle(tab) == "Face on line 10 · shell 1 · 10 m²"
+  expect marked_lines(tab) == "1 2 5 6 10"
+  drag_by(tab, -130.0, 0.0)
+  expect marked_lines(tab) == "1 2 5 6 10"
+
+  // The pointer is up, so this turns nothing.
+  point_from_middle(tab, 200.0, 200.0)
+  expect pick_middle(tab) == "Face on line 11 · shell 1 · 15 m²"
+  drag_by(tab, 0.0, 200.0)
+  expect pick_middle(tab) == "Face on line 14 · shell 1 · 6 m²"
+}
+
+test "choosing a reversed face turns it to the front, wherever it is" {
+  (right, wrong) = each(("f 3 4 8 7", "f 7 8 4 3"), ("f 4 1 5 8", "f 8 5 1 4"))
+  tab = open_with(closed_box.replace(right, wrong))
+  expect not is_middle_amber(tab)
+  choose_defect(tab, "Reversed face")
+  expect is_middle_amber(tab)
+}
+
+test "a seam's pin chooses it, and the drawing names both copies of each point" {
+  tab = open_tab("/")
+  tab.click(css(".flag .pin", text: "3"))
+  expect tab.texts(css(".defect.chosen strong")) == ["Seam of duplicate points"]
+  expect tab.texts(css(".callouts text")) == ["#41 #46", "#42 #45", "#43 #49", "#44 #51"]
+}
+
+test "a hole's rim is drawn, in its own color" {
+  tab = open_with(open_box)
+  rim = tab.attribute(css(".faulty-edges.family-gap .in-front"), "d") else ""
+  expect rim.bytes.count(letter => letter == 'M') == 4
+  expect tab.attribute(css(".faulty-edges.family-seam .in-front"), "d") == ""
+}
+
+test "a file that's dropped while the building is turning starts from the first view" {
+  tab = open_with(closed_box)
+  tab.click("f 3 4 8 7")
+  drop_file(tab, "again.obj", closed_box)
+  wait(1s)
+  expect pick_middle(tab).starts_with("Face on line 10")
 }

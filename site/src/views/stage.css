@@ -1,0 +1,11 @@
+.caption {
+  position: absolute;
+  bottom: 0.75rem;
+  left: 1rem;
+  right: 4rem;
+  color: #dce8f5;
+  font-size: 0.8rem;
+  pointer-events: none;
+}
+
+.caption span { padding: 0.2rem 0.5rem; border-radius: 0.4rem; background: #0e2238cc; box-decoration-break: clone }

@@ -1,0 +1,32 @@
+import ../defects/report { Report }
+import ../defects/selection { Choice }
+import ../rules/mesh { Mesh }
+import ../rules/model { area_of }
+import ./defect_words { faces_text, title }
+import ./measures { area_text }
+
+// Names what's lit up in the drawing.
+pub fn caption_of(choice: Choice, mesh: Mesh, findings: Report) -> Text {
+  shells = findings.model.shells
+  match choice {
+    :defect(index) => "{index + 1}. {title(findings.defects[index])}"
+    :shell(index) => "Shell {index + 1} · {faces_text(shells[index].faces.size)}"
+    :face(face) => {
+      var parts: List<Text> = ["Face on line {mesh.faces[face].line}"]
+      if not mesh.faces[face].label.is_empty() {
+        parts.push(mesh.faces[face].label.first_bytes(60))
+      }
+
+      if shells.find_where(shell => shell.faces.has(face)) is some(index) {
+        parts.push("shell {index + 1} · {area_text(area_of(mesh, findings.model.surface, [face]))}")
+      }
+
+      parts.join(" · ")
+    }
+    :point(index) => {
+      point = mesh.points[index]
+      users = mesh.faces.count(face => face.corners.has(index))
+      "Point #{point.number} on line {point.line} · used by {faces_text(users)}"
+    }
+  }
+}
