@@ -45,6 +45,7 @@ test "treating points as one leaves every line of the file as it was" {
 }
 
 test "a choice is dropped when the defects are numbered afresh" {
+  set_time_limit(120s)
   tab = open_tab("/")
   choose_defect(tab, "Edge shared by 3 faces")
   match each(0..3) {

@@ -1,5 +1,6 @@
 // The verdict, and the lists that back it up.
 import icons { Icon }
+import widgets/tabs
 import ../inspection
 import ../opening
 import ../wording/defect_words { faces_text }
@@ -7,12 +8,44 @@ import ../wording/measures { volume_text }
 import ../wording/verdict_words { explanation, footnote, headline }
 import ./defect_list { DefectList }
 import ./nearby_points { NearbyPoints }
+import ./shell_table { ShellTable }
+
+type Listing = defects | shells
 
 pub view FindingsPane() {
+  var listing = Listing.defects
+
+  task follow_choice {
+    restart on inspection.chosen
+
+    if inspection.chosen is some(:defect(_)) { @listing = :defects }
+  }
+
   <section class="findings" aria-label="Findings">
     <VerdictCard/>
     <NearbyPoints/>
-    <DefectList/>
+    <div>
+      <tabs.Tabs
+        id="listing"
+        aria-label="Lists"
+        items={Listing.all}
+        selected={@listing}
+        on.select={@listing = value}
+      >
+        view label(tab) {
+          match tab {
+            :defects => "Defects ({inspection.findings.defects.size.with_commas()})"
+            :shells => "Shells ({inspection.findings.model.shells.size.with_commas()})"
+          }
+        }
+      </tabs.Tabs>
+      <tabs.Panel id="listing" class="listing">
+        match @listing {
+          :defects => <DefectList/>
+          :shells => <ShellTable/>
+        }
+      </tabs.Panel>
+    </div>
   </section>
 }
 

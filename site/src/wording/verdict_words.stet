@@ -1,5 +1,6 @@
 // What the page says about a building as a whole.
 import ../defects/report { Report }
+import ../rules/model { Shell }
 import ./defect_words { family_of }
 
 pub fn headline(findings: Report) -> Text {
@@ -43,4 +44,10 @@ pub fn footnote(findings: Report, as_written: Report) -> Text? {
   families = findings.defects.map(found => family_of(found.kind))
   if families.has(:gap) or not families.has(:seam) { return none }
   "Its only openings are seams. Try treating nearby points as one."
+}
+
+pub fn shell_state(shell: Shell) -> Text {
+  if not shell.is_closed { return "Not closed" }
+  volume = shell.volume else return "Closed, faces disagree"
+  if volume < 0.0 { "Closed, faces inward" } else { "Closed" }
 }
