@@ -57,6 +57,8 @@ h1, h2, p { margin: 0 }
 .drawing, .drawing > * { position: absolute; inset: 0; width: 100%; height: 100% }
 .drawing path { fill: none; stroke-linecap: round }
 .plain-edges .in-front { stroke: #1a3049; stroke-width: 1.2 }
+.plain-edges .behind { stroke: #1a304966; stroke-dasharray: 2 4 }
+.ground { stroke: #9fc8f01f }
 .lit-edges { stroke: white; stroke-width: 2.5 }
 .lit-edges.halo .in-front { stroke-width: 7 }
 .lit-edges .behind { stroke-width: 1.5; stroke-dasharray: 3 5 }

@@ -3,15 +3,24 @@ import extra/gestures { Motion }
 import ./drawing/aiming { aim }
 import ./drawing/camera { Camera, Frame }
 import ./drawing/painting { find_front_faces }
-import ./drawing/scene { Scene }
+import ./drawing/scene { Scene, UpAxis }
 import ./inspection
 
 const flight_milliseconds = 550.0
 
 pub var eye = Camera {}
 pub var frame = Frame { width: 2, height: 2 }
+pub var up = UpAxis.z
+pub var spread_percent = 0
+pub var sees_through = false
 
-pub live shown = Scene(inspection.opened.mesh, inspection.findings.model)
+pub live shown = Scene(
+  inspection.opened.mesh,
+  inspection.findings.model,
+  up: @up,
+  spread: F64(@spread_percent) / 100.0,
+)
+
 pub live lens = @eye.lens(@frame)
 pub live front = find_front_faces(@shown, @lens)
 
@@ -39,6 +48,22 @@ pub fn follow(motion: Motion, slides: Bool = false) {
 pub fn start_over() {
   fly_to.stop()
   @eye = Camera {}
+  @up = :z
+  @spread_percent = 0
+}
+
+// A factor of 0 goes back to the first view.
+pub fn zoom_by(factor: F64) {
+  var goal = copy @eye
+  goal.magnify(factor)
+  fly_to(if factor == 0.0 { Camera {} } else { goal })
+}
+
+pub fn set_spread(percent: Int) { @spread_percent = percent }
+pub fn toggle_see_through() { @sees_through = not @sees_through }
+
+pub fn toggle_up() {
+  @up = if @up == :z { :y } else { :z }
 }
 
 pub fn face_the_choice() {

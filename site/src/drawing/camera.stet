@@ -2,7 +2,7 @@
 import math { pi, tau }
 import ../rules/mesh { Position }
 
-pub const least_zoom = 0.5
+const least_zoom = 0.5
 pub const most_zoom = 400.0
 
 const radians_per_pixel = 0.008

@@ -1,4 +1,5 @@
 // The lines of the drawing. A defect's edges show through the building, dashed.
+import ../drawing/ground { grid_lines }
 import ../drawing/scene { Segment }
 import ../drawing/strokes { stroke }
 import ../inspection
@@ -6,10 +7,16 @@ import ../viewpoint
 import ../wording/defect_words { Family, family_of }
 
 pub view Linework() {
+  live grid = grid_lines(viewpoint.shown)
   live lit = inspection.lit.sides.map(side => viewpoint.shown.segment(side))
 
   <svg class="linework">
-    <Edges class="plain-edges" segments={viewpoint.shown.edges} with_hidden={false}/>
+    <Edges class="ground" segments={@grid} with_hidden={false}/>
+    <Edges
+      class="plain-edges"
+      segments={viewpoint.shown.edges}
+      with_hidden={viewpoint.sees_through}
+    />
     <Edges
       class="lit-edges"
       class.halo={not inspection.lit.points.is_empty() and inspection.lit.faces.size != 1}

@@ -9,16 +9,25 @@ import ../choosing
 import ../wording/caption { caption_of }
 import ./callouts { Callouts }
 import ./linework { Linework }
+import ./view_tools { ViewTools }
+import ../drawing/ground { grid_meters }
+import ../wording/measures { length_text }
+
+// An arrow key turns the building as far as a drag of this many pixels.
+const key_step = 30.0
 
 pub view Stage() {
   <section class="stage" aria-label="Drawing">
     <Drawing/>
     <Callouts/>
+    <ViewTools/>
     <p class="caption" aria-live="polite">
       if inspection.chosen is some(choice) {
         <span>{caption_of(choice, inspection.opened.mesh, inspection.findings)}</span>
       } else {
-        <span>"Drag to turn it. Pick a face to find its line."</span>
+        <span>
+          "Drag to turn it. Pick a face to find its line. The grid is {length_text(grid_meters(viewpoint.shown))}."
+        </span>
       }
     </p>
   </section>
@@ -31,7 +40,9 @@ view Drawing() {
   <div
     class="drawing"
     role="img"
-    aria-label="Drawing of the building"
+    aria-label="Drawing of the building. The arrow keys turn it."
+    tabindex="0"
+    on.keydown={steer(event)}
     on.mount={watch_size(element)}
     on.pointerdown={
       @is_sliding = event.shift or event.button != 0
@@ -50,6 +61,26 @@ view Drawing() {
     <Faces/>
     <Linework/>
   </div>
+}
+
+fn steer(event: KeyEvent) {
+  if event.ctrl or event.meta or event.alt { return }
+  match event.key {
+    "ArrowLeft" => nudge(-key_step, 0.0, event.shift)
+    "ArrowRight" => nudge(key_step, 0.0, event.shift)
+    "ArrowUp" => nudge(0.0, -key_step, event.shift)
+    "ArrowDown" => nudge(0.0, key_step, event.shift)
+    "+" | "=" => viewpoint.zoom_by(2.0)
+    "-" => viewpoint.zoom_by(0.5)
+    "0" => viewpoint.zoom_by(0.0)
+    else => return
+  }
+
+  event.prevent_default()
+}
+
+fn nudge(dx: F64, dy: F64, slides: Bool) {
+  viewpoint.follow(gestures.Motion { x: 0.0, y: 0.0, dx, dy, pointer_count: 1 }, slides: slides)
 }
 
 fn watch_size(element: HTMLElement) {

@@ -71,3 +71,26 @@ test "a file that's dropped while the building is turning starts from the first 
   wait(1s)
   expect pick_middle(tab).starts_with("Face on line 10")
 }
+
+test "the arrow keys turn the drawing, and 0 brings back the first view" {
+  tab = open_with(closed_box)
+  for _ in 0..4 { tab.press_in(css(".drawing"), "left") }
+  expect pick_middle(tab).starts_with("Face on line 11")
+  tab.press_in(css(".drawing"), "0")
+  wait(1s)
+  expect pick_middle(tab).starts_with("Face on line 10")
+}
+
+test "the drawing's tools change the drawing, and no finding" {
+  tab = open_tab("/")
+  findings = tab.texts(css(".findings"))
+  hidden = css(".plain-edges .behind")
+  expect tab.attribute(hidden, "d") == ""
+  tab.click("Hidden edges")
+  together = tab.attribute(hidden, "d")
+  tab.type("Take apart", "60")
+  apart = tab.attribute(hidden, "d")
+  tab.click("Y is up")
+  expect together != "" and apart != together and tab.attribute(hidden, "d") != apart
+  expect tab.texts(css(".findings")) == findings
+}
