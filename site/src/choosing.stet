@@ -31,4 +31,10 @@ pub fn choose_at(x: F64, y: F64) {
   }
 }
 
-pub fn scroll_to_line(line: Int) { Window.scroll_to_row("lines", "{line}", -lead_in) }
+// On a narrow screen the file is further down the page, so the page has to scroll too.
+pub fn go_to_line(line: Int) {
+  Window.scroll_into_view("lines")
+  scroll_to_line(line)
+}
+
+fn scroll_to_line(line: Int) { Window.scroll_to_row("lines", "{line}", -lead_in) }

@@ -47,7 +47,7 @@ pub fn aim(from: Camera, shown: Scene, lit: Highlight, is_reversed: Bool) -> Cam
     } else {
       from.yaw
     },
-    pitch: if outward.z < -0.7 { -0.6 } else if outward.z > 0.9 { 0.7 } else { Camera {}.pitch },
+    pitch: if outward.z < -0.7 { -0.6 } else { 0.6 },
     zoom,
     target,
   }

@@ -1,5 +1,5 @@
-# St Oda's chapel, an invented building with one of each common defect.
-# Coordinates are meters on a national grid, and Z is up.
+# An invented chapel with common defects.
+# Meters on a national grid, with Z up.
 
 o nave
 v 84930.00 447570.00 1.50

@@ -1,5 +1,5 @@
 OFF
-# An invented block round a courtyard, with nothing wrong.
+# An invented block with nothing wrong.
 20 20 40
 
 0.0 0.0 0.0

@@ -1,4 +1,4 @@
-# An invented mill, which looks sound from every side and isn't.
+# An invented mill that only looks sound.
 
 o shed
 v 383400.00 398100.00 42.00

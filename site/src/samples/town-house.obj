@@ -1,5 +1,6 @@
-# An invented town house. Its exporter gave each group of faces its own points,
-# and rounded the upper roof 0.4 mm too high. Nothing is really missing.
+# An invented town house. Each group of
+# faces has its own points, and the
+# upper roof is 0.4 mm too high.
 
 o town_house
 

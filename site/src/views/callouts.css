@@ -1,5 +1,5 @@
 .callouts, svg { position: absolute; inset: 0; width: 100%; height: 100%; pointer-events: none }
-line { stroke: #0e2238; stroke-width: 2; stroke-linecap: round }
+line { stroke: #6485a8; stroke-width: 1.5; stroke-linecap: round }
 circle { fill: white; stroke: #0e2238; stroke-width: 2 }
 
 text {

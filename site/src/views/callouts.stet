@@ -29,7 +29,7 @@ pub view Callouts() {
       }
       for i, label in label_points() key i {
         <circle cx={label.spot.x} cy={label.spot.y} r="4"/>
-        <text x={label.spot.x + 8.0} y={label.spot.y - 7.0}>{label.numbers}</text>
+        <text x={label.spot.x + 8.0} y={label.spot.y + 16.0}>{label.numbers}</text>
       }
     </svg>
     for flag in @flags {

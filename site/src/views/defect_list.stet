@@ -49,7 +49,7 @@ view LineLinks(lines: [Int]) {
       if lines.size == 1 { "Line" } else { "Lines" }
     </span>
     for run in runs[..min(runs.size, most_runs)] {
-      <button class="small" on.click={choosing.scroll_to_line(run.first)}>{run.label()}</button>
+      <button class="small" on.click={choosing.go_to_line(run.first)}>{run.label()}</button>
     }
     if runs.size > most_runs { <span>"and more, all marked in the file"</span> }
   </p>

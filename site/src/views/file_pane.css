@@ -32,11 +32,22 @@ ol { flex: 1; margin: 0; padding: 0.4rem 0; overflow: auto; list-style: none }
   box-shadow: inset 3px 0 var(--ink);
 }
 
-.line > button { flex: 1; justify-content: start; gap: 1ch; min-height: 0; background: none }
+.line > button { flex: 1; min-height: 0; background: none }
 .line > button[aria-pressed="true"] { font-weight: 700 }
 code { padding: 0; border: 0; background: none; font: inherit; white-space: pre }
 .line-number { min-width: 6.5ch; padding-inline: 1ch 1.5ch; text-align: end; user-select: none }
 .line-number, .point-number { color: var(--muted-foreground) }
+
+/* This mustn't look like part of the line. */
+.point-number {
+  margin-inline: 0.6rem;
+  padding: 0 0.3rem;
+  border: 1px solid var(--border);
+  border-radius: 0.5rem;
+  font: 11px var(--font-sans);
+  user-select: none;
+}
+
 .marked .line-number { color: var(--ink); font-weight: 700 }
 .pins { position: sticky; right: 0.5rem; display: flex; gap: 2px; margin-inline: auto 0.5rem }
 .pins :global(.pin) { min-width: 18px; height: 18px; min-height: 0; font-size: 11px }

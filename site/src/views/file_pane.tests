@@ -56,3 +56,14 @@ test "a choice is dropped when the defects are numbered afresh" {
 
   expect marked_lines(tab) == "" and tab.count(css(".defect.chosen")) == 0
 }
+
+test "on a phone the page fits, and a defect's link brings its line on screen" {
+  tab = open_tab("/")
+  tab.resize(390, 800)
+  choose_defect(tab, "Reversed face")
+  expect not tab.overflows_horizontally(css("html"))
+  expect tab.bounding_box(css(".defect.chosen")).y > tab.bounding_box(css(".stage")).height
+  tab.click(css(".line-links button"))
+  wait(1s)
+  expect tab.bounding_box(css(".stage")).height < tab.bounding_box(css(".line.marked")).y < 780.0
+}

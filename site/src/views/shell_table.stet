@@ -12,10 +12,10 @@ pub ShellRow is fields.Fields
 pub view ShellTable() {
   live rows = List.filled_by(inspection.findings.model.shells.size, index => shell_row(index))
   live columns = [
-    data_table.column("index", "Shell"),
-    data_table.column("faces", "Faces"),
-    data_table.column("state", "State", cell_class: "wrap"),
-    data_table.column("volume", "Volume"),
+    data_table.column("index", "Shell", width: 72),
+    data_table.column("faces", "Faces", width: 68),
+    data_table.column("state", "State", width: 96, cell_class: "wrap"),
+    data_table.column("volume", "Volume", width: 104),
   ]
 
   live table = data_table.table(@rows, row => "{row.index}", @columns, is_paged: false)

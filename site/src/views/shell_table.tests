@@ -20,6 +20,7 @@ test "of the chapel's shells, only the closed ones have volumes" {
     "Shell 5 | 7 | Not closed | None",
   ]
 
+  expect not tab.overflows_horizontally(css(".shells"))
   tab.click("Shell 4")
   expect marked_lines(tab) == "121 122 123 124 125 126 127"
 

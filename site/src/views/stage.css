@@ -1,8 +1,8 @@
 .caption {
   position: absolute;
   bottom: 0.75rem;
-  left: 1rem;
-  right: 4rem;
+  left: 0.75rem;
+  right: 7.5rem;
   color: #dce8f5;
   font-size: 0.8rem;
   pointer-events: none;

@@ -26,7 +26,7 @@ pub view Stage() {
         <span>{caption_of(choice, inspection.opened.mesh, inspection.findings)}</span>
       } else {
         <span>
-          "Drag to turn it. Pick a face to find its line. The grid is {length_text(grid_meters(viewpoint.shown))}."
+          "Drag to turn · Pick a face to find its line · {length_text(grid_meters(viewpoint.shown))} grid"
         </span>
       }
     </p>
