@@ -6,7 +6,7 @@ import ./viewpoint
 import ./wording/defect_words { reason_text }
 
 // This is far more than one building needs. A whole city would freeze the tab.
-const most_megabytes = 10
+const most_megabytes = 5
 
 pub var is_sample = true
 pub var problem: Text? = none

@@ -24,6 +24,14 @@ pub live shown = Scene(
 pub live lens = @eye.lens(@frame)
 pub live front = find_front_faces(@shown, @lens)
 
+pub live is_moving = fly_to.running or come_to_rest.running
+
+action come_to_rest() {
+  restart if running
+
+  await sleep(200ms)
+}
+
 pub fn resize(width: F64, height: F64) {
   @frame = Frame {
     width: width.round().to_int_clamped(2),
@@ -34,6 +42,7 @@ pub fn resize(width: F64, height: F64) {
 // A drag turns the building, unless it `slides`. A pinch or the wheel zooms about its own middle.
 pub fn follow(motion: Motion, slides: Bool = false) {
   fly_to.stop()
+  come_to_rest()
   if motion.pointer_count == 1 and not slides {
     @eye.turn(motion.dx, motion.dy)
     return

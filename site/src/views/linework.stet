@@ -1,10 +1,13 @@
 // The lines of the drawing. A defect's edges show through the building, dashed.
 import ../drawing/ground { grid_lines }
 import ../drawing/scene { Segment }
-import ../drawing/strokes { stroke }
+import ../drawing/strokes { Strokes, stroke }
 import ../inspection
 import ../viewpoint
 import ../wording/defect_words { Family, family_of }
+
+// More lines than this can't be drawn in one frame, so they wait until the building is still.
+const most_moving_lines = 5000
 
 pub view Linework() {
   live grid = grid_lines(viewpoint.shown)
@@ -35,7 +38,11 @@ view FaultyEdges(family: Family) {
 }
 
 view Edges(segments: [Segment], with_hidden: Bool = true, ...g) {
-  live drawn = stroke(segments, viewpoint.lens, viewpoint.front, with_hidden: with_hidden)
+  live drawn = if segments.size > most_moving_lines and viewpoint.is_moving {
+    Strokes {}
+  } else {
+    stroke(segments, viewpoint.lens, viewpoint.front, with_hidden: with_hidden)
+  }
 
   <g ...>
     <path class="behind" d={@drawn.hidden}/>

@@ -94,14 +94,14 @@ view Faces() {
   live colors =
     light_up(choose_finishes(viewpoint.shown, inspection.findings.defects), inspection.lit.faces)
   live veils = hang_veils(viewpoint.shown, inspection.findings.defects)
+  live pixels = paint(viewpoint.shown, viewpoint.lens, viewpoint.front, @colors, @veils)
 
   task repaint {
-    restart on viewpoint.lens, viewpoint.shown, @colors, @veils
+    restart on @pixels, viewpoint.frame
 
     await next_draw()
     pen = document.element("canvas#faces").get_context("2d") else return
-    pixels = paint(viewpoint.shown, viewpoint.lens, viewpoint.front, @colors, @veils)
-    pen.put_image_data(ImageData(Uint8ClampedArray(pixels), viewpoint.frame.width), 0, 0)
+    pen.put_image_data(ImageData(Uint8ClampedArray(@pixels), viewpoint.frame.width), 0, 0)
   }
 
   <canvas id="faces" width={viewpoint.frame.width} height={viewpoint.frame.height}></canvas>
