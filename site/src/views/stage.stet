@@ -94,14 +94,15 @@ view Faces() {
   live colors =
     light_up(choose_finishes(viewpoint.shown, inspection.findings.defects), inspection.lit.faces)
   live veils = hang_veils(viewpoint.shown, inspection.findings.defects)
-  live pixels = paint(viewpoint.shown, viewpoint.lens, viewpoint.front, @colors, @veils)
 
+  // The pixels aren't a live value, since copying and comparing them would cost more than painting.
   task repaint {
-    restart on @pixels, viewpoint.frame
+    restart on viewpoint.lens, viewpoint.shown, @colors, @veils
 
     await next_draw()
     pen = document.element("canvas#faces").get_context("2d") else return
-    pen.put_image_data(ImageData(Uint8ClampedArray(@pixels), viewpoint.frame.width), 0, 0)
+    pixels = paint(viewpoint.shown, viewpoint.lens, viewpoint.front, @colors, @veils)
+    pen.put_image_data(ImageData(Uint8ClampedArray(pixels), viewpoint.frame.width), 0, 0)
   }
 
   <canvas id="faces" width={viewpoint.frame.width} height={viewpoint.frame.height}></canvas>
