@@ -54,3 +54,10 @@ test "a comment that isn't UTF-8 does no harm" {
   drop_file(tab, "old.obj", concat(["# Geb", [0xe4], "ude\n", closed_box]))
   expect verdict(tab) == ["Watertight", "30 m³"]
 }
+
+test "a hole that bends round a corner isn't given an exact area" {
+  // The lid and the south wall are 6 m² and 10 m², and their outline is √136 m².
+  tab = open_with(open_box.replace("f 1 2 6 5", ""))
+  expect tab.texts(css(".defect small"))
+    == ["At least 11.66 m² open, with a rim of 6 edges and 20 m"]
+}

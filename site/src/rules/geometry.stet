@@ -23,6 +23,13 @@ pub fn area_vector(polygon: [Position]) -> Position {
   total / 2.0
 }
 
+// Whether no corner is further than `slack` from the polygon's plane.
+pub fn is_flat(polygon: [Position], slack: F64) -> Bool {
+  normal = area_vector(polygon).normalize() else return false
+  center = middle(polygon)
+  polygon.all(corner => (corner - center).dot(normal).abs() <= slack)
+}
+
 pub fn total_area(polygons: [List<Position>]) -> F64 {
   polygons.sum(polygon => area_vector(polygon).length())
 }

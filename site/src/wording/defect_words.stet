@@ -1,6 +1,8 @@
 // What the page says about each kind of defect.
 import ../defects/defect { Defect, Kind }
+import ../rules/geometry { is_flat }
 import ../rules/mesh { Mesh, Reason }
+import ../rules/model { polygon }
 import ./measures { area_text, length_text }
 
 // Kinds of one family share a color in the list, the drawing and the file.
@@ -48,7 +50,11 @@ pub fn figures(found: Defect, mesh: Mesh) -> Text {
   edges = found.sides.size.with_noun("edge", "edges")
   match found.kind {
     :skipped(skipped) => "Line {skipped.line} {reason_text(skipped.reason)}"
-    :hole(area, length) => "{area_text(area)} open, with a rim of {edges} and {length_text(length)}"
+    :hole(area, length) => {
+      // The area of a bent rim is that of its outline from one side, and it takes more to fill it.
+      bound = if is_flat(polygon(mesh, found.sides), length / 1000.0) { "" } else { "At least " }
+      "{bound}{area_text(area)} open, with a rim of {edges} and {length_text(length)}"
+    }
     :crack(length) => "{length_text(length / 2.0)} long, between {edges}"
     :flap(length) => "{length_text(length)} along {edges}"
     :seam(length, width, duplicates) => {
