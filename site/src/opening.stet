@@ -47,8 +47,9 @@ pub action open_files(files: List<File>) {
 pub fn dismiss_problem() { @problem = none }
 
 fn show(take next: Source, is_sample: Bool = false) {
+  // Someone who has mended a file and dropped it again wants to look at the same spot.
+  if is_sample or next.name != inspection.opened.name { viewpoint.start_over() }
   inspection.begin(next)
-  viewpoint.start_over()
   @is_sample = is_sample
   @problem = none
   @count += 1

@@ -33,7 +33,9 @@ fn spot_on(panel: Panel) -> Position? {
 pub fn aim(from: Camera, shown: Scene, lit: Highlight, is_reversed: Bool) -> Camera {
   places = lit.sides.map(side => shown.place(side.face, side.from))
     + lit.points.map(point => shown.point(point))
-  if places.is_empty() { return from }
+
+  // A point that no face uses may be miles away, and going there would lose the building.
+  if places.all(place => place.length() > 1.5) { return from }
   bounds = Bounds.from_points(places)
   radius = bounds.size().length() / 2.0
   zoom = if radius > 0.0 { (least_radius / radius).clamp(1.0, most_zoom) } else { 1.5 }

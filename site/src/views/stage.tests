@@ -94,3 +94,18 @@ test "the drawing's tools change the drawing, and no finding" {
   expect together != "" and apart != together and tab.attribute(hidden, "d") != apart
   expect tab.texts(css(".findings")) == findings
 }
+
+test "a mended file of the same name is seen from the same side" {
+  tab = open_with(closed_box.replace("f 3 4 8 7", "f 7 8 4 3"))
+  choose_defect(tab, "Reversed face")
+  drop_file(tab, "box.obj", closed_box)
+  expect not is_middle_amber(tab) and pick_middle(tab).starts_with("Face on line 12")
+}
+
+test "choosing a stray point doesn't lose the building" {
+  tab = open_with("{closed_box}\nv 9000 0 0")
+  tab.click(css(".line code", text: "v 9000 0 0"))
+  wait(1s)
+  expect tab.texts(css(".caption")) == ["Point #9 on line 15 · used by 0 faces"]
+  expect pick_middle(tab).starts_with("Face on line 10")
+}
