@@ -5,7 +5,7 @@ import ../inspection
 import ../opening
 import ../wording/defect_words { faces_text }
 import ../wording/measures { volume_text }
-import ../wording/verdict_words { explanation, footnote, headline }
+import ../wording/verdict_words { explanation, footnote, headline, overlap_warning }
 import ./defect_list { DefectList }
 import ./nearby_points { NearbyPoints }
 import ./shell_table { ShellTable }
@@ -72,9 +72,7 @@ view VerdictCard() {
     if findings.verdict is :watertight(volume) {
       <p class="volume">{volume_text(volume)}</p>
       if findings.model.shells.size > 1 {
-        <small>
-          "The sum of its shells, less any hollows. Where shells cut into each other, that space counts twice."
-        </small>
+        <small>{overlap_warning}</small>
       }
     }
     if footnote(findings, inspection.as_written) is some(words) { <p><strong>{words}</strong></p> }

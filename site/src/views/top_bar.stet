@@ -1,16 +1,27 @@
 // The page's name, and the ways to open a building.
+import browser
 import icons { Icon }
 import uploads
 import widgets/menus
 import ../inspection
 import ../opening
 import ../samples/samples { Sample }
+import ../wording/written_report { write_report }
+
+fn save_report() {
+  reach = inspection.reaches[inspection.reach_step]
+  text = write_report(inspection.opened, inspection.findings, inspection.as_written, reach)
+  Files.download(File([text], "{inspection.opened.name}.report.txt"))
+}
 
 pub view TopBar() {
   <header class="top-bar">
     <h1><Icon name={icons.droplets}/>"Is This Building Watertight?"</h1>
     <p class="muted">"Drop an OBJ or OFF file anywhere. It stays on your device."</p>
     <div class="row">
+      <button class="ghost" aria-label="Save report" on.click={save_report()}>
+        <Icon name={icons.download}/><span class="wide-only">"Save report"</span>
+      </button>
       <menus.Menu>
         view label() { "Samples" <Icon name={icons.chevron_down}/> }
         for sample in Sample.all {

@@ -3,6 +3,9 @@ import ../defects/report { Report }
 import ../rules/model { Shell }
 import ./defect_words { family_of }
 
+pub const overlap_warning = "The sum of its shells, less any hollows. "
+  + "If shells cut into each other, that space counts twice."
+
 pub fn headline(findings: Report) -> Text {
   match findings.verdict {
     :watertight(_) => if findings.merged_count > 0 {

@@ -1,0 +1,30 @@
+// The findings as plain text, to pass on to whoever can mend the file.
+import ../defects/report { Report }
+import ../reading/source { Source }
+import ./defect_words { advice, faces_text, figures, title }
+import ./measures { length_text, runs_of, volume_text }
+import ./verdict_words { explanation, footnote, headline, overlap_warning, shell_state }
+
+pub fn write_report(opened: Source, findings: Report, as_written: Report, reach: F64) -> Text {
+  var text = "{opened.name}: {headline(findings)}\n{explanation(findings)}\n"
+  if findings.verdict is :watertight(volume) {
+    text.add("Volume: {volume_text(volume)}\n")
+    if findings.model.shells.size > 1 { text.add("{overlap_warning}\n") }
+  }
+
+  if footnote(findings, as_written) is some(words) { text.add("{words}\n") }
+  text.add("Coordinates were read as meters, and nearby means within {length_text(reach)}.\n")
+  text.add("Points treated as another: {findings.merged_count}\n\n")
+  for index, shell in findings.model.shells {
+    volume = shell.volume.map(held => volume_text(held.abs())) else "No volume"
+    text.add("Shell {index + 1}: {faces_text(shell.faces.size)}. {shell_state(shell)}. {volume}.\n")
+  }
+
+  for index, found in findings.defects {
+    lines = runs_of(found.lines(opened.mesh)).map(run => run.label()).join(", ")
+    text.add("\n{index + 1}. {title(found)}. {figures(found, opened.mesh)}.\n")
+    text.add("   Lines: {lines}\n   {advice(found.kind)}\n")
+  }
+
+  text
+}
