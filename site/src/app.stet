@@ -2,9 +2,11 @@
 import site
 import uploads
 import extra/panes { Pane, Panes }
+import ./commands
 import ./opening
 import ./views/file_pane { FilePane }
 import ./views/findings_pane { FindingsPane }
+import ./views/guide { Guide }
 import ./views/stage { Stage }
 import ./views/top_bar { TopBar }
 
@@ -29,7 +31,11 @@ task follow_width {
 }
 
 view Page() {
-  <uploads.DropZone class="app" on.files={opening.open_files(value)}>
+  <uploads.DropZone
+    class="app"
+    on.files={opening.open_files(value)}
+    on.keydown={commands.press(event)}
+  >
     <TopBar/>
     <main>
       if @is_wide {
@@ -41,6 +47,7 @@ view Page() {
         for index in [1, 0, 2] { <Part index={index}/> }
       }
     </main>
+    if commands.shows_guide { <Guide/> }
   </uploads.DropZone>
 }
 

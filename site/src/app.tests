@@ -46,3 +46,8 @@ test "a file that's too large is refused before it's read" {
   tab = open_with("#".repeat(5_000_001))
   expect tab.has_text(css(".problem"), "box.obj is over 5 MB.")
 }
+
+test "clicking and typing at random breaks nothing" {
+  set_time_limit(120s)
+  open_tab("/").run_random_steps(80)
+}

@@ -6,7 +6,7 @@ import ./viewpoint
 // A line that's scrolled to has this many pixels of the file above it.
 const lead_in = 66.0
 
-pub type Origin = findings | drawing | file
+pub type Origin = findings | drawing | file | keys
 
 // Choosing a thing again lets go of it.
 pub fn choose(choice: Choice, origin: Origin) {
@@ -21,6 +21,15 @@ pub fn choose(choice: Choice, origin: Origin) {
   if origin != :file { scroll_to_line(line) }
   if origin != :drawing { viewpoint.face_the_choice() }
   if origin != :findings and choice is :defect(index) { Window.reveal_row("defects", "{index}") }
+}
+
+// It goes round from either end to the other.
+pub fn step_through_defects(step: Int) {
+  count = inspection.findings.defects.size
+  if count == 0 { return }
+  from = if inspection.chosen is some(:defect(index)) { index } else if step > 0 { -1 } else { 0 }
+  next = Choice.defect((from + step).floor_mod(count))
+  if inspection.chosen != next { choose(next, :keys) }
 }
 
 pub fn choose_at(x: F64, y: F64) {

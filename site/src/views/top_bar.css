@@ -14,6 +14,6 @@ h1 :global(svg) { color: var(--primary-text) }
 .problem { color: var(--ink); background: color-mix(in srgb, var(--bright) 12%, transparent) }
 .problem p { overflow-wrap: anywhere }
 
-@media (width < 64rem) {
+@media (width < 76rem) {
   .top-bar > p { display: none }
 }

@@ -3,6 +3,7 @@ import browser
 import icons { Icon }
 import uploads
 import widgets/menus
+import ../commands
 import ../inspection
 import ../opening
 import ../samples/samples { Sample }
@@ -19,6 +20,9 @@ pub view TopBar() {
     <h1><Icon name={icons.droplets}/>"Is This Building Watertight?"</h1>
     <p class="muted">"Drop an OBJ or OFF file anywhere. It stays on your device."</p>
     <div class="row">
+      <button class="ghost" aria-label="Guide" on.click={commands.run(:guide)}>
+        <Icon name={icons.book_open}/><span class="wide-only">"Guide"</span>
+      </button>
       <button class="ghost" aria-label="Save report" on.click={save_report()}>
         <Icon name={icons.download}/><span class="wide-only">"Save report"</span>
       </button>

@@ -1,0 +1,30 @@
+import test_tabs { BrowserTab, css, open_tab }
+import ./steps { closed_box, marked_lines, open_with }
+
+with test_tabs
+
+fn chosen_after(tab: BrowserTab, key: Str) -> Text {
+  tab.press(key)
+  tab.texts(css(".defect.chosen .pin")).join("")
+}
+
+test "the keys step round the defects, and Escape lets go" {
+  tab = open_tab("/")
+  expect ["n", "n", "p", "p", "n", "escape", "p"].map(key => chosen_after(tab, key))
+    == ["1", "2", "1", "5", "1", "", "5"]
+}
+
+test "stepping does nothing when there are no defects" {
+  tab = open_with(closed_box)
+  expect chosen_after(tab, "n") == "" and marked_lines(tab) == ""
+}
+
+test "the guide opens from its button or its key" {
+  tab = open_tab("/")
+  tab.click("Guide")
+  expect tab.is_visible("How to read this page")
+  tab.click("Close")
+  expect not tab.is_visible("How to read this page")
+  tab.press("?")
+  expect tab.is_visible("How to read this page")
+}
