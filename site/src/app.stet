@@ -15,10 +15,16 @@ const config = site.Config { base: "./" }
 // The style sheets change at the same width.
 const wide_screen = "(min-width: 64rem)"
 
-const layout = [
+// In a small window, the file gives up some of its room to the drawing.
+var layout = [
   Pane { label: "Findings", size: 380, least: 320 },
   Pane { label: "Drawing", least: 300 },
-  Pane { label: "File", size: 370, least: 240, collapses: true },
+  Pane {
+    label: "File",
+    size: if Window.size().0 < 1280 { 260 } else { 370 },
+    least: 240,
+    collapses: true,
+  },
 ]
 
 var is_wide = Window.matches_media(wide_screen)
@@ -39,7 +45,7 @@ view Page() {
     <TopBar/>
     <main>
       if @is_wide {
-        <Panes panes={layout}>
+        <Panes panes={@layout}>
           view pane(index) { <Part index={index}/> }
         </Panes>
       } else {

@@ -61,7 +61,7 @@ fn to_byte(level: F64) -> u8 { u8(level.to_int_clamped(0, 255)) }
 // A face's inks between its stripes and on them. The lamp is over the viewer's left shoulder.
 fn light(finish: Finish, normal: Position, lens: Lens) -> (Ink, Ink) {
   is_front = normal.dot(lens.back) > 0.0
-  lamp = lens.back * 0.66 + lens.up * 0.55 - lens.right * 0.51
+  lamp = lens.back * 0.83 + lens.up * 0.4 - lens.right * 0.39
   facing = if is_front { normal.dot(lamp) } else { -normal.dot(lamp) }
   lit = (if is_front { finish.front } else { finish.back }) * (0.72 + 0.3 * facing)
   (Ink(lit), Ink(if finish.is_striped { lit * 0.78 } else { lit }))
@@ -94,7 +94,9 @@ fn paint_shadow(edit pixels: List<u8>, shown: Scene, lens: Lens, front: Raster) 
         lens.project(a + ray * (a.z - shown.ground)),
         lens.project(b + ray * (b.z - shown.ground)),
         lens.project(c + ray * (c.z - shown.ground)),
-        pixel => pixels[4 * pixel + 3] = shadow_opacity,
+        pixel => {
+          if front.owners[pixel] == nothing { pixels[4 * pixel + 3] = shadow_opacity }
+        },
       )
     }
   }

@@ -49,3 +49,11 @@ test "a line that passes behind a box is hidden for just its width, and is cut o
   expect drawn.visible == "M0 50L36 50M64 50L100 50"
   expect drawn.hidden == "M36 50L64 50"
 }
+
+test "a floor isn't mistaken for the shadow that lies in the same plane" {
+  floor = without(box(), [1, 2, 3, 4, 5])
+  shown = Scene(floor, Model.as_written(floor))
+  above = Camera {}.lens(Frame { width: 100, height: 100 })
+  pixels = paint(shown, above, find_front_faces(shown, above), choose_finishes(shown, []), [])
+  expect pixels[4 * (50 * 100 + 50) + 3] == 255
+}

@@ -8,4 +8,9 @@
   pointer-events: none;
 }
 
-.caption span { padding: 0.2rem 0.5rem; border-radius: 0.4rem; background: #0e2238cc; box-decoration-break: clone }
+.caption > span {
+  padding: 0.2rem 0.5rem;
+  border-radius: 0.4rem;
+  background: #0e2238cc;
+  box-decoration-break: clone;
+}

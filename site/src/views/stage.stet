@@ -26,7 +26,8 @@ pub view Stage() {
         <span>{caption_of(choice, inspection.opened.mesh, inspection.findings)}</span>
       } else {
         <span>
-          "Drag to turn · Pick a face to find its line · {length_text(grid_meters(viewpoint.shown))} grid"
+          "Drag to turn · Pick a face to find its line"
+          <span class="wide-only">" · {length_text(grid_meters(viewpoint.shown))} grid"</span>
         </span>
       }
     </p>
