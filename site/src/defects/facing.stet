@@ -1,5 +1,5 @@
 // Finds the faces that point the wrong way.
-import ../rules/geometry { signed_volume, total_area }
+import ../rules/geometry { area_vector, signed_volume, total_area }
 import ../rules/groups { connected_groups }
 import ../rules/mesh { Mesh }
 import ../rules/model { area_of, polygon }
@@ -23,37 +23,39 @@ pub fn find_facing_defects(mesh: Mesh, surface: Surface) -> List<Defect> {
     if patch.is_one_sided {
       sides = patch.faces.flat_map(face => surface.faces[face])
       defects.push(Defect.along(:one_sided, sides.filter(side => surface.joint(side) is :clashing)))
-      continue
-    }
-
-    outward = bulge(skins[i])
-    if patch.is_closed and outward.abs() < least_closed_bulge {
+    } else if patch.is_closed and bulge(skins[i]).abs() < least_closed_bulge {
       defects.push(Defect { kind: :flat, faces: patch.faces })
-      continue
-    }
-
-    opposed = patch.faces.filter(face => found.is_opposed[face])
-    agreeing = patch.faces.filter(face => not found.is_opposed[face])
-    is_first_right = if patch.is_closed {
-      (outward > 0.0) != hollows[i]
-    } else if not opposed.is_empty() and outward.abs() >= least_open_bulge {
-      outward > 0.0
     } else {
-      // An open patch that curves inward may be a courtyard, so it's left alone if it agrees.
-      area_of(mesh, surface, agreeing) >= area_of(mesh, surface, opposed)
-    }
-
-    if opposed.is_empty() and not is_first_right {
-      defects.push(Defect {
-        kind: if hollows[i] { :buried } else { :inside_out },
-        faces: patch.faces,
-      })
-    } else {
-      reversed.extend(if is_first_right { opposed } else { agreeing })
+      is_right = is_first_face_right(patch, skins[i], hollows[i], found.is_opposed)
+      wrong = patch.faces.filter(face => found.is_opposed[face] == is_right)
+      if wrong.size < patch.faces.size {
+        reversed.extend(wrong)
+      } else {
+        defects.push(Defect { kind: if hollows[i] { :buried } else { :inside_out }, faces: wrong })
+      }
     }
   }
 
   defects + group_reversed(mesh, surface, reversed)
+}
+
+// For a closed patch this is certain, and for an open one it's a guess.
+fn is_first_face_right(patch: Patch, skin: Skin, is_hollow: Bool, is_opposed: [Bool]) -> Bool {
+  outward = bulge(skin)
+  if patch.is_closed { return (outward > 0.0) != is_hollow }
+
+  // An open patch that curves inward may be a courtyard, so it's left alone if it agrees.
+  if not patch.faces.any(face => is_opposed[face]) { return true }
+  if outward.abs() >= least_open_bulge { return outward > 0.0 }
+
+  // The larger area wins.
+  var lead = 0.0
+  for i, face in patch.faces {
+    area = area_vector(skin[i]).length()
+    lead += if is_opposed[face] { -area } else { area }
+  }
+
+  lead >= 0.0
 }
 
 // The patch as it would be if every face agreed with its first.

@@ -1,7 +1,7 @@
 // Ties the lists, the drawing and the file together: what a choice in one points to in the others.
 import ../rules/mesh { Mesh }
 import ../rules/sides { Side }
-import ./defect { ascending }
+import ./defect { Defect, ascending }
 import ./report { Report }
 
 // Each case has an index into the report or the mesh.
@@ -19,26 +19,7 @@ pub data Highlight {
 pub fn highlight_of(choice: Choice, mesh: Mesh, findings: Report) -> Highlight {
   outlines = findings.model.surface.faces
   match choice {
-    :defect(index) => {
-      found = findings.defects[index]
-      if found.sides.is_empty() {
-        Highlight { ..whole_faces(found.faces, mesh, outlines), lines: found.lines(mesh) }
-      } else {
-        faces: List<Size> = if found.kind is :crowded_edge | :doubled_edge {
-          found.faces
-        } else {
-          []
-        }
-
-        Highlight {
-          faces,
-          sides: found.sides,
-          points: found.points,
-          lines: found.lines(mesh),
-          is_rim: found.kind is :hole(_, _),
-        }
-      }
-    }
+    :defect(index) => highlight_defect(findings.defects[index], mesh, outlines)
     :shell(index) => whole_faces(findings.model.shells[index].faces, mesh, outlines)
     :face(face) => {
       points = ascending(mesh.faces[face].corners)
@@ -51,6 +32,18 @@ pub fn highlight_of(choice: Choice, mesh: Mesh, findings: Report) -> Highlight {
     }
     :point(point) => Highlight { points: [point], lines: mesh.lines_of([point], []) }
   }
+}
+
+fn highlight_defect(found: Defect, mesh: Mesh, outlines: [List<Side>]) -> Highlight {
+  lines = found.lines(mesh)
+  if found.sides.is_empty() {
+    return Highlight { ..whole_faces(found.faces, mesh, outlines), lines }
+  }
+
+  // The faces round a gap or a seam are sound, so only its edges are lit.
+  faces: List<Size> = if found.kind is :crowded_edge | :doubled_edge { found.faces } else { [] }
+  is_rim = found.kind is :hole(_, _)
+  Highlight { faces, sides: found.sides, points: found.points, lines, is_rim }
 }
 
 fn whole_faces(faces: [Size], mesh: Mesh, outlines: [List<Side>]) -> Highlight {

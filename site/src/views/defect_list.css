@@ -14,7 +14,12 @@
 .summary .pin { grid-row: span 2; align-self: start; margin-top: 0.15rem }
 .summary small { color: var(--muted-foreground) }
 .summary:hover { background: var(--muted) }
-.chosen { border-color: var(--bright); background: color-mix(in srgb, var(--bright) 8%, transparent) }
+
+.chosen {
+  border-color: var(--bright);
+  background: color-mix(in srgb, var(--bright) 8%, transparent);
+}
+
 .chosen .summary { background: none }
 .details { display: grid; gap: 0.5rem; padding: 0 0.75rem 0.75rem 2.65rem; font-size: 0.85rem }
 .line-links { display: flex; flex-wrap: wrap; align-items: center; gap: 0.3rem }

@@ -12,7 +12,14 @@
 .file strong { overflow-wrap: anywhere }
 .file .badge { margin-inline-start: auto }
 h2 { display: flex; align-items: center; gap: 0.4rem; color: var(--ink); font-size: 1.5rem }
-.volume { font-size: 1.9rem; font-weight: 650; line-height: 1.2; font-variant-numeric: tabular-nums }
+
+.volume {
+  font-size: 1.9rem;
+  font-weight: 650;
+  line-height: 1.2;
+  font-variant-numeric: tabular-nums;
+}
+
 .listing { margin: 0; padding: 0.5rem 0 0 }
 
 @media screen and (width >= 64rem) {

@@ -1,17 +1,17 @@
 // The drawing of the building: a canvas for its faces, under an SVG for its lines.
 import browser
 import extra/gestures
+import ../choosing
 import ../drawing/finishes { choose_finishes, hang_veils, light_up }
+import ../drawing/ground { grid_meters }
 import ../drawing/painting { paint }
 import ../inspection
 import ../viewpoint
-import ../choosing
 import ../wording/caption { caption_of }
+import ../wording/measures { length_text }
 import ./callouts { Callouts }
 import ./linework { Linework }
 import ./view_tools { ViewTools }
-import ../drawing/ground { grid_meters }
-import ../wording/measures { length_text }
 
 // An arrow key turns the building as far as a drag of this many pixels.
 const key_step = 30.0

@@ -11,7 +11,13 @@
   pointer-events: none;
 }
 
-.tools > * { color: inherit; background: #0e2238cc; box-shadow: 0 0 0 1px #ffffff30; pointer-events: auto }
+.tools > * {
+  color: inherit;
+  background: #0e2238cc;
+  box-shadow: 0 0 0 1px #ffffff30;
+  pointer-events: auto;
+}
+
 .tools > [aria-pressed="true"] { color: #0e2238; background: #dce8f5 }
 
 label {
