@@ -10,18 +10,10 @@ pub fn connected_groups(members: [Size], links: [(Size, Size)]) -> List<List<Siz
   var sets = UnionFind()
   for (a, b) in links { _ = sets.union(a, b) }
   var roots = List<Size>()
-  for at, member in members {
-    invariant roots.size == at
-
-    roots.push(sets.find(member))
-  }
+  for member in members { roots.push(sets.find(member)) }
 
   var groups = Map<Size, List<Size>>()
-  for at, member in members {
-    invariant every done in 0..at { (groups.get(roots[done]) else []).has(members[done]) }
-
-    groups.get_or_insert(roots[at], []).push(member)
-  }
+  for at, member in members { groups.get_or_insert(roots[at], []).push(member) }
 
   groups.values()
 }

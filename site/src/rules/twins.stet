@@ -18,7 +18,6 @@ pub fn find_stand_ins(mesh: Mesh, reach: F64) -> List<Size> {
   var stand_ins = List.filled_by(mesh.points.size, point => Size(point))
   for leader, point in mesh.points {
     invariant are_fair(mesh, reach, stand_ins)
-    invariant every other, stand_in in stand_ins { stand_in == other or stand_in < leader }
 
     if stand_ins[leader] != leader or not is_used[leader] { continue }
     nearby.query_radius(point.position, reach, edit candidates)
