@@ -62,3 +62,10 @@ test "a face that sticks out from an edge is a flap" {
   add_face(edit mesh, [4, 8, 9, 5])
   expect kinds(mesh) == [:flap(4.0)]
 }
+
+test "an edge between two copies of a point belongs to their seam" {
+  var mesh = box()
+  add_point(edit mesh, at(0, 0, 5))
+  mesh.faces[1].corners = [4, 8, 5, 6, 7]
+  expect kinds(mesh) == [:seam(2.0, 0.0, 1)]
+}

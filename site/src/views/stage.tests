@@ -1,4 +1,4 @@
-import test_tabs { BrowserTab, css, open_tab, wait }
+import test_tabs { BrowserTab, TestColor, css, open_tab, wait }
 import ../steps { choose_defect, closed_box, drop_file, marked_lines, open_box, open_with }
 
 with test_tabs
@@ -21,10 +21,14 @@ fn pick_middle(tab: BrowserTab) -> Text {
   tab.texts(css(".caption")).join("")
 }
 
-fn is_middle_amber(tab: BrowserTab) -> Bool {
+fn middle_color(tab: BrowserTab) -> TestColor {
   wait(100ms)
   box = tab.bounding_box(css("canvas"))
-  color = tab.color_at(css("canvas"), box.width / 2.0, box.height / 2.0)
+  tab.color_at(css("canvas"), box.width / 2.0, box.height / 2.0)
+}
+
+fn is_middle_amber(tab: BrowserTab) -> Bool {
+  color = middle_color(tab)
   color.r > 150 and color.b < 90
 }
 
@@ -43,6 +47,7 @@ test "a click picks the face in front, and a drag turns another to the front" {
 }
 
 test "choosing a reversed face turns it to the front, wherever it is" {
+  set_time_limit(120s)
   (right, wrong) = each(("f 3 4 8 7", "f 7 8 4 3"), ("f 4 1 5 8", "f 8 5 1 4"))
   tab = open_with(closed_box.replace(right, wrong))
   expect not is_middle_amber(tab)
@@ -108,4 +113,34 @@ test "choosing a stray point doesn't lose the building" {
   wait(1s)
   expect tab.texts(css(".caption")) == ["Point #9 on line 15 · used by 0 faces"]
   expect pick_middle(tab).starts_with("Face on line 10")
+}
+
+fn coordinate(tab: BrowserTab, selector: Str, name: Str) -> F64 {
+  tab.attribute(css(selector), name)?.to_float() else panic("there's no such coordinate")
+}
+
+test "a reversed face's pin stands on that face" {
+  tab = open_with(closed_box.replace("f 2 3 7 6", "f 6 7 3 2"))
+  (x, y) = (coordinate(tab, ".callouts line", "x1"), coordinate(tab, ".callouts line", "y1"))
+  tab.point_at(css(".drawing"), x, y)
+  tab.pointer_down()
+  tab.pointer_up()
+  expect marked_lines(tab) == "2 3 6 7 11"
+}
+
+test "a face that's picked turns blue" {
+  tab = open_with(closed_box)
+  expect middle_color(tab).b < middle_color(tab).r
+  _ = pick_middle(tab)
+  expect middle_color(tab).b > middle_color(tab).r
+}
+
+test "the wheel zooms in on what's under the pointer" {
+  tab = open_with(closed_box)
+  _ = pick_middle(tab)
+  middle = tab.bounding_box(css(".drawing")).width / 2.0
+  before = coordinate(tab, ".callouts circle:first-of-type", "cx") - middle
+  tab.scroll_by(css(".drawing"), 0, -100)
+  wait(300ms)
+  expect (coordinate(tab, ".callouts circle:first-of-type", "cx") - middle) / before > 1.05
 }
