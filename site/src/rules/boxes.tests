@@ -42,6 +42,31 @@ pub fn box() -> Mesh {
   mesh
 }
 
+// The floor, the flat roof, and then a wall from each corner. They face outward if the corners run
+// counterclockwise.
+pub fn block(corners: [(F64, F64)], height: F64) -> Mesh {
+  var mesh = Mesh {}
+  for z in [0.0, height] {
+    for (x, y) in corners { add_point(edit mesh, at(x, y, z)) }
+  }
+
+  count = corners.size
+  floor = List.filled_by(count, i => Size(i))
+  add_face(edit mesh, floor.reversed())
+  add_face(edit mesh, floor.map(i => count + i))
+  for i in floor {
+    next = (i + 1) % count
+    add_face(edit mesh, [i, next, count + next, count + i])
+  }
+
+  mesh
+}
+
+pub fn moved(take mesh: Mesh, move: fn(Position) -> Position) -> Mesh {
+  for edit point in mesh.points { point.position = move(point.position) }
+  mesh
+}
+
 pub fn flipped(take mesh: Mesh, faces: [Size]) -> Mesh {
   for face in faces { mesh.faces[face].corners.reverse() }
   mesh

@@ -1,4 +1,4 @@
-import test_tabs { BrowserTab, TestColor, css, open_tab, wait }
+import test_tabs { BrowserTab, TestColor, css, in_row, open_tab, wait }
 import ../steps { choose_defect, closed_box, drop_file, marked_lines, open_box, open_with }
 
 with test_tabs
@@ -143,4 +143,40 @@ test "the wheel zooms in on what's under the pointer" {
   tab.scroll_by(css(".drawing"), 0, -100)
   wait(300ms)
   expect (coordinate(tab, ".callouts circle:first-of-type", "cx") - middle) / before > 1.05
+}
+
+// Whether the first defect's pin is unfaded, with a red stripe within five pixels of its foot.
+fn shows_first_hole(tab: BrowserTab) -> Bool {
+  wait(1s)
+  (x, y) = (
+    coordinate(tab, ".callouts line:first-of-type", "x1"),
+    coordinate(tab, ".callouts line:first-of-type", "y1"),
+  )
+  colors = [-4.0, -2.0, 0.0, 2.0, 4.0].map(dx => tab.color_at(css("canvas"), x + dx, y))
+  tab.texts(css(".flag:not(.behind) .pin")).has("1")
+    and colors.any(color => Int(color.r) > Int(color.g) + 60)
+}
+
+test "the chapel's hole is shown when it's picked in the list, by the keys or in the file" {
+  set_time_limit(120s)
+  tab = open_tab("/")
+  choose_defect(tab, "Hole")
+  expect shows_first_hole(tab)
+  for is_by_keys in [true, false] {
+    tab.press("escape")
+    for _ in 0..2 { drag_by(tab, 196.0, 0.0) }
+    expect not shows_first_hole(tab)
+    if is_by_keys { tab.press("n") } else { tab.click(in_row("#13", "Defect 1: Hole")) }
+    expect shows_first_hole(tab)
+  }
+}
+
+test "picking a hole's pin in the drawing leaves the view where it is" {
+  tab = open_tab("/")
+  edges = css(".plain-edges .in-front")
+  expect shows_first_hole(tab)
+  before = tab.attribute(edges, "d")
+  tab.click(css(".flag .pin", text: "1"))
+  expect shows_first_hole(tab) and tab.texts(css(".defect.chosen strong")) == ["Hole"]
+  expect tab.attribute(edges, "d") == before
 }
