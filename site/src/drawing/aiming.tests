@@ -1,6 +1,7 @@
 import ../defects/report { Report }
 import ../defects/selection { highlight_of }
-import ../rules/boxes { at, block, flipped, moved, without }
+import ../rules/boxes { add_box, add_face, add_point, at, block, flipped, moved, without }
+import ../rules/geometry { area_vector }
 import ../rules/mesh { Mesh }
 import ./camera { Frame }
 import ./finishes { choose_finishes, hang_veils }
@@ -10,17 +11,20 @@ import ./scene { UpAxis }
 // It's smaller than a phone's, so anything that shows here has pixels to spare.
 const frame = Frame { width: 240, height: 240 }
 
-// What's drawn once a hole has been picked. `hatched` counts the pixels that its hatching changes.
+// What's drawn of a hole. `hatched` counts the pixels that its hatching changes.
 data Picture { camera: Camera, has_clear_pin: Bool, hatched: Int }
 
 fn Picture.shows_hole(self) -> Bool { @has_clear_pin and @hatched >= 10 }
 
 fn pick(mesh: Mesh, index: Size = 0, from: Camera = Camera {}, up: UpAxis = :z) -> Picture {
   findings = Report.as_written(mesh, 0.001)
-  hole = findings.defects[index]
-  if hole.kind is not :hole(_, _) { panic("that defect isn't a hole") }
   shown = Scene(mesh, findings.model, up: up)
   camera = aim(from, shown, highlight_of(:defect(index), mesh, findings), false)
+  draw(shown, findings.defects[index], camera)
+}
+
+fn draw(shown: Scene, hole: Defect, camera: Camera) -> Picture {
+  if hole.kind is not :hole(_, _) { panic("that defect isn't a hole") }
   lens = camera.lens(frame)
   front = find_front_faces(shown, lens)
   foot = lens.project(pin_place(hole, shown) else panic("the hole has no pin"))
@@ -66,4 +70,142 @@ test "each inner wall that's missing from an L-shaped block is shown" {
 test "each face that's missing from a U-shaped block is shown" {
   mesh = block([(0, 0), (30, 0), (30, 20), (22, 20), (22, 8), (8, 8), (8, 20), (0, 20)], 6)
   expect pick(without(mesh, [each(0..10)])).shows_hole()
+}
+
+// A building on a plan of three plots by three, each with its own number of floors. Nothing
+// overhangs, so every face is open to view, if only down an alley or a light well.
+table Width | meters: F64 {
+  room      | 6.0
+  hall      | 15.0
+  alley     | 1.0
+}
+
+type Floors = Int where 0 <= it <= 3
+type Row = (Floors, Floors, Floors)
+data Plan { floors: (Row, Row, Row), across: (Width, Width, Width), along: (Width, Width, Width) }
+
+fn Plan.is_built(self, cell: Position) -> Bool {
+  (x, y, z) = (cell.x.to_int_clamped(), cell.y.to_int_clamped(), cell.z.to_int_clamped())
+  row = [@floors.0, @floors.1, @floors.2].get(y) else return false
+  floors = [row.0, row.1, row.2].get(x) else return false
+
+  // The first plot is never empty, so that there's always a building.
+  0 <= z < floors or cell == Position.zero()
+}
+
+fn Plan.mesh(self) -> Mesh {
+  var mesh = Mesh {}
+  for i in 0..27 {
+    cell = at(F64(i % 3), F64(i / 3 % 3), F64(i / 9))
+    if not @is_built(cell) { continue }
+    var cube = Mesh {}
+    add_box(edit cube, cell, at(1, 1, 1))
+    for face in 0..6 {
+      corners = corners_of(cube, face)
+      if not @is_built(cell + area_vector(corners)) { add_joined_face(edit mesh, corners) }
+    }
+  }
+
+  moved(mesh, place => at(offset(@across, place.x), offset(@along, place.y), 4.0 * place.z))
+}
+
+fn offset(widths: (Width, Width, Width), plots: F64) -> F64 {
+  [widths.0, widths.1, widths.2][..plots.to_int_clamped()].sum(width => width.meters)
+}
+
+fn corners_of(mesh: Mesh, face: Size) -> List<Position> {
+  mesh.faces[face].corners.map(corner => mesh.position(corner))
+}
+
+fn add_joined_face(edit mesh: Mesh, corners: [Position]) {
+  var ring = List<Size>()
+  for corner in corners {
+    known = mesh.points.find_where(point => point.position == corner)
+    ring.push(known else mesh.points.size)
+    if known is none { add_point(edit mesh, corner) }
+  }
+
+  add_face(edit mesh, ring)
+}
+
+fn turned(mesh: Mesh, radians: F64) -> Mesh {
+  (cos, sin) = (radians.cos(), radians.sin())
+  moved(mesh, place => at(place.x * cos - place.y * sin, place.x * sin + place.y * cos, place.z))
+}
+
+// A way that the drawing may have been left.
+data Pose { yaw: u8, pitch: i8, is_close: Bool }
+
+fn Pose.camera(self) -> Camera {
+  Camera {
+    yaw: F64(@yaw),
+    pitch: 1.57 * F64(@pitch).sin(),
+    zoom: if @is_close { 3.0 } else { 1.0 },
+  }
+}
+
+test "a missing face is shown from outside, whatever the building and wherever the camera was" (
+  plan: Plan,
+  missing: u8,
+  reversed: List<u8>,
+  has_floor: Bool,
+  bearing: u8,
+  up: UpAxis,
+  from: Pose,
+) {
+  set_time_limit(120s)
+  whole = turned(plan.mesh(), F64(bearing))
+  count = whole.faces.size
+  face = Int(missing) % count
+  corners = corners_of(whole, face)
+
+  // With no floor, the hole can be seen from indoors too.
+  floors = List
+    .filled_by(count, i => Size(i))
+    .filter(other => corners_of(whole, other).all(corner => corner.z == 0.0))
+  var gone: List<Size> = [face]
+  if not has_floor and corners.all(corner => corner.z > 0.0) { gone.extend(floors) }
+  var mesh = without(flipped(whole, reversed.map(other => Size(Int(other) % count))), gone)
+  if up == :y { mesh = moved(mesh, place => at(place.x, place.z, -place.y)) }
+
+  // Where two plots touch only at an edge, what's missing is listed as a free edge, and not a hole.
+  index = Report.as_written(mesh, 0.001).defects.find_where(found => {
+    found.kind is :hole(_, _) and found.points == whole.faces[face].corners.sorted()
+  }) else return
+
+  seen = pick(mesh, index: index, from: from.camera(), up: up)
+  expect seen.shows_hole()
+  expect seen.camera.lens(frame).back.dot(area_vector(corners)) > 0.0
+  expect (seen.camera.pitch < 0.0) == floors.has(face)
+}
+
+type Meters = Int where 0 <= it <= 24
+data Neighbor { low: (Meters, Meters, Meters), size: (Meters, Meters, Meters) }
+
+test "picking a hole that's in view never hides it, whatever stands round it or cuts through it" (
+  plan: Plan,
+  missing: (u8, u8),
+  neighbors: List<Neighbor>,
+  from: Pose,
+) {
+  set_time_limit(120s)
+  var mesh = plan.mesh()
+  for face in [missing.0, missing.1] { mesh = without(mesh, [Int(face) % mesh.faces.size]) }
+  for neighbor in neighbors {
+    (low, size) = (neighbor.low, neighbor.size)
+    add_box(
+      edit mesh,
+      at(F64(low.0 - 6), F64(low.1 - 6), F64(low.2 - 6)),
+      at(F64(size.0 + 1), F64(size.1 + 1), F64(size.2 + 1)),
+    )
+  }
+
+  findings = Report.as_written(mesh, 0.001)
+  for index, found in findings.defects {
+    if found.kind is not :hole(_, _) { continue }
+    before = draw(Scene(mesh, findings.model), found, from.camera())
+    after = pick(mesh, index: index, from: from.camera())
+    if before.shows_hole() { expect after.shows_hole() }
+    if before.hatched >= 10 { expect after.hatched >= 10 }
+  }
 }
