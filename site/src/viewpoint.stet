@@ -1,6 +1,6 @@
 // How the building is being looked at, and what can be seen from there.
 import extra/gestures { Motion }
-import ./drawing/aiming { aim }
+import ./drawing/aiming { aim, aim_at_hole }
 import ./drawing/camera { Camera, Frame }
 import ./drawing/painting { find_front_faces }
 import ./drawing/scene { Scene, UpAxis }
@@ -76,7 +76,12 @@ pub fn toggle_up() {
 }
 
 pub fn face_the_choice() {
-  fly_to(aim(@eye, @shown, inspection.lit, inspection.chosen_family == :facing))
+  defects = inspection.findings.defects
+  if inspection.chosen is some(:defect(index)) and defects[index].kind is :hole(_, _) {
+    fly_to(aim_at_hole(@eye, @frame, @shown, defects[index], defects))
+  } else {
+    fly_to(aim(@eye, @shown, inspection.lit, inspection.chosen_family == :facing))
+  }
 }
 
 action fly_to(goal: Camera) {

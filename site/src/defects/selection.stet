@@ -13,7 +13,6 @@ pub data Highlight {
   sides: List<Side> = [],
   points: List<Size> = [],
   lines: List<Int> = [],
-  is_rim: Bool = false,
 }
 
 pub fn highlight_of(choice: Choice, mesh: Mesh, findings: Report) -> Highlight {
@@ -42,8 +41,7 @@ fn highlight_defect(found: Defect, mesh: Mesh, outlines: [List<Side>]) -> Highli
 
   // The faces round a gap or a seam are sound, so only its edges are lit.
   faces: List<Size> = if found.kind is :crowded_edge | :doubled_edge { found.faces } else { [] }
-  is_rim = found.kind is :hole(_, _)
-  Highlight { faces, sides: found.sides, points: found.points, lines, is_rim }
+  Highlight { faces, sides: found.sides, points: found.points, lines }
 }
 
 fn whole_faces(faces: [Size], mesh: Mesh, outlines: [List<Side>]) -> Highlight {

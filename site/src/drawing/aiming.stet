@@ -4,8 +4,11 @@ import ../defects/defect { Defect }
 import ../defects/selection { Highlight }
 import ../rules/geometry { middle }
 import ../rules/mesh { Position }
-import ./camera { Camera, most_zoom }
+import ./camera { Camera, Frame, Lens, most_zoom }
+import ./painting { find_front_faces }
 import ./scene { Panel, Scene }
+import ./sightlines { Sightlines }
+import ./vantage { find_vantage }
 
 // Something small is enlarged until it looks about this large, where the whole building is 1.
 const least_radius = 0.22
@@ -36,39 +39,70 @@ pub fn aim(from: Camera, shown: Scene, lit: Highlight, is_reversed: Bool) -> Cam
 
   // A point that no face uses may be miles away, and going there would lose the building.
   if places.all(place => place.length() > 1.5) { return from }
-  bounds = Bounds.from_points(places)
-  radius = bounds.size().length() / 2.0
-  zoom = if radius > 0.0 { (least_radius / radius).clamp(1.0, most_zoom) } else { 1.5 }
+  center = Bounds.from_points(places).center()
+  outward = if lit.faces is [face] {
+    shown.panels[face].normal * (if is_reversed { -1.0 } else { 1.0 })
+  } else {
+    Position { ..center, z: 0.0 }.normalize_or_zero()
+  }
 
-  // The nearer the camera goes, the more it leaves the building's middle for the thing's own.
-  target = bounds.center() * (1.0 - 1.0 / (zoom * zoom))
-  outward = outward_direction(shown, lit, is_reversed, bounds.center())
+  framing(facing(from, outward), places)
+}
+
+// A rim doesn't say which of its sides is outdoors, or what stands in the way, so this looks.
+pub fn aim_at_hole(
+  from: Camera,
+  frame: Frame,
+  shown: Scene,
+  hole: Defect,
+  defects: [Defect],
+) -> Camera {
+  veil = shown.panel(hole.sides)
+  pin = spot_on(veil) else return from
+
+  // The side that's away from the building's middle is only the first to be tried.
+  is_away = veil.normal.dot(Bounds.from_points(veil.corners).center()) >= 0.0
+  away = if is_away { veil.normal } else { -veil.normal }
+  usual = [away, -away].map(side => framing(facing(from, side), veil.corners))
+
+  found = find_vantage(Sightlines(shown, hole, defects), veil, pin, usual, from) else {
+    return if shows_any_of(veil, shown, from.lens(frame)) { from } else { usual[0] }
+  }
+
+  whole = framing(found.view, veil.corners)
+  if found.least_zoom() <= whole.zoom { whole } else { closing_in(whole, pin, found.least_zoom()) }
+}
+
+fn shows_any_of(veil: Panel, shown: Scene, lens: Lens) -> Bool {
+  front = find_front_faces(shown, lens)
+  var shows = false
+  for (a, b, c) in veil.triangles {
+    front.each_in_front(lens.project(a), lens.project(b), lens.project(c), _ => { shows = true })
+  }
+
+  shows
+}
+
+fn facing(from: Camera, outward: Position) -> Camera {
   Camera {
+    ..from,
     yaw: if outward.xy().length() > 0.3 {
       outward.x.atan2(-outward.y) + sidestep
     } else {
       from.yaw
     },
     pitch: if outward.z < -0.7 { -0.6 } else { 0.6 },
-    zoom,
-    target,
   }
 }
 
-fn outward_direction(
-  shown: Scene,
-  lit: Highlight,
-  is_reversed: Bool,
-  center: Position,
-) -> Position {
-  if lit.faces is [face] {
-    return shown.panels[face].normal * (if is_reversed { -1.0 } else { 1.0 })
-  }
+fn framing(from: Camera, places: [Position]) -> Camera {
+  bounds = Bounds.from_points(places)
+  radius = bounds.size().length() / 2.0
+  closing_in(from, bounds.center(), if radius > 0.0 { least_radius / radius } else { 1.5 })
+}
 
-  if lit.is_rim {
-    normal = shown.panel(lit.sides).normal
-    return normal * normal.dot(center).sign()
-  }
-
-  Position { ..center, z: 0.0 }.normalize_or_zero()
+// The nearer the camera goes, the more it leaves the building's middle for the thing's own.
+fn closing_in(from: Camera, center: Position, wanted_zoom: F64) -> Camera {
+  zoom = wanted_zoom.clamp(1.0, most_zoom)
+  Camera { ..from, zoom, target: center * (1.0 - 1.0 / (zoom * zoom)) }
 }

@@ -1,5 +1,4 @@
 import ../defects/report { Report }
-import ../defects/selection { highlight_of }
 import ../rules/boxes { add_box, add_face, add_point, at, block, flipped, moved, without }
 import ../rules/geometry { area_vector }
 import ../rules/mesh { Mesh }
@@ -19,7 +18,7 @@ fn Picture.shows_hole(self) -> Bool { @has_clear_pin and @hatched >= 10 }
 fn pick(mesh: Mesh, index: Size = 0, from: Camera = Camera {}, up: UpAxis = :z) -> Picture {
   findings = Report.as_written(mesh, 0.001)
   shown = Scene(mesh, findings.model, up: up)
-  camera = aim(from, shown, highlight_of(:defect(index), mesh, findings), false)
+  camera = aim_at_hole(from, frame, shown, findings.defects[index], findings.defects)
   draw(shown, findings.defects[index], camera)
 }
 
@@ -133,6 +132,18 @@ fn turned(mesh: Mesh, radians: F64) -> Mesh {
   moved(mesh, place => at(place.x * cos - place.y * sin, place.x * sin + place.y * cos, place.z))
 }
 
+fn floors_of(mesh: Mesh) -> List<Size> {
+  List
+    .filled_by(mesh.faces.size, face => Size(face))
+    .filter(face => corners_of(mesh, face).all(corner => corner.z == 0.0))
+}
+
+// The index of the hole whose rim has just these points.
+fn hole_round(mesh: Mesh, points: [Size]) -> Size? {
+  Report.as_written(mesh, 0.001).defects
+    .find_where(found => found.kind is :hole(_, _) and found.points == points.sorted())
+}
+
 // A way that the drawing may have been left.
 data Pose { yaw: u8, pitch: i8, is_close: Bool }
 
@@ -160,23 +171,31 @@ test "a missing face is shown from outside, whatever the building and wherever t
   corners = corners_of(whole, face)
 
   // With no floor, the hole can be seen from indoors too.
-  floors = List
-    .filled_by(count, i => Size(i))
-    .filter(other => corners_of(whole, other).all(corner => corner.z == 0.0))
+  floors = floors_of(whole)
   var gone: List<Size> = [face]
   if not has_floor and corners.all(corner => corner.z > 0.0) { gone.extend(floors) }
   var mesh = without(flipped(whole, reversed.map(other => Size(Int(other) % count))), gone)
   if up == :y { mesh = moved(mesh, place => at(place.x, place.z, -place.y)) }
 
   // Where two plots touch only at an edge, what's missing is listed as a free edge, and not a hole.
-  index = Report.as_written(mesh, 0.001).defects.find_where(found => {
-    found.kind is :hole(_, _) and found.points == whole.faces[face].corners.sorted()
-  }) else return
-
+  index = hole_round(mesh, whole.faces[face].corners) else return
   seen = pick(mesh, index: index, from: from.camera(), up: up)
   expect seen.shows_hole()
-  expect seen.camera.lens(frame).back.dot(area_vector(corners)) > 0.0
+  expect seen.camera.back().dot(area_vector(corners)) > 0.0
   expect (seen.camera.pitch < 0.0) == floors.has(face)
+}
+
+test "a hole in a light well is shown from above, though it's easier to see from under the ground" {
+  whole = Plan {
+    floors: ((2, 2, 3), (1, 0, 3), (2, 3, 1)),
+    across: (:alley, :alley, :room),
+    along: (:hall, :hall, :room),
+  }.mesh()
+
+  mesh = without(whole, [11])
+  index = hole_round(mesh, whole.faces[11].corners) else panic("there's no hole")
+  seen = pick(mesh, index: index)
+  expect seen.shows_hole() and seen.camera.pitch >= 0.0
 }
 
 type Meters = Int where 0 <= it <= 24

@@ -16,6 +16,11 @@ pub data Camera {
   target: Position = Position.zero(),
 }
 
+// The direction from the building to the viewer.
+pub fn Camera.back(self) -> Position {
+  Position { x: @yaw.sin() * @pitch.cos(), y: -@yaw.cos() * @pitch.cos(), z: @pitch.sin() }
+}
+
 // The near side of the building follows a drag of this many pixels.
 pub fn Camera.turn(edit self, dx: F64, dy: F64) {
   @yaw = (@yaw - dx * radians_per_pixel).floor_mod(tau)
@@ -56,7 +61,7 @@ pub data Lens {
 
 pub fn Camera.lens(self, frame: Frame) -> Lens {
   right = Position { x: @yaw.cos(), y: @yaw.sin(), z: 0.0 }
-  back = Position { x: @yaw.sin() * @pitch.cos(), y: -@yaw.cos() * @pitch.cos(), z: @pitch.sin() }
+  back = @back()
   scale = F64(min(frame.width, frame.height)) * share_of_frame * @zoom
   Lens { right, up: back.cross(right), back, target: @target, scale, frame }
 }

@@ -164,7 +164,7 @@ test "the chapel's hole is shown when it's picked in the list, by the keys or in
   expect shows_first_hole(tab)
   for is_by_keys in [true, false] {
     tab.press("escape")
-    for _ in 0..2 { drag_by(tab, 196.0, 0.0) }
+    for _ in 0..13 { tab.press_in(css(".drawing"), "left") }  // That's half a turn.
     expect not shows_first_hole(tab)
     if is_by_keys { tab.press("n") } else { tab.click(in_row("#13", "Defect 1: Hole")) }
     expect shows_first_hole(tab)
