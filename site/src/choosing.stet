@@ -12,6 +12,7 @@ pub type Origin = findings | drawing | file | keys
 pub fn choose(choice: Choice, origin: Origin) {
   if inspection.chosen == choice { return inspection.set_chosen(none) }
   inspection.set_chosen(choice)
+  viewpoint.put_pin_back()
   line = if choice is :face(face) {
     inspection.opened.mesh.faces[face].line
   } else {

@@ -14,6 +14,9 @@ pub var up = UpAxis.z
 pub var spread_percent = 0
 pub var sees_through = false
 
+// The chosen hole's pin may have had to move to be seen.
+var chosen_perch: Size = 0
+
 pub live shown = Scene(
   inspection.opened.mesh,
   inspection.findings.model,
@@ -75,10 +78,18 @@ pub fn toggle_up() {
   @up = if @up == :z { :y } else { :z }
 }
 
+pub fn perch_of(defect: Size) -> Size {
+  if inspection.chosen == :defect(defect) { @chosen_perch } else { 0 }
+}
+
+pub fn put_pin_back() { @chosen_perch = 0 }
+
 pub fn face_the_choice() {
   defects = inspection.findings.defects
   if inspection.chosen is some(:defect(index)) and defects[index].kind is :hole(_, _) {
-    fly_to(aim_at_hole(@eye, @frame, @shown, defects[index], defects))
+    shot = aim_at_hole(@eye, @frame, @shown, defects[index], defects)
+    @chosen_perch = shot.perch
+    fly_to(shot.camera)
   } else {
     fly_to(aim(@eye, @shown, inspection.lit, inspection.chosen_family == :facing))
   }

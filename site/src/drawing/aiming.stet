@@ -8,7 +8,7 @@ import ./camera { Camera, Frame, Lens, most_zoom }
 import ./painting { find_front_faces }
 import ./scene { Panel, Scene }
 import ./sightlines { Sightlines }
-import ./vantage { find_vantage }
+import ./vantage { find_vantage, perches }
 
 // Something small is enlarged until it looks about this large, where the whole building is 1.
 const least_radius = 0.22
@@ -16,9 +16,14 @@ const least_radius = 0.22
 // A wall that's seen straight on looks flat, so the camera stands this many radians to one side.
 const sidestep = 0.5
 
-// It's none for a defect that isn't drawn, such as a line that was left out.
-pub fn pin_place(found: Defect, shown: Scene) -> Position? {
-  if found.kind is :hole(_, _) { return spot_on(shown.panel(found.sides)) }
+// It's none for a defect that isn't drawn, such as a line that was left out. Only a hole's pin has
+// more than one perch.
+pub fn pin_place(found: Defect, shown: Scene, perch: Size = 0) -> Position? {
+  if found.kind is :hole(_, _) {
+    veil = shown.panel(found.sides)
+    return perches(veil, try spot_on(veil))[perch]
+  }
+
   if found.sides.is_empty() { return spot_on(shown.panels[try found.faces.last()]) }
   halfways = found.sides.map(side => shown.segment(side)).map(((from, to)) => from.mix(to, 0.5))
 
@@ -49,6 +54,9 @@ pub fn aim(from: Camera, shown: Scene, lit: Highlight, is_reversed: Bool) -> Cam
   framing(facing(from, outward), places)
 }
 
+// Where to stand to see a hole, and which perch its pin shows on from there.
+pub data Shot { camera: Camera, perch: Size = 0 }
+
 // A rim doesn't say which of its sides is outdoors, or what stands in the way, so this looks.
 pub fn aim_at_hole(
   from: Camera,
@@ -56,28 +64,38 @@ pub fn aim_at_hole(
   shown: Scene,
   hole: Defect,
   defects: [Defect],
-) -> Camera {
+) -> Shot {
   veil = shown.panel(hole.sides)
-  pin = spot_on(veil) else return from
+  places = perches(veil, spot_on(veil) else panic("a rim has three corners or more"))
 
   // The side that's away from the building's middle is only the first to be tried.
   is_away = veil.normal.dot(Bounds.from_points(veil.corners).center()) >= 0.0
   away = if is_away { veil.normal } else { -veil.normal }
   usual = [away, -away].map(side => framing(facing(from, side), veil.corners))
 
-  found = find_vantage(Sightlines(shown, hole, defects), veil, pin, usual, from) else {
-    return if shows_any_of(veil, shown, from.lens(frame)) { from } else { usual[0] }
+  found = find_vantage(Sightlines(shown, hole, defects), veil, places, usual, from)
+    else return Shot {
+      camera: if shows_any_of(veil, shown, from.lens(frame)) { from } else { usual[0] },
+    }
+
+  var camera = framing(found.view, veil.corners)
+  if camera.zoom < found.least_zoom() {
+    camera = closing_in(camera, places[found.perch], found.least_zoom())
   }
 
-  whole = framing(found.view, veil.corners)
-  if found.least_zoom() <= whole.zoom { whole } else { closing_in(whole, pin, found.least_zoom()) }
+  Shot { camera, perch: found.perch }
 }
 
 fn shows_any_of(veil: Panel, shown: Scene, lens: Lens) -> Bool {
   front = find_front_faces(shown, lens)
   var shows = false
   for (a, b, c) in veil.triangles {
-    front.each_in_front(lens.project(a), lens.project(b), lens.project(c), _ => { shows = true })
+    // Each corner is drawn in by a pixel, since the rim of a covered hole may still be in view.
+    inset = [a, b, c].map(corner => {
+      lens.project(corner + (middle([a, b, c]) - corner).normalize_or_zero() / lens.scale)
+    })
+
+    front.each_in_front(inset[0], inset[1], inset[2], _ => { shows = true })
   }
 
   shows

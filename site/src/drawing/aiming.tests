@@ -1,7 +1,8 @@
 import ../defects/report { Report }
-import ../rules/boxes { add_box, add_face, add_point, at, block, flipped, moved, without }
+import ../rules/boxes { add_box, add_face, add_point, at, block, box, flipped, moved, without }
 import ../rules/geometry { area_vector }
 import ../rules/mesh { Mesh }
+import ../samples/samples { Sample }
 import ./camera { Frame }
 import ./finishes { choose_finishes, hang_veils }
 import ./painting { find_front_faces, paint }
@@ -18,15 +19,15 @@ fn Picture.shows_hole(self) -> Bool { @has_clear_pin and @hatched >= 10 }
 fn pick(mesh: Mesh, index: Size = 0, from: Camera = Camera {}, up: UpAxis = :z) -> Picture {
   findings = Report.as_written(mesh, 0.001)
   shown = Scene(mesh, findings.model, up: up)
-  camera = aim_at_hole(from, frame, shown, findings.defects[index], findings.defects)
-  draw(shown, findings.defects[index], camera)
+  shot = aim_at_hole(from, frame, shown, findings.defects[index], findings.defects)
+  draw(shown, findings.defects[index], shot)
 }
 
-fn draw(shown: Scene, hole: Defect, camera: Camera) -> Picture {
+fn draw(shown: Scene, hole: Defect, shot: Shot) -> Picture {
   if hole.kind is not :hole(_, _) { panic("that defect isn't a hole") }
-  lens = camera.lens(frame)
+  lens = shot.camera.lens(frame)
   front = find_front_faces(shown, lens)
-  foot = lens.project(pin_place(hole, shown) else panic("the hole has no pin"))
+  foot = lens.project(pin_place(hole, shown, perch: shot.perch) else panic("the hole has no pin"))
   is_in_frame = 0.0 < foot.x < F64(frame.width) and 0.0 < foot.y < F64(frame.height)
 
   finishes = choose_finishes(shown, [])
@@ -37,7 +38,7 @@ fn draw(shown: Scene, hole: Defect, camera: Camera) -> Picture {
     if veiled[red] != bare[red] { hatched += 1 }
   }
 
-  Picture { camera, has_clear_pin: is_in_frame and front.shows(foot), hatched }
+  Picture { camera: shot.camera, has_clear_pin: is_in_frame and front.shows(foot), hatched }
 }
 
 // Face 2 is its floor, face 3 is the end wall of its low annex, and face 4 is the annex's roof.
@@ -69,6 +70,76 @@ test "each inner wall that's missing from an L-shaped block is shown" {
 test "each face that's missing from a U-shaped block is shown" {
   mesh = block([(0, 0), (30, 0), (30, 20), (22, 20), (22, 8), (8, 8), (8, 20), (0, 20)], 6)
   expect pick(without(mesh, [each(0..10)])).shows_hole()
+}
+
+test "each face that's left out of the chapel's nave is shown, though a porch or the tower abuts it" {
+  whole = Sample.chapel.open().mesh
+  mesh = without(whole, [each(0..23)])
+  for index, found in Report.as_written(mesh, 0.001).defects {
+    if found.kind is :hole(_, _) { expect pick(mesh, index: index).shows_hole() }
+  }
+}
+
+// The box lacks its south wall, and a shed of this height stands against the gap.
+fn box_behind_shed(height: F64) -> Mesh {
+  var mesh = without(box(), [2])
+  add_box(edit mesh, at(-1, -2, -1), at(4, 2, 1.0 + height))
+  mesh
+}
+
+test "a hole whose middle is covered has its pin on the part that's open" {
+  seen = pick(box_behind_shed(each(3.0, 4.8)), from: Camera { yaw: 3.0 })
+  expect seen.shows_hole() and seen.camera.back().y < 0.0 and seen.camera.pitch >= 0.0
+}
+
+test "a slit is enlarged until its hatching shows" {
+  seen = pick(without(block([(0, 0), (20, 0), (20, 9), (0, 9)], 0.02), [2]))
+  expect seen.shows_hole() and seen.hatched > 1000
+}
+
+test "a hole that bends round a corner is seen from the side that it opens toward" {
+  inner = pick(without(block([(0, 0), (20, 0), (20, 4), (4, 4), (4, 20), (0, 20)], 6), [4, 5]))
+  expect inner.shows_hole() and inner.camera.back().dot(at(1, 1, 0)) > 0.0
+  outer = pick(without(house(), [3, 4]))
+  expect outer.shows_hole() and outer.camera.pitch > 0.0
+}
+
+test "a hole that can only be seen through another is shown that way" {
+  var mesh = without(box(), [1])
+  add_box(edit mesh, at(-1, -1, -1), at(4, 5, 12))
+  expect pick(without(mesh, [6])).shows_hole()
+}
+
+test "a hole that's shut in is faced from the side away from the middle, with its pin faded" {
+  var mesh = without(box(), [4])
+  add_box(edit mesh, at(-1, -1, -1), at(4, 5, 7))
+  seen = pick(mesh)
+  expect seen.hatched == 0 and not seen.has_clear_pin and seen.camera.back().y > 0.0
+}
+
+test "a party wall's hole is faced from wherever the camera was, though its rim was in view" {
+  var mesh = without(box(), [4])
+  add_box(edit mesh, at(0, 3, 0), at(2, 1, 5))
+  expect pick(mesh, from: Camera { yaw: F64(each(1..12)) }).camera.back().y > 0.7
+}
+
+test "a glimpse that's too narrow to be found isn't lost" {
+  from = Camera { yaw: 0.0, pitch: 0.0, zoom: 300.0, target: at(0, 0, 3.0 / 19.25.sqrt()) }
+  seen = pick(box_behind_shed(4.999), from: from)
+  expect seen.camera == from and seen.hatched > 100
+}
+
+test "a hole in a flat sheet, which has no outside, is shown" {
+  plan = Plan {
+    floors: ((1, 1, 1), (1, 0, 1), (1, 1, 1)),
+    across: (:room, :room, :hall),
+    along: (:room, :room, :hall),
+  }
+
+  whole = plan.mesh()
+  sheet = Mesh { ..whole, faces: floors_of(whole).map(face => whole.faces[face]) }
+  seen = pick(sheet, index: each(0, 1))
+  expect seen.shows_hole()
 }
 
 // A building on a plan of three plots by three, each with its own number of floors. Nothing
@@ -206,6 +277,7 @@ test "picking a hole that's in view never hides it, whatever stands round it or 
   missing: (u8, u8),
   neighbors: List<Neighbor>,
   from: Pose,
+  elsewhere: Pose,
 ) {
   set_time_limit(120s)
   var mesh = plan.mesh()
@@ -222,9 +294,27 @@ test "picking a hole that's in view never hides it, whatever stands round it or 
   findings = Report.as_written(mesh, 0.001)
   for index, found in findings.defects {
     if found.kind is not :hole(_, _) { continue }
-    before = draw(Scene(mesh, findings.model), found, from.camera())
+    before = draw(Scene(mesh, findings.model), found, Shot { camera: from.camera() })
     after = pick(mesh, index: index, from: from.camera())
     if before.shows_hole() { expect after.shows_hole() }
     if before.hatched >= 10 { expect after.hatched >= 10 }
+
+    // More than a glimpse of it has to be found from any other view too.
+    if before.hatched >= 100 {
+      expect pick(mesh, index: index, from: elsewhere.camera()).shows_hole()
+    }
   }
+}
+
+test "a narrow hole that's covered but for its tip is enlarged" {
+  whole = Plan {
+    floors: ((2, 3, 0), (0, 2, 3), (0, 3, 0)),
+    across: (:hall, :hall, :alley),
+    along: (:alley, :room, :alley),
+  }.mesh()
+
+  var mesh = without(whole, [1, 4])
+  add_box(edit mesh, at(-6, -6, -6), at(1, 1, 1))
+  add_box(edit mesh, at(16, -3, -6), at(16, 4, 7))
+  expect pick(mesh, index: 1, from: Camera { yaw: 68.0, pitch: -1.3 }).shows_hole()
 }

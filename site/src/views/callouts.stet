@@ -17,9 +17,11 @@ data Flag { key index: Size, foot: Spot, head: Spot, is_hidden: Bool }
 data PointLabel { spot: Spot, numbers: Text }
 
 pub view Callouts() {
-  live places = pinned_defects().filter_map(
-    index => (index, try pin_place(inspection.findings.defects[index], viewpoint.shown))
-  )
+  live places = pinned_defects().filter_map(index => {
+    found = inspection.findings.defects[index]
+    (index, try pin_place(found, viewpoint.shown, perch: viewpoint.perch_of(index)))
+  })
+
   live flags = plant_flags(@places.map(((index, place)) => (index, viewpoint.lens.project(place))))
 
   <div class="callouts">

@@ -180,3 +180,23 @@ test "picking a hole's pin in the drawing leaves the view where it is" {
   expect shows_first_hole(tab) and tab.texts(css(".defect.chosen strong")) == ["Hole"]
   expect tab.attribute(edges, "d") == before
 }
+
+test "a hole's pin steps out from behind a screen while it's picked in the list" {
+  screen = "v -3 -0.001 -3\nv 5 -0.001 -3\nv 5 -0.001 3\nv -3 -0.001 3\nf 9 10 11 12"
+  tab = open_with("{closed_box.replace("f 1 2 6 5", "")}\n{screen}")
+  expect not shows_first_hole(tab)
+  choose_defect(tab, "Hole")
+  expect shows_first_hole(tab)
+  tab.press("escape")
+  expect not shows_first_hole(tab)
+  tab.click(css(".flag .pin", text: "1"))
+  expect not shows_first_hole(tab)
+}
+
+test "with Y up, a picked hole is shown" {
+  tab = open_with(closed_box.replace("f 1 2 6 5", ""))
+  tab.click("Y is up")
+  expect not shows_first_hole(tab)
+  choose_defect(tab, "Hole")
+  expect shows_first_hole(tab)
+}
