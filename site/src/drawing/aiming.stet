@@ -68,8 +68,10 @@ pub fn aim_at_hole(
   veil = shown.panel(hole.sides)
   places = perches(veil, spot_on(veil) else panic("a rim has three corners or more"))
 
-  // The side that's away from the building's middle is only the first to be tried.
-  is_away = veil.normal.dot(Bounds.from_points(veil.corners).center()) >= 0.0
+  // The side that's away from the building's middle is only the first to be tried. For a flat sheet
+  // that's a tie, which goes to the upper side, or else the nearer.
+  tie_break = Camera { yaw: from.yaw }.back() * 1.0e-6
+  is_away = veil.normal.dot(Bounds.from_points(veil.corners).center() + tie_break) >= 0.0
   away = if is_away { veil.normal } else { -veil.normal }
   usual = [away, -away].map(side => framing(facing(from, side), veil.corners))
 

@@ -129,7 +129,7 @@ test "a glimpse that's too narrow to be found isn't lost" {
   expect seen.camera == from and seen.hatched > 100
 }
 
-test "a hole in a flat sheet, which has no outside, is shown" {
+test "a hole in a flat sheet, which has no outside, is shown from above" {
   plan = Plan {
     floors: ((1, 1, 1), (1, 0, 1), (1, 1, 1)),
     across: (:room, :room, :hall),
@@ -138,8 +138,8 @@ test "a hole in a flat sheet, which has no outside, is shown" {
 
   whole = plan.mesh()
   sheet = Mesh { ..whole, faces: floors_of(whole).map(face => whole.faces[face]) }
-  seen = pick(sheet, index: each(0, 1))
-  expect seen.shows_hole()
+  seen = pick(each(sheet, moved(sheet, place => at(-place.x, place.y, 0))), index: each(0, 1))
+  expect seen.shows_hole() and seen.camera.pitch > 0.0
 }
 
 // A building on a plan of three plots by three, each with its own number of floors. Nothing
