@@ -17,6 +17,7 @@ It's written in Stet, whose pages are experimental. It has been tried only in Ch
 - Drop a file of up to 5 MB anywhere, or try one of the four samples.
 - Pick a defect. The drawing turns to it and numbers its points, and the file scrolls to its lines.
   It works the other way too: pick a line of the file, or a face or a pin in the drawing.
+  Picking in the drawing leaves the view where it is.
 - Drag to turn the building, hold Shift to slide it, and scroll or pinch to zoom. **Take apart**
   pulls the shells away from each other.
 - **Treat nearby points as one** shows what would be left if the seams were joined.
@@ -48,10 +49,12 @@ Everything else is only tested:
 - reading a file, and every distance, area and volume;
 - finding all the nearby points, and rebuilding the faces from their stand-ins;
 - which faces make up a shell, tracing rims, telling seams from gaps, and which faces are reversed;
+- that a picked hole is shown from outside, and that picking one that's in view never hides it;
 - each defect's lines, the drawing, and that the page shows the findings that its switch asks for.
 
 Shells, nearby points and bad edges are compared with slow, plain versions on generated meshes. The
-page's figures are compared with answers that were worked out by hand.
+page's figures are compared with answers that were worked out by hand. Holes are picked in generated
+buildings, and judged by the pixels that are painted.
 
 ## Decisions
 
@@ -72,6 +75,18 @@ page's figures are compared with answers that were worked out by hand.
 - There's a total volume only when there are no defects. A line that couldn't be read is one.
 - The page doesn't look for warped faces, or for faces that cut through each other. Where separate
   shells overlap, the total counts that space twice, and the page warns of this.
+- **A picked hole is shown from outside,** with its hatching in view and its pin unfaded. Outside
+  is wherever a line of sight gets in through the hole without meeting a face or another gap first,
+  so reversed faces don't mislead it. The view stays above the ground if it can, unless the hole
+  faces down, and moves in on a narrow hole. If the pin's own place is covered or cramped, it
+  stands on an open part of the hole until you let go.
+- **A hole with no such line of sight is shown from any side that it can be seen from.** The limit
+  is that about 2,000 directions are tried, from 1° to 10° apart, so a view through a narrow chink
+  can be missed. If none shows the hole, the drawing stays put when some of its hatching is already
+  in view. Otherwise it faces the hole's side that's away from the building's middle, and the pin
+  stays faded. **Take apart** may uncover it.
+- Other defects are turned to without checking what's in front of them, so a seam or a crack in a
+  courtyard may be left dashed.
 
 ## The code
 
