@@ -14,8 +14,9 @@ const tie = 1.0e-6
 // Going this far from anywhere in the scene leads out of it.
 const standoff = 3.0
 
-// A look `from_outside` goes in through the hole, and through no other gap before that. That doesn't
-// depend on which way any face points. A look from `anywhere` only has to reach the hatching.
+// A look `from_outside` goes in through the hole, and through no other gap before that. That
+// doesn't depend on which way any face points. A look from `anywhere` only has to reach the
+// hatching.
 pub type Approach = from_outside | anywhere
 
 // `veil` hangs across the hole, and `lids` close the other gaps.

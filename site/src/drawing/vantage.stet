@@ -44,9 +44,7 @@ pub fn perches(veil: Panel, home: Position) -> List<Position> {
 
 fn wrapped(count: Int, step: F64) -> F64 { (F64(count) * step).floor_mod(1.0) }
 
-fn area_of(triangle: Triangle) -> F64 {
-  area_vector([triangle.0, triangle.1, triangle.2]).length()
-}
+fn area_of(triangle: Triangle) -> F64 { area_vector([triangle.0, triangle.1, triangle.2]).length() }
 
 // Seen from the direction of `view`, the hole has `margin` of hatching on each side of `perch`.
 pub data Vantage { view: Camera, perch: Size, margin: F64 }
