@@ -1,6 +1,6 @@
 // All that the page says about one mesh.
 import ../rules/mesh { Mesh }
-import ../rules/model { Model }
+import ../rules/model { Model, Shell }
 import ../rules/sides { face_count, is_agreed, sides_of }
 import ../rules/twins { find_stand_ins }
 import ./defect { Defect }
@@ -23,6 +23,15 @@ pub type Report {
   claim if @verdict is :watertight(_) {
     every found in @defects { found.kind.is_note() }
   }
+  claim if @verdict is :watertight(total) { identical(some(total), total_of(@model.shells)) }
+
+// Each shell's volume, added once, in order. There's no total if a shell has no volume.
+spec fn total_of(shells: [Shell]) -> F64? {
+  claim (result is none) == any shell in shells { shell.volume is none }
+
+  last = shells.last() else return 0.0
+  (try total_of(shells[..shells.size - 1])) + (try last.volume)
+}
 
 // Unless the verdict is that it leaks, there's no edge anywhere in the mesh that lets water in.
 spec fn is_earned(verdict: Verdict, judged: Model) -> Bool {
@@ -80,11 +89,21 @@ fn judge(judged: Model, defects: [Defect]) -> Verdict {
     every found in defects { found.kind.is_note() }
   }
 
+  claim if result is :watertight(total) { identical(some(total), total_of(judged.shells)) }
+
   shells = judged.shells
   if shells.is_empty() or shells.any(shell => not shell.is_closed) { return :leaky }
-  if shells.any(shell => shell.volume is none) { return :flawed }
+  total = total_volume(shells) else return :flawed
   if defects.any(found => not found.kind.is_note()) { return :flawed }
 
   // With no defects, a shell whose volume is negative is a hollow in another.
-  :watertight(shells.filter_map(shell => shell.volume).sum())
+  :watertight(total)
+}
+
+fn total_volume(shells: [Shell]) -> F64? {
+  claim identical(result, total_of(shells))
+
+  var total = 0.0
+  for shell in shells { total += try shell.volume }
+  total
 }

@@ -7,6 +7,10 @@ pub fn connected_groups(members: [Size], links: [(Size, Size)]) -> List<List<Siz
     any group in result { group.has(member) }
   }
 
+  claim every member: Size {
+    result.sum(group => group.count_of(member)) == members.count_of(member)
+  }
+
   var sets = UnionFind()
   for (a, b) in links { _ = sets.union(a, b) }
   var roots = List<Size>()

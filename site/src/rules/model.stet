@@ -16,6 +16,10 @@ pub type Model { pub readonly surface: Surface, pub readonly shells: List<Shell>
   claim every face, outline in @surface.faces {
     outline.is_empty() or any shell in @shells { shell.faces.has(face) }
   }
+  // No face is in two shells, or twice in one. A face with no sides is in none.
+  claim every face, outline in @surface.faces {
+    @shells.sum(shell => shell.faces.count_of(face)) == if outline.is_empty() { 0 } else { 1 }
+  }
 
 // Edges are counted over the whole mesh, so splitting it wrongly couldn't make a shell look closed.
 spec fn is_judged_fairly(faces: [List<Side>], shell: Shell) -> Bool {
@@ -55,6 +59,10 @@ fn Model.new(mesh: Mesh, rings: [Ring]) -> Model {
 fn separate(surface: Surface) -> List<List<Size>> {
   claim every face, outline in surface.faces {
     outline.is_empty() or any group in result { group.has(face) }
+  }
+
+  claim every face, outline in surface.faces {
+    result.sum(group => group.count_of(face)) == if outline.is_empty() { 0 } else { 1 }
   }
 
   faces = surface.face_indexes().filter(face => not surface.faces[face].is_empty())
