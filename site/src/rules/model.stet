@@ -1,9 +1,9 @@
 // A mesh taken apart into shells. The page's rules about "closed" and about volume are claims on
 // Model, so no other file can make one that breaks them.
 import ./geometry { signed_volume, total_area }
-import ./groups { connected_groups }
+import ./groups { connected_groups, is_all_in_or_out }
 import ./mesh { Mesh, Position }
-import ./sides { Ring, Side, face_count, is_agreed, is_sealed, sides_of }
+import ./sides { Ring, Side, face_count, is_agreed, is_sealed, sides_of, stands_apart }
 import ./surface { Surface }
 import ./twins { merged_ring }
 
@@ -20,6 +20,14 @@ pub type Model { pub readonly surface: Surface, pub readonly shells: List<Shell>
   claim every face, outline in @surface.faces {
     @shells.sum(shell => shell.faces.count_of(face)) == if outline.is_empty() { 0 } else { 1 }
   }
+  claim every shell in @shells { is_one_piece(@surface.faces, shell.faces) }
+
+// A shell shares no edge with the rest of the mesh, and can't be split into parts that share none.
+spec fn is_one_piece(faces: [List<Side>], shell: [Size]) -> Bool {
+  not shell.is_empty() and stands_apart(faces, shell) and every part: List<Size> {
+    if stands_apart(faces, part) { is_all_in_or_out(shell, part) }
+  }
+}
 
 // Edges are counted over the whole mesh, so splitting it wrongly couldn't make a shell look closed.
 spec fn is_judged_fairly(faces: [List<Side>], shell: Shell) -> Bool {
@@ -65,8 +73,18 @@ fn separate(surface: Surface) -> List<List<Size>> {
     result.sum(group => group.count_of(face)) == if outline.is_empty() { 0 } else { 1 }
   }
 
-  faces = surface.face_indexes().filter(face => not surface.faces[face].is_empty())
-  connected_groups(faces, surface.neighbors())
+  claim every group in result { is_one_piece(surface.faces, group) }
+
+  connected_groups(faces_with_sides(surface), surface.neighbors())
+}
+
+fn faces_with_sides(surface: Surface) -> List<Size> {
+  claim every face, outline in surface.faces {
+    result.count_of(face) == (if outline.is_empty() { 0 } else { 1 })
+      and result.has(face) != outline.is_empty()
+  }
+
+  surface.face_indexes().filter(face => not surface.faces[face].is_empty())
 }
 
 fn judge(mesh: Mesh, surface: Surface, faces: [Size]) -> Shell {

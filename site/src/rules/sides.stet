@@ -66,6 +66,35 @@ pub spec fn is_agreed(faces: [List<Side>], side: Side) -> Bool {
   run_count(faces, side.from, side.to) == 1 and run_count(faces, side.to, side.from) == 1
 }
 
+pub spec fn share_an_edge(faces: [List<Side>], a: Size, b: Size) -> Bool {
+  a < faces.size and b < faces.size and any one in faces[a] {
+    any other in faces[b] { one.edge() == other.edge() }
+  }
+}
+
+// None of the faces in `part` shares an edge with a face outside it.
+pub spec fn stands_apart(faces: [List<Side>], part: [Size]) -> Bool {
+  every a: Size {
+    every b: Size {
+      if share_an_edge(faces, a, b) { part.has(a) == part.has(b) }
+    }
+  }
+}
+
+// The sides along an edge are just those that the faces have there.
+pub proof fn sides_along_are_all(faces: [List<Side>], edge: Edge) {
+  require every face, sides in faces {
+    every side in sides { side.face == face }
+  }
+
+  claim every side: Side {
+    sides_along(faces, edge).has(side)
+      == (side.face < faces.size and faces[side.face].has(side) and side.edge() == edge)
+  }
+
+  if faces.size > 0 { sides_along_are_all(faces[..faces.size - 1], edge) }
+}
+
 // The sides along an edge are enough to tell whether it belongs to two faces.
 pub proof fn sides_count_faces(faces: [List<Side>], edge: Edge) {
   require every face, sides in faces {

@@ -1,7 +1,8 @@
 // Which faces share which edges. Only the numbers of points matter here, and not where they are.
+import ./groups { breaks_no_link }
 import ./sides {
-  Edge, Ring, Side, is_agreed, is_sealed, sides_along, sides_count_faces, sides_count_runs,
-  sides_of,
+  share_an_edge, stands_apart, sides_along_are_all, Edge, Ring, Side, is_agreed, is_sealed,
+  sides_along, sides_count_faces, sides_count_runs, sides_of,
 }
 
 // How the faces at an edge meet. It's `crowded` if there are more than two, and `doubled_back` if
@@ -60,10 +61,50 @@ pub fn Surface.joint(self, side: Side) -> Joint {
 
 // Pairs of faces that share an edge. Where many do, each is paired with the first.
 pub fn Surface.neighbors(self) -> List<(Size, Size)> {
+  claim every (a, b) in result { share_an_edge(@faces, a, b) }
+  claim every part: List<Size> {
+    if breaks_no_link(part, result) { stands_apart(@faces, part) }
+  }
+
   var pairs = List<(Size, Size)>()
-  for _, along in @edges {
+  for edge, along in @edges {
+    invariant every (a, b) in pairs { share_an_edge(@faces, a, b) }
+    invariant every done, sides in @edges { _rest.has(done) or are_paired(sides, pairs) }
+
+    proof sides_along_are_all(@faces, edge)
+    prove every side in along { share_an_edge(@faces, along[0].face, side.face) }
+    spec before = pairs
     for side in along[1..] { pairs.push((along[0].face, side.face)) }
+    prove pairs == before + along[1..].map(side => (along[0].face, side.face))
+    prove are_paired(along, pairs)
+  }
+
+  prove every part: List<Size> {
+    if breaks_no_link(part, pairs) { stands_apart(@faces, part) }
+  } by {
+    pairs_are_enough(self, pairs, part)
   }
 
   pairs
+}
+
+spec fn are_paired(along: [Side], pairs: [(Size, Size)]) -> Bool {
+  every i in 1..along.size { pairs.has((along[0].face, along[i].face)) }
+}
+
+// Any two faces at an edge are tied together through its first.
+proof fn pairs_are_enough(surface: Surface, pairs: [(Size, Size)], part: [Size]) {
+  require breaks_no_link(part, pairs)
+  require every _, along in surface.edges { are_paired(along, pairs) }
+  claim stands_apart(surface.faces, part)
+
+  prove every face, outline in surface.faces {
+    every side in outline {
+      surface.edges.get(side.edge()) is some(along)
+        and along.has(side)
+        and part.has(face) == part.has(along[0].face)
+    }
+  } by {
+    sides_along_are_all(surface.faces, side.edge())
+  }
 }
