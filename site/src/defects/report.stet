@@ -2,7 +2,7 @@
 import ../rules/mesh { Mesh }
 import ../rules/model { Model, Shell }
 import ../rules/sides { face_count, is_agreed, sides_of }
-import ../rules/twins { find_stand_ins }
+import ../rules/twins { are_fair, find_stand_ins }
 import ./defect { Defect }
 import ./facing { find_facing_defects }
 import ./openings { Openings }
@@ -56,6 +56,11 @@ pub fn Report.as_written(mesh: Mesh, reach: F64) -> Report {
 
 // The seams are still in the file, so they stay in the list as notes.
 pub fn Report.merged(mesh: Mesh, reach: F64, written: Report) -> Report {
+  // "Watertight once joined" is about the file's own faces, with no corner moved beyond `reach`.
+  spec chosen = find_stand_ins(mesh, reach)
+  claim are_fair(mesh, reach, chosen) and result.model.is_joined_from(mesh, chosen)
+  claim result.merged_count == range_list(0, chosen.size).count(point => chosen[point] != point)
+
   stand_ins = find_stand_ins(mesh, reach)
   joined = Model.merged(mesh, stand_ins)
   var defects = find_defects(mesh, joined, stand_ins)
@@ -67,7 +72,11 @@ pub fn Report.merged(mesh: Mesh, reach: F64, written: Report) -> Report {
 
   vanished = joined.surface.face_indexes().filter(face => joined.surface.faces[face].is_empty())
   if not vanished.is_empty() { defects.push(Defect { kind: :vanished, faces: vanished }) }
-  merged_count = stand_ins.size - Set.of(stand_ins).size
+  var merged_count = 0
+  for point, stand_in in stand_ins {
+    if stand_in != point { merged_count += 1 }
+  }
+
   Report { verdict: judge(joined, defects), model: joined, defects, merged_count }
 }
 

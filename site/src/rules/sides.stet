@@ -6,8 +6,18 @@ pub type Ring = List<Size>
 // Drops a corner that repeats the one before it, as when a ring ends with its first point. Returns
 // none unless there are three different points.
 pub fn tidy_ring(corners: [Size]) -> Ring? {
+  claim (result is not none) == has_three_points(corners)
+  claim if result is some(tidied) {
+    steps_round(tidied) == steps_round(corners).filter(goes_somewhere)
+  }
+
   var ring = List<Size>()
-  for corner in corners {
+  for at, corner in corners {
+    invariant ring.first() == corners[..at].first() and ring.last() == corners[..at].last()
+    invariant every point: Size { ring.has(point) == corners[..at].has(point) }
+    invariant every i in 1..ring.size { ring[i - 1] != ring[i] }
+    invariant steps_along(ring) == steps_along(corners[..at]).filter(goes_somewhere)
+
     if ring.last() != corner { ring.push(corner) }
   }
 
@@ -16,6 +26,30 @@ pub fn tidy_ring(corners: [Size]) -> Ring? {
   if ring.last() == first { _ = ring.pop() }
   ring
 }
+
+pub spec fn has_three_points(corners: [Size]) -> Bool {
+  any a in corners {
+    any b in corners {
+      any c in corners { a != b and b != c and a != c }
+    }
+  }
+}
+
+// Each corner and the one after it, and then the last and the first.
+pub spec fn steps_round(corners: [Size]) -> [(Size, Size)] {
+  last = corners.last() else return []
+  steps_along(corners) + [(last, corners[0])]
+}
+
+spec fn steps_along(corners: [Size]) -> [(Size, Size)] {
+  claim result.size == max(corners.size - 1, 0)
+  claim every i, step in result { step == (corners[i], corners[i + 1]) }
+
+  [.., from, to] = corners else return []
+  steps_along(corners[..corners.size - 1]) + [(from, to)]
+}
+
+pub spec fn goes_somewhere(step: (Size, Size)) -> Bool { step.0 != step.1 }
 
 expect tidy_ring([1, 1, 2, 3, 3, 1]) == some([1, 2, 3])
 expect tidy_ring([1, 2, 1, 2]) is none

@@ -1,7 +1,7 @@
 // Finds the points that are so near each other that they may be meant as one.
 import extra/space/grid
 import ./mesh { Mesh, Position }
-import ./sides { Ring, tidy_ring }
+import ./sides { Ring, tidy_ring, goes_somewhere, has_three_points, steps_round }
 
 const smallest_cell = 0.01
 
@@ -36,7 +36,7 @@ pub fn find_stand_ins(mesh: Mesh, reach: F64) -> List<Size> {
 }
 
 // No point moves further than `reach`, and no stand-in moves at all.
-spec fn are_fair(mesh: Mesh, reach: F64, stand_ins: [Size]) -> Bool {
+pub spec fn are_fair(mesh: Mesh, reach: F64, stand_ins: [Size]) -> Bool {
   stand_ins.size == mesh.points.size and every point, stand_in in stand_ins {
     stand_in <= point
       and stand_ins[stand_in] == stand_in
@@ -57,5 +57,19 @@ fn find_used(mesh: Mesh) -> List<Bool> {
 
 // A face's ring with stand-ins for its corners. It's empty if fewer than three are left.
 pub fn merged_ring(corners: [Size], stand_ins: [Size]) -> Ring {
+  claim is_rebuilt_from(corners, stand_ins, steps_round(result))
+
   tidy_ring(corners.map(corner => stand_ins[corner])) else []
+}
+
+// The steps go round the corners' stand-ins in order, leaving out only those that go nowhere. There
+// are none at all just if fewer than three different points are left.
+pub spec fn is_rebuilt_from(corners: [Size], stand_ins: [Size], steps: [(Size, Size)]) -> Bool {
+  if any corner in corners { corner >= stand_ins.size } { return false }
+  moved = corners.map(corner => stand_ins[corner])
+  if has_three_points(moved) {
+    steps == steps_round(moved).filter(goes_somewhere)
+  } else {
+    steps.is_empty()
+  }
 }
