@@ -20,10 +20,24 @@ pub type Report {
 }
   claim is_earned(@verdict, @model)
   // The page never calls a building watertight above a list of its faults.
-  claim if @verdict is :watertight(_) {
-    every found in @defects { found.kind.is_note() }
+  claim if @verdict is :watertight(_) { are_only_notes(@defects) }
+  claim follows_from(@verdict, @model.shells, @defects)
+
+// This says when each verdict is given, so a sound building can't be refused either.
+spec fn follows_from(verdict: Verdict, shells: [Shell], defects: [Defect]) -> Bool {
+  is_closed = not shells.is_empty() and every shell in shells { shell.is_closed }
+  is_sound = are_only_notes(defects) and every shell in shells { shell.volume is not none }
+  match verdict {
+    :watertight(total) => is_closed and is_sound and identical(some(total), total_of(shells))
+    :flawed => is_closed and not is_sound
+    :leaky => not is_closed
   }
-  claim if @verdict is :watertight(total) { identical(some(total), total_of(@model.shells)) }
+}
+
+// The kinds are named here, and not taken from Kind.is_note, so that a slip there is caught.
+spec fn are_only_notes(defects: [Defect]) -> Bool {
+  every found in defects { found.kind is :bridged_seam(_, _) | :vanished }
+}
 
 // Each shell's volume, added once, in order. There's no total if a shell has no volume.
 spec fn total_of(shells: [Shell]) -> F64? {
@@ -48,6 +62,7 @@ spec fn is_earned(verdict: Verdict, judged: Model) -> Bool {
 pub fn Report.as_written(mesh: Mesh, reach: F64) -> Report {
   claim result.merged_count == 0 and result.model.surface.faces.size == mesh.faces.size
   claim every i, face in mesh.faces { result.model.surface.faces[i] == sides_of(i, face.corners) }
+  claim if result.verdict is :watertight(_) { mesh.skipped.is_empty() }
 
   written = Model.as_written(mesh)
   defects = find_defects(mesh, written, find_stand_ins(mesh, reach))
@@ -60,6 +75,7 @@ pub fn Report.merged(mesh: Mesh, reach: F64, written: Report) -> Report {
   spec chosen = find_stand_ins(mesh, reach)
   claim are_fair(mesh, reach, chosen) and result.model.is_joined_from(mesh, chosen)
   claim result.merged_count == range_list(0, chosen.size).count(point => chosen[point] != point)
+  claim if result.verdict is :watertight(_) { mesh.skipped.is_empty() }
 
   stand_ins = find_stand_ins(mesh, reach)
   joined = Model.merged(mesh, stand_ins)
@@ -81,6 +97,8 @@ pub fn Report.merged(mesh: Mesh, reach: F64, written: Report) -> Report {
 }
 
 fn find_defects(mesh: Mesh, judged: Model, stand_ins: [Size]) -> List<Defect> {
+  claim every i, line in mesh.skipped { i < result.size and result[i].kind == :skipped(line) }
+
   openings = Openings(mesh, judged.surface, stand_ins)
   mesh.skipped.map(skipped => Defect { kind: :skipped(skipped) })
     + openings.real_gaps()
@@ -92,13 +110,7 @@ fn find_defects(mesh: Mesh, judged: Model, stand_ins: [Size]) -> List<Defect> {
 
 fn judge(judged: Model, defects: [Defect]) -> Verdict {
   claim is_earned(result, judged)
-  claim (result is :leaky)
-    == (judged.shells.is_empty() or any shell in judged.shells { not shell.is_closed })
-  claim if result is :watertight(_) {
-    every found in defects { found.kind.is_note() }
-  }
-
-  claim if result is :watertight(total) { identical(some(total), total_of(judged.shells)) }
+  claim follows_from(result, judged.shells, defects)
 
   shells = judged.shells
   if shells.is_empty() or shells.any(shell => not shell.is_closed) { return :leaky }
