@@ -5,7 +5,50 @@ import ./sides { Ring, tidy_ring, goes_somewhere, has_three_points, steps_round 
 
 const smallest_cell = 0.01
 
-pub fn is_within(a: Position, b: Position, reach: F64) -> Bool { (a - b).length() <= reach }
+fn is_within(a: Position, b: Position, reach: F64) -> Bool {
+  claim result == (distance_between(a, b) <= reach)
+
+  (a - b).length() <= reach
+}
+
+// This is written out from the coordinates, so that the claims share no arithmetic with the code.
+spec fn distance_between(a: Position, b: Position) -> F64 {
+  (x, y, z) = (a.x - b.x, a.y - b.y, a.z - b.z)
+  (x * x + y * y + z * z).sqrt()
+}
+
+// Rounding can't make a distant point seem near. No coordinate beyond 1.0e12 is read from a file.
+pub proof fn nearby_is_near_on_each_axis(a: Position, b: Position, reach: F64) {
+  require a.x.abs() <= 1.0e12, a.y.abs() <= 1.0e12, a.z.abs() <= 1.0e12
+  require b.x.abs() <= 1.0e12, b.y.abs() <= 1.0e12, b.z.abs() <= 1.0e12
+  require 0.0 <= reach <= 1.0, distance_between(a, b) <= reach
+
+  spec limit = reach + 1.0e-6
+  claim (a.x - b.x).abs() <= limit, (a.y - b.y).abs() <= limit, (a.z - b.z).abs() <= limit
+
+  spec x = a.x - b.x
+  spec y = a.y - b.y
+  spec z = a.z - b.z
+  spec square = x * x + y * y + z * z
+  prove x * x <= square and y * y <= square and z * z <= square
+  root_bounds(x, square, reach)
+  root_bounds(y, square, reach)
+  root_bounds(z, square, reach)
+}
+
+proof fn root_bounds(x: F64, square: F64, reach: F64) {
+  require x * x <= square, square.sqrt() <= reach, 0.0 <= reach <= 1.0
+  claim x.abs() <= reach + 1.0e-6
+
+  prove 0.0 <= square <= 2.0
+  prove x.abs() <= 2.0
+  prove square <= reach * reach + 1.0e-14
+
+  spec limit = reach + 1.0e-6
+  prove square < limit * limit
+  prove x * x == x.abs() * x.abs()
+  prove if limit <= x.abs() { limit * limit <= x.abs() * x.abs() }
+}
 
 // Returns each point's stand-in: the earliest point within reach that stands for itself. Nearness
 // isn't passed along, so a row of close points can't shrink into one.
@@ -41,7 +84,7 @@ pub spec fn are_fair(mesh: Mesh, reach: F64, stand_ins: [Size]) -> Bool {
     stand_in <= point
       and stand_ins[stand_in] == stand_in
       and (stand_in == point
-        or is_within(mesh.points[point].position, mesh.points[stand_in].position, reach))
+        or distance_between(mesh.points[point].position, mesh.points[stand_in].position) <= reach)
   }
 }
 
