@@ -2,7 +2,7 @@
 import ../rules/mesh { Mesh, Skipped }
 import ./obj { read_obj }
 import ./off { is_off, read_off }
-import ./statements { split_lines, split_statements }
+import ./statements { are_the_lines_of, split_lines, split_statements }
 
 // Other files can't write these fields, and nothing here does, so a source is never altered.
 pub type Source { pub readonly name: Text, pub readonly lines: List<Text>, pub readonly mesh: Mesh }
@@ -11,7 +11,7 @@ pub type Refusal = not_a_mesh | wrong_counts | no_faces(first_skipped: Skipped?)
 
 pub fn Source.read(name: Str, text: Str) -> Source {
   claim if succeeds {
-    result.lines == split_lines(text) and result.mesh.faces.size > 0
+    are_the_lines_of(text, result.lines) and result.mesh.faces.size > 0
   }
 
   lines = split_lines(text)

@@ -1,4 +1,5 @@
 // Splits a file into lines, and its lines into words.
+part proofs/statements
 
 const byte_order_mark = "\u{feff}"
 
@@ -6,8 +7,35 @@ pub data Statement { line: Int, words: List<Text> } where words.size > 0
 
 // Lines are counted as an editor counts them, whichever endings they have.
 pub fn split_lines(text: Str) -> List<Text> {
+  claim are_the_lines_of(text, result)
+
   unmarked = text.strip_prefix(byte_order_mark) else text
+  prove unmarked == without_mark(text)
+  proof splits_as_an_editor(unmarked)
+  proof mark_is_in_first_line(unmarked)
   unmarked.replace("\r\n", "\n").replace("\r", "\n").lines().map(line => Text(line))
+}
+
+// Only the endings and a byte order mark are left out. A converted file may begin with two marks.
+pub spec fn are_the_lines_of(text: Str, lines: [Text]) -> Bool {
+  shown = editor_lines(without_mark(without_mark(text)))
+  lines.size == shown.size and every i, line in lines { line == shown[i] }
+}
+
+spec fn without_mark(bytes: [u8]) -> [u8] {
+  if bytes.starts_with([0xef, 0xbb, 0xbf]) { bytes[3..] } else { bytes }
+}
+
+spec fn editor_lines(bytes: [u8]) -> List<List<u8>> {
+  if bytes.is_empty() { return [] }
+  end = bytes.find_where(ends_a_line) else return [bytes]
+  [bytes[..end]] + editor_lines(bytes[end + ending_size(bytes[end..])..])
+}
+
+spec fn ends_a_line(byte: u8) -> Bool { byte is '\r' | '\n' }
+
+spec fn ending_size(rest: [u8]) -> Int {
+  if rest.starts_with("\r\n") { 2 } else { 1 }
 }
 
 // Leaves out comments and blank lines. A line that ends in a backslash goes on in the next.
@@ -28,6 +56,7 @@ pub fn split_statements(lines: [Text]) -> List<Statement> {
 }
 
 expect split_lines("\u{feff}a\r\nb\rc\n\nd\n") == ["a", "b", "c", "", "d"]
+expect split_lines("\u{feff}\u{feff}a \r\r\n b") == ["a ", "", " b"]
 
 expect split_statements(["# note", "f 1\t2 \\", " 3 # why", "", "g \\"])
   == [Statement { line: 2, words: ["f", "1", "2", "3"] }, Statement { line: 5, words: ["g"] }]
