@@ -21,6 +21,8 @@ pub type Report {
   claim is_earned(@verdict, @model)
   // The page never calls a building watertight above a list of its faults.
   claim if @verdict is :watertight(_) { are_only_notes(@defects) }
+  // Nobody is told that a building holds nothing, or less.
+  claim if @verdict is :watertight(total) { total > 0.0 }
   claim follows_from(@verdict, @model.shells, @defects)
 
 // This says when each verdict is given, so a sound building can't be refused either.
@@ -98,14 +100,32 @@ pub fn Report.merged(mesh: Mesh, reach: F64, written: Report) -> Report {
 
 fn find_defects(mesh: Mesh, judged: Model, stand_ins: [Size]) -> List<Defect> {
   claim every i, line in mesh.skipped { i < result.size and result[i].kind == :skipped(line) }
+  claim if are_only_notes(result) and total_of(judged.shells) is some(total) {
+    judged.shells.is_empty() or total > 0.0
+  }
 
   openings = Openings(mesh, judged.surface, stand_ins)
-  mesh.skipped.map(skipped => Defect { kind: :skipped(skipped) })
+  var defects = mesh.skipped.map(skipped => Defect { kind: :skipped(skipped) })
     + openings.real_gaps()
     + openings.seams()
     + find_facing_defects(mesh, judged.surface)
     + find_repeated_faces(mesh, judged.surface)
     + find_overused_edges(judged.surface)
+
+  // Until the other defects are mended, a shell that faces inward may not be a hollow.
+  if defects.all(found => found.kind.is_note()) and find_too_hollow(judged.shells) is some(found) {
+    defects.push(found)
+  }
+
+  defects
+}
+
+// Nothing looks for shells that cut into each other, but a total of zero or less gives them away.
+fn find_too_hollow(shells: [Shell]) -> Defect? {
+  total = try total_volume(shells)
+  if shells.is_empty() or total > 0.0 { return none }
+  hollows = shells.filter(shell => shell.volume is some(volume) and volume < 0.0)
+  Defect { kind: :too_hollow, faces: hollows.flat_map(shell => shell.faces).sorted() }
 }
 
 fn judge(judged: Model, defects: [Defect]) -> Verdict {

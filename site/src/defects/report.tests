@@ -45,6 +45,24 @@ test "a hollow is taken off the volume" {
   expect written(flipped(mesh, [6, 7, 8, 9, 10, 11])) == (:watertight(28.0), [])
 }
 
+// A box of 1,000 m³, with two hollows that overlap. Each is 8 m by 8 m, and `height` tall.
+fn with_two_hollows(height: F64) -> Mesh {
+  var mesh = Mesh {}
+  add_box(edit mesh, at(0, 0, 0), at(10, 10, 10))
+  for low in [0.5, 1.5] { add_box(edit mesh, at(low, low, low), at(8, 8, height)) }
+  flipped(mesh, List.filled_by(12, i => Size(6 + i)))
+}
+
+test "hollows that overlap can't leave a volume of zero or less" {
+  // They would leave 0 m³, or -24 m³.
+  mesh = with_two_hollows(each(7.8125, 8.0))
+  expect written(mesh) == (:flawed, [:too_hollow]) and joined(mesh) == written(mesh)
+  expect joined(detached(mesh, [1])) == (:flawed, [:too_hollow, :bridged_seam(40.0, 4)])
+  expect Report.as_written(mesh, 0.0).defects[0].lines(mesh) == List.filled_by(12, i => 1007 + i)
+}
+
+expect written(with_two_hollows(7.75)) == (:watertight(8.0), [])
+
 test "a face that's given twice crowds each of its edges" {
   var mesh = box()
   add_face(edit mesh, each([5, 6, 7, 4], [7, 6, 5, 4]))

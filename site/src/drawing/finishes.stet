@@ -15,7 +15,7 @@ pub fn choose_finishes(shown: Scene, defects: [Defect]) -> List<Finish> {
   var chosen = shown.panels.map(panel => if panel.normal.z > 0.1 { roof } else { wall })
   for found in defects {
     finish = match found.kind {
-      :reversed(_) | :inside_out | :buried => wrong_way
+      :reversed(_) | :inside_out | :buried | :too_hollow => wrong_way
       :repeated | :flat => surplus
       else => continue
     }
