@@ -3,8 +3,8 @@ import ../rules/geometry { area_vector, signed_volume, total_area }
 import ../rules/groups { connected_groups }
 import ../rules/mesh { Mesh }
 import ../rules/model { area_of, polygon }
-import ../rules/nesting { Skin, find_hollows }
-import ../rules/patches { Patch, find_patches }
+import ../rules/nesting { Skin, find_hollows, surround_only_together }
+import ../rules/patches { Patch, Patchwork, find_patches }
 import ../rules/surface { Surface }
 import ./defect { Defect }
 
@@ -13,10 +13,13 @@ import ./defect { Defect }
 const least_closed_bulge = 1.0e-7
 const least_open_bulge = 0.005
 
+// Each second look goes over every open patch, so a mesh of many shells can't have one for each.
+const most_second_looks = 16
+
 pub fn find_facing_defects(mesh: Mesh, surface: Surface) -> List<Defect> {
   found = find_patches(surface)
   skins = found.patches.map(patch => agreeing_skin(mesh, surface, patch, found.is_opposed))
-  hollows = find_hollows(skins)
+  hollows = find_hollow_patches(found, skins)
 
   var defects = List<Defect>(), reversed = List<Size>()
   for i, patch in found.patches {
@@ -37,6 +40,25 @@ pub fn find_facing_defects(mesh: Mesh, surface: Surface) -> List<Defect> {
   }
 
   defects + group_reversed(mesh, surface, reversed)
+}
+
+// Seams may cut the walls round a hollow into patches, none of which surrounds it. So a closed
+// patch that would be blamed gets a second look, against all the open ones together.
+fn find_hollow_patches(found: Patchwork, skins: [Skin]) -> List<Bool> {
+  var hollows = find_hollows(skins), looks = 0
+  open = List.filled_by(skins.size, i => Size(i)).filter(i => not found.patches[i].is_closed)
+  for i, patch in found.patches {
+    if open.is_empty() or looks == most_second_looks { break }
+    if not patch.is_closed { continue }
+    is_blamed = patch.faces.any(face => found.is_opposed[face])
+      or not is_first_face_right(patch, skins[i], hollows[i], found.is_opposed)
+    if not is_blamed { continue }
+
+    looks += 1
+    if surround_only_together(skins, open, skins[i]) { hollows[i] = not hollows[i] }
+  }
+
+  hollows
 }
 
 // For a closed patch this is certain, and for an open one it's a guess.

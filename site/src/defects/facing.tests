@@ -1,4 +1,4 @@
-import ../rules/boxes { add_box, add_face, add_point, at, box, flipped, without }
+import ../rules/boxes { add_box, add_face, add_point, at, box, detached, flipped, without }
 import ../rules/model { Model }
 import ./defect { Kind }
 
@@ -50,6 +50,27 @@ test "a shell inside another should face inward" {
   expect find(mesh) == [(:buried, second_box)]
   expect find(flipped(mesh, second_box)).is_empty()
   expect find(flipped(mesh, second_box[1..])) == [(:reversed(1.0), [6])]
+}
+
+test "seams in the outer walls don't make a hollow look inside out" {
+  var mesh = box()
+  add_box(edit mesh, at(0.5, 1, 1), at(1, 1, 1))
+  seamed = detached(mesh, whole_box[..each(0..=6)])
+  expect find(flipped(seamed, second_box)).is_empty()
+  expect find(flipped(seamed, second_box[1..])) == [(:reversed(1.0), [6])]
+}
+
+test "a shell beside walls with seams is still inside out" {
+  var mesh = box()
+  add_box(edit mesh, at(2.5, 1, 1), at(1, 1, 1))
+  expect find(flipped(detached(mesh, whole_box), second_box)) == [(:inside_out, second_box)]
+}
+
+test "a solid may stand in a hollow" {
+  var mesh = box()
+  add_box(edit mesh, at(0.5, 1, 1), at(1, 1, 1))
+  add_box(edit mesh, at(0.75, 1.25, 1.25), at(0.5, 0.5, 0.5))
+  expect find(flipped(detached(mesh, whole_box[..each(0, 6)]), second_box)).is_empty()
 }
 
 test "a shell that only stands within another's bounds isn't inside it" {

@@ -1,7 +1,7 @@
 // Finds which skins lie inside which others. A skin is some polygons that agree in direction.
 import extra/space { Bounds }
 import extra/space/bvh
-import ./geometry { winding_number }
+import ./geometry { middle, winding_number }
 import ./mesh { Position }
 
 pub type Skin = List<List<Position>>
@@ -31,8 +31,21 @@ pub fn find_hollows(skins: [Skin]) -> List<Bool> {
   hollows
 }
 
+// Whether some of the skins surround `inner` between them, though none of those does by itself.
+pub fn surround_only_together(skins: [Skin], pieces: [Size], inner: Skin) -> Bool {
+  // A corner may touch the walls just where a seam gapes, so this tries the middles of faces.
+  spots = samples(inner.map(polygon => middle(polygon)))
+  is_surrounded = spots.all(spot => {
+    pieces.sum(piece => winding_number(skins[piece], spot)).abs() > least_winding
+  })
+
+  is_surrounded and not pieces.any(piece => surrounds(skins[piece], inner))
+}
+
 fn surrounds(outer: Skin, inner: Skin) -> Bool {
-  corners = inner.flatten()
-  corners.chunks(max(1, corners.size.ceil_div(most_samples)))
-    .all(chunk => winding_number(outer, chunk[0]).abs() > least_winding)
+  samples(inner.flatten()).all(spot => winding_number(outer, spot).abs() > least_winding)
+}
+
+fn samples(spots: [Position]) -> List<Position> {
+  spots.chunks(max(1, spots.size.ceil_div(most_samples))).map(chunk => chunk[0])
 }

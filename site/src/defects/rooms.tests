@@ -1,0 +1,206 @@
+// Carves buildings out of a block of equal rooms, and takes each from a file's text to its verdict.
+// The right answers come from counting rooms, so they owe nothing to the code that's tested.
+import ../reading/source { Source }
+import ../rules/boxes { add_face, add_point, at, detached, flipped, without }
+import ../rules/mesh { Mesh }
+import ./report { Report }
+
+type Spot = (Int, Int, Int)
+type Column = Int where 0 <= it < 4
+type Row = Int where 0 <= it < 3
+
+// The block is 4 by 3 by 3 rooms. Only two of them are inside it, so a hollow has to be asked for.
+data Plan { carved: List<(Column, Row, Row)>, has_hollow: Bool, is_off: Bool }
+
+// A room is 2 m by 3 m by 5 m.
+const room_volume = 30.0
+
+// `corners` run counterclockwise when they're seen from the room that the wall is `toward`.
+data Wall { toward: Spot, corners: List<Spot>, area: F64 }
+
+const room_walls: List<Wall> = [
+  Wall { toward: (0, 0, -1), corners: [(0, 0, 0), (0, 1, 0), (1, 1, 0), (1, 0, 0)], area: 6.0 },
+  Wall { toward: (0, 0, 1), corners: [(0, 0, 1), (1, 0, 1), (1, 1, 1), (0, 1, 1)], area: 6.0 },
+  Wall { toward: (0, -1, 0), corners: [(0, 0, 0), (1, 0, 0), (1, 0, 1), (0, 0, 1)], area: 10.0 },
+  Wall { toward: (0, 1, 0), corners: [(1, 1, 0), (0, 1, 0), (0, 1, 1), (1, 1, 1)], area: 10.0 },
+  Wall { toward: (-1, 0, 0), corners: [(0, 1, 0), (0, 0, 0), (0, 0, 1), (0, 1, 1)], area: 15.0 },
+  Wall { toward: (1, 0, 0), corners: [(1, 0, 0), (1, 1, 0), (1, 1, 1), (1, 0, 1)], area: 15.0 },
+]
+
+fn Wall.meets(self, other: Wall) -> Bool { @corners.count(spot => other.corners.has(spot)) == 2 }
+
+fn plus(a: Spot, b: Spot) -> Spot { (a.0 + b.0, a.1 + b.1, a.2 + b.2) }
+
+// Every corner of every room, in the order of the mesh's points.
+const spots: List<Spot> = List.filled_by(80, i => (i % 5, i / 5 % 4, i / 20))
+
+fn point_at(spot: Spot) -> Size { spots.find(spot) else panic("that's outside the block") }
+
+// The first room is never carved out, so that there's always a building.
+fn Plan.has_room(self, room: Spot) -> Bool {
+  (x, y, z) = room
+  is_carved = @carved.any(gone => gone.0 == x and gone.1 == y and gone.2 == z)
+    or (@has_hollow and room == (1, 1, 1))
+  room == (0, 0, 0) or (0 <= x < 4 and 0 <= y < 3 and 0 <= z < 3 and not is_carved)
+}
+
+fn Plan.volume(self) -> F64 { F64(spots.count(room => @has_room(room))) * room_volume }
+
+// How many edges have a room on two opposite sides and none on the others, and so have four faces.
+fn Plan.pinch_count(self) -> Int {
+  west = (-1, 0, 0)
+  south = (0, -1, 0)
+  down = (0, 0, -1)
+  [(west, south), (south, down), (down, west)].sum(((one, other)) => {
+    spots.count(room => {
+      around = [room, plus(room, one), plus(plus(room, one), other), plus(room, other)]
+      [0, 1, 2].all(i => @has_room(around[i]) != @has_room(around[i + 1]))
+    })
+  })
+}
+
+// Leaves out each carving that would pinch an edge.
+fn Plan.made_sound(self) -> Plan {
+  var sound = Plan { ..self, carved: [] }
+  for room in @carved {
+    sound.carved.push(room)
+    if sound.pinch_count() > 0 { _ = sound.carved.pop() }
+  }
+
+  sound
+}
+
+// The walls between a room and the air, in the order of the mesh's faces.
+fn Plan.walls(self) -> List<Wall> {
+  spots.filter(room => @has_room(room)).flat_map(room => {
+    room_walls
+      .filter(wall => not @has_room(plus(room, wall.toward)))
+      .map(wall => Wall { ..wall, corners: wall.corners.map(corner => plus(room, corner)) })
+  })
+}
+
+// It stands askew, in map coordinates.
+fn Plan.mesh(self) -> Mesh {
+  var built = Mesh {}
+  for (x, y, z) in spots {
+    offset = at(1.6, 1.2, 0) * F64(x) + at(-1.8, 2.4, 0) * F64(y) + at(0, 0, 5) * F64(z)
+    add_point(edit built, at(691_234.567, 5_334_987.123, 519.3) + offset)
+  }
+
+  for wall in @walls() { add_face(edit built, wall.corners.map(point_at)) }
+  built
+}
+
+// In either format, there's one line before the points, and the faces come straight after them.
+fn Plan.through_a_file(self, built: Mesh) -> Mesh {
+  var text: Text = if @is_off { "OFF {built.points.size} {built.faces.size} 0\r\n" } else { "o\n" }
+  for point in built.points {
+    place = [point.position.x, point.position.y, point.position.z].map(part => part.to_fixed(4))
+    text.add("{if @is_off { "" } else { "v " }}{place.join(" ")}\n")
+  }
+
+  for face in built.faces {
+    numbers = face.corners.map(corner => "{if @is_off { corner } else { corner + 1 }}").join(" ")
+    text.add(if @is_off { "4 {numbers}\r\n" } else { "f {numbers}\n" })
+  }
+
+  opened = Source.read("rooms", text) catch _ { panic("the file was refused") }
+  opened.mesh
+}
+
+fn point_line(point: Size) -> Int { 2 + point }
+fn face_line(face: Size) -> Int { 2 + spots.size + face }
+
+fn picked_faces(built: Mesh, picks: [u8]) -> List<Size> {
+  List
+    .filled_by(built.faces.size, face => Size(face))
+    .filter(face => picks.any(pick => Int(pick) % built.faces.size == face))
+}
+
+test "a building holds what its rooms hold, unless two touch only along an edge" (plan: Plan) {
+  findings = Report.as_written(plan.through_a_file(plan.mesh()), 0.001)
+  expect findings.defects.count(found => found.kind is :crowded_edge) == plan.pinch_count()
+  if plan.pinch_count() > 0 {
+    expect findings.verdict is :leaky
+  } else {
+    expect findings.verdict is :watertight(volume) and (volume - plan.volume()).abs() < 1.0e-5
+  }
+}
+
+test "faces that are given their own points leave only seams, and joining closes them all" (
+  drawn: Plan,
+  first: u8,
+  others: List<u8>,
+) {
+  plan = drawn.made_sound()
+  loose = picked_faces(plan.mesh(), others + [first])
+  opened = plan.through_a_file(detached(plan.mesh(), loose, shift: at(0, 0, 0.0005)))
+  written = Report.as_written(opened, 0.001)
+  expect written.verdict is :leaky and written.defects.all(found => found.kind is :seam(_, _, _))
+
+  // No more than 24 floors and roofs of 6 m² face one way, and none has moved over 0.5 mm.
+  joined = Report.merged(opened, 0.001, written)
+  expect joined.verdict is :watertight(volume) and (volume - plan.volume()).abs() < 0.073
+  expect joined.defects.map(found => found.lines(opened))
+    == written.defects.map(found => found.lines(opened))
+  expect joined.merged_count
+    == Set.of(opened.faces.flat_map(face => face.corners)).size
+      - Set.of(plan.walls().flat_map(wall => wall.corners)).size
+
+  // Within 0.4 mm, there's a gap wherever a face that was raised meets one that wasn't.
+  walls = plan.walls()
+  kept = walls.filter(wall => not loose.any(face => walls[face] == wall))
+  has_gap = loose.any(face => kept.any(wall => wall.meets(walls[face])))
+  too_short = Report.merged(opened, 0.0004, Report.as_written(opened, 0.0004))
+  expect (too_short.verdict is :leaky) == has_gap
+}
+
+test "the lines that are blamed are just those of the faces that were turned over" (
+  drawn: Plan,
+  first: u8,
+  others: List<u8>,
+) {
+  plan = drawn.made_sound()
+  turned = picked_faces(plan.mesh(), others + [first])
+  opened = plan.through_a_file(flipped(plan.mesh(), turned))
+  findings = Report.as_written(opened, 0.001)
+  expect findings.verdict is :flawed
+  expect findings.defects.flat_map(found => found.lines(opened)).sorted() == turned.map(face_line)
+}
+
+test "a missing face is one hole, on the lines round it, and joining doesn't close it" (
+  drawn: Plan,
+  pick: u8,
+) {
+  plan = drawn.made_sound()
+  var walls = plan.walls()
+  face = Int(pick) % walls.size
+  missing = walls.remove(face)
+  var lines = missing.corners.map(corner => point_line(point_at(corner))).sorted()
+  for other, wall in walls {
+    if wall.meets(missing) { lines.push(face_line(other)) }
+  }
+
+  opened = plan.through_a_file(without(plan.mesh(), [face]))
+  written = Report.as_written(opened, 0.001)
+  for findings in [written, Report.merged(opened, 0.001, written)] {
+    expect findings.verdict is :leaky
+    expect findings.defects.map(found => found.lines(opened)) == [lines]
+    expect findings.defects[0].kind is :hole(area, _) and (area - missing.area).abs() < 1.0e-6
+  }
+}
+
+test "a hollow isn't blamed for the seams near it" {
+  plan = Plan { carved: [(2, 0, 0)], has_hollow: true, is_off: false }
+  findings = Report.as_written(detached(plan.mesh(), [0, 2, 4]), 0.001)
+  expect findings.defects is [found] and found.kind is :seam(_, _, 12)
+}
+
+test "a hollow isn't blamed for a seam that gapes at its corner" {
+  plan = Plan { carved: [(2, 0, 0)], has_hollow: true, is_off: false }
+  for face, wall in plan.walls() {
+    if not wall.corners.has((2, 1, 1)) { continue }
+    findings = Report.as_written(detached(plan.mesh(), [face], shift: at(0, 0, 0.0005)), 0.001)
+    expect findings.defects is [found] and found.kind is :seam(_, _, 4)
+  }
+}
