@@ -1,5 +1,8 @@
 import test_tabs { css, open_tab }
-import ../steps { defect_titles, drop_file, open_box, open_sample, open_with, verdict }
+import ../steps {
+  choose_defect, closed_box, defect_titles, drop_file, marked_lines, open_box, open_sample,
+  open_with, verdict,
+}
 
 with test_tabs
 
@@ -42,4 +45,28 @@ test "points that are just the distance apart are nearby, and a new file starts 
   expect verdict(tab) == ["Watertight once joined", "30 m³"]
   drop_file(tab, "again.obj", "{open_box}\n{lid}")
   expect not tab.is_checked(merge) and verdict(tab) == ["Not watertight"]
+}
+
+test "a point that's 1% beyond the distance isn't nearby" {
+  tab = open_with("{open_box}\nv 0 0 5.00101\nf 9 6 7 8")
+  tab.click(merge)
+  expect verdict(tab) == ["Not watertight"]
+  expect tab.texts(css(".nearby small"))[0].starts_with("0 points count as another")
+  tab.type("Nearby is within", "4")
+  expect verdict(tab) == ["Watertight once joined", "30 m³"]
+}
+
+test "a building with nothing to join is just watertight" {
+  tab = open_with(closed_box)
+  tab.click(merge)
+  expect verdict(tab) == ["Watertight", "30 m³"] and not tab.has_text(css(".verdict"), "As written")
+}
+
+test "a sliver that joining shrinks to nothing is noted, and is in no shell" {
+  tab = open_with("{closed_box}\nv 0 0 5.0004\nf 5 9 7")
+  expect verdict(tab) == ["Not watertight"] and tab.is_visible("Shells (2)")
+  tab.click(merge)
+  expect verdict(tab) == ["Watertight once joined", "30 m³"] and tab.is_visible("Shells (1)")
+  choose_defect(tab, "1 face too small to keep")
+  expect marked_lines(tab) == "16"
 }

@@ -7,6 +7,12 @@ pub const overlap_warning = "The sum of its shells, less any hollows. "
   + "If shells cut into each other, that space counts twice."
 
 pub fn headline(findings: Report) -> Text {
+  // A building that needed joining is never passed off as watertight by itself.
+  spec is_watertight = findings.verdict is :watertight(_)
+  claim (result == "Watertight") == (is_watertight and findings.merged_count <= 0)
+  claim (result == "Watertight once joined") == (is_watertight and findings.merged_count > 0)
+  claim (result == "Not watertight") == (findings.verdict is :leaky)
+
   match findings.verdict {
     :watertight(_) => if findings.merged_count > 0 {
       "Watertight once joined"
@@ -50,6 +56,8 @@ pub fn footnote(findings: Report, as_written: Report) -> Text? {
 }
 
 pub fn shell_state(shell: Shell) -> Text {
+  claim result.starts_with("Closed") == shell.is_closed
+
   if not shell.is_closed { return "Not closed" }
   volume = shell.volume else return "Closed, faces disagree"
   if volume < 0.0 { "Closed, faces inward" } else { "Closed" }

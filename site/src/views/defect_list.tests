@@ -1,0 +1,61 @@
+// The kinds of defect that none of the samples has.
+import test_tabs { BrowserTab, css }
+import ../rules/boxes { add_box, add_face, at, box, flipped, without }
+import ../rules/mesh { Mesh }
+import ../steps { choose_defect, open_with, verdict }
+
+with test_tabs
+
+// The points are on the first lines, and the faces come straight after them.
+fn open_mesh(built: Mesh) -> BrowserTab {
+  points = built.points.map(point => "v {point.position.x} {point.position.y} {point.position.z}")
+  faces = built.faces.map(face => "f {face.corners.map(corner => "{corner + 1}").join(" ")}")
+  open_with((points + faces).join("\n"))
+}
+
+fn linked_lines(tab: BrowserTab, title: Str) -> List<Text> {
+  choose_defect(tab, title)
+  tab.texts(css(".line-links button"))
+}
+
+test "hollows that would leave less than nothing are linked, and no total is shown" {
+  var built = box()
+  for low in [0.1, 0.2] { add_box(edit built, at(low, low, low), at(1.7, 2.7, 4.7)) }
+  tab = open_mesh(flipped(built, List.filled_by(12, i => Size(6 + i))))
+  expect verdict(tab) == ["Closed, but faulty"]
+  expect linked_lines(tab, "More hollow than solid") == ["31–42"]
+}
+
+test "a solid inside another is a defect, but a hollow is taken off the total" {
+  var built = box()
+  add_box(edit built, at(0.5, 1, 1), at(1, 1, 2))
+  solid = open_mesh(built)
+  expect verdict(solid) == ["Closed, but faulty"]
+  expect linked_lines(solid, "Solid inside another") == ["23–28"]
+
+  hollow = open_mesh(flipped(built, [6, 7, 8, 9, 10, 11]))
+  expect verdict(hollow) == ["Watertight", "28 m³"]
+  expect hollow.has_text(css(".verdict"), "If shells cut into each other, that space counts twice.")
+}
+
+test "two faces back to back aren't a watertight building" {
+  var sign = without(box(), [1, 2, 3, 4, 5])
+  add_face(edit sign, [0, 1, 2, 3])
+  tab = open_mesh(sign)
+  expect verdict(tab) == ["Closed, but faulty"]
+  expect linked_lines(tab, "Shell with no thickness") == ["9–10"]
+}
+
+test "a face that runs out along an edge and back is linked to that edge" {
+  var built = box()
+  built.faces[1].corners = [4, 5, 6, 7, 4, 2]
+  tab = open_mesh(built)
+  expect verdict(tab) == ["Not watertight"]
+  expect linked_lines(tab, "Edge used twice by one face") == ["3", "5", "10"]
+}
+
+test "a strip with a twist is linked to the edge where its faces clash" {
+  var strip = without(box(), [0, 1, 5])
+  add_face(edit strip, [3, 4, 0, 7])
+  expect linked_lines(open_mesh(strip), "One-sided surface") == ["1", "5", "9", "12"]
+}
