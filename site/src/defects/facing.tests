@@ -1,4 +1,4 @@
-import ../rules/boxes { add_box, add_face, add_point, at, box, detached, flipped, without }
+import ../rules/boxes { add_box, add_face, add_point, at, block, box, detached, flipped, without }
 import ../rules/model { Model }
 import ./defect { Kind }
 
@@ -82,6 +82,26 @@ test "a shell that only stands within another's bounds isn't inside it" {
   for (a, b, c) in [(0, 2, 1), (0, 1, 3), (0, 3, 2), (1, 2, 3)] { add_face(edit mesh, [a, b, c]) }
   add_box(edit mesh, at(6, 6, 6), at(1, 1, 1))
   expect find(mesh).is_empty()
+}
+
+test "a chimney that's partly sunk into a building isn't inside it" {
+  var mesh = box()
+  add_box(edit mesh, at(0.5, 1, 4.5), at(1, 1, 2))
+  outer = detached(mesh, whole_box[..each(0, 6)])
+  expect find(outer).is_empty()
+  expect find(flipped(outer, second_box)) == [(:inside_out, second_box)]
+}
+
+test "a bridge isn't inside the wings that all its corners touch" {
+  var mesh = block([(0, 0), (9, 0), (9, 6), (6, 6), (6, 2), (3, 2), (3, 6), (0, 6)], 8.0)
+  add_box(edit mesh, at(3, 4, 3), at(3, 1, 2))
+  expect find(mesh).is_empty()
+}
+
+test "a canopy that's 2 mm thick still holds something" {
+  var canopy = Mesh {}
+  add_box(edit canopy, at(0, 0, 0), at(20, 20, 0.002))
+  expect find(canopy).is_empty()
 }
 
 test "a Möbius strip is one-sided, and has no face to blame" {

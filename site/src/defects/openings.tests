@@ -55,6 +55,25 @@ test "a point that only one of two neighbors has makes a crack" {
   expect kinds(mesh) == [:crack(4.0)]
 }
 
+test "a slit that's 5 mm wide is a hole, and not a crack" {
+  var mesh = box()
+  add_point(edit mesh, at(0.5, 0.005, 5))
+  mesh.faces[1].corners = [4, 8, 5, 6, 7]
+  expect kinds(mesh) is [:hole(area, _)] and area.round_to(6) == 0.005
+}
+
+test "a rim that crosses itself is a hole, though its two halves' areas cancel" {
+  var mesh = without(box(), [1])
+  mesh.points.swap(6, 7)
+  expect kinds(mesh) is [:hole(area, _)] and area == 0.0
+}
+
+test "a shallow tray has a hole, and isn't a loose sheet" {
+  var mesh = Mesh {}
+  add_box(edit mesh, at(0, 0, 0), at(2, 3, 0.02))
+  expect kinds(without(mesh, [1])) == [:hole(6.0, 10.0)]
+}
+
 test "a face that sticks out from an edge is a flap" {
   var mesh = box()
   add_point(edit mesh, at(0, -1, 5))

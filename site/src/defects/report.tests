@@ -77,6 +77,12 @@ test "a building that's in the file twice isn't given twice the volume" {
   expect written(mesh) == (:flawed, List.filled(6, Kind.repeated))
 }
 
+test "a panel that's 2 mm above the roof isn't a copy of it" {
+  var mesh = box()
+  add_face(edit mesh, [4, 5, 6, 7])
+  expect written(detached(mesh, [6], shift: at(0, 0, 0.002))) == (:leaky, [:sheet(6.0)])
+}
+
 test "two closed parts may stand back to back" {
   var mesh = box()
   add_box(edit mesh, at(2, 0, 0), at(1, 3, 5))

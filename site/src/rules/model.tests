@@ -23,6 +23,14 @@ test "map coordinates don't spoil a volume" {
   expect verdicts(mesh) == [(true, 30.0)]
 }
 
+test "a warped roof gives the same volume whichever corner it starts from" {
+  // Raising one corner by 2 m raises the 6 m² roof by 0.5 m on average.
+  var mesh = box()
+  mesh.points[6].position.z = 7.0
+  mesh.faces[1].corners = each([4, 5, 6, 7], [5, 6, 7, 4])
+  expect verdicts(mesh) == [(true, 33.0)]
+}
+
 fn rename_point(edit mesh: Mesh, from: Size, to: Size) {
   for edit face in mesh.faces {
     face.corners = face.corners.map(corner => if corner == from { to } else { corner })

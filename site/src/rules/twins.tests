@@ -19,6 +19,12 @@ test "a point that no face uses can't come between two twins" {
   expect find_stand_ins(row, 1.0) == [0, 1, 1]
 }
 
+test "a point that no face uses isn't counted as another" {
+  var row = scatter([0.0, 0.5].map(x => at(x, 0, 0)))
+  row.faces[0].corners = [0]
+  expect find_stand_ins(row, 1.0) == [0, 1]
+}
+
 type Tick = Int where -3 <= it <= 3
 
 test "the grid finds what comparing every pair finds" (spots: List<(Tick, Tick, Tick)>) {

@@ -67,7 +67,8 @@ pub fn figures(found: Defect, mesh: Mesh) -> Text {
     :crowded_edge | :doubled_edge =>
       "Between points {found.points.map(point => "{mesh.points[point].number}").join(" and ")}"
     :repeated => "Given {found.faces.size} times"
-    :inside_out | :buried | :too_hollow | :one_sided | :flat | :vanished => faces_text(found.faces.size)
+    :inside_out | :buried | :too_hollow | :one_sided | :flat | :vanished =>
+      faces_text(found.faces.size)
   }
 }
 
