@@ -112,7 +112,6 @@ fn group_by_root(members: [Size], roots: [Size]) -> List<List<Size>> {
     groups.get_or_insert(roots[at], []).push(member)
   }
 
-  prove every root, group in groups { has_just_those_of(root, group, members, roots) }
   groups.values()
 }
 

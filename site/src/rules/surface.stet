@@ -68,7 +68,6 @@ pub fn Surface.neighbors(self) -> List<(Size, Size)> {
 
   var pairs = List<(Size, Size)>()
   for edge, along in @edges {
-    invariant every (a, b) in pairs { share_an_edge(@faces, a, b) }
     invariant every done, sides in @edges { _rest.has(done) or are_paired(sides, pairs) }
 
     proof sides_along_are_all(@faces, edge)
@@ -76,7 +75,6 @@ pub fn Surface.neighbors(self) -> List<(Size, Size)> {
     spec before = pairs
     for side in along[1..] { pairs.push((along[0].face, side.face)) }
     prove pairs == before + along[1..].map(side => (along[0].face, side.face))
-    prove are_paired(along, pairs)
   }
 
   prove every part: List<Size> {

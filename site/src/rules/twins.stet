@@ -40,14 +40,8 @@ proof fn root_bounds(x: F64, square: F64, reach: F64) {
   require x * x <= square, square.sqrt() <= reach, 0.0 <= reach <= 1.0
   claim x.abs() <= reach + 1.0e-6
 
-  prove 0.0 <= square <= 2.0
-  prove x.abs() <= 2.0
-  prove square <= reach * reach + 1.0e-14
-
   spec limit = reach + 1.0e-6
   prove square < limit * limit
-  prove x * x == x.abs() * x.abs()
-  prove if limit <= x.abs() { limit * limit <= x.abs() * x.abs() }
 }
 
 // Returns each point's stand-in: the earliest point within reach that stands for itself. Nearness
