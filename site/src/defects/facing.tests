@@ -98,6 +98,12 @@ test "a bridge isn't inside the wings that all its corners touch" {
   expect find(mesh).is_empty()
 }
 
+test "a balcony that's sunk into a courtyard's wall isn't inside the building" {
+  var mesh = block([(0, 0), (9, 0), (9, 6), (6, 6), (6, 2), (3, 2), (3, 6), (0, 6)], 8.0)
+  add_box(edit mesh, at(2.5, 4, 3), at(2, 1, 1))
+  expect find(mesh).is_empty()
+}
+
 test "a canopy that's 2 mm thick still holds something" {
   var canopy = Mesh {}
   add_box(edit canopy, at(0, 0, 0), at(20, 20, 0.002))
