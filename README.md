@@ -32,29 +32,49 @@ These are proved for every mesh, starting from the faces that were read from the
    called closed.
 2. **A shell has a volume just when it's closed and its faces agree in direction,** which means
    that each edge is run along once each way.
-3. **A building is watertight only if every edge of every face passes both tests,** and no defect
-   is listed, apart from notes on what was joined.
-4. **Treating nearby points as one is optional.** Without it, the faces that are judged have just
+3. **Each face is in just one shell, once,** unless joining has left it with no sides. A shell shares
+   no edge with the rest of the mesh, and can't be split into parts that share none.
+4. **A building is watertight just when it has a shell, every shell has a volume, and no defect is
+   listed,** apart from notes on joined seams and on faces that joining has shrunk away. So every
+   edge of every face passes both tests. A line that was left out always counts against it.
+5. **The total is the sum of the shells' volumes, each added once.** It's more than zero, which is
+   checked for every building: a total that isn't becomes a defect.
+6. **Treating nearby points as one is optional.** Without it, the faces that are judged have just
    the corners that were read, whatever the distance is set to.
-5. **The point that's chosen to stand in for another is within the distance,** and never has a
+7. **The point that's chosen to stand in for another is within the distance,** and never has a
    stand-in of its own. So a row of close points can't shrink into one.
+8. **The joined faces are the file's own, with those stand-ins for their corners.** Each keeps its
+   sides in order and direction, and loses only those whose two ends have become one point. It
+   shrinks away just when fewer than three different points are left.
+9. **The headline says "Watertight" by itself only if no point was treated as another.** Otherwise a
+   watertight building is "Watertight once joined". The count of those points is exact.
 
 **The source is never altered.** The compiler sees to that: an opened file's fields are read-only.
+It's proved that the lines that are kept are those of the file's text, byte for byte, less their
+endings (LF, CR LF or CR) and up to two byte order marks at the start. That starts from the decoded
+text, in which any bytes that aren't UTF-8 have been replaced.
 
-The claims are in site/src/rules/model.stet, sides.stet and twins.stet, and in
-site/src/defects/report.stet. They don't say that the code never panics.
+The main claims are in site/src, in rules/model.stet, rules/twins.stet, defects/report.stet,
+reading/statements.stet and wording/verdict_words.stet. They have their own definitions of a note, a
+distance and a line, so a slip in the code's can't change them. They assume the claims of Stet's
+libraries, and don't say that the code never panics.
 
 Everything else is only tested:
 
-- reading a file, and every distance, area and volume;
-- finding all the nearby points, and rebuilding the faces from their stand-ins;
-- which faces make up a shell, tracing rims, telling seams from gaps, and which faces are reversed;
+- turning lines into points and faces, and which files and lines are refused;
+- each shell's own volume, and every length and area that's shown;
+- finding all the nearby points, since rule 7 would hold if none were found;
+- finding the defects, and finding none in a sound building: tracing rims, telling seams from gaps,
+  which faces are reversed and which shells are hollows;
 - that a picked hole is shown from outside, and that picking one that's in view never hides it;
-- each defect's lines, the drawing, and that the page shows the findings that its switch asks for.
+- each defect's lines, the drawing, and that the page shows the findings that its switch and its
+  distance ask for.
 
-Shells, nearby points and bad edges are compared with slow, plain versions on generated meshes. The
-page's figures are compared with answers that were worked out by hand. Holes are picked in generated
-buildings, and judged by the pixels that are painted.
+Shells, nearby points and bad edges are compared with slow, plain versions on generated meshes.
+Buildings are carved at random from a block of rooms, damaged, and written as files, and their
+verdicts, volumes and lines are checked by counting rooms. The page's figures are compared with
+answers that were worked out by hand. Holes are picked in generated buildings, and judged by the
+pixels that are painted.
 
 ## Decisions
 
@@ -72,9 +92,13 @@ buildings, and judged by the pixels that are painted.
   compared across a seam or an overused edge, so mending one may reveal more.
 - A shell that's inside out has its own volume, but is a defect. One that faces inward inside
   another is a hollow, and is taken off the total. Up to 64 of its corners are tried to tell which.
+- Before a closed shell's faces are blamed, it's also tried against all the open pieces together, so
+  that seams in the walls round a hollow don't make it look inside out. Only the first 16 such shells
+  are, and large gaps or reversed faces in those walls can still mislead it.
 - There's a total volume only when there are no defects. A line that couldn't be read is one.
 - The page doesn't look for warped faces, or for faces that cut through each other. Where separate
-  shells overlap, the total counts that space twice, and the page warns of this.
+  shells overlap, the total counts that space twice, and the page warns of this. If hollows that
+  overlap would leave a total of zero or less, they're listed as **More hollow than solid**.
 - **A picked hole is shown from outside,** with its hatching in view and its pin unfaded. Outside
   is wherever a line of sight gets in through the hole without meeting a face or another gap first,
   so reversed faces don't mislead it. The view stays above the ground if it can, unless the hole

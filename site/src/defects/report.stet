@@ -25,7 +25,7 @@ pub type Report {
   claim if @verdict is :watertight(total) { total > 0.0 }
   claim follows_from(@verdict, @model.shells, @defects)
 
-// This says when each verdict is given, so a sound building can't be refused either.
+// This says when each verdict is given, so "watertight" can't be withheld without a reason either.
 spec fn follows_from(verdict: Verdict, shells: [Shell], defects: [Defect]) -> Bool {
   is_closed = not shells.is_empty() and every shell in shells { shell.is_closed }
   is_sound = are_only_notes(defects) and every shell in shells { shell.volume is not none }
