@@ -47,3 +47,7 @@ test "every point and face is either read or reported" (rows: List<(Bool, List<i
   reported = mesh.skipped.map(each => each.line)
   expect (used + reported).sorted() == List.filled_by(rows.size, index => index + 1)
 }
+
+test "a height that Windows wrote as not a number isn't read as 1 m" {
+  expect skipped("v 2 3 1.#QNAN0") == [(1, :bad_coordinates)]
+}
