@@ -27,3 +27,32 @@ expect Source.read("a.obj", "v 0 0 0\nf 1 2 3") fails Refusal.no_faces(some(Skip
   line: 2,
   reason: :no_such_point(2),
 }))
+
+// How programs print a number, or the lack of one. Windows rounds the last few like digits.
+const numbers = ["7", "7.", "7.00", "0.7e1", "7.0E+000"]
+
+const non_numbers = [
+  "nan", "nan(ind)", "NaN", "inf", "Infinity", "****", "1.#INF", "1.#IND00", "1.#QNAN0",
+  "1.#SNAN", "1.#INF00e+000", "1.#QO", "1.#J", "1.$",
+]
+
+test "a point is read just when its coordinates are numbers, whatever comment follows" {
+  word = each(numbers[..] + non_numbers)
+  (sign, axis) = (each("", "-"), each(0..3))
+  var words: List<Text> = ["0", "0", "0"]
+  words[axis] = "{sign}{word}"
+  line = "{words.join(" ")}{each("", " # No. 1.#2", "\t#")}"
+  text = each(
+    "OFF 4 1 0\n{off_points}{line}\n3 0 1 2#roof",
+    "o\nv 0 0 0\nv 1 0 0\nv 0 1 0\nv {line}\nf 1 2 3#roof",
+  )
+
+  mesh = Source.read("a", text).mesh
+  if numbers.has(word) {
+    place = mesh.points[3].position
+    expect [place.x, place.y, place.z][axis] == if sign == "" { 7.0 } else { -7.0 }
+    expect mesh.skipped.is_empty()
+  } else {
+    expect mesh.skipped == [Skipped { line: 5, reason: :bad_coordinates }]
+  }
+}
