@@ -43,7 +43,7 @@ pub fn split_statements(lines: [Text]) -> List<Statement> {
   var statements = List<Statement>(), words = List<Text>(), first_line = 1
   for index, line in lines {
     if words.is_empty() { first_line = index + 1 }
-    code = line.cut('#').0.trim()
+    code = without_comment(line).trim()
     unfinished = code.strip_suffix("\\")
     for word in (unfinished else code).words() { words.push(word) }
     is_over = unfinished is none or index + 1 == lines.size
@@ -53,6 +53,15 @@ pub fn split_statements(lines: [Text]) -> List<Statement> {
   }
 
   statements
+}
+
+// A # that follows a dot is part of its word, since Windows writes a missing number as 1.#QNAN.
+fn without_comment(line: Str) -> Str {
+  for at, byte in line.bytes {
+    if byte == '#' and (at == 0 or line[at - 1] != '.') { return line.first_bytes(at) }
+  }
+
+  line
 }
 
 expect split_lines("\u{feff}a\r\nb\rc\n\nd\n") == ["a", "b", "c", "", "d"]
