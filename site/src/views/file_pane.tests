@@ -30,6 +30,14 @@ test "a line leads to its defect, and a face's line to its points" {
   expect marked_lines(tab) == "2 3 6 7 11" and tab.count(css(".defect.chosen")) == 0
 }
 
+test "a face that goes on in the next line has both marked, and either leads to it" {
+  tab = open_with("{open_box}\nf 8 7 \\\n6 5")
+  choose_defect(tab, "Reversed face")
+  expect marked_lines(tab) == "14 15"
+  tab.click("6 5")
+  expect marked_lines(tab) == "5 6 7 8 14 15"
+}
+
 test "a line that was left out is linked too" {
   tab = open_with("{closed_box}\nf 1 2 x")
   choose_defect(tab, "Line left out")
