@@ -32,3 +32,31 @@ expect described(:mill) == [
 ]
 
 expect described(:courtyard).is_empty()
+
+// The words on each defect's lines.
+fn blamed_words(text: Str) -> List<List<Text>> {
+  opened = Source.read("sample", text)
+  Report.as_written(opened.mesh, 0.001).defects.map(found => {
+    blamed = found.lines(opened.mesh).map(line => opened.lines[line - 1]).join(" ")
+    blamed.replace("\\", "").words().list().map(word => Text(word))
+  })
+}
+
+test "a defect's lines hold the same words, wherever the file's lines are broken" (
+  sample: Sample,
+  is_broken: List<Bool>,
+) {
+  var text = "", count = 0
+  for line in sample.text.lines() {
+    if line.starts_with("#") { continue }
+    for word in line.words() {
+      if is_broken.get(count % (is_broken.size + 1)) == true { text.add("\\\n") }
+      text.add("{word} ")
+      count += 1
+    }
+
+    text.add("\n")
+  }
+
+  expect blamed_words(text) == blamed_words(sample.text)
+}
