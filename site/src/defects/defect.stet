@@ -41,7 +41,7 @@ pub fn Defect.along(take kind: Kind, sides: [Side]) -> Defect {
 
 // The lines of the file that are to blame.
 pub fn Defect.lines(self, mesh: Mesh) -> List<Int> {
-  if @kind is :skipped(skipped) { return [skipped.line] }
+  if @kind is :skipped(skipped) { return mesh.lines_from(skipped.line) }
   mesh.lines_of(@points, @faces)
 }
 

@@ -60,8 +60,14 @@ pub data LineNote { subject: Choice? = none, defects: List<Size> = [] }
 // Returns a note for each line, so line 1's is at index 0.
 pub fn annotate(line_count: Size, mesh: Mesh, findings: Report) -> List<LineNote> {
   var notes = List.filled(line_count, LineNote {})
-  for index, point in mesh.points { notes[point.line - 1].subject = :point(index) }
-  for index, face in mesh.faces { notes[face.line - 1].subject = :face(index) }
+  for index, point in mesh.points {
+    for line in mesh.lines_from(point.line) { notes[line - 1].subject = :point(index) }
+  }
+
+  for index, face in mesh.faces {
+    for line in mesh.lines_from(face.line) { notes[line - 1].subject = :face(index) }
+  }
+
   for index, found in findings.defects {
     for line in found.lines(mesh) { notes[line - 1].defects.push(index) }
   }

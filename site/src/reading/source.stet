@@ -16,7 +16,7 @@ pub fn Source.read(name: Str, text: Str) -> Source {
 
   lines = split_lines(text)
   statements = split_statements(lines)
-  mesh = if is_off(statements) {
+  var mesh = if is_off(statements) {
     read_off(statements) catch _ { fail Refusal.wrong_counts }
   } else {
     read_obj(statements)
@@ -24,5 +24,11 @@ pub fn Source.read(name: Str, text: Str) -> Source {
 
   if mesh.points.is_empty() { fail Refusal.not_a_mesh }
   if mesh.faces.is_empty() { fail Refusal.no_faces(mesh.skipped.first()) }
+  for statement in statements {
+    if statement.last_line > statement.line {
+      mesh.last_lines[statement.line] = statement.last_line
+    }
+  }
+
   Source { name, lines, mesh }
 }

@@ -3,7 +3,7 @@ part proofs/statements
 
 const byte_order_mark = "\u{feff}"
 
-pub data Statement { line: Int, words: List<Text> } where words.size > 0
+pub data Statement { line: Int, last_line: Int, words: List<Text> } where words.size > 0
 
 // Lines are counted as an editor counts them, whichever endings they have.
 pub fn split_lines(text: Str) -> List<Text> {
@@ -48,7 +48,11 @@ pub fn split_statements(lines: [Text]) -> List<Statement> {
     for word in (unfinished else code).words() { words.push(word) }
     is_over = unfinished is none or index + 1 == lines.size
     if is_over and not words.is_empty() {
-      statements.push(Statement { line: first_line, words: replace(edit words, []) })
+      statements.push(Statement {
+        line: first_line,
+        last_line: index + 1,
+        words: replace(edit words, []),
+      })
     }
   }
 
@@ -67,5 +71,7 @@ fn without_comment(line: Str) -> Str {
 expect split_lines("\u{feff}a\r\nb\rc\n\nd\n") == ["a", "b", "c", "", "d"]
 expect split_lines("\u{feff}\u{feff}a \r\r\n b") == ["a ", "", " b"]
 
-expect split_statements(["# note", "f 1\t2 \\", " 3 # why", "", "g \\"])
-  == [Statement { line: 2, words: ["f", "1", "2", "3"] }, Statement { line: 5, words: ["g"] }]
+expect split_statements(["# note", "f 1\t2 \\", " 3 # why", "", "g \\"]) == [
+  Statement { line: 2, last_line: 3, words: ["f", "1", "2", "3"] },
+  Statement { line: 5, last_line: 5, words: ["g"] },
+]

@@ -20,11 +20,19 @@ pub type Reason =
 // A line that couldn't be used. It's reported, since it may have been part of the building.
 pub data Skipped { line: Int, reason: Reason }
 
-pub data Mesh { points: List<Point> = [], faces: List<Face> = [], skipped: List<Skipped> = [] }
+// Where a line goes on in the next, `last_lines` has the line that it ends on, by its first.
+pub data Mesh { points: List<Point> = [], faces: List<Face> = [], skipped: List<Skipped> = [], last_lines: Map<Int, Int> = Map() }
 
 pub fn Mesh.position(self, point: Size) -> Position { @points[point].position }
 pub fn Mesh.distance(self, a: Size, b: Size) -> F64 { (@position(a) - @position(b)).length() }
 
 pub fn Mesh.lines_of(self, points: [Size], faces: [Size]) -> List<Int> {
-  (points.map(point => @points[point].line) + faces.map(face => @faces[face].line)).sorted()
+  firsts = points.map(point => @points[point].line) + faces.map(face => @faces[face].line)
+  firsts.sorted().flat_map(first => @lines_from(first))
+}
+
+// A line, and any that it goes on in.
+pub fn Mesh.lines_from(self, first: Int) -> List<Int> {
+  last = @last_lines.get(first) else first
+  List.filled_by(last - first + 1, i => first + i)
 }
