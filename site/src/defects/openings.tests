@@ -55,6 +55,14 @@ test "a point that only one of two neighbors has makes a crack" {
   expect kinds(mesh) == [:crack(4.0)]
 }
 
+test "a duplicate point that's just beyond the distance doesn't make a crack" {
+  var mesh = box()
+  add_point(edit mesh, at(0, 0, 5.0015))
+  mesh.faces[1].corners = [8, 5, 6, 7]
+  expect kinds(mesh) is [:hole(_, _)]
+  expect kinds(mesh, reach: 0.002) is [:seam(_, _, 1)]
+}
+
 test "a slit that's 5 mm wide is a hole, and not a crack" {
   var mesh = box()
   add_point(edit mesh, at(0.5, 0.005, 5))
