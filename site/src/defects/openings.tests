@@ -96,3 +96,35 @@ test "an edge between two copies of a point belongs to their seam" {
   mesh.faces[1].corners = [4, 8, 5, 6, 7]
   expect kinds(mesh) == [:seam(2.0, 0.0, 1)]
 }
+
+type Step = Int where -10 <= it <= 10
+type BoxFace = Size where it < 6
+type Corner = Size where it < 4
+
+test "a face whose corner is a duplicate has a seam or a hole, however far off that is" (
+  face: BoxFace,
+  corner: Corner,
+  steps: (Step, Step, Step),
+) {
+  shift = at(F64(steps.0), F64(steps.1), F64(steps.2)) * each(0.00013, 0.0051)
+  var mesh = box()
+  add_point(edit mesh, mesh.position(mesh.faces[face].corners[corner]) + shift)
+  mesh.faces[face].corners[corner] = 8
+  reach = each(0.0, 0.001, 0.1)
+  expect kinds(mesh, reach: reach) is [kind]
+    and if shift.length() <= reach { kind is :seam(_, _, 1) } else { kind is :hole(_, _) }
+}
+
+test "a corner that the next face lacks is a crack, wherever it is and however short the edge" {
+  width = each(0.05, 2.0, 40.0)
+  var mesh = Mesh {}
+  add_box(edit mesh, at(0, 0, 0), at(width, 3, 5))
+  add_point(edit mesh, at(width * each(0.03, 0.25, 0.5, 0.97), each(0.0, 0.0005), 5))
+  mesh.faces[1].corners = [4, 8, 5, 6, 7]
+  expect kinds(mesh) is [:crack(_)]
+
+  // The wall has a corner of its own too, but somewhere else.
+  add_point(edit mesh, at(width * 0.7, 0, 5))
+  mesh.faces[2].corners = [0, 1, 5, 9, 4]
+  expect kinds(mesh) is [:crack(_)]
+}
