@@ -13,6 +13,9 @@ import ./defect { Defect, Kind, ascending }
 // much.
 const crack_width = 0.001
 
+// This is the longest distance that the page offers to join points over.
+const longest_reach = 0.1
+
 // `stand_ins` says which points are in the same place.
 pub type Openings {
   mesh: read Mesh,
@@ -92,7 +95,8 @@ fn Openings.in_rim_order(self, rim: Rim, gaps: [Side]) -> List<Side> {
 fn Openings.classify_loop(self, rim: [Side], bounded: [Size]?) -> Kind {
   area = area_vector(polygon(@mesh, rim)).length()
   length = @length(rim)
-  if area <= crack_width * length and @runs_back_along_itself(rim) { return :crack(length) }
+  has_no_width = area <= crack_width * length and @runs_back_along_itself(rim)
+  if has_no_width and not @has_same_corners_each_way(rim) { return :crack(length) }
   if bounded is some(faces) {
     // Faces that are no larger than their own rim lie flat across it, and have no hole.
     if area_of(@mesh, @surface, faces) < area * 1.01 { return :sheet(area) }
@@ -109,6 +113,16 @@ fn Openings.runs_back_along_itself(self, rim: [Side]) -> Bool {
       nearest =
         closest_point_on_segment(halfway, @mesh.position(other.from), @mesh.position(other.to))
       other != side and (nearest - halfway).length() <= crack_width
+    })
+  })
+}
+
+// If so, neither side lacks a corner, and they're only duplicates that are too far apart.
+fn Openings.has_same_corners_each_way(self, rim: [Side]) -> Bool {
+  rim.all(side => {
+    slack = min(longest_reach, @mesh.distance(side.from, side.to) / 4.0)
+    rim.any(other => {
+      max(@mesh.distance(side.from, other.to), @mesh.distance(side.to, other.from)) <= slack
     })
   })
 }

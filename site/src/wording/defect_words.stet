@@ -99,7 +99,7 @@ pub fn advice(kind: Kind) -> Text {
       + "lies against it. A face is missing, or is further off than the distance for nearby points."
     :crack(_) =>
       "These faces touch, but one side has a corner that the other lacks (a T-junction). "
-        + "Joining points can't close it. Add that corner to the face with the longer edge."
+        + "Add that corner to the face with the longer edge. Joining points would only move it."
     :flap(_) => "A face sticks out here, and nothing meets its far side. "
       + "Remove it, or give it some thickness."
     :sheet(_) => "This flat piece shares no edge with the rest. Join it on, or remove it."
