@@ -1,6 +1,6 @@
 // The kinds of defect that none of the samples has.
 import test_tabs { BrowserTab, css }
-import ../rules/boxes { add_box, add_face, at, box, flipped, without }
+import ../rules/boxes { add_box, add_face, add_point, at, box, flipped, without }
 import ../rules/mesh { Mesh }
 import ../steps { choose_defect, open_with, verdict }
 
@@ -52,6 +52,25 @@ test "a face that runs out along an edge and back is linked to that edge" {
   tab = open_mesh(built)
   expect verdict(tab) == ["Not watertight"]
   expect linked_lines(tab, "Edge used twice by one face") == ["3", "5", "10"]
+}
+
+test "a roof that's missing beside an inner wall isn't only said to stick out" {
+  var built = without(box(), [1])
+  for corner in [at(4, 0, 0), at(4, 3, 0), at(4, 0, 5), at(4, 3, 5)] {
+    add_point(edit built, corner)
+  }
+
+  annex: List<List<Size>> = [
+    [1, 2, 9, 8],
+    [5, 10, 11, 6],
+    [1, 8, 10, 5],
+    [8, 9, 11, 10],
+    [9, 2, 6, 11],
+  ]
+  for corners in annex { add_face(edit built, corners) }
+  tab = open_mesh(built)
+  expect linked_lines(tab, "Free edge") == ["5–8", "14", "16–17"]
+  expect tab.has_text(css(".defect.chosen"), "is missing")
 }
 
 test "a strip with a twist is linked to the edge where its faces clash" {
