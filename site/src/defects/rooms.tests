@@ -3,6 +3,7 @@
 import ../reading/source { Source }
 import ../rules/boxes { add_face, add_point, at, detached, flipped, without }
 import ../rules/mesh { Mesh }
+import ../wording/defect_words { advice, family_of }
 import ./report { Report }
 
 type Spot = (Int, Int, Int)
@@ -187,6 +188,16 @@ test "a missing face is one hole, on the lines round it, and joining doesn't clo
     expect findings.verdict is :leaky
     expect findings.defects.map(found => found.lines(opened)) == [lines]
     expect findings.defects[0].kind is :hole(area, _) and (area - missing.area).abs() < 1.0e-6
+  }
+}
+
+test "the gap that a missing face leaves is said to be one, even beside an overused edge" (
+  plan: Plan,
+  pick: u8,
+) {
+  built = plan.mesh()
+  for found in Report.as_written(without(built, picked_faces(built, [pick])), 0.001).defects {
+    if family_of(found.kind) == :gap { expect advice(found.kind).contains("is missing") }
   }
 }
 
