@@ -100,8 +100,8 @@ pub fn advice(kind: Kind) -> Text {
     :crack(_) =>
       "These faces touch, but one side has a corner that the other lacks (a T-junction). "
         + "Add that corner to the face with the longer edge. Joining points would only move it."
-    :flap(_) => "A face sticks out here, and nothing meets its far side. "
-      + "Remove it, or give it some thickness."
+    :flap(_) => "These open edges end at an overused one, so they don't make a whole rim. "
+      + "Either a face sticks out here, or one is missing. Mend the overused edge first to see which."
     :sheet(_) => "This flat piece shares no edge with the rest. Join it on, or remove it."
     :seam(_, _, _) => "Nothing is missing here. The faces meet, but each side has its own numbers "
       + "for the same corners, so they share no edge."
