@@ -45,7 +45,7 @@ pub fn find_facing_defects(mesh: Mesh, surface: Surface) -> List<Defect> {
 // Seams may cut the walls round a hollow into patches, none of which surrounds it. So a closed
 // patch that would be blamed gets a second look, against all the open ones together.
 fn find_hollow_patches(found: Patchwork, skins: [Skin]) -> List<Bool> {
-  var hollows = find_hollows(skins), looks = 0
+  var hollows = find_hollows(skins, found.patches.map(patch => patch.is_closed)), looks = 0
   open = List.filled_by(skins.size, i => Size(i)).filter(i => not found.patches[i].is_closed)
   for i, patch in found.patches {
     if open.is_empty() or looks == most_second_looks { break }

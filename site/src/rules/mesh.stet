@@ -21,7 +21,12 @@ pub type Reason =
 pub data Skipped { line: Int, reason: Reason }
 
 // Where a line goes on in the next, `last_lines` has the line that it ends on, by its first.
-pub data Mesh { points: List<Point> = [], faces: List<Face> = [], skipped: List<Skipped> = [], last_lines: Map<Int, Int> = Map() }
+pub data Mesh {
+  points: List<Point> = [],
+  faces: List<Face> = [],
+  skipped: List<Skipped> = [],
+  last_lines: Map<Int, Int> = Map(),
+}
 
 pub fn Mesh.position(self, point: Size) -> Position { @points[point].position }
 pub fn Mesh.distance(self, a: Size, b: Size) -> F64 { (@position(a) - @position(b)).length() }

@@ -12,12 +12,17 @@ const most_samples = 64
 // A winding number is 1 inside a skin and a half on it, and a small hole lowers it a little.
 const least_winding = 0.8
 
-// Whether each skin lies inside an odd number of the others, and so bounds a hollow.
-pub fn find_hollows(skins: [Skin]) -> List<Bool> {
+// Whether each skin is closed and lies inside an odd number of the others, and so bounds a hollow.
+pub fn find_hollows(skins: [Skin], is_closed: [Bool]) -> List<Bool> {
   boxes = skins.map(skin => Bounds.from_points(skin.flatten()))
   tree = bvh.new(boxes)
   var hollows = List<Bool>(), nearby = List<Int>()
   for inner, skin in skins {
+    if not is_closed[inner] {
+      hollows.push(false)
+      continue
+    }
+
     tree.query_box(boxes[inner], edit nearby)
     depth = nearby.count(outer => {
       boxes[outer] != boxes[inner]

@@ -55,7 +55,11 @@ pub fn Surface.joint(self, side: Side) -> Joint {
   match along {
     [] | [_] => :open
     [a, b] if a.face != b.face => if a.from == b.from { :clashing } else { :agreeing }
-    else => if Set.of(along.map(run => run.face)).size > 2 { :crowded } else { :doubled_back }
+    [first, .., last] => {
+      // The runs are in the order of their faces, so a third face would be between these two.
+      has_third = along.any(run => first.face < run.face < last.face)
+      if has_third { :crowded } else { :doubled_back }
+    }
   }
 }
 
