@@ -104,6 +104,39 @@ test "a balcony that's sunk into a courtyard's wall isn't inside the building" {
   expect find(mesh).is_empty()
 }
 
+test "a bridge that's sunk into both wings is neither a hollow nor buried" {
+  var mesh = block([(0, 0), (9, 0), (9, 6), (6, 6), (6, 2), (3, 2), (3, 6), (0, 6)], 8.0)
+  add_box(edit mesh, at(2.9, 4, 3), at(3.2, 1, 2))
+  bridge = whole_box.map(face => Size(face + 10))
+  expect find(flipped(mesh, bridge)) == [(:inside_out, bridge)]
+  expect find(mesh).is_empty()
+}
+
+test "a solid that stands on the floor of another is inside it" {
+  var mesh = box()
+  add_box(edit mesh, at(0.5, 1, 0), at(1, 1, 2))
+  expect find(mesh) == [(:buried, second_box)]
+  expect find(flipped(mesh, second_box)).is_empty()
+}
+
+test "a second copy of a building is inside the first, though it's 0.5 mm off" {
+  var mesh = box()
+  add_box(edit mesh, at(0.0005, 0, 0), at(2, 3, 5))
+  expect find(mesh) == [(:buried, second_box)]
+  expect find(flipped(mesh, second_box)) == [(:inside_out, second_box)]
+}
+
+test "no hollow is blamed for seams, however many there are, or if a loose wall is reversed" {
+  var mesh = box()
+  count = each(1, 17)
+  for i in 0..count {
+    add_box(edit mesh, at(0.5, 1, 0.25 + F64(i) / 4.0), at(1, 1, 0.125))
+  }
+
+  hollow = flipped(mesh, List.filled_by(6 * count, face => Size(face + 6)))
+  expect find(flipped(detached(hollow, whole_box), whole_box[3..each(3, 4)])).is_empty()
+}
+
 test "a canopy that's 2 mm thick still holds something" {
   var canopy = Mesh {}
   add_box(edit canopy, at(0, 0, 0), at(20, 20, 0.002))
