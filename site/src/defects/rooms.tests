@@ -1,8 +1,8 @@
 // Carves buildings out of a block of equal rooms, and takes each from a file's text to its verdict.
 // The right answers come from counting rooms, so they owe nothing to the code that's tested.
 import ../reading/source { Source }
-import ../rules/boxes { add_face, add_point, at, detached, flipped, without }
-import ../rules/mesh { Mesh }
+import ../rules/boxes { add_box, add_face, add_point, at, detached, flipped, without }
+import ../rules/mesh { Mesh, Position }
 import ../wording/defect_words { advice, family_of }
 import ./report { Report }
 
@@ -80,12 +80,16 @@ fn Plan.walls(self) -> List<Wall> {
   })
 }
 
-// It stands askew, in map coordinates.
+// The block stands askew, in map coordinates. `place` is measured in rooms.
+fn on_the_map(place: Position) -> Position {
+  offset = at(1.6, 1.2, 0) * place.x + at(-1.8, 2.4, 0) * place.y + at(0, 0, 5) * place.z
+  at(691_234.567, 5_334_987.123, 519.3) + offset
+}
+
 fn Plan.mesh(self) -> Mesh {
   var built = Mesh {}
   for (x, y, z) in spots {
-    offset = at(1.6, 1.2, 0) * F64(x) + at(-1.8, 2.4, 0) * F64(y) + at(0, 0, 5) * F64(z)
-    add_point(edit built, at(691_234.567, 5_334_987.123, 519.3) + offset)
+    add_point(edit built, on_the_map(at(F64(x), F64(y), F64(z))))
   }
 
   for wall in @walls() { add_face(edit built, wall.corners.map(point_at)) }
@@ -214,4 +218,62 @@ test "a hollow isn't blamed for a seam that gapes at its corner" {
     findings = Report.as_written(detached(plan.mesh(), [face], shift: at(0, 0, 0.0005)), 0.001)
     expect findings.defects is [found] and found.kind is :seam(_, _, 4)
   }
+}
+
+// A box's reach along one axis. Each end is on a wall, or is sunk a little way past it.
+data Span { ends: (u8, u8), is_sunk: (Bool, Bool) }
+
+fn Span.in_rooms(self, count: Int) -> (F64, F64) {
+  first = Int(@ends.0) % count
+  end = first + 1 + Int(@ends.1) % (count - first)
+  (F64(first) + if @is_sunk.0 { 0.93 } else { 0.0 }, F64(end) - if @is_sunk.1 { 0.03 } else { 0.0 })
+}
+
+test "a box is inside a building just when every room that it reaches into is there" (
+  drawn: Plan,
+  spans: (Span, Span, Span),
+) {
+  plan = Plan { ..drawn, has_hollow: false }.made_sound()
+  (x, y, z) = (spans.0.in_rooms(4), spans.1.in_rooms(3), spans.2.in_rooms(3))
+  (low, high) = (at(x.0, y.0, z.0), at(x.1, y.1, z.1))
+  var built = plan.mesh()
+
+  // Counting rooms tells what's inside one shell, and not which of several it's in.
+  if Report.as_written(built, 0.001).model.shells.size > 1 { return }
+  reached = spots.filter(room => {
+    [(room.0, x), (room.1, y), (room.2, z)].all(
+      ((start, span)) => span.0 - 1.0 < F64(start) < span.1
+    )
+  })
+
+  // A box round the whole building would turn the question round.
+  if spots.all(room => reached.has(room) or not plan.has_room(room)) { return }
+  is_inside = reached.all(room => plan.has_room(room))
+  first = built.faces.size
+  add_box(edit built, low, high - low)
+  for edit point in built.points[spots.size..] { point.position = on_the_map(point.position) }
+  faces = List.filled_by(6, face => Size(first + face))
+
+  solid = Report.as_written(plan.through_a_file(built), 0.001)
+  expect solid.defects.any(found => found.kind is :buried) == is_inside
+  inward = Report.as_written(plan.through_a_file(flipped(built, faces)), 0.001)
+  expect inward.defects.any(found => found.kind is :inside_out) != is_inside
+}
+
+test "a hollow is never blamed for walls that are loose, whichever way they face" (
+  drawn: Plan,
+  turned: List<u8>,
+) {
+  plan = Plan { ..drawn, has_hollow: true }.made_sound()
+  walls_without_hollow = Plan { ..plan, has_hollow: false }.walls()
+  var loose = List<Size>()
+  for face, wall in plan.walls() {
+    if walls_without_hollow.has(wall) { loose.push(face) }
+  }
+
+  built = plan.mesh()
+  reversed = picked_faces(built, turned).filter(face => loose.has(face))
+  findings =
+    Report.as_written(plan.through_a_file(flipped(detached(built, loose), reversed)), 0.001)
+  expect findings.defects.all(found => found.kind is :seam(_, _, _))
 }
