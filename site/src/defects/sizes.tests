@@ -1,6 +1,8 @@
 // Each mesh here takes a second or two, and would take minutes if the work grew with the square of
 // its size. So it's the time limit that these test, as well as the answers.
-import ../rules/boxes { add_face, add_point, at, box }
+import math { tau }
+import ../rules/boxes { add_box, add_face, add_point, at, box, detached }
+import ../rules/mesh { Mesh }
 import ./report { Report }
 
 test "a face that's given 40,000 times is listed once" {
@@ -23,4 +25,41 @@ test "any number of different faces can share an edge, whichever way they run" {
   defects = Report.as_written(mesh, 0.001).defects
   expect defects.filter(found => found.kind is :crowded_edge).map(found => found.faces.size)
     == [20_002]
+}
+
+// Adds a ring of count² faces, 20 m from its middle to that of its tube.
+fn add_ring(edit mesh: Mesh, count: Int, tube_radius: F64) {
+  first = mesh.points.size
+  for i in 0..count {
+    for j in 0..count {
+      (around, over) = (F64(i) * tau / F64(count), F64(j) * tau / F64(count))
+      radius = 20.0 + tube_radius * over.cos()
+      add_point(
+        edit mesh,
+        at(radius * around.cos(), radius * around.sin(), tube_radius * over.sin()),
+      )
+      steps = [(0, 0), (1, 0), (1, 1), (0, 1)]
+      add_face(
+        edit mesh,
+        steps.map(((di, dj)) => Size(first + (i + di) % count * count + (j + dj) % count)),
+      )
+    }
+  }
+}
+
+fn turn_over_from(edit mesh: Mesh, first: Size) {
+  for edit face in mesh.faces[first..] { face.corners.reverse() }
+}
+
+test "2,000 hollows are found in a shell of 10,000 faces" {
+  set_time_limit(30s)
+  var mesh = Mesh {}
+  add_ring(edit mesh, 100, 8.0)
+  for i in 0..2000 {
+    around = F64(i) * tau / 2000.0
+    add_box(edit mesh, at(20.0 * around.cos(), 20.0 * around.sin(), 0), at(0.02, 0.02, 1))
+  }
+
+  turn_over_from(edit mesh, 10_000)
+  expect Report.as_written(mesh, 0.001).verdict is :watertight(_)
 }
