@@ -47,19 +47,24 @@ fn add_ring(edit mesh: Mesh, count: Int, tube_radius: F64) {
   }
 }
 
-fn turn_over_from(edit mesh: Mesh, first: Size) {
-  for edit face in mesh.faces[first..] { face.corners.reverse() }
-}
+type Hollows = many_small | one_in_thick_walls | one_in_thin_walls
 
-test "2,000 hollows are found in a shell of 10,000 faces" {
+test "hollows are found within 10,000 faces, whether those are joined or loose" {
   set_time_limit(30s)
   var mesh = Mesh {}
   add_ring(edit mesh, 100, 8.0)
-  for i in 0..2000 {
-    around = F64(i) * tau / 2000.0
-    add_box(edit mesh, at(20.0 * around.cos(), 20.0 * around.sin(), 0), at(0.02, 0.02, 1))
+  match each(Hollows.all) {
+    :many_small => for i in 0..2000 {
+      around = F64(i) * tau / 2000.0
+      add_box(edit mesh, at(20.0 * around.cos(), 20.0 * around.sin(), 0), at(0.02, 0.02, 1))
+    }
+    :one_in_thick_walls => add_ring(edit mesh, 100, 4.0)
+    :one_in_thin_walls => add_ring(edit mesh, 100, 7.9)
   }
 
-  turn_over_from(edit mesh, 10_000)
-  expect Report.as_written(mesh, 0.001).verdict is :watertight(_)
+  for edit face in mesh.faces[10_000..] { face.corners.reverse() }
+  loose = List.filled_by(each(0, 10_000), face => Size(face))
+  findings = Report.as_written(detached(mesh, loose), 0.001)
+  expect findings.defects.size == min(loose.size, 1)
+  expect findings.defects.all(found => found.kind is :seam(_, _, _))
 }
