@@ -5,7 +5,7 @@ import ../rules/geometry { area_vector }
 import ../rules/mesh { Mesh, Position }
 import ../rules/model { Model }
 import ../rules/sides { Side }
-import ./triangles { Triangle, triangulate }
+import ../rules/triangles { Triangle, triangulate }
 
 // Maps have Z up, and most modeling programs have Y up.
 pub type UpAxis = z | y

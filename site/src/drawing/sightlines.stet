@@ -1,12 +1,11 @@
 // Tells what can be seen of a hole by casting rays, which is far quicker than painting each view.
-import extra/space { Bounds }
-import extra/space/bvh
 import extra/space/shapes { Ray }
 import ../defects/defect { Defect }
 import ../rules/mesh { Position }
+import ../rules/screen { Screen }
+import ../rules/triangles { Triangle, triangulate }
 import ./camera { Lens }
 import ./scene { Scene }
-import ./triangles { Triangle, triangulate }
 
 // Surfaces that are closer together than this are in the same place.
 const tie = 1.0e-6
@@ -69,31 +68,4 @@ pub fn Sightlines.is_hatched_round(
 
 fn ray_from(origin: Position, direction: Position) -> Ray {
   Ray.new(origin, direction) else panic("a scene's places are finite")
-}
-
-// Triangles that a ray may meet.
-type Screen { triangles: List<Triangle>, tree: bvh.Tree }
-
-fn Screen.new(take triangles: List<Triangle>) -> Screen {
-  Screen { tree: bvh.new(triangles.map(((a, b, c)) => Bounds.from_points([a, b, c]))), triangles }
-}
-
-fn Screen.hit(self, ray: Ray, item: Int) -> F64? {
-  (a, b, c) = @triangles[item]
-  ray.intersect_triangle(a, b, c)
-}
-
-fn Screen.blocks(self, ray: Ray) -> Bool {
-  @tree.is_occluded(ray, F64.infinity(), item => @hit(ray, item))
-}
-
-// It's infinite if the ray meets nothing.
-fn Screen.distance(self, ray: Ray) -> F64 {
-  @tree.cast_ray(ray, F64.infinity(), item => @hit(ray, item))?.t else F64.infinity()
-}
-
-fn Screen.crossings(self, ray: Ray, reach: F64) -> Int {
-  var near = List<Int>()
-  @tree.query_ray(ray, reach, edit near)
-  near.count(item => @hit(ray, item) is some(distance) and distance < reach)
 }

@@ -2,10 +2,10 @@
 import math { pi }
 import ../rules/geometry { area_vector }
 import ../rules/mesh { Position }
+import ../rules/triangles { Triangle }
 import ./camera { Camera, Frame }
 import ./scene { Panel }
 import ./sightlines { Approach, Sightlines }
-import ./triangles { Triangle }
 
 // A pin needs about this much hatching on each side, where the whole building is 1. On a laptop,
 // that's room for a whole stripe.

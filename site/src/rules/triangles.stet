@@ -1,8 +1,8 @@
-// Cuts a face into triangles to draw it. A fan won't do, since floors and gables are often concave.
-import ../rules/geometry { area_vector }
-import ../rules/mesh { Position }
+// Cuts a face into triangles. A fan won't do, since floors and gables are often concave.
+import ./geometry { area_vector }
+import ./mesh { Position }
 
-// Cutting off ears takes quadratic time or worse, so a longer ring is drawn as a fan after all.
+// Cutting off ears takes quadratic time or worse, so a longer ring is cut as a fan after all.
 const most_corners = 1000
 
 pub type Triangle = (Position, Position, Position)

@@ -1,5 +1,5 @@
-import ../rules/boxes { at }
-import ../rules/geometry { total_area }
+import ./boxes { at }
+import ./geometry { total_area }
 
 type Height = Int where 1 <= it <= 4
 
