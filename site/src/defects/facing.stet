@@ -1,9 +1,10 @@
 // Finds the faces that point the wrong way.
 import ../rules/geometry { area_vector, signed_volume, total_area }
 import ../rules/groups { connected_groups }
+import ../rules/hull { Hull }
 import ../rules/mesh { Mesh }
 import ../rules/model { area_of, polygon }
-import ../rules/nesting { Skin, find_hollows, surround_only_together }
+import ../rules/nesting { Skin, find_surrounders }
 import ../rules/patches { Patch, Patchwork, find_patches }
 import ../rules/surface { Surface }
 import ./defect { Defect }
@@ -12,9 +13,6 @@ import ./defect { Defect }
 // the second is too flat to have an outside.
 const least_closed_bulge = 1.0e-7
 const least_open_bulge = 0.005
-
-// Each second look goes over every open patch, so a mesh of many shells can't have one for each.
-const most_second_looks = 16
 
 pub fn find_facing_defects(mesh: Mesh, surface: Surface) -> List<Defect> {
   found = find_patches(surface)
@@ -42,20 +40,27 @@ pub fn find_facing_defects(mesh: Mesh, surface: Surface) -> List<Defect> {
   defects + group_reversed(mesh, surface, reversed)
 }
 
-// Seams may cut the walls round a hollow into patches, none of which surrounds it. So a closed
-// patch that would be blamed gets a second look, against all the open ones together.
+// A closed patch bounds a hollow if it lies inside an odd number of others. Seams may cut the walls
+// round it into patches, none of which surrounds it. So one that would be blamed gets a second
+// look, against all the open ones together.
 fn find_hollow_patches(found: Patchwork, skins: [Skin]) -> List<Bool> {
-  var hollows = find_hollows(skins, found.patches.map(patch => patch.is_closed)), looks = 0
-  open = List.filled_by(skins.size, i => Size(i)).filter(i => not found.patches[i].is_closed)
-  for i, patch in found.patches {
-    if open.is_empty() or looks == most_second_looks { break }
-    if not patch.is_closed { continue }
-    is_blamed = patch.faces.any(face => found.is_opposed[face])
-      or not is_first_face_right(patch, skins[i], hollows[i], found.is_opposed)
-    if not is_blamed { continue }
+  is_closed = found.patches.map(patch => patch.is_closed)
+  surrounders = find_surrounders(skins, is_closed)
+  var hollows = surrounders.map(outers => outers.size % 2 == 1)
+  indexes = List.filled_by(skins.size, i => Size(i))
+  doubtful = indexes.filter(i => {
+    is_closed[i]
+      and surrounders[i].all(outer => is_closed[outer])
+      and (found.patches[i].faces.any(face => found.is_opposed[face])
+        or not is_first_face_right(found.patches[i], skins[i], hollows[i], found.is_opposed))
+  })
 
-    looks += 1
-    if surround_only_together(skins, open, skins[i]) { hollows[i] = not hollows[i] }
+  open = indexes.filter(i => not is_closed[i])
+  if doubtful.is_empty() or open.is_empty() { return hollows }
+  walls = Hull(open.flat_map(i => skins[i]), is_closed: false)
+  for i in doubtful {
+    placing = Hull(skins[i]).placed_in(walls)
+    if placing.goes_inside and not placing.goes_outside { hollows[i] = not hollows[i] }
   }
 
   hollows

@@ -112,6 +112,25 @@ test "a bridge that's sunk into both wings is neither a hollow nor buried" {
   expect find(mesh).is_empty()
 }
 
+test "a shell isn't inside another whose roof dips through the middle of its own" {
+  var mesh = box()
+  add_box(edit mesh, at(0.1, 0.1, 0.5), at(1.8, 2.8, 1.5))
+  tip_height = each(1.9, 2.1)
+  add_point(edit mesh, at(0.4, 1.5, tip_height))
+  mesh.faces[1].corners = [7, 4, 16]
+  for corner in [4, 5, 6] { add_face(edit mesh, [corner, corner + 1, 16]) }
+  expect find(mesh) == if tip_height < 2.0 { [] } else { [(:buried, second_box)] }
+}
+
+test "a kiosk or a thin sign in a courtyard isn't inside walls that are whole or loose" {
+  var mesh = block([(0, 0), (9, 0), (9, 6), (6, 6), (6, 2), (3, 2), (3, 6), (0, 6)], 8.0)
+  add_box(edit mesh, at(3, 2, 0), each(at(1, 1, 2), at(0.001, 1, 2)))
+  loose: List<Size> = each([], [1], [5, 6, 7], [0, 1, 2, 3, 4, 5, 6, 7, 8, 9])
+  added = whole_box.map(face => Size(face + 10))
+  expect find(detached(mesh, loose)).is_empty()
+  expect find(flipped(detached(mesh, loose), added)) == [(:inside_out, added)]
+}
+
 test "a solid that stands on the floor of another is inside it" {
   var mesh = box()
   add_box(edit mesh, at(0.5, 1, 0), at(1, 1, 2))

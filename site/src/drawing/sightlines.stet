@@ -60,7 +60,7 @@ pub fn Sightlines.is_hatched_round(
 
       // A ray that crosses a bent veil twice has come out again.
       :from_outside => {
-        @veil.crossings(ray, min(@faces.distance(ray), @lids.distance(ray)) - tie) % 2 == 1
+        @veil.crossings(ray, min(@faces.distance(ray), @lids.distance(ray)) - tie).size % 2 == 1
       }
     }
   })

@@ -1,56 +1,47 @@
 // Finds which skins lie inside which others. A skin is some polygons that agree in direction.
 import extra/space { Bounds }
 import extra/space/bvh
-import ./geometry { middle, winding_number }
+import ./geometry { signed_volume }
+import ./hull { Hull, touching_distance }
 import ./mesh { Position }
 
 pub type Skin = List<List<Position>>
 
-// Trying every corner of a large skin would take too long.
-const most_samples = 64
-
-// A winding number is 1 inside a skin and a half on it, and a small hole lowers it a little.
-const least_winding = 0.8
-
-// Whether each skin is closed and lies inside an odd number of the others, and so bounds a hollow.
-pub fn find_hollows(skins: [Skin], is_closed: [Bool]) -> List<Bool> {
+// Returns the skins that each closed one lies inside. It may touch them, but not cut through them.
+pub fn find_surrounders(skins: [Skin], is_closed: [Bool]) -> List<List<Size>> {
   boxes = skins.map(skin => Bounds.from_points(skin.flatten()))
   tree = bvh.new(boxes)
-  var hollows = List<Bool>(), nearby = List<Int>()
+  var found = List.filled(skins.size, List<Size>())
+  var hulls = Map<Int, Hull>(), nearby = List<Int>()
   for inner, skin in skins {
-    if not is_closed[inner] {
-      hollows.push(false)
-      continue
-    }
-
+    if not is_closed[inner] { continue }
     tree.query_box(boxes[inner], edit nearby)
-    depth = nearby.count(outer => {
-      boxes[outer] != boxes[inner]
-        and boxes[outer].contains_bounds(boxes[inner])
-        and surrounds(skins[outer], skin)
-    })
+    for outer in nearby {
+      // An exact copy is left to be listed as repeated faces.
+      if not fits_in(boxes[inner], boxes[outer]) or skins[outer] == skin { continue }
+      for i in [inner, outer] {
+        if not hulls.has(i) { hulls[i] = Hull(skins[i], is_closed: is_closed[i]) }
+      }
 
-    hollows.push(depth % 2 == 1)
+      placing = hulls[inner].placed_in(hulls[outer])
+      if placing.goes_outside { continue }
+
+      // A light well can go through the middle of a face, and miss all its edges.
+      walls = hulls[outer].placed_in(hulls[inner])
+      if walls.goes_inside { continue }
+
+      // Of two that fill the same space and face the same way, the later is the one too many.
+      is_second_copy = not walls.goes_outside
+        and outer < inner
+        and is_closed[outer]
+        and signed_volume(skins[outer]) * signed_volume(skin) > 0.0
+      if placing.goes_inside or is_second_copy { found[inner].push(outer) }
+    }
   }
 
-  hollows
+  found
 }
 
-// Whether some of the skins surround `inner` between them, though none of those does by itself.
-pub fn surround_only_together(skins: [Skin], pieces: [Size], inner: Skin) -> Bool {
-  // A corner may touch the walls just where a seam gapes, so this tries the middles of faces.
-  spots = samples(inner.map(polygon => middle(polygon)))
-  is_surrounded = spots.all(spot => {
-    pieces.sum(piece => winding_number(skins[piece], spot)).abs() > least_winding
-  })
-
-  is_surrounded and not pieces.any(piece => surrounds(skins[piece], inner))
-}
-
-fn surrounds(outer: Skin, inner: Skin) -> Bool {
-  samples(inner.flatten()).all(spot => winding_number(outer, spot).abs() > least_winding)
-}
-
-fn samples(spots: [Position]) -> List<Position> {
-  spots.chunks(max(1, spots.size.ceil_div(most_samples))).map(chunk => chunk[0])
+fn fits_in(inner: Bounds<F64>, outer: Bounds<F64>) -> Bool {
+  outer.expand(touching_distance).contains_bounds(inner)
 }
