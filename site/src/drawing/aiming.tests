@@ -1,4 +1,5 @@
 import ../defects/report { Report }
+import ../defects/selection { highlight_of }
 import ../rules/boxes { add_box, add_face, add_point, at, block, box, flipped, moved, without }
 import ../rules/geometry { area_vector }
 import ../rules/mesh { Mesh }
@@ -317,4 +318,20 @@ test "a narrow hole that's covered but for its tip is enlarged" {
   add_box(edit mesh, at(-6, -6, -6), at(1, 1, 1))
   add_box(edit mesh, at(16, -3, -6), at(16, 4, 7))
   expect pick(mesh, index: 1, from: Camera { yaw: 68.0, pitch: -1.3 }).shows_hole()
+}
+
+// Whether any of a defect's faces is in view once it has been picked.
+fn shows_reversed(mesh: Mesh, index: Size, from: Camera) -> Bool {
+  findings = Report.as_written(mesh, 0.001)
+  shown = Scene(mesh, findings.model)
+  lit = highlight_of(:defect(index), mesh, findings)
+  front = find_front_faces(shown, aim(from, shown, lit, true).lens(frame))
+  front.owners.count(owner => lit.faces.any(face => face == Int(owner))) >= 10
+}
+
+test "a reversed floor of two triangles is shown" {
+  var mesh = without(box(), [0])
+  add_face(edit mesh, [0, 1, 2])
+  add_face(edit mesh, [0, 2, 3])
+  expect shows_reversed(mesh, 0, Camera {})
 }
