@@ -335,3 +335,23 @@ test "a reversed floor of two triangles is shown" {
   add_face(edit mesh, [0, 2, 3])
   expect shows_reversed(mesh, 0, Camera {})
 }
+
+test "reversed faces are shown on a building with no nooks, however its walls are cut up" (
+  is_reversed: List<Bool>,
+  bearing: u8,
+  from: Pose,
+) {
+  whole = turned(block([(0, 0), (20, 0), (24, 5), (20, 9), (0, 9)], 6), F64(bearing))
+  var mesh = Mesh { ..whole, faces: [] }
+  for face in whole.faces {
+    for i in 2..face.corners.size {
+      var corners: List<Size> = [face.corners[0], face.corners[i - 1], face.corners[i]]
+      if is_reversed.get(mesh.faces.size) == true { corners.reverse() }
+      add_face(edit mesh, corners)
+    }
+  }
+
+  for index in 0..Report.as_written(mesh, 0.001).defects.size {
+    expect shows_reversed(mesh, index, from.camera())
+  }
+}
