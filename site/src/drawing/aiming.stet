@@ -2,7 +2,7 @@
 import extra/space { Bounds }
 import ../defects/defect { Defect }
 import ../defects/selection { Highlight }
-import ../rules/geometry { middle }
+import ../rules/geometry { area_vector, middle, total_area }
 import ../rules/mesh { Position }
 import ./camera { Camera, Frame, Lens, most_zoom }
 import ./painting { find_front_faces }
@@ -45,13 +45,23 @@ pub fn aim(from: Camera, shown: Scene, lit: Highlight, is_reversed: Bool) -> Cam
   // A point that no face uses may be miles away, and going there would lose the building.
   if places.all(place => place.length() > 1.5) { return from }
   center = Bounds.from_points(places).center()
-  outward = if lit.faces is [face] {
-    shown.panels[face].normal * (if is_reversed { -1.0 } else { 1.0 })
+  outward = if is_reversed and shared_normal(shown, lit.faces) is some(normal) {
+    -normal
+  } else if lit.faces is [face] {
+    shown.panels[face].normal
   } else {
     Position { ..center, z: 0.0 }.normalize_or_zero()
   }
 
   framing(facing(from, outward), places)
+}
+
+// The way that some faces point on the whole. It's none if they cancel out, as in a whole shell.
+fn shared_normal(shown: Scene, faces: [Size]) -> Position? {
+  polygons = faces.map(face => shown.panels[face].corners)
+  var total = Position.zero()
+  for polygon in polygons { total += area_vector(polygon) }
+  if total.length() > 0.01 * total_area(polygons) { total.normalize() } else { none }
 }
 
 // Where to stand to see a hole, and which perch its pin shows on from there.

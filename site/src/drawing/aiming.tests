@@ -1,7 +1,6 @@
 import ../defects/report { Report }
 import ../defects/selection { highlight_of }
 import ../rules/boxes { add_box, add_face, add_point, at, block, box, flipped, moved, without }
-import ../rules/geometry { area_vector }
 import ../rules/mesh { Mesh }
 import ../samples/samples { Sample }
 import ./camera { Frame }
