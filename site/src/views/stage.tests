@@ -200,3 +200,15 @@ test "with Y up, a picked hole is shown" {
   choose_defect(tab, "Hole")
   expect shows_first_hole(tab)
 }
+
+test "the keys turn back to a file's only defect, though it's already picked" {
+  set_time_limit(120s)
+  tab = open_with(closed_box.replace("f 1 2 6 5", ""))
+  choose_defect(tab, "Hole")
+  for key in ["n", "p"] {
+    for _ in 0..13 { tab.press_in(css(".drawing"), "left") }
+    expect not shows_first_hole(tab)
+    tab.press(key)
+    expect shows_first_hole(tab) and tab.texts(css(".defect.chosen strong")) == ["Hole"]
+  }
+}
