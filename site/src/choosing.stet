@@ -10,7 +10,10 @@ pub type Origin = findings | drawing | file | keys
 
 // Choosing a thing again lets go of it.
 pub fn choose(choice: Choice, origin: Origin) {
-  if inspection.chosen == choice { return inspection.set_chosen(none) }
+  if inspection.chosen == choice { inspection.set_chosen(none) } else { show(choice, origin) }
+}
+
+fn show(choice: Choice, origin: Origin) {
   inspection.set_chosen(choice)
   viewpoint.put_pin_back()
   line = if choice is :face(face) {
@@ -29,8 +32,7 @@ pub fn step_through_defects(step: Int) {
   count = inspection.findings.defects.size
   if count == 0 { return }
   from = if inspection.chosen is some(:defect(index)) { index } else if step > 0 { -1 } else { 0 }
-  next = Choice.defect((from + step).floor_mod(count))
-  if inspection.chosen != next { choose(next, :keys) }
+  show(:defect((from + step).floor_mod(count)), :keys)
 }
 
 pub fn choose_at(x: F64, y: F64) {
