@@ -16,8 +16,14 @@ data Picture { camera: Camera, has_clear_pin: Bool, hatched: Int }
 
 fn Picture.shows_hole(self) -> Bool { @has_clear_pin and @hatched >= 10 }
 
-fn pick(mesh: Mesh, index: Size = 0, from: Camera = Camera {}, up: UpAxis = :z) -> Picture {
-  findings = Report.as_written(mesh, 0.001)
+fn pick(
+  mesh: Mesh,
+  index: Size = 0,
+  from: Camera = Camera {},
+  up: UpAxis = :z,
+  reach: F64 = 0.001,
+) -> Picture {
+  findings = Report.as_written(mesh, reach)
   shown = Scene(mesh, findings.model, up: up)
   shot = aim_at_hole(from, frame, shown, findings.defects[index], findings.defects)
   draw(shown, findings.defects[index], shot)
@@ -95,6 +101,25 @@ test "a hole whose middle is covered has its pin on the part that's open" {
 test "a slit is enlarged until its hatching shows" {
   seen = pick(without(block([(0, 0), (20, 0), (20, 9), (0, 9)], 0.02), [2]))
   expect seen.shows_hole() and seen.hatched > 1000
+}
+
+// The roof and the south wall each have their own point, 1 cm apart along their edge.
+fn box_with_no_width_hole() -> Mesh {
+  var mesh = box()
+  for x in [1.0, 1.01] { add_point(edit mesh, at(x, 0, 5)) }
+  mesh.faces[1].corners = [4, 8, 5, 6, 7]
+  mesh.faces[2].corners = [0, 1, 5, 9, 4]
+  mesh
+}
+
+test "a hole with no width is faced as a whole" {
+  expect pick(box_with_no_width_hole()).camera.zoom < 2.0
+}
+
+test "a hole can be picked though it's a dot beside something far away" {
+  var mesh = moved(box_with_no_width_hole(), place => place * 1.0e-6)
+  add_box(edit mesh, at(9.0e11, 9.0e11, 9.0e11), at(1, 1, 1))
+  expect pick(mesh, reach: 0.0).hatched == 0
 }
 
 test "a hole that bends round a corner is seen from the side that it opens toward" {
