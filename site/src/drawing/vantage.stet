@@ -11,6 +11,9 @@ import ./sightlines { Approach, Sightlines }
 // that's room for a whole stripe.
 const least_margin = 0.02
 
+// A hole that's smaller than this has no hatching to be found.
+const least_area = 1.0e-12
+
 // These are shares of the margin that a hole has with nothing in its way.
 const margin_shares = [1.0, 0.7, 0.5, 0.25, 0.12, 0.06, 0.03, 0.015]
 
@@ -60,6 +63,7 @@ pub fn find_vantage(
   usual: [Camera],
   current: Camera,
 ) -> Vantage? {
+  if veil.triangles.sum(area_of) < least_area { return none }
   all_round = views_round(veil, usual) + [current]
   likely = [current, view_from(veil.normal), view_from(-veil.normal)]
   widest = full_margin(veil)
