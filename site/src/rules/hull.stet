@@ -1,7 +1,7 @@
 // Tells whether one surface goes inside or outside another, whichever way their faces point.
+import math { tau }
 import extra/space { Bounds }
 import extra/space/shapes { Ray }
-import math { tau }
 import ./geometry { middle }
 import ./mesh { Position }
 import ./screen { Screen }
@@ -15,6 +15,7 @@ pub const touching_distance = 0.002
 const closed_ray_count = 5
 const open_ray_count = 20
 
+// A triangle has one spot in its middle, and one on each edge that isn't cut.
 const spots_on_whole_triangle = 4
 
 // Where a surface goes in another. It does neither if it only runs along it.
@@ -52,7 +53,8 @@ fn Hull.near(self, box: Bounds<F64>) -> List<Int> {
 // The triangle's middle, and that of each piece that this hull cuts its edges into.
 fn Hull.spots_on(self, triangle: Triangle) -> List<Position> {
   (a, b, c) = triangle
-  [(a, b), (b, c), (c, a)].flat_map(((from, to)) => @middles_of_pieces(from, to)) + [middle([a, b, c])]
+  [(a, b), (b, c), (c, a)].flat_map(((from, to)) => @middles_of_pieces(from, to))
+    + [middle([a, b, c])]
 }
 
 fn Hull.middles_of_pieces(self, from: Position, to: Position) -> List<Position> {
@@ -81,8 +83,8 @@ fn Hull.holds(self, spot: Position) -> Bool {
   true
 }
 
-// These go round by the golden angle, so they're spread evenly. They're a little off center, so that
-// none is level or follows a wall.
+// These go round by the golden angle, so they're spread evenly. They're a little off center, so
+// that none is level or follows a wall.
 fn direction(index: Int, count: Int) -> Position {
   z = (2.0 * F64(index) + 1.13) / F64(count) - 1.0
   (bearing, level) = ((F64(index) + 0.5) * 0.381966 * tau, (1.0 - z * z).sqrt())
