@@ -12,6 +12,20 @@ It's written in Stet, whose pages are experimental. It has been tried only in Ch
     stet test           # runs the tests, of which the page's need Chromium
     stet release        # writes the site to site/dist
 
+## Open questions for the owner
+
+1. **Should faces that cut through each other stop a volume?** Today they don't, since the spec asks
+   only about edges and directions. A 30 m³ box with two roof corners swapped is "Watertight" at
+   15 m³, and only the Guide warns of that. Two such boxes that overlap by half give 60 m³ for 45,
+   with a warning that every building of several shells gets. Making it a defect would also deny a
+   total to a house whose chimney is sunk into its roof.
+2. **Do your files write each point's number on its line?** OBJ and OFF don't, and let a weight or a
+   color follow the coordinates. So `v 7 1 2 3` is read as the point (7, 1, 2), with no warning.
+3. **Should two rims round one gap be one hole?** A courtyard block with no floor is listed as holes
+   of 720 m² and 160 m², though 560 m² is missing. Each area is all that its rim encloses.
+4. **Should nearness be passed along?** It isn't, so that no point moves beyond the distance. But two
+   points 0.2 mm apart are then left unjoined at 1 mm if an earlier point takes only one of them.
+
 ## Using it
 
 - Drop a file of up to 5 MB anywhere, or try one of the four samples.
@@ -72,9 +86,9 @@ Everything else is only tested:
 
 Shells, nearby points and bad edges are compared with slow, plain versions on generated meshes.
 Buildings are carved at random from a block of rooms, damaged, and written as files, and their
-verdicts, volumes and lines are checked by counting rooms. The page's figures are compared with
-answers that were worked out by hand. Holes are picked in generated buildings, and judged by the
-pixels that are painted.
+verdicts, volumes and lines are checked by counting rooms, as is whether a box lies inside one. The
+page's figures are compared with answers that were worked out by hand. Holes are picked in generated
+buildings, and judged by the pixels that are painted.
 
 ## Decisions
 
@@ -83,6 +97,10 @@ pixels that are painted.
   nearby. Any other is a real gap: a **hole**, a **crack** with no width (a T-junction), the **free
   edge** of a flap, or the outline of a **loose sheet**. Nearby starts at 1 mm, and has 0.1% added
   for rounding. Each new file is first judged as it's written.
+- A gap between duplicate points that are beyond the distance is a hole, however thin. A face that's
+  missing beside an overused edge leaves no whole rim, so it's listed as a free edge.
+- A `#` begins a comment unless it follows a dot, so `1.#QNAN` isn't read as 1. A defect is linked to
+  every line of a point or a face that goes on after a backslash.
 - Faces that touch only at a corner are in different shells. Parts that share an edge are one shell,
   which isn't closed.
 - A face that runs out along an edge and back, as some exporters do to reach a courtyard, isn't two
@@ -91,10 +109,13 @@ pixels that are painted.
   In an open one it's a best guess, and faces that all agree aren't blamed. Directions aren't
   compared across a seam or an overused edge, so mending one may reveal more.
 - A shell that's inside out has its own volume, but is a defect. One that faces inward inside
-  another is a hollow, and is taken off the total. Up to 64 of its corners are tried to tell which.
+  another is a hollow, and is taken off the total. One that faces outward there is a defect.
+- A shell is inside another if no part of it is outside. It may touch the other's walls, to within
+  2 mm. One that fills the same space is a second copy if it faces the same way, and is never a
+  hollow.
 - Before a closed shell's faces are blamed, it's also tried against all the open pieces together, so
-  that seams in the walls round a hollow don't make it look inside out. Only the first 16 such shells
-  are, and large gaps or reversed faces in those walls can still mislead it.
+  that seams in the walls round a hollow don't make it look inside out. Large gaps in those walls,
+  or loose faces within them, can still mislead it.
 - There's a total volume only when there are no defects. A line that couldn't be read is one.
 - The page doesn't look for warped faces, or for faces that cut through each other. Where separate
   shells overlap, the total counts that space twice, and the page warns of this. If hollows that
@@ -109,14 +130,15 @@ pixels that are painted.
   can be missed. If none shows the hole, the drawing stays put when some of its hatching is already
   in view. Otherwise it faces the hole's side that's away from the building's middle, and the pin
   stays faded. **Take apart** may uncover it.
-- Other defects are turned to without checking what's in front of them, so a seam or a crack in a
-  courtyard may be left dashed.
+- Other defects are turned to without checking what's in front of them, so a seam, a crack or a
+  reversed face in a narrow courtyard may be left dashed.
+- A face with more than 1,000 corners is drawn as a fan, which covers too much if it's concave.
 
 ## The code
 
-In site/src, reading/ parses files, rules/ has edges, shells and volumes, defects/ finds what's
-wrong, wording/ puts it into words, and drawing/ is a small depth-buffer renderer. None of those has
-a var or a view. The state is in the files at the top, and the views are in views/.
+In site/src, reading/ parses files, rules/ has edges, shells, volumes and nesting, defects/ finds
+what's wrong, wording/ puts it into words, and drawing/ is a small depth-buffer renderer. None of
+those has a var or a view. The state is in the files at the top, and the views are in views/.
 
 The page uses Stet's look, panes, data table, gestures, zoom buttons, uploads, icons, menus, tabs,
 dialog and shortcuts. It leaves these:
