@@ -1,4 +1,5 @@
 import ../rules/mesh { Face, Point, Position }
+import ../samples/files { hall, outcome }
 import ./statements { split_lines, split_statements }
 
 const three_points = "v 0 0 0\nv 1 0 0\nv 0 1 0\n"
@@ -50,4 +51,9 @@ test "every point and face is either read or reported" (rows: List<(Bool, List<i
 
 test "a height that Windows wrote as not a number isn't read as 1 m" {
   expect skipped("v 2 3 1.#QNAN0") == [(1, :bad_coordinates)]
+}
+
+test "a level of detail or a texture map doesn't deny a total, but a curved surface does" {
+  expect outcome("lod 2\nusemap off\n{hall}") == ["Watertight", "480 m³"]
+  expect outcome("{hall}\nsurf 0 1 0 1 1 2 3 4") == ["Closed, but faulty", "Line left out: 15"]
 }

@@ -1,0 +1,38 @@
+// Writes the files of small buildings for tests, and says what the page makes of them.
+import ../defects/report { Report }
+import ../reading/source { Source }
+import ../wording/defect_words { title }
+import ../wording/measures { volume_text }
+import ../wording/verdict_words { headline }
+
+// A box of 10 m by 8 m by 6 m. Its points are on lines 1 to 8, and its floor, its south, east,
+// north and west walls and its roof on lines 9 to 14.
+pub const hall = """
+  v 0 0 0
+  v 10 0 0
+  v 10 8 0
+  v 0 8 0
+  v 0 0 6
+  v 10 0 6
+  v 10 8 6
+  v 0 8 6
+  f 1 4 3 2
+  f 1 2 6 5
+  f 2 3 7 6
+  f 3 4 8 7
+  f 4 1 5 8
+  f 5 6 7 8
+  """
+
+// The headline, the total if there is one, and then each defect's title and lines.
+pub fn outcome(text: Str) -> List<Text> {
+  opened = Source.read("test", text) catch _ { panic("the file was refused") }
+  findings = Report.as_written(opened.mesh, 0.001)
+  var said: List<Text> = [headline(findings)]
+  if findings.verdict is :watertight(volume) { said.push(volume_text(volume)) }
+  for found in findings.defects {
+    said.push("{title(found)}: {found.lines(opened.mesh).map(line => "{line}").join(" ")}")
+  }
+
+  said
+}
