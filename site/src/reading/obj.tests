@@ -57,3 +57,23 @@ test "a level of detail or a texture map doesn't deny a total, but a curved surf
   expect outcome("lod 2\nusemap off\n{hall}") == ["Watertight", "480 m³"]
   expect outcome("{hall}\nsurf 0 1 0 1 1 2 3 4") == ["Closed, but faulty", "Line left out: 15"]
 }
+
+// OBJ's other statements, by whether the page can do without them. A call brings in another file.
+const harmless_words = "vt vn vp p l g s mg o bevel c_interp d_interp lod usemtl mtllib usemap "
+  + "maplib shadow_obj trace_obj"
+
+const other_words = "cstype deg bmat step curv curv2 surf parm trim hole scrv sp end con ctech "
+  + "stech call csh bsp bzp cdc cdp res LOD lods"
+
+test "a line is passed over just when it bounds nothing, wherever it stands" {
+  word = each("{harmless_words} {other_words}".words().list())
+  place = each(0, 4, 11, 14)
+  var lines = hall.lines().map(line => Text(line))
+  lines.insert(place, "{word}{each("", " off", " 1 2 3")}")
+  expect outcome(lines.join("\n"))
+    == if harmless_words.words().list().has(word) {
+      ["Watertight", "480 m³"]
+    } else {
+      ["Closed, but faulty", "Line left out: {place + 1}"]
+    }
+}
