@@ -99,6 +99,8 @@ buildings, and judged by the pixels that are painted.
   for rounding. Each new file is first judged as it's written.
 - A gap between duplicate points that are beyond the distance is a hole, however thin. A face that's
   missing beside an overused edge leaves no whole rim, so it's listed as a free edge.
+- OBJ lines that bound nothing are passed over: textures, normals, materials, loose lines and points,
+  and hints such as `lod` and `bevel`. Curved surfaces and unknown words are lines left out.
 - A `#` begins a comment unless it follows a dot, so `1.#QNAN` isn't read as 1. A defect is linked to
   every line of a point or a face that goes on after a backslash.
 - Faces that touch only at a corner are in different shells. Parts that share an edge are one shell,

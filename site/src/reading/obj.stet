@@ -21,6 +21,10 @@ pub fn read_obj(statements: [Statement]) -> Mesh {
 
       // Textures, normals, materials, loose lines and loose points don't bound a solid.
       "vt" | "vn" | "vp" | "s" | "mg" | "usemtl" | "mtllib" | "l" | "p" => continue
+
+      // Nor do hints on how to render it.
+      "lod" | "usemap" | "maplib" | "bevel" => continue
+      "c_interp" | "d_interp" | "shadow_obj" | "trace_obj" => continue
       else => draft.skip(line, :unknown_statement)
     }
   }
