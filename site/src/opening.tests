@@ -1,4 +1,5 @@
 import test_tabs { css, open_tab, role, wait }
+import ./samples/files { hall }
 import ./steps { closed_box, defect_titles, drop_file, open_box, open_with, verdict }
 
 with test_tabs
@@ -60,4 +61,17 @@ test "a hole that bends round a corner isn't given an exact area" {
   tab = open_with(open_box.replace("f 1 2 6 5", ""))
   expect tab.texts(css(".defect small"))
     == ["At least 11.66 m² open, with a rim of 6 edges and 20 m"]
+}
+
+test "a file whose points carry their own numbers is refused, but one with weights is read" {
+  (points, faces) = (hall.lines()[..8], hall.lines()[8..].join("\n"))
+  tab = open_with("{points.map(line => "{line} 1.0").join("\n")}\n{faces}")
+  expect verdict(tab) == ["Watertight", "480 m³"]
+
+  numbered = List.filled_by(8, i => points[i].replace("v", "v {i + 1}"))
+  drop_file(tab, "numbered.obj", "{numbered.join("\n")}\n{faces}")
+  expect tab.texts(css(".problem p")) == [
+    "numbered.obj has points that seem to carry their own numbers, which must be taken off. "
+      + "You're still looking at box.obj.",
+  ]
 }
