@@ -56,3 +56,41 @@ test "a point is read just when its coordinates are numbers, whatever comment fo
     expect mesh.skipped == [Skipped { line: 5, reason: :bad_coordinates }]
   }
 }
+
+// What one point's line may have in place of its number and three coordinates.
+type Oddity = another_number | no_fourth | color | word
+
+test "a file is refused just when all its points, three or more, count up from 0 or 1" (
+  places: List<(i8, i8, i8)>,
+  odd: (u8, Oddity)?,
+  is_off_file: Bool,
+) {
+  (first, decimals) = (each(-1..=2), each("", ".0"))
+  var lines = List<Text>(), is_numbered = places.size >= 3 and first is 0 | 1
+  for i, (x, y, z) in places { lines.push("{first + i}{decimals} {x} {y} {z}") }
+  if odd is some((pick, oddity)) and not lines.is_empty() {
+    i = Int(pick) % lines.size
+    is_numbered = false
+    lines[i] = match oddity {
+      :another_number => "{first + i + 5} 1 2 3"
+      :no_fourth => "{first + i} 1 2"
+      :color => "{lines[i]} 0.5 0.5"
+      :word => "{first + i} 1 2 roof"
+    }
+  }
+
+  text = if is_off_file {
+    "OFF {lines.size} 1 0\n{lines.join("\n")}\n3 0 1 2"
+  } else {
+    "{lines.map(line => "v {line}\nvn 0 0 1\n").join("")}f 1 2 3"
+  }
+
+  // With fewer than three points, there's no face.
+  var is_read = true
+  _ = Source.read("a", text) catch refusal {
+    expect (refusal.name == "numbered_points") == is_numbered
+    is_read = false
+  }
+
+  expect is_read == (places.size >= 3 and not is_numbered)
+}
