@@ -19,11 +19,9 @@ It's written in Stet, whose pages are experimental. It has been tried only in Ch
    15 m³, and only the Guide warns of that. Two such boxes that overlap by half give 60 m³ for 45,
    with a warning that every building of several shells gets. Making it a defect would also deny a
    total to a house whose chimney is sunk into its roof.
-2. **Do your files write each point's number on its line?** OBJ and OFF don't, and let a weight or a
-   color follow the coordinates. So `v 7 1 2 3` is read as the point (7, 1, 2), with no warning.
-3. **Should two rims round one gap be one hole?** A courtyard block with no floor is listed as holes
+2. **Should two rims round one gap be one hole?** A courtyard block with no floor is listed as holes
    of 720 m² and 160 m², though 560 m² is missing. Each area is all that its rim encloses.
-4. **Should nearness be passed along?** It isn't, so that no point moves beyond the distance. But two
+3. **Should nearness be passed along?** It isn't, so that no point moves beyond the distance. But two
    points 0.2 mm apart are then left unjoined at 1 mm if an earlier point takes only one of them.
 
 ## Using it
@@ -99,6 +97,9 @@ buildings, and judged by the pixels that are painted.
   for rounding. Each new file is first judged as it's written.
 - A gap between duplicate points that are beyond the distance is a hole, however thin. A face that's
   missing beside an overused edge leaves no whole rim, so it's listed as a free edge.
+- A file is refused if its points seem to carry their own numbers: it has three or more point lines,
+  each has just four numbers, and the first numbers count up by one from 0 or 1. Otherwise whatever
+  follows a point's three coordinates is taken for a weight or a color.
 - OBJ lines that bound nothing are passed over: textures, normals, materials, loose lines and points,
   and hints such as `lod` and `bevel`. Curved surfaces and unknown words are lines left out.
 - A `#` begins a comment unless it follows a dot, so `1.#QNAN` isn't read as 1. A defect is linked to

@@ -59,6 +59,7 @@ fn refusal_text(refusal: Refusal) -> Text {
   match refusal {
     :not_a_mesh => "has no points that this page can read. It takes OBJ and OFF text files."
     :wrong_counts => "doesn't have as many points and faces as its OFF header says."
+    :numbered_points => "has points that seem to carry their own numbers, which must be taken off."
     :no_faces(none) => "has points but no faces."
     :no_faces(some(first)) => "has no usable faces. Line {first.line} {reason_text(first.reason)}."
   }

@@ -6,13 +6,18 @@ import ../rules/sides { tidy_ring }
 // No map has coordinates this large, and below it an area or a volume can't overflow.
 const largest_coordinate = 1.0e12
 
+// The points seem to carry their own numbers, which would be read as their first coordinates.
+pub data NumberedPoints {}
+
 data WrittenFace { numbers: List<Int>, line: Int, label: Text }
 
 // `indexes` gives each point's place in the mesh by its number. It's none for a point that was
-// skipped, which still uses up its number.
+// skipped, which still uses up its number. `serials` has the first number of each point's line, if
+// that has just four.
 pub type Draft {
   pub readonly next_number: Int,
   indexes: Map<Int, Size?> = Map(),
+  serials: List<F64?> = [],
   faces: List<WrittenFace> = [],
   mesh: Mesh = Mesh {},
 }
@@ -26,6 +31,7 @@ pub fn Draft.skip(edit self, line: Int, reason: Reason) {
 pub fn Draft.add_point(edit self, line: Int, words: [Text]) {
   number = @next_number
   @next_number += 1
+  @serials.push(first_of_four_numbers(words))
   if parse_position(words) is some(position) {
     @indexes[number] = @mesh.points.size
     @mesh.points.push(Point { position, number, line })
@@ -41,6 +47,7 @@ pub fn Draft.add_face(edit self, line: Int, take numbers: List<Int>, label: Str 
 
 // Faces are looked up last, since one may come before its points.
 pub fn Draft.finish(self) -> Mesh {
+  if @serials.size >= 3 and (@counts_up_from(0) or @counts_up_from(1)) { fail NumberedPoints {} }
   var finished = @mesh
   for face in @faces {
     corners = @look_up(face.numbers) catch reason {
@@ -55,6 +62,14 @@ pub fn Draft.finish(self) -> Mesh {
   finished
 }
 
+fn Draft.counts_up_from(self, first: Int) -> Bool {
+  for i, serial in @serials {
+    if serial != F64(first + i) { return false }
+  }
+
+  true
+}
+
 fn Draft.look_up(self, numbers: [Int]) -> List<Size> {
   var corners = List<Size>()
   for number in numbers {
@@ -63,6 +78,11 @@ fn Draft.look_up(self, numbers: [Int]) -> List<Size> {
   }
 
   tidy_ring(corners) else fail Reason.too_few_corners
+}
+
+fn first_of_four_numbers(words: [Text]) -> F64? {
+  if words.size != 4 or words.any(word => word.to_float()?.is_finite() != true) { return none }
+  words[0].to_float()
 }
 
 // Words after the third are a weight or a color.

@@ -1,13 +1,14 @@
 // A file that has been opened.
 import ../rules/mesh { Mesh, Skipped }
+import ./draft { NumberedPoints }
 import ./obj { read_obj }
-import ./off { is_off, read_off }
-import ./statements { are_the_lines_of, split_lines, split_statements }
+import ./off { WrongCounts, is_off, read_off }
+import ./statements { Statement, are_the_lines_of, split_lines, split_statements }
 
 // Other files can't write these fields, and nothing here does, so a source is never altered.
 pub type Source { pub readonly name: Text, pub readonly lines: List<Text>, pub readonly mesh: Mesh }
 
-pub type Refusal = not_a_mesh | wrong_counts | no_faces(first_skipped: Skipped?)
+pub type Refusal = not_a_mesh | wrong_counts | numbered_points | no_faces(first_skipped: Skipped?)
 
 pub fn Source.read(name: Str, text: Str) -> Source {
   claim if succeeds {
@@ -16,10 +17,11 @@ pub fn Source.read(name: Str, text: Str) -> Source {
 
   lines = split_lines(text)
   statements = split_statements(lines)
-  var mesh = if is_off(statements) {
-    read_off(statements) catch _ { fail Refusal.wrong_counts }
-  } else {
-    read_obj(statements)
+  var mesh = read_mesh(statements) catch e {
+    match e {
+      WrongCounts(_) => fail Refusal.wrong_counts
+      NumberedPoints(_) => fail Refusal.numbered_points
+    }
   }
 
   if mesh.points.is_empty() { fail Refusal.not_a_mesh }
@@ -31,4 +33,8 @@ pub fn Source.read(name: Str, text: Str) -> Source {
   }
 
   Source { name, lines, mesh }
+}
+
+fn read_mesh(statements: [Statement]) -> Mesh {
+  if is_off(statements) { read_off(statements) } else { read_obj(statements) }
 }
