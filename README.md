@@ -135,7 +135,6 @@ buildings, and judged by the pixels that are painted.
   stays faded. **Take apart** may uncover it.
 - Other defects are turned to without checking what's in front of them, so a seam, a crack or a
   reversed face in a narrow courtyard may be left dashed.
-- A face with more than 1,000 corners is drawn as a fan, which covers too much if it's concave.
 
 ## The code
 

@@ -91,7 +91,7 @@ pub fn Scene.panel(self, outline: [Side]) -> Panel {
   corners = outline.map(side => @place(side.face, side.from))
   Panel {
     normal: area_vector(corners).normalize_or_zero(),
-    triangles: triangulate(corners),
+    triangles: triangulate(corners, meters: @meters),
     corners,
   }
 }

@@ -37,7 +37,7 @@ fn lid(shown: Scene, gap: Defect) -> List<Triangle> {
     corners.push(shown.place(last.face, last.to))
   }
 
-  triangulate(corners)
+  triangulate(corners, meters: shown.meters)
 }
 
 // Whether no face is in front of a place.

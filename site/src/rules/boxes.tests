@@ -1,4 +1,5 @@
 // Builds small meshes for tests.
+import extra/space { Quat }
 import ./mesh { Face, Mesh, Point, Position }
 
 // The floor, the top, and then the south, east, north and west walls, all facing outward.
@@ -88,4 +89,15 @@ pub fn detached(take mesh: Mesh, faces: [Size], shift: Position = at(0, 0, 0)) -
   }
 
   mesh
+}
+
+// A way to stand on the map. Each angle is in radians.
+pub data Turn { bearing: u8, tilt: u8?, shift: u8 }
+
+// Turns a place, moves it to map coordinates, and rounds those to the millimeter.
+pub fn surveyed(place: Position, turn: Turn) -> Position {
+  tilted = Quat.from_rotation_vector(at(0.6, 0.8, 0) * F64(turn.tilt else 0)).rotate(place)
+  turned = Quat.from_rotation_vector(at(0, 0, F64(turn.bearing))).rotate(tilted)
+  origin = at(691_234.567, 5_334_987.123, 519.3) + at(0.31, 0.57, 0.83) * F64(turn.shift) / 1000.0
+  (origin + turned).map(part => part.round_to(3))
 }

@@ -5,6 +5,10 @@
 // A product of the coordinates themselves would lose a building's size in rounding.
 import ./mesh { Position }
 
+// Rounding to the millimeter can leave two faces that are meant to be flush up to 2 mm apart. The
+// extra micron is for a distance that's written as just 2 mm, and is a hair more in binary.
+pub const touching_distance = 0.002001
+
 pub fn middle(positions: [Position]) -> Position {
   first = positions.first() else return Position.zero()
   var total = Position.zero()

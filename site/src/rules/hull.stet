@@ -2,13 +2,10 @@
 import math { tau }
 import extra/space { Bounds }
 import extra/space/shapes { Ray }
-import ./geometry { middle }
+import ./geometry { middle, touching_distance }
 import ./mesh { Position }
 import ./screen { Screen }
 import ./triangles { Triangle, triangulate }
-
-// Rounding to the millimeter can leave two faces that are meant to be flush this far apart.
-pub const touching_distance = 0.002
 
 // A spot is inside if four fifths of the rays from it cross the hull an odd number of times. That
 // allows for a ray that meets an edge, and with more rays, for those that leave by a small hole.

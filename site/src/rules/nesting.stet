@@ -1,8 +1,8 @@
 // Finds which skins lie inside which others. A skin is some polygons that agree in direction.
 import extra/space { Bounds }
 import extra/space/bvh
-import ./geometry { signed_volume }
-import ./hull { Hull, touching_distance }
+import ./geometry { signed_volume, touching_distance }
+import ./hull { Hull }
 import ./mesh { Position }
 
 pub type Skin = List<List<Position>>
