@@ -1,6 +1,8 @@
 // Writes the files of small buildings for tests, and says what the page makes of them.
 import ../defects/report { Report }
 import ../reading/source { Source }
+import ../rules/boxes { add_box, flipped }
+import ../rules/mesh { Mesh, Position }
 import ../wording/defect_words { title }
 import ../wording/measures { volume_text }
 import ../wording/verdict_words { headline }
@@ -23,6 +25,24 @@ pub const hall = """
   f 4 1 5 8
   f 5 6 7 8
   """
+
+// Another box, in 14 lines: its points, its floor, its roof, and then its walls.
+pub fn box_from(low: Position, high: Position, is_hollow: Bool = false) -> Text {
+  var mesh = Mesh {}
+  add_box(edit mesh, low, high - low)
+  file_of(if is_hollow { flipped(mesh, [0, 1, 2, 3, 4, 5]) } else { mesh })
+}
+
+// The points, and then the faces. Those count back from the last point, so files can be strung
+// together.
+pub fn file_of(mesh: Mesh) -> Text {
+  points = mesh.points.map(point => "v {point.position.x} {point.position.y} {point.position.z}")
+  faces = mesh.faces.map(face => {
+    "f {face.corners.map(corner => "{Int(corner) - mesh.points.size}").join(" ")}"
+  })
+
+  (points + faces).join("\n")
+}
 
 // The headline, the total if there is one, and then each defect's title and lines.
 pub fn outcome(text: Str) -> List<Text> {
