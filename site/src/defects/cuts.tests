@@ -1,7 +1,7 @@
 // Shells that overlap, and shells that cut through themselves.
-import ../rules/boxes { at }
-import ../rules/mesh { Position }
-import ../samples/files { box_from, hall, outcome }
+import ../rules/boxes { Turn, add_box, at, flipped, moved, surveyed }
+import ../rules/mesh { Mesh, Position }
+import ../samples/files { box_from, file_of, hall, outcome }
 
 // The second box's floor and roof are on lines 23 and 24, and its south, east, north and west walls
 // on lines 25 to 28.
@@ -34,4 +34,54 @@ test "a neighbor or a chimney may touch the hall, or reach 2 mm into it" {
   expect hall_and(at(9.999, 0, 0), at(16, 8, 6)) == ["Watertight", "768.05 m³"]
   expect hall_and(at(9.998, 0, 0), at(16, 8, 6)) == ["Watertight", "768.1 m³"]
   expect hall_and(at(2, 2, 6), at(3, 3, 8)) == ["Watertight", "482 m³"]
+}
+
+// A box's reach along one axis. Each end is on a grid of 2 m, or a few steps past it.
+type Cell = Int where 0 <= it < 3
+type Steps = Int where 0 <= it <= 3
+data Span { first: Cell, more: Cell, steps: (Steps, Steps) }
+type Box = (Span, Span, Span)
+
+// The two ends along each axis, in millimeters.
+fn ends_of(box: Box, step: Int) -> List<(Int, Int)> {
+  [box.0, box.1, box.2].map(span => {
+    (
+      2000 * span.first + step * span.steps.0,
+      2000 * (span.first + span.more + 1) + step * span.steps.1,
+    )
+  })
+}
+
+fn add_between(edit mesh: Mesh, ends: [(Int, Int)]) {
+  low = at(F64(ends[0].0), F64(ends[1].0), F64(ends[2].0))
+  high = at(F64(ends[0].1), F64(ends[1].1), F64(ends[2].1))
+  add_box(edit mesh, low / 1000.0, (high - low) / 1000.0)
+}
+
+fn is_within(inner: [(Int, Int)], outer: [(Int, Int)]) -> Bool {
+  [0, 1, 2].all(axis => inner[axis].0 >= outer[axis].0 - 2 and inner[axis].1 <= outer[axis].1 + 2)
+}
+
+test "two boxes overlap just when they share over 2 mm each way, and neither is within the other" (
+  one: Box,
+  other: Box,
+  are_hollows: Bool,
+  turn: Turn?,
+) {
+  // Rounding blurs the limit, so a step on the map has to be well past it.
+  step = if turn is none { 1 } else { 5 }
+  (a, b) = (ends_of(one, step), ends_of(other, step))
+  var mesh = Mesh {}
+  for ends in [a, b] { add_between(edit mesh, ends) }
+  if are_hollows {
+    mesh = flipped(mesh, List.filled_by(12, face => Size(face)))
+    add_box(edit mesh, at(0, 0, 0), at(11, 11, 11))
+  }
+
+  if turn is some(how) { mesh = moved(mesh, place => surveyed(place, how)) }
+  said = outcome(file_of(mesh))
+  share = [0, 1, 2].all(axis => min(a[axis].1, b[axis].1) - max(a[axis].0, b[axis].0) > 2)
+  overlap = share and not is_within(a, b) and not is_within(b, a)
+  expect said.count(line => line.starts_with("Shells overlap")) == if overlap { 1 } else { 0 }
+  expect (said[0] == "Watertight") != share
 }

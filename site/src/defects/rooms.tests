@@ -1,9 +1,11 @@
 // Carves buildings out of a block of equal rooms, and takes each from a file's text to its verdict.
 // The right answers come from counting rooms, so they owe nothing to the code that's tested.
 import ../reading/source { Source }
-import ../rules/boxes { add_box, add_face, add_point, at, detached, flipped, without }
+import ../rules/boxes {
+  Turn, add_box, add_face, add_point, at, detached, flipped, surveyed, without,
+}
 import ../rules/mesh { Mesh, Position }
-import ../wording/defect_words { advice, family_of }
+import ../wording/defect_words { advice, family_of, title }
 import ./report { Report }
 
 type Spot = (Int, Int, Int)
@@ -276,4 +278,48 @@ test "a hollow is never blamed for walls that are loose, whichever way they face
   findings =
     Report.as_written(plan.through_a_file(flipped(detached(built, loose), reversed)), 0.001)
   expect findings.defects.all(found => found.kind is :seam(_, _, _))
+}
+
+// Adds a building with points of its own, whose first room is at `corner`.
+fn add_building(edit built: Mesh, plan: Plan, corner: Spot, turn: Turn) {
+  first = built.points.size
+  for spot in spots {
+    (x, y, z) = plus(corner, spot)
+    add_point(edit built, surveyed(at(2.0 * F64(x), 3.0 * F64(y), 5.0 * F64(z)), turn))
+  }
+
+  for wall in plan.walls() {
+    add_face(edit built, wall.corners.map(spot => first + point_at(spot)))
+  }
+}
+
+test "two buildings overlap just when they share some rooms, however they interlock and are turned" (
+  drawn: (Plan, Plan),
+  back: (Column, Row, Row),
+  gives_way: Bool,
+  turn: Turn,
+) {
+  one = Plan { ..drawn.0, has_hollow: false }.made_sound()
+  corner = (-back.0, -back.1, -back.2)
+  var carved = copy drawn.1.carved
+  for (x, y, z) in spots {
+    if gives_way and x < 4 and y < 3 and z < 3 and one.has_room(plus(corner, (x, y, z))) {
+      carved.push((x, y, z))
+    }
+  }
+
+  other = Plan { ..one, carved }.made_sound()
+  var built = Mesh {}
+  add_building(edit built, one, (0, 0, 0), turn)
+  add_building(edit built, other, corner, turn)
+  findings = Report.as_written(built, 0.001)
+
+  // Counting rooms doesn't tell which of several shells they're in.
+  if findings.model.shells.size > 2 { return }
+  shared = room_volume
+    * F64(spots.count(room => other.has_room(room) and one.has_room(plus(corner, room))))
+  overlap = 0.0 < shared < min(one.volume(), other.volume())
+  expect findings.defects.count(found => title(found) == "Shells overlap")
+    == if overlap { 1 } else { 0 }
+  expect (findings.verdict is :watertight(_)) == (shared == 0.0)
 }
