@@ -120,9 +120,12 @@ buildings, and judged by the pixels that are painted.
   that seams in the walls round a hollow don't make it look inside out. Large gaps in those walls,
   or loose faces within them, can still mislead it.
 - There's a total volume only when there are no defects. A line that couldn't be read is one.
-- The page doesn't look for warped faces, or for faces that cut through each other. Where separate
-  shells overlap, the total counts that space twice, and the page warns of this. If hollows that
-  overlap would leave a total of zero or less, they're listed as **More hollow than solid**.
+- **Shells overlap** where two that have volumes share space, and neither is inside the other. Each
+  keeps its own volume. A face reaches into a shell if part of it is inside and more than 2 mm from
+  that shell's faces, or if an edge goes right through one. If two near copies each stick out and no
+  face reaches in, all their faces are linked.
+- Hollows that only touch, but would leave a total of zero or less, are **More hollow than solid**.
+- The page doesn't look for warped faces, or for faces of one shell that cut through each other.
 - **A picked hole is shown from outside,** with its hatching in view and its pin unfaded. Outside
   is wherever a line of sight gets in through the hole without meeting a face or another gap first,
   so reversed faces don't mislead it. The view stays above the ground if it can, unless the hole

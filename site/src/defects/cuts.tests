@@ -1,5 +1,5 @@
 // Shells that overlap, and shells that cut through themselves.
-import ../rules/boxes { Turn, add_box, at, flipped, moved, surveyed }
+import ../rules/boxes { Turn, add_box, at, block, flipped, moved, surveyed }
 import ../rules/mesh { Mesh, Position }
 import ../samples/files { box_from, file_of, hall, outcome }
 
@@ -58,8 +58,9 @@ fn add_between(edit mesh: Mesh, ends: [(Int, Int)]) {
   add_box(edit mesh, low / 1000.0, (high - low) / 1000.0)
 }
 
-fn is_within(inner: [(Int, Int)], outer: [(Int, Int)]) -> Bool {
-  [0, 1, 2].all(axis => inner[axis].0 >= outer[axis].0 - 2 and inner[axis].1 <= outer[axis].1 + 2)
+// How far one box sticks out of another along each axis.
+fn overhangs(inner: [(Int, Int)], outer: [(Int, Int)]) -> List<Int> {
+  [0, 1, 2].map(axis => max(0, max(outer[axis].0 - inner[axis].0, inner[axis].1 - outer[axis].1)))
 }
 
 test "two boxes overlap just when they share over 2 mm each way, and neither is within the other" (
@@ -81,7 +82,40 @@ test "two boxes overlap just when they share over 2 mm each way, and neither is 
   if turn is some(how) { mesh = moved(mesh, place => surveyed(place, how)) }
   said = outcome(file_of(mesh))
   share = [0, 1, 2].all(axis => min(a[axis].1, b[axis].1) - max(a[axis].0, b[axis].0) > 2)
-  overlap = share and not is_within(a, b) and not is_within(b, a)
-  expect said.count(line => line.starts_with("Shells overlap")) == if overlap { 1 } else { 0 }
   expect (said[0] == "Watertight") != share
+
+  // A corner that's within 2 mm of each wall's plane, but not of the box, may be taken either way.
+  both = [overhangs(a, b), overhangs(b, a)]
+  count = said.count(line => line.starts_with("Shells overlap"))
+  if not share or both.any(out => out.sum(length => length * length) <= 4) {
+    expect count == 0
+  } else if both.all(out => out.any(length => length > 2)) {
+    expect count == 1
+  }
+}
+
+test "thin plates overlap if one goes through the other" {
+  plate = box_from(at(0, 0, 1), at(4, 4, 1.001))
+  expect outcome("{plate}\n{box_from(at(1, 1, 0), at(1.001, 3, 2))}")
+    == ["Closed, but faulty", "Shells overlap: 25 26 27 28"]
+  expect outcome("{plate}\n{box_from(at(1, 1, 0), at(1.001, 3, 1.002))}")[0] == "Watertight"
+}
+
+// A steep roof, whose ridge can move 3 mm and leave its slopes within 2 mm of where they were.
+fn tent(ridge: (F64, F64)) -> Text { file_of(block([(0, 0), (2, 0), ridge], 9)) }
+
+test "a near copy is never added, though no face of either goes inside the other" {
+  expect outcome("{tent((1, 8))}\n{tent((1, 8.003))}")[1] == "Solid inside another: 7 8 9 10 11"
+
+  // Each sticks out at a different sharp corner.
+  diamonds = [0.0, 0.004].map(shift => {
+    file_of(block([(shift - 8.0, 0), (0, -1), (shift + 8.0, 0), (0, 1)], 9))
+  })
+
+  expect outcome(diamonds.join("\n"))[1] == "Shells overlap: 9 10 11 12 13 14 23 24 25 26 27 28"
+}
+
+test "a shell that has no volume isn't searched" {
+  annex = file_of(flipped(block([(8, 2), (14, 2), (14, 6), (8, 6)], 3), [3]))
+  expect outcome("{hall}\n{annex}") == ["Closed, but faulty", "Reversed face: 26"]
 }

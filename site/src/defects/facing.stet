@@ -3,21 +3,21 @@ import ../rules/geometry { area_vector, signed_volume, total_area }
 import ../rules/groups { connected_groups }
 import ../rules/hull { Hull }
 import ../rules/mesh { Mesh }
-import ../rules/model { area_of, polygon }
-import ../rules/nesting { Skin, find_surrounders }
-import ../rules/patches { Patch, Patchwork, find_patches }
+import ../rules/model { area_of }
+import ../rules/nesting { Skin }
+import ../rules/patches { Patch }
 import ../rules/surface { Surface }
 import ./defect { Defect }
+import ./parts { Parts }
 
 // These are limits on `bulge`. A closed shell below the first holds nothing, and an open one below
 // the second is too flat to have an outside.
 const least_closed_bulge = 1.0e-7
 const least_open_bulge = 0.005
 
-pub fn find_facing_defects(mesh: Mesh, surface: Surface) -> List<Defect> {
-  found = find_patches(surface)
-  skins = found.patches.map(patch => agreeing_skin(mesh, surface, patch, found.is_opposed))
-  hollows = find_hollow_patches(found, skins)
+pub fn find_facing_defects(mesh: Mesh, surface: Surface, parts: Parts) -> List<Defect> {
+  (found, skins) = (parts.patchwork, parts.skins)
+  hollows = find_hollow_patches(parts)
 
   var defects = List<Defect>(), reversed = List<Size>()
   for i, patch in found.patches {
@@ -43,9 +43,9 @@ pub fn find_facing_defects(mesh: Mesh, surface: Surface) -> List<Defect> {
 // A closed patch bounds a hollow if it lies inside an odd number of others. Seams may cut the walls
 // round it into patches, none of which surrounds it. So one that would be blamed gets a second
 // look, against all the open ones together.
-fn find_hollow_patches(found: Patchwork, skins: [Skin]) -> List<Bool> {
+fn find_hollow_patches(parts: Parts) -> List<Bool> {
+  (found, skins, surrounders) = (parts.patchwork, parts.skins, parts.nesting.surrounders)
   is_closed = found.patches.map(patch => patch.is_closed)
-  surrounders = find_surrounders(skins, is_closed)
   var hollows = surrounders.map(outers => outers.size % 2 == 1)
   indexes = List.filled_by(skins.size, i => Size(i))
   doubtful = indexes.filter(i => {
@@ -83,14 +83,6 @@ fn is_first_face_right(patch: Patch, skin: Skin, is_hollow: Bool, is_opposed: [B
   }
 
   lead >= 0.0
-}
-
-// The patch as it would be if every face agreed with its first.
-fn agreeing_skin(mesh: Mesh, surface: Surface, patch: Patch, is_opposed: [Bool]) -> Skin {
-  patch.faces.map(face => {
-    corners = polygon(mesh, surface.faces[face])
-    if is_opposed[face] { corners.reversed() } else { corners }
-  })
 }
 
 // How much a skin holds for its size. It's 0.07 for any cube, and negative if the skin faces

@@ -6,7 +6,8 @@ const whole_box: List<Size> = [0, 1, 2, 3, 4, 5]
 const second_box: List<Size> = [6, 7, 8, 9, 10, 11]
 
 fn find(mesh: Mesh) -> List<(Kind, List<Size>)> {
-  find_facing_defects(mesh, Model.as_written(mesh).surface).map(found => (found.kind, found.faces))
+  surface = Model.as_written(mesh).surface
+  find_facing_defects(mesh, surface, Parts(mesh, surface)).map(found => (found.kind, found.faces))
 }
 
 expect find(box()).is_empty()

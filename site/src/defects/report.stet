@@ -3,10 +3,12 @@ import ../rules/mesh { Mesh }
 import ../rules/model { Model, Shell }
 import ../rules/sides { face_count, is_agreed, sides_of }
 import ../rules/twins { are_fair, find_stand_ins }
+import ./cuts { find_overlapping_shells }
 import ./defect { Defect }
 import ./facing { find_facing_defects }
 import ./openings { Openings }
 import ./overlaps { find_overused_edges, find_repeated_faces }
+import ./parts { Parts }
 
 // A `flawed` mesh is closed, but has some other defect.
 pub type Verdict = watertight(volume: F64) | flawed | leaky
@@ -105,12 +107,14 @@ fn find_defects(mesh: Mesh, judged: Model, stand_ins: [Size]) -> List<Defect> {
   }
 
   openings = Openings(mesh, judged.surface, stand_ins)
+  parts = Parts(mesh, judged.surface)
   var defects = mesh.skipped.map(skipped => Defect { kind: :skipped(skipped) })
     + openings.real_gaps()
     + openings.seams()
-    + find_facing_defects(mesh, judged.surface)
+    + find_facing_defects(mesh, judged.surface, parts)
     + find_repeated_faces(mesh, judged.surface)
     + find_overused_edges(judged.surface)
+    + find_overlapping_shells(judged, parts)
 
   // Until the other defects are mended, a shell that faces inward may not be a hollow.
   if defects.all(found => found.kind.is_note()) and find_too_hollow(judged.shells) is some(found) {
@@ -120,7 +124,7 @@ fn find_defects(mesh: Mesh, judged: Model, stand_ins: [Size]) -> List<Defect> {
   defects
 }
 
-// Nothing looks for shells that cut into each other, but a total of zero or less gives them away.
+// A hollow that reaches through its walls by too little to overlap them can still outweigh them.
 fn find_too_hollow(shells: [Shell]) -> Defect? {
   total = try total_volume(shells)
   if shells.is_empty() or total > 0.0 { return none }

@@ -45,6 +45,23 @@ test "a hollow is taken off the volume" {
   expect written(flipped(mesh, [6, 7, 8, 9, 10, 11])) == (:watertight(28.0), [])
 }
 
+// A slab that's 15/1024 m thick, with a hollow that reaches 1 mm through its top.
+fn with_wide_hollow(width: F64) -> Mesh {
+  var mesh = Mesh {}
+  add_box(edit mesh, at(0, 0, 0), at(16, 8, 15.0 / 1024.0))
+  add_box(edit mesh, at(0, 0, 0), at(width, 8, 16.0 / 1024.0))
+  flipped(mesh, List.filled_by(6, i => Size(6 + i)))
+}
+
+test "a hollow that only touches its walls can't leave a volume of zero or less" {
+  // It would leave 0 m³, or -0.0625 m³.
+  mesh = with_wide_hollow(each(15.0, 15.5))
+  expect written(mesh) == (:flawed, [:too_hollow])
+  expect Report.as_written(mesh, 0.0).defects[0].lines(mesh) == List.filled_by(6, i => 1007 + i)
+}
+
+expect written(with_wide_hollow(14.0)) == (:watertight(0.125), [])
+
 // A box of 1,000 m³, with two hollows that overlap. Each is 8 m by 8 m, and `height` tall.
 fn with_two_hollows(height: F64) -> Mesh {
   var mesh = Mesh {}
@@ -53,15 +70,13 @@ fn with_two_hollows(height: F64) -> Mesh {
   flipped(mesh, List.filled_by(12, i => Size(6 + i)))
 }
 
-test "hollows that overlap can't leave a volume of zero or less" {
-  // They would leave 0 m³, or -24 m³.
-  mesh = with_two_hollows(each(7.8125, 8.0))
-  expect written(mesh) == (:flawed, [:too_hollow]) and joined(mesh) == written(mesh)
-  expect joined(detached(mesh, [1])) == (:flawed, [:too_hollow, :bridged_seam(40.0, 4)])
-  expect Report.as_written(mesh, 0.0).defects[0].lines(mesh) == List.filled_by(12, i => 1007 + i)
+test "hollows that overlap leave no total, as written or once they're joined" {
+  // They would leave 8 m³, 0 m³ or -24 m³.
+  mesh = with_two_hollows(each(7.75, 7.8125, 8.0))
+  expect written(mesh) == (:flawed, [:overlap(1, 2)]) and joined(mesh) == written(mesh)
+  expect written(detached(mesh, [7])) == (:leaky, [:seam(32.0, 0.0, 4)])
+  expect joined(detached(mesh, [7])) == (:flawed, [:overlap(1, 2), :bridged_seam(32.0, 4)])
 }
-
-expect written(with_two_hollows(7.75)) == (:watertight(8.0), [])
 
 test "a face that's given twice crowds each of its edges" {
   var mesh = box()

@@ -1,80 +1,120 @@
 // Tells whether one surface goes inside or outside another, whichever way their faces point.
 import math { tau }
-import extra/space { Bounds }
 import extra/space/shapes { Ray }
+import ./fence { Fence, fences_round }
 import ./geometry { middle, touching_distance }
 import ./mesh { Position }
 import ./screen { Screen }
-import ./triangles { Triangle, triangulate }
+import ./sleeve { parts_outside }
+import ./triangles { Triangle, normal_of, sides_of_triangle, triangulate }
 
 // A spot is inside if four fifths of the rays from it cross the hull an odd number of times. That
 // allows for a ray that meets an edge, and with more rays, for those that leave by a small hole.
 const closed_ray_count = 5
 const open_ray_count = 20
 
-// A triangle has one spot in its middle, and one on each edge that isn't cut.
-const spots_on_whole_triangle = 4
+// Nothing that's further off than this is taken to touch, even beyond a corner.
+pub const touching_limit = 2.0 * touching_distance
 
-// Where a surface goes in another. It does neither if it only runs along it.
+// Where a surface goes in another. It does neither if it only touches it.
 pub data Placing { goes_inside: Bool = false, goes_outside: Bool = false }
 
-pub type Hull { screen: Screen, ray_count: Int }
+// `owners` has the polygon that each triangle is part of. `probes` lie just under the largest
+// triangle and just over it.
+pub type Hull {
+  screen: Screen,
+  fences: List<Fence>,
+  owners: List<Size>,
+  probes: List<Position>,
+  is_closed: Bool,
+}
 
 pub fn Hull.new(polygons: [List<Position>], is_closed: Bool = true) -> Hull {
+  var triangles = List<Triangle>(), owners = List<Size>()
+  for owner, polygon in polygons {
+    triangles.extend(triangulate(polygon))
+    owners.grow_by(triangles.size - owners.size, owner)
+  }
+
+  (a, b, c) = triangles.max_by(((a, b, c)) => (b - a).cross(c - a).length_squared())
+    else panic("a hull has a face")
+  (center, step) = (middle([a, b, c]), normal_of((a, b, c)) * 2.0 * touching_limit)
   Hull {
-    screen: Screen(polygons.flat_map(polygon => triangulate(polygon))),
-    ray_count: if is_closed { closed_ray_count } else { open_ray_count },
+    screen: Screen(triangles),
+    fences: fences_round(polygons),
+    owners,
+    probes: [center - step, center + step],
+    is_closed,
   }
 }
 
 // A surface can only change sides where it meets the other, so one triangle speaks for the rest.
 pub fn Hull.placed_in(self, other: Hull) -> Placing {
   var found = Placing {}
-  other.add_places(other.spots_on(@screen.triangles[0]), edit found)
-  for index in @near(other.screen.bounds()) {
+  other.add_places(@screen.triangles[0], edit found)
+  for index in @near(other) {
     if found.goes_inside and found.goes_outside { break }
-    (a, b, c) = @screen.triangles[index]
-    if other.near(Bounds.from_points([a, b, c])).is_empty() { continue }
-    spots = other.spots_on((a, b, c))
-    is_cut = spots.size > spots_on_whole_triangle
-    if is_cut or spots.any(spot => other.touches(spot)) { other.add_places(spots, edit found) }
+    other.add_places(@screen.triangles[index], edit found, only_if_near: true)
   }
 
   found
 }
 
-fn Hull.near(self, box: Bounds<F64>) -> List<Int> {
-  @screen.indexes_in(box.expand(touching_distance))
+// The polygons that go inside the other hull.
+pub fn Hull.reaching_into(self, other: Hull) -> List<Size> {
+  var reaching = List<Size>()
+  for index in @near(other).sorted() {
+    if reaching.last() == @owners[index] { continue }
+    var found = Placing { goes_outside: true }
+    other.add_places(@screen.triangles[index], edit found)
+    if found.goes_inside { reaching.push(@owners[index]) }
+  }
+
+  reaching
 }
 
-// The triangle's middle, and that of each piece that this hull cuts its edges into.
-fn Hull.spots_on(self, triangle: Triangle) -> List<Position> {
-  (a, b, c) = triangle
-  [(a, b), (b, c), (c, a)].flat_map(((from, to)) => @middles_of_pieces(from, to))
-    + [middle([a, b, c])]
+// Two surfaces that never go inside each other may still be the walls of the same space.
+pub fn Hull.has_same_core(self, other: Hull) -> Bool {
+  (@probes + other.probes).any(spot => other.holds_clear(spot) and @holds_clear(spot))
 }
 
-fn Hull.middles_of_pieces(self, from: Position, to: Position) -> List<Position> {
-  ray = Ray.new(from, to - from) else return [from]
-  cuts = (@screen.crossings(ray, 1.0) + [0.0, 1.0]).sorted_by(cut => cut.ordered_bits())
-  List.filled_by(cuts.size - 1, i => ray.at((cuts[i] + cuts[i + 1]) / 2.0))
+fn Hull.near(self, other: Hull) -> List<Int> {
+  @screen.indexes_in(other.screen.bounds().expand(touching_limit))
 }
 
-fn Hull.add_places(self, spots: [Position], edit found: Placing) {
-  for spot in spots {
-    if @touches(spot) { continue }
-    if @holds(spot) { found.goes_inside = true } else { found.goes_outside = true }
+// Once all that touches the hull is cut away, each part that's left is wholly on one side of it.
+fn Hull.add_places(self, triangle: Triangle, edit found: Placing, only_if_near: Bool = false) {
+  corners = [triangle.0, triangle.1, triangle.2]
+  if found.goes_outside and @fences.any(fence => fence.keeps_out(corners)) { return }
+  sleeves = @screen.sleeves_at(triangle, touching_distance)
+  if sleeves.is_empty() and only_if_near { return }
+  for part in parts_outside(corners, sleeves) {
+    if @holds(middle(part)) { found.goes_inside = true } else { found.goes_outside = true }
+    if found.goes_inside and found.goes_outside { return }
+  }
+
+  // A thin plate has no inside that doesn't touch it, but an edge can still go right through.
+  if not @is_closed { return }
+  for (from, to) in sides_of_triangle(triangle) {
+    if sleeves.any(sleeve => sleeve.is_crossed(from, to))
+        and not @screen.pierced_by(from, to).is_empty() {
+      found = Placing { goes_inside: true, goes_outside: true }
+    }
   }
 }
 
-fn Hull.touches(self, spot: Position) -> Bool { @screen.is_within(touching_distance, spot) }
+fn Hull.holds_clear(self, spot: Position) -> Bool {
+  @holds(spot) and not @screen.is_within(touching_distance, spot)
+}
 
 fn Hull.holds(self, spot: Position) -> Bool {
+  if not @screen.bounds().contains_point(spot) { return false }
+  ray_count = if @is_closed { closed_ray_count } else { open_ray_count }
   var even_count = 0
-  for i in 0..@ray_count {
-    ray = Ray.new(spot, direction(i, @ray_count)) else panic("a mesh's places are finite")
+  for i in 0..ray_count {
+    ray = Ray.new(spot, direction(i, ray_count)) else panic("a mesh's places are finite")
     if @screen.crossings(ray, F64.infinity()).size % 2 == 0 { even_count += 1 }
-    if even_count > @ray_count / 5 { return false }
+    if even_count > ray_count / 5 { return false }
   }
 
   true

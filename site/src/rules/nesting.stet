@@ -1,47 +1,103 @@
-// Finds which skins lie inside which others. A skin is some polygons that agree in direction.
+// Finds which skins lie inside which others, and which overlap. A skin is some polygons that agree
+// in direction.
 import extra/space { Bounds }
 import extra/space/bvh
-import ./geometry { signed_volume, touching_distance }
-import ./hull { Hull }
+import ./fence { Fence, fences_round }
+import ./geometry { signed_volume }
+import ./hull { Hull, touching_limit }
 import ./mesh { Position }
 
 pub type Skin = List<List<Position>>
 
-// Returns the skins that each closed one lies inside. It may touch them, but not cut through them.
-pub fn find_surrounders(skins: [Skin], is_closed: [Bool]) -> List<List<Size>> {
-  boxes = skins.map(skin => Bounds.from_points(skin.flatten()))
+// Two skins that share space, though neither is inside the other. `reaching` has the polygons of
+// each that go inside the other.
+pub data Overlap { skins: (Size, Size), reaching: (List<Size>, List<Size>) }
+
+// `surrounders` has the skins that each closed one lies inside. It may touch them.
+pub data Nesting { surrounders: List<List<Size>>, overlaps: List<Overlap> = [] }
+
+type Relation = apart | inside | around | same_space | overlapping
+
+// A skin's fences and hull are made when they're first needed, and most never are.
+type Search {
+  skins: [Skin],
+  is_closed: [Bool],
+  has_volume: [Bool],
+  corners: List<List<Position>>,
+  boxes: List<Bounds<F64>>,
+  fences: Map<Int, List<Fence>> = Map(),
+  hulls: Map<Int, Hull> = Map(),
+  found: Nesting,
+}
+
+// Only skins that have a volume are searched for overlaps.
+pub fn find_nesting(skins: [Skin], is_closed: [Bool], has_volume: [Bool]) -> Nesting {
+  corners = skins.map(skin => skin.flatten())
+  boxes = corners.map(places => Bounds.from_points(places))
   tree = bvh.new(boxes)
-  var found = List.filled(skins.size, List<Size>())
-  var hulls = Map<Int, Hull>(), nearby = List<Int>()
-  for inner, skin in skins {
-    if not is_closed[inner] { continue }
-    tree.query_box(boxes[inner], edit nearby)
-    for outer in nearby {
-      // An exact copy is left to be listed as repeated faces.
-      if not fits_in(boxes[inner], boxes[outer]) or skins[outer] == skin { continue }
-      for i in [inner, outer] {
-        if not hulls.has(i) { hulls[i] = Hull(skins[i], is_closed: is_closed[i]) }
-      }
-
-      placing = hulls[inner].placed_in(hulls[outer])
-      if placing.goes_outside { continue }
-
-      // A light well can go through the middle of a face, and miss all its edges.
-      walls = hulls[outer].placed_in(hulls[inner])
-      if walls.goes_inside { continue }
-
-      // Of two that fill the same space and face the same way, the later is the one too many.
-      is_second_copy = not walls.goes_outside
-        and outer < inner
-        and is_closed[outer]
-        and signed_volume(skins[outer]) * signed_volume(skin) > 0.0
-      if placing.goes_inside or is_second_copy { found[inner].push(outer) }
+  found = Nesting { surrounders: List.filled(skins.size, List<Size>()) }
+  var search = Search { skins, is_closed, has_volume, corners, boxes, found }, nearby = List<Int>()
+  for one, skin in skins {
+    if not is_closed[one] { continue }
+    tree.query_box(search.boxes[one], edit nearby)
+    for other in nearby {
+      // Each pair comes once. An exact copy is left to be listed as repeated faces.
+      if (is_closed[other] and other <= one) or skins[other] == skin { continue }
+      if search.is_worth_comparing(one, other) { search.compare(one, other) }
     }
   }
 
-  found
+  search.found.overlaps.sort_by(overlap => overlap.skins)
+  take search.found
+}
+
+fn Search.is_worth_comparing(edit self, one: Size, other: Size) -> Bool {
+  fits = fits_in(@boxes[one], @boxes[other])
+  if not @is_closed[other] { return fits }
+  goes_round = fits_in(@boxes[other], @boxes[one])
+
+  // Copies of a thin sheet only touch, but one of them is still too many.
+  if fits and goes_round { return true }
+  if not (fits or goes_round or (@has_volume[one] and @has_volume[other])) { return false }
+  (large, small) = if @skins[other].size > @skins[one].size { (other, one) } else { (one, other) }
+  if not @fences.has(large) { @fences[large] = fences_round(@skins[large]) }
+  not @fences[large].any(fence => fence.keeps_out(@corners[small]))
+}
+
+fn Search.compare(edit self, one: Size, other: Size) {
+  for i in [one, other] {
+    if not @hulls.has(i) { @hulls[i] = Hull(@skins[i], is_closed: @is_closed[i]) }
+  }
+
+  (mine, theirs) = (@hulls[one], @hulls[other])
+  match relation(mine, theirs, @is_closed[other]) {
+    :inside => @found.surrounders[one].push(other)
+    :around if @is_closed[other] => @found.surrounders[other].push(one)
+
+    // Of two that face the same way, the later is the one too many.
+    :same_space if @is_closed[other] and face_alike(@skins[one], @skins[other]) =>
+      @found.surrounders[other].push(one)
+    :overlapping if @has_volume[one] and @has_volume[other] => {
+      reaching = (mine.reaching_into(theirs), theirs.reaching_into(mine))
+      @found.overlaps.push(Overlap { skins: (one, other), reaching })
+    }
+    else => return
+  }
+}
+
+fn face_alike(one: Skin, other: Skin) -> Bool { signed_volume(one) * signed_volume(other) > 0.0 }
+
+// Both surfaces count, since a light well can go through a shell that has no part outdoors.
+fn relation(one: Hull, other: Hull, are_closed: Bool) -> Relation {
+  (mine, theirs) = (one.placed_in(other), other.placed_in(one))
+  is_within = not mine.goes_outside and not theirs.goes_inside
+  is_round = not theirs.goes_outside and not mine.goes_inside
+  if is_within and is_round { return :same_space }
+  share = mine.goes_inside or theirs.goes_inside or (are_closed and one.has_same_core(other))
+  if not share { return :apart }
+  if is_within { :inside } else if is_round { :around } else { :overlapping }
 }
 
 fn fits_in(inner: Bounds<F64>, outer: Bounds<F64>) -> Bool {
-  outer.expand(touching_distance).contains_bounds(inner)
+  outer.expand(touching_limit).contains_bounds(inner)
 }

@@ -2,8 +2,10 @@
 import extra/space { Bounds }
 import extra/space/bvh
 import extra/space/shapes { Ray, closest_point_on_triangle }
+import ./geometry { touching_distance }
 import ./mesh { Position }
-import ./triangles { Triangle }
+import ./sleeve { Sleeve }
+import ./triangles { Triangle, normal_of, sides_of_triangle }
 
 pub type Screen { pub readonly triangles: List<Triangle>, tree: bvh.Tree }
 
@@ -48,4 +50,56 @@ pub fn Screen.is_within(self, distance: F64, spot: Position) -> Bool {
   })
 
   nearest is not none
+}
+
+// The sleeves, `margin` thick, of the triangles that may come that near to another.
+pub fn Screen.sleeves_at(self, triangle: Triangle, margin: F64) -> List<Sleeve> {
+  corners = [triangle.0, triangle.1, triangle.2]
+  near = @indexes_in(Bounds.from_points(corners).expand(2.0 * margin))
+  if near.is_empty() { return [] }
+
+  // A sleeve takes longer to make than to try, and a long triangle's bounds take in many others.
+  reach = Sleeve(triangle, 2.0 * margin)
+  near.filter_map(item => {
+    (a, b, c) = @triangles[item]
+    if reach.misses([a, b, c]) { return none }
+    sleeve = Sleeve((a, b, c), margin)
+    if sleeve.misses(corners) { none } else { sleeve }
+  })
+}
+
+// The triangles of a closed surface that an edge passes through, by more than touching.
+pub fn Screen.pierced_by(self, from: Position, to: Position) -> List<Int> {
+  ray = Ray.new(from, to - from) else return []
+  var near = List<Int>()
+  @tree.query_ray(ray, 1.0, edit near)
+  near.filter(item => {
+    @hit(ray, item) is not none and (@goes_through(item, from, to) or @goes_through(item, to, from))
+  })
+}
+
+// An edge that passes near a triangle's side may only graze the surface. So it has to go from front
+// to back of the triangle beyond that side too, and so on.
+fn Screen.goes_through(self, first: Int, front: Position, back: Position) -> Bool {
+  var patch: List<Int> = [first], done = 0
+  while patch.get(done) is some(item) {
+    (corner, normal) = (@triangles[item].0, normal_of(@triangles[item]))
+    depth = min((front - corner).dot(normal), (corner - back).dot(normal))
+    if depth <= touching_distance { return false }
+    for (from, to) in sides_of_triangle(@triangles[item]) {
+      if not Sleeve((from, to, to), touching_distance).meets(front, back) { continue }
+      patch.extend(@indexes_along(from, to).filter(other => not patch.has(other)))
+    }
+
+    done += 1
+  }
+
+  true
+}
+
+fn Screen.indexes_along(self, from: Position, to: Position) -> List<Int> {
+  @indexes_in(Bounds.from_points([from.mix(to, 0.5)]).expand(touching_distance)).filter(item => {
+    (a, b, c) = @triangles[item]
+    [a, b, c].has(from) and [a, b, c].has(to)
+  })
 }

@@ -14,6 +14,16 @@ const hair = 1.0e-7
 
 pub type Triangle = (Position, Position, Position)
 
+// It's zero if the triangle has no area.
+pub fn normal_of(triangle: Triangle) -> Position {
+  (triangle.1 - triangle.0).cross(triangle.2 - triangle.0).normalize_or_zero()
+}
+
+pub fn sides_of_triangle(triangle: Triangle) -> [(Position, Position); 3] {
+  (a, b, c) = triangle
+  [(a, b), (b, c), (c, a)]
+}
+
 // `meters` is how long one of the polygon's units is.
 pub fn triangulate(polygon: [Position], meters: F64 = 1.0) -> List<Triangle> {
   cut_up(polygon, meters: meters).map(((a, b, c)) => (polygon[a], polygon[b], polygon[c]))
@@ -84,9 +94,8 @@ fn Outline.bulge(self, corner: Int) -> F64 {
   if longest > 0.0 { (b - a).cross(c - a).z / longest.sqrt() } else { 0.0 }
 }
 
-// An ear is a convex corner whose triangle holds no other corner.
-fn Outline.is_ear(self, corner: Int, slack: F64) -> Bool {
-  if @bulge(corner) <= slack { return false }
+// Whether no other corner is in this one's triangle, or within `slack` of it.
+fn Outline.is_free(self, corner: Int, slack: F64) -> Bool {
   tree = @tree else return true
   (a, b, c) = (@places[@before[corner]], @places[corner], @places[@after[corner]])
   var near = List<Int>()
@@ -109,14 +118,17 @@ fn is_right_of(from: Position, to: Position, place: Position, slack: F64) -> Boo
   (to - from).cross(place - from).z < -slack * (to - from).length()
 }
 
-// The corners to take first are those that leave no sliver, whose tilt would be up to rounding. One
-// that goes straight on comes last, and frees a face that touches itself.
+// An ear is a convex corner whose triangle is free. A corner that goes straight on comes last, and
+// frees a face that touches itself.
 type Rank = clear_ear | narrow_ear | straight
 
 fn Outline.rank(self, corner: Int) -> Rank? {
-  if @is_ear(corner, touching_distance) { return :clear_ear }
-  if @is_ear(corner, hair) { return :narrow_ear }
-  if @bulge(corner).abs() <= touching_distance { :straight } else { none }
+  // A sliver's tilt is up to rounding, but in a long ring that's better than a fan.
+  least_bulge = if @places.size > most_in_order { -hair } else { touching_distance }
+  bulge = @bulge(corner)
+  if bulge > least_bulge and @is_free(corner, touching_distance) { return :clear_ear }
+  if bulge > hair and @is_free(corner, hair) { return :narrow_ear }
+  if bulge.abs() <= touching_distance { :straight } else { none }
 }
 
 // The least is taken first. It's out of date once the corner has other neighbors.

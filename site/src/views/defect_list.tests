@@ -18,12 +18,21 @@ fn linked_lines(tab: BrowserTab, title: Str) -> List<Text> {
   tab.texts(css(".line-links button"))
 }
 
-test "hollows that would leave less than nothing are linked, and no total is shown" {
+test "hollows that overlap are linked, and no total is shown" {
   var built = box()
   for low in [0.1, 0.2] { add_box(edit built, at(low, low, low), at(1.7, 2.7, 4.7)) }
   tab = open_mesh(flipped(built, List.filled_by(12, i => Size(6 + i))))
   expect verdict(tab) == ["Closed, but faulty"]
-  expect linked_lines(tab, "More hollow than solid") == ["31–42"]
+  expect tab.texts(css(".defect small")) == ["Shells 2 and 3, at 6 faces"]
+  expect linked_lines(tab, "Shells overlap") == ["32", "34–35", "37", "39", "42"]
+}
+
+test "a hollow that would leave less than nothing is linked, and no total is shown" {
+  var built = Mesh {}
+  for size in [at(9, 9, 0.01), at(8.9, 9, 0.011)] { add_box(edit built, at(0, 0, 0), size) }
+  tab = open_mesh(flipped(built, [6, 7, 8, 9, 10, 11]))
+  expect verdict(tab) == ["Closed, but faulty"]
+  expect linked_lines(tab, "More hollow than solid") == ["23–28"]
 }
 
 test "a solid inside another is a defect, but a hollow is taken off the total" {
@@ -35,7 +44,7 @@ test "a solid inside another is a defect, but a hollow is taken off the total" {
 
   hollow = open_mesh(flipped(built, [6, 7, 8, 9, 10, 11]))
   expect verdict(hollow) == ["Watertight", "28 m³"]
-  expect hollow.has_text(css(".verdict"), "If shells cut into each other, that space counts twice.")
+  expect not hollow.has_text(css(".verdict"), "twice")
 }
 
 test "two faces back to back aren't a watertight building" {

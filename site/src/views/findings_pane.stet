@@ -5,7 +5,7 @@ import ../inspection
 import ../opening
 import ../wording/defect_words { faces_text }
 import ../wording/measures { volume_text }
-import ../wording/verdict_words { explanation, footnote, headline, overlap_warning }
+import ../wording/verdict_words { explanation, footnote, headline }
 import ./defect_list { DefectList }
 import ./nearby_points { NearbyPoints }
 import ./shell_table { ShellTable }
@@ -71,9 +71,6 @@ view VerdictCard() {
     <p class="explanation">{explanation(findings)}</p>
     if findings.verdict is :watertight(volume) {
       <p class="volume">{volume_text(volume)}</p>
-      if findings.model.shells.size > 1 {
-        <small>{overlap_warning}</small>
-      }
     }
     if footnote(findings, inspection.as_written) is some(words) { <p><strong>{words}</strong></p> }
   </div>

@@ -8,7 +8,7 @@ table meaning(family: Family) -> Str {
   :gap    => "A real gap: a hole, a crack or a free edge"
   :seam   => "A seam, where faces meet but use duplicate points"
   :facing => "Faces that point the wrong way"
-  :excess => "Too many faces at an edge, or in one place"
+  :excess => "Too many faces at an edge or in one place, or shells that overlap"
   :unread => "A line of the file that couldn't be used"
   :note   => "What treating nearby points as one has done"
 }
@@ -27,6 +27,11 @@ pub view Guide() {
       for family in Family.all { <li class="family-{family.name}">{meaning(family)}</li> }
       <li class="back">"The back of a face, which should only be seen from indoors"</li>
     </ul>
+    <p>
+      <strong>"Shells overlap"</strong>
+      " where two share space and neither lies wholly inside the other. Each keeps its own volume, "
+      "but there's no total. Touching is no defect, nor is reaching through by 2 mm or less."
+    </p>
     <p>
       "Coordinates are read as meters. The page doesn't look for faces that are warped, "
       "or that cut through each other."

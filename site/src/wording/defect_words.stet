@@ -13,7 +13,7 @@ pub fn family_of(kind: Kind) -> Family {
     :hole(_, _) | :crack(_) | :flap(_) | :sheet(_) => :gap
     :seam(_, _, _) => :seam
     :reversed(_) | :inside_out | :buried | :too_hollow | :one_sided => :facing
-    :flat | :repeated | :crowded_edge | :doubled_edge => :excess
+    :flat | :repeated | :crowded_edge | :doubled_edge | :overlap(_, _) => :excess
     :skipped(_) => :unread
     :bridged_seam(_, _) | :vanished => :note
   }
@@ -35,6 +35,7 @@ pub fn title(found: Defect) -> Text {
     }
     :inside_out => "Shell inside out"
     :buried => "Solid inside another"
+    :overlap(_, _) => "Shells overlap"
     :too_hollow => "More hollow than solid"
     :one_sided => "One-sided surface"
     :flat => "Shell with no thickness"
@@ -66,6 +67,8 @@ pub fn figures(found: Defect, mesh: Mesh) -> Text {
     :sheet(area) | :reversed(area) => area_text(area)
     :crowded_edge | :doubled_edge =>
       "Between points {found.points.map(point => "{mesh.points[point].number}").join(" and ")}"
+    :overlap(shell, other) =>
+      "Shells {shell + 1} and {other + 1}, at {faces_text(found.faces.size)}"
     :repeated => "Given {found.faces.size} times"
     :inside_out | :buried | :too_hollow | :one_sided | :flat | :vanished =>
       faces_text(found.faces.size)
@@ -111,8 +114,10 @@ pub fn advice(kind: Kind) -> Text {
       + "volume. List the corners of each in reverse order."
     :buried => "This shell's space would be counted twice. Remove it, or reverse its faces "
       + "if it's meant as a hollow."
-    :too_hollow => "Taking off the hollows would leave no volume, so they must cut into each other "
-      + "or through the walls. Join them into one, or move them inside."
+    :overlap(_, _) => "These faces reach into the other shell, so the space that the two share "
+      + "would be counted twice. Trim one back until they only touch, or join them into one."
+    :too_hollow => "Taking off the hollows would leave no volume, so they must reach a little "
+      + "way into each other or through the walls. Make them smaller, or move them inside."
     :one_sided => "The surface has a twist, like a Möbius strip, so no turning of faces can make "
       + "them all agree. Look for a face whose corners are out of order."
     :flat => "Its faces lie back to back, so it's closed but holds nothing."

@@ -3,9 +3,6 @@ import ../defects/report { Report }
 import ../rules/model { Shell }
 import ./defect_words { family_of }
 
-pub const overlap_warning = "The sum of its shells, less any hollows. "
-  + "If shells cut into each other, that space counts twice."
-
 pub fn headline(findings: Report) -> Text {
   // A building that needed joining is never passed off as watertight by itself.
   spec is_watertight = findings.verdict is :watertight(_)

@@ -3,14 +3,11 @@ import ../defects/report { Report }
 import ../reading/source { Source }
 import ./defect_words { advice, faces_text, figures, title }
 import ./measures { length_text, runs_of, volume_text }
-import ./verdict_words { explanation, footnote, headline, overlap_warning, shell_state }
+import ./verdict_words { explanation, footnote, headline, shell_state }
 
 pub fn write_report(opened: Source, findings: Report, as_written: Report, reach: F64) -> Text {
   var text = "{opened.name}: {headline(findings)}\n{explanation(findings)}\n"
-  if findings.verdict is :watertight(volume) {
-    text.add("Volume: {volume_text(volume)}\n")
-    if findings.model.shells.size > 1 { text.add("{overlap_warning}\n") }
-  }
+  if findings.verdict is :watertight(volume) { text.add("Volume: {volume_text(volume)}\n") }
 
   if footnote(findings, as_written) is some(words) { text.add("{words}\n") }
   text.add("Coordinates were read as meters, and nearby means within {length_text(reach)}.\n")

@@ -1,0 +1,21 @@
+// Finds the shells that have a volume, but whose volumes can't be added up.
+import ../rules/model { Model }
+import ./defect { Defect }
+import ./parts { Parts }
+
+pub fn find_overlapping_shells(judged: Model, parts: Parts) -> List<Defect> {
+  var shell_of = List.filled(judged.surface.faces.size, Size(0))
+  for index, shell in judged.shells {
+    for face in shell.faces { shell_of[face] = index }
+  }
+
+  parts.nesting.overlaps.map(overlap => {
+    one = parts.patchwork.patches[overlap.skins.0].faces
+    other = parts.patchwork.patches[overlap.skins.1].faces
+    reaching = overlap.reaching.0.map(i => one[i]) + overlap.reaching.1.map(i => other[i])
+
+    // Near copies that each stick out somewhere share their space with no face in it.
+    faces = if reaching.is_empty() { one + other } else { reaching }
+    Defect { kind: :overlap(shell_of[one[0]], shell_of[other[0]]), faces: faces.sorted() }
+  })
+}

@@ -1,0 +1,31 @@
+// A surface's patches as they stand in space: which lie inside which, and which overlap.
+import ../rules/mesh { Mesh }
+import ../rules/model { polygon }
+import ../rules/nesting { Nesting, Skin, find_nesting }
+import ../rules/patches { Patch, Patchwork, find_patches }
+import ../rules/surface { Surface }
+
+// The skins are the patches', one for one.
+pub data Parts { patchwork: Patchwork, skins: List<Skin>, nesting: Nesting }
+
+pub fn Parts.new(mesh: Mesh, surface: Surface) -> Parts {
+  patchwork = find_patches(surface)
+  (patches, is_opposed) = (patchwork.patches, patchwork.is_opposed)
+  skins = patches.map(patch => agreeing_skin(mesh, surface, patch, is_opposed))
+
+  // A closed patch whose faces all agree is a shell that has a volume.
+  has_volume = patches.map(patch => {
+    patch.is_closed and not patch.is_one_sided and not patch.faces.any(face => is_opposed[face])
+  })
+
+  nesting = find_nesting(skins, patches.map(patch => patch.is_closed), has_volume)
+  Parts { patchwork, skins, nesting }
+}
+
+// The patch as it would be if every face agreed with its first.
+fn agreeing_skin(mesh: Mesh, surface: Surface, patch: Patch, is_opposed: [Bool]) -> Skin {
+  patch.faces.map(face => {
+    corners = polygon(mesh, surface.faces[face])
+    if is_opposed[face] { corners.reversed() } else { corners }
+  })
+}
