@@ -119,3 +119,24 @@ test "a shell that has no volume isn't searched" {
   annex = file_of(flipped(block([(8, 2), (14, 2), (14, 6), (8, 6)], 3), [3]))
   expect outcome("{hall}\n{annex}") == ["Closed, but faulty", "Reversed face: 26"]
 }
+
+const cut_through = "Faces cut through each other"
+
+test "a box with two roof corners swapped has no total, but one with a warped roof has" {
+  swapped = hall.replace("v 10 8 6\nv 0 8 6", "v 0 8 6\nv 10 8 6")
+  expect outcome(swapped) == ["Closed, but faulty", "{cut_through}: 11 12 13 14"]
+  expect outcome(hall.replace("v 10 8 6", "v 10 8 8")) == ["Watertight", "520 m³"]
+}
+
+// The roof's four faces are on lines 15 to 18, and meet at this height.
+fn hall_with_funnel(tip: F64) -> List<Text> {
+  outcome(hall.replace("f 5 6 7 8", "v 5 4 {tip}\nf 5 6 9\nf 6 7 9\nf 7 8 9\nf 8 5 9"))
+}
+
+test "a roof may dip to the floor, and 2 mm through it, but no further" {
+  expect hall_with_funnel(each(-3.0, -0.0021))
+    == ["Closed, but faulty", "{cut_through}: 9 15 16 17 18"]
+  expect hall_with_funnel(0.0) == ["Watertight", "320 m³"]
+  expect hall_with_funnel(-0.001) == ["Watertight", "319.97 m³"]
+  expect hall_with_funnel(-0.002) == ["Watertight", "319.95 m³"]
+}
