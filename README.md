@@ -14,14 +14,9 @@ It's written in Stet, whose pages are experimental. It has been tried only in Ch
 
 ## Open questions for the owner
 
-1. **Should faces that cut through each other stop a volume?** Today they don't, since the spec asks
-   only about edges and directions. A 30 m³ box with two roof corners swapped is "Watertight" at
-   15 m³, and only the Guide warns of that. Two such boxes that overlap by half give 60 m³ for 45,
-   with a warning that every building of several shells gets. Making it a defect would also deny a
-   total to a house whose chimney is sunk into its roof.
-2. **Should two rims round one gap be one hole?** A courtyard block with no floor is listed as holes
+1. **Should two rims round one gap be one hole?** A courtyard block with no floor is listed as holes
    of 720 m² and 160 m², though 560 m² is missing. Each area is all that its rim encloses.
-3. **Should nearness be passed along?** It isn't, so that no point moves beyond the distance. But two
+2. **Should nearness be passed along?** It isn't, so that no point moves beyond the distance. But two
    points 0.2 mm apart are then left unjoined at 1 mm if an earlier point takes only one of them.
 
 ## Using it
@@ -125,7 +120,17 @@ buildings, and judged by the pixels that are painted.
   that shell's faces, or if an edge goes right through one. If two near copies each stick out and no
   face reaches in, all their faces are linked.
 - Hollows that only touch, but would leave a total of zero or less, are **More hollow than solid**.
-- The page doesn't look for warped faces, or for faces of one shell that cut through each other.
+- **Faces cut through each other** where a shell that has a volume passes through itself, or a face's
+  own edges cross. The faces that cross are linked, and the shell's figure is marked as not to be
+  trusted. It has passed through itself if some space is wrapped twice or the wrong way round and
+  has room for a ball 2 mm across, or if an edge goes over 2 mm through a face. So a blade or a tip
+  that's thinner than 2 mm can be missed, but only if it has corners just where it goes through.
+- Touching is no defect, nor is reaching through by 2 mm or less. Within a few millimeters of a
+  corner, up to 4 mm may pass as touching.
+- **A warped face is judged as it's drawn,** which is as flat triangles between its corners. Warping
+  is no defect, but those triangles can cut a face that a smooth one would miss, or the other way
+  round. That can happen in a thin warped roof, or where two parts share a warped wall. Write such a
+  face as triangles to settle its shape. A shell's volume still takes it as a fan round its middle.
 - **A picked hole is shown from outside,** with its hatching in view and its pin unfaded. Outside
   is wherever a line of sight gets in through the hole without meeting a face or another gap first,
   so reversed faces don't mislead it. The view stays above the ground if it can, unless the hole

@@ -1,9 +1,13 @@
 // Draws whole families of shells that may cut through themselves, and may only touch themselves.
 // The right answers come from counting cells and comparing heights.
-import ../rules/boxes { Turn, add_box, add_face, add_point, at, block, flipped, moved, surveyed }
+import ../rules/boxes {
+  Turn, add_box, add_face, add_point, at, block, detached, flipped, moved, surveyed,
+  touching_outlines,
+}
 import ../rules/geometry { area_vector, middle }
-import ../rules/mesh { Mesh }
+import ../rules/mesh { Mesh, Position }
 import ../samples/files { file_of, outcome }
+import ./report { Report }
 
 fn judged(mesh: Mesh, turn: Turn?) -> List<Text> {
   outcome(
@@ -15,8 +19,10 @@ fn crossing_count(said: [Text]) -> Int {
   said.count(line => line.starts_with("Faces cut through each other"))
 }
 
+type Pushes = List<u8> where it.size <= 12
+
 test "a building that's grown a room at a time has a total just while no room is there twice" (
-  pushed: List<u8>,
+  pushed: Pushes,
   turn: Turn?,
 ) {
   var mesh = Mesh {}, rooms = List.filled(1, at(0.5, 0.5, 0.5)), is_twice = false
@@ -97,6 +103,7 @@ test "a roof cuts through the floor just when it dips over 2 mm, even by way of 
 }
 
 type Meters = Int where 0 <= it <= 6
+type Corners = List<(Meters, Meters)> where it.size <= 6
 type Spot = (Int, Int)
 
 fn turn_at(a: Spot, b: Spot, c: Spot) -> Int {
@@ -107,9 +114,21 @@ fn is_on(spot: Spot, a: Spot, b: Spot) -> Bool {
   turn_at(a, b, spot) == 0 and min(a, b) <= spot <= max(a, b)
 }
 
+fn times(spot: Spot, factor: Int) -> Spot { (spot.0 * factor, spot.1 * factor) }
+
+// How many of an outline's sides go through the spot where two of them cross.
+fn sides_at_crossing(outline: [Spot], a: Spot, b: Spot, c: Spot, d: Spot) -> Int {
+  (before, after) = (turn_at(c, d, a).abs(), turn_at(c, d, b).abs())
+  spot = (a.0 * after + b.0 * before, a.1 * after + b.1 * before)
+  scaled = outline.map(corner => times(corner, before + after))
+  List
+    .filled_by(scaled.size, i => i)
+    .count(i => is_on(spot, scaled[i], scaled[(i + 1) % scaled.size]))
+}
+
 test "a block cuts through itself if its outline crosses itself, and not if that keeps clear" (
   first: ((Meters, Meters), (Meters, Meters), (Meters, Meters), (Meters, Meters)),
-  more: List<(Meters, Meters)>,
+  more: Corners,
   is_inward: Bool,
   turn: Turn?,
 ) {
@@ -122,14 +141,84 @@ test "a block cuts through itself if its outline crosses itself, and not if that
       d = outline[(j + 1) % outline.size]
       if turn_at(a, b, c) * turn_at(a, b, d) < 0 and turn_at(c, d, a) * turn_at(c, d, b) < 0 {
         crosses = true
+        if sides_at_crossing(outline, a, b, c, d) > 2 { touches = true }
       }
 
       if j != i and j != (i + 1) % outline.size and is_on(c, a, b) { touches = true }
     }
   }
 
-  mesh = block(outline.map(((x, y)) => (F64(x), F64(y))), 4)
+  // Faces with many corners are cut up and searched in another way. Adding corners where three
+  // sides cross would only make wedges that touch, as in the next test.
+  pieces = if touches { 1 } else { each(1, 9) }
+  corners = List.filled_by(outline.size * pieces, i => {
+    (from, to) = (outline[i / pieces], outline[(i / pieces + 1) % outline.size])
+    share = F64(i % pieces) / F64(pieces)
+    (F64(from.0) + F64(to.0 - from.0) * share, F64(from.1) + F64(to.1 - from.1) * share)
+  })
+
+  mesh = block(corners, 4)
   all = List.filled_by(mesh.faces.size, face => Size(face))
   count = crossing_count(judged(if is_inward { flipped(mesh, all) } else { mesh }, turn))
   if crosses { expect count == 1 } else if not touches { expect count == 0 }
+}
+
+test "three wedges that meet along one line only touch, however their walls are joined" {
+  pinwheel = block([(6, 6), (2, 2), (0, 0), (3, 0), (2, 2), (0, 6), (0, 3), (2, 2), (6, 0)], 4)
+  expect outcome(file_of(pinwheel)) == ["Watertight", "72 m³"]
+}
+
+test "a block whose walls touch each other keeps its total, however it's turned" (turn: Turn?) {
+  (outline, _) = each(touching_outlines)
+  expect judged(block(outline, 4), turn)[0] == "Watertight"
+}
+
+test "a face whose own edges cross is linked, however it's turned" (turn: Turn?) {
+  var mesh = block([(0, 0), (10, 0), (10, 8), (0, 8)], 6)
+  mesh.points.swap(6, 7)
+  expect judged(mesh, turn) == ["Closed, but faulty", "Faces cut through each other: 10 12 13 14"]
+}
+
+// A hall whose roof is a bowl of 5 cm tiles, with its middle this high.
+fn hall_with_bowl(lowest: F64) -> Mesh {
+  var mesh = Mesh {}
+  for i in 0..441 {
+    place = at(F64(i % 21 - 10), F64(i / 21 - 10), 0) * 0.05
+    add_point(edit mesh, place + at(0, 0, lowest + 0.02 * place.length_squared()))
+  }
+
+  for cell in 0..400 {
+    first = Size(cell + cell / 20)
+    add_face(edit mesh, [first, first + 1, first + 22, first + 21])
+  }
+
+  var floor = List<Size>()
+  for (start, step) in [(0, 1), (20, 21), (440, -1), (420, -21)] {
+    eaves = List.filled_by(21, i => Size(start + i * step))
+    add_point(edit mesh, Position { ..mesh.position(start), z: 0.0 })
+    floor.push(mesh.points.size - 1)
+    add_face(edit mesh, eaves.reversed() + [floor[floor.size - 1], Size(441 + floor.size % 4)])
+  }
+
+  add_face(edit mesh, floor.reversed())
+  mesh
+}
+
+test "small faces that cross at a shallow angle are blamed where they cross, and only there" {
+  expect outcome(file_of(hall_with_bowl(-0.0019)))[0] == "Watertight"
+  mesh = hall_with_bowl(-0.003)
+  [found] = Report.as_written(mesh, 0.001).defects else panic("there should be one defect")
+  tiles = List.filled_by(400, face => Size(face)).filter(face => {
+    heights = mesh.faces[face].corners.map(corner => mesh.position(corner).z)
+    heights.any(z => z < 0.0) and heights.any(z => z > 0.0)
+  })
+
+  expect found.kind == :crossing(0) and found.faces == tiles + [404]
+}
+
+test "a shell is searched once its seams are joined, and not before" {
+  mesh = detached(block([(0, 0), (9, 0), (0, 4), (6, 4)], 3), [1])
+  written = Report.as_written(mesh, 0.001)
+  expect written.crossed_shells().is_empty()
+  expect Report.merged(mesh, 0.001, written).crossed_shells().has(0)
 }

@@ -1,7 +1,20 @@
-// Finds the shells that have a volume, but whose volumes can't be added up.
+// Finds the shells that have a volume, but whose volumes can't be trusted or added up.
+import ../rules/crossings { find_crossing_faces }
+import ../rules/mesh { Mesh }
 import ../rules/model { Model }
-import ./defect { Defect }
+import ./defect { Defect, ascending }
 import ./parts { Parts }
+
+pub fn find_crossing_shells(mesh: Mesh, judged: Model) -> List<Defect> {
+  var defects = List<Defect>()
+  for index, shell in judged.shells {
+    volume = shell.volume else continue
+    faces = find_crossing_faces(mesh, judged.surface, shell.faces, volume < 0.0)
+    if not faces.is_empty() { defects.push(Defect { kind: :crossing(index), faces: ascending(faces) }) }
+  }
+
+  defects
+}
 
 pub fn find_overlapping_shells(judged: Model, parts: Parts) -> List<Defect> {
   var shell_of = List.filled(judged.surface.faces.size, Size(0))

@@ -13,6 +13,7 @@ pub type Kind =
   | reversed(area: F64)
   | inside_out
   | buried
+  | crossing(shell: Size)
   | overlap(shell: Size, other: Size)
   | too_hollow
   | one_sided

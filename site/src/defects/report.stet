@@ -3,7 +3,7 @@ import ../rules/mesh { Mesh }
 import ../rules/model { Model, Shell }
 import ../rules/sides { face_count, is_agreed, sides_of }
 import ../rules/twins { are_fair, find_stand_ins }
-import ./cuts { find_overlapping_shells }
+import ./cuts { find_crossing_shells, find_overlapping_shells }
 import ./defect { Defect }
 import ./facing { find_facing_defects }
 import ./openings { Openings }
@@ -100,6 +100,11 @@ pub fn Report.merged(mesh: Mesh, reach: F64, written: Report) -> Report {
   Report { verdict: judge(joined, defects), model: joined, defects, merged_count }
 }
 
+// Such a shell keeps its volume, but that isn't to be trusted.
+pub fn Report.crossed_shells(self) -> Set<Size> {
+  Set.of(@defects.filter_map(found => if found.kind is :crossing(shell) { shell } else { none }))
+}
+
 fn find_defects(mesh: Mesh, judged: Model, stand_ins: [Size]) -> List<Defect> {
   claim every i, line in mesh.skipped { i < result.size and result[i].kind == :skipped(line) }
   claim if are_only_notes(result) and total_of(judged.shells) is some(total) {
@@ -114,6 +119,7 @@ fn find_defects(mesh: Mesh, judged: Model, stand_ins: [Size]) -> List<Defect> {
     + find_facing_defects(mesh, judged.surface, parts)
     + find_repeated_faces(mesh, judged.surface)
     + find_overused_edges(judged.surface)
+    + find_crossing_shells(mesh, judged)
     + find_overlapping_shells(judged, parts)
 
   // Until the other defects are mended, a shell that faces inward may not be a hollow.

@@ -1,7 +1,9 @@
 // Each mesh here takes a second or two, and would take minutes if the work grew with the square of
 // its size. So it's the time limit that these test, as well as the answers.
 import math { tau }
-import ../rules/boxes { add_box, add_face, add_point, at, box, detached }
+import ../rules/boxes {
+  Turn, add_box, add_face, add_point, at, block, box, detached, moved, surveyed,
+}
 import ../rules/mesh { Mesh }
 import ./report { Report }
 
@@ -67,4 +69,49 @@ test "hollows are found within 10,000 faces, whether those are joined or loose" 
   findings = Report.as_written(detached(mesh, loose), 0.001)
   expect findings.defects.size == min(loose.size, 1)
   expect findings.defects.all(found => found.kind is :seam(_, _, _))
+}
+
+// A round tower, 100 m in radius, with a rib at every other corner.
+fn ribbed_tower(count: Int) -> Mesh {
+  corners = List.filled_by(count, i => {
+    (radius, around) = (100.0 + F64(i % 2), F64(i) * tau / F64(count))
+    (radius * around.cos(), radius * around.sin())
+  })
+
+  block(corners, 30)
+}
+
+test "a sound tower of 10,000 walls keeps its total, with a flat roof or a spire" {
+  set_time_limit(60s)
+  var mesh = ribbed_tower(10_000)
+  if each(false, true) {
+    add_point(edit mesh, at(0, 0, 90))
+    for i in 0..10_000 {
+      add_face(edit mesh, [10_000 + i, 10_000 + (i + 1) % 10_000, 20_000])
+    }
+
+    _ = mesh.faces.remove(1)
+  }
+
+  expect Report.as_written(mesh, 0.001).verdict is :watertight(_)
+}
+
+test "3,000 blocks that all touch keep their total" {
+  set_time_limit(60s)
+  var mesh = Mesh {}
+  for i in 0..3000 {
+    add_box(edit mesh, at(F64(i % 15), F64(i / 15 % 20), F64(i / 300)), at(1, 1, 1))
+  }
+
+  turned = moved(mesh, place => surveyed(place, Turn { bearing: 1, tilt: none, shift: 0 }))
+  expect Report.as_written(turned, 0.001).verdict is :watertight(total)
+    and (total - 3000.0).abs() < 0.5
+}
+
+test "a shell whose 900 points are in the wrong order is listed once" {
+  set_time_limit(60s)
+  var mesh = Mesh {}
+  add_ring(edit mesh, 30, 8.0)
+  mesh.points = List.filled_by(900, i => mesh.points[i * 377 % 900])
+  expect Report.as_written(mesh, 0.001).defects.count(found => found.kind is :crossing(_)) == 1
 }

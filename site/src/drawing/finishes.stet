@@ -16,7 +16,7 @@ pub fn choose_finishes(shown: Scene, defects: [Defect]) -> List<Finish> {
   for found in defects {
     finish = match found.kind {
       :reversed(_) | :inside_out | :buried | :too_hollow => wrong_way
-      :repeated | :flat | :overlap(_, _) => surplus
+      :repeated | :flat | :crossing(_) | :overlap(_, _) => surplus
       else => continue
     }
 

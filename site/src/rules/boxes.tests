@@ -101,3 +101,19 @@ pub fn surveyed(place: Position, turn: Turn) -> Position {
   origin = at(691_234.567, 5_334_987.123, 519.3) + at(0.31, 0.57, 0.83) * F64(turn.shift) / 1000.0
   (origin + turned).map(part => part.round_to(3))
 }
+
+// Outlines that touch themselves, with the area of each.
+pub const touching_outlines: List<(List<(F64, F64)>, F64)> = [
+  // A slit leads to a courtyard, and its two sides have different corners.
+  (
+    [
+      (0, 0), (4, 0), (4, 1), (4, 3), (2, 3), (2, 6), (7, 6), (7, 3), (4, 3), (4, 2), (4, 0),
+      (9, 0), (9, 9), (0, 9),
+    ],
+    66.0,
+  ),
+  // A wing comes round and ends against the middle of a wall.
+  ([(0, 0), (9, 0), (9, 9), (2, 9), (2, 7), (7, 7), (7, 2), (2, 2), (2, 11), (0, 11)], 60.0),
+  // A notch reaches the far side.
+  ([(0, 0), (9, 0), (9, 4), (7, 4), (5, 0), (3, 4), (0, 4)], 28.0),
+]

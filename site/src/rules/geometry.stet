@@ -9,6 +9,9 @@ import ./mesh { Position }
 // extra micron is for a distance that's written as just 2 mm, and is a hair more in binary.
 pub const touching_distance = 0.002001
 
+// Map coordinates that are in line as they're written are out by less than this in binary.
+pub const hair = 1.0e-7
+
 pub fn middle(positions: [Position]) -> Position {
   first = positions.first() else return Position.zero()
   var total = Position.zero()

@@ -5,7 +5,7 @@ import ./fence { Fence, fences_round }
 import ./geometry { middle, touching_distance }
 import ./mesh { Position }
 import ./screen { Screen }
-import ./sleeve { parts_outside }
+import ./sleeve { any_part_outside }
 import ./triangles { Triangle, normal_of, sides_of_triangle, triangulate }
 
 // A spot is inside if four fifths of the rays from it cross the hull an odd number of times. That
@@ -88,16 +88,16 @@ fn Hull.add_places(self, triangle: Triangle, edit found: Placing, only_if_near: 
   if found.goes_outside and @fences.any(fence => fence.keeps_out(corners)) { return }
   sleeves = @screen.sleeves_at(triangle, touching_distance)
   if sleeves.is_empty() and only_if_near { return }
-  for part in parts_outside(corners, sleeves) {
+  is_settled = any_part_outside(corners, sleeves, part => {
     if @holds(middle(part)) { found.goes_inside = true } else { found.goes_outside = true }
-    if found.goes_inside and found.goes_outside { return }
-  }
+    found.goes_inside and found.goes_outside
+  })
 
   // A thin plate has no inside that doesn't touch it, but an edge can still go right through.
-  if not @is_closed { return }
+  if is_settled or not @is_closed { return }
   for (from, to) in sides_of_triangle(triangle) {
-    if sleeves.any(sleeve => sleeve.is_crossed(from, to))
-        and not @screen.pierced_by(from, to).is_empty() {
+    if not sleeves.any(sleeve => sleeve.is_crossed(from, to)) { continue }
+    if @screen.indexes_on(from, to).any(item => @screen.is_pierced(item, from, to)) {
       found = Placing { goes_inside: true, goes_outside: true }
     }
   }
@@ -122,7 +122,7 @@ fn Hull.holds(self, spot: Position) -> Bool {
 
 // These go round by the golden angle, so they're spread evenly. They're a little off center, so
 // that none is level or follows a wall.
-fn direction(index: Int, count: Int) -> Position {
+pub fn direction(index: Int, count: Int) -> Position {
   z = (2.0 * F64(index) + 1.13) / F64(count) - 1.0
   (bearing, level) = ((F64(index) + 0.5) * 0.381966 * tau, (1.0 - z * z).sqrt())
   Position { x: level * bearing.cos(), y: level * bearing.sin(), z }

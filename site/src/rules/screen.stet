@@ -34,6 +34,15 @@ pub fn Screen.crossings(self, ray: Ray, reach: F64) -> List<F64> {
   near.filter_map(item => @hit(ray, item)).filter(distance => distance < reach)
 }
 
+// For a closed surface, this is how many times it wraps the ray's origin.
+pub fn Screen.exits_less_entries(self, ray: Ray) -> Int {
+  var near = List<Int>()
+  @tree.query_ray(ray, F64.infinity(), edit near)
+  near.filter(item => @hit(ray, item) is some(_)).sum(item => {
+    if normal_of(@triangles[item]).dot(ray.direction) > 0.0 { 1 } else { -1 }
+  })
+}
+
 pub fn Screen.bounds(self) -> Bounds<F64> { @tree.bounds() }
 
 // The triangles whose own bounds meet a box.
@@ -68,14 +77,26 @@ pub fn Screen.sleeves_at(self, triangle: Triangle, margin: F64) -> List<Sleeve> 
   })
 }
 
-// The triangles of a closed surface that an edge passes through, by more than touching.
-pub fn Screen.pierced_by(self, from: Position, to: Position) -> List<Int> {
+// The triangles whose own bounds meet an edge.
+pub fn Screen.indexes_on(self, from: Position, to: Position) -> List<Int> {
   ray = Ray.new(from, to - from) else return []
-  var near = List<Int>()
-  @tree.query_ray(ray, 1.0, edit near)
-  near.filter(item => {
-    @hit(ray, item) is not none and (@goes_through(item, from, to) or @goes_through(item, to, from))
-  })
+  var found = List<Int>()
+  @tree.query_ray(ray, 1.0, edit found)
+  found
+}
+
+// Whether an edge passes through this triangle of a closed surface, by more than touching.
+pub fn Screen.is_pierced(self, item: Int, from: Position, to: Position) -> Bool {
+  (corner, normal) = (@triangles[item].0, normal_of(@triangles[item]))
+  (front, back) = if (from - corner).dot(normal) > 0.0 { (from, to) } else { (to, from) }
+  if not @lies_between(item, front, back) { return false }
+  ray = Ray.new(from, to - from) else return false
+  @hit(ray, item) is some(_) and @goes_through(item, front, back)
+}
+
+fn Screen.lies_between(self, item: Int, front: Position, back: Position) -> Bool {
+  (corner, normal) = (@triangles[item].0, normal_of(@triangles[item]))
+  min((front - corner).dot(normal), (corner - back).dot(normal)) > touching_distance
 }
 
 // An edge that passes near a triangle's side may only graze the surface. So it has to go from front
@@ -83,9 +104,7 @@ pub fn Screen.pierced_by(self, from: Position, to: Position) -> List<Int> {
 fn Screen.goes_through(self, first: Int, front: Position, back: Position) -> Bool {
   var patch: List<Int> = [first], done = 0
   while patch.get(done) is some(item) {
-    (corner, normal) = (@triangles[item].0, normal_of(@triangles[item]))
-    depth = min((front - corner).dot(normal), (corner - back).dot(normal))
-    if depth <= touching_distance { return false }
+    if not @lies_between(item, front, back) { return false }
     for (from, to) in sides_of_triangle(@triangles[item]) {
       if not Sleeve((from, to, to), touching_distance).meets(front, back) { continue }
       patch.extend(@indexes_along(from, to).filter(other => not patch.has(other)))

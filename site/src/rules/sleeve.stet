@@ -1,4 +1,5 @@
 // The space that's near a triangle, as a convex solid that polygons can be cut against.
+import ./geometry { hair }
 import ./mesh { Position }
 import ./triangles { Triangle }
 
@@ -6,6 +7,15 @@ import ./triangles { Triangle }
 data Plane { normal: Position, offset: F64 }
 
 fn Plane.height_of(self, place: Position) -> F64 { @normal.dot(place) - @offset }
+
+// These allow a hair, so that a part that one sleeve has cut isn't cut again by the next in its plane.
+fn Plane.is_under(self, polygon: [Position]) -> Bool {
+  polygon.all(corner => @height_of(corner) >= -hair)
+}
+
+fn Plane.is_over(self, polygon: [Position]) -> Bool {
+  polygon.all(corner => @height_of(corner) <= hair)
+}
 
 // It has every place within `margin` of the triangle, and none that's twice as far. The first two
 // planes lie above and below the triangle.
@@ -60,21 +70,20 @@ pub fn Sleeve.is_crossed(self, from: Position, to: Position) -> Bool {
 
 // It may say no of a polygon that only just misses.
 pub fn Sleeve.misses(self, polygon: [Position]) -> Bool {
-  @planes.any(plane => polygon.all(corner => plane.height_of(corner) >= 0.0))
+  @planes.any(plane => plane.is_under(polygon))
 }
 
-pub fn Sleeve.has_all(self, polygon: [Position]) -> Bool {
-  @planes.all(plane => polygon.all(corner => plane.height_of(corner) <= 0.0))
+fn Sleeve.has_all(self, polygon: [Position]) -> Bool {
+  @planes.all(plane => plane.is_over(polygon))
 }
 
-// What's left of a convex polygon once the sleeves are taken away, in convex parts.
-pub fn parts_outside(polygon: [Position], sleeves: [Sleeve]) -> List<List<Position>> {
-  var parts = List<List<Position>>()
+// Takes the sleeves away from a convex polygon, and tries the convex parts that are left.
+pub fn any_part_outside(polygon: [Position], sleeves: [Sleeve], test: fn([Position]) -> Bool) -> Bool {
   var pending: List<(List<Position>, List<Int>)> = [(polygon, List.filled_by(sleeves.size, i => i))]
   while pending.pop() is some((part, candidates)) {
     var near = candidates.filter(i => not sleeves[i].misses(part))
     if near.is_empty() {
-      parts.push(part)
+      if test(part) { return true }
     } else if not near.any(i => sleeves[i].has_all(part)) {
       // Neighbors tend to be listed together, so the middle one shares out the rest best.
       middle = near.remove(near.size / 2)
@@ -82,14 +91,14 @@ pub fn parts_outside(polygon: [Position], sleeves: [Sleeve]) -> List<List<Positi
     }
   }
 
-  parts
+  false
 }
 
 fn Sleeve.cut_from(self, polygon: [Position]) -> List<List<Position>> {
   var parts = List<List<Position>>(), rest: List<Position> = copy polygon
   for plane in @planes {
-    if rest.all(corner => plane.height_of(corner) <= 0.0) { continue }
-    if rest.all(corner => plane.height_of(corner) >= 0.0) { return [polygon] }
+    if plane.is_over(rest) { continue }
+    if plane.is_under(rest) { return [polygon] }
     (above, below) = plane.split(rest)
     parts.push(above)
     rest = below

@@ -2,15 +2,12 @@
 // gables are often concave. The same triangles are drawn and judged.
 import extra/space { Bounds }
 import extra/space/bvh
-import ./geometry { area_vector, touching_distance }
+import ./geometry { area_vector, hair, touching_distance }
 import ./mesh { Position }
 
 // A ring of up to this many corners is cut from its first onward. A longer one loses every other
 // corner, round after round, since a fan of long, thin triangles is slow to search.
-const most_in_order = 32
-
-// Map coordinates that are in line as they're written are out by less than this in binary.
-const hair = 1.0e-7
+pub const most_in_order = 32
 
 pub type Triangle = (Position, Position, Position)
 

@@ -1,4 +1,4 @@
-import ./boxes { Turn, at, surveyed }
+import ./boxes { Turn, at, surveyed, touching_outlines }
 import ./geometry { total_area }
 
 type Height = Int where 1 <= it <= 4
@@ -32,22 +32,6 @@ test "the triangles of a comb with 20,000 corners cover it and nothing more" {
 
   expect total_area(polygons_of(triangulate(outline))) == 15_000.0
 }
-
-// Outlines that touch themselves, with the area of each.
-const touching_outlines: List<(List<(F64, F64)>, F64)> = [
-  // A slit leads to a courtyard, and its two sides have different corners.
-  (
-    [
-      (0, 0), (4, 0), (4, 1), (4, 3), (2, 3), (2, 6), (7, 6), (7, 3), (4, 3), (4, 2), (4, 0),
-      (9, 0), (9, 9), (0, 9),
-    ],
-    66.0,
-  ),
-  // A wing comes round and ends against the middle of a wall.
-  ([(0, 0), (9, 0), (9, 9), (2, 9), (2, 7), (7, 7), (7, 2), (2, 2), (2, 11), (0, 11)], 60.0),
-  // A notch reaches the far side.
-  ([(0, 0), (9, 0), (9, 4), (7, 4), (5, 0), (3, 4), (0, 4)], 28.0),
-]
 
 test "a face that touches itself is covered once, however it's turned and rounded" (
   turn: Turn,

@@ -8,7 +8,7 @@ table meaning(family: Family) -> Str {
   :gap    => "A real gap: a hole, a crack or a free edge"
   :seam   => "A seam, where faces meet but use duplicate points"
   :facing => "Faces that point the wrong way"
-  :excess => "Too many faces at an edge or in one place, or shells that overlap"
+  :excess => "Too many faces at an edge or in one place, or parts that cut into each other"
   :unread => "A line of the file that couldn't be used"
   :note   => "What treating nearby points as one has done"
 }
@@ -28,13 +28,16 @@ pub view Guide() {
       <li class="back">"The back of a face, which should only be seen from indoors"</li>
     </ul>
     <p>
+      <strong>"Faces cut through each other"</strong>
+      " where a shell passes through itself, or a face's own edges cross. Its volume isn't to be "
+      "trusted. "
       <strong>"Shells overlap"</strong>
-      " where two share space and neither lies wholly inside the other. Each keeps its own volume, "
-      "but there's no total. Touching is no defect, nor is reaching through by 2 mm or less."
+      " where two share space and neither lies wholly inside the other. Each keeps its own volume. "
+      "Either way there's no total. Only shells that have a volume are searched."
     </p>
     <p>
-      "Coordinates are read as meters. The page doesn't look for faces that are warped, "
-      "or that cut through each other."
+      "Coordinates are read as meters. Touching is no defect, nor is reaching through by 2 mm or "
+      "less. A face that's merely warped is none either, and is judged as it's drawn."
     </p>
     <p>
       "Drag or use the arrow keys to turn the drawing, hold Shift to slide it, and scroll or pinch to zoom."

@@ -4,13 +4,14 @@ import extra/data_table
 import ../choosing
 import ../inspection
 import ../wording/measures { volume_text }
-import ../wording/verdict_words { shell_state }
+import ../wording/verdict_words { distrust, shell_state }
 
 pub data ShellRow { index: Size, faces: Int, state: Text, volume: F64? }
 pub ShellRow is fields.Fields
 
 pub view ShellTable() {
   live rows = List.filled_by(inspection.findings.model.shells.size, index => shell_row(index))
+  live crossed = inspection.findings.crossed_shells()
   live columns = [
     data_table.column("index", "Shell", width: 72),
     data_table.column("faces", "Faces", width: 68),
@@ -38,6 +39,7 @@ pub view ShellTable() {
         </button>
         "volume" => if row.volume is some(volume) {
           {volume_text(volume)}
+          if @crossed.has(row.index) { " " <small class="distrust">{distrust}</small> }
         } else {
           <span class="muted">"None"</span>
         }

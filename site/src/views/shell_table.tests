@@ -1,4 +1,6 @@
 import test_tabs { BrowserTab, css, open_tab }
+import ../rules/boxes { at }
+import ../samples/files { box_from, hall }
 import ../steps { marked_lines, open_box, open_sample, open_with }
 
 with test_tabs
@@ -40,4 +42,27 @@ test "a shell that's inside out says so beside its volume" {
 
   // The chimney is 21 m tall, and tapers from 8.96 m² to 2.24 m².
   expect shell_rows(tab)[1] == "Shell 2 | 10 | Closed, faces inward | 109.76 m³"
+}
+
+test "a shell that cuts through itself keeps its figure, which is marked, and no other is" {
+  swapped = hall.replace("v 10 8 6\nv 0 8 6", "v 0 8 6\nv 10 8 6")
+  tab = open_with("{swapped}\n{box_from(at(20, 0, 0), at(22, 3, 5))}")
+  expect shell_rows(tab)
+    == ["Shell 1 | 6 | Closed | 240 m³ not to be trusted", "Shell 2 | 6 | Closed | 30 m³"]
+  expect not tab.overflows_horizontally(css(".shells"))
+
+  tab.click("Save report")
+  [saved] = tab.downloads() else panic("there should be one download")
+  expect saved.body.utf8_lossy().lines()[5..10] == [
+    "Shell 1: 6 faces. Closed. 240 m³, not to be trusted.",
+    "Shell 2: 6 faces. Closed. 30 m³.",
+    "",
+    "1. Faces cut through each other. Shell 1, at 4 faces.",
+    "   Lines: 11–14",
+  ]
+}
+
+test "shells that overlap each keep their own volume" {
+  expect shell_rows(open_with("{hall}\n{box_from(at(8, 2, 0), at(14, 6, 3))}"))
+    == ["Shell 1 | 6 | Closed | 480 m³", "Shell 2 | 6 | Closed | 72 m³"]
 }

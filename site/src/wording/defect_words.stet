@@ -13,7 +13,7 @@ pub fn family_of(kind: Kind) -> Family {
     :hole(_, _) | :crack(_) | :flap(_) | :sheet(_) => :gap
     :seam(_, _, _) => :seam
     :reversed(_) | :inside_out | :buried | :too_hollow | :one_sided => :facing
-    :flat | :repeated | :crowded_edge | :doubled_edge | :overlap(_, _) => :excess
+    :flat | :repeated | :crowded_edge | :doubled_edge | :crossing(_) | :overlap(_, _) => :excess
     :skipped(_) => :unread
     :bridged_seam(_, _) | :vanished => :note
   }
@@ -35,6 +35,7 @@ pub fn title(found: Defect) -> Text {
     }
     :inside_out => "Shell inside out"
     :buried => "Solid inside another"
+    :crossing(_) => "Faces cut through each other"
     :overlap(_, _) => "Shells overlap"
     :too_hollow => "More hollow than solid"
     :one_sided => "One-sided surface"
@@ -67,6 +68,7 @@ pub fn figures(found: Defect, mesh: Mesh) -> Text {
     :sheet(area) | :reversed(area) => area_text(area)
     :crowded_edge | :doubled_edge =>
       "Between points {found.points.map(point => "{mesh.points[point].number}").join(" and ")}"
+    :crossing(shell) => "Shell {shell + 1}, at {faces_text(found.faces.size)}"
     :overlap(shell, other) =>
       "Shells {shell + 1} and {other + 1}, at {faces_text(found.faces.size)}"
     :repeated => "Given {found.faces.size} times"
@@ -114,6 +116,8 @@ pub fn advice(kind: Kind) -> Text {
       + "volume. List the corners of each in reverse order."
     :buried => "This shell's space would be counted twice. Remove it, or reverse its faces "
       + "if it's meant as a hollow."
+    :crossing(_) => "The shell passes through itself here, so its volume can't be trusted. "
+      + "Look for a point that's out of place, or a face whose corners are out of order."
     :overlap(_, _) => "These faces reach into the other shell, so the space that the two share "
       + "would be counted twice. Trim one back until they only touch, or join them into one."
     :too_hollow => "Taking off the hollows would leave no volume, so they must reach a little "

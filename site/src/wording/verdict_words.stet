@@ -3,6 +3,9 @@ import ../defects/report { Report }
 import ../rules/model { Shell }
 import ./defect_words { family_of }
 
+// It goes beside the volume of a shell that cuts through itself.
+pub const distrust = "not to be trusted"
+
 pub fn headline(findings: Report) -> Text {
   // A building that needed joining is never passed off as watertight by itself.
   spec is_watertight = findings.verdict is :watertight(_)

@@ -3,7 +3,7 @@ import ../defects/report { Report }
 import ../reading/source { Source }
 import ./defect_words { advice, faces_text, figures, title }
 import ./measures { length_text, runs_of, volume_text }
-import ./verdict_words { explanation, footnote, headline, shell_state }
+import ./verdict_words { distrust, explanation, footnote, headline, shell_state }
 
 pub fn write_report(opened: Source, findings: Report, as_written: Report, reach: F64) -> Text {
   var text = "{opened.name}: {headline(findings)}\n{explanation(findings)}\n"
@@ -12,8 +12,10 @@ pub fn write_report(opened: Source, findings: Report, as_written: Report, reach:
   if footnote(findings, as_written) is some(words) { text.add("{words}\n") }
   text.add("Coordinates were read as meters, and nearby means within {length_text(reach)}.\n")
   text.add("Points treated as another: {findings.merged_count}\n\n")
+  crossed = findings.crossed_shells()
   for index, shell in findings.model.shells {
-    volume = shell.volume.map(held => volume_text(held.abs())) else "No volume"
+    var volume = shell.volume.map(held => volume_text(held.abs())) else "No volume"
+    if crossed.has(index) { volume.add(", {distrust}") }
     text.add("Shell {index + 1}: {faces_text(shell.faces.size)}. {shell_state(shell)}. {volume}.\n")
   }
 
