@@ -63,6 +63,25 @@ pub fn block(corners: [(F64, F64)], height: F64) -> Mesh {
   mesh
 }
 
+// It's 30 m by 24 m and 10 m tall, with a courtyard of 12 m by 12 m. Its faces are four outer walls,
+// four inner walls from the south one onward, four of the roof and four of the floor.
+pub fn courtyard_block() -> Mesh {
+  var mesh = Mesh {}
+  for z in [0.0, 10.0] {
+    for (x, y) in [(0, 0), (30, 0), (30, 24), (0, 24), (8, 8), (20, 8), (20, 20), (8, 20)] {
+      add_point(edit mesh, at(F64(x), F64(y), z))
+    }
+  }
+
+  for (low, high) in [(0, 8), (12, 4), (8, 12), (4, 0)] {
+    for i in 0..4 {
+      add_face(edit mesh, [low + i, low + (i + 1) % 4, high + (i + 1) % 4, high + i])
+    }
+  }
+
+  mesh
+}
+
 pub fn moved(take mesh: Mesh, move: fn(Position) -> Position) -> Mesh {
   for edit point in mesh.points { point.position = move(point.position) }
   mesh

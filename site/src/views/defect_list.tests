@@ -1,6 +1,6 @@
 // The kinds of defect that none of the samples has.
 import test_tabs { BrowserTab, css }
-import ../rules/boxes { add_box, add_face, add_point, at, box, flipped, without }
+import ../rules/boxes { add_box, add_face, add_point, at, box, courtyard_block, flipped, without }
 import ../rules/mesh { Mesh }
 import ../steps { choose_defect, open_with, verdict }
 
@@ -86,4 +86,11 @@ test "a strip with a twist is linked to the edge where its faces clash" {
   var strip = without(box(), [0, 1, 5])
   add_face(edit strip, [3, 4, 0, 7])
   expect linked_lines(open_mesh(strip), "One-sided surface") == ["1", "5", "9", "12"]
+}
+
+test "a courtyard block that has no floor has one hole, between its two rims" {
+  expect verdict(open_mesh(courtyard_block())) == ["Watertight", "5,760 m³"]
+  tab = open_mesh(without(courtyard_block(), [12, 13, 14, 15]))
+  expect tab.texts(css(".defect small")) == ["576 m² open, with a rim of 8 edges and 156 m"]
+  expect linked_lines(tab, "Hole") == ["1–8", "17–24"]
 }
