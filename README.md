@@ -14,9 +14,7 @@ It's written in Stet, whose pages are experimental. It has been tried only in Ch
 
 ## Open questions for the owner
 
-1. **Should two rims round one gap be one hole?** A courtyard block with no floor is listed as holes
-   of 720 m² and 160 m², though 560 m² is missing. Each area is all that its rim encloses.
-2. **Should nearness be passed along?** It isn't, so that no point moves beyond the distance. But two
+1. **Should nearness be passed along?** It isn't, so that no point moves beyond the distance. But two
    points 0.2 mm apart are then left unjoined at 1 mm if an earlier point takes only one of them.
 
 ## Using it
@@ -90,6 +88,10 @@ buildings, and judged by the pixels that are painted.
   nearby. Any other is a real gap: a **hole**, a **crack** with no width (a T-junction), the **free
   edge** of a flap, or the outline of a **loose sheet**. Nearby starts at 1 mm, and has 0.1% added
   for rounding. Each new file is first judged as it's written.
+- Rims of one shell that lie inside another of its rims, in that plane to within 2 mm, make one hole
+  with it. The area and the hatching are what's between them. They stay apart if any face, of any
+  shell, lies between them or goes through the plane there. Shells that a seam joins count as one
+  here, and a rim inside a courtyard's begins a hole of its own.
 - A gap between duplicate points that are beyond the distance is a hole, however thin. A face that's
   missing beside an overused edge leaves no whole rim, so it's listed as a free edge.
 - A file is refused if its points seem to carry their own numbers: it has three or more point lines,

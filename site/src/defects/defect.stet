@@ -28,17 +28,36 @@ pub type Kind =
 pub fn Kind.is_note(self) -> Bool { self is :bridged_seam(_, _) | :vanished }
 
 // `faces` and `points` are indexes into the mesh, in the file's order. A hole's `sides` go round
-// its rim, each from where the last one ended.
+// its outer rim and then round each courtyard, each from where the last one ended. `yard_starts`
+// says where in them each courtyard begins.
 pub data Defect {
   kind: Kind,
   faces: List<Size> = [],
   points: List<Size> = [],
   sides: List<Side> = [],
+  yard_starts: List<Size> = [],
 }
 
 pub fn Defect.along(take kind: Kind, sides: [Side]) -> Defect {
   faces = ascending(sides.map(side => side.face))
   Defect { kind, faces, points: ascending(sides.flat_map(side => [side.from, side.to])), sides }
+}
+
+// A hole that has several rims, of which the outer one is first.
+pub fn Defect.round(take kind: Kind, rims: [List<Side>]) -> Defect {
+  var found = Defect.along(kind, rims.flatten()), start = 0
+  for rim in rims[..rims.size - 1] {
+    start += rim.size
+    found.yard_starts.push(start)
+  }
+
+  found
+}
+
+pub fn Defect.outer_rim(self) -> [Side] { @sides[..@yard_starts.first() else @sides.size] }
+
+pub fn Defect.yard_rims(self) -> List<List<Side>> {
+  List.filled_by(@yard_starts.size, i => @sides[@yard_starts[i]..@yard_starts.get(i + 1) else @sides.size])
 }
 
 // The lines of the file that are to blame.

@@ -7,6 +7,7 @@ import ../rules/model { area_of, polygon }
 import ../rules/rims { Rim, trace_rims }
 import ../rules/sides { Edge, Side }
 import ../rules/surface { Surface }
+import ./courtyards { join_courtyards }
 import ./defect { Defect, Kind, ascending }
 
 // Files round their coordinates, so a point that's meant to lie on an edge may miss it by this
@@ -61,8 +62,9 @@ pub fn Openings.real_gaps(self) -> List<Defect> {
   var gaps_by_face = List.filled(@surface.faces.size, List<Side>())
   for side in @gaps { gaps_by_face[side.face].push(side) }
 
-  var defects = List<Defect>()
-  for piece in connected_groups(@surface.face_indexes(), @surface.neighbors() + @seam_neighbors) {
+  var defects = List<Defect>(), pieces = List<Size>()
+  links = @surface.neighbors() + @seam_neighbors
+  for index, piece in connected_groups(@surface.face_indexes(), links) {
     gaps = piece.flat_map(face => gaps_by_face[face])
     rims = trace_rims(gaps.map(side => @place(side)))
     for rim in rims {
@@ -74,10 +76,11 @@ pub fn Openings.real_gaps(self) -> List<Defect> {
       }
 
       defects.push(Defect.along(kind, sides))
+      pieces.push(index)
     }
   }
 
-  defects
+  join_courtyards(@mesh, @surface, defects, pieces)
 }
 
 fn Openings.in_rim_order(self, rim: Rim, gaps: [Side]) -> List<Side> {

@@ -1,5 +1,7 @@
 import ../rules/model { Model }
-import ../rules/boxes { add_box, add_face, add_point, at, box, detached, flipped, without }
+import ../rules/boxes {
+  add_box, add_face, add_point, at, box, courtyard_block, detached, flipped, without,
+}
 import ../rules/twins { find_stand_ins }
 
 fn find(mesh: Mesh, reach: F64 = 0.001) -> List<Defect> {
@@ -127,4 +129,58 @@ test "a corner that the next face lacks is a crack, wherever it is and however s
   add_point(edit mesh, at(width * 0.7, 0, 5))
   mesh.faces[2].corners = [0, 1, 5, 9, 4]
   expect kinds(mesh) is [:crack(_)]
+}
+
+// The courtyard's walls begin at this height.
+fn floorless_block(lift: F64 = 0.0) -> Mesh {
+  var mesh = without(courtyard_block(), [12, 13, 14, 15])
+  for edit point in mesh.points[4..8] { point.position.z = lift }
+  mesh
+}
+
+test "two rims are one hole only if they're in the same plane, to within 2 mm" {
+  expect kinds(floorless_block(lift: each(-0.002, 0.0, 0.002))) == [:hole(576.0, 156.0)]
+  expect kinds(floorless_block(lift: each(-0.003, 0.003)))
+    == [:hole(720.0, 108.0), :hole(144.0, 48.0)]
+}
+
+test "a courtyard's seams don't part its rim from the hole" {
+  expect kinds(detached(floorless_block(), [4, 5, 6, 7])) is [:hole(area, _), :seam(_, _, _)]
+    and area == 576.0
+}
+
+test "the rims of two shells are two holes" {
+  expect kinds(without(floorless_block(), [8, 9, 10, 11])).count(kind => kind is :hole(_, _)) == 4
+}
+
+test "two rims with a face between them are two holes" {
+  flat_ring = without(floorless_block(), [0, 1, 2, 3, 4, 5, 6, 7])
+  expect kinds(flat_ring) == [:hole(720.0, 108.0), :hole(144.0, 48.0)]
+
+  // One face of the roof dips down to the floor's plane, or through it.
+  var dipped = without(floorless_block(), [8])
+  add_point(edit dipped, at(15, 4, each(0.0, -1.0)))
+  for (from, to) in [(8, 9), (9, 13), (13, 12), (12, 8)] { add_face(edit dipped, [from, to, 16]) }
+  expect kinds(dipped) == [:hole(720.0, 108.0), :hole(144.0, 48.0)]
+}
+
+test "another shell's face can be between two rims, but not if it's in the courtyard" {
+  var mesh = floorless_block()
+  add_box(edit mesh, at(8, 8, 0), at(2, 2, 2))
+  expect kinds(mesh) == [:hole(576.0, 156.0)]
+  add_box(edit mesh, at(2, 2, 0), at(2, 2, 2))
+  expect kinds(mesh) == [:hole(720.0, 108.0), :hole(144.0, 48.0)]
+}
+
+test "a tower that stands in the courtyard has a hole of its own" {
+  var mesh = without(floorless_block(), [8])
+  add_box(edit mesh, at(12, 12, 0), at(2, 3, 12))
+  mesh = without(mesh, [11, 12])
+
+  // A bridge joins its top to the roof's missing face.
+  for i, corner in [Size(8), 9, 13, 12] {
+    add_face(edit mesh, [corner, [Size(9), 13, 12, 8][i], 20 + (i + 1) % 4, 20 + i])
+  }
+
+  expect kinds(mesh) == [:hole(576.0, 156.0), :hole(6.0, 10.0)]
 }

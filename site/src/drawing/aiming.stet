@@ -9,6 +9,7 @@ import ./painting { find_front_faces }
 import ./scene { Panel, Scene }
 import ./sightlines { Sightlines }
 import ./vantage { find_vantage, perches }
+import ./veils { veil_across }
 
 // Something small is enlarged until it looks about this large, where the whole building is 1.
 const least_radius = 0.22
@@ -20,7 +21,7 @@ const sidestep = 0.5
 // more than one perch.
 pub fn pin_place(found: Defect, shown: Scene, perch: Size = 0) -> Position? {
   if found.kind is :hole(_, _) {
-    veil = shown.panel(found.sides)
+    veil = veil_across(found, shown)
     return perches(veil, try spot_on(veil))[perch]
   }
 
@@ -34,7 +35,7 @@ pub fn pin_place(found: Defect, shown: Scene, perch: Size = 0) -> Position? {
 // The middle of a concave panel may be outside it, but that of one of its triangles can't be.
 fn spot_on(panel: Panel) -> Position? {
   (a, b, c) = try panel.triangles.first()
-  if panel.corners.size <= 4 { middle(panel.corners) } else { middle([a, b, c]) }
+  if panel.triangles.size <= 2 { middle(panel.corners) } else { middle([a, b, c]) }
 }
 
 // `is_reversed` says that the lit faces have their backs to the outside.
@@ -75,7 +76,7 @@ pub fn aim_at_hole(
   hole: Defect,
   defects: [Defect],
 ) -> Shot {
-  veil = shown.panel(hole.sides)
+  veil = veil_across(hole, shown)
   places = perches(veil, spot_on(veil) else panic("a rim has three corners or more"))
 
   // The side that's away from the building's middle is only the first to be tried. For a flat sheet

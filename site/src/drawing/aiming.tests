@@ -1,6 +1,8 @@
 import ../defects/report { Report }
 import ../defects/selection { highlight_of }
-import ../rules/boxes { add_box, add_face, add_point, at, block, box, flipped, moved, without }
+import ../rules/boxes {
+  add_box, add_face, add_point, at, block, box, courtyard_block, flipped, moved, without,
+}
 import ../rules/mesh { Mesh }
 import ../samples/samples { Sample }
 import ./camera { Frame }
@@ -66,6 +68,18 @@ test "a low annex's missing roof is shown from above with Y up" {
 test "a missing floor is shown from below" {
   seen = pick(without(house(), [2]))
   expect seen.shows_hole() and seen.camera.pitch < 0.0
+}
+
+test "a courtyard block's missing floor is shown from below, with its pin on the hatching" {
+  mesh = without(courtyard_block(), [12, 13, 14, 15])
+  seen = pick(mesh)
+  expect seen.shows_hole() and seen.camera.pitch < 0.0
+
+  // The scene's middle is at (15, 12).
+  findings = Report.as_written(mesh, 0.001)
+  shown = Scene(mesh, findings.model)
+  pin = (pin_place(findings.defects[0], shown) else panic("the hole has no pin")) * shown.meters
+  expect not (-7.0 <= pin.x <= 5.0 and -4.0 <= pin.y <= 8.0)
 }
 
 test "each inner wall that's missing from an L-shaped block is shown" {

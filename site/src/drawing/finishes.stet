@@ -2,6 +2,7 @@
 import ../defects/defect { Defect }
 import ./painting { Finish, Veil, rgb }
 import ./scene { Scene }
+import ./veils { veil_across }
 
 const inside = rgb(62, 80, 104)
 const wall = Finish { front: rgb(246, 240, 228), back: inside }
@@ -37,5 +38,5 @@ pub fn light_up(take finishes: List<Finish>, faces: [Size]) -> List<Finish> {
 pub fn hang_veils(shown: Scene, defects: [Defect]) -> List<Veil> {
   defects
     .filter(found => found.kind is :hole(_, _))
-    .map(hole => Veil { panel: shown.panel(hole.sides), color: hole_color })
+    .map(hole => Veil { panel: veil_across(hole, shown), color: hole_color })
 }

@@ -6,6 +6,7 @@ import ../rules/screen { Screen }
 import ../rules/triangles { Triangle, triangulate }
 import ./camera { Lens }
 import ./scene { Scene }
+import ./veils { veil_across }
 
 // Surfaces that are closer together than this are in the same place.
 const tie = 1.0e-6
@@ -24,7 +25,7 @@ pub type Sightlines { veil: Screen, lids: Screen, faces: Screen }
 pub fn Sightlines.new(shown: Scene, hole: Defect, defects: [Defect]) -> Sightlines {
   gaps = defects.filter(found => found.kind is :hole(_, _) | :flap(_) and found != hole)
   Sightlines {
-    veil: Screen(shown.panel(hole.sides).triangles),
+    veil: Screen(veil_across(hole, shown).triangles),
     lids: Screen(gaps.flat_map(gap => lid(shown, gap))),
     faces: Screen(shown.panels.flat_map(panel => panel.triangles)),
   }
@@ -32,11 +33,9 @@ pub fn Sightlines.new(shown: Scene, hole: Defect, defects: [Defect]) -> Sightlin
 
 // A free edge may be most of a rim, as when a room that shares a wall has no floor.
 fn lid(shown: Scene, gap: Defect) -> List<Triangle> {
+  if gap.kind is :hole(_, _) { return veil_across(gap, shown).triangles }
   var corners = gap.sides.map(side => shown.place(side.face, side.from))
-  if gap.kind is :flap(_) and gap.sides.last() is some(last) {
-    corners.push(shown.place(last.face, last.to))
-  }
-
+  if gap.sides.last() is some(last) { corners.push(shown.place(last.face, last.to)) }
   triangulate(corners, meters: shown.meters)
 }
 

@@ -36,6 +36,11 @@ pub fn is_flat(polygon: [Position], slack: F64) -> Bool {
   polygon.all(corner => (corner - center).dot(normal).abs() <= slack)
 }
 
+// Moves each place straight onto the plane through `center`.
+pub fn onto_plane(places: [Position], center: Position, normal: Position) -> List<Position> {
+  places.map(place => place - normal * (place - center).dot(normal))
+}
+
 pub fn total_area(polygons: [List<Position>]) -> F64 {
   polygons.sum(polygon => area_vector(polygon).length())
 }

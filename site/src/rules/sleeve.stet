@@ -21,8 +21,7 @@ fn Plane.is_over(self, polygon: [Position]) -> Bool {
 // planes lie above and below the triangle.
 pub type Sleeve { planes: List<Plane> }
 
-// A `depth` makes it reach that much further above the triangle and below it.
-pub fn Sleeve.new(triangle: Triangle, margin: F64, depth: F64 = 0.0) -> Sleeve {
+pub fn Sleeve.new(triangle: Triangle, margin: F64) -> Sleeve {
   // The longest side goes first. Even a triangle with no area then gets a box of six planes.
   (a, b, c) = longest_side_first(triangle)
   along = (b - a).normalize() else Position { x: 1.0, y: 0.0, z: 0.0 }
@@ -30,7 +29,7 @@ pub fn Sleeve.new(triangle: Triangle, margin: F64, depth: F64 = 0.0) -> Sleeve {
   up = along.cross(across).normalize() else (along.unit_perpendicular() else along)
   inward = up.cross(along)
   var planes = List<Plane>()
-  for normal in [up, -up] { planes.push(plane_past(triangle, normal, margin + depth)) }
+  for normal in [up, -up] { planes.push(plane_past(triangle, normal, margin)) }
   for outward in [-inward, (c - b).cross(up), (a - c).cross(up), along, -along, inward] {
     if outward.normalize() is some(normal) { planes.push(plane_past(triangle, normal, margin)) }
   }
