@@ -1,4 +1,6 @@
 import test_tabs { BrowserTab, TestColor, css, in_row, open_tab, wait }
+import ../rules/boxes { courtyard_block, detached }
+import ../samples/files { file_of }
 import ../steps { choose_defect, closed_box, drop_file, marked_lines, open_box, open_with }
 
 with test_tabs
@@ -211,4 +213,12 @@ test "the keys turn back to a file's only defect, though it's already picked" {
     tab.press(key)
     expect shows_first_hole(tab) and tab.texts(css(".defect.chosen strong")) == ["Hole"]
   }
+}
+
+test "a seam in a courtyard is shown when it's picked, with its pin unfaded" {
+  set_time_limit(120s)
+  tab = open_with(file_of(detached(courtyard_block(), [each(4..8)])))
+  choose_defect(tab, "Seam of duplicate points")
+  expect tab.texts(css(".flag:not(.behind) .pin")) == ["1"]
+  expect tab.attribute(css(".faulty-edges.family-seam .in-front"), "d")?.starts_with("M") == true
 }
