@@ -1,7 +1,7 @@
 import ../defects/report { Report }
 import ../defects/selection { highlight_of }
 import ../rules/boxes {
-  add_box, add_face, add_point, at, block, box, courtyard_block, flipped, moved, without,
+  add_box, add_face, add_point, at, block, box, courtyard_block, detached, flipped, moved, without,
 }
 import ../rules/mesh { Mesh }
 import ../samples/samples { Sample }
@@ -9,6 +9,7 @@ import ./camera { Frame }
 import ./finishes { choose_finishes, hang_veils }
 import ./painting { find_front_faces, paint }
 import ./scene { UpAxis }
+import ./strokes { stroke }
 
 // It's smaller than a phone's, so anything that shows here has pixels to spare.
 const frame = Frame { width: 240, height: 240 }
@@ -391,5 +392,78 @@ test "reversed faces are shown on a building with no nooks, however its walls ar
 
   for index in 0..Report.as_written(mesh, 0.001).defects.size {
     expect shows_reversed(mesh, index, from.camera())
+  }
+}
+
+// Whether a defect that isn't a hole is in plain view once it's picked, with its pin unfaded.
+fn shows_when_picked(mesh: Mesh, findings: Report, index: Size, from: Camera) -> Bool {
+  (shown, found) = (Scene(mesh, findings.model), findings.defects[index])
+  lit = highlight_of(:defect(index), mesh, findings)
+  shot = Shot { camera: aim(from, shown, lit, found.kind is :reversed(_)) }
+  lens = shot.camera.lens(frame)
+  front = find_front_faces(shown, lens)
+  foot = lens.project(pin_place(found, shown, perch: shot.perch) else panic("there's no pin"))
+  is_in_frame = 0.0 < foot.x < F64(frame.width) and 0.0 < foot.y < F64(frame.height)
+  is_in_view = if found.sides.is_empty() {
+    front.owners.count(owner => found.faces.any(face => face == Int(owner))) >= 10
+  } else {
+    path_length(stroke(found.sides.map(side => shown.segment(side)), lens, front).visible) >= 4.0
+  }
+
+  is_in_frame and front.shows(foot) and is_in_view
+}
+
+// How many pixels long an SVG path of straight lines is.
+fn path_length(path: Str) -> F64 {
+  numbers =
+    path.replace("M", " ").replace("L", " ").words().list().filter_map(word => word.to_float())
+  numbers.chunks(4).list().sum(ends => at(ends[2] - ends[0], ends[3] - ends[1], 0).length())
+}
+
+type Fault = seam | crack | reversal | repeat | canopy | dent | sunk_box
+
+fn with_fault(whole: Mesh, face: Size, fault: Fault) -> Mesh {
+  var mesh = copy whole
+  (ring, corners) = (whole.faces[face].corners, corners_of(whole, face))
+  (outward, first) = (area_vector(corners).normalize_or_zero(), whole.points.size)
+  match fault {
+    :seam => mesh = detached(mesh, [face])
+    :reversal => mesh = flipped(mesh, [face])
+    :repeat => add_face(edit mesh, ring)
+    :crack => {
+      add_point(edit mesh, corners[0].mix(corners[1], 0.4))
+      mesh.faces[face].corners.insert(1, first)
+    }
+    :canopy => {
+      add_point(edit mesh, middle(corners) + outward * 0.4)
+      add_face(edit mesh, [ring[0], ring[1], first])
+    }
+
+    // The face's middle is pushed in, and right through the building.
+    :dent => {
+      add_point(edit mesh, middle(corners) - outward * 50.0)
+      mesh = without(mesh, [face])
+      for i in 0..4 { add_face(edit mesh, [ring[i], ring[(i + 1) % 4], first]) }
+    }
+    :sunk_box => add_box(edit mesh, middle(corners) - at(0.3, 0.3, 0.3), at(0.6, 0.6, 0.6))
+  }
+
+  mesh
+}
+
+test "any defect is shown when it's picked, whatever the building and wherever the camera was" (
+  plan: Plan,
+  face: u8,
+  fault: Fault,
+  bearing: u8,
+  from: Pose,
+) {
+  set_time_limit(120s)
+  whole = turned(plan.mesh(), F64(bearing))
+  mesh = with_fault(whole, Int(face) % whole.faces.size, fault)
+  findings = Report.as_written(mesh, 0.001)
+  for index, found in findings.defects {
+    if found.kind is :hole(_, _) { continue }
+    expect shows_when_picked(mesh, findings, index, from.camera())
   }
 }
