@@ -12,11 +12,6 @@ It's written in Stet, whose pages are experimental. It has been tried only in Ch
     stet test           # runs the tests, of which the page's need Chromium
     stet release        # writes the site to site/dist
 
-## Open questions for the owner
-
-1. **Should nearness be passed along?** It isn't, so that no point moves beyond the distance. But two
-   points 0.2 mm apart are then left unjoined at 1 mm if an earlier point takes only one of them.
-
 ## Using it
 
 - Drop a file of up to 5 MB anywhere, or try one of the four samples.
@@ -71,14 +66,14 @@ Everything else is only tested:
 - finding all the nearby points, since rule 7 would hold if none were found;
 - finding the defects, and finding none in a sound building: tracing rims, telling seams from gaps,
   which faces are reversed and which shells are hollows;
-- that a picked hole is shown from outside, and that picking one that's in view never hides it;
+- that a picked defect is shown from outside, and that picking a hole that's in view never hides it;
 - each defect's lines, the drawing, and that the page shows the findings that its switch and its
   distance ask for.
 
 Shells, nearby points and bad edges are compared with slow, plain versions on generated meshes.
 Buildings are carved at random from a block of rooms, damaged, and written as files, and their
 verdicts, volumes and lines are checked by counting rooms, as is whether a box lies inside one. The
-page's figures are compared with answers that were worked out by hand. Holes are picked in generated
+page's figures are compared with answers that were worked out by hand. Defects are picked in generated
 buildings, and judged by the pixels that are painted.
 
 ## Decisions
@@ -92,6 +87,8 @@ buildings, and judged by the pixels that are painted.
   with it. The area and the hatching are what's between them. They stay apart if any face, of any
   shell, lies between them or goes through the plane there. Shells that a seam joins count as one
   here, and a rim inside a courtyard's begins a hole of its own.
+- Nearness isn't passed along, so two points 0.2 mm apart are left unjoined at 1 mm if an earlier
+  point takes only one of them.
 - A gap between duplicate points that are beyond the distance is a hole, however thin. A face that's
   missing beside an overused edge leaves no whole rim, so it's listed as a free edge.
 - A file is refused if its points seem to carry their own numbers: it has three or more point lines,
@@ -143,8 +140,9 @@ buildings, and judged by the pixels that are painted.
   can be missed. If none shows the hole, the drawing stays put when some of its hatching is already
   in view. Otherwise it faces the hole's side that's away from the building's middle, and the pin
   stays faded. **Take apart** may uncover it.
-- Other defects are turned to without checking what's in front of them, so a seam, a crack or a
-  reversed face in a narrow courtyard may be left dashed.
+- **Any other defect that's picked is shown in the same way,** with part of it in plain view and its
+  pin unfaded, and within the same limit. If its faces are all covered, the pin stands on their
+  edges. An edge at the bottom of a slit that's sharper than about 35° counts as a chink.
 
 ## The code
 

@@ -1,6 +1,6 @@
 // How the building is being looked at, and what can be seen from there.
 import extra/gestures { Motion }
-import ./drawing/aiming { aim, aim_at_hole }
+import ./drawing/aiming { aim, aim_at_defect }
 import ./drawing/camera { Camera, Frame }
 import ./drawing/painting { find_front_faces }
 import ./drawing/scene { Scene, UpAxis }
@@ -14,7 +14,7 @@ pub var up = UpAxis.z
 pub var spread_percent = 0
 pub var sees_through = false
 
-// The chosen hole's pin may have had to move to be seen.
+// The chosen defect's pin may have had to move to be seen.
 var chosen_perch: Size = 0
 
 pub live shown = Scene(
@@ -86,12 +86,12 @@ pub fn put_pin_back() { @chosen_perch = 0 }
 
 pub fn face_the_choice() {
   defects = inspection.findings.defects
-  if inspection.chosen is some(:defect(index)) and defects[index].kind is :hole(_, _) {
-    shot = aim_at_hole(@eye, @frame, @shown, defects[index], defects)
+  if inspection.chosen is some(:defect(index)) {
+    shot = aim_at_defect(@eye, @frame, @shown, defects[index], inspection.lit, defects)
     @chosen_perch = shot.perch
     fly_to(shot.camera)
   } else {
-    fly_to(aim(@eye, @shown, inspection.lit, inspection.chosen_family == :facing))
+    fly_to(aim(@eye, @shown, inspection.lit))
   }
 }
 

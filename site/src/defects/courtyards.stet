@@ -14,7 +14,12 @@ import ./defect { Defect }
 data Loop { gap: Size, area: F64, length: F64, corners: List<Position>, bounds: Bounds<F64> }
 
 // `pieces` says which piece of the surface each gap is in. A hole takes the place of its outer rim.
-pub fn join_courtyards(mesh: Mesh, surface: Surface, gaps: [Defect], pieces: [Size]) -> List<Defect> {
+pub fn join_courtyards(
+  mesh: Mesh,
+  surface: Surface,
+  gaps: [Defect],
+  pieces: [Size],
+) -> List<Defect> {
   loops = largest_first(mesh, gaps)
   inner_loops = find_inner_loops(loops, pieces)
   if inner_loops.all(inner => inner.is_empty()) { return gaps }
@@ -29,7 +34,8 @@ pub fn join_courtyards(mesh: Mesh, surface: Surface, gaps: [Defect], pieces: [Si
     if area <= 0.0 or has_face_between(outer, yards, faces) { continue }
 
     rims = [gaps[outer.gap].sides] + yards.map(yard => gaps[yard.gap].sides)
-    joined[outer.gap] = Defect.round(:hole(area, outer.length + yards.sum(yard => yard.length)), rims)
+    joined[outer.gap] =
+      Defect.round(:hole(area, outer.length + yards.sum(yard => yard.length)), rims)
     for yard in yards { joined[yard.gap] = none }
   }
 
@@ -54,11 +60,17 @@ fn find_inner_loops(loops: [Loop], pieces: [Size]) -> List<List<Int>> {
   for i, outer in loops {
     reach = outer.bounds.expand(touching_distance)
     tree.query_box(reach, edit near)
-    near.retain(inner => inner > i and pieces[loops[inner].gap] == pieces[outer.gap] and reach.contains_bounds(loops[inner].bounds))
+    near.retain(
+      inner => inner > i
+        and pieces[loops[inner].gap] == pieces[outer.gap]
+        and reach.contains_bounds(loops[inner].bounds)
+    )
     if near.is_empty() or not is_flat(outer.corners, touching_distance) { continue }
     veil = Screen(triangulate(outer.corners))
     for inner in near {
-      if triangulate(loops[inner].corners).all(triangle => covers(veil, triangle)) { outers[inner] = i }
+      if triangulate(loops[inner].corners).all(triangle => covers(veil, triangle)) {
+        outers[inner] = i
+      }
     }
   }
 
@@ -99,6 +111,10 @@ fn places_in_plane(triangle: Triangle, center: Position, normal: Position) -> Li
   sides_of_triangle(triangle).filter_map(((from, to)) => {
     (start, end) = ((from - center).dot(normal), (to - center).dot(normal))
     if start.abs() <= touching_distance { return from }
-    if start * end < 0.0 and end.abs() > touching_distance { from.mix(to, start / (start - end)) } else { none }
+    if start * end < 0.0 and end.abs() > touching_distance {
+      from.mix(to, start / (start - end))
+    } else {
+      none
+    }
   })
 }

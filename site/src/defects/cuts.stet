@@ -10,7 +10,9 @@ pub fn find_crossing_shells(mesh: Mesh, judged: Model) -> List<Defect> {
   for index, shell in judged.shells {
     volume = shell.volume else continue
     faces = find_crossing_faces(mesh, judged.surface, shell.faces, volume < 0.0)
-    if not faces.is_empty() { defects.push(Defect { kind: :crossing(index), faces: ascending(faces) }) }
+    if not faces.is_empty() {
+      defects.push(Defect { kind: :crossing(index), faces: ascending(faces) })
+    }
   }
 
   defects

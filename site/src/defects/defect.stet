@@ -57,7 +57,10 @@ pub fn Defect.round(take kind: Kind, rims: [List<Side>]) -> Defect {
 pub fn Defect.outer_rim(self) -> [Side] { @sides[..@yard_starts.first() else @sides.size] }
 
 pub fn Defect.yard_rims(self) -> List<List<Side>> {
-  List.filled_by(@yard_starts.size, i => @sides[@yard_starts[i]..@yard_starts.get(i + 1) else @sides.size])
+  List.filled_by(
+    @yard_starts.size,
+    i => @sides[@yard_starts[i]..@yard_starts.get(i + 1) else @sides.size],
+  )
 }
 
 // The lines of the file that are to blame.

@@ -4,12 +4,15 @@ import ../defects/defect { Defect }
 import ../defects/selection { Highlight }
 import ../rules/geometry { area_vector, middle, total_area }
 import ../rules/mesh { Position }
+import ../wording/defect_words { family_of }
 import ./camera { Camera, Frame, Lens, most_zoom }
 import ./painting { find_front_faces }
+import ./raster { Raster }
 import ./scene { Panel, Scene }
 import ./sightlines { Sightlines }
-import ./vantage { find_vantage, perches }
-import ./veils { veil_across }
+import ./strokes { stroke }
+import ./subjects { Subject, perch_count, subjects_of }
+import ./vantage { find_vantage }
 
 // Something small is enlarged until it looks about this large, where the whole building is 1.
 const least_radius = 0.22
@@ -17,31 +20,16 @@ const least_radius = 0.22
 // A wall that's seen straight on looks flat, so the camera stands this many radians to one side.
 const sidestep = 0.5
 
-// It's none for a defect that isn't drawn, such as a line that was left out. Only a hole's pin has
-// more than one perch.
+// The perches are numbered through each of the defect's subjects in turn. It's none for a defect
+// that isn't drawn.
 pub fn pin_place(found: Defect, shown: Scene, perch: Size = 0) -> Position? {
-  if found.kind is :hole(_, _) {
-    veil = veil_across(found, shown)
-    return perches(veil, try spot_on(veil))[perch]
-  }
-
-  if found.sides.is_empty() { return spot_on(shown.panels[try found.faces.last()]) }
-  halfways = found.sides.map(side => shown.segment(side)).map(((from, to)) => from.mix(to, 0.5))
-
-  // The first view is from the southeast.
-  halfways.max_by(halfway => (halfway.x / 2.0 - halfway.y).ordered_bits())
-}
-
-// The middle of a concave panel may be outside it, but that of one of its triangles can't be.
-fn spot_on(panel: Panel) -> Position? {
-  (a, b, c) = try panel.triangles.first()
-  if panel.triangles.size <= 2 { middle(panel.corners) } else { middle([a, b, c]) }
+  subjects = subjects_of(found, shown)
+  (try subjects.get(perch / perch_count)).perches(count: perch % perch_count + 1).last()?.place
 }
 
 // `is_reversed` says that the lit faces have their backs to the outside.
-pub fn aim(from: Camera, shown: Scene, lit: Highlight, is_reversed: Bool) -> Camera {
-  places = lit.sides.map(side => shown.place(side.face, side.from))
-    + lit.points.map(point => shown.point(point))
+pub fn aim(from: Camera, shown: Scene, lit: Highlight, is_reversed: Bool = false) -> Camera {
+  places = places_of(lit, shown)
 
   // A point that no face uses may be miles away, and going there would lose the building.
   if places.all(place => place.length() > 1.5) { return from }
@@ -57,6 +45,11 @@ pub fn aim(from: Camera, shown: Scene, lit: Highlight, is_reversed: Bool) -> Cam
   framing(facing(from, outward), places)
 }
 
+fn places_of(lit: Highlight, shown: Scene) -> List<Position> {
+  lit.sides.map(side => shown.place(side.face, side.from))
+    + lit.points.map(point => shown.point(point))
+}
+
 // The way that some faces point on the whole. It's none if they cancel out, as in a whole shell.
 fn shared_normal(shown: Scene, faces: [Size]) -> Position? {
   polygons = faces.map(face => shown.panels[face].corners)
@@ -65,44 +58,66 @@ fn shared_normal(shown: Scene, faces: [Size]) -> Position? {
   if total.length() > 0.01 * total_area(polygons) { total.normalize() } else { none }
 }
 
-// Where to stand to see a hole, and which perch its pin shows on from there.
+// Where to stand to see a defect, and which perch its pin shows on from there.
 pub data Shot { camera: Camera, perch: Size = 0 }
 
-// A rim doesn't say which of its sides is outdoors, or what stands in the way, so this looks.
-pub fn aim_at_hole(
+// A defect doesn't say which of its sides is outdoors, or what stands in the way, so this looks.
+// `lit` is what lights up for it.
+pub fn aim_at_defect(
   from: Camera,
   frame: Frame,
   shown: Scene,
-  hole: Defect,
+  found: Defect,
+  lit: Highlight,
   defects: [Defect],
 ) -> Shot {
-  veil = veil_across(hole, shown)
-  places = perches(veil, spot_on(veil) else panic("a rim has three corners or more"))
+  subjects = subjects_of(found, shown)
+  (usual, places) = if subjects is [:hatching(veil)] {
+    (views_of_hole(from, veil), copy veil.corners)
+  } else {
+    (
+      List.filled(1, aim(from, shown, lit, is_reversed: family_of(found.kind) == :facing)),
+      places_of(lit, shown),
+    )
+  }
 
-  // The side that's away from the building's middle is only the first to be tried. For a flat sheet
-  // that's a tie, which goes to the upper side, or else the nearer.
+  others = defects.filter(other => other != found)
+  for index, subject in subjects {
+    perches = subject.perches()
+    seen =
+      find_vantage(Sightlines(shown, subject, others), subject, perches, usual, from) else continue
+    var camera = framing(seen.view, places)
+    if camera.zoom < seen.least_zoom() {
+      camera = closing_in(camera, perches[seen.perch].place, seen.least_zoom())
+    }
+
+    return Shot { camera, perch: index * perch_count + seen.perch }
+  }
+
+  is_glimpsed = subjects.any(subject => shows_any_of(subject, shown, from.lens(frame)))
+  Shot { camera: if is_glimpsed { from } else { usual[0] } }
+}
+
+// The side that's away from the building's middle is only the first to be tried. For a flat sheet
+// that's a tie, which goes to the upper side, or else the nearer.
+fn views_of_hole(from: Camera, veil: Panel) -> List<Camera> {
   tie_break = Camera { yaw: from.yaw }.back() * 1.0e-6
   is_away = veil.normal.dot(Bounds.from_points(veil.corners).center() + tie_break) >= 0.0
   away = if is_away { veil.normal } else { -veil.normal }
-  usual = [away, -away].map(side => framing(facing(from, side), veil.corners))
-
-  found = find_vantage(Sightlines(shown, hole, defects), veil, places, usual, from)
-    else return Shot {
-      camera: if shows_any_of(veil, shown, from.lens(frame)) { from } else { usual[0] },
-    }
-
-  var camera = framing(found.view, veil.corners)
-  if camera.zoom < found.least_zoom() {
-    camera = closing_in(camera, places[found.perch], found.least_zoom())
-  }
-
-  Shot { camera, perch: found.perch }
+  [away, -away].map(side => framing(facing(from, side), veil.corners))
 }
 
-fn shows_any_of(veil: Panel, shown: Scene, lens: Lens) -> Bool {
+fn shows_any_of(subject: Subject, shown: Scene, lens: Lens) -> Bool {
   front = find_front_faces(shown, lens)
+  match subject {
+    :hatching(panel) | :faces(panel) => shows_any_pixel(panel, lens, front)
+    :edges(segments) => not stroke(segments, lens, front, with_hidden: false).visible.is_empty()
+  }
+}
+
+fn shows_any_pixel(panel: Panel, lens: Lens, front: Raster) -> Bool {
   var shows = false
-  for (a, b, c) in veil.triangles {
+  for (a, b, c) in panel.triangles {
     // Each corner is drawn in by a pixel, since the rim of a covered hole may still be in view.
     inset = [a, b, c].map(corner => {
       lens.project(corner + (middle([a, b, c]) - corner).normalize_or_zero() / lens.scale)

@@ -28,8 +28,12 @@ fn pick(
 ) -> Picture {
   findings = Report.as_written(mesh, reach)
   shown = Scene(mesh, findings.model, up: up)
-  shot = aim_at_hole(from, frame, shown, findings.defects[index], findings.defects)
-  draw(shown, findings.defects[index], shot)
+  draw(shown, findings.defects[index], shoot(mesh, findings, shown, index, from))
+}
+
+fn shoot(mesh: Mesh, findings: Report, shown: Scene, index: Size, from: Camera) -> Shot {
+  lit = highlight_of(:defect(index), mesh, findings)
+  aim_at_defect(from, frame, shown, findings.defects[index], lit, findings.defects)
 }
 
 fn draw(shown: Scene, hole: Defect, shot: Shot) -> Picture {
@@ -364,7 +368,7 @@ fn shows_reversed(mesh: Mesh, index: Size, from: Camera) -> Bool {
   findings = Report.as_written(mesh, 0.001)
   shown = Scene(mesh, findings.model)
   lit = highlight_of(:defect(index), mesh, findings)
-  front = find_front_faces(shown, aim(from, shown, lit, true).lens(frame))
+  front = find_front_faces(shown, shoot(mesh, findings, shown, index, from).camera.lens(frame))
   front.owners.count(owner => lit.faces.any(face => face == Int(owner))) >= 10
 }
 
@@ -398,8 +402,7 @@ test "reversed faces are shown on a building with no nooks, however its walls ar
 // Whether a defect that isn't a hole is in plain view once it's picked, with its pin unfaded.
 fn shows_when_picked(mesh: Mesh, findings: Report, index: Size, from: Camera) -> Bool {
   (shown, found) = (Scene(mesh, findings.model), findings.defects[index])
-  lit = highlight_of(:defect(index), mesh, findings)
-  shot = Shot { camera: aim(from, shown, lit, found.kind is :reversed(_)) }
+  shot = shoot(mesh, findings, shown, index, from)
   lens = shot.camera.lens(frame)
   front = find_front_faces(shown, lens)
   foot = lens.project(pin_place(found, shown, perch: shot.perch) else panic("there's no pin"))
@@ -435,7 +438,7 @@ fn with_fault(whole: Mesh, face: Size, fault: Fault) -> Mesh {
       mesh.faces[face].corners.insert(1, first)
     }
     :canopy => {
-      add_point(edit mesh, middle(corners) + outward * 0.4)
+      add_point(edit mesh, middle(corners[..2]).mix(middle(corners), 0.01) + outward * 0.4)
       add_face(edit mesh, [ring[0], ring[1], first])
     }
 
@@ -466,4 +469,61 @@ test "any defect is shown when it's picked, whatever the building and wherever t
     if found.kind is :hole(_, _) { continue }
     expect shows_when_picked(mesh, findings, index, from.camera())
   }
+}
+
+fn shows_all_when_picked(mesh: Mesh) -> Bool {
+  findings = Report.as_written(mesh, 0.001)
+  from = Camera { yaw: 0.0, pitch: 0.0 }
+  List
+    .filled_by(findings.defects.size, i => Size(i))
+    .all(i => shows_when_picked(mesh, findings, i, from))
+}
+
+fn with_steep_canopy(take mesh: Mesh, face: Size) -> Mesh {
+  (ring, corners) = (copy mesh.faces[face].corners, corners_of(mesh, face))
+  add_point(edit mesh, middle(corners) + area_vector(corners).normalize_or_zero() * 0.4)
+  add_face(edit mesh, [ring[0], ring[1], mesh.points.size - 1])
+  mesh
+}
+
+test "the edge under a steep canopy isn't looked at end on" {
+  whole = Plan {
+    floors: ((0, 1, 0), (1, 0, 0), (0, 0, 0)),
+    across: (:alley, :alley, :alley),
+    along: (:alley, :room, :room),
+  }.mesh()
+
+  expect shows_all_when_picked(with_steep_canopy(whole, 4))
+}
+
+test "the edge under a steep canopy isn't looked at down the slit behind it" {
+  whole = Plan {
+    floors: ((0, 0, 1), (1, 0, 1), (0, 1, 1)),
+    across: (:room, :hall, :hall),
+    along: (:room, :alley, :room),
+  }.mesh()
+
+  expect shows_all_when_picked(with_steep_canopy(turned(whole, 1.0), 121 % whole.faces.size))
+}
+
+test "a loose sheet whose edges are all inside the walls has its pin on its face" {
+  var mesh = courtyard_block()
+  for (x, y) in [(6, 6), (22, 6), (22, 22), (6, 22)] { add_point(edit mesh, at(F64(x), F64(y), 5)) }
+  add_face(edit mesh, [16, 17, 18, 19])
+  findings = Report.as_written(mesh, 0.001)
+  shown = Scene(mesh, findings.model)
+  shot = shoot(mesh, findings, shown, 0, Camera {})
+  lens = shot.camera.lens(frame)
+  foot = lens.project(
+    pin_place(findings.defects[0], shown, perch: shot.perch) else panic("there's no pin")
+  )
+  expect find_front_faces(shown, lens).owner_at(foot.x, foot.y) == 16
+}
+
+test "a seam that's shut in is turned to, with its pin faded" {
+  var mesh = detached(box(), [4])
+  add_box(edit mesh, at(-1, -1, -1), at(4, 5, 7))
+  findings = Report.as_written(mesh, 0.001)
+  expect not shows_when_picked(mesh, findings, 0, Camera {})
+  expect shoot(mesh, findings, Scene(mesh, findings.model), 0, Camera {}).camera.back().y > 0.0
 }

@@ -95,3 +95,7 @@ pub fn Scene.panel(self, outline: [Side]) -> Panel {
     corners,
   }
 }
+
+pub fn Panel.outline(self) -> List<Segment> {
+  List.filled_by(@corners.size, i => (@corners[i], @corners[(i + 1) % @corners.size]))
+}

@@ -3,7 +3,7 @@ import ../defects/report { Report }
 import ../defects/selection { annotate, highlight_of }
 import ../reading/source { Source }
 import ../wording/written_report { write_report }
-import ./aiming { aim, aim_at_hole, pin_place }
+import ./aiming { aim_at_defect, pin_place }
 import ./camera { Camera, Frame }
 import ./finishes { choose_finishes, hang_veils }
 import ./ground { grid_lines }
@@ -59,12 +59,7 @@ test "whatever a file holds, each of its defects can be worded, picked and drawn
   for index, found in findings.defects {
     lit = highlight_of(:defect(index), opened.mesh, findings)
     expect not lit.lines.is_empty() and pin_place(found, shown)?.is_finite() != false
-    camera = if found.kind is :hole(_, _) {
-      aim_at_hole(Camera {}, frame, shown, found, findings.defects).camera
-    } else {
-      aim(Camera {}, shown, lit, found.kind is :reversed(_))
-    }
-
+    camera = aim_at_defect(Camera {}, frame, shown, found, lit, findings.defects).camera
     expect (camera.yaw + camera.pitch + camera.zoom).is_finite() and camera.target.is_finite()
     lens = camera.lens(frame)
     front = find_front_faces(shown, lens)

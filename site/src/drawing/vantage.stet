@@ -1,55 +1,28 @@
-// Looks for a direction from which a hole can be seen.
+// Looks for a direction from which a defect can be seen.
 import math { pi }
-import ../rules/geometry { area_vector }
 import ../rules/mesh { Position }
-import ../rules/triangles { Triangle }
 import ./camera { Camera, Frame }
-import ./scene { Panel }
 import ./sightlines { Approach, Sightlines }
+import ./subjects { Perch, Subject, area_of, perch_count }
 
-// A pin needs about this much hatching on each side, where the whole building is 1. On a laptop,
-// that's room for a whole stripe.
+// A pin needs about this much of its subject on each side, where the whole building is 1. On a
+// laptop, that's room for a whole stripe of hatching.
 const least_margin = 0.02
 
-// A hole that's smaller than this has no hatching to be found.
+// A panel that's smaller than this has no pixel to be found.
 const least_area = 1.0e-12
 
-// These are shares of the margin that a hole has with nothing in its way.
+// These are shares of the widest margin that's looked for.
 const margin_shares = [1.0, 0.7, 0.5, 0.25, 0.12, 0.06, 0.03, 0.015]
 
 // The degrees that are tried in each quarter turn. They crowd toward its ends, since an alley or a
 // light well has to be looked along almost exactly.
 const quarter_turn = [0, 1, 2, 4, 8, 15, 25, 35, 45, 55, 65, 75, 82, 86, 88, 89]
 
-// A pin has this many places to stand, of which the first few are tried from every direction.
-const perch_count = 256
+// The first few perches are tried from every direction.
 const main_perch_count = 12
 
-// Where a hole's pin stands is its `perch`, which is an index into these. The first is its `home`,
-// and the others are for when that's covered, as by a porch. Any run of them is spread evenly.
-pub fn perches(veil: Panel, home: Position) -> List<Position> {
-  var total = 0.0, ends = List<F64>()
-  for triangle in veil.triangles {
-    total += area_of(triangle)
-    ends.push(total)
-  }
-
-  var places: List<Position> = [home]
-  for i in 1..perch_count {
-    // These are the steps of Roberts's R3 sequence, which leaves no clumps.
-    (share, u, v) = (wrapped(i, 0.8191725), wrapped(i, 0.6710436), wrapped(i, 0.5497005))
-    (a, b, c) = veil.triangles[ends.partition_point(end => end < share * total)]
-    places.push(a.mix(b.mix(c, v), u.sqrt()))
-  }
-
-  places
-}
-
-fn wrapped(count: Int, step: F64) -> F64 { (F64(count) * step).floor_mod(1.0) }
-
-fn area_of(triangle: Triangle) -> F64 { area_vector([triangle.0, triangle.1, triangle.2]).length() }
-
-// Seen from the direction of `view`, the hole has `margin` of hatching on each side of `perch`.
+// Seen from the direction of `view`, the subject shows for `margin` on each side of `perch`.
 pub data Vantage { view: Camera, perch: Size, margin: F64 }
 
 pub fn Vantage.least_zoom(self) -> F64 { least_margin / @margin }
@@ -58,15 +31,18 @@ pub fn Vantage.least_zoom(self) -> F64 { least_margin / @margin }
 // in. Going under the ground comes after those, unless it's usual, as it is for a floor.
 pub fn find_vantage(
   lines: Sightlines,
-  veil: Panel,
-  places: [Position],
+  subject: Subject,
+  perches: [Perch],
   usual: [Camera],
   current: Camera,
 ) -> Vantage? {
-  if veil.triangles.sum(area_of) < least_area { return none }
-  all_round = views_round(veil, usual) + [current]
-  likely = [current, view_from(veil.normal), view_from(-veil.normal)]
-  widest = full_margin(veil)
+  if subject is :hatching(panel) | :faces(panel) and panel.triangles.sum(area_of) < least_area {
+    return none
+  }
+
+  all_round = views_round(subject, usual) + [current]
+  likely = [current] + likely_views(subject)
+  widest = full_margin(subject, usual[0].zoom)
   for approach in Approach.all {
     for is_below in [false, true] {
       many = all_round.filter(view => (view.pitch < 0.0) == is_below)
@@ -80,8 +56,8 @@ pub fn find_vantage(
 
       var cramped = List<Vantage>()
       for (count, views) in rounds {
-        best = clearest(lines, places[..count], views, widest, approach) else continue
-        if best.least_zoom() <= usual[0].zoom { return best }
+        best = clearest(lines, perches[..count], views, widest, approach) else continue
+        if best.margin >= least_margin / usual[0].zoom { return best }
         cramped.push(best)
       }
 
@@ -92,10 +68,10 @@ pub fn find_vantage(
   none
 }
 
-// The first view and place that give the widest margin.
+// The first view and perch that give the widest margin.
 fn clearest(
   lines: Sightlines,
-  places: [Position],
+  perches: [Perch],
   views: [Camera],
   widest: F64,
   approach: Approach,
@@ -103,11 +79,10 @@ fn clearest(
   var best: Vantage? = none, wider = margin_shares.map(share => widest * share)
   for view in views {
     lens = view.lens(Frame { width: 1, height: 1 })
-    for perch, place in places {
-      if not lines.shows(place, lens) { continue }
-      step = wider.find_where(margin => lines.is_hatched_round(place, margin, lens, approach))
-        else continue
-      best = Vantage { view, perch, margin: wider[step] }
+    for index, perch in perches {
+      if not lines.shows(perch.place, lens, approach) { continue }
+      step = wider.find_where(margin => lines.has_room(perch, margin, lens, approach)) else continue
+      best = Vantage { view, perch: index, margin: wider[step] }
       if step == 0 { return best }
       wider.truncate(step)
     }
@@ -116,14 +91,26 @@ fn clearest(
   best
 }
 
-// It's an eighth of a square's side, or a quarter of a long strip's width.
-fn full_margin(veil: Panel) -> F64 {
-  veil.triangles.sum(area_of) / rim_steps(veil).sum(step => step.length()) / 2.0
+// For a hole it's an eighth of a square's side, or a quarter of a long strip's width. Anything else
+// only needs enough to be seen at the usual zoom.
+fn full_margin(subject: Subject, zoom: F64) -> F64 {
+  :hatching(veil) = subject else return least_margin / zoom
+  veil.triangles.sum(area_of) / veil.outline().sum(((from, to)) => (to - from).length()) / 2.0
 }
 
-fn rim_steps(veil: Panel) -> List<Position> {
-  corners = veil.corners
-  List.filled_by(corners.size, i => corners[(i + 1) % corners.size] - corners[i])
+// A hole is best seen straight on. Other subjects face many ways, so they get a view every 45°.
+fn likely_views(subject: Subject) -> List<Camera> {
+  if subject is :hatching(veil) { return [view_from(veil.normal), view_from(-veil.normal)] }
+  yaw = bearing_of(subject)
+  List.filled_by(24, i => Camera { yaw: yaw + F64(i) * pi / 4.0, pitch: F64(1 - i / 8) * pi / 4.0 })
+    + [Camera { yaw, pitch: pi / 2.0 }, Camera { yaw, pitch: -pi / 2.0 }]
+}
+
+// Views are lined up with the subject's longest edge, since the walls near it are likely to be.
+fn bearing_of(subject: Subject) -> F64 {
+  (from, to) = subject.outline().max_by(((start, end)) => (end - start).xy().length())
+    else panic("a subject has an edge")
+  (to.y - from.y).atan2(to.x - from.x)
 }
 
 // The pitch is rounded, so that a wall that leans by a hair isn't taken to face the ground.
@@ -131,15 +118,12 @@ fn view_from(side: Position) -> Camera {
   Camera { yaw: side.x.atan2(-side.y), pitch: side.z.atan2(side.xy().length()).round_to(2) }
 }
 
-// Views from all round, with those that are most like the usual ones first. They're lined up with
-// the rim, since the walls near it are likely to be.
-fn views_round(veil: Panel, usual: [Camera]) -> List<Camera> {
-  along = rim_steps(veil).max_by(step => step.xy().length()) else panic("a hole has a rim")
+// Views from all round, with those that are most like the usual ones first.
+fn views_round(subject: Subject, usual: [Camera]) -> List<Camera> {
+  bearing = bearing_of(subject)
   var views = List<Camera>()
   for pitch in angles(-1, 1) + [pi / 2.0] {
-    for yaw in angles(0, 4) {
-      views.push(Camera { yaw: along.y.atan2(along.x) + yaw, pitch })
-    }
+    for yaw in angles(0, 4) { views.push(Camera { yaw: bearing + yaw, pitch }) }
   }
 
   views.sorted_by(view => usual.map(other => (view.back() - other.back()).length()).min() else 0.0)

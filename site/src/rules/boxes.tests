@@ -63,8 +63,8 @@ pub fn block(corners: [(F64, F64)], height: F64) -> Mesh {
   mesh
 }
 
-// It's 30 m by 24 m and 10 m tall, with a courtyard of 12 m by 12 m. Its faces are four outer walls,
-// four inner walls from the south one onward, four of the roof and four of the floor.
+// It's 30 m by 24 m and 10 m tall, with a courtyard of 12 m by 12 m. Its faces are four outer
+// walls, four inner walls from the south one onward, four of the roof and four of the floor.
 pub fn courtyard_block() -> Mesh {
   var mesh = Mesh {}
   for z in [0.0, 10.0] {

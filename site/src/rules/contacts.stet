@@ -25,7 +25,13 @@ pub type Facet {
 
 pub fn Facet.new(face: Size, points: [Size; 3], corners: [Position; 3]) -> Facet {
   normal = normal_of((corners[0], corners[1], corners[2]))
-  Facet { face, points, corners, normal, bounds: Bounds.from_points(corners).expand(contact_distance) }
+  Facet {
+    face,
+    points,
+    corners,
+    normal,
+    bounds: Bounds.from_points(corners).expand(contact_distance),
+  }
 }
 
 pub fn Facet.triangle(self) -> Triangle { (@corners[0], @corners[1], @corners[2]) }
@@ -110,12 +116,16 @@ fn split(facets: [Facet], group: [Int]) -> (List<Int>, List<Int>)? {
 
 // The steps are by the golden ratio, so that they don't keep time with a pattern in the file.
 fn spread_over(group: [Int], count: Int) -> List<Int> {
-  List.filled_by(count, i => group[((F64(i) + 0.8) * 0.618034 * F64(group.size)).to_int_clamped() % group.size])
+  List.filled_by(
+    count,
+    i => group[((F64(i) + 0.8) * 0.618034 * F64(group.size)).to_int_clamped() % group.size],
+  )
 }
 
 fn Facet.meets(self, other: Facet) -> Bool {
   match @points.count(point => other.points.has(point)) {
-    0 | 1 => not (@keeps_off(other) or other.keeps_off(self)) and (@pokes(other) or other.pokes(self))
+    0 | 1 =>
+      not (@keeps_off(other) or other.keeps_off(self)) and (@pokes(other) or other.pokes(self))
 
     // Neighbors run along their edge in opposite ways, and aren't folded flat on each other.
     2 => not (@runs_against(other) and @keeps_off(other))
@@ -124,14 +134,21 @@ fn Facet.meets(self, other: Facet) -> Bool {
 }
 
 fn Facet.runs_against(self, other: Facet) -> Bool {
-  [0, 1, 2].any(i => other.points.find(@points[i]) is some(at) and other.points[(at + 2) % 3] == @points[(i + 1) % 3])
+  [0, 1, 2].any(
+    i => other.points.find(@points[i]) is some(at)
+      and other.points[(at + 2) % 3] == @points[(i + 1) % 3]
+  )
 }
 
 // Whether the other lies off this one's plane or beyond one of its sides, but for shared points.
 fn Facet.keeps_off(self, other: Facet) -> Bool {
-  if @has_beyond(other, @corners[0], @normal) or @has_beyond(other, @corners[0], -@normal) { return true }
+  if @has_beyond(other, @corners[0], @normal) or @has_beyond(other, @corners[0], -@normal) {
+    return true
+  }
+
   [0, 1, 2].any(side => {
-    not other.points.has(@points[(side + 2) % 3]) and @has_beyond(other, @corners[side], @outward(side))
+    not other.points.has(@points[(side + 2) % 3])
+      and @has_beyond(other, @corners[side], @outward(side))
   })
 }
 

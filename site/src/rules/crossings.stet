@@ -1,8 +1,8 @@
 // Finds where a shell that has a volume cuts through itself.
 //
 // A sound shell wraps each place once or not at all. Where faces have passed through each other,
-// some space is wrapped twice, or the wrong way round. That's a defect if the space is too thick for
-// touching, or if an edge goes right through a face, as the edges of a sharp tip do.
+// some space is wrapped twice, or the wrong way round. That's a defect if the space is too thick
+// for touching, or if an edge goes right through a face, as the edges of a sharp tip do.
 import extra/space { Bounds }
 import extra/space/bvh
 import extra/space/shapes { Ray }
@@ -24,13 +24,21 @@ const ray_count = 2
 const most_sides_unsorted = 16
 
 // Returns the faces that cut or are cut, in no order and perhaps more than once.
-pub fn find_crossing_faces(mesh: Mesh, surface: Surface, shell: [Size], is_inward: Bool) -> List<Size> {
+pub fn find_crossing_faces(
+  mesh: Mesh,
+  surface: Surface,
+  shell: [Size],
+  is_inward: Bool,
+) -> List<Size> {
   var facets = List<Facet>(), slabs = Map<Size, Slab>(), blamed = List<Size>()
   for face in shell {
     outline = surface.faces[face]
     corners = polygon(mesh, outline)
     if has_crossing_sides(corners) { blamed.push(face) }
-    if corners.size > most_in_order and Slab.of(outline, corners) is some(slab) { slabs[face] = slab }
+    if corners.size > most_in_order and Slab.of(outline, corners) is some(slab) {
+      slabs[face] = slab
+    }
+
     for (a, b, c) in cut_up(corners) {
       points = [outline[a].from, outline[b].from, outline[c].from]
       facets.push(Facet(face, points, [corners[a], corners[b], corners[c]]))
@@ -38,7 +46,8 @@ pub fn find_crossing_faces(mesh: Mesh, surface: Surface, shell: [Size], is_inwar
   }
 
   is_met = find_contacts(facets, (one, other) => {
-    slabs.get(one.face)?.only_borders(other) == true or slabs.get(other.face)?.only_borders(one) == true
+    slabs.get(one.face)?.only_borders(other) == true
+      or slabs.get(other.face)?.only_borders(one) == true
   })
 
   if not is_met.has(true) { return blamed }
@@ -61,7 +70,13 @@ fn Tangle.new(facets: [Facet], is_met: [Bool], inside: Int) -> Tangle {
     for point in facet.points { facets_at.get_or_insert(point, []).push(i) }
   }
 
-  Tangle { facets, is_met, inside, screen: Screen(facets.map(facet => facet.triangle())), facets_at }
+  Tangle {
+    facets,
+    is_met,
+    inside,
+    screen: Screen(facets.map(facet => facet.triangle())),
+    facets_at,
+  }
 }
 
 fn Tangle.cut_where_they_meet(self) -> List<Int> {
@@ -116,7 +131,12 @@ fn Tangle.spread_from(self, first: Int, edit is_reached: List<Bool>) -> List<Int
 fn Tangle.neighbors(self, facet: Int) -> List<Int> {
   [a, b, c] = @facets[facet].points
   [(a, b), (b, c), (c, a)].flat_map(((from, to)) => {
-    (rare, other) = if @facets_at[from].size < @facets_at[to].size { (from, to) } else { (to, from) }
+    (rare, other) = if @facets_at[from].size < @facets_at[to].size {
+      (from, to)
+    } else {
+      (to, from)
+    }
+
     @facets_at[rare].filter(i => @facets[i].points.has(other))
   })
 }
@@ -162,7 +182,9 @@ fn has_crossing_sides(corners: [Position]) -> Bool {
       sides.query_box(Bounds.from_points([from, to]).expand(touching_distance), edit near)
     }
 
-    if near.any(j => j > i + 1 and cross(from, to, corners[j], corners[(j + 1) % count])) { return true }
+    if near.any(j => j > i + 1 and cross(from, to, corners[j], corners[(j + 1) % count])) {
+      return true
+    }
   }
 
   false

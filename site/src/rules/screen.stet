@@ -38,7 +38,7 @@ pub fn Screen.crossings(self, ray: Ray, reach: F64) -> List<F64> {
 pub fn Screen.exits_less_entries(self, ray: Ray) -> Int {
   var near = List<Int>()
   @tree.query_ray(ray, F64.infinity(), edit near)
-  near.filter(item => @hit(ray, item) is some(_)).sum(item => {
+  near.filter(item => @hit(ray, item) is not none).sum(item => {
     if normal_of(@triangles[item]).dot(ray.direction) > 0.0 { 1 } else { -1 }
   })
 }
@@ -91,7 +91,7 @@ pub fn Screen.is_pierced(self, item: Int, from: Position, to: Position) -> Bool 
   (front, back) = if (from - corner).dot(normal) > 0.0 { (from, to) } else { (to, from) }
   if not @lies_between(item, front, back) { return false }
   ray = Ray.new(from, to - from) else return false
-  @hit(ray, item) is some(_) and @goes_through(item, front, back)
+  @hit(ray, item) is not none and @goes_through(item, front, back)
 }
 
 fn Screen.lies_between(self, item: Int, front: Position, back: Position) -> Bool {

@@ -16,7 +16,13 @@ pub fn Slab.of(outline: [Side], corners: [Position]) -> Slab? {
   if high - low > touching_distance { return none }
   var order = Map<Size, Int>()
   for i, side in outline { order[side.from] = i }
-  Slab { face: outline[0].face, normal, low: low - contact_distance, high: high + contact_distance, order }
+  Slab {
+    face: outline[0].face,
+    normal,
+    low: low - contact_distance,
+    high: high + contact_distance,
+    order,
+  }
 }
 
 // Whether a facet is part of the face, or stands off to one side from a corner or an edge of it.

@@ -8,7 +8,8 @@ data Plane { normal: Position, offset: F64 }
 
 fn Plane.height_of(self, place: Position) -> F64 { @normal.dot(place) - @offset }
 
-// These allow a hair, so that a part that one sleeve has cut isn't cut again by the next in its plane.
+// These allow a hair, so that a part that one sleeve has cut isn't cut again by the next in its
+// plane.
 fn Plane.is_under(self, polygon: [Position]) -> Bool {
   polygon.all(corner => @height_of(corner) >= -hair)
 }
@@ -77,7 +78,11 @@ fn Sleeve.has_all(self, polygon: [Position]) -> Bool {
 }
 
 // Takes the sleeves away from a convex polygon, and tries the convex parts that are left.
-pub fn any_part_outside(polygon: [Position], sleeves: [Sleeve], test: fn([Position]) -> Bool) -> Bool {
+pub fn any_part_outside(
+  polygon: [Position],
+  sleeves: [Sleeve],
+  test: fn([Position]) -> Bool,
+) -> Bool {
   var pending: List<(List<Position>, List<Int>)> = [(polygon, List.filled_by(sleeves.size, i => i))]
   while pending.pop() is some((part, candidates)) {
     var near = candidates.filter(i => not sleeves[i].misses(part))

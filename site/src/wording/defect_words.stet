@@ -55,7 +55,12 @@ pub fn figures(found: Defect, mesh: Mesh) -> Text {
     :skipped(skipped) => "Line {skipped.line} {reason_text(skipped.reason)}"
     :hole(area, length) => {
       // The area of a bent rim is that of its outline from one side, and it takes more to fill it.
-      bound = if is_flat(polygon(mesh, found.outer_rim()), length / 1000.0) { "" } else { "At least " }
+      bound = if is_flat(polygon(mesh, found.outer_rim()), length / 1000.0) {
+        ""
+      } else {
+        "At least "
+      }
+
       "{bound}{area_text(area)} open, with a rim of {edges} and {length_text(length)}"
     }
     :crack(length) => "{length_text(length / 2.0)} long, between {edges}"
