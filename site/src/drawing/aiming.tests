@@ -520,6 +520,15 @@ test "a loose sheet whose edges are all inside the walls has its pin on its face
   expect find_front_faces(shown, lens).owner_at(foot.x, foot.y) == 16
 }
 
+test "a seam round a courtyard's wall is seen from in front of that wall, and not edge on" {
+  wall = each(4..8)
+  mesh = detached(courtyard_block(), [wall])
+  findings = Report.as_written(mesh, 0.001)
+  shown = Scene(mesh, findings.model)
+  expect shoot(mesh, findings, shown, 0, Camera {}).camera.back().dot(shown.panels[wall].normal)
+    > 0.4
+}
+
 test "a seam that's shut in is turned to, with its pin faded" {
   var mesh = detached(box(), [4])
   add_box(edit mesh, at(-1, -1, -1), at(4, 5, 7))

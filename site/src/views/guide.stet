@@ -8,7 +8,7 @@ table meaning(family: Family) -> Str {
   :gap    => "A real gap: a hole, a crack or a free edge"
   :seam   => "A seam, where faces meet but use duplicate points"
   :facing => "Faces that point the wrong way"
-  :excess => "Too many faces at an edge or in one place, or parts that cut into each other"
+  :excess => "Too many faces at an edge or in one place, or parts that overlap"
   :unread => "A line of the file that couldn't be used"
   :note   => "What treating nearby points as one has done"
 }
