@@ -173,6 +173,29 @@ test "a block whose walls touch each other keeps its total, however it's turned"
   expect judged(block(outline, 4), turn)[0] == "Watertight"
 }
 
+test "a triangle with no area that fills a crack cuts nothing, however it's turned" (
+  turn: Turn?,
+  share: u8,
+) {
+  var mesh = block([(0, 0), (10, 0), (10, 8), (0, 8)], 6)
+  add_point(edit mesh, at((F64(share) + 1.0) / 26.0, 0, 6))
+  mesh.faces[1].corners.insert(1, 8)
+  add_face(edit mesh, [4, 5, 8])
+  expect judged(mesh, turn)[0] == "Watertight"
+}
+
+test "a box whose corners are each moved by up to a meter is only warped" (
+  shifts: List<(i8, i8, i8)>,
+  turn: Turn?,
+) {
+  var mesh = block([(0, 0), (10, 0), (10, 8), (0, 8)], 6)
+  for i, (x, y, z) in shifts[..min(shifts.size, 8)] {
+    mesh.points[i].position += at(F64(x), F64(y), F64(z)) / 128.0
+  }
+
+  expect judged(mesh, turn)[0] == "Watertight"
+}
+
 test "a face whose own edges cross is linked, however it's turned" (turn: Turn?) {
   var mesh = block([(0, 0), (10, 0), (10, 8), (0, 8)], 6)
   mesh.points.swap(6, 7)

@@ -1,4 +1,5 @@
 // Shells that overlap, and shells that cut through themselves.
+import math { pi }
 import ../rules/boxes { Turn, add_box, at, block, flipped, moved, surveyed }
 import ../rules/mesh { Mesh, Position }
 import ../samples/files { box_from, file_of, hall, outcome }
@@ -99,6 +100,23 @@ test "thin plates overlap if one goes through the other" {
   expect outcome("{plate}\n{box_from(at(1, 1, 0), at(1.001, 3, 2))}")
     == ["Closed, but faulty", "Shells overlap: 25 26 27 28"]
   expect outcome("{plate}\n{box_from(at(1, 1, 0), at(1.001, 3, 1.002))}")[0] == "Watertight"
+}
+
+// Corners along a quarter circle of 5 m, from east to north.
+fn arc(count: Int) -> List<(F64, F64)> {
+  List.filled_by(count + 1, i => {
+    around = F64(i) * pi / 2.0 / F64(count)
+    (5.0 * around.cos(), 5.0 * around.sin())
+  })
+}
+
+test "a round tower may stand in a curved wall, whose floor has over 1,000 corners" {
+  set_time_limit(60s)
+  wall = block([(9, 0), (9, 9), (0, 9)] + arc(1100).reversed(), 4)
+  tower = block([(0.0, 0.0)] + arc(700), 6)
+  turn = Turn { bearing: each(1, 2), tilt: each(none, 1), shift: 3 }
+  files = [wall, tower].map(mesh => file_of(moved(mesh, place => surveyed(place, turn))))
+  expect outcome(files.join("\n"))[0] == "Watertight"
 }
 
 // A steep roof, whose ridge can move 3 mm and leave its slopes within 2 mm of where they were.
