@@ -39,7 +39,11 @@ pub fn Sightlines.new(shown: Scene, subject: read Subject, others: [Defect]) -> 
 
 // The two only differ where there's a gap to look through.
 pub fn Sightlines.approaches(self) -> List<Approach> {
-  if @subject is :hatching(_) or not @lids.triangles.is_empty() { Approach.all } else { [:anywhere] }
+  if @subject is :hatching(_) or not @lids.triangles.is_empty() {
+    Approach.all
+  } else {
+    [:anywhere]
+  }
 }
 
 // A free edge may be most of a rim, as when a room that shares a wall has no floor.

@@ -2,6 +2,8 @@
 import ../defects/report { Report }
 import ../defects/selection { annotate, highlight_of }
 import ../reading/source { Source }
+import ../rules/boxes { Turn, add_box, at, moved, surveyed }
+import ../rules/mesh { Mesh }
 import ../wording/written_report { write_report }
 import ./aiming { aim_at_defect, pin_place }
 import ./camera { Camera, Frame }
@@ -66,4 +68,32 @@ test "whatever a file holds, each of its defects can be worded, picked and drawn
     expect paint(shown, lens, front, finishes, hang_veils(shown, [found])).size == 20 * 20 * 4
     expect not stroke(shown.edges + grid_lines(shown), lens, front).visible.contains("NaN")
   }
+}
+
+type Boxes = List<(Place, Place)> where it.size <= 3
+
+test "closed shells of any size can be searched, wherever their corners have strayed" (
+  boxes: Boxes,
+  strays: List<(u8, Place)>,
+  turn: Turn?,
+) {
+  set_time_limit(120s)
+  var mesh = Mesh {}
+  add_box(edit mesh, at(0, 0, 0), at(1, 1, 1))
+  for (low, size) in boxes {
+    add_box(
+      edit mesh,
+      at(low.0.meters, low.1.meters, low.2.meters),
+      at(size.0.meters, size.1.meters, size.2.meters),
+    )
+  }
+
+  for (pick, (x, y, z)) in strays {
+    mesh.points[Int(pick) % mesh.points.size].position = at(x.meters, y.meters, z.meters)
+  }
+
+  if turn is some(how) { mesh = moved(mesh, place => surveyed(place, how)) }
+  findings = Report.as_written(mesh, 0.001)
+  expect findings.verdict is not :leaky
+  expect findings.defects.all(found => not found.lines(mesh).is_empty())
 }

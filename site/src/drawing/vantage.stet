@@ -28,8 +28,8 @@ pub data Vantage { view: Camera, perch: Size, margin: F64 }
 pub fn Vantage.least_zoom(self) -> F64 { least_margin / @margin }
 
 // For a hole, it would sooner leave the `usual` views than move the pin. A pin on a seam may show
-// while the rest is hidden, so there it takes the fullest view first. Zooming further in comes next,
-// and then going under the ground, unless that's usual, as it is for a floor.
+// while the rest is hidden, so there it takes the fullest view first. Zooming further in comes
+// next, and then going under the ground, unless that's usual, as it is for a floor.
 pub fn find_vantage(
   lines: Sightlines,
   subject: Subject,
@@ -48,7 +48,11 @@ pub fn find_vantage(
     for is_below in [false, true] {
       many = all_round.filter(view => (view.pitch < 0.0) == is_below)
       few = usual + likely.filter(view => (view.pitch < 0.0) == is_below)
-      var rounds: List<(Size, List<Camera>)> = [(1, copy usual), (1, copy many), (main_perch_count, many)]
+      var rounds: List<(Size, List<Camera>)> = [
+        (1, copy usual),
+        (1, copy many),
+        (main_perch_count, many),
+      ]
       if subject is :hatching(_) {
         rounds.insert(2, (perch_count, few))
       } else {
@@ -93,16 +97,28 @@ fn clearest(
 }
 
 // Perches that are seen in one place count once, so a wall that's seen edge on comes late.
-fn fullest_first(lines: Sightlines, perches: [Perch], views: [Camera], margin: F64, approach: Approach) -> List<Camera> {
+fn fullest_first(
+  lines: Sightlines,
+  perches: [Perch],
+  views: [Camera],
+  margin: F64,
+  approach: Approach,
+) -> List<Camera> {
   counts = views.map(view => {
     lens = view.lens(Frame { width: 1, height: 1 })
     seen = perches.filter(perch => lines.shows(perch.place, lens, approach))
     Set.of(seen.map(perch => {
-      [lens.right, lens.up].map(axis => (perch.place.dot(axis) / margin / 2.0).floor().to_int_clamped())
+      [lens.right, lens.up].map(
+        axis => (perch.place.dot(axis) / margin / 2.0).floor().to_int_clamped()
+      )
     })).size
   })
 
-  List.filled_by(views.size, i => i).filter(i => counts[i] > 0).sorted_by(i => -counts[i]).map(i => views[i])
+  List
+    .filled_by(views.size, i => i)
+    .filter(i => counts[i] > 0)
+    .sorted_by(i => -counts[i])
+    .map(i => views[i])
 }
 
 // For a hole it's an eighth of a square's side, or a quarter of a long strip's width. Anything else

@@ -37,8 +37,8 @@ pub fn Facet.new(face: Size, points: [Size; 3], corners: [Position; 3]) -> Facet
 pub fn Facet.triangle(self) -> Triangle { (@corners[0], @corners[1], @corners[2]) }
 
 // Returns whether each facet meets another, leaving out the pairs that `is_harmless` vouches for.
-// They're split into groups by their own planes and
-// edges, since a tree of boxes couldn't part the long, thin triangles of a spire.
+// They're split into groups by their own planes and edges, since a tree of boxes couldn't part the
+// long, thin triangles of a spire.
 pub fn find_contacts(facets: [Facet], is_harmless: fn(Facet, Facet) -> Bool) -> List<Bool> {
   var is_met = List.filled(facets.size, false)
   var pending: List<List<Int>> = [List.filled_by(facets.size, i => i)]
