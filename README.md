@@ -2,8 +2,9 @@
 
 A web page that finds out why a building in a city model has no volume. Drop in its OBJ or OFF file,
 and the page takes it apart into shells, traces the rim of each hole, and lists seams of duplicate
-points, reversed faces and overused edges. Every defect is linked to its lines in the file. There's
-no server, and the file stays on your device.
+points, reversed faces, overused edges, faces that cut through each other and shells that overlap.
+Every defect is linked to its lines in the file. There's no server, and the file stays on your
+device.
 
 It's written in Stet, whose pages are experimental. It has been tried only in Chromium.
 
@@ -66,15 +67,19 @@ Everything else is only tested:
 - finding all the nearby points, since rule 7 would hold if none were found;
 - finding the defects, and finding none in a sound building: tracing rims, telling seams from gaps,
   which faces are reversed and which shells are hollows;
+- finding faces that cut through each other and shells that overlap, and letting those that only
+  touch pass. Rule 4 denies a total once one is listed, but would hold if none were found;
 - that a picked defect is shown from outside, and that picking a hole that's in view never hides it;
 - each defect's lines, the drawing, and that the page shows the findings that its switch and its
   distance ask for.
 
 Shells, nearby points and bad edges are compared with slow, plain versions on generated meshes.
 Buildings are carved at random from a block of rooms, damaged, and written as files, and their
-verdicts, volumes and lines are checked by counting rooms, as is whether a box lies inside one. The
-page's figures are compared with answers that were worked out by hand. Defects are picked in generated
-buildings, and judged by the pixels that are painted.
+verdicts, volumes and lines are checked by counting rooms, as is whether a box lies inside one and
+whether two overlap. Shells that cut through themselves are grown from rooms, roofs and outlines.
+Both kinds are also turned every way and rounded to the millimeter on the map. The page's figures
+are compared with answers that were worked out by hand. Defects are picked in generated buildings,
+and judged by the pixels that are painted.
 
 ## Decisions
 
@@ -94,8 +99,8 @@ buildings, and judged by the pixels that are painted.
 - A file is refused if its points seem to carry their own numbers: it has three or more point lines,
   each has just four numbers, and the first numbers count up by one from 0 or 1. Otherwise whatever
   follows a point's three coordinates is taken for a weight or a color.
-- OBJ lines that bound nothing are passed over: textures, normals, materials, loose lines and points,
-  and hints such as `lod` and `bevel`. Curved surfaces and unknown words are lines left out.
+- OBJ lines that bound nothing are passed over: textures, normals, materials, loose lines and
+  points, and hints such as `lod` and `bevel`. Curved surfaces and unknown words are lines left out.
 - A `#` begins a comment unless it follows a dot, so `1.#QNAN` isn't read as 1. A defect is linked to
   every line of a point or a face that goes on after a backslash.
 - Faces that touch only at a corner are in different shells. Parts that share an edge are one shell,
@@ -119,13 +124,17 @@ buildings, and judged by the pixels that are painted.
   that shell's faces, or if an edge goes right through one. If two near copies each stick out and no
   face reaches in, all their faces are linked.
 - Hollows that only touch, but would leave a total of zero or less, are **More hollow than solid**.
-- **Faces cut through each other** where a shell that has a volume passes through itself, or a face's
-  own edges cross. The faces that cross are linked, and the shell's figure is marked as not to be
-  trusted. It has passed through itself if some space is wrapped twice or the wrong way round and
-  has room for a ball 2 mm across, or if an edge goes over 2 mm through a face. So a blade or a tip
-  that's thinner than 2 mm can be missed, but only if it has corners just where it goes through.
+- **Faces cut through each other** where a shell that has a volume passes through itself, or a
+  face's own edges cross. The faces that cross are linked, and the shell's figure is marked as not
+  to be trusted. It has passed through itself if some space is wrapped twice or the wrong way round
+  and has room for a ball 2 mm across, or if an edge goes over 2 mm through a face. So a blade or a
+  tip that's thinner than 2 mm can be missed, here or in another shell, but only if it has corners
+  just where it goes through.
 - Touching is no defect, nor is reaching through by 2 mm or less. Within a few millimeters of a
-  corner, up to 4 mm may pass as touching.
+  corner, up to 4 mm may pass as touching. So do two plates of 4 mm or less that lie in one plane.
+- Those two searches make a large sound file take up to about twice as long to open. Round or zigzag
+  walls with thousands of corners can take up to four times as long, and a floor that's written as a
+  fan of 10,000 slivers took 9 s.
 - **A warped face is judged as it's drawn,** which is as flat triangles between its corners. Warping
   is no defect, but those triangles can cut a face that a smooth one would miss, or the other way
   round. That can happen in a thin warped roof, or where two parts share a warped wall. Write such a
@@ -146,9 +155,10 @@ buildings, and judged by the pixels that are painted.
 
 ## The code
 
-In site/src, reading/ parses files, rules/ has edges, shells, volumes and nesting, defects/ finds
-what's wrong, wording/ puts it into words, and drawing/ is a small depth-buffer renderer. None of
-those has a var or a view. The state is in the files at the top, and the views are in views/.
+In site/src, reading/ parses files, rules/ has edges, shells, volumes, nesting and crossings,
+defects/ finds what's wrong, wording/ puts it into words, and drawing/ is a small depth-buffer
+renderer. None of those has a var or a view. The state is in the files at the top, and the views are
+in views/.
 
 The page uses Stet's look, panes, data table, gestures, zoom buttons, uploads, icons, menus, tabs,
 dialog and shortcuts. It leaves these:
