@@ -28,3 +28,10 @@ test "the guide opens from its button or its key" {
   tab.press("?")
   expect tab.is_visible("How to read this page")
 }
+
+test "the guide explains faces that cut through each other, and shells that overlap" {
+  tab = open_tab("/")
+  tab.click("Guide")
+  expect tab.texts(css(".guide p strong")) == ["Faces cut through each other", "Shells overlap"]
+  expect tab.has_text(css(".guide"), "reaching through by 2 mm or less")
+}
