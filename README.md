@@ -24,6 +24,38 @@ It's written in Stet, whose pages are experimental. It has been tried only in Ch
 - **Treat nearby points as one** shows what would be left if the seams were joined.
 - **Save report** writes the findings and their lines as text. **Guide** has the colors and keys.
 
+## Mending
+
+**Mend** proposes a mended copy to check and save. It takes these steps in order, each on the last
+one's result, and other defects stay.
+
+1. **Remove the faces that you strike out,** which may be face lines that couldn't be read.
+2. **Join nearby points,** only if that switch is on. Faces name the stand-ins, and those that
+   shrink away go.
+3. **Remove repeats.** Of faces with the same ring of point numbers, either way round, the first is
+   kept. That goes too if each of its edges still has three faces, as with a party wall.
+4. **Close cracks,** by adding the missing corners to the face with the longer edge.
+5. **Fill each hole that's flat to within 2 mm,** using only its rims' points. A single rim gets one
+   face, and courtyards stay open. A hole is left, with the reason, if its rim is bent, crosses
+   itself or is broken by a seam, or while any line is left out. You can untick a fill.
+6. **Turn reversed faces and inside-out shells,** only in shells that are now closed. Hollows stay
+   hollows.
+
+The copy has the source's format, and `chapel.obj` is saved as `chapel-mended.obj`.
+
+- Every line that needn't change is kept byte for byte, with its ending. Unused points stay.
+- A removed face's lines are deleted. New faces go after the last face, or later if their points
+  come later, with the file's line endings. OFF's count of faces is corrected.
+- A changed face keeps its place, comment and color. Its corners keep their texture and normal
+  numbers, unless it gains a corner, when they all lose them.
+
+These must always hold:
+
+- The verdict, total and defects shown for the copy are just what you get on opening the saved
+  file, at the same distance with joining off.
+- Mending never adds, moves, removes or renumbers a point, and never alters the source.
+- A watertight file, with joining off and nothing struck out, has nothing to mend.
+
 ## The rules, and what's proved
 
 These are proved for every mesh, starting from the faces that were read from the file.
