@@ -33,7 +33,7 @@ pub view NearbyPoints() {
         "{inspection.findings.merged_count.with_noun("point counts", "points count")} as another, "
         "for this check only. The file isn't changed."
       } else {
-        "For now, the distance only tells seams from gaps."
+        "Because the switch is off, the distance only tells seams from gaps."
       }
     </small>
   </div>

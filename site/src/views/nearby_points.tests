@@ -70,3 +70,9 @@ test "a sliver that joining shrinks to nothing is noted, and is in no shell" {
   choose_defect(tab, "1 face too small to keep")
   expect marked_lines(tab) == "16"
 }
+
+test "the hint says that it's the switch that limits what the distance does" {
+  tab = open_tab("/")
+  expect tab.texts(css(".nearby small"))
+    == ["Because the switch is off, the distance only tells seams from gaps."]
+}
