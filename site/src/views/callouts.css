@@ -1,5 +1,6 @@
 .callouts, svg { position: absolute; inset: 0; width: 100%; height: 100%; pointer-events: none }
 line { stroke: #6485a8; stroke-width: 1.5; stroke-linecap: round }
+path { stroke: white; stroke-width: 1.5 }
 circle { fill: white; stroke: #0e2238; stroke-width: 2 }
 
 text {
@@ -8,6 +9,8 @@ text {
   stroke-width: 5;
   stroke-linejoin: round;
   paint-order: stroke;
+  text-anchor: middle;
+  dominant-baseline: central;
   font: 700 12px var(--font-sans);
 }
 

@@ -1,6 +1,7 @@
 // What's written on the drawing: each defect's number, and the numbers of the chosen points.
 import ../drawing/aiming { pin_place }
 import ../drawing/camera { Spot }
+import ../drawing/lettering { PointLabel, place_labels }
 import ../inspection
 import ../viewpoint
 import ./pin { Pin }
@@ -14,7 +15,6 @@ const pin_room = 25.0
 const point_room = 14.0
 
 data Flag { key index: Size, foot: Spot, head: Spot, is_hidden: Bool }
-data PointLabel { spot: Spot, numbers: Text }
 
 pub view Callouts() {
   live places = pinned_defects().filter_map(index => {
@@ -23,15 +23,16 @@ pub view Callouts() {
   })
 
   live flags = plant_flags(@places.map(((index, place)) => (index, viewpoint.lens.project(place))))
+  live labels = place_labels(label_points(), @flags.map(flag => flag.head), viewpoint.frame)
 
   <div class="callouts">
     <svg aria-hidden="true">
       for flag in @flags {
         <line x1={flag.foot.x} y1={flag.foot.y} x2={flag.head.x} y2={flag.head.y}/>
       }
-      for i, label in label_points() key i {
+      for i, label in @labels key i {
+        <path d="M{label.spot.x} {label.spot.y}L{label.edge.x} {label.edge.y}"/>
         <circle cx={label.spot.x} cy={label.spot.y} r="4"/>
-        <text x={label.spot.x + 8.0} y={label.spot.y + 16.0}>{label.numbers}</text>
       }
     </svg>
     for flag in @flags {
@@ -45,6 +46,12 @@ pub view Callouts() {
         <Pin index={flag.index} origin={:drawing} tabindex="-1"/>
       </span>
     }
+    // A number that has found no room is written over the pins.
+    <svg aria-hidden="true">
+      for i, label in @labels key i {
+        <text x={label.middle.x} y={label.middle.y}>{label.numbers}</text>
+      }
+    </svg>
   </div>
 }
 

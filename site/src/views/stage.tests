@@ -222,3 +222,26 @@ test "a seam in a courtyard is shown when it's picked, with its pin unfaded" {
   expect tab.texts(css(".flag:not(.behind) .pin")) == ["1"]
   expect tab.attribute(css(".faulty-edges.family-seam .in-front"), "d")?.starts_with("M") == true
 }
+
+// Whether a point's number is clear of a pin or of another number.
+fn are_apart(tab: BrowserTab, one: Str, other: Str) -> Bool {
+  a = tab.bounding_box(css(".callouts text", text: one))
+  b = tab.bounding_box(
+    css(if other.starts_with("#") { ".callouts text" } else { ".flag" }, text: other)
+  )
+  a.x + a.width <= b.x or b.x + b.width <= a.x or a.y + a.height <= b.y or b.y + b.height <= a.y
+}
+
+test "no pin or other number covers the numbers of the chapel's picked hole" {
+  set_time_limit(120s)
+  tab = open_tab("/")
+  (width, height) = each((1280, 800), (1920, 1080), (390, 800), (360, 640))
+  tab.resize(width, height)
+  choose_defect(tab, "Hole")
+  numbers = tab.texts(css(".callouts text"))
+  expect numbers == ["#13", "#15", "#26", "#28"]
+  for number in numbers {
+    for pin in 1..=5 { expect are_apart(tab, number, "{pin}") }
+    for other in numbers { expect other == number or are_apart(tab, number, other) }
+  }
+}
