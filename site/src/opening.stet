@@ -38,8 +38,7 @@ pub action open_files(files: List<File>) {
     return
   }
 
-  // Older exporters write names and comments in other encodings, which does the mesh no harm.
-  show(Source.read(name, bytes.utf8_lossy())) catch refusal {
+  show(Source.read(name, bytes)) catch refusal {
     @problem = "{name} {refusal_text(refusal)}"
   }
 }

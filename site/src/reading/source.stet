@@ -6,16 +6,23 @@ import ./off { WrongCounts, is_off, read_off }
 import ./statements { Statement, are_the_lines_of, split_lines, split_statements }
 
 // Other files can't write these fields, and nothing here does, so a source is never altered.
-pub type Source { pub readonly name: Text, pub readonly lines: List<Text>, pub readonly mesh: Mesh }
+pub type Source {
+  pub readonly name: Text,
+  pub readonly bytes: List<u8>,
+  pub readonly lines: List<Text>,
+  pub readonly mesh: Mesh,
+}
 
 pub type Refusal = not_a_mesh | wrong_counts | numbered_points | no_faces(first_skipped: Skipped?)
 
-pub fn Source.read(name: Str, text: Str) -> Source {
+pub fn Source.read(name: Str, bytes: [u8]) -> Source {
   claim if succeeds {
-    are_the_lines_of(text, result.lines) and result.mesh.faces.size > 0
+    are_the_lines_of(bytes.utf8_lossy(), result.lines) and result.mesh.faces.size > 0
   }
+  claim if succeeds { result.name == name and result.bytes == bytes }
 
-  lines = split_lines(text)
+  // Older exporters write names and comments in other encodings, which does the mesh no harm.
+  lines = split_lines(bytes.utf8_lossy())
   statements = split_statements(lines)
   var mesh = read_mesh(statements) catch e {
     match e {
@@ -32,7 +39,7 @@ pub fn Source.read(name: Str, text: Str) -> Source {
     }
   }
 
-  Source { name, lines, mesh }
+  Source { name, bytes, lines, mesh }
 }
 
 fn read_mesh(statements: [Statement]) -> Mesh {

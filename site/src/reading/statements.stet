@@ -1,7 +1,7 @@
 // Splits a file into lines, and its lines into words.
 part proofs/statements
 
-const byte_order_mark = "\u{feff}"
+pub const byte_order_mark = "\u{feff}"
 
 pub data Statement { line: Int, last_line: Int, words: List<Text> } where words.size > 0
 
