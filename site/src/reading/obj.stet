@@ -34,7 +34,7 @@ pub fn read_obj(statements: [Statement]) -> Mesh {
 
 // A corner such as "7/2/5" names its point first. A negative number counts back from the last
 // point.
-fn parse_corners(words: [Text], next_number: Int) -> List<Int> {
+pub fn parse_corners(words: [Text], next_number: Int) -> List<Int> {
   var numbers = List<Int>()
   for word in words {
     number = word.cut('/').0.to_int() else fail Reason.bad_corner(word)

@@ -59,13 +59,15 @@ pub fn split_statements(lines: [Text]) -> List<Statement> {
   statements
 }
 
+fn without_comment(line: Str) -> Str { line.first_bytes(comment_start(line)) }
+
 // A # that follows a dot is part of its word, since Windows writes a missing number as 1.#QNAN.
-fn without_comment(line: Str) -> Str {
-  for at, byte in line.bytes {
-    if byte == '#' and (at == 0 or line[at - 1] != '.') { return line.first_bytes(at) }
+pub fn comment_start(line: [u8]) -> Size {
+  for at, byte in line {
+    if byte == '#' and (at == 0 or line[at - 1] != '.') { return at }
   }
 
-  line
+  line.size
 }
 
 expect split_lines("\u{feff}a\r\nb\rc\n\nd\n") == ["a", "b", "c", "", "d"]

@@ -17,6 +17,8 @@ pub type Reason =
   | too_few_corners
   | unknown_statement
 
+pub fn Reason.is_about_a_face(self) -> Bool { self is not :bad_coordinates | :unknown_statement }
+
 // A line that couldn't be used. It's reported, since it may have been part of the building.
 pub data Skipped { line: Int, reason: Reason }
 
@@ -38,6 +40,13 @@ pub fn Mesh.lines_of(self, points: [Size], faces: [Size]) -> List<Int> {
 
 // A line, and any that it goes on in.
 pub fn Mesh.lines_from(self, first: Int) -> List<Int> {
-  last = @last_lines.get(first) else first
-  List.filled_by(last - first + 1, i => first + i)
+  List.filled_by(@last_line(first) - first + 1, i => first + i)
+}
+
+pub fn Mesh.last_line(self, first: Int) -> Int { @last_lines.get(first) else first }
+
+// The first line of each face, whether or not it could be read, in order.
+pub fn Mesh.face_lines(self) -> List<Int> {
+  unread = @skipped.filter(skipped => skipped.reason.is_about_a_face())
+  (@faces.map(face => face.line) + unread.map(skipped => skipped.line)).sorted()
 }
