@@ -38,9 +38,7 @@ pub action open_files(files: List<File>) {
     return
   }
 
-  show(Source.read(name, bytes)) catch refusal {
-    @problem = "{name} {refusal_text(refusal)}"
-  }
+  show(Source.read(name, bytes)) catch refusal { @problem = "{name} {refusal_text(refusal)}" }
 }
 
 pub fn dismiss_problem() { @problem = none }

@@ -57,6 +57,7 @@ pub fn place_labels(labels: [PointLabel], pins: [Spot], frame: Frame) -> List<Le
       lost = offer.area_outside(frame) + taken.sum(other => offer.area_shared_with(other))
       lost.round().to_int_clamped()
     }) else panic("there are bearings")
+
     middle = Spot { ..edge, x: room.x, y: room.y }
     placed.push(Lettering { numbers: label.numbers, spot: label.spot, edge, middle })
     taken.push(room)

@@ -4,6 +4,8 @@ import ../reading/source { Source }
 import ../rules/mesh { Mesh }
 import ../writing/revision { Revision, Written, write_revision }
 import ./change { Change, Choices }
+import ./joining { join_points }
+import ./repeats { remove_repeats }
 import ./striking { strike_out }
 
 pub type Mark = kept | changed | new
@@ -29,16 +31,24 @@ pub type Mend {
 }
 
 // `reach` is how near two points have to be to count as duplicates.
-pub fn Mend.new(opened: Source, reach: F64, choices: Choices) -> Mend {
+pub fn Mend.new(opened: Source, reach: F64, is_joining: Bool, choices: Choices) -> Mend {
   var revision = Revision(opened.mesh)
-  changes = take_steps(edit revision, choices)
+  changes = take_steps(edit revision, reach, is_joining, choices)
   written = write_revision(opened, revision)
   differs = written.spliced.bytes != opened.bytes
   Mend { changes, proposal: read_back(opened, revision, written, reach), differs }
 }
 
-fn take_steps(edit revision: Revision, choices: Choices) -> List<Change> {
-  strike_out(edit revision, choices.struck)
+fn take_steps(
+  edit revision: Revision,
+  reach: F64,
+  is_joining: Bool,
+  choices: Choices,
+) -> List<Change> {
+  var changes = strike_out(edit revision, choices.struck)
+  if is_joining { changes.extend(join_points(edit revision, reach)) }
+  changes.extend(remove_repeats(edit revision.mesh))
+  changes
 }
 
 fn read_back(opened: Source, revision: Revision, written: Written, reach: F64) -> Proposal {
@@ -53,7 +63,11 @@ fn read_back(opened: Source, revision: Revision, written: Written, reach: F64) -
   for place, face in written.faces {
     places[face] = place
     marks.push(match opened.mesh.faces.get(face) {
-      some(before) => if before.corners == file.mesh.faces[place].corners { :kept } else { :changed }
+      some(before) => if before.corners == file.mesh.faces[place].corners {
+        :kept
+      } else {
+        :changed
+      }
       none => :new
     })
   }

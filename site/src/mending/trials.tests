@@ -1,18 +1,20 @@
 // Mends a file for a test, and says what came of it.
 import ../reading/source { Source }
+import ../rules/mesh { Position }
+import ../samples/files { hall }
 import ./change { Choices }
 import ./mend { Mend }
 
 // `deeds` has each change's name and lines.
 pub data Trial { deeds: List<Text>, text: Text, differs: Bool }
 
-pub fn mend_of(bytes: [u8], struck: [Int] = []) -> Mend {
+pub fn mend_of(bytes: [u8], struck: [Int] = [], is_joining: Bool = false) -> Mend {
   opened = Source.read("test", bytes) catch _ { panic("the file was refused") }
-  Mend(opened, 0.001, Choices { struck: Set.of(struck) })
+  Mend(opened, 0.001, is_joining, Choices { struck: Set.of(struck) })
 }
 
-pub fn trial(bytes: [u8], struck: [Int] = []) -> Trial {
-  made = mend_of(bytes, struck: struck)
+pub fn trial(bytes: [u8], struck: [Int] = [], is_joining: Bool = false) -> Trial {
+  made = mend_of(bytes, struck: struck, is_joining: is_joining)
   :ready(mended) = made.proposal else panic("there's no copy")
   Trial {
     deeds: made.changes.map(change => {
@@ -21,4 +23,28 @@ pub fn trial(bytes: [u8], struck: [Int] = []) -> Trial {
     text: mended.file.bytes.utf8_lossy(),
     differs: made.differs,
   }
+}
+
+// The hall with a line replaced, or deleted if there's no text.
+pub fn hall_with(edits: [(Int, Str)]) -> Text {
+  var lines = hall.lines().map(line => Text(line))
+  for (line, text) in edits { lines[line - 1] = text }
+  lines.filter(line => not line.is_empty()).join("\n")
+}
+
+// A box that's written as the hall is, after this many points.
+pub fn box_after(point_count: Int, low: Position, high: Position, is_hollow: Bool = false) -> Text {
+  points = [low.z, high.z].flat_map(z => {
+    [(low.x, low.y), (high.x, low.y), (high.x, high.y), (low.x, high.y)].map(
+      ((x, y)) => "v {x} {y} {z}"
+    )
+  })
+
+  faces = hall.lines()[8..].map(line => {
+    var numbers = line.words().list()[1..].map(word => "{(word.to_int() else 0) + point_count}")
+    if is_hollow { numbers.reverse() }
+    "f {numbers.join(" ")}"
+  })
+
+  (points + faces).join("\n")
 }

@@ -19,6 +19,7 @@ pub fn Source.read(name: Str, bytes: [u8]) -> Source {
   claim if succeeds {
     are_the_lines_of(bytes.utf8_lossy(), result.lines) and result.mesh.faces.size > 0
   }
+
   claim if succeeds { result.name == name and result.bytes == bytes }
 
   // Older exporters write names and comments in other encodings, which does the mesh no harm.
