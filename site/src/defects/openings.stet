@@ -12,7 +12,7 @@ import ./defect { Defect, Kind, ascending }
 
 // Files round their coordinates, so a point that's meant to lie on an edge may miss it by this
 // much.
-const crack_width = 0.001
+pub const crack_width = 0.001
 
 // This is the longest distance that the page offers to join points over.
 const longest_reach = 0.1

@@ -1,0 +1,47 @@
+import ../rules/boxes { Turn, add_point, at, box, moved, surveyed }
+import ../samples/files { file_of, hall, outcome }
+import ./trials { hall_with, trial }
+
+test "the face with the longer edge gains the corners, in order, and loses its textures" {
+  text = hall_with([(10, "f 1/1 2/2 6/3 5/4 # south"), (14, "v 7 0 6\nv 3 0 6\nf 5 10 9 6 7 8")])
+  mended = trial(text)
+  expect mended.deeds == ["crack: 10 14 15"]
+  expect mended.text == text.replace("f 1/1 2/2 6/3 5/4", "f 1 2 6 9 10 5")
+  expect outcome(mended.text) == ["Watertight", "480 m³"]
+}
+
+test "a corner that's 1.8 mm off the edge is still added" {
+  text = hall_with([(14, "v 0.3 0.0018 6\nf 5 9 6 7 8")])
+  expect outcome(text)[1].starts_with("Crack") and outcome(trial(text).text)[0] == "Watertight"
+}
+
+expect not trial("{hall}\nv 20 0 0\nv 21 0 0\nv 22 0 0\nf 9 10 11").differs
+
+test "a crack that has a seam in it is left as just the seam" {
+  text = hall_with([(14, "v 5 0 6\nv 10 0 6\nf 5 9 10 7 8")])
+  expect outcome(trial(text).text)[1..].map(said => said.cut(':').0) == ["Seam of duplicate points"]
+}
+
+type Wall = Size where 2 <= it <= 4
+type Tenths = Int where 1 <= it <= 9
+
+test "corners that the floor or three walls have along the ground leave cracks, which all close" (
+  extras: List<(Wall, Tenths, Bool)>,
+  turn: Turn,
+) {
+  var mesh = box(), places = Set<(Size, Int)>()
+  for (wall, tenths, is_floors) in extras.sorted_by(extra => extra.1) {
+    if places.has((wall, tenths)) { continue }
+    places.add((wall, tenths))
+    (from, to) = (wall - 2, wall - 1)
+    point = mesh.points.size
+    add_point(edit mesh, mesh.position(from).mix(mesh.position(to), F64(tenths) / 10.0))
+    edit corners = mesh.faces[if is_floors { 0 } else { wall }].corners
+    end = corners.find(to) else panic("the face has that corner")
+    corners.insert(if is_floors { end + 1 } else { end }, point)
+  }
+
+  mended = trial(file_of(moved(mesh, place => surveyed(place, turn))))
+  expect mended.deeds.all(deed => deed.starts_with("crack"))
+  expect outcome(mended.text)[0] == "Watertight"
+}
