@@ -1,8 +1,10 @@
 // What the person chooses in Mend, and what it does for them.
 import ../rules/mesh { Mesh }
+import ../rules/sides { Side }
 
-// `struck` has the first line of each face that's struck out.
-pub data Choices { struck: Set<Int> = Set() }
+// `struck` has the first line of each face that's struck out. A fill that's `unticked` is known by
+// its rims' points, which stay the same while other choices come and go.
+pub data Choices { struck: Set<Int> = Set(), unticked: Set<List<Size>> = Set() }
 
 pub type Deed =
   | struck
@@ -11,9 +13,22 @@ pub type Deed =
   | repeat
   | party_wall
   | crack(length: F64)
+  | fill(area: F64, face_count: Int)
+  | unticked(area: F64)
+  | left_open(Obstacle)
 
-// `faces` and `points` are indexes into the revision's mesh, and `lines` are the source's.
-pub data Change { deed: Deed, lines: List<Int>, faces: List<Size> = [], points: List<Size> = [] }
+// Why a hole can't be filled.
+pub type Obstacle = line_left_out | seam | crossing | bend
+
+// `faces` and `points` are indexes into the revision's mesh, and `lines` are the source's. A hole
+// that stays open has its rims in `sides`.
+pub data Change {
+  deed: Deed,
+  lines: List<Int>,
+  faces: List<Size> = [],
+  points: List<Size> = [],
+  sides: List<Side> = [],
+}
 
 pub fn Change.to(mesh: Mesh, take deed: Deed, faces: [Size], points: [Size] = []) -> Change {
   Change { deed, lines: mesh.lines_of(points, faces), faces, points }

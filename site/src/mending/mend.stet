@@ -1,14 +1,11 @@
 // Proposes a mended copy of a file. What's said of the copy comes from reading its bytes afresh.
-import ../defects/defect { Defect }
-import ../defects/openings { Openings }
 import ../defects/report { Report }
 import ../reading/source { Source }
 import ../rules/mesh { Mesh }
-import ../rules/surface { Surface }
-import ../rules/twins { find_stand_ins }
 import ../writing/revision { Revision, Written, write_revision }
 import ./change { Change, Choices }
 import ./cracks { close_cracks }
+import ./filling { Gaps, fill_holes }
 import ./joining { join_points }
 import ./repeats { remove_repeats }
 import ./striking { strike_out }
@@ -53,15 +50,10 @@ fn take_steps(
   var changes = strike_out(edit revision, choices.struck)
   if is_joining { changes.extend(join_points(edit revision, reach)) }
   changes.extend(remove_repeats(edit revision.mesh))
-  gaps = find_gaps(revision.mesh, reach)
-  changes.extend(close_cracks(edit revision.mesh, gaps))
-  changes
-}
-
-fn find_gaps(mesh: Mesh, reach: F64) -> List<Defect> {
-  surface = Surface(mesh.faces.map(face => face.corners))
-  stand_ins = find_stand_ins(mesh, reach)
-  Openings(mesh, surface, stand_ins).real_gaps()
+  var gaps = Gaps(revision.mesh, reach)
+  cracks = close_cracks(edit revision.mesh, gaps.found)
+  if not cracks.is_empty() { gaps = Gaps(revision.mesh, reach) }
+  changes + cracks + fill_holes(edit revision.mesh, gaps, choices.unticked)
 }
 
 fn read_back(opened: Source, revision: Revision, written: Written, reach: F64) -> Proposal {

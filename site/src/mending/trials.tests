@@ -2,7 +2,8 @@
 import ../reading/source { Source }
 import ../rules/mesh { Position }
 import ../samples/files { hall }
-import ./change { Choices }
+import ../wording/measures { area_text }
+import ./change { Choices, Deed }
 import ./mend { Mend }
 
 // `deeds` has each change's name and lines.
@@ -18,10 +19,18 @@ pub fn trial(bytes: [u8], struck: [Int] = [], is_joining: Bool = false) -> Trial
   :ready(mended) = made.proposal else panic("there's no copy")
   Trial {
     deeds: made.changes.map(change => {
-      "{change.deed.name}: {change.lines.map(line => "{line}").join(" ")}"
+      "{name_of(change.deed)}: {change.lines.map(line => "{line}").join(" ")}"
     }),
     text: mended.file.bytes.utf8_lossy(),
     differs: made.differs,
+  }
+}
+
+fn name_of(deed: Deed) -> Text {
+  match deed {
+    :fill(area, _) => "fill of {area_text(area)}"
+    :left_open(obstacle) => "left for {obstacle.name}"
+    else => deed.name
   }
 }
 

@@ -169,7 +169,7 @@ fn Tangle.is_wrong(self, spot: Position) -> Bool {
   true
 }
 
-fn has_crossing_sides(corners: [Position]) -> Bool {
+pub fn has_crossing_sides(corners: [Position]) -> Bool {
   count = corners.size
   var tree: bvh.Tree? = none, near = List.filled_by(count, i => i)
   if count > most_sides_unsorted {

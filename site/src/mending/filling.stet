@@ -1,0 +1,105 @@
+// Mend's fifth step, which fills the holes that are flat.
+import extra/space/shapes { closest_point_on_segment }
+import ../defects/defect { Defect }
+import ../defects/openings { Openings }
+import ../rules/crossings { has_crossing_sides }
+import ../rules/geometry { area_vector, is_flat, touching_distance }
+import ../rules/mesh { Face, Mesh, Position }
+import ../rules/model { polygon }
+import ../rules/sides { Ring, Side }
+import ../rules/surface { Surface }
+import ../rules/triangles { sides_of_triangle, triangulate }
+import ../rules/twins { find_stand_ins }
+import ./change { Change, Obstacle }
+
+// A mesh's holes, cracks, free edges and loose sheets.
+pub data Gaps { surface: Surface, found: List<Defect> }
+
+pub fn Gaps.new(mesh: Mesh, reach: F64) -> Gaps {
+  surface = Surface(mesh.faces.map(face => face.corners))
+  stand_ins = find_stand_ins(mesh, reach)
+  found = Openings(mesh, surface, stand_ins).real_gaps()
+  Gaps { surface, found }
+}
+
+// Each hole is listed, whether or not it's filled.
+pub fn fill_holes(edit mesh: Mesh, gaps: Gaps, unticked: Set<List<Size>>) -> List<Change> {
+  var changes = List<Change>()
+  for hole in gaps.found {
+    :hole(area, _) = hole.kind else continue
+    (lines, points) = (hole.lines(mesh), hole.points)
+    rings = rings_to_fill(mesh, gaps.surface, hole) catch obstacle {
+      changes.push(Change { deed: :left_open(obstacle), lines, points, sides: hole.sides })
+      continue
+    }
+
+    if unticked.has(points) {
+      changes.push(Change { deed: :unticked(area), lines, points, sides: hole.sides })
+      continue
+    }
+
+    faces = List.filled_by(rings.size, i => Size(mesh.faces.size + i))
+    for ring in rings {
+      mesh.faces.push(Face { corners: from_lowest(ring), line: 0 })
+    }
+
+    changes.push(Change { deed: :fill(area, faces.size), lines, faces, points })
+  }
+
+  changes
+}
+
+fn rings_to_fill(mesh: Mesh, surface: Surface, hole: Defect) -> List<Ring> {
+  // The line may be the very face that's missing.
+  if not mesh.skipped.is_empty() { fail Obstacle.line_left_out }
+  rim = hole.outer_rim()
+  if not is_unbroken(rim) { fail Obstacle.seam }
+  corners = polygon(mesh, rim)
+  if has_crossing_sides(corners) { fail Obstacle.crossing }
+  if not (is_flat(corners, touching_distance) or is_straight(corners)) { fail Obstacle.bend }
+  if folds_over(corners) { fail Obstacle.crossing }
+  ring = rim.map(side => side.from)
+  [if runs_with_its_faces(mesh, surface, rim) { ring.reversed() } else { ring }]
+}
+
+fn is_unbroken(rim: [Side]) -> Bool {
+  every i, side in rim { side.to == rim[(i + 1) % rim.size].from }
+}
+
+// Such a rim is flat, though it has no one plane.
+fn is_straight(corners: [Position]) -> Bool {
+  one_end = furthest_from(corners[0], corners)
+  other_end = furthest_from(one_end, corners)
+  corners.all(corner => {
+    (closest_point_on_segment(corner, one_end, other_end) - corner).length() <= touching_distance
+  })
+}
+
+fn furthest_from(start: Position, corners: [Position]) -> Position {
+  corners.max_by(corner => (corner - start).length().ordered_bits()) else start
+}
+
+// A flat ring can cross itself just at a corner, where no two of its sides go through each other.
+// Some of it then faces backward.
+fn folds_over(corners: [Position]) -> Bool {
+  normal = area_vector(corners).normalize_or_zero()
+  triangulate(corners).any(((a, b, c)) => {
+    longest = sides_of_triangle((a, b, c)).map(((from, to)) => (to - from).length()).max() else 0.0
+    (b - a).cross(c - a).dot(normal) < -touching_distance * longest
+  })
+}
+
+// Some of the faces round a rim may be reversed, so the greater length decides.
+fn runs_with_its_faces(mesh: Mesh, surface: Surface, rim: [Side]) -> Bool {
+  lead = rim.sum(side => {
+    length = mesh.distance(side.from, side.to)
+    if surface.along(side)[0].from == side.from { length } else { -length }
+  })
+
+  lead >= 0.0
+}
+
+fn from_lowest(ring: [Size]) -> Ring {
+  start = ring.find(ring.min() else panic("a ring has a corner")) else panic("it was just found")
+  ring[start..] + ring[..start]
+}
