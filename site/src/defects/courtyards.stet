@@ -14,24 +14,35 @@ import ./defect { Defect }
 data Loop { gap: Size, area: F64, length: F64, corners: List<Position>, bounds: Bounds<F64> }
 
 // `pieces` says which piece of the surface each gap is in. A hole takes the place of its outer rim.
+// `can_part` says whether a face counts if it's between the rims of a piece.
 pub fn join_courtyards(
   mesh: Mesh,
   surface: Surface,
   gaps: [Defect],
   pieces: [Size],
+  can_part: fn(Size, Size) -> Bool,
 ) -> List<Defect> {
   loops = largest_first(mesh, gaps)
   inner_loops = find_inner_loops(loops, pieces)
   if inner_loops.all(inner => inner.is_empty()) { return gaps }
 
-  faces = Screen(surface.faces.flat_map(outline => triangulate(polygon(mesh, outline))))
+  var triangles = List<Triangle>(), owners = List<Size>()
+  for face, outline in surface.faces {
+    triangles.extend(triangulate(polygon(mesh, outline)))
+    owners.grow_by(triangles.size - owners.size, face)
+  }
+
+  faces = Screen(triangles)
   var joined: List<Defect?> = gaps.map(gap => some(gap))
   for i, outer in loops {
     // A rim that's inside a courtyard bounds a gap of its own.
     if inner_loops[i].is_empty() or joined[outer.gap] is none { continue }
     yards = inner_loops[i].map(inner => loops[inner]).sorted_by(yard => yard.gap)
     area = outer.area - yards.sum(yard => yard.area)
-    if area <= 0.0 or has_face_between(outer, yards, faces) { continue }
+    if area <= 0.0 { continue }
+    near = faces.indexes_in(outer.bounds.expand(touching_distance))
+      .filter(index => can_part(owners[index], pieces[outer.gap]))
+    if has_face_between(outer, yards, near.map(index => faces.triangles[index])) { continue }
 
     rims = [gaps[outer.gap].sides] + yards.map(yard => gaps[yard.gap].sides)
     joined[outer.gap] =
@@ -88,7 +99,7 @@ fn covers(veil: Screen, triangle: Triangle) -> Bool {
 }
 
 // A face is between the rims if it lies in their plane there, or goes through it.
-fn has_face_between(outer: Loop, yards: [Loop], faces: Screen) -> Bool {
+fn has_face_between(outer: Loop, yards: [Loop], triangles: [Triangle]) -> Bool {
   (center, normal) = (middle(outer.corners), area_vector(outer.corners).normalize_or_zero())
   rim = onto_plane(outer.corners, center, normal)
   within = Screen(triangulate(rim))
@@ -97,8 +108,8 @@ fn has_face_between(outer: Loop, yards: [Loop], faces: Screen) -> Bool {
       + yards.flat_map(yard => triangulate(onto_plane(yard.corners, center, normal)))
   )
 
-  faces.indexes_in(outer.bounds.expand(touching_distance)).any(index => {
-    places = places_in_plane(faces.triangles[index], center, normal)
+  triangles.any(triangle => {
+    places = places_in_plane(triangle, center, normal)
     spot = middle(onto_plane(places, center, normal))
     not places.is_empty()
       and within.is_within(touching_distance, spot)

@@ -57,14 +57,16 @@ fn Openings.length(self, sides: [Side]) -> F64 {
 }
 
 // Each piece's rims are traced by themselves, so that none strays onto a piece that it only
-// touches.
-pub fn Openings.real_gaps(self) -> List<Defect> {
+// touches. If it `heeds_other_shells`, their faces too can keep a hole and its courtyards apart.
+pub fn Openings.real_gaps(self, heeds_other_shells: Bool = true) -> List<Defect> {
   var gaps_by_face = List.filled(@surface.faces.size, List<Side>())
   for side in @gaps { gaps_by_face[side.face].push(side) }
 
   var defects = List<Defect>(), pieces = List<Size>()
+  var piece_of = List.filled(@surface.faces.size, Size(0))
   links = @surface.neighbors() + @seam_neighbors
   for index, piece in connected_groups(@surface.face_indexes(), links) {
+    for face in piece { piece_of[face] = index }
     gaps = piece.flat_map(face => gaps_by_face[face])
     rims = trace_rims(gaps.map(side => @place(side)))
     for rim in rims {
@@ -80,7 +82,13 @@ pub fn Openings.real_gaps(self) -> List<Defect> {
     }
   }
 
-  join_courtyards(@mesh, @surface, defects, pieces)
+  join_courtyards(
+    @mesh,
+    @surface,
+    defects,
+    pieces,
+    (face, piece) => heeds_other_shells or piece_of[face] == piece,
+  )
 }
 
 fn Openings.in_rim_order(self, rim: Rim, gaps: [Side]) -> List<Side> {

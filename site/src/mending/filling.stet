@@ -10,6 +10,7 @@ import ../rules/sides { Ring, Side }
 import ../rules/surface { Surface }
 import ../rules/triangles { sides_of_triangle, triangulate }
 import ../rules/twins { find_stand_ins }
+import ./bridges { faces_between }
 import ./change { Change, Obstacle }
 
 // A mesh's holes, cracks, free edges and loose sheets.
@@ -18,7 +19,9 @@ pub data Gaps { surface: Surface, found: List<Defect> }
 pub fn Gaps.new(mesh: Mesh, reach: F64) -> Gaps {
   surface = Surface(mesh.faces.map(face => face.corners))
   stand_ins = find_stand_ins(mesh, reach)
-  found = Openings(mesh, surface, stand_ins).real_gaps()
+
+  // A courtyard has to stay open even if the block stands on another shell.
+  found = Openings(mesh, surface, stand_ins).real_gaps(heeds_other_shells: false)
   Gaps { surface, found }
 }
 
@@ -52,14 +55,35 @@ pub fn fill_holes(edit mesh: Mesh, gaps: Gaps, unticked: Set<List<Size>>) -> Lis
 fn rings_to_fill(mesh: Mesh, surface: Surface, hole: Defect) -> List<Ring> {
   // The line may be the very face that's missing.
   if not mesh.skipped.is_empty() { fail Obstacle.line_left_out }
-  rim = hole.outer_rim()
-  if not is_unbroken(rim) { fail Obstacle.seam }
+  (rim, yards) = (hole.outer_rim(), hole.yard_rims())
+  if not (is_unbroken(rim) and yards.all(yard => is_unbroken(yard))) { fail Obstacle.seam }
   corners = polygon(mesh, rim)
-  if has_crossing_sides(corners) { fail Obstacle.crossing }
+  if has_crossing_sides(corners) or yards.any(yard => has_crossing_sides(polygon(mesh, yard))) {
+    fail Obstacle.crossing
+  }
+
+  // A courtyard is only part of the hole if it's in the outer rim's plane.
   if not (is_flat(corners, touching_distance) or is_straight(corners)) { fail Obstacle.bend }
-  if folds_over(corners) { fail Obstacle.crossing }
-  ring = rim.map(side => side.from)
-  [if runs_with_its_faces(mesh, surface, rim) { ring.reversed() } else { ring }]
+  var outer = rim.map(side => side.from)
+  if runs_with_its_faces(mesh, surface, rim) { outer.reverse() }
+  rings = if yards.is_empty() {
+    List.filled(1, outer)
+  } else {
+    faces_between(mesh, outer, yards.map(yard => yard.map(side => side.from)))
+      else fail Obstacle.crossing
+  }
+
+  // Plain faces that all face forward, and have just these rims, can't cover a courtyard.
+  normal = area_vector(outer.map(point => mesh.position(point))).normalize_or_zero()
+  if not rings.all(ring => is_plain(mesh, ring, normal)) { fail Obstacle.crossing }
+  rings
+}
+
+fn is_plain(mesh: Mesh, ring: [Size], normal: Position) -> Bool {
+  corners = ring.map(point => mesh.position(point))
+  Set.of(ring).size == ring.size
+    and not has_crossing_sides(corners)
+    and not faces_backward(corners, normal)
 }
 
 fn is_unbroken(rim: [Side]) -> Bool {
@@ -81,8 +105,7 @@ fn furthest_from(start: Position, corners: [Position]) -> Position {
 
 // A flat ring can cross itself just at a corner, where no two of its sides go through each other.
 // Some of it then faces backward.
-fn folds_over(corners: [Position]) -> Bool {
-  normal = area_vector(corners).normalize_or_zero()
+fn faces_backward(corners: [Position], normal: Position) -> Bool {
   triangulate(corners).any(((a, b, c)) => {
     longest = sides_of_triangle((a, b, c)).map(((from, to)) => (to - from).length()).max() else 0.0
     (b - a).cross(c - a).dot(normal) < -touching_distance * longest

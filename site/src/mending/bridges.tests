@@ -1,0 +1,122 @@
+import ../rules/boxes {
+  Turn, add_box, add_face, add_point, at, courtyard_block, moved, surveyed, without,
+}
+import ../rules/geometry { total_area }
+import ../rules/screen { Screen }
+import ../rules/triangles { triangulate }
+import ../samples/files { file_of, outcome }
+import ./trials { mend_of, trial }
+
+// The new faces of a mesh's copy.
+fn new_faces(mesh: Mesh) -> List<List<Position>> {
+  :ready(mended) = mend_of(file_of(mesh)).proposal else panic("there's no copy")
+  mended.file.mesh.faces[mesh.faces.size..].map(
+    face => face.corners.map(point => mended.file.mesh.position(point))
+  )
+}
+
+fn covers(faces: [List<Position>], spot: Position) -> Bool {
+  Screen(faces.flat_map(face => triangulate(face))).is_within(0.01, spot)
+}
+
+test "a block with no floor gets one fill, which leaves its courtyard open" {
+  floorless = without(courtyard_block(), [12, 13, 14, 15])
+  mended = trial(file_of(floorless))
+  expect mended.deeds is [fill] and fill.starts_with("fill of 576 m²")
+  expect outcome(mended.text) == ["Watertight", "5,760 m³"]
+  faces = new_faces(floorless)
+  expect faces.size == 2 and total_area(faces) == 576.0 and not covers(faces, at(14, 14, 0))
+}
+
+test "a courtyard stays open though the block stands on a podium" {
+  var mesh = without(courtyard_block(), [12, 13, 14, 15])
+  add_box(edit mesh, at(2, 2, -3), at(26, 20, 3))
+  expect outcome(file_of(mesh)).count(said => said.starts_with("Hole")) == 2
+  expect total_area(new_faces(mesh)) == 576.0
+  expect outcome(trial(file_of(mesh)).text) == ["Watertight", "7,320 m³"]
+}
+
+type Inner = Int where 1 <= it <= 5
+type Yards = List<(Inner, Inner)> where it.size <= 14
+
+// A block of 7 by 7 plots, less its yards, which may touch at their corners. Each plot is 2 m by
+// 3 m and has a roof of its own, 4 m up, but no floor. Yards that touch share a point on the
+// ground.
+fn floorless_plots(built: [(Int, Int)]) -> Mesh {
+  var mesh = Mesh {}
+  for i in 0..128 {
+    add_point(edit mesh, at(2.0 * F64(i % 8), 3.0 * F64(i / 8 % 8), 4.0 * F64(i / 64)))
+  }
+
+  for (x, y) in built {
+    ring = [0, 1, 9, 8].map(step => Size(x + 8 * y + step))
+    add_face(edit mesh, ring.map(corner => Size(corner + 64)))
+    for i, (dx, dy) in [(0, -1), (1, 0), (0, 1), (-1, 0)] {
+      (from, to) = (ring[i], ring[(i + 1) % 4])
+      if not built.has((x + dx, y + dy)) { add_face(edit mesh, [from, to, to + 64, from + 64]) }
+    }
+  }
+
+  mesh
+}
+
+test "a missing floor is filled under just the plots that are built on, however it's turned" (
+  yards: Yards,
+  turn: Turn,
+) {
+  plots = List.filled_by(49, i => (i % 7, i / 7))
+  built = plots.filter(((x, y)) => not yards.any(yard => yard.0 == x and yard.1 == y))
+  mesh = moved(floorless_plots(built), place => surveyed(place, turn))
+  faces = new_faces(mesh)
+  for (x, y) in plots {
+    spot = surveyed(at(2.0 * F64(x) + 1.0, 3.0 * F64(y) + 1.5, 0), turn)
+    expect covers(faces, spot) == built.has((x, y))
+  }
+
+  expect (total_area(faces) - 6.0 * F64(built.size)).abs() < 0.2
+
+  // Where yards touch, the walls have four faces at an edge, and that stays.
+  expect outcome(trial(file_of(mesh)).text)[1..]
+    .all(said => said.ends_with("m³") or said.starts_with("Edge shared by 4"))
+}
+
+fn area_of(mesh: Mesh, ring: [Size]) -> F64 {
+  area_vector(ring.map(point => mesh.position(point))).length()
+}
+
+fn rings_of(outlines: [List<(F64, F64)>]) -> (Mesh, List<Ring>) {
+  var mesh = Mesh {}, rings = List<Ring>()
+  for outline in outlines {
+    rings.push(List.filled_by(outline.size, i => Size(mesh.points.size + i)))
+    for (x, y) in outline { add_point(edit mesh, at(x, y, 0)) }
+  }
+
+  (mesh, rings)
+}
+
+type Cell = Int where 0 <= it < 4
+type Spokes = List<u8> where 3 <= it.size <= 9
+
+test "star-shaped yards in a triangle are cut round by faces that don't overlap" (
+  stars: List<(Cell, Cell, Spokes)>,
+  turn: Turn,
+) {
+  var outlines: List<List<(F64, F64)>> = [[(-20, -10), (150, -10), (-20, 150)]]
+  var used = Set<(Int, Int)>()
+  for (x, y, spokes) in stars {
+    if used.has((x, y)) { continue }
+    used.add((x, y))
+    outlines.push(List.filled_by(spokes.size, i => {
+      (angle, radius) = (tau * F64(i) / F64(spokes.size), 0.2 + F64(spokes[i] % 24) / 5.0)
+      (10.0 * F64(x) + radius * angle.cos(), 10.0 * F64(y) + radius * angle.sin())
+    }))
+  }
+
+  (level, rings) = rings_of(outlines)
+  mesh = moved(level, place => surveyed(place, turn))
+  faces = faces_between(mesh, rings[0], rings[1..]) else panic("it wasn't cut")
+  expect faces.all(face => Set.of(face).size == face.size)
+  areas = rings.map(ring => area_of(mesh, ring))
+  cut = faces.flat_map(face => triangulate(face.map(point => mesh.position(point))))
+  expect (total_area(cut.map(((a, b, c)) => [a, b, c])) - areas[0] + areas[1..].sum()).abs() < 0.1
+}
