@@ -6,6 +6,7 @@ import ../rules/sides { Side }
 // its rims' points, which stay the same while other choices come and go.
 pub data Choices { struck: Set<Int> = Set(), unticked: Set<List<Size>> = Set() }
 
+// A shell is `spared` from being turned if it may be a hollow.
 pub type Deed =
   | struck
   | joined(point_count: Int)
@@ -16,6 +17,9 @@ pub type Deed =
   | fill(area: F64, face_count: Int)
   | unticked(area: F64)
   | left_open(Obstacle)
+  | turned
+  | turned_shell
+  | spared
 
 // Why a hole can't be filled.
 pub type Obstacle = line_left_out | seam | crossing | bend

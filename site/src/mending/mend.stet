@@ -9,6 +9,7 @@ import ./filling { Gaps, fill_holes }
 import ./joining { join_points }
 import ./repeats { remove_repeats }
 import ./striking { strike_out }
+import ./turning { turn_faces }
 
 pub type Mark = kept | changed | new
 
@@ -53,7 +54,9 @@ fn take_steps(
   var gaps = Gaps(revision.mesh, reach)
   cracks = close_cracks(edit revision.mesh, gaps.found)
   if not cracks.is_empty() { gaps = Gaps(revision.mesh, reach) }
-  changes + cracks + fill_holes(edit revision.mesh, gaps, choices.unticked)
+  first_new = revision.mesh.faces.size
+  fills = fill_holes(edit revision.mesh, gaps, choices.unticked)
+  changes + cracks + fills + turn_faces(edit revision, first_new)
 }
 
 fn read_back(opened: Source, revision: Revision, written: Written, reach: F64) -> Proposal {
