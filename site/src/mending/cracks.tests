@@ -41,7 +41,14 @@ test "corners that the floor or three walls have along the ground leave cracks, 
     corners.insert(if is_floors { end + 1 } else { end }, point)
   }
 
-  mended = trial(file_of(moved(mesh, place => surveyed(place, turn))))
-  expect mended.deeds.all(deed => deed.starts_with("crack"))
+  // Rounding can widen a crack to over 1 mm, and then it's a thin hole, which is filled.
+  text = file_of(moved(mesh, place => surveyed(place, turn)))
+  (found, mended) = (outcome(text), trial(text))
+  for (defect, deed) in [("Crack", "crack"), ("Hole", "fill")] {
+    expect mended.deeds.count(said => said.starts_with(deed))
+      == found.count(said => said.starts_with(defect))
+  }
+
+  expect mended.deeds.size == found.count(said => said.has(':'))
   expect outcome(mended.text)[0] == "Watertight"
 }
