@@ -9,11 +9,11 @@ import ../wording/defect_words { advice, family_of, title }
 import ./report { Report }
 
 type Spot = (Int, Int, Int)
-type Column = Int where 0 <= it < 4
-type Row = Int where 0 <= it < 3
+pub type Column = Int where 0 <= it < 4
+pub type Row = Int where 0 <= it < 3
 
 // The block is 4 by 3 by 3 rooms. Only two of them are inside it, so a hollow has to be asked for.
-data Plan { carved: List<(Column, Row, Row)>, has_hollow: Bool, is_off: Bool }
+pub data Plan { carved: List<(Column, Row, Row)>, has_hollow: Bool, is_off: Bool }
 
 // A room is 2 m by 3 m by 5 m.
 const room_volume = 30.0
@@ -47,7 +47,7 @@ fn Plan.has_room(self, room: Spot) -> Bool {
   room == (0, 0, 0) or (0 <= x < 4 and 0 <= y < 3 and 0 <= z < 3 and not is_carved)
 }
 
-fn Plan.volume(self) -> F64 { F64(spots.count(room => @has_room(room))) * room_volume }
+pub fn Plan.volume(self) -> F64 { F64(spots.count(room => @has_room(room))) * room_volume }
 
 // How many edges have a room on two opposite sides and none on the others, and so have four faces.
 fn Plan.pinch_count(self) -> Int {
@@ -63,7 +63,7 @@ fn Plan.pinch_count(self) -> Int {
 }
 
 // Leaves out each carving that would pinch an edge.
-fn Plan.made_sound(self) -> Plan {
+pub fn Plan.made_sound(self) -> Plan {
   var sound = Plan { ..self, carved: [] }
   for room in @carved {
     sound.carved.push(room)
@@ -88,7 +88,7 @@ fn on_the_map(place: Position) -> Position {
   at(691_234.567, 5_334_987.123, 519.3) + offset
 }
 
-fn Plan.mesh(self) -> Mesh {
+pub fn Plan.mesh(self) -> Mesh {
   var built = Mesh {}
   for (x, y, z) in spots {
     add_point(edit built, on_the_map(at(F64(x), F64(y), F64(z))))
@@ -118,7 +118,7 @@ fn Plan.through_a_file(self, built: Mesh) -> Mesh {
 fn point_line(point: Size) -> Int { 2 + point }
 fn face_line(face: Size) -> Int { 2 + spots.size + face }
 
-fn picked_faces(built: Mesh, picks: [u8]) -> List<Size> {
+pub fn picked_faces(built: Mesh, picks: [u8]) -> List<Size> {
   List
     .filled_by(built.faces.size, face => Size(face))
     .filter(face => picks.any(pick => Int(pick) % built.faces.size == face))
