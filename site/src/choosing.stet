@@ -17,7 +17,7 @@ fn show(choice: Choice, origin: Origin) {
   inspection.set_chosen(choice)
   viewpoint.put_pin_back()
   line = if choice is :face(face) {
-    inspection.opened.mesh.faces[face].line
+    inspection.mesh.faces[face].line
   } else {
     inspection.lit.lines[0]
   }

@@ -2,15 +2,17 @@
 import widgets/shortcuts { Command }
 import ./choosing
 import ./inspection
+import ./proposing
 import ./viewpoint
 
-pub type Action = next_defect | previous_defect | let_go | see_through | guide
+pub type Action = next_defect | previous_defect | let_go | see_through | mend | guide
 
 pub const all: List<Command<Action>> = [
   Command { id: Action.next_defect, label: "Next defect", keys: "n" },
   Command { id: Action.previous_defect, label: "Previous defect", keys: "p" },
   Command { id: Action.let_go, label: "Let go of what's chosen", keys: "escape" },
   Command { id: Action.see_through, label: "Hidden edges", keys: "h" },
+  Command { id: Action.mend, label: "Mend, or leave it", keys: "m" },
   Command { id: Action.guide, label: "This guide", keys: "?" },
 ]
 
@@ -27,6 +29,7 @@ pub fn run(wanted: Action) {
     :previous_defect => choosing.step_through_defects(-1)
     :let_go => inspection.set_chosen(none)
     :see_through => viewpoint.toggle_see_through()
+    :mend => proposing.toggle()
     :guide => @shows_guide = true
   }
 }

@@ -1,7 +1,9 @@
 // The file that's open, and what has been found in it.
 import ./defects/report { Report }
 import ./defects/selection { Choice, Highlight, highlight_of }
+import ./proposing
 import ./reading/source { Source }
+import ./rules/mesh { Mesh }
 import ./samples/samples { Sample }
 import ./wording/defect_words { Family, family_of }
 
@@ -18,17 +20,43 @@ pub var is_merging = false
 // This holds an index into the findings, so whatever changes those has to clear it.
 pub var chosen: Choice? = none
 
-live reach = reaches[@reach_step] * rounding_allowance
+pub live reach = reaches[@reach_step] * rounding_allowance
 pub live as_written = Report.as_written(@opened.mesh, @reach)
 
-pub live findings = if @is_merging {
+pub live source_findings = if @is_merging {
   Report.merged(@opened.mesh, @reach, @as_written)
 } else {
   @as_written
 }
 
+live no_faces = Mesh {}
+live no_findings = Report.as_written(@no_faces, @reach)
+
+// These are what's drawn and listed. In Mend that's the copy, if there is one.
+pub live mesh: read Mesh = if proposing.mended is some(mended) {
+  mended.file.mesh
+} else if proposing.is_on {
+  @no_faces
+} else {
+  @opened.mesh
+}
+
+pub live lines: [Text] = if proposing.mended is some(mended) {
+  mended.file.lines
+} else {
+  @opened.lines
+}
+
+pub live findings: read Report = if proposing.mended is some(mended) {
+  mended.findings
+} else if proposing.is_on {
+  @no_findings
+} else {
+  @source_findings
+}
+
 pub live lit = if @chosen is some(choice) {
-  highlight_of(choice, @opened.mesh, @findings)
+  highlight_of(choice, @mesh, @findings)
 } else {
   Highlight {}
 }
@@ -42,6 +70,7 @@ pub live chosen_family: Family? = if @chosen is some(:defect(index)) {
 // Each file is first judged as it's written.
 pub fn begin(take next: Source) {
   @opened = next
+  proposing.start_over()
   set_merging(false)
 }
 

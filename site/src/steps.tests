@@ -49,3 +49,10 @@ pub fn choose_defect(tab: BrowserTab, title: Str) {
 }
 
 pub fn marked_lines(tab: BrowserTab) -> Text { tab.texts(css(".marked .line-number")).join(" ") }
+
+// Saves the mended copy, and returns its name and its text.
+pub fn save_copy(tab: BrowserTab) -> (Text, Text) {
+  tab.click("Save the copy")
+  saved = tab.downloads().last() else panic("there should be a download")
+  (saved.name, saved.body.utf8_lossy())
+}

@@ -42,6 +42,14 @@ pub fn Mend.new(opened: Source, reach: F64, is_joining: Bool, choices: Choices) 
   Mend { changes, proposal: read_back(opened, revision, written, reach), differs }
 }
 
+pub fn Mend.mended(self) -> read MendedCopy? {
+  if @proposal is :ready(mended) { mended } else { none }
+}
+
+pub fn Mend.file_to_save(self) -> read Source? {
+  if @differs and @proposal is :ready(mended) { mended.file } else { none }
+}
+
 fn take_steps(
   edit revision: Revision,
   reach: F64,

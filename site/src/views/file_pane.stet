@@ -10,8 +10,8 @@ const most_pins = 3
 pub view FilePane() {
   var wants_only_marked = false
 
-  live line_count = inspection.opened.lines.size
-  live notes = annotate(@line_count, inspection.opened.mesh, inspection.findings)
+  live line_count = inspection.lines.size
+  live notes = annotate(@line_count, inspection.mesh, inspection.findings)
   live marked = Set.of(inspection.lit.lines)
   live listed = if @wants_only_marked and @marked.size > 0 {
     inspection.lit.lines
@@ -43,7 +43,7 @@ pub view FilePane() {
 }
 
 view Line(line: Int, note: LineNote, is_marked: Bool) {
-  text = inspection.opened.lines[line - 1]
+  text = inspection.lines[line - 1]
 
   <li class="line" class.marked={is_marked}>
     <span class="line-number">"{line}"</span>
@@ -55,7 +55,7 @@ view Line(line: Int, note: LineNote, is_marked: Bool) {
       >
         <code>{text}</code>
         if subject is :point(point) {
-          <span class="point-number">"#{inspection.opened.mesh.points[point].number}"</span>
+          <span class="point-number">"#{inspection.mesh.points[point].number}"</span>
         }
       </button>
     } else {

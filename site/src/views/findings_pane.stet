@@ -1,12 +1,16 @@
 // The verdict, and the lists that back it up.
 import icons { Icon }
 import widgets/tabs
+import ../defects/report { Report }
 import ../inspection
 import ../opening
+import ../proposing
+import ../reading/source { Source }
 import ../wording/defect_words { faces_text }
 import ../wording/measures { volume_text }
 import ../wording/verdict_words { explanation, footnote, headline }
 import ./defect_list { DefectList }
+import ./mend_bar { MendBar }
 import ./nearby_points { NearbyPoints }
 import ./shell_table { ShellTable }
 
@@ -21,8 +25,12 @@ pub view FindingsPane() {
     if inspection.chosen is some(:defect(_)) { @listing = :defects }
   }
 
-  <section class="findings" aria-label="Findings">
+  <section
+    class="findings"
+    aria-label={if proposing.is_on { "Findings for the mended copy" } else { "Findings" }}
+  >
     <VerdictCard/>
+    <MendBar/>
     <NearbyPoints/>
     <div>
       <tabs.Tabs
@@ -50,15 +58,41 @@ pub view FindingsPane() {
 }
 
 view VerdictCard() {
-  (opened, findings) = (inspection.opened, inspection.findings)
+  match proposing.mend?.proposal {
+    none => <Verdict
+      file={inspection.opened}
+      badge={if opening.is_sample { "Sample" } else { none }}
+      as_written={inspection.as_written}
+    />
+    some(:ready(mended)) => <Verdict
+      file={mended.file}
+      badge="The copy"
+      as_written={mended.findings}
+    />
+    some(:no_face_left) => <NoCopy why="No face would be left, so the file couldn't be opened."/>
+    some(
+      :misread
+    ) => <NoCopy why="A stray character in the source would make these changes read as something else."/>
+  }
+}
+
+view NoCopy(why: Str) {
+  <div class="verdict family-unread" role="status">
+    <h2>"No copy"</h2>
+    <p class="explanation">"{why} There's nothing to save."</p>
+  </div>
+}
+
+view Verdict(file: Source, badge: Str?, as_written: Report) {
+  findings = inspection.findings
 
   <div class="verdict {findings.verdict.name}" role="status">
     <p class="file">
-      <strong>{opened.name}</strong>
+      <strong>{file.name}</strong>
       <span>
-        "{opened.mesh.points.size.with_noun("point", "points")}, {faces_text(opened.mesh.faces.size)}"
+        "{file.mesh.points.size.with_noun("point", "points")}, {faces_text(file.mesh.faces.size)}"
       </span>
-      if opening.is_sample { <span class="badge">"Sample"</span> }
+      if badge is some(words) { <span class="badge">{words}</span> }
     </p>
     <h2>
       match findings.verdict {
@@ -72,6 +106,6 @@ view VerdictCard() {
     if findings.verdict is :watertight(volume) {
       <p class="volume">{volume_text(volume)}</p>
     }
-    if footnote(findings, inspection.as_written) is some(words) { <p><strong>{words}</strong></p> }
+    if footnote(findings, as_written) is some(words) { <p><strong>{words}</strong></p> }
   </div>
 }

@@ -1,5 +1,6 @@
 // The choice to treat nearby points as one, and of how near that is.
 import ../inspection { reaches }
+import ../proposing
 import ../wording/measures { length_text }
 
 pub view NearbyPoints() {
@@ -29,7 +30,9 @@ pub view NearbyPoints() {
       <output for="reach">{distance}</output>
     </div>
     <small class="muted">
-      if inspection.is_merging {
+      if inspection.is_merging and proposing.is_on {
+        "The copy's faces name one point in place of those near it. No point is removed."
+      } else if inspection.is_merging {
         "{inspection.findings.merged_count.with_noun("point counts", "points count")} as another, "
         "for this check only. The file isn't changed."
       } else {

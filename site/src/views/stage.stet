@@ -23,7 +23,7 @@ pub view Stage() {
     <ViewTools/>
     <p class="caption" aria-live="polite">
       if inspection.chosen is some(choice) {
-        <span>{caption_of(choice, inspection.opened.mesh, inspection.findings)}</span>
+        <span>{caption_of(choice, inspection.mesh, inspection.findings)}</span>
       } else {
         <span>
           "Drag to turn · Pick a face to find its line"
