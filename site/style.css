@@ -11,6 +11,11 @@
 .family-note, .watertight { --bright: #4ade9a; --ink: light-dark(#12754a, #6ee7ae) }
 .family-chosen { --bright: #6cb8ff; --ink: var(--primary-text) }
 
+/* These are for what Mend does to a face or a line. */
+.mark-new { --bright: #6ee096; --ink: light-dark(#12754a, #6ee7ae) }
+.mark-changed { --bright: #ff9ccb; --ink: light-dark(#b0246b, #ff9ccb) }
+.mark-removed, .mark-kept { --bright: #8b98a8; --ink: light-dark(#4c5866, #b4bfcc) }
+
 h1, h2, p { margin: 0 }
 .app { display: flex; flex-direction: column; min-height: 100dvh }
 

@@ -13,6 +13,13 @@ pub fn choose(choice: Choice, origin: Origin) {
   if inspection.chosen == choice { inspection.set_chosen(none) } else { show(choice, origin) }
 }
 
+// A change is linked to the source's lines.
+pub fn choose_change(index: Size) {
+  if inspection.chosen_change == index { return inspection.set_chosen(none) }
+  inspection.set_chosen_change(index)
+  viewpoint.face_the_choice()
+}
+
 fn show(choice: Choice, origin: Origin) {
   inspection.set_chosen(choice)
   viewpoint.put_pin_back()

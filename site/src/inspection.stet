@@ -1,6 +1,8 @@
 // The file that's open, and what has been found in it.
 import ./defects/report { Report }
 import ./defects/selection { Choice, Highlight, highlight_of }
+import ./mending/change { Change }
+import ./mending/tracing { highlight_change }
 import ./proposing
 import ./reading/source { Source }
 import ./rules/mesh { Mesh }
@@ -17,8 +19,13 @@ pub var opened = Sample.chapel.open()
 pub var reach_step = 3
 pub var is_merging = false
 
-// This holds an index into the findings, so whatever changes those has to clear it.
-pub var chosen: Choice? = none
+type Pick = finding(Choice) | change(Size)
+
+// This holds an index into the findings or Mend's changes, so whatever alters those has to clear
+// it.
+var pick: Pick? = none
+pub live chosen: Choice? = if @pick is some(:finding(choice)) { choice } else { none }
+pub live chosen_change: Size? = if @pick is some(:change(index)) { index } else { none }
 
 pub live reach = reaches[@reach_step] * rounding_allowance
 pub live as_written = Report.as_written(@opened.mesh, @reach)
@@ -55,8 +62,16 @@ pub live findings: read Report = if proposing.mended is some(mended) {
   @source_findings
 }
 
+pub live change: read Change? = if @chosen_change is some(index) {
+  proposing.mend?.changes.get(index)
+} else {
+  none
+}
+
 pub live lit = if @chosen is some(choice) {
   highlight_of(choice, @mesh, @findings)
+} else if @change is some(change) and proposing.mended is some(mended) {
+  highlight_change(change, @opened.mesh, mended)
 } else {
   Highlight {}
 }
@@ -76,12 +91,13 @@ pub fn begin(take next: Source) {
 
 pub fn set_merging(is_on: Bool) {
   @is_merging = is_on
-  @chosen = none
+  @pick = none
 }
 
 pub fn set_reach_step(step: Int) {
   @reach_step = step
-  @chosen = none
+  @pick = none
 }
 
-pub fn set_chosen(choice: Choice?) { @chosen = choice }
+pub fn set_chosen(choice: Choice?) { @pick = choice.map(it => Pick.finding(it)) }
+pub fn set_chosen_change(index: Size) { @pick = :change(index) }

@@ -25,6 +25,11 @@ pub fn toggle() {
   inspection.set_chosen(none)
 }
 
+pub fn set_ticked(rim: [Size], is_ticked: Bool) {
+  if is_ticked { @choices.unticked.swap_remove(rim) } else { @choices.unticked.add(rim) }
+  inspection.set_chosen(none)
+}
+
 pub fn save() {
   file = @mend?.file_to_save() else return
   Files.download(Files.from_bytes(file.name, "application/octet-stream", file.bytes))

@@ -56,3 +56,13 @@ pub fn save_copy(tab: BrowserTab) -> (Text, Text) {
   saved = tab.downloads().last() else panic("there should be a download")
   (saved.name, saved.body.utf8_lossy())
 }
+
+// Each change's title, and the words under it.
+pub fn changes(tab: BrowserTab) -> List<Text> {
+  tab.texts(css(".change .summary :is(strong, small)"))
+}
+
+pub fn choose_change(tab: BrowserTab, title: Str) {
+  tab.click(css(".change .summary strong", text: title))
+  wait(1s)
+}

@@ -1,6 +1,6 @@
 // How the building is being looked at, and what can be seen from there.
 import extra/gestures { Motion }
-import ./drawing/aiming { aim, aim_at_defect }
+import ./drawing/aiming { aim, aim_at_change, aim_at_defect }
 import ./drawing/camera { Camera, Frame }
 import ./drawing/painting { find_front_faces }
 import ./drawing/scene { Scene, UpAxis }
@@ -86,6 +86,8 @@ pub fn face_the_choice() {
     shot = aim_at_defect(@eye, @frame, @shown, defects[index], inspection.lit, defects)
     @chosen_perch = shot.perch
     fly_to(shot.camera)
+  } else if inspection.chosen_change is not none {
+    fly_to(aim_at_change(@eye, @frame, @shown, inspection.lit, defects))
   } else {
     fly_to(aim(@eye, @shown, inspection.lit))
   }

@@ -98,6 +98,31 @@ pub fn aim_at_defect(
   Shot { camera: if is_glimpsed { from } else { usual[0] } }
 }
 
+// A change is looked for as a defect is: a hole that's left open as itself, and any other by its
+// faces.
+pub fn aim_at_change(
+  from: Camera,
+  frame: Frame,
+  shown: Scene,
+  lit: Highlight,
+  defects: [Defect],
+) -> Camera {
+  if not lit.faces.is_empty() {
+    return aim_at_defect(
+      from,
+      frame,
+      shown,
+      Defect { kind: :repeated, faces: lit.faces },
+      lit,
+      defects,
+    ).camera
+  }
+
+  hole = defects.first_where(found => found.kind is :hole(_, _) and found.points == lit.points)
+    else return aim(from, shown, lit)
+  aim_at_defect(from, frame, shown, hole, lit, defects).camera
+}
+
 // The side that's away from the building's middle is only the first to be tried. For a flat sheet
 // that's a tie, which goes to the upper side, or else the nearer.
 fn views_of_hole(from: Camera, veil: Panel) -> List<Camera> {

@@ -21,6 +21,18 @@ pub type Deed =
   | turned_shell
   | spared
 
+// What has become of a face or a line.
+pub type Mark = kept | changed | new | removed
+
+pub fn Deed.mark(self) -> Mark {
+  match self {
+    :struck | :shrunk | :repeat | :party_wall => :removed
+    :joined(_) | :crack(_) | :turned | :turned_shell => :changed
+    :fill(_, _) => :new
+    :unticked(_) | :left_open(_) | :spared => :kept
+  }
+}
+
 // Why a hole can't be filled.
 pub type Obstacle = line_left_out | seam | crossing | bend
 

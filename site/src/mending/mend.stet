@@ -3,15 +3,13 @@ import ../defects/report { Report }
 import ../reading/source { Source }
 import ../rules/mesh { Mesh }
 import ../writing/revision { Revision, Written, write_revision }
-import ./change { Change, Choices }
+import ./change { Change, Choices, Mark }
 import ./cracks { close_cracks }
 import ./filling { Gaps, fill_holes }
 import ./joining { join_points }
 import ./repeats { remove_repeats }
 import ./striking { strike_out }
 import ./turning { turn_faces }
-
-pub type Mark = kept | changed | new
 
 // `origins` has the source's number for each of the copy's lines that isn't new. `marks` are by the
 // copy's faces, and `places` has the copy's index for each of the revision's.

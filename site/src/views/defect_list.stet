@@ -41,7 +41,7 @@ view DefectRow(index: Size, found: Defect) {
   </li>
 }
 
-view LineLinks(lines: [Int]) {
+pub view LineLinks(lines: [Int]) {
   runs = runs_of(lines)
 
   <p class="line-links">

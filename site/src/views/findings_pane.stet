@@ -9,15 +9,24 @@ import ../reading/source { Source }
 import ../wording/defect_words { faces_text }
 import ../wording/measures { volume_text }
 import ../wording/verdict_words { explanation, footnote, headline }
+import ./change_list { ChangeList }
 import ./defect_list { DefectList }
 import ./mend_bar { MendBar }
 import ./nearby_points { NearbyPoints }
 import ./shell_table { ShellTable }
 
-type Listing = defects | shells
+type Listing = changes | defects | shells
 
 pub view FindingsPane() {
   var listing = Listing.defects
+
+  live change_count = proposing.mend?.changes.count(change => change.deed.mark() != :kept) else 0
+
+  task follow_mend {
+    restart on proposing.is_on
+
+    @listing = if proposing.is_on { :changes } else { :defects }
+  }
 
   task follow_choice {
     restart on inspection.chosen
@@ -36,12 +45,15 @@ pub view FindingsPane() {
       <tabs.Tabs
         id="listing"
         aria-label="Lists"
-        items={Listing.all}
+        items={Listing.all.filter(tab => proposing.is_on or tab != :changes)}
         selected={@listing}
         on.select={@listing = value}
       >
         view label(tab) {
           match tab {
+            :changes => "Changes ({@change_count.with_commas()})"
+            :defects
+              if proposing.is_on => "Defects left ({inspection.findings.defects.size.with_commas()})"
             :defects => "Defects ({inspection.findings.defects.size.with_commas()})"
             :shells => "Shells ({inspection.findings.model.shells.size.with_commas()})"
           }
@@ -49,6 +61,7 @@ pub view FindingsPane() {
       </tabs.Tabs>
       <tabs.Panel id="listing" class="listing">
         match @listing {
+          :changes => if proposing.mend is some(mend) { <ChangeList changes={mend.changes}/> }
           :defects => <DefectList/>
           :shells => <ShellTable/>
         }

@@ -2,12 +2,14 @@
 import browser
 import extra/gestures
 import ../choosing
-import ../drawing/finishes { choose_finishes, hang_veils, light_up }
+import ../drawing/finishes { choose_finishes, hang_veils, light_up, mark_mended }
 import ../drawing/ground { grid_meters }
 import ../drawing/painting { paint }
 import ../inspection
+import ../proposing
 import ../viewpoint
 import ../wording/caption { caption_of }
+import ../wording/change_words { change_title }
 import ../wording/measures { length_text }
 import ./callouts { Callouts }
 import ./linework { Linework }
@@ -21,9 +23,18 @@ pub view Stage() {
     <Drawing/>
     <Callouts/>
     <ViewTools/>
+    if proposing.is_on {
+      <p class="legend">
+        <strong>"Mended copy"</strong>
+        <span class="mark-new">"New"</span>
+        <span class="mark-changed">"Changed"</span>
+      </p>
+    }
     <p class="caption" aria-live="polite">
       if inspection.chosen is some(choice) {
         <span>{caption_of(choice, inspection.mesh, inspection.findings)}</span>
+      } else if inspection.change is some(change) {
+        <span>{change_title(change)}</span>
       } else {
         <span>
           "Drag to turn · Pick a face to find its line"
@@ -92,8 +103,11 @@ fn watch_size(element: HTMLElement) {
 }
 
 view Faces() {
-  live colors =
-    light_up(choose_finishes(viewpoint.shown, inspection.findings.defects), inspection.lit.faces)
+  live finishes = mark_mended(
+    choose_finishes(viewpoint.shown, inspection.findings.defects),
+    proposing.mended?.marks else [],
+  )
+  live colors = light_up(@finishes, inspection.lit.faces)
   live veils = hang_veils(viewpoint.shown, inspection.findings.defects)
 
   // The pixels aren't a live value, since copying and comparing them would cost more than painting.
