@@ -1,6 +1,7 @@
 // Choosing something in one pane brings it into view in the others.
 import ./defects/selection { Choice }
 import ./inspection
+import ./listing { Version }
 import ./viewpoint
 
 // A line that's scrolled to has this many pixels of the file above it.
@@ -17,19 +18,24 @@ pub fn choose(choice: Choice, origin: Origin) {
 pub fn choose_change(index: Size) {
   if inspection.chosen_change == index { return inspection.set_chosen(none) }
   inspection.set_chosen_change(index)
+  listing.show(:source)
+  scroll_to_line(listing.marked[0])
   viewpoint.face_the_choice()
 }
 
 fn show(choice: Choice, origin: Origin) {
   inspection.set_chosen(choice)
   viewpoint.put_pin_back()
-  line = if choice is :face(face) {
-    inspection.mesh.faces[face].line
+  own_line = if choice is :face(face) {
+    listing.listed_line(inspection.mesh.faces[face].line)
   } else {
-    inspection.lit.lines[0]
+    none
   }
 
-  if origin != :file { scroll_to_line(line) }
+  if origin != :file and (own_line else listing.marked.first()) is some(line) {
+    scroll_to_line(line)
+  }
+
   if origin != :drawing { viewpoint.face_the_choice() }
   if origin != :findings and choice is :defect(index) { Window.reveal_row("defects", "{index}") }
 }
@@ -51,7 +57,8 @@ pub fn choose_at(x: F64, y: F64) {
 }
 
 // On a narrow screen the file is further down the page, so the page has to scroll too.
-pub fn go_to_line(line: Int) {
+pub fn go_to_line(line: Int, version: Version) {
+  listing.show(version)
   Window.scroll_into_view("lines")
   scroll_to_line(line)
 }

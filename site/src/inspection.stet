@@ -48,12 +48,6 @@ pub live mesh: read Mesh = if proposing.mended is some(mended) {
   @opened.mesh
 }
 
-pub live lines: [Text] = if proposing.mended is some(mended) {
-  mended.file.lines
-} else {
-  @opened.lines
-}
-
 pub live findings: read Report = if proposing.mended is some(mended) {
   mended.findings
 } else if proposing.is_on {

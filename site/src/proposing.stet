@@ -1,5 +1,6 @@
 // Whether Mend is on, what has been chosen in it, and the copy that it proposes.
 import ./inspection
+import ./listing
 import ./mending/change { Choices }
 import ./mending/mend { Mend, MendedCopy }
 
@@ -14,6 +15,11 @@ pub live mend: Mend? = if @is_on {
 
 pub live mended: read MendedCopy? = @mend?.mended()
 
+// The source's number for a line of the file that's drawn.
+pub fn source_line(drawn: Int) -> Int? {
+  if @mended is some(mended) { try mended.origins.get(drawn - 1) } else { drawn }
+}
+
 pub fn start_over() {
   @is_on = false
   @choices = Choices {}
@@ -22,6 +28,7 @@ pub fn start_over() {
 // The choices are kept for coming back.
 pub fn toggle() {
   @is_on = not @is_on
+  listing.show(:source)
   inspection.set_chosen(none)
 }
 

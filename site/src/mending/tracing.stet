@@ -19,3 +19,13 @@ pub fn highlight_change(change: Change, source: Mesh, mended: MendedCopy) -> Hig
     + change.sides.filter_map(side => Side { ..side, face: try mended.places[side.face] })
   Highlight { faces, sides, points, lines: mended.file.mesh.lines_of(points, faces) }
 }
+
+// The copy's number for each of the source's lines, so line 1's is at index 0.
+pub fn successors_of(line_count: Size, mended: MendedCopy) -> List<Int?> {
+  var successors: List<Int?> = List.filled(line_count, none)
+  for index, origin in mended.origins {
+    if origin is some(line) { successors[line - 1] = index + 1 }
+  }
+
+  successors
+}

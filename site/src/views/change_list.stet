@@ -42,7 +42,7 @@ view ChangeRow(index: Size, change: Change) {
       </label>
     }
     if is_chosen {
-      <div class="details"><LineLinks lines={change.lines}/></div>
+      <div class="details"><LineLinks lines={change.lines} version={:source}/></div>
     }
   </li>
 }

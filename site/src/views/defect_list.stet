@@ -2,6 +2,8 @@
 import ../choosing
 import ../defects/defect { Defect }
 import ../inspection
+import ../listing { Version }
+import ../proposing
 import ../wording/defect_words { advice, family_of, figures, title }
 import ../wording/measures { runs_of }
 
@@ -35,21 +37,33 @@ view DefectRow(index: Size, found: Defect) {
     if is_chosen {
       <div class="details">
         <p>{advice(found.kind)}</p>
-        <LineLinks lines={inspection.lit.lines}/>
+        <LineLinks
+          lines={inspection.lit.lines}
+          version={if proposing.is_on { :mended } else { :source }}
+        />
       </div>
     }
   </li>
 }
 
-pub view LineLinks(lines: [Int]) {
+pub view LineLinks(lines: [Int], version: Version) {
   runs = runs_of(lines)
 
   <p class="line-links">
     <span>
-      if lines.size == 1 { "Line" } else { "Lines" }
+      if not proposing.is_on {
+        "Line"
+      } else if version == :source {
+        "The source's line"
+      } else {
+        "The copy's line"
+      }
+      if lines.size != 1 { "s" }
     </span>
     for run in runs[..min(runs.size, most_runs)] {
-      <button class="small" on.click={choosing.go_to_line(run.first)}>{run.label()}</button>
+      <button class="small" on.click={choosing.go_to_line(run.first, version)}>
+        {run.label()}
+      </button>
     }
     if runs.size > most_runs { <span>"and more, all marked in the file"</span> }
   </p>

@@ -38,8 +38,8 @@ code { padding: 0; border: 0; background: none; font: inherit; white-space: pre 
 .line-number { min-width: 6.5ch; padding-inline: 1ch 1.5ch; text-align: end; user-select: none }
 .line-number, .point-number { color: var(--muted-foreground) }
 
-/* This mustn't look like part of the line. */
-.point-number {
+/* These mustn't look like part of the line. */
+.point-number, .tag {
   margin-inline: 0.6rem;
   padding: 0 0.3rem;
   border: 1px solid var(--border);
@@ -48,6 +48,8 @@ code { padding: 0; border: 0; background: none; font: inherit; white-space: pre 
   user-select: none;
 }
 
+.tag { border-color: var(--bright); color: var(--ink) }
+.segmented { flex: none }
 .marked .line-number { color: var(--ink); font-weight: 700 }
 .pins { position: sticky; right: 0.5rem; display: flex; gap: 2px; margin-inline: auto 0.5rem }
 .pins :global(.pin) { min-width: 18px; height: 18px; min-height: 0; font-size: 11px }

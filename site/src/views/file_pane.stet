@@ -1,7 +1,10 @@
-// The file as it was written, with each point's number and each defect's lines marked.
+// The file as it was written, with each point's number and each defect's lines marked. In Mend it
+// also shows what becomes of each line.
 import ../choosing
 import ../defects/selection { LineNote, annotate }
 import ../inspection
+import ../listing { Version }
+import ../proposing
 import ./pin { Pin }
 
 // A line has room for no more pins than this. The list of defects leads to the others.
@@ -10,13 +13,13 @@ const most_pins = 3
 pub view FilePane() {
   var wants_only_marked = false
 
-  live line_count = inspection.lines.size
-  live notes = annotate(@line_count, inspection.mesh, inspection.findings)
-  live marked = Set.of(inspection.lit.lines)
+  live drawn_count = proposing.mended?.file.lines.size else inspection.opened.lines.size
+  live notes = annotate(@drawn_count, inspection.mesh, inspection.findings)
+  live marked = Set.of(listing.marked)
   live listed = if @wants_only_marked and @marked.size > 0 {
-    inspection.lit.lines
+    listing.marked
   } else {
-    List.filled_by(@line_count, index => index + 1)
+    List.filled_by(listing.lines.size, index => index + 1)
   }
 
   <section
@@ -24,7 +27,21 @@ pub view FilePane() {
     aria-label="The file"
   >
     <header>
-      <h2>"The file"</h2>
+      if proposing.mended is none {
+        <h2>"The file"</h2>
+      } else {
+        <div class="segmented" role="group" aria-label="Which file is listed">
+          for version in Version.all {
+            <button
+              class="small"
+              aria-pressed={listing.version == version}
+              on.click={listing.show(version)}
+            >
+              if version == :source { "Source" } else { "Copy" }
+            </button>
+          }
+        </div>
+      }
       if @marked.size > 0 {
         <label>
           <input type="checkbox" checked={edit @wants_only_marked}/>
@@ -36,14 +53,16 @@ pub view FilePane() {
     </header>
     <ol id="lines">
       for line in @listed key line row_height 22 {
-        <Line line={line} note={@notes[line - 1]} is_marked={@marked.has(line)}/>
+        note = if listing.drawn_line(line) is some(drawn) { @notes[drawn - 1] } else { LineNote {} }
+        <Line line={line} note={note} is_marked={@marked.has(line)}/>
       }
     </ol>
   </section>
 }
 
 view Line(line: Int, note: LineNote, is_marked: Bool) {
-  text = inspection.lines[line - 1]
+  text = listing.lines.get(line - 1) else return
+  mark = listing.mark_of(line)
 
   <li class="line" class.marked={is_marked}>
     <span class="line-number">"{line}"</span>
@@ -57,9 +76,13 @@ view Line(line: Int, note: LineNote, is_marked: Bool) {
         if subject is :point(point) {
           <span class="point-number">"#{inspection.mesh.points[point].number}"</span>
         }
+        if mark != :kept { <span class="tag mark-{mark.name}">{mark.name}</span> }
       </button>
+    } else if mark == :removed {
+      <del><code class="muted">{text}</code></del>
     } else {
       <code class="muted">{text}</code>
+      if mark != :kept { <span class="tag mark-{mark.name}">{mark.name}</span> }
     }
     <span class="pins">
       for index in note.defects[..min(note.defects.size, most_pins)] {

@@ -75,3 +75,37 @@ test "on a phone the page fits, and a defect's link brings its line on screen" {
   wait(1s)
   expect tab.bounding_box(css(".stage")).height < tab.bounding_box(css(".line.marked")).y < 780.0
 }
+
+test "in Mend, a change is linked to the source's lines, and a defect to the copy's" {
+  set_time_limit(120s)
+  tab = open_tab("/")
+  steps.open_sample(tab, "Mill with hidden faults")
+  tab.click("Mend")
+  steps.choose_change(tab, "Crack closed")
+  expect marked_lines(tab) == "24 31" and tab.texts(css(".marked code"))[1] == "f 18 17 4 3"
+  expect tab.texts(css(".marked .tag")) == ["changed"]
+  tab.click("Copy")
+  expect tab.texts(css(".marked code"))[1] == "f 18 17 4 3 21"
+
+  steps.choose_change(tab, "Repeat removed")
+  expect marked_lines(tab) == "87" and tab.texts(css(".line del")) == ["f 43 42 46"]
+  tab.click("Defects left (1)")
+  choose_defect(tab, "Line left out")
+  expect marked_lines(tab) == "88"
+    and tab.texts(css(".line-links > *")) == ["The copy's line", "87"]
+  tab.click(css(".line-links button"))
+  expect marked_lines(tab) == "87" and tab.texts(css(".marked code")) == ["f 44 45 99"]
+}
+
+test "in Mend, a picked face is named by the source's line, unless it's new" {
+  set_time_limit(120s)
+  tab = open_with("f 1 4 3 2\n{open_box}")
+  tab.click("Mend")
+  tab.click("f 2 3 7 6")
+  expect tab.texts(css(".caption")) == ["Face on the source's line 12 · shell 1 · 15 m²"]
+  expect marked_lines(tab) == "3 4 7 8 12"
+  tab.click("Copy")
+  tab.click(css(".line code", text: "f 5 6 7 8"))
+  expect tab.texts(css(".caption")) == ["Face on a new line · shell 1 · 6 m²"]
+  expect marked_lines(tab) == "6 7 8 9 14" and tab.texts(css(".tag")) == ["new"]
+}

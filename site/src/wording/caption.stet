@@ -5,14 +5,14 @@ import ../rules/model { area_of }
 import ./defect_words { faces_text, title }
 import ./measures { area_text }
 
-// Names what's lit up in the drawing.
-pub fn caption_of(choice: Choice, mesh: Mesh, findings: Report) -> Text {
+// Names what's lit up in the drawing. For a mended copy, `origins` has the source's line numbers.
+pub fn caption_of(choice: Choice, mesh: Mesh, findings: Report, origins: [Int?]?) -> Text {
   shells = findings.model.shells
   match choice {
     :defect(index) => "{index + 1}. {title(findings.defects[index])}"
     :shell(index) => "Shell {index + 1} · {faces_text(shells[index].faces.size)}"
     :face(face) => {
-      var parts: List<Text> = ["Face on line {mesh.faces[face].line}"]
+      var parts: List<Text> = ["Face on {line_name(mesh.faces[face].line, origins)}"]
       if not mesh.faces[face].label.is_empty() {
         parts.push(mesh.faces[face].label.first_bytes(60))
       }
@@ -26,7 +26,12 @@ pub fn caption_of(choice: Choice, mesh: Mesh, findings: Report) -> Text {
     :point(index) => {
       point = mesh.points[index]
       users = mesh.faces.count(face => face.corners.has(index))
-      "Point #{point.number} on line {point.line} · used by {faces_text(users)}"
+      "Point #{point.number} on {line_name(point.line, origins)} · used by {faces_text(users)}"
     }
   }
+}
+
+fn line_name(line: Int, origins: [Int?]?) -> Text {
+  numbers = origins else return "line {line}"
+  if numbers[line - 1] is some(origin) { "the source's line {origin}" } else { "a new line" }
 }
