@@ -5,7 +5,7 @@ import ./inspection
 import ./proposing
 import ./viewpoint
 
-pub type Action = next_defect | previous_defect | let_go | see_through | mend | guide
+pub type Action = next_defect | previous_defect | let_go | see_through | mend | strike | guide
 
 pub const all: List<Command<Action>> = [
   Command { id: Action.next_defect, label: "Next defect", keys: "n" },
@@ -13,6 +13,7 @@ pub const all: List<Command<Action>> = [
   Command { id: Action.let_go, label: "Let go of what's chosen", keys: "escape" },
   Command { id: Action.see_through, label: "Hidden edges", keys: "h" },
   Command { id: Action.mend, label: "Mend, or leave it", keys: "m" },
+  Command { id: Action.strike, label: "In Mend, strike out the picked face", keys: "x" },
   Command { id: Action.guide, label: "This guide", keys: "?" },
 ]
 
@@ -30,6 +31,7 @@ pub fn run(wanted: Action) {
     :let_go => inspection.set_chosen(none)
     :see_through => viewpoint.toggle_see_through()
     :mend => proposing.toggle()
+    :strike => proposing.strike_picked()
     :guide => @shows_guide = true
   }
 }

@@ -20,6 +20,30 @@ pub fn source_line(drawn: Int) -> Int? {
   if @mended is some(mended) { try mended.origins.get(drawn - 1) } else { drawn }
 }
 
+// Only a face can be struck out, and it's known by its first line in the source.
+pub live strikable = Set.of(if @is_on { inspection.opened.mesh.face_lines() } else { [] })
+
+// The face that's picked, or the face line that a picked defect says was left out.
+pub live picked_line: Int? = if drawn_line_picked() is some(line) {
+  source_line(line)
+} else {
+  none
+}
+
+fn drawn_line_picked() -> Int? {
+  if not @is_on { return none }
+  match try inspection.chosen {
+    :face(face) => inspection.mesh.faces[face].line
+    :defect(index) => {
+      :skipped(skipped) = inspection.findings.defects[index].kind else return none
+      if skipped.reason.is_about_a_face() { skipped.line } else { none }
+    }
+    :shell(_) | :point(_) => none
+  }
+}
+
+pub fn is_struck(line: Int) -> Bool { @choices.struck.has(line) }
+
 pub fn start_over() {
   @is_on = false
   @choices = Choices {}
@@ -30,6 +54,15 @@ pub fn toggle() {
   @is_on = not @is_on
   listing.show(:source)
   inspection.set_chosen(none)
+}
+
+pub fn set_struck(line: Int, is_out: Bool) {
+  if is_out { @choices.struck.add(line) } else { @choices.struck.swap_remove(line) }
+  inspection.set_chosen(none)
+}
+
+pub fn strike_picked() {
+  if @picked_line is some(line) { set_struck(line, true) }
 }
 
 pub fn set_ticked(rim: [Size], is_ticked: Bool) {

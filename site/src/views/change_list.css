@@ -1,3 +1,4 @@
+.hint { padding: 0.25rem 0.5rem; font-size: 0.8rem }
 .changes { margin: 0; padding: 0; list-style: none }
 
 .change {
@@ -34,6 +35,7 @@
 .mark-kept .summary::before { background: none; box-shadow: inset 0 0 0 2px var(--bright) }
 .summary small { color: var(--muted-foreground) }
 .summary:hover { background: var(--muted) }
+.change > .small { margin-inline: 0.5rem }
 label { min-height: 2.5rem; padding-inline: 0.5rem; align-items: center }
 
 .chosen {

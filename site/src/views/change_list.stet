@@ -8,6 +8,9 @@ import ../wording/change_words { change_details, change_title }
 import ./defect_list { LineLinks }
 
 pub view ChangeList(changes: [Change]) {
+  <p class="hint muted">
+    "To remove a face, pick it in the drawing or the file, and strike it out."
+  </p>
   if changes.is_empty() {
     <p class="empty">"None of Mend's steps finds anything to do."</p>
   }
@@ -40,6 +43,14 @@ view ChangeRow(index: Size, change: Change) {
         />
         "Fill"
       </label>
+    } else if change.deed is :struck {
+      <button
+        class="small"
+        aria-label="Put back line {change.lines[0]}"
+        on.click={proposing.set_struck(change.lines[0], false)}
+      >
+        "Put back"
+      </button>
     }
     if is_chosen {
       <div class="details"><LineLinks lines={change.lines} version={:source}/></div>

@@ -54,6 +54,21 @@ code { padding: 0; border: 0; background: none; font: inherit; white-space: pre 
 .pins { position: sticky; right: 0.5rem; display: flex; gap: 2px; margin-inline: auto 0.5rem }
 .pins :global(.pin) { min-width: 18px; height: 18px; min-height: 0; font-size: 11px }
 
+.strike {
+  display: grid;
+  place-items: center;
+  width: 2rem;
+  height: 18px;
+  min-height: 0;
+  border: 1px solid var(--border);
+  border-radius: 0.3rem;
+  color: var(--muted-foreground);
+  background: var(--background);
+}
+
+.strike:hover { color: var(--foreground) }
+.strike[aria-pressed="true"] { color: var(--background); background: var(--foreground) }
+
 @media screen and (width >= 64rem) {
   .file-pane { height: 100% }
 }

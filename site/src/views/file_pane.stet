@@ -1,5 +1,6 @@
 // The file as it was written, with each point's number and each defect's lines marked. In Mend it
 // also shows what becomes of each line.
+import icons { Icon }
 import ../choosing
 import ../defects/selection { LineNote, annotate }
 import ../inspection
@@ -88,6 +89,24 @@ view Line(line: Int, note: LineNote, is_marked: Bool) {
       for index in note.defects[..min(note.defects.size, most_pins)] {
         <Pin index={index} origin={:file}/>
       }
+      if listing.source_line(line) is some(first) and proposing.strikable.has(first) {
+        <Strike line={first}/>
+      }
     </span>
   </li>
+}
+
+view Strike(line: Int) {
+  is_struck = proposing.is_struck(line)
+  label = "Strike out the source's line {line}"
+
+  <button
+    class="plain strike"
+    aria-label={label}
+    title={label}
+    aria-pressed={is_struck}
+    on.click={proposing.set_struck(line, not is_struck)}
+  >
+    <Icon name={if is_struck { icons.undo_2 } else { icons.strikethrough }}/>
+  </button>
 }

@@ -1,5 +1,6 @@
 // The drawing of the building: a canvas for its faces, under an SVG for its lines.
 import browser
+import icons { Icon }
 import extra/gestures
 import ../choosing
 import ../drawing/finishes { choose_finishes, hang_veils, light_up, mark_mended }
@@ -21,8 +22,6 @@ const key_step = 30.0
 pub view Stage() {
   <section class="stage" aria-label="Drawing">
     <Drawing/>
-    <Callouts/>
-    <ViewTools/>
     if proposing.is_on {
       <p class="legend">
         <strong>"Mended copy"</strong>
@@ -30,20 +29,29 @@ pub view Stage() {
         <span class="mark-changed">"Changed"</span>
       </p>
     }
-    <p class="caption" aria-live="polite">
-      if inspection.chosen is some(choice) {
-        <span>
-          {caption_of(choice, inspection.mesh, inspection.findings, proposing.mended?.origins)}
-        </span>
-      } else if inspection.change is some(change) {
-        <span>{change_title(change)}</span>
-      } else {
-        <span>
-          "Drag to turn · Pick a face to find its line"
-          <span class="wide-only">" · {length_text(grid_meters(viewpoint.shown))} grid"</span>
-        </span>
+    <Callouts/>
+    <ViewTools/>
+    <div class="foot">
+      if proposing.picked_line is some(line) {
+        <button class="small" on.click={proposing.strike_picked()}>
+          <Icon name={icons.strikethrough}/>"Strike out line {line}"
+        </button>
       }
-    </p>
+      <p class="caption" aria-live="polite">
+        if inspection.chosen is some(choice) {
+          <span>
+            {caption_of(choice, inspection.mesh, inspection.findings, proposing.mended?.origins)}
+          </span>
+        } else if inspection.change is some(change) {
+          <span>{change_title(change)}</span>
+        } else {
+          <span>
+            "Drag to turn · Pick a face to find its line"
+            <span class="wide-only">" · {length_text(grid_meters(viewpoint.shown))} grid"</span>
+          </span>
+        }
+      </p>
+    </div>
   </section>
 }
 
