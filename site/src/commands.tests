@@ -35,3 +35,10 @@ test "the guide explains faces that cut through each other, and shells that over
   expect tab.texts(css(".guide p strong")) == ["Faces cut through each other", "Shells overlap"]
   expect tab.has_text(css(".guide"), "reaching through by 2 mm or less")
 }
+
+test "the guide explains Mend's six steps, and lists its keys" {
+  tab = open_tab("/")
+  tab.click("Guide")
+  expect tab.texts(css(".guide h3")) == ["Mend"] and tab.count(css(".guide ol li")) == 6
+  expect tab.has_text(css(".guide"), "In Mend, strike out the picked face")
+}

@@ -42,6 +42,34 @@ pub view Guide() {
     <p>
       "Drag or use the arrow keys to turn the drawing, hold Shift to slide it, and scroll or pinch to zoom."
     </p>
+    <MendGuide/>
     <shortcuts.Sheet commands={commands.all}/>
   </dialog.Dialog>
+}
+
+view MendGuide() {
+  <h3>"Mend"</h3>
+  <p>"It proposes a mended copy to check and save, by these steps. Other defects stay."</p>
+  <ol>
+    <li>
+      "It removes the faces that you strike out, in the drawing or the file. You can put them back."
+    </li>
+    <li>"It joins nearby points, only if that switch is on."</li>
+    <li>"It removes repeated faces, and both sides of a party wall."</li>
+    <li>"It closes cracks, by adding the missing corners."</li>
+    <li>
+      "It fills each hole that's flat to within 2 mm, and says why it leaves any other. "
+      "Courtyards stay open. A fill is a guess, so you can untick it."
+    </li>
+    <li>"It turns reversed faces and inside-out shells, in shells that are now closed."</li>
+  </ol>
+  <ul>
+    <li class="mark-new">"A face that's new in the copy"</li>
+    <li class="mark-changed">"A face that Mend has changed"</li>
+  </ul>
+  <p>
+    "In Mend, the drawing and the findings are the copy's, just as you'd get on opening it with "
+    "joining off. No point is added, moved, removed or renumbered, and lines that needn't change "
+    "are kept as they are. Your file is never altered, and Save report is always about it."
+  </p>
 }
