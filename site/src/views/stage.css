@@ -18,25 +18,3 @@
   background: #0e2238cc;
   box-decoration-break: clone;
 }
-
-.legend {
-  position: absolute;
-  top: 3.1rem;
-  left: 0.75rem;
-  display: grid;
-  padding: 0.25rem 0.5rem;
-  border-radius: 0.4rem;
-  color: #dce8f5;
-  background: #0e2238cc;
-  font-size: 0.8rem;
-  pointer-events: none;
-}
-
-.legend span::before {
-  content: "";
-  display: inline-block;
-  width: 0.7rem;
-  height: 0.7rem;
-  margin-inline-end: 0.4rem;
-  background: var(--bright);
-}

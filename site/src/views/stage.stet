@@ -22,13 +22,6 @@ const key_step = 30.0
 pub view Stage() {
   <section class="stage" aria-label="Drawing">
     <Drawing/>
-    if proposing.is_on {
-      <p class="legend">
-        <strong>"Mended copy"</strong>
-        <span class="mark-new">"New"</span>
-        <span class="mark-changed">"Changed"</span>
-      </p>
-    }
     <Callouts/>
     <ViewTools/>
     <div class="foot">

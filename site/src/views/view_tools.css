@@ -31,6 +31,26 @@ label {
 }
 
 input { width: 6rem; min-height: 0 }
+.tools > .legend-row { flex-basis: 100%; background: none; box-shadow: none; pointer-events: none }
+
+.legend {
+  display: flex;
+  gap: 0.7rem;
+  width: fit-content;
+  padding: 0.1rem 0.5rem;
+  border-radius: 0.4rem;
+  background: #0e2238cc;
+  font-size: 0.8rem;
+}
+
+.legend span::before {
+  content: "";
+  display: inline-block;
+  width: 0.7rem;
+  height: 0.7rem;
+  margin-inline-end: 0.4rem;
+  background: var(--bright);
+}
 
 @media (width < 30rem) {
   input { width: 4rem }

@@ -3,6 +3,7 @@ import icons { Icon }
 import extra/zoomable/buttons
 import ../drawing/camera { most_zoom }
 import ../inspection
+import ../proposing
 import ../viewpoint
 
 pub view ViewTools() {
@@ -29,6 +30,15 @@ pub view ViewTools() {
     <button class="small" aria-pressed={viewpoint.up == :y} on.click={viewpoint.toggle_up()}>
       "Y is up"
     </button>
+    if proposing.is_on {
+      <div class="legend-row">
+        <p class="legend">
+          <strong>"Mended copy"</strong>
+          <span class="mark-new">"New"</span>
+          <span class="mark-changed">"Changed"</span>
+        </p>
+      </div>
+    }
   </div>
   <div class="dark">
     // The button that shows everything is needed at any zoom, since it also undoes a turn.
