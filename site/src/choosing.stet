@@ -27,7 +27,7 @@ fn show(choice: Choice, origin: Origin) {
   inspection.set_chosen(choice)
   viewpoint.put_pin_back()
   own_line = if choice is :face(face) {
-    listing.listed_line(inspection.mesh.faces[face].line)
+    listing.listed_line(inspection.drawn.mesh.faces[face].line)
   } else {
     none
   }

@@ -15,7 +15,8 @@ pub const reaches = [0.0, 0.0001, 0.0005, 0.001, 0.002, 0.005, 0.01, 0.02, 0.05,
 // Map coordinates that are written just 1 mm apart can be a hair further once they're in binary.
 const rounding_allowance = 1.001
 
-pub var opened = Sample.chapel.open()
+// It's frozen so that handing it on copies nothing, which would slow the opening of a large file.
+pub var opened = Frozen.of(Sample.chapel.open())
 pub var reach_step = 3
 pub var is_merging = false
 
@@ -30,40 +31,29 @@ pub live chosen_change: Size? = if @pick is some(:change(index)) { index } else 
 pub live reach = reaches[@reach_step] * rounding_allowance
 pub live as_written = Report.as_written(@opened.mesh, @reach)
 
-pub live source_findings = if @is_merging {
+// These are what's drawn and listed. In Mend that's the copy, which is blank if there's none.
+pub live drawn = if proposing.is_on {
+  proposing.mended?.file else Frozen.of(Source.blank())
+} else {
+  @opened
+}
+
+pub live findings = if proposing.is_on {
+  proposing.mended?.findings else Report.as_written(Mesh {}, @reach)
+} else if @is_merging {
   Report.merged(@opened.mesh, @reach, @as_written)
 } else {
   @as_written
 }
 
-live no_faces = Mesh {}
-live no_findings = Report.as_written(@no_faces, @reach)
-
-// These are what's drawn and listed. In Mend that's the copy, if there is one.
-pub live mesh: read Mesh = if proposing.mended is some(mended) {
-  mended.file.mesh
-} else if proposing.is_on {
-  @no_faces
-} else {
-  @opened.mesh
-}
-
-pub live findings: read Report = if proposing.mended is some(mended) {
-  mended.findings
-} else if proposing.is_on {
-  @no_findings
-} else {
-  @source_findings
-}
-
-pub live change: read Change? = if @chosen_change is some(index) {
+pub live change: Change? = if @chosen_change is some(index) {
   proposing.mend?.changes.get(index)
 } else {
   none
 }
 
 pub live lit = if @chosen is some(choice) {
-  highlight_of(choice, @mesh, @findings)
+  highlight_of(choice, @drawn.mesh, @findings)
 } else if @change is some(change) and proposing.mended is some(mended) {
   highlight_change(change, @opened.mesh, mended)
 } else {
@@ -76,9 +66,14 @@ pub live chosen_family: Family? = if @chosen is some(:defect(index)) {
   none
 }
 
+pub fn source_findings() -> Report {
+  if not proposing.is_on { return @findings }
+  if @is_merging { Report.merged(@opened.mesh, @reach, @as_written) } else { @as_written }
+}
+
 // Each file is first judged as it's written.
 pub fn begin(take next: Source) {
-  @opened = next
+  @opened = Frozen.of(next)
   proposing.start_over()
   set_merging(false)
 }

@@ -11,11 +11,7 @@ var wanted = Version.source
 
 pub live version = if proposing.mended is none { Version.source } else { @wanted }
 
-pub live lines: [Text] = if @version == :mended and proposing.mended is some(mended) {
-  mended.file.lines
-} else {
-  inspection.opened.lines
-}
+pub live file = if @version == :source { inspection.opened } else { inspection.drawn }
 
 live successors: List<Int?> = if proposing.mended is some(mended) {
   successors_of(inspection.opened.lines.size, mended)

@@ -8,12 +8,12 @@ pub var is_on = false
 var choices = Choices {}
 
 pub live mend: Mend? = if @is_on {
-  Mend(inspection.opened, inspection.reach, inspection.is_merging, @choices)
+  Mend(inspection.opened.value, inspection.reach, inspection.is_merging, @choices)
 } else {
   none
 }
 
-pub live mended: read MendedCopy? = @mend?.mended()
+pub live mended: MendedCopy? = @mend?.mended()
 
 // The source's number for a line of the file that's drawn.
 pub fn source_line(drawn: Int) -> Int? {
@@ -33,7 +33,7 @@ pub live picked_line: Int? = if drawn_line_picked() is some(line) {
 fn drawn_line_picked() -> Int? {
   if not @is_on { return none }
   match try inspection.chosen {
-    :face(face) => inspection.mesh.faces[face].line
+    :face(face) => inspection.drawn.mesh.faces[face].line
     :defect(index) => {
       :skipped(skipped) = inspection.findings.defects[index].kind else return none
       if skipped.reason.is_about_a_face() { skipped.line } else { none }

@@ -17,8 +17,12 @@ pub var sees_through = false
 // The chosen defect's pin may have had to move to be seen.
 var chosen_perch: Size = 0
 
-pub live shown =
-  Scene(inspection.mesh, inspection.findings.model, up: @up, spread: F64(@spread_percent) / 100.0)
+pub live shown = Scene(
+  inspection.drawn.mesh,
+  inspection.findings.model,
+  up: @up,
+  spread: F64(@spread_percent) / 100.0,
+)
 
 pub live lens = @eye.lens(@frame)
 pub live front = find_front_faces(@shown, @lens)

@@ -14,7 +14,7 @@ import ./turning { turn_faces }
 // `origins` has the source's number for each of the copy's lines that isn't new. `marks` are by the
 // copy's faces, and `places` has the copy's index for each of the revision's.
 pub type MendedCopy {
-  pub readonly file: Source,
+  pub readonly file: Frozen<Source>,
   pub readonly findings: Report,
   pub readonly origins: List<Int?>,
   pub readonly marks: List<Mark>,
@@ -45,7 +45,7 @@ pub fn Mend.mended(self) -> read MendedCopy? {
 }
 
 pub fn Mend.file_to_save(self) -> read Source? {
-  if @differs and @proposal is :ready(mended) { mended.file } else { none }
+  if @differs and @proposal is :ready(mended) { mended.file.value } else { none }
 }
 
 fn take_steps(
@@ -87,7 +87,13 @@ fn read_back(opened: Source, revision: Revision, written: Written, reach: F64) -
   }
 
   findings = Report.as_written(file.mesh, reach)
-  :ready(MendedCopy { file, findings, origins: written.spliced.origins, marks, places })
+  :ready(MendedCopy {
+    file: Frozen.of(file),
+    findings,
+    origins: written.spliced.origins,
+    marks,
+    places,
+  })
 }
 
 fn has_same_points(one: Mesh, other: Mesh) -> Bool {

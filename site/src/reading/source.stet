@@ -43,6 +43,8 @@ pub fn Source.read(name: Str, bytes: [u8]) -> Source {
   Source { name, bytes, lines, mesh }
 }
 
+pub fn Source.blank() -> Source { Source { name: "", bytes: [], lines: [], mesh: Mesh {} } }
+
 fn read_mesh(statements: [Statement]) -> Mesh {
   if is_off(statements) { read_off(statements) } else { read_obj(statements) }
 }

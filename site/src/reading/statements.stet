@@ -59,7 +59,9 @@ pub fn split_statements(lines: [Text]) -> List<Statement> {
   statements
 }
 
-fn without_comment(line: Str) -> Str { line.first_bytes(comment_start(line)) }
+fn without_comment(line: Str) -> Str {
+  if line.has('#') { line.first_bytes(comment_start(line)) } else { line }
+}
 
 // A # that follows a dot is part of its word, since Windows writes a missing number as 1.#QNAN.
 pub fn comment_start(line: [u8]) -> Size {

@@ -84,7 +84,7 @@ fn label_points() -> List<PointLabel> {
   if inspection.lit.points.size > most_points { return labels }
   for point in inspection.lit.points {
     spot = viewpoint.lens.project(viewpoint.shown.point(point))
-    number = "#{inspection.mesh.points[point].number}"
+    number = "#{inspection.drawn.mesh.points[point].number}"
     if labels.find_where(label => (label.spot - spot).xy().length() < point_room) is some(near) {
       labels[near].numbers.add(" {number}")
     } else {

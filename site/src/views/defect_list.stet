@@ -32,7 +32,7 @@ view DefectRow(index: Size, found: Defect) {
     >
       <span class="pin">"{index + 1}"</span>
       <strong>{title(found)}</strong>
-      <small>{figures(found, inspection.mesh)}</small>
+      <small>{figures(found, inspection.drawn.mesh)}</small>
     </button>
     if is_chosen {
       <div class="details">

@@ -14,13 +14,12 @@ const most_pins = 3
 pub view FilePane() {
   var wants_only_marked = false
 
-  live drawn_count = proposing.mended?.file.lines.size else inspection.opened.lines.size
-  live notes = annotate(@drawn_count, inspection.mesh, inspection.findings)
+  live notes = annotate(inspection.drawn.lines.size, inspection.drawn.mesh, inspection.findings)
   live marked = Set.of(listing.marked)
   live listed = if @wants_only_marked and @marked.size > 0 {
     listing.marked
   } else {
-    List.filled_by(listing.lines.size, index => index + 1)
+    List.filled_by(listing.file.lines.size, index => index + 1)
   }
 
   <section
@@ -62,7 +61,7 @@ pub view FilePane() {
 }
 
 view Line(line: Int, note: LineNote, is_marked: Bool) {
-  text = listing.lines.get(line - 1) else return
+  text = listing.file.lines.get(line - 1) else return
   mark = listing.mark_of(line)
 
   <li class="line" class.marked={is_marked}>
@@ -75,7 +74,7 @@ view Line(line: Int, note: LineNote, is_marked: Bool) {
       >
         <code>{text}</code>
         if subject is :point(point) {
-          <span class="point-number">"#{inspection.mesh.points[point].number}"</span>
+          <span class="point-number">"#{inspection.drawn.mesh.points[point].number}"</span>
         }
         if mark != :kept { <span class="tag mark-{mark.name}">{mark.name}</span> }
       </button>

@@ -73,12 +73,12 @@ pub view FindingsPane() {
 view VerdictCard() {
   match proposing.mend?.proposal {
     none => <Verdict
-      file={inspection.opened}
+      file={inspection.opened.value}
       badge={if opening.is_sample { "Sample" } else { none }}
       as_written={inspection.as_written}
     />
     some(:ready(mended)) => <Verdict
-      file={mended.file}
+      file={mended.file.value}
       badge="The copy"
       as_written={mended.findings}
     />

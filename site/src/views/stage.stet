@@ -33,7 +33,12 @@ pub view Stage() {
       <p class="caption" aria-live="polite">
         if inspection.chosen is some(choice) {
           <span>
-            {caption_of(choice, inspection.mesh, inspection.findings, proposing.mended?.origins)}
+            {caption_of(
+              choice,
+              inspection.drawn.mesh,
+              inspection.findings,
+              proposing.mended?.origins,
+            )}
           </span>
         } else if inspection.change is some(change) {
           <span>{change_title(change)}</span>

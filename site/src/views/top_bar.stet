@@ -11,7 +11,12 @@ import ../wording/written_report { write_report }
 
 fn save_report() {
   reach = inspection.reaches[inspection.reach_step]
-  text = write_report(inspection.opened, inspection.source_findings, inspection.as_written, reach)
+  text = write_report(
+    inspection.opened.value,
+    inspection.source_findings(),
+    inspection.as_written,
+    reach,
+  )
   Files.download(File([text], "{inspection.opened.name}.report.txt"))
 }
 
