@@ -1,4 +1,6 @@
 // Mend's fourth step, which gives the faces along a crack the corners that they lack.
+import extra/space { Bounds }
+import extra/space/bvh
 import ../defects/defect { Defect, ascending }
 import ../defects/openings { crack_width }
 import ../rules/mesh { Mesh }
@@ -13,8 +15,12 @@ pub fn close_cracks(edit mesh: Mesh, gaps: [Defect]) -> List<Change> {
   for gap in gaps {
     :crack(length) = gap.kind else continue
     var faces = List<Size>(), points = List<Size>()
+    tree = bvh.new(gap.sides.map(side => Bounds.from_points([
+      mesh.position(side.from),
+      mesh.position(side.to),
+    ])))
     for point in gap.sides.map(side => side.from) {
-      side = side_beside(mesh, gap.sides, point) else continue
+      side = side_beside(mesh, gap.sides, tree, point) else continue
 
       // A sliver that has the corner already would run out to it and back.
       if mesh.faces[side.face].corners.has(point) { continue }
@@ -37,10 +43,13 @@ pub fn close_cracks(edit mesh: Mesh, gaps: [Defect]) -> List<Change> {
   changes
 }
 
-// The nearest side that passes the point, and doesn't end there.
-fn side_beside(mesh: Mesh, rim: [Side], point: Size) -> Side? {
-  var nearest: Side? = none, least = widest_crack
-  for i, side in rim {
+// The nearest side that passes the point, and doesn't end there. `tree` has the sides' bounds.
+fn side_beside(mesh: Mesh, rim: [Side], tree: bvh.Tree, point: Size) -> Side? {
+  var nearest: Side? = none, least = widest_crack, near = List<Int>()
+  tree.query_box(Bounds.from_points([mesh.position(point)]).expand(widest_crack), edit near)
+  for i in near {
+    side = rim[i]
+
     // Where there's a seam, the side before the point ends at a duplicate of it.
     if side.from == point or rim[(i + 1) % rim.size].from == point { continue }
     share = share_along(mesh, side, point)
