@@ -8,7 +8,10 @@ pub var is_on = false
 var choices = Choices {}
 
 pub live mend: Mend? = if @is_on {
-  Mend(inspection.opened.value, inspection.reach, inspection.is_merging, @choices)
+  Mend(
+    inspection.opened.value, inspection.as_written, inspection.reach, inspection.is_merging,
+    @choices,
+  )
 } else {
   none
 }

@@ -1,8 +1,5 @@
-import ../reading/source { Source }
 import ../rules/boxes { block, without }
 import ../samples/files { file_of, hall, outcome }
-import ./change { Choices }
-import ./mend { Mend }
 import ./trials { hall_with, mend_of, trial }
 
 test "any one missing face is put back, the right way round" {
@@ -17,8 +14,7 @@ test "a fill has its area and its rim's lines, and can be unticked" {
   text = hall_with([(14, "")])
   expect trial(text).deeds == ["fill of 80 m²: 5 6 7 8 10 11 12 13"]
   expect trial(text).text == hall
-  unticked = Choices { unticked: Set.of([mend_of(text).changes[0].points]) }
-  made = Mend(Source.read("box.obj", text), 0.001, false, unticked)
+  made = mend_of(text, unticked: [mend_of(text).changes[0].points])
   expect made.changes.map(change => change.deed) == [:unticked(80.0)] and not made.differs
 }
 

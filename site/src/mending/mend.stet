@@ -31,13 +31,54 @@ pub type Mend {
   pub readonly differs: Bool,
 }
 
-// `reach` is how near two points have to be to count as duplicates.
-pub fn Mend.new(opened: Source, reach: F64, is_joining: Bool, choices: Choices) -> Mend {
-  var revision = Revision(opened.mesh)
-  changes = take_steps(edit revision, reach, is_joining, choices)
+// `reach` is how near two points have to be to count as duplicates, and `as_written` is the
+// source's own report.
+pub fn Mend.new(
+  opened: Source,
+  as_written: Report,
+  reach: F64,
+  is_joining: Bool,
+  choices: Choices,
+) -> Mend {
+  claim if result.proposal is :ready(mended) {
+    is_as_opened(mended, reach) and keeps_every_point(opened.mesh, mended.file.mesh)
+  }
+
+  // A watertight file has nothing to mend, unless the person asks for something.
+  claim if as_written.verdict is :watertight(_) and not is_joining and choices.struck.size == 0 {
+    result.changes.is_empty() and not result.differs
+  }
+
+  // What's offered for saving is never just the source again.
+  claim if result.differs and result.proposal is :ready(mended) {
+    mended.file.bytes != opened.bytes
+  }
+
+  var revision = Revision(opened.mesh), changes = List<Change>()
+  if as_written.verdict is not :watertight(_) or is_joining or not choices.struck.is_empty() {
+    changes = take_steps(edit revision, reach, is_joining, choices)
+  }
+
   written = write_revision(opened, revision)
-  differs = written.spliced.bytes != opened.bytes
+  differs = not changes.is_empty() and written.spliced.bytes != opened.bytes
   Mend { changes, proposal: read_back(opened, revision, written, reach), differs }
+}
+
+// The copy and its findings are just what opening its bytes gives, with joining off.
+spec fn is_as_opened(mended: MendedCopy, reach: F64) -> Bool {
+  reopened = Source.read(mended.file.name, mended.file.bytes) catch _ { return false }
+  identical(reopened, mended.file.value)
+    and identical(mended.findings, Report.as_written(reopened.mesh, reach))
+}
+
+spec fn keeps_every_point(before: Mesh, after: Mesh) -> Bool {
+  after.points.size == before.points.size and every i in 0..before.points.size {
+    (was, now) = (before.points[i], after.points[i])
+    now.number == was.number
+      and now.position.x == was.position.x
+      and now.position.y == was.position.y
+      and now.position.z == was.position.z
+  }
 }
 
 pub fn Mend.mended(self) -> read MendedCopy? {
@@ -45,6 +86,11 @@ pub fn Mend.mended(self) -> read MendedCopy? {
 }
 
 pub fn Mend.file_to_save(self) -> read Source? {
+  claim (result is not none) == (@differs and @proposal is :ready(_))
+  claim if result is some(file) {
+    @proposal is :ready(mended) and identical(file, mended.file.value)
+  }
+
   if @differs and @proposal is :ready(mended) { mended.file.value } else { none }
 }
 
@@ -66,6 +112,12 @@ fn take_steps(
 }
 
 fn read_back(opened: Source, revision: Revision, written: Written, reach: F64) -> Proposal {
+  claim if result is :ready(mended) {
+    mended.file.bytes == written.spliced.bytes
+      and is_as_opened(mended, reach)
+      and keeps_every_point(opened.mesh, mended.file.mesh)
+  }
+
   if written.faces.is_empty() { return :no_face_left }
   file = Source.read(name_of_copy(opened.name), written.spliced.bytes) catch _ { return :misread }
   is_as_meant = has_same_points(file.mesh, opened.mesh)
@@ -73,19 +125,8 @@ fn read_back(opened: Source, revision: Revision, written: Written, reach: F64) -
     and file.mesh.skipped.size == revision.mesh.skipped.size
   if not is_as_meant { return :misread }
 
-  var places: List<Size?> = List.filled(revision.mesh.faces.size, none), marks = List<Mark>()
-  for place, face in written.faces {
-    places[face] = place
-    marks.push(match opened.mesh.faces.get(face) {
-      some(before) => if before.corners == file.mesh.faces[place].corners {
-        :kept
-      } else {
-        :changed
-      }
-      none => :new
-    })
-  }
-
+  places = places_of(written.faces, revision.mesh.faces.size)
+  marks = marks_of(opened.mesh, file.mesh, written.faces)
   findings = Report.as_written(file.mesh, reach)
   :ready(MendedCopy {
     file: Frozen.of(file),
@@ -96,7 +137,22 @@ fn read_back(opened: Source, revision: Revision, written: Written, reach: F64) -
   })
 }
 
+fn places_of(faces: [Size], count: Size) -> List<Size?> {
+  var places: List<Size?> = List.filled(count, none)
+  for place, face in faces { places[face] = place }
+  places
+}
+
+fn marks_of(before: Mesh, after: Mesh, faces: [Size]) -> List<Mark> {
+  List.filled_by(faces.size, place => {
+    was = before.faces.get(faces[place]) else return Mark.new
+    if was.corners == after.faces[place].corners { :kept } else { :changed }
+  })
+}
+
 fn has_same_points(one: Mesh, other: Mesh) -> Bool {
+  claim result == keeps_every_point(other, one)
+
   one.points.size == other.points.size and every i, point in one.points {
     point.number == other.points[i].number and point.position == other.points[i].position
   }

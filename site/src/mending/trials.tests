@@ -1,4 +1,5 @@
 // Mends a file for a test, and says what came of it.
+import ../defects/report { Report }
 import ../reading/source { Source }
 import ../rules/mesh { Position }
 import ../samples/files { hall }
@@ -9,9 +10,17 @@ import ./mend { Mend }
 // `deeds` has each change's name and lines.
 pub data Trial { deeds: List<Text>, text: Text, differs: Bool }
 
-pub fn mend_of(bytes: [u8], struck: [Int] = [], is_joining: Bool = false) -> Mend {
+pub fn mend_of(
+  bytes: [u8],
+  struck: [Int] = [],
+  is_joining: Bool = false,
+  unticked: [List<Size>] = [],
+) -> Mend {
   opened = Source.read("test", bytes) catch _ { panic("the file was refused") }
-  Mend(opened, 0.001, is_joining, Choices { struck: Set.of(struck) })
+  Mend(opened, Report.as_written(opened.mesh, 0.001), 0.001, is_joining, Choices {
+    struck: Set.of(struck),
+    unticked: Set.of(unticked),
+  })
 }
 
 pub fn trial(bytes: [u8], struck: [Int] = [], is_joining: Bool = false) -> Trial {
