@@ -61,7 +61,7 @@ test "the last face can be put back after it's struck out" {
   tab = open_with("v 0 0 0\nv 1 0 0\nv 0 1 0\nf 1 2 3")
   tab.click("Mend")
   tab.click("Strike out the source's line 4")
-  expect verdict(tab) == ["No copy"]
+  expect verdict(tab) == ["No copy"] and tab.texts(css("[role=tab]")) == ["Changes (1)"]
   steps.choose_change(tab, "Face struck out")
   tab.click("Put back line 4")
   expect verdict(tab) == ["Not watertight"]
@@ -83,4 +83,11 @@ test "on a phone, a face is tapped in the drawing and struck out there, and the 
   tab.tap("Strike out line 19")
   expect verdict(tab) == ["Watertight", "480 m³"] and save_copy(tab).1 == "{hall}\n{points}"
   expect not tab.overflows_horizontally(css("html"))
+}
+
+test "clicking and typing at random in Mend breaks nothing" {
+  set_time_limit(120s)
+  tab = open_with(hall_with([(9, ""), (11, "f 6 7 3 2"), (14, "f 5 6 7 8\nf 8 7 6 5")]))
+  tab.click("Mend")
+  tab.run_random_steps(60)
 }

@@ -22,6 +22,15 @@ pub view FindingsPane() {
 
   live change_count = proposing.mend?.changes.count(change => change.deed.mark() != :kept) else 0
 
+  // If there's no copy, it has no defects or shells to list.
+  live offered = Listing.all.filter(tab => if tab == :changes {
+    proposing.is_on
+  } else {
+    not proposing.is_on or proposing.mended is not none
+  })
+
+  live selected = if @offered.has(@listing) { @listing } else { @offered[0] }
+
   task follow_mend {
     restart on proposing.is_on
 
@@ -45,8 +54,8 @@ pub view FindingsPane() {
       <tabs.Tabs
         id="listing"
         aria-label="Lists"
-        items={Listing.all.filter(tab => proposing.is_on or tab != :changes)}
-        selected={@listing}
+        items={@offered}
+        selected={@selected}
         on.select={@listing = value}
       >
         view label(tab) {
@@ -60,7 +69,7 @@ pub view FindingsPane() {
         }
       </tabs.Tabs>
       <tabs.Panel id="listing" class="listing">
-        match @listing {
+        match @selected {
           :changes => if proposing.mend is some(mend) { <ChangeList changes={mend.changes}/> }
           :defects => <DefectList/>
           :shells => <ShellTable/>
