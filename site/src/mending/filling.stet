@@ -1,9 +1,8 @@
 // Mend's fifth step, which fills the holes that are flat.
-import extra/space/shapes { closest_point_on_segment }
 import ../defects/defect { Defect }
 import ../defects/openings { Openings }
 import ../rules/crossings { has_crossing_sides }
-import ../rules/geometry { area_vector, is_flat, touching_distance }
+import ../rules/geometry { area_vector, is_flat, is_straight, touching_distance }
 import ../rules/mesh { Face, Mesh, Position }
 import ../rules/model { polygon }
 import ../rules/sides { Ring, Side }
@@ -88,19 +87,6 @@ fn is_plain(mesh: Mesh, ring: [Size], normal: Position) -> Bool {
 
 fn is_unbroken(rim: [Side]) -> Bool {
   every i, side in rim { side.to == rim[(i + 1) % rim.size].from }
-}
-
-// Such a rim is flat, though it has no one plane.
-fn is_straight(corners: [Position]) -> Bool {
-  one_end = furthest_from(corners[0], corners)
-  other_end = furthest_from(one_end, corners)
-  corners.all(corner => {
-    (closest_point_on_segment(corner, one_end, other_end) - corner).length() <= touching_distance
-  })
-}
-
-fn furthest_from(start: Position, corners: [Position]) -> Position {
-  corners.max_by(corner => (corner - start).length().ordered_bits()) else start
 }
 
 // A flat ring can cross itself just at a corner, where no two of its sides go through each other.

@@ -1,4 +1,6 @@
-import ../rules/boxes { block, without }
+import ../rules/boxes {
+  Turn, add_point, at, block, box, moved, surveyed, touching_outlines, without,
+}
 import ../samples/files { file_of, hall, outcome }
 import ./trials { hall_with, mend_of, trial }
 
@@ -65,4 +67,27 @@ test "an OFF file's bytes are kept, though they aren't UTF-8" {
     mend_of(concat([start, "8 5 0\r\n", body])).proposal else panic("there's no copy")
   expect mended.file.bytes == concat([start, "8 6 0\r\n", body, "\r\n4 4 5 6 7"])
   expect mended.findings.verdict == :watertight(480.0)
+}
+
+test "cracks that open into a hole are closed, and then just what's missing is filled" (
+  turn: Turn,
+) {
+  var mesh = box()
+  for y in [0.0, 3.0] { add_point(edit mesh, at(0.8, y, 5)) }
+  mesh.faces[1].corners = [4, 8, 9, 7]
+  if each(false, true) {
+    add_point(edit mesh, at(0.3, 0, 5))
+    mesh.faces[2].corners = [0, 1, 5, 10, 4]
+  }
+
+  mended = trial(file_of(moved(mesh, place => surveyed(place, turn))))
+  expect mended.deeds[..mended.deeds.size - 1].all(deed => deed.starts_with("crack"))
+  expect mended.text.ends_with("\nf 6 7 10 9") and outcome(mended.text)[0] == "Watertight"
+}
+
+test "a rim that only touches itself gets one face, however it's turned" (turn: Turn) {
+  // The first outline has duplicate points, which break its rim.
+  (outline, _) = touching_outlines[each(1, 2)]
+  mesh = moved(without(block(outline, 5.0), [1]), place => surveyed(place, turn))
+  expect mend_of(file_of(mesh)).changes.map(change => change.deed) is [:fill(_, 1)]
 }

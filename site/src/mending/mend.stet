@@ -104,11 +104,18 @@ fn take_steps(
   if is_joining { changes.extend(join_points(edit revision, reach)) }
   changes.extend(remove_repeats(edit revision.mesh))
   var gaps = Gaps(revision.mesh, reach)
-  cracks = close_cracks(edit revision.mesh, gaps.found)
-  if not cracks.is_empty() { gaps = Gaps(revision.mesh, reach) }
+
+  // Closing the tip of a crack that opens into a hole can bring the rest of it to light.
+  loop {
+    cracks = close_cracks(edit revision.mesh, gaps.found)
+    if cracks.is_empty() { break }
+    changes.extend(cracks)
+    gaps = Gaps(revision.mesh, reach)
+  }
+
   first_new = revision.mesh.faces.size
   fills = fill_holes(edit revision.mesh, gaps, choices.unticked)
-  changes + cracks + fills + turn_faces(edit revision, first_new)
+  changes + fills + turn_faces(edit revision, first_new)
 }
 
 fn read_back(opened: Source, revision: Revision, written: Written, reach: F64) -> Proposal {

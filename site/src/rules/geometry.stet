@@ -3,6 +3,7 @@
 //
 // Map coordinates run into the millions, so every product here is of differences between positions.
 // A product of the coordinates themselves would lose a building's size in rounding.
+import extra/space/shapes { closest_point_on_segment }
 import ./mesh { Position }
 
 // Rounding to the millimeter can leave two faces that are meant to be flush up to 2 mm apart. The
@@ -34,6 +35,19 @@ pub fn is_flat(polygon: [Position], slack: F64) -> Bool {
   normal = area_vector(polygon).normalize() else return false
   center = middle(polygon)
   polygon.all(corner => (corner - center).dot(normal).abs() <= slack)
+}
+
+// Whether the corners all touch one line. Such a polygon is flat, though it has no one plane.
+pub fn is_straight(corners: [Position]) -> Bool {
+  one_end = furthest_from(corners[0], corners)
+  other_end = furthest_from(one_end, corners)
+  corners.all(corner => {
+    (closest_point_on_segment(corner, one_end, other_end) - corner).length() <= touching_distance
+  })
+}
+
+fn furthest_from(start: Position, corners: [Position]) -> Position {
+  corners.max_by(corner => (corner - start).length().ordered_bits()) else start
 }
 
 // Moves each place straight onto the plane through `center`.
