@@ -3,8 +3,8 @@
 A web page that finds out why a building in a city model has no volume. Drop in its OBJ or OFF file,
 and the page takes it apart into shells, traces the rim of each hole, and lists seams of duplicate
 points, reversed faces, overused edges, faces that cut through each other and shells that overlap.
-Every defect is linked to its lines in the file. There's no server, and the file stays on your
-device.
+Every defect is linked to its lines in the file, and Mend proposes a mended copy to save. There's no
+server, and the file stays on your device.
 
 It's written in Stet, whose pages are experimental. It has been tried only in Chromium.
 
@@ -22,7 +22,9 @@ It's written in Stet, whose pages are experimental. It has been tried only in Ch
 - Drag to turn the building, hold Shift to slide it, and scroll or pinch to zoom. **Take apart**
   pulls the shells away from each other.
 - **Treat nearby points as one** shows what would be left if the seams were joined.
-- **Save report** writes the findings and their lines as text. **Guide** has the colors and keys.
+- **Mend** proposes a mended copy, as below.
+- **Save report** writes the source's findings and their lines as text, in Mend too. **Guide** has
+  the colors and keys.
 
 ## Mending
 
@@ -41,6 +43,13 @@ one's result, and other defects stay.
 6. **Turn reversed faces and inside-out shells,** only in shells that are now closed. Hollows stay
    hollows.
 
+In Mend (the M key), the drawing, the verdict and the lists are the copy's, and follow your choices.
+New faces are green, and changed ones pink. **Changes** links each change to the source's lines, and
+says why a hole is left. The file pane lists the **Source** or the **Copy**. To strike a face out,
+pick it and press **Strike out** on the drawing or the X key, or press the button on its line. That
+button puts it back too, as does **Put back** in the list. Your choices last until you open another
+file. If the copy's bytes would be the source's, there's nothing to save.
+
 The copy has the source's format, and `chapel.obj` is saved as `chapel-mended.obj`.
 
 - Every line that needn't change is kept byte for byte, with its ending. Unused points stay.
@@ -48,13 +57,6 @@ The copy has the source's format, and `chapel.obj` is saved as `chapel-mended.ob
   come later, with the file's line endings. OFF's count of faces is corrected.
 - A changed face keeps its place, comment and color. Its corners keep their texture and normal
   numbers, unless it gains a corner, when they all lose them.
-
-These must always hold:
-
-- The verdict, total and defects shown for the copy are just what you get on opening the saved
-  file, at the same distance with joining off.
-- Mending never adds, moves, removes or renumbers a point, and never alters the source.
-- A watertight file, with joining off and nothing struck out, has nothing to mend.
 
 ## The rules, and what's proved
 
@@ -82,15 +84,25 @@ These are proved for every mesh, starting from the faces that were read from the
 9. **The headline says "Watertight" by itself only if no point was treated as another.** Otherwise a
    watertight building is "Watertight once joined". The count of those points is exact.
 
-**The source is never altered.** The compiler sees to that: an opened file's fields are read-only.
+These are proved of Mend, for every file and every choice.
+
+10. **The copy's verdict, total and defects are just what opening its bytes gives,** at the same
+    distance with joining off. That the page shows those findings and saves those bytes is tested.
+11. **The copy has the source's points, in the same order, with the same numbers and coordinates.**
+    That's checked for every copy, and one that fails isn't offered. That a copy is offered, and
+    that the points' lines keep their bytes, are only tested.
+12. **A file that's judged watertight has nothing to mend,** with joining off and nothing struck
+    out, because the steps are then skipped.
+
+**The source is never altered,** by Mend or anything else. The compiler sees to that: an opened file's fields are read-only.
 It's proved that the lines that are kept are those of the file's text, byte for byte, less their
 endings (LF, CR LF or CR) and up to two byte order marks at the start. That starts from the decoded
 text, in which any bytes that aren't UTF-8 have been replaced.
 
 The main claims are in site/src, in rules/model.stet, rules/twins.stet, defects/report.stet,
-reading/statements.stet and wording/verdict_words.stet. They have their own definitions of a note, a
-distance and a line, so a slip in the code's can't change them. They assume the claims of Stet's
-libraries, and don't say that the code never panics.
+reading/statements.stet, wording/verdict_words.stet and mending/mend.stet. They have their own
+definitions of a note, a distance and a line, so a slip in the code's can't change them. They assume
+the claims of Stet's libraries, and don't say that the code never panics.
 
 Everything else is only tested:
 
@@ -103,7 +115,9 @@ Everything else is only tested:
   touch pass. Rule 4 denies a total once one is listed, but would hold if none were found;
 - that a picked defect is shown from outside, and that picking a hole that's in view never hides it;
 - each defect's lines, the drawing, and that the page shows the findings that its switch and its
-  distance ask for.
+  distance ask for;
+- what each of Mend's six steps does, how the copy's lines are written, and that the others keep
+  their bytes.
 
 Shells, nearby points and bad edges are compared with slow, plain versions on generated meshes.
 Buildings are carved at random from a block of rooms, damaged, and written as files, and their
@@ -111,7 +125,9 @@ verdicts, volumes and lines are checked by counting rooms, as is whether a box l
 whether two overlap. Shells that cut through themselves are grown from rooms, roofs and outlines.
 Both kinds are also turned every way and rounded to the millimeter on the map. The page's figures
 are compared with answers that were worked out by hand. Defects are picked in generated buildings,
-and judged by the pixels that are painted.
+and judged by the pixels that are painted. Mend has to bring damaged buildings back to what their
+rooms hold, in files with mixed endings and comments that aren't UTF-8, and to fill generated floors
+under just the plots that are built on.
 
 ## Decisions
 
@@ -184,19 +200,49 @@ and judged by the pixels that are painted.
 - **Any other defect that's picked is shown in the same way,** with part of it in plain view and its
   pin unfaded, and within the same limit. If its faces are all covered, the pin stands on their
   edges. An edge at the bottom of a slit that's sharper than about 35° counts as a chink.
+- A point's number moves to wherever no pin or other number covers it. If there's no such place
+  nearby, it's written over them.
+
+### In Mend
+
+- "Still has three faces" means three or more, and all repeats are judged before any party wall
+  goes. So party walls that meet at an edge go together.
+- A crack that opens into a hole is closed too, so that the fill has no spike. A face whose every
+  edge is cracked is a loose sheet over a hole: the hole is filled, and you can strike the sheet out.
+- A rim is flat if no corner is over 2 mm from the plane through its middle. So one corner of a
+  rectangle can be 8 mm from the plane of the other three.
+- A fill round courtyards is cut into a few faces, two for one plain courtyard. It leaves them open
+  even if the block stands on another shell. But rims that are in different shells or planes are
+  separate holes, so a courtyard's own rim can then get a fill, which you should untick.
+- An unticked fill is known by its rims' points. If a later choice changes those, it's a new fill.
+- A shell that faces inward isn't turned if it may be a hollow, and the list says so. That's when
+  it stands within walls that have a large gap, or that are there twice. A solid inside another is
+  never turned, so a hollow whose faces are all reversed stays a defect.
+- "After the last face" means the source's last face line, even if that's removed. A new face takes
+  the ending of the line before it. If that's the file's last, and ends in a backslash, a blank line
+  goes between them. OFF's count of edges is left as it is.
+- A corner that stays keeps its number as written, even a negative one. A changed face drops any
+  corner that only repeats the one before it.
+- The copy's defects give the copy's line numbers, as they would on opening it.
+- There's no copy if no face would be left, or if it wouldn't read back as meant, as when deleting
+  the first line would bring a stray byte order mark to the start of the file.
+- Each choice works the copy out afresh. That takes up to about twice as long as opening the file,
+  which was 5 to 10 s for files of over 4 MB, and 15 s for a floor with 3,600 courtyards.
 
 ## The code
 
 In site/src, reading/ parses files, rules/ has edges, shells, volumes, nesting and crossings,
-defects/ finds what's wrong, wording/ puts it into words, and drawing/ is a small depth-buffer
-renderer. None of those has a var or a view. The state is in the files at the top, and the views are
-in views/.
+defects/ finds what's wrong, mending/ has Mend's steps, writing/ edits a file's bytes, wording/ puts
+things into words, and drawing/ is a small depth-buffer renderer. None of those has a var or a view.
+The state is in the files at the top, and the views are in views/.
 
 The page uses Stet's look, panes, data table, gestures, zoom buttons, uploads, icons, menus, tabs,
 dialog and shortcuts. It leaves these:
 
 - extra/code_view marks one range of lines. A defect's lines are scattered, and each line here needs
   its own button, point number and pins.
+- extra/diff_view compares two texts. Mend's changes are listed by their reasons, and its lines need
+  the same buttons and pins.
 - extra/zoomable's frame pans a flat picture, and here a drag has to turn a solid.
 - Toasts are easy to miss. A refused file gets a banner across the page, since the verdict below it
   is still about the last building.
