@@ -94,10 +94,10 @@ These are proved of Mend, for every file and every choice.
 12. **A file that's judged watertight has nothing to mend,** with joining off and nothing struck
     out, because the steps are then skipped.
 
-**The source is never altered,** by Mend or anything else. The compiler sees to that: an opened file's fields are read-only.
-It's proved that the lines that are kept are those of the file's text, byte for byte, less their
-endings (LF, CR LF or CR) and up to two byte order marks at the start. That starts from the decoded
-text, in which any bytes that aren't UTF-8 have been replaced.
+**The source is never altered,** by Mend or anything else. The compiler sees to that: an opened
+file's fields are read-only. It's proved that its bytes are kept as they came, and that the lines
+that are shown are those of its text, less their endings (LF, CR LF or CR) and up to two byte order
+marks at the start. In those lines, any bytes that aren't UTF-8 have been replaced.
 
 The main claims are in site/src, in rules/model.stet, rules/twins.stet, defects/report.stet,
 reading/statements.stet, wording/verdict_words.stet and mending/mend.stet. They have their own
@@ -208,7 +208,7 @@ under just the plots that are built on.
 - "Still has three faces" means three or more, and all repeats are judged before any party wall
   goes. So party walls that meet at an edge go together.
 - A crack that opens into a hole is closed too, so that the fill has no spike. A face whose every
-  edge is cracked is a loose sheet over a hole: the hole is filled, and you can strike the sheet out.
+  edge is cracked is a loose sheet over a hole: the hole is filled, and the sheet stays.
 - A rim is flat if no corner is over 2 mm from the plane through its middle. So one corner of a
   rectangle can be 8 mm from the plane of the other three.
 - A fill round courtyards is cut into a few faces, two for one plain courtyard. It leaves them open
