@@ -226,6 +226,7 @@ under just the plots that are built on.
 - The copy's defects give the copy's line numbers, as they would on opening it.
 - There's no copy if no face would be left, or if it wouldn't read back as meant, as when deleting
   the first line would bring a stray byte order mark to the start of the file.
+- A copy that grows past 5 MB can be saved, but the page warns that it can't open it again.
 - Each choice works the copy out afresh. That takes up to about twice as long as opening the file,
   which was 5 to 10 s for files of over 4 MB, and 15 s for a floor with 3,600 courtyards.
 

@@ -6,7 +6,7 @@ import ./viewpoint
 import ./wording/defect_words { reason_text }
 
 // This is far more than one building needs. A whole city would freeze the tab.
-const most_megabytes = 5
+pub const most_megabytes = 5
 
 pub var is_sample = true
 pub var problem: Text? = none
@@ -28,7 +28,7 @@ pub action open_files(files: List<File>) {
 
   [file] = files else return
   name = Files.name(file)
-  if Files.size(file) > most_megabytes * 1_000_000 {
+  if is_too_large(Files.size(file)) {
     @problem = "{name} is over {most_megabytes} MB. Export just the one building."
     return
   }
@@ -40,6 +40,8 @@ pub action open_files(files: List<File>) {
 
   show(Source.read(name, bytes)) catch refusal { @problem = "{name} {refusal_text(refusal)}" }
 }
+
+pub fn is_too_large(byte_count: Int) -> Bool { byte_count > most_megabytes * 1_000_000 }
 
 pub fn dismiss_problem() { @problem = none }
 

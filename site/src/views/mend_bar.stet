@@ -1,5 +1,6 @@
 // The ways into Mend and out of it, and the way to save its copy.
 import icons { Icon }
+import ../opening
 import ../proposing
 
 pub view MendBar() {
@@ -24,4 +25,9 @@ pub view MendBar() {
       <p class="muted">"Proposes a mended copy to check and save."</p>
     }
   </div>
+  if proposing.mended is some(mended) and opening.is_too_large(mended.file.bytes.size) {
+    <p class="alert warning">
+      "The copy is over {opening.most_megabytes} MB, so this page can't open it again."
+    </p>
+  }
 }

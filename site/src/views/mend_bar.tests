@@ -60,3 +60,14 @@ test "there's no copy if every face shrinks away" {
   tab.click("Leave Mend")
   expect defect_titles(tab) == ["Seam treated as joined", "1 face too small to keep"]
 }
+
+test "a copy that has grown too large to open again says so" {
+  set_time_limit(120s)
+  start = hall_with([(14, "")]) + "\n".repeat(500)
+  tab = open_with(start + "#".repeat(5_000_000 - start.size))
+  tab.click("Mend")
+  warning = "The copy is over 5 MB, so this page can't open it again."
+  expect tab.is_visible(warning) and tab.is_visible("Save the copy")
+  tab.click("Fill of 80 m², from line 5")
+  expect not tab.is_visible(warning)
+}
