@@ -22,9 +22,32 @@ It's written in Stet, whose pages are experimental. It has been tried only in Ch
 - Drag to turn the building, hold Shift to slide it, and scroll or pinch to zoom. **Take apart**
   pulls the shells away from each other.
 - **Treat nearby points as one** shows what would be left if the seams were joined.
-- **Mend** proposes a mended copy, as below.
+- **Parts** gives the volume of each named part, and **Mend** proposes a mended copy, as below.
 - **Save report** writes the source's findings and their lines as text, in Mend too. **Guide** has
   the colors and keys.
+
+## Parts
+
+When an OBJ file has two or more parts, **Parts** is listed beside Shells. It gives each part's
+name, its number of faces and its volume, in the order of their first faces. Pick one to see its
+faces and lines. The list follows the switch for nearby points, and in Mend it's the copy's. Save
+report has the source's.
+
+- A part is the faces that follow an `o` line, up to the next one. `g` lines don't count.
+- Its name is the rest of that line, without any comment or outer spaces. Exactly the same name again
+  continues the same part.
+- Faces before any `o` line, or under one with no name, are "Unnamed". A part with no faces isn't
+  listed.
+- A part's volume is that of its shells, less their hollows.
+- A part has no volume if it has a defect of its own, or shares a shell with another part, and the
+  list says why. The other parts keep their figures.
+- Each face that's judged is counted in just one part, and naming parts changes no verdict, total,
+  shell or defect of the source.
+
+**A question for the owner:** should a part that shares an edge with another be judged by itself?
+The ticket says that trouble in one part shouldn't hide a sound part's figure, but SPEC.md gives a
+volume only for closed shells. A canopy that's its own part, and hangs from the house's edge, leaves
+the house's shell not closed. I kept SPEC.md's rule, so the house then has no volume.
 
 ## Mending
 
@@ -53,8 +76,9 @@ file. If the copy's bytes would be the source's, there's nothing to save.
 The copy has the source's format, and `chapel.obj` is saved as `chapel-mended.obj`.
 
 - Every line that needn't change is kept byte for byte, with its ending. Unused points stay.
-- A removed face's lines are deleted. New faces go after the last face, or later if their points
-  come later, with the file's line endings. OFF's count of faces is corrected.
+- A removed face's lines are deleted. OFF's count of faces is corrected.
+- A fill goes in the part that has the last of the faces along its rim. It's written after that
+  part's last face, or later if its points come later, with the file's line endings.
 - A changed face keeps its place, comment and color. Its corners keep their texture and normal
   numbers, unless it gains a corner, when they all lose them.
 
@@ -203,6 +227,20 @@ under just the plots that are built on.
 - A point's number moves to wherever no pin or other number covers it. If there's no such place
   nearby, it's written over them.
 
+### In Parts
+
+- Names are compared byte for byte, so case and inner spaces count, and two names that aren't UTF-8
+  are different parts even if they look alike here. `o Unnamed` continues the unnamed part. A name
+  that goes on after a backslash has one space there.
+- A face that joining has shrunk away isn't counted, nor is a line that's left out.
+- A hollow is taken off the part that it lies in, even if its faces are under another name. They're
+  still counted under that name, and a part that has only hollows has no volume.
+- A part's own defects are those of its shells, and any line that's left out under its `o` line. A
+  point that can't be read counts only through the faces that name it.
+- Parts that overlap, lie one inside another or are copies each keep their own figure, which is
+  marked as sharing space. If that happens within one part, it has no volume.
+- A shell that isn't closed takes nothing off the part round it, and doesn't mark it.
+
 ### In Mend
 
 - "Still has three faces" means three or more, and all repeats are judged before any party wall
@@ -218,9 +256,12 @@ under just the plots that are built on.
 - A shell that faces inward isn't turned if it may be a hollow, and the list says so. That's when
   it stands within walls that have a large gap, or that are there twice. A solid inside another is
   never turned, so a hollow whose faces are all reversed stays a defect.
-- "After the last face" means the source's last face line, even if that's removed. A new face takes
+- A part's "last face" is its last face line in the source, even if that's removed. A new face takes
   the ending of the line before it. If that's the file's last, and ends in a backslash, a blank line
   goes between them. OFF's count of edges is left as it is.
+- If a fill's last point comes later and under another name, the fill goes just before the next `o`
+  line or at the end of the file, under a copy of its own part's `o` line. So no other face changes
+  its part or its group.
 - A corner that stays keeps its number as written, even a negative one. A changed face drops any
   corner that only repeats the one before it.
 - The copy's defects give the copy's line numbers, as they would on opening it.
