@@ -2,8 +2,8 @@
 import ../rules/crossings { find_crossing_faces }
 import ../rules/mesh { Mesh }
 import ../rules/model { Model }
+import ./arrangement { Arrangement }
 import ./defect { Defect, ascending }
-import ./parts { Parts }
 
 pub fn find_crossing_shells(mesh: Mesh, judged: Model) -> List<Defect> {
   var defects = List<Defect>()
@@ -18,15 +18,15 @@ pub fn find_crossing_shells(mesh: Mesh, judged: Model) -> List<Defect> {
   defects
 }
 
-pub fn find_overlapping_shells(judged: Model, parts: Parts) -> List<Defect> {
+pub fn find_overlapping_shells(judged: Model, arrangement: Arrangement) -> List<Defect> {
   var shell_of = List.filled(judged.surface.faces.size, Size(0))
   for index, shell in judged.shells {
     for face in shell.faces { shell_of[face] = index }
   }
 
-  parts.nesting.overlaps.map(overlap => {
-    one = parts.patchwork.patches[overlap.skins.0].faces
-    other = parts.patchwork.patches[overlap.skins.1].faces
+  arrangement.nesting.overlaps.map(overlap => {
+    one = arrangement.patchwork.patches[overlap.skins.0].faces
+    other = arrangement.patchwork.patches[overlap.skins.1].faces
     reaching = overlap.reaching.0.map(i => one[i]) + overlap.reaching.1.map(i => other[i])
 
     // Near copies that each stick out somewhere share their space with no face in it.

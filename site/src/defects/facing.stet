@@ -7,17 +7,17 @@ import ../rules/model { area_of }
 import ../rules/nesting { Skin }
 import ../rules/patches { Patch }
 import ../rules/surface { Surface }
+import ./arrangement { Arrangement }
 import ./defect { Defect }
-import ./parts { Parts }
 
 // These are limits on `bulge`. A closed shell below the first holds nothing, and an open one below
 // the second is too flat to have an outside.
 const least_closed_bulge = 1.0e-7
 const least_open_bulge = 0.005
 
-pub fn find_facing_defects(mesh: Mesh, surface: Surface, parts: Parts) -> List<Defect> {
-  (found, skins) = (parts.patchwork, parts.skins)
-  hollows = find_hollow_patches(parts)
+pub fn find_facing_defects(mesh: Mesh, surface: Surface, arrangement: Arrangement) -> List<Defect> {
+  (found, skins) = (arrangement.patchwork, arrangement.skins)
+  hollows = find_hollow_patches(arrangement)
 
   var defects = List<Defect>(), reversed = List<Size>()
   for i, patch in found.patches {
@@ -43,8 +43,9 @@ pub fn find_facing_defects(mesh: Mesh, surface: Surface, parts: Parts) -> List<D
 // A closed patch bounds a hollow if it lies inside an odd number of others. Seams may cut the walls
 // round it into patches, none of which surrounds it. So one that would be blamed gets a second
 // look, against all the open ones together.
-fn find_hollow_patches(parts: Parts) -> List<Bool> {
-  (found, skins, surrounders) = (parts.patchwork, parts.skins, parts.nesting.surrounders)
+fn find_hollow_patches(arrangement: Arrangement) -> List<Bool> {
+  (found, skins, surrounders) =
+    (arrangement.patchwork, arrangement.skins, arrangement.nesting.surrounders)
   is_closed = found.patches.map(patch => patch.is_closed)
   var hollows = surrounders.map(outers => outers.size % 2 == 1)
   indexes = List.filled_by(skins.size, i => Size(i))

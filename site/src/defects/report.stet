@@ -3,12 +3,12 @@ import ../rules/mesh { Mesh }
 import ../rules/model { Model, Shell }
 import ../rules/sides { face_count, is_agreed, sides_of }
 import ../rules/twins { are_fair, find_stand_ins }
+import ./arrangement { Arrangement }
 import ./cuts { find_crossing_shells, find_overlapping_shells }
 import ./defect { Defect }
 import ./facing { find_facing_defects }
 import ./openings { Openings }
 import ./overlaps { find_overused_edges, find_repeated_faces }
-import ./parts { Parts }
 
 // A `flawed` mesh is closed, but has some other defect.
 pub type Verdict = watertight(volume: F64) | flawed | leaky
@@ -112,15 +112,15 @@ fn find_defects(mesh: Mesh, judged: Model, stand_ins: [Size]) -> List<Defect> {
   }
 
   openings = Openings(mesh, judged.surface, stand_ins)
-  parts = Parts(mesh, judged.surface)
+  arrangement = Arrangement(mesh, judged.surface)
   var defects = mesh.skipped.map(skipped => Defect { kind: :skipped(skipped) })
     + openings.real_gaps()
     + openings.seams()
-    + find_facing_defects(mesh, judged.surface, parts)
+    + find_facing_defects(mesh, judged.surface, arrangement)
     + find_repeated_faces(mesh, judged.surface)
     + find_overused_edges(judged.surface)
     + find_crossing_shells(mesh, judged)
-    + find_overlapping_shells(judged, parts)
+    + find_overlapping_shells(judged, arrangement)
 
   // Until the other defects are mended, a shell that faces inward may not be a hollow.
   if defects.all(found => found.kind.is_note()) and find_too_hollow(judged.shells) is some(found) {

@@ -1,9 +1,9 @@
 // Mend's last step, which turns the faces that point the wrong way in shells that are closed.
 import extra/space { Bounds }
 import extra/space/shapes { Ray }
+import ../defects/arrangement { Arrangement }
 import ../defects/defect { Defect }
 import ../defects/facing { find_facing_defects }
-import ../defects/parts { Parts }
 import ../rules/geometry { middle, signed_volume }
 import ../rules/hull { direction, touching_limit }
 import ../rules/mesh { Position }
@@ -18,11 +18,11 @@ const ray_count = 60
 // The faces from `first_new` onward are fills, which are simply written the right way round.
 pub fn turn_faces(edit revision: Revision, first_new: Size) -> List<Change> {
   surface = Surface(revision.mesh.faces.map(face => face.corners))
-  parts = Parts(revision.mesh, surface)
-  defects = find_facing_defects(revision.mesh, surface, parts)
-  spared = find_possible_hollows(parts, defects)
+  arrangement = Arrangement(revision.mesh, surface)
+  defects = find_facing_defects(revision.mesh, surface, arrangement)
+  spared = find_possible_hollows(arrangement, defects)
   var may_turn = List.filled(surface.faces.size, false)
-  for index, patch in parts.patchwork.patches {
+  for index, patch in arrangement.patchwork.patches {
     for face in patch.faces { may_turn[face] = patch.is_closed and not spared.has(index) }
   }
 
@@ -49,7 +49,7 @@ pub fn turn_faces(edit revision: Revision, first_new: Size) -> List<Change> {
   }
 
   for index in spared {
-    faces = parts.patchwork.patches[index].faces.filter(face => face < first_new)
+    faces = arrangement.patchwork.patches[index].faces.filter(face => face < first_new)
     changes.push(Change.to(revision.mesh, :spared, faces))
   }
 
@@ -58,8 +58,8 @@ pub fn turn_faces(edit revision: Revision, first_new: Size) -> List<Change> {
 
 // A hollow is taken for a shell that's inside out if the walls round it have a large gap, or are
 // there twice. So a closed patch that mostly faces inward is spared if it stands in such a place.
-fn find_possible_hollows(parts: Parts, defects: [Defect]) -> Set<Size> {
-  (patches, surrounders) = (parts.patchwork.patches, parts.nesting.surrounders)
+fn find_possible_hollows(arrangement: Arrangement, defects: [Defect]) -> Set<Size> {
+  (patches, surrounders) = (arrangement.patchwork.patches, arrangement.nesting.surrounders)
   blamed = Set.of(
     defects.filter(found => found.kind is :reversed(_) | :inside_out).flat_map(found => found.faces)
   )
@@ -69,18 +69,19 @@ fn find_possible_hollows(parts: Parts, defects: [Defect]) -> Set<Size> {
     faces = patches[i].faces
     patches[i].is_closed
       and 2 * faces.count(face => blamed.has(face)) > faces.size
-      and (signed_volume(parts.skins[i]) < 0.0) == blamed.has(faces[0])
+      and (signed_volume(arrangement.skins[i]) < 0.0) == blamed.has(faces[0])
   })
 
   if inward.is_empty() { return Set() }
-  open_faces = indexes.filter(i => not patches[i].is_closed).flat_map(i => parts.skins[i])
+  open_faces = indexes.filter(i => not patches[i].is_closed).flat_map(i => arrangement.skins[i])
   walls = Screen(open_faces.flat_map(face => triangulate(face)))
   Set.of(inward.filter(i => {
     hollows_round_it = surrounders[i].count(outer => {
       surrounders[outer].size % 2 == 1 and not buried.has(patches[outer].faces[0])
     })
 
-    surrounders[i].size > 2 * hollows_round_it or is_partly_indoors(parts.skins[i].flatten(), walls)
+    surrounders[i].size > 2 * hollows_round_it
+      or is_partly_indoors(arrangement.skins[i].flatten(), walls)
   }))
 }
 

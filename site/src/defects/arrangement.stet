@@ -6,9 +6,9 @@ import ../rules/patches { Patch, Patchwork, find_patches }
 import ../rules/surface { Surface }
 
 // The skins are the patches', one for one.
-pub data Parts { patchwork: Patchwork, skins: List<Skin>, nesting: Nesting }
+pub data Arrangement { patchwork: Patchwork, skins: List<Skin>, nesting: Nesting }
 
-pub fn Parts.new(mesh: Mesh, surface: Surface) -> Parts {
+pub fn Arrangement.new(mesh: Mesh, surface: Surface) -> Arrangement {
   patchwork = find_patches(surface)
   (patches, is_opposed) = (patchwork.patches, patchwork.is_opposed)
   skins = patches.map(patch => agreeing_skin(mesh, surface, patch, is_opposed))
@@ -19,7 +19,7 @@ pub fn Parts.new(mesh: Mesh, surface: Surface) -> Parts {
   })
 
   nesting = find_nesting(skins, patches.map(patch => patch.is_closed), has_volume)
-  Parts { patchwork, skins, nesting }
+  Arrangement { patchwork, skins, nesting }
 }
 
 // The patch as it would be if every face agreed with its first.
