@@ -1,6 +1,7 @@
 // A file that has been opened.
 import ../rules/mesh { Mesh, Skipped }
 import ./draft { NumberedPoints }
+import ./naming { Naming }
 import ./obj { read_obj }
 import ./off { WrongCounts, is_off, read_off }
 import ./statements { Statement, are_the_lines_of, split_lines, split_statements }
@@ -11,6 +12,7 @@ pub type Source {
   pub readonly bytes: List<u8>,
   pub readonly lines: List<Text>,
   pub readonly mesh: Mesh,
+  pub readonly naming: Naming,
 }
 
 pub type Refusal = not_a_mesh | wrong_counts | numbered_points | no_faces(first_skipped: Skipped?)
@@ -40,10 +42,13 @@ pub fn Source.read(name: Str, bytes: [u8]) -> Source {
     }
   }
 
-  Source { name, bytes, lines, mesh }
+  naming = if is_off(statements) { Naming {} } else { Naming.read(bytes, statements) }
+  Source { name, bytes, lines, mesh, naming }
 }
 
-pub fn Source.blank() -> Source { Source { name: "", bytes: [], lines: [], mesh: Mesh {} } }
+pub fn Source.blank() -> Source {
+  Source { name: "", bytes: [], lines: [], mesh: Mesh {}, naming: Naming {} }
+}
 
 fn read_mesh(statements: [Statement]) -> Mesh {
   if is_off(statements) { read_off(statements) } else { read_obj(statements) }
