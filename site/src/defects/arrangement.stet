@@ -1,6 +1,6 @@
 // A surface's patches as they stand in space: which lie inside which, and which overlap.
 import ../rules/mesh { Mesh }
-import ../rules/model { polygon }
+import ../rules/model { Model, polygon }
 import ../rules/nesting { Nesting, Skin, find_nesting }
 import ../rules/patches { Patch, Patchwork, find_patches }
 import ../rules/surface { Surface }
@@ -20,6 +20,18 @@ pub fn Arrangement.new(mesh: Mesh, surface: Surface) -> Arrangement {
 
   nesting = find_nesting(skins, patches.map(patch => patch.is_closed), has_volume)
   Arrangement { patchwork, skins, nesting }
+}
+
+// The shells that each shell lies inside. Only a closed one has any, and it's a single patch.
+pub fn Arrangement.shells_round(self, judged: Model) -> List<List<Size>> {
+  shell_of_face = judged.shell_of_each_face()
+  shell_of = @patchwork.patches.map(patch => shell_of_face[patch.faces[0]])
+  var round = List.filled(judged.shells.size, List<Size>())
+  for patch, outers in @nesting.surrounders {
+    round[shell_of[patch]].extend(outers.map(outer => shell_of[outer]))
+  }
+
+  round
 }
 
 // The patch as it would be if every face agreed with its first.

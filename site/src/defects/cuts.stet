@@ -19,11 +19,7 @@ pub fn find_crossing_shells(mesh: Mesh, judged: Model) -> List<Defect> {
 }
 
 pub fn find_overlapping_shells(judged: Model, arrangement: Arrangement) -> List<Defect> {
-  var shell_of = List.filled(judged.surface.faces.size, Size(0))
-  for index, shell in judged.shells {
-    for face in shell.faces { shell_of[face] = index }
-  }
-
+  shell_of = judged.shell_of_each_face()
   arrangement.nesting.overlaps.map(overlap => {
     one = arrangement.patchwork.patches[overlap.skins.0].faces
     other = arrangement.patchwork.patches[overlap.skins.1].faces

@@ -13,9 +13,11 @@ import ./overlaps { find_overused_edges, find_repeated_faces }
 // A `flawed` mesh is closed, but has some other defect.
 pub type Verdict = watertight(volume: F64) | flawed | leaky
 
-// `merged_count` is how many points were treated as another.
+// `merged_count` is how many points were treated as another. `surrounders` has the shells that each
+// shell lies inside.
 pub type Report {
   pub readonly model: Model,
+  pub readonly surrounders: List<List<Size>>,
   pub readonly defects: List<Defect>,
   pub readonly verdict: Verdict,
   pub readonly merged_count: Int,
@@ -69,8 +71,10 @@ pub fn Report.as_written(mesh: Mesh, reach: F64) -> Report {
   claim if result.verdict is :watertight(_) { mesh.skipped.is_empty() }
 
   written = Model.as_written(mesh)
-  defects = find_defects(mesh, written, find_stand_ins(mesh, reach))
-  Report { verdict: judge(written, defects), model: written, defects, merged_count: 0 }
+  arrangement = Arrangement(mesh, written.surface)
+  defects = find_defects(mesh, written, arrangement, find_stand_ins(mesh, reach))
+  surrounders = arrangement.shells_round(written)
+  Report { verdict: judge(written, defects), model: written, surrounders, defects, merged_count: 0 }
 }
 
 // The seams are still in the file, so they stay in the list as notes.
@@ -83,7 +87,8 @@ pub fn Report.merged(mesh: Mesh, reach: F64, written: Report) -> Report {
 
   stand_ins = find_stand_ins(mesh, reach)
   joined = Model.merged(mesh, stand_ins)
-  var defects = find_defects(mesh, joined, stand_ins)
+  arrangement = Arrangement(mesh, joined.surface)
+  var defects = find_defects(mesh, joined, arrangement, stand_ins)
   for found in written.defects {
     if found.kind is :seam(length, _, duplicates) {
       defects.push(Defect { ..found, kind: :bridged_seam(length, duplicates) })
@@ -97,7 +102,8 @@ pub fn Report.merged(mesh: Mesh, reach: F64, written: Report) -> Report {
     if stand_in != point { merged_count += 1 }
   }
 
-  Report { verdict: judge(joined, defects), model: joined, defects, merged_count }
+  surrounders = arrangement.shells_round(joined)
+  Report { verdict: judge(joined, defects), model: joined, surrounders, defects, merged_count }
 }
 
 // Such a shell keeps its volume, but that isn't to be trusted.
@@ -105,14 +111,18 @@ pub fn Report.crossed_shells(self) -> Set<Size> {
   Set.of(@defects.filter_map(found => if found.kind is :crossing(shell) { shell } else { none }))
 }
 
-fn find_defects(mesh: Mesh, judged: Model, stand_ins: [Size]) -> List<Defect> {
+fn find_defects(
+  mesh: Mesh,
+  judged: Model,
+  arrangement: Arrangement,
+  stand_ins: [Size],
+) -> List<Defect> {
   claim every i, line in mesh.skipped { i < result.size and result[i].kind == :skipped(line) }
   claim if are_only_notes(result) and total_of(judged.shells) is some(total) {
     judged.shells.is_empty() or total > 0.0
   }
 
   openings = Openings(mesh, judged.surface, stand_ins)
-  arrangement = Arrangement(mesh, judged.surface)
   var defects = mesh.skipped.map(skipped => Defect { kind: :skipped(skipped) })
     + openings.real_gaps()
     + openings.seams()

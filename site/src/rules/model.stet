@@ -72,6 +72,16 @@ fn Model.new(mesh: Mesh, rings: [Ring]) -> Model {
   Model { surface, shells }
 }
 
+// The index of each face's shell. It means nothing for a face that has no sides.
+pub fn Model.shell_of_each_face(self) -> List<Size> {
+  var shell_of = List.filled(@surface.faces.size, Size(0))
+  for index, shell in @shells {
+    for face in shell.faces { shell_of[face] = index }
+  }
+
+  shell_of
+}
+
 // Faces that only touch at a corner are in different shells.
 fn separate(surface: Surface) -> List<List<Size>> {
   claim every face, outline in surface.faces {
@@ -87,7 +97,7 @@ fn separate(surface: Surface) -> List<List<Size>> {
   connected_groups(faces_with_sides(surface), surface.neighbors())
 }
 
-fn faces_with_sides(surface: Surface) -> List<Size> {
+pub fn faces_with_sides(surface: Surface) -> List<Size> {
   claim every face, outline in surface.faces {
     result.count_of(face) == (if outline.is_empty() { 0 } else { 1 })
       and result.has(face) != outline.is_empty()
