@@ -2,12 +2,15 @@
 import ../defects/report { Report }
 import ../reading/naming { Naming }
 import ./roles { Role, find_outers, find_roles }
+import ./sharing { find_sharers }
 
+// `shares_space` means with another part. Within one part, that's a defect.
 pub data Account {
   volume: F64 = 0.0,
   has_solid: Bool = false,
   has_defect: Bool = false,
   has_line_left_out: Bool = false,
+  shares_space: Bool = false,
 }
 
 // Returns an account for each name. `part_of` has each face's part.
@@ -25,6 +28,14 @@ pub fn settle_accounts(naming: Naming, findings: Report, part_of: [Size]) -> Lis
       }
       :hollow(volume, _) => account.volume += volume
       :faulty => account.has_defect = true
+    }
+  }
+
+  for sharers in find_sharers(findings, roles, outers) {
+    parts = sharers.filter_map(shell => charged_part(shell, roles[shell], owners))
+    for part, times in parts.group_by(part => part) {
+      if times.size > 1 { accounts[part].has_defect = true }
+      if times.size < parts.size { accounts[part].shares_space = true }
     }
   }
 

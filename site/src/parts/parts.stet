@@ -7,7 +7,8 @@ import ./accounts { Account, settle_accounts }
 // Why a part has no volume.
 pub type Doubt = shared_shell | not_closed | line_left_out | defect | only_hollows | too_hollow
 
-pub type Figure = sound(volume: F64) | withheld(Doubt)
+// A part that `shares_space` with another has its own volume, but the two can't be added up.
+pub type Figure = given(volume: F64, shares_space: Bool) | withheld(Doubt)
 
 // `faces` are those that are judged, in the file's order.
 pub data Part { name: Text, faces: List<Size>, figure: Figure }
@@ -51,5 +52,9 @@ fn figure_of(account: Account, doubt: Doubt?) -> Figure {
   if account.has_line_left_out { return :withheld(:line_left_out) }
   if account.has_defect { return :withheld(:defect) }
   if not account.has_solid { return :withheld(:only_hollows) }
-  if account.volume > 0.0 { :sound(account.volume) } else { :withheld(:too_hollow) }
+  if account.volume > 0.0 {
+    :given(account.volume, account.shares_space)
+  } else {
+    :withheld(:too_hollow)
+  }
 }

@@ -119,3 +119,61 @@ test "the chapel's porch has a volume, and the mill's inside-out chimney has non
   expect listed(Sample.mill.text)
     == ["shed: 12, not_closed", "chimney: 10, defect", "office: 10, not_closed"]
 }
+
+// A house, and then a box under this name.
+fn house_and(name: Str, box: Str) -> List<Text> {
+  listed("{house}\no {name}\n{box}\no Garage\n{file_of(garage_mesh())}")
+}
+
+test "two parts that share space each keep a figure that's marked, and one such part has none" {
+  (box, volume) = each<(Text, Text)>(
+    (box_from(at(-4, 2, 0), at(2, 6, 3)), "72 m³"),
+    (box_from(at(2, 2, 2), at(4, 4, 4)), "8 m³"),
+    (box_from(at(0, 0, 0), at(10, 8, 6)), "480 m³"),
+  )
+
+  expect house_and("Wing", box)
+    == ["{sound_house} shared", "Wing: 6, {volume} shared", sound_garage]
+  expect house_and("House", box) == ["House: 12, defect", sound_garage]
+}
+
+test "parts that only stand back to back aren't marked" {
+  expect house_and("Wing", box_from(at(-2, 0, 0), at(0, 8, 6)))
+    == [sound_house, "Wing: 6, 96 m³", sound_garage]
+}
+
+test "a loose copy of the house's wall in another part leaves the house its figure" {
+  expect house_and("Sign", "v 0 0 0\nv 10 0 0\nv 10 0 6\nv 0 0 6\nf -4 -3 -2 -1")
+    == [sound_house, "Sign: 1, not_closed", sound_garage]
+}
+
+test "a house keeps its figure, less its hollow, inside a part that's inside out" {
+  site = box_from(at(-1, -1, -1), at(11, 9, 7), is_hollow: true)
+  expect listed("{house}\n{hollow}\no Site\n{site}")
+    == ["House: 12, 472 m³ shared", "Site: 6, defect"]
+}
+
+test "a house that's there twice has its own hollow taken off each time" {
+  twin = "{box_from(at(0, 0, 0), at(10, 8, 6))}\n{hollow}"
+  expect listed("o House\n{twin}\no Twin\n{twin}")
+    == ["House: 12, 472 m³ shared", "Twin: 12, 472 m³ shared"]
+}
+
+test "a faulty hollow in another part isn't taken off the house, which is marked" {
+  var void = Mesh {}
+  add_box(edit void, at(2, 2, 2), at(2, 2, 2))
+  expect house_and("Void", file_of(flipped(void, [0, 1, 2, 3, 4])))
+    == ["{sound_house} shared", "Void: 6, defect", sound_garage]
+}
+
+test "hollows that overlap, repeat or lie in one another leave their part no volume" {
+  (low, high) = each((3.0, 5.0), (2.0, 4.0), (2.5, 3.5))
+  other = box_from(at(low, low, low), at(high, high, high), is_hollow: true)
+  expect house_and("House", "{hollow}\n{other}") == ["House: 18, defect", sound_garage]
+}
+
+test "a part that's more hollow than solid has no volume, though the building has" {
+  slab = box_from(at(20, 0, 0), at(36, 8, 0.015))
+  void = box_from(at(20, 0, 0), at(35.5, 8, 0.016), is_hollow: true)
+  expect house_and("Slab", "{slab}\n{void}") == [sound_house, "Slab: 12, too_hollow", sound_garage]
+}

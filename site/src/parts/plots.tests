@@ -22,7 +22,8 @@ pub fn parts_in(bytes: [u8], is_joining: Bool = false) -> List<Part> {
 pub fn listed(bytes: [u8], is_joining: Bool = false) -> List<Text> {
   parts_in(bytes, is_joining: is_joining).map(part => {
     figure = match part.figure {
-      :sound(volume) => volume_text(volume)
+      :given(volume, shares_space) => volume_text(volume)
+        + if shares_space { " shared" } else { "" }
       :withheld(doubt) => Text(doubt.name)
     }
 
