@@ -3,6 +3,7 @@ import ./defects/report { Report }
 import ./defects/selection { Choice, Highlight, highlight_of }
 import ./mending/change { Change }
 import ./mending/tracing { highlight_change }
+import ./parts/parts { find_parts }
 import ./proposing
 import ./reading/source { Source }
 import ./rules/mesh { Mesh }
@@ -22,7 +23,7 @@ pub var is_merging = false
 
 type Pick = finding(Choice) | change(Size)
 
-// This holds an index into the findings or Mend's changes, so whatever alters those has to clear
+// This holds an index into the findings, the parts or Mend's changes, so whatever alters those has to clear
 // it.
 var pick: Pick? = none
 pub live chosen: Choice? = if @pick is some(:finding(choice)) { choice } else { none }
@@ -46,6 +47,8 @@ pub live findings = if proposing.is_on {
   @as_written
 }
 
+pub live parts = find_parts(@drawn.value, @findings)
+
 pub live change: Change? = if @chosen_change is some(index) {
   proposing.mend?.changes.get(index)
 } else {
@@ -53,7 +56,7 @@ pub live change: Change? = if @chosen_change is some(index) {
 }
 
 pub live lit = if @chosen is some(choice) {
-  highlight_of(choice, @drawn.mesh, @findings)
+  highlight_of(choice, @drawn.mesh, @findings, @parts)
 } else if @change is some(change) and proposing.mended is some(mended) {
   highlight_change(change, @opened.mesh, mended)
 } else {

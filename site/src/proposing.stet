@@ -41,7 +41,7 @@ fn drawn_line_picked() -> Int? {
       :skipped(skipped) = inspection.findings.defects[index].kind else return none
       if skipped.reason.is_about_a_face() { skipped.line } else { none }
     }
-    :shell(_) | :point(_) => none
+    :shell(_) | :part(_) | :point(_) => none
   }
 }
 

@@ -66,3 +66,9 @@ pub fn choose_change(tab: BrowserTab, title: Str) {
   tab.click(css(".change .summary strong", text: title))
   wait(1s)
 }
+
+// Turns to the list of parts, and returns its rows.
+pub fn part_rows(tab: BrowserTab) -> List<Text> {
+  tab.click(css("[role=tab]:last-of-type"))
+  tab.texts(css(".parts tr:has(button.link) td")).chunks(3).map(cells => cells.join(" | "))
+}

@@ -1,11 +1,12 @@
 // Ties the lists, the drawing and the file together: what a choice in one points to in the others.
+import ../parts/parts { Part }
 import ../rules/mesh { Mesh }
 import ../rules/sides { Side }
 import ./defect { Defect, ascending }
 import ./report { Report }
 
-// Each case has an index into the report or the mesh.
-pub type Choice = defect(Size) | shell(Size) | face(Size) | point(Size)
+// Each case has an index into the report, the parts or the mesh.
+pub type Choice = defect(Size) | shell(Size) | part(Size) | face(Size) | point(Size)
 
 // What to light up for a choice.
 pub data Highlight {
@@ -15,11 +16,12 @@ pub data Highlight {
   lines: List<Int> = [],
 }
 
-pub fn highlight_of(choice: Choice, mesh: Mesh, findings: Report) -> Highlight {
+pub fn highlight_of(choice: Choice, mesh: Mesh, findings: Report, parts: [Part]) -> Highlight {
   outlines = findings.model.surface.faces
   match choice {
     :defect(index) => highlight_defect(findings.defects[index], mesh, outlines)
     :shell(index) => whole_faces(findings.model.shells[index].faces, mesh, outlines)
+    :part(index) => whole_faces(parts[index].faces, mesh, outlines)
     :face(face) => {
       points = ascending(mesh.faces[face].corners)
       Highlight {

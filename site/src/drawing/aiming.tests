@@ -32,7 +32,7 @@ fn pick(
 }
 
 fn shoot(mesh: Mesh, findings: Report, shown: Scene, index: Size, from: Camera) -> Shot {
-  lit = highlight_of(:defect(index), mesh, findings)
+  lit = highlight_of(:defect(index), mesh, findings, [])
   aim_at_defect(from, frame, shown, findings.defects[index], lit, findings.defects)
 }
 
@@ -367,7 +367,7 @@ test "a narrow hole that's covered but for its tip is enlarged" {
 fn shows_reversed(mesh: Mesh, index: Size, from: Camera) -> Bool {
   findings = Report.as_written(mesh, 0.001)
   shown = Scene(mesh, findings.model)
-  lit = highlight_of(:defect(index), mesh, findings)
+  lit = highlight_of(:defect(index), mesh, findings, [])
   front = find_front_faces(shown, shoot(mesh, findings, shown, index, from).camera.lens(frame))
   front.owners.count(owner => lit.faces.any(face => face == Int(owner))) >= 10
 }

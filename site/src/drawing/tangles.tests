@@ -59,7 +59,7 @@ test "whatever a file holds, each of its defects can be worded, picked and drawn
   finishes = choose_finishes(shown, findings.defects)
   frame = Frame { width: 20, height: 20 }
   for index, found in findings.defects {
-    lit = highlight_of(:defect(index), opened.mesh, findings)
+    lit = highlight_of(:defect(index), opened.mesh, findings, [])
     expect not lit.lines.is_empty() and pin_place(found, shown)?.is_finite() != false
     camera = aim_at_defect(Camera {}, frame, shown, found, lit, findings.defects).camera
     expect (camera.yaw + camera.pitch + camera.zoom).is_finite() and camera.target.is_finite()

@@ -20,6 +20,8 @@ h2 { display: flex; align-items: center; gap: 0.4rem; color: var(--ink); font-si
   font-variant-numeric: tabular-nums;
 }
 
+/* In Mend, a file with parts has four tabs. */
+.findings :global([role="tablist"]:has(> :nth-of-type(4))) { flex-wrap: wrap; gap: 0 0.7rem }
 .listing { margin: 0; padding: 0.5rem 0 0 }
 
 @media screen and (width >= 64rem) {

@@ -13,9 +13,10 @@ import ./change_list { ChangeList }
 import ./defect_list { DefectList }
 import ./mend_bar { MendBar }
 import ./nearby_points { NearbyPoints }
+import ./part_table { PartTable }
 import ./shell_table { ShellTable }
 
-type Listing = changes | defects | shells
+type Listing = changes | defects | shells | parts
 
 pub view FindingsPane() {
   var listing = Listing.defects
@@ -23,10 +24,10 @@ pub view FindingsPane() {
   live change_count = proposing.mend?.changes.count(change => change.deed.mark() != :kept) else 0
 
   // If there's no copy, it has no defects or shells to list.
-  live offered = Listing.all.filter(tab => if tab == :changes {
-    proposing.is_on
-  } else {
-    not proposing.is_on or proposing.mended is not none
+  live offered = Listing.all.filter(tab => match tab {
+    :changes => proposing.is_on
+    :defects | :shells => not proposing.is_on or proposing.mended is not none
+    :parts => not inspection.parts.is_empty()
   })
 
   live selected = if @offered.has(@listing) { @listing } else { @offered[0] }
@@ -65,6 +66,7 @@ pub view FindingsPane() {
               if proposing.is_on => "Defects left ({inspection.findings.defects.size.with_commas()})"
             :defects => "Defects ({inspection.findings.defects.size.with_commas()})"
             :shells => "Shells ({inspection.findings.model.shells.size.with_commas()})"
+            :parts => "Parts ({inspection.parts.size.with_commas()})"
           }
         }
       </tabs.Tabs>
@@ -73,6 +75,7 @@ pub view FindingsPane() {
           :changes => if proposing.mend is some(mend) { <ChangeList changes={mend.changes}/> }
           :defects => <DefectList/>
           :shells => <ShellTable/>
+          :parts => <PartTable/>
         }
       </tabs.Panel>
     </div>

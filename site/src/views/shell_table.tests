@@ -6,7 +6,7 @@ import ../steps { marked_lines, open_box, open_sample, open_with }
 with test_tabs
 
 fn shell_rows(tab: BrowserTab) -> List<Text> {
-  tab.click(css("[role=tab]:last-of-type"))
+  tab.click(css("[role=tab]:nth-of-type(2)"))
   tab.texts(css(".shells tr:has(button.link) td")).chunks(4).map(cells => cells.join(" | "))
 }
 

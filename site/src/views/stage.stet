@@ -37,6 +37,7 @@ pub view Stage() {
               choice,
               inspection.drawn.mesh,
               inspection.findings,
+              inspection.parts,
               proposing.mended?.origins,
             )}
           </span>

@@ -1,27 +1,29 @@
 import ../defects/report { Report }
 import ../defects/selection { Choice }
+import ../parts/parts { Part }
 import ../rules/mesh { Mesh }
 import ../rules/model { area_of }
 import ./defect_words { faces_text, title }
 import ./measures { area_text }
 
 // Names what's lit up in the drawing. For a mended copy, `origins` has the source's line numbers.
-pub fn caption_of(choice: Choice, mesh: Mesh, findings: Report, origins: [Int?]?) -> Text {
+pub fn caption_of(choice: Choice, mesh: Mesh, findings: Report, parts: [Part], origins: [Int?]?) -> Text {
   shells = findings.model.shells
   match choice {
     :defect(index) => "{index + 1}. {title(findings.defects[index])}"
     :shell(index) => "Shell {index + 1} · {faces_text(shells[index].faces.size)}"
+    :part(index) => "{parts[index].name.first_bytes(60)} · {faces_text(parts[index].faces.size)}"
     :face(face) => {
-      var parts: List<Text> = ["Face on {line_name(mesh.faces[face].line, origins)}"]
+      var pieces: List<Text> = ["Face on {line_name(mesh.faces[face].line, origins)}"]
       if not mesh.faces[face].label.is_empty() {
-        parts.push(mesh.faces[face].label.first_bytes(60))
+        pieces.push(mesh.faces[face].label.first_bytes(60))
       }
 
       if shells.find_where(shell => shell.faces.has(face)) is some(index) {
-        parts.push("shell {index + 1} · {area_text(area_of(mesh, findings.model.surface, [face]))}")
+        pieces.push("shell {index + 1} · {area_text(area_of(mesh, findings.model.surface, [face]))}")
       }
 
-      parts.join(" · ")
+      pieces.join(" · ")
     }
     :point(index) => {
       point = mesh.points[index]
