@@ -1,8 +1,10 @@
 // The findings as plain text, to pass on to whoever can mend the file.
 import ../defects/report { Report }
+import ../parts/parts { find_parts }
 import ../reading/source { Source }
 import ./defect_words { advice, faces_text, figures, title }
 import ./measures { length_text, runs_of, volume_text }
+import ./part_words { remark }
 import ./verdict_words { distrust, explanation, footnote, headline, shell_state }
 
 pub fn write_report(opened: Source, findings: Report, as_written: Report, reach: F64) -> Text {
@@ -17,6 +19,13 @@ pub fn write_report(opened: Source, findings: Report, as_written: Report, reach:
     var volume = shell.volume.map(held => volume_text(held.abs())) else "No volume"
     if crossed.has(index) { volume.add(", {distrust}") }
     text.add("Shell {index + 1}: {faces_text(shell.faces.size)}. {shell_state(shell)}. {volume}.\n")
+  }
+
+  for index, part in find_parts(opened, findings) {
+    if index == 0 { text.add("\nParts:\n") }
+    volume = if part.figure is :given(held, _) { volume_text(held) } else { Text("No volume") }
+    text.add("{part.name}: {faces_text(part.faces.size)}. {volume}.")
+    text.add(if remark(part.figure) is some(words) { " {words}.\n" } else { "\n" })
   }
 
   for index, found in findings.defects {
