@@ -41,9 +41,10 @@ pub fn fill_holes(edit mesh: Mesh, gaps: Gaps, unticked: Set<List<Size>>) -> Lis
     }
 
     faces = List.filled_by(rings.size, i => Size(mesh.faces.size + i))
-    for ring in rings {
-      mesh.faces.push(Face { corners: from_lowest(ring), line: 0 })
-    }
+
+    // This puts the fill in the part that has the last of the faces along its rim.
+    line = mesh.faces[hole.faces.last() else panic("a rim has a face")].line
+    for ring in rings { mesh.faces.push(Face { corners: from_lowest(ring), line }) }
 
     changes.push(Change { deed: :fill(area, faces.size), lines, faces, points })
   }

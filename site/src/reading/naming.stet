@@ -42,9 +42,10 @@ fn name_in(statement: Statement, file: RawFile) -> List<u8> {
 }
 
 // The part that a line of the file comes under.
-pub fn Naming.part_at(self, line: Int) -> Size {
-  @headings[..@count_up_to(line)].last()?.part else unnamed
-}
+pub fn Naming.part_at(self, line: Int) -> Size { @heading_over(line)?.part else unnamed }
+
+pub fn Naming.heading_over(self, line: Int) -> Heading? { @headings[..@count_up_to(line)].last() }
+pub fn Naming.heading_after(self, line: Int) -> Heading? { @headings.get(@count_up_to(line)) }
 
 fn Naming.count_up_to(self, line: Int) -> Size {
   @headings.partition_point(heading => heading.line <= line)

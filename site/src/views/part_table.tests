@@ -2,7 +2,7 @@ import test_tabs { BrowserTab, css, open_tab }
 import ../parts/plots { house, plot }
 import ../rules/boxes { at, box, detached, moved }
 import ../samples/files { box_from, file_of, hall }
-import ../steps { marked_lines, open_sample, open_with, part_rows, verdict }
+import ../steps { marked_lines, open_sample, open_with, part_rows, save_copy, verdict }
 
 with test_tabs
 
@@ -59,6 +59,21 @@ test "in Mend the parts are the copy's" {
     "chimney | 10 | None Has a defect",
     "office | 10 | None Not closed",
   ]
+}
+
+test "the house's new floor is the house's, in the list and in the saved copy" {
+  set_time_limit(120s)
+  tab = open_with(plot.replace("f 1 4 3 2\n", ""))
+  expect part_rows(tab) == ["House | 5 | None Not closed", "Garage | 6 | 90 m³"]
+  tab.click("Mend")
+  expect part_rows(tab) == plot_rows
+  expect save_copy(tab).1.lines()[14..16] == ["f 1 4 3 2", "o Garage"]
+
+  // The source has no line for the floor.
+  tab.click("House")
+  expect marked_lines(tab) == "10 11 12 13 14"
+  tab.click("Copy")
+  expect marked_lines(tab) == "10 11 12 13 14 15"
 }
 
 test "the list goes when the copy is left with one part" {

@@ -1,4 +1,5 @@
 // Writes a file again with other faces, so that it differs as little as it can.
+import ../reading/naming { Naming, unnamed }
 import ../reading/obj { parse_corners }
 import ../reading/off { is_off }
 import ../reading/source { Source }
@@ -9,7 +10,8 @@ import ./passage { Passage }
 import ./splice { Edits, RawFile, Spliced }
 
 // The mesh has the source's points. Its faces are the source's, one for one, and then any new ones.
-// A face that's removed has no corners, and a line that's struck out is no longer skipped.
+// A face that's removed has no corners, and a line that's struck out is no longer skipped. A new
+// face has the line of a face whose part it joins.
 //
 // A changed face has the stand-ins for its corners in the same order, and any that it gains come
 // after its first. If it's one of the `turned`, it's then written backward.
@@ -32,6 +34,7 @@ type Writer {
   before: read Mesh,
   after: read Revision,
   file: read RawFile,
+  naming: read Naming,
   is_off: Bool,
   unread_points: List<Int>,
 }
@@ -41,9 +44,16 @@ pub fn write_revision(opened: Source, revision: Revision) -> Written {
   header = split_statements(opened.lines[..before.points[0].line - 1])
   unread_points =
     before.skipped.filter(each => each.reason is :bad_coordinates).map(each => each.line)
-  writer = Writer { before, after: revision, file, is_off: is_off(header), unread_points }
+  writer = Writer {
+    before,
+    after: revision,
+    file,
+    naming: opened.naming,
+    is_off: is_off(header),
+    unread_points,
+  }
 
-  var edits = Edits {}, faces = List<Size>()
+  var edits = Edits {}, placed = List<(Int, Size)>()
   still_skipped = Set.of(revision.mesh.skipped.map(each => each.line))
   struck = before.skipped.filter(each => not still_skipped.has(each.line))
   for each in struck { writer.delete(each.line, edit edits) }
@@ -52,11 +62,12 @@ pub fn write_revision(opened: Source, revision: Revision) -> Written {
       writer.delete(face.line, edit edits)
     } else {
       if revision.ring(index) != face.corners { writer.rewrite(index, edit edits) }
-      faces.push(index)
+      placed.push((face.line, index))
     }
   }
 
-  faces.extend(writer.add_new_faces(edit edits))
+  placed.extend(writer.add_new_faces(edit edits))
+  faces = placed.sorted_by(((line, _)) => line).map(((_, face)) => face)
   if writer.is_off {
     writer.recount(header, faces.size - before.faces.size - struck.size, edit edits)
   }
@@ -81,29 +92,60 @@ fn Writer.recount(self, header: [Statement], more_faces: Int, edit edits: Edits)
 
 fn Writer.number_of(self, point: Size) -> Text { "{@before.points[point].number}" }
 
-// Returns their indexes, in the order that they're written.
-fn Writer.add_new_faces(self, edit edits: Edits) -> List<Size> {
-  last_face = @before.face_lines().last() else panic("a source has a face")
-  var placed = List<(Int, Size)>()
-  for face in @before.faces.size..@after.mesh.faces.size {
-    last_point = @after.ring(face).max() else continue
-    placed.push((@before.last_line(max(last_face, @before.points[last_point].line)), face))
-  }
-
-  placed.sort()
+// Returns the line that each follows and its index, in the order that they're written.
+fn Writer.add_new_faces(self, edit edits: Edits) -> List<(Int, Size)> {
+  placed = @place_new_faces()
+  var current = unnamed
   for (line, face) in placed {
-    // A file's last line may end in a backslash, and would run on into the new face.
-    if not edits.added.has(line) and not edits.deleted.has(line) and @is_unfinished(line) {
-      edits.added[line] = [""]
+    if not edits.added.has(line) {
+      current = @naming.part_at(line)
+
+      // A file's last line may end in a backslash, and would run on into the new face.
+      if not edits.deleted.has(line) and @is_unfinished(line) { edits.added[line] = [""] }
     }
 
+    edit added = edits.added.get_or_insert(line, [])
+    if @part_of(face) != current { added.extend(@heading_for(face)) }
+    current = @part_of(face)
     ring = @after.ring(face)
     first_word = if @is_off { "{ring.size}" } else { "f" }
     numbers = ring.map(point => @number_of(point))
-    edits.added.get_or_insert(line, []).push("{first_word} {numbers.join(" ")}")
+    added.push("{first_word} {numbers.join(" ")}".bytes)
   }
 
-  placed.map(((_, face)) => face)
+  placed
+}
+
+// A new face follows the last face of its part, and its own last point.
+fn Writer.place_new_faces(self) -> List<(Int, Size)> {
+  var last_faces = Map<Size, Int>(), placed = List<(Int, Size)>()
+  for line in @before.face_lines() { last_faces[@naming.part_at(line)] = line }
+  for face in @before.faces.size..@after.mesh.faces.size {
+    last_point = @after.ring(face).max() else continue
+    part = @part_of(face)
+    var line = @before.last_line(max(last_faces[part], @before.points[last_point].line))
+
+    // It needs an `o` line of its own there, so it waits until no other line would come under that.
+    if @naming.part_at(line) != part {
+      line = if @naming.heading_after(line) is some(next) {
+        next.line - 1
+      } else {
+        @file.lines.size
+      }
+    }
+
+    placed.push((line, face))
+  }
+
+  placed.sorted_by(((line, face)) => (line, @part_of(face) != @naming.part_at(line)))
+}
+
+fn Writer.part_of(self, face: Size) -> Size { @naming.part_at(@after.mesh.faces[face].line) }
+
+// The source's own lines are repeated, so the name is the same in any encoding.
+fn Writer.heading_for(self, face: Size) -> List<List<u8>> {
+  heading = @naming.heading_over(@after.mesh.faces[face].line) else return ["o"]
+  @before.lines_from(heading.line).map(line => concat([@file.lines[line - 1].text]))
 }
 
 fn Writer.is_unfinished(self, line: Int) -> Bool { Passage(@file, [line]).is_unfinished() }

@@ -30,7 +30,7 @@ pub fn RawFile.new(bytes: [u8]) -> RawFile {
 pub data Edits {
   rewritten: Map<Int, List<u8>> = Map(),
   deleted: Set<Int> = Set(),
-  added: Map<Int, List<Text>> = Map(),
+  added: Map<Int, List<List<u8>>> = Map(),
 }
 
 // `origins` has the number that each line had before, or none if it's new.
