@@ -39,6 +39,13 @@ test "the guide explains faces that cut through each other, and shells that over
 test "the guide explains Mend's six steps, and lists its keys" {
   tab = open_tab("/")
   tab.click("Guide")
-  expect tab.texts(css(".guide h3")) == ["Mend"] and tab.count(css(".guide ol li")) == 6
+  expect tab.texts(css(".guide h3")) == ["Parts", "Mend"] and tab.count(css(".guide ol li")) == 6
   expect tab.has_text(css(".guide"), "In Mend, strike out the picked face")
+}
+
+test "the guide explains parts, and which one a fill goes in" {
+  tab = open_tab("/")
+  tab.click("Guide")
+  expect tab.has_text(css(".guide"), "A part is the faces that follow an o line")
+  expect tab.has_text(css(".guide"), "the part that has the last of the faces along its rim")
 }

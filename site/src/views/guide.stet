@@ -42,9 +42,24 @@ pub view Guide() {
     <p>
       "Drag or use the arrow keys to turn the drawing, hold Shift to slide it, and scroll or pinch to zoom."
     </p>
+    <PartsGuide/>
     <MendGuide/>
     <shortcuts.Sheet commands={commands.all}/>
   </dialog.Dialog>
+}
+
+view PartsGuide() {
+  <h3>"Parts"</h3>
+  <p>
+    "A part is the faces that follow an " <code>"o"</code> " line in an OBJ file, up to the next one. "
+    "The same name again continues it, and " <code>"g"</code> " lines don't count. Faces with no "
+    "name are “Unnamed”. If there are two or more parts, they're listed beside the shells."
+  </p>
+  <p>
+    "A part's volume is that of its shells, less the hollows in them. It has none if it has a defect "
+    "of its own or shares a shell with another part, and the list says why. Parts that share space "
+    "keep their own volumes, but are marked, since adding those up would count some space twice."
+  </p>
 }
 
 view MendGuide() {
@@ -59,7 +74,8 @@ view MendGuide() {
     <li>"It closes cracks, by adding the missing corners."</li>
     <li>
       "It fills each hole that's flat to within 2 mm, and says why it leaves any other. "
-      "Courtyards stay open. A fill is a guess, so you can untick it."
+      "Courtyards stay open. A fill is a guess, so you can untick it. "
+      "It goes in the part that has the last of the faces along its rim."
     </li>
     <li>"It turns reversed faces and inside-out shells, in shells that are now closed."</li>
   </ol>
