@@ -118,15 +118,25 @@ These are proved of Mend, for every file and every choice.
 12. **A file that's judged watertight has nothing to mend,** with joining off and nothing struck
     out, because the steps are then skipped.
 
+These are proved of Parts, starting from the name that each face was found to be under.
+
+13. **Each face that's judged is counted in just one part, once,** whenever parts are listed. They're
+    listed just when two such faces are under different names.
+14. **A part has a volume only if it's made of whole shells that have volumes,** and that volume is
+    more than zero. The figure itself, and that a sound part gets one, are only tested.
+
+Names can't change a verdict, total, shell or defect, since those are worked out from the mesh, and
+the parts are kept beside it. That's tested too, and isn't a claim.
+
 **The source is never altered,** by Mend or anything else. The compiler sees to that: an opened
 file's fields are read-only. It's proved that its bytes are kept as they came, and that the lines
 that are shown are those of its text, less their endings (LF, CR LF or CR) and up to two byte order
 marks at the start. In those lines, any bytes that aren't UTF-8 have been replaced.
 
 The main claims are in site/src, in rules/model.stet, rules/twins.stet, defects/report.stet,
-reading/statements.stet, wording/verdict_words.stet and mending/mend.stet. They have their own
-definitions of a note, a distance and a line, so a slip in the code's can't change them. They assume
-the claims of Stet's libraries, and don't say that the code never panics.
+reading/statements.stet, wording/verdict_words.stet, mending/mend.stet and parts/parts.stet. They
+have their own definitions of a note, a distance and a line, so a slip in the code's can't change
+them. They assume the claims of Stet's libraries, and don't say that the code never panics.
 
 Everything else is only tested:
 
@@ -140,6 +150,9 @@ Everything else is only tested:
 - that a picked defect is shown from outside, and that picking a hole that's in view never hides it;
 - each defect's lines, the drawing, and that the page shows the findings that its switch and its
   distance ask for;
+- reading the parts' names, their order, which hollows are taken off each, and which defects count
+  against it;
+- which part a fill goes in, and where it's written;
 - what each of Mend's six steps does, how the copy's lines are written, and that the others keep
   their bytes.
 
@@ -151,7 +164,8 @@ Both kinds are also turned every way and rounded to the millimeter on the map. T
 are compared with answers that were worked out by hand. Defects are picked in generated buildings,
 and judged by the pixels that are painted. Mend has to bring damaged buildings back to what their
 rooms hold, in files with mixed endings and comments that aren't UTF-8, and to fill generated floors
-under just the plots that are built on.
+under just the plots that are built on. Rows of such buildings are named at random, and each part has
+to hold what its rooms hold unless it's damaged, and again once its holes are filled.
 
 ## Decisions
 
@@ -175,7 +189,7 @@ under just the plots that are built on.
   points, and hints such as `lod` and `bevel`. Curved surfaces and unknown words are lines left out.
 - A `#` begins a comment unless it follows a dot, so `1.#QNAN` isn't read as 1. A defect is linked to
   every line of a point or a face that goes on after a backslash.
-- Faces that touch only at a corner are in different shells. Parts that share an edge are one shell,
+- Faces that touch only at a corner are in different shells. Solids that share an edge are one shell,
   which isn't closed.
 - A face that runs out along an edge and back, as some exporters do to reach a courtyard, isn't two
   faces. So its shell isn't closed, and the page says why.
@@ -240,6 +254,9 @@ under just the plots that are built on.
 - Parts that overlap, lie one inside another or are copies each keep their own figure, which is
   marked as sharing space. If that happens within one part, it has no volume.
 - A shell that isn't closed takes nothing off the part round it, and doesn't mark it.
+- A shell that's inside out is a defect, so its part has no volume, though Shells gives it a figure.
+- Joining, or Mend's removal of a party wall, can make one shell of two parts that touch. Neither
+  then has a volume, as with the chapel's tower and spire.
 
 ### In Mend
 
@@ -274,9 +291,9 @@ under just the plots that are built on.
 ## The code
 
 In site/src, reading/ parses files, rules/ has edges, shells, volumes, nesting and crossings,
-defects/ finds what's wrong, mending/ has Mend's steps, writing/ edits a file's bytes, wording/ puts
-things into words, and drawing/ is a small depth-buffer renderer. None of those has a var or a view.
-The state is in the files at the top, and the views are in views/.
+defects/ finds what's wrong, parts/ adds up the named parts, mending/ has Mend's steps, writing/ edits
+a file's bytes, wording/ puts things into words, and drawing/ is a small depth-buffer renderer. None
+of those has a var or a view. The state is in the files at the top, and the views are in views/.
 
 The page uses Stet's look, panes, data table, gestures, zoom buttons, uploads, icons, menus, tabs,
 dialog and shortcuts. It leaves these:

@@ -23,8 +23,8 @@ pub var is_merging = false
 
 type Pick = finding(Choice) | change(Size)
 
-// This holds an index into the findings, the parts or Mend's changes, so whatever alters those has to clear
-// it.
+// This holds an index into the findings, the parts or Mend's changes, so whatever alters those has
+// to clear it.
 var pick: Pick? = none
 pub live chosen: Choice? = if @pick is some(:finding(choice)) { choice } else { none }
 pub live chosen_change: Size? = if @pick is some(:change(index)) { index } else { none }

@@ -89,7 +89,9 @@ fn find_roots(members: [Size], links: [(Size, Size)]) -> List<Size> {
   roots
 }
 
-fn group_by_root(members: [Size], roots: [Size]) -> List<List<Size>> {
+// Members that have the same root are one group. The groups are in the order of their first
+// members.
+pub fn group_by_root(members: [Size], roots: [Size]) -> List<List<Size>> {
   proved require roots.size == members.size
   claim are_shared_out(members, result)
   claim every group in result {

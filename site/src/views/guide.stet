@@ -51,7 +51,9 @@ pub view Guide() {
 view PartsGuide() {
   <h3>"Parts"</h3>
   <p>
-    "A part is the faces that follow an " <code>"o"</code> " line in an OBJ file, up to the next one. "
+    "A part is the faces that follow an "
+    <code>"o"</code>
+    " line in an OBJ file, up to the next one. "
     "The same name again continues it, and " <code>"g"</code> " lines don't count. Faces with no "
     "name are “Unnamed”. If there are two or more parts, they're listed beside the shells."
   </p>

@@ -7,7 +7,13 @@ import ./defect_words { faces_text, title }
 import ./measures { area_text }
 
 // Names what's lit up in the drawing. For a mended copy, `origins` has the source's line numbers.
-pub fn caption_of(choice: Choice, mesh: Mesh, findings: Report, parts: [Part], origins: [Int?]?) -> Text {
+pub fn caption_of(
+  choice: Choice,
+  mesh: Mesh,
+  findings: Report,
+  parts: [Part],
+  origins: [Int?]?,
+) -> Text {
   shells = findings.model.shells
   match choice {
     :defect(index) => "{index + 1}. {title(findings.defects[index])}"
@@ -20,7 +26,9 @@ pub fn caption_of(choice: Choice, mesh: Mesh, findings: Report, parts: [Part], o
       }
 
       if shells.find_where(shell => shell.faces.has(face)) is some(index) {
-        pieces.push("shell {index + 1} · {area_text(area_of(mesh, findings.model.surface, [face]))}")
+        pieces.push(
+          "shell {index + 1} · {area_text(area_of(mesh, findings.model.surface, [face]))}"
+        )
       }
 
       pieces.join(" · ")
