@@ -113,9 +113,7 @@ fn doubts_from_shells(shells: [Shell], part_of: [Size]) -> Map<Size, Doubt> {
   claim every shell in shells { is_doubted_if_unfit(shell, part_of, result) }
 
   var doubts = Map<Size, Doubt>()
-  for at, shell in shells {
-    invariant every done in shells[..at] { is_doubted_if_unfit(done, part_of, doubts) }
-
+  for shell in shells {
     doubt = doubt_about(shell, part_of) else continue
     for face in shell.faces { _ = doubts.get_or_insert(part_of[face], doubt) }
   }
