@@ -34,8 +34,8 @@ faces and lines. The list follows the switch for nearby points, and in Mend it's
 report has the source's.
 
 - A part is the faces that follow an `o` line, up to the next one. `g` lines don't count.
-- Its name is the rest of that line, without any comment or outer spaces. Exactly the same name again
-  continues the same part.
+- Its name is the rest of that line, without any comment or outer spaces. Exactly the same name
+  again continues the same part.
 - Faces before any `o` line, or under one with no name, are "Unnamed". A part with no faces isn't
   listed.
 - A part's volume is that of its shells, less their hollows.
@@ -120,8 +120,8 @@ These are proved of Mend, for every file and every choice.
 
 These are proved of Parts, starting from the name that each face was found to be under.
 
-13. **Each face that's judged is counted in just one part, once,** whenever parts are listed. They're
-    listed just when two such faces are under different names.
+13. **Each face that's judged is counted in just one part, once,** whenever parts are listed.
+    They're listed just when two such faces are under different names.
 14. **A part has a volume only if it's made of whole shells that have volumes,** and that volume is
     more than zero. The figure itself, and that a sound part gets one, are only tested.
 
@@ -164,8 +164,8 @@ Both kinds are also turned every way and rounded to the millimeter on the map. T
 are compared with answers that were worked out by hand. Defects are picked in generated buildings,
 and judged by the pixels that are painted. Mend has to bring damaged buildings back to what their
 rooms hold, in files with mixed endings and comments that aren't UTF-8, and to fill generated floors
-under just the plots that are built on. Rows of such buildings are named at random, and each part has
-to hold what its rooms hold unless it's damaged, and again once its holes are filled.
+under just the plots that are built on. Rows of such buildings are named at random, and each part
+has to hold what its rooms hold unless it's damaged, and again once its holes are filled.
 
 ## Decisions
 
@@ -189,8 +189,8 @@ to hold what its rooms hold unless it's damaged, and again once its holes are fi
   points, and hints such as `lod` and `bevel`. Curved surfaces and unknown words are lines left out.
 - A `#` begins a comment unless it follows a dot, so `1.#QNAN` isn't read as 1. A defect is linked to
   every line of a point or a face that goes on after a backslash.
-- Faces that touch only at a corner are in different shells. Solids that share an edge are one shell,
-  which isn't closed.
+- Faces that touch only at a corner are in different shells. Solids that share an edge are one
+  shell, which isn't closed.
 - A face that runs out along an edge and back, as some exporters do to reach a courtyard, isn't two
   faces. So its shell isn't closed, and the page says why.
 - In a closed shell, the reversed faces are those that point inward, even if they're the majority.
@@ -278,7 +278,7 @@ to hold what its rooms hold unless it's damaged, and again once its holes are fi
   goes between them. OFF's count of edges is left as it is.
 - If a fill's last point comes later and under another name, the fill goes just before the next `o`
   line or at the end of the file, under a copy of its own part's `o` line. So no other face changes
-  its part or its group.
+  its part or its group. That goes for a file with one part too, so that its copy still has one.
 - A corner that stays keeps its number as written, even a negative one. A changed face drops any
   corner that only repeats the one before it.
 - The copy's defects give the copy's line numbers, as they would on opening it.
@@ -291,9 +291,10 @@ to hold what its rooms hold unless it's damaged, and again once its holes are fi
 ## The code
 
 In site/src, reading/ parses files, rules/ has edges, shells, volumes, nesting and crossings,
-defects/ finds what's wrong, parts/ adds up the named parts, mending/ has Mend's steps, writing/ edits
-a file's bytes, wording/ puts things into words, and drawing/ is a small depth-buffer renderer. None
-of those has a var or a view. The state is in the files at the top, and the views are in views/.
+defects/ finds what's wrong, parts/ adds up the named parts, mending/ has Mend's steps, writing/
+edits a file's bytes, wording/ puts things into words, and drawing/ is a small depth-buffer
+renderer. None of those has a var or a view. The state is in the files at the top, and the views are
+in views/.
 
 The page uses Stet's look, panes, data table, gestures, zoom buttons, uploads, icons, menus, tabs,
 dialog and shortcuts. It leaves these:
