@@ -92,16 +92,16 @@ These are proved for every mesh, starting from the faces that were read from the
 2. **A shell has a volume just when it's closed and its faces agree in direction,** which means
    that each edge is run along once each way.
 3. **Each face is in just one shell, once,** unless joining has left it with no sides. A shell shares
-   no edge with the rest of the mesh, and can't be split into parts that share none.
+   no edge with the rest of the mesh, and can't be split into pieces that share none.
 4. **A building is watertight just when it has a shell, every shell has a volume, and no defect is
    listed,** apart from notes on joined seams and on faces that joining has shrunk away. So every
-   edge of every face passes both tests. A line that was left out always counts against it.
-5. **The total is the sum of the shells' volumes, each added once.** It's more than zero, which is
-   checked for every building: a total that isn't becomes a defect.
-6. **Treating nearby points as one is optional.** Without it, the faces that are judged have just
-   the corners that were read, whatever the distance is set to.
-7. **The point that's chosen to stand in for another is within the distance,** and never has a
-   stand-in of its own. So a row of close points can't shrink into one.
+   edge has two faces that agree in direction. A line that was left out always counts against it.
+5. **The total is the sum of the shells' volumes, each added once,** where a hollow's is negative.
+   It's more than zero, which is checked for every building: a total that isn't becomes a defect.
+6. **Treating nearby points as one ("joining") is optional.** Without it, the faces that are judged
+   have just the corners that were read, whatever the distance is set to.
+7. **Joining moves no point further than that distance.** The point that stands in for it never has
+   a stand-in of its own, so a row of close points can't shrink into one.
 8. **The joined faces are the file's own, with those stand-ins for their corners.** Each keeps its
    sides in order and direction, and loses only those whose two ends have become one point. It
    shrinks away just when fewer than three different points are left.
@@ -118,15 +118,16 @@ These are proved of Mend, for every file and every choice.
 12. **A file that's judged watertight has nothing to mend,** with joining off and nothing struck
     out, because the steps are then skipped.
 
-These are proved of Parts, starting from the name that each face was found to be under.
+These are proved of Parts, starting from the `o` line that each face was found to be under.
 
-13. **Each face that's judged is counted in just one part, once,** whenever parts are listed.
+13. **Each face that's in a shell is counted in just one part, once,** whenever parts are listed.
     They're listed just when two such faces are under different names.
-14. **A part has a volume only if it's made of whole shells that have volumes,** and that volume is
-    more than zero. The figure itself, and that a sound part gets one, are only tested.
+14. **A part has a volume only if it's made of whole shells that have volumes.** A figure of zero or
+    less is never given, which is checked for every part.
 
-Names can't change a verdict, total, shell or defect, since those are worked out from the mesh, and
-the parts are kept beside it. That's tested too, and isn't a claim.
+**No volume is proved to be the right number,** whether it's a shell's, a part's or a mended copy's.
+Nor is it proved that a sound building or part gets one, or that Mend's changes are the right ones.
+Those are only tested, and REVIEWS.md has cases where they go wrong.
 
 **The source is never altered,** by Mend or anything else. The compiler sees to that: an opened
 file's fields are read-only. It's proved that its bytes are kept as they came, and that the lines
@@ -141,17 +142,19 @@ them. They assume the claims of Stet's libraries, and don't say that the code ne
 Everything else is only tested:
 
 - turning lines into points and faces, and which files and lines are refused;
-- each shell's own volume, and every length and area that's shown;
+- every length and area that's shown;
 - finding all the nearby points, since rule 7 would hold if none were found;
 - finding the defects, and finding none in a sound building: tracing rims, telling seams from gaps,
   which faces are reversed and which shells are hollows;
 - finding faces that cut through each other and shells that overlap, and letting those that only
   touch pass. Rule 4 denies a total once one is listed, but would hold if none were found;
 - that a picked defect is shown from outside, and that picking a hole that's in view never hides it;
-- each defect's lines, the drawing, and that the page shows the findings that its switch and its
-  distance ask for;
-- reading the parts' names, their order, which hollows are taken off each, and which defects count
-  against it;
+- each defect's lines, the drawing, and that the page and the saved report show the findings that
+  the switch and the distance ask for;
+- reading the parts' names, and listing each part under its own name and in the right order;
+- which hollows are taken off a part, which defects count against it, and whether it's marked as
+  sharing space;
+- that naming parts changes no verdict, total, shell or defect;
 - which part a fill goes in, and where it's written;
 - what each of Mend's six steps does, how the copy's lines are written, and that the others keep
   their bytes.
