@@ -91,3 +91,81 @@ README.md allows each of these, but they could hurt a user.
   `o Garage`, after a sound garage, and leave out House's floor. Garage has None, and "Has a defect".
 - **Is there a limit on overlapping shells?** Each pair is a defect, so 300 small boxes at one spot
   (57 KB) take 18 s to open, and list 30,317 defects.
+
+## 2027-01-08, of 7a29f50
+
+**What I tried.** What the review above left out, all in Chromium: dragging, touch, pinching and the
+keys; odd spaces, stray points and files that are cut short or run together; and some 20 large or
+tangled files, of up to 2.3 MB. About 6,000 random presses, picks and resizes gave no panic. Mend
+never gave a wrong total on 2,300 buildings with random cracks, gaps, seams, repeats and reversed
+faces. Of 2,900 houses with dormers, chimneys, lofts or slivers, turned and rounded on the map, all
+but two were watertight, and in those my rounding had put corners on one spot. I picked thousands of
+defects, but judged the aim by eye only for the chapel's hole. I didn't try the bugs above again.
+
+The **box** and its notation are as above, and joining is off unless a case says otherwise.
+
+### Bugs, worst first
+
+**6. Mend takes a shared floor for a party wall, and calls half a house watertight.**
+
+- Input: the box, and a ground floor within it that uses the same four bottom points:
+  `v 0 0 3; v 10 0 3; v 10 8 3; v 0 8 3; f 1 4 3 2; f 1 2 10 9; f 2 3 11 10; f 3 4 12 11;
+  f 4 1 9 12; f 9 10 11 12`. Press Mend.
+- Right: no total, or 480 m³. Both floors face down, so they aren't the two sides of a wall. Step 3's
+  wording allows removing them, but README.md also says "A solid inside another is never turned".
+- Seen: "Party wall removed" and "5 faces turned". The copy is "Watertight" at 240 m³, with no
+  defect, and so is the saved file when it's opened again.
+- With points of its own, a box from (0, 0, 0) to (10, 8, 5) is rightly a "Solid inside another".
+  Mend with joining then gives "Watertight" at 80 m³. Two levels of detail of one building can have
+  this shape.
+
+**7. A missing face is called a seam if two shells both lack it.**
+
+- Input: the box and a box from (0, 0, 0) to (10, 8, 5), each without its floor.
+- Right: a hole of 80 m², or one in each. SPEC.md has the page tell real gaps from seams. README.md's
+  definition of a seam takes this in, but nothing covers that ground.
+- Seen: no hole. The one defect is a seam, with "Nothing is missing here", and the verdict says "Its
+  only openings are seams. Try treating nearby points as one." Take that advice and press Mend, and
+  the lower box is turned inside out. The copy is "Watertight" at 80 m³.
+- A two-sided export gets the same words. Write the box without its roof, and then again with
+  points of its own and every face reversed. No hole is listed, joined or not.
+- Two houses in a terrace, with no floors, can't be mended. Write the box and a box from (10, 0, 0)
+  to (20, 8, 6), each without its floor. Each has a whole, flat rim, and filling both would give
+  960 m³. The page lists one hole and a seam, and Mend leaves it as "broken by a seam". With joining,
+  as it advises, the copy has a free edge and three overused ones.
+
+**8. One extra point line can freeze the page for minutes, on a file of 98 KB.**
+
+- Input: a 20 m cube whose sides are cut into 1 m squares, each as two triangles (4,800 faces). List
+  its points in random order, with the faces numbered to match. Then write the first `v` line twice,
+  so that every number is out by one.
+- Right: an answer in seconds. Without the extra line it opens in 1.4 s, and the slowest opening
+  that README.md gives is about 10 s.
+- Seen: 285 s, and then "Faces cut through each other". A like cube of 2,700 faces with its points
+  scrambled took 50 s, and 39 s more for Mend. Other jobs were running on the machine. If the points
+  are sorted by place, the extra line costs nothing.
+
+**9. A flat sheet with an opening is two holes, and Mend fills over the sheet itself.**
+
+- Input: a canopy with a skylight, `v 0 0 0; v 10 0 0; v 10 8 0; v 0 8 0; v 4 3 0; v 6 3 0; v 6 5 0;
+  v 4 5 0; f 1 2 6 5; f 2 3 7 6; f 3 4 8 7; f 4 1 5 8`.
+- Right: a "Loose sheet", as README.md calls such an outline. At most 4 m² is open.
+- Seen: a hole with "80 m² open", and another of 4 m². Mend ticks both fills, and makes a "Shell with
+  no thickness".
+
+### For the owner to decide
+
+README.md allows each of these, but they could hurt a user.
+
+- **Should a stray point be flagged?** Give one of the box's corners a height that means "no data",
+  as in `v 10 8 -9999`, and it's "Watertight" at 200,460 m³, with no defect. With the box at
+  (500000, 5700000, 30) and its first point left at `0 0 0`, it's 91,501,080 m³. Faces may be warped
+  by any amount.
+- **Should Mend remove a party wall that's cut into triangles?** Write the box and a box from
+  (10, 0, 0) to (20, 8, 6), which is "Watertight" at 960 m³. Mend with joining removes the wall. If
+  each face is two triangles, the wall stays, even with matching diagonals, and the copy is "Not
+  watertight". The Guide says that Mend removes "both sides of a party wall".
+- **Should points that no face uses be mentioned?** Write the box and a second box, and cut the file
+  off before the second's faces. It's "Watertight" at 480 m³, with nothing to say that a part is
+  gone. Run two files of one box each together, both numbered from 1, and Mend removes the second's
+  faces as repeats, with the same result.
