@@ -3,6 +3,7 @@ import ../defects/report { Report }
 import ../reading/source { Source }
 import ../rules/mesh { Position }
 import ../samples/files { hall }
+import ../wording/defect_words { figures, title }
 import ../wording/measures { area_text }
 import ./change { Choices, Deed }
 import ./mend { Mend }
@@ -65,4 +66,16 @@ pub fn box_after(point_count: Int, low: Position, high: Position, is_hollow: Boo
   })
 
   (points + faces).join("\n")
+}
+
+// A box that's written as the hall is, less its floor.
+pub fn floorless_after(point_count: Int, low: Position, high: Position) -> Text {
+  lines = box_after(point_count, low, high).lines()
+  (lines[..8] + lines[9..]).join("\n")
+}
+
+// Each defect's title and figures.
+pub fn described(text: Str) -> List<Text> {
+  mesh = Source.read("test", text).mesh catch _ { panic("the file was refused") }
+  Report.as_written(mesh, 0.001).defects.map(found => "{title(found)}: {figures(found, mesh)}")
 }
