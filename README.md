@@ -64,7 +64,8 @@ one's result, and other defects stay.
    face, and courtyards stay open. A hole is left, with the reason, if its rim is bent, crosses
    itself or is broken by a seam, or while any line is left out. You can untick a fill.
 6. **Turn reversed faces and inside-out shells,** only in shells that are now closed. Hollows stay
-   hollows.
+   hollows. No face is turned in a shell that's folded flat on itself along an edge, and the list
+   says so.
 
 In Mend (the M key), the drawing, the verdict and the lists are the copy's, and follow your choices.
 New faces are green, and changed ones pink. **Changes** links each change to the source's lines, and
@@ -173,10 +174,19 @@ has to hold what its rooms hold unless it's damaged, and again once its holes ar
 ## Decisions
 
 - Coordinates are read as meters, and Z is up unless you say that Y is.
-- An open edge is a **seam** if another open edge lies on it, end to end, or if its own ends are
-  nearby. Any other is a real gap: a **hole**, a **crack** with no width (a T-junction), the **free
-  edge** of a flap, or the outline of a **loose sheet**. Nearby starts at 1 mm, and has 0.1% added
-  for rounding. Each new file is first judged as it's written.
+- An open edge is a **seam** if another open edge lies on it, end to end, and their faces don't lie
+  one on the other there, or if its own ends are nearby. Any other is a real gap: a **hole**, a
+  **crack** with no width (a T-junction), the **free edge** of a flap, or the outline of a **loose
+  sheet**. Nearby starts at 1 mm, and has 0.1% added for rounding. Each new file is first judged as
+  it's written.
+- **Two faces lie one on the other** at an edge if they leave it the same way, whichever way they
+  point: within 6°, and no more than 4 mm apart where the shorter one ends. A warped face counts as
+  flat here, and one that's 2 mm wide or less lies on nothing. So two floorless houses with a wall in
+  one place each have a hole. Such edges that go round nothing are a free edge. A shell is **folded** if two of its faces lie so along their edge.
+- The limit is that faces which part by more still make a seam. So a floorless house with a floorless
+  pyramid inside it, on the same corners, has no hole, and Mend with joining takes the pyramid off
+  its volume. And joining pays no heed to folds: a floorless house and a lower copy that faces inward
+  are "Watertight once joined", at what's between their roofs. Mend a terrace with joining off.
 - Rims of one shell that lie inside another of its rims, in that plane to within 2 mm, make one hole
   with it. The area and the hatching are what's between them. They stay apart if any face, of any
   shell, lies between them or goes through the plane there. Shells that a seam joins count as one

@@ -39,7 +39,9 @@ pub fn join_courtyards(
     if inner_loops[i].is_empty() or joined[outer.gap] is none { continue }
     yards = inner_loops[i].map(inner => loops[inner]).sorted_by(yard => yard.gap)
     area = outer.area - yards.sum(yard => yard.area)
-    if area <= 0.0 { continue }
+
+    // Two rims may lie one on the other all the way round, but for rounding.
+    if area <= outer.length * touching_distance / 2.0 { continue }
     near = faces.indexes_in(outer.bounds.expand(touching_distance))
       .filter(index => can_part(owners[index], pieces[outer.gap]))
     if has_face_between(outer, yards, near.map(index => faces.triangles[index])) { continue }

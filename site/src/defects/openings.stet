@@ -1,5 +1,6 @@
 // Sorts a surface's open edges into real gaps and seams.
 import extra/space/shapes { closest_point_on_segment }
+import ../rules/folds { Folds }
 import ../rules/geometry { area_vector }
 import ../rules/groups { connected_groups }
 import ../rules/mesh { Mesh }
@@ -17,28 +18,32 @@ pub const crack_width = 0.001
 // This is the longest distance that the page offers to join points over.
 const longest_reach = 0.1
 
-// `stand_ins` says which points are in the same place.
+// `stand_ins` says which points are in the same place. `forks` are those of them where several
+// gaps' edges begin to run together.
 pub type Openings {
   mesh: read Mesh,
   surface: read Surface,
   stand_ins: [Size],
+  folds: Folds,
   gaps: List<Side> = [],
+  forks: Set<Size> = Set(),
   seamed: List<Side> = [],
   seam_neighbors: List<(Size, Size)> = [],
 }
 
-// An open edge is part of a seam if another open edge lies on top of it, or if its own two ends are
-// in the same place. Any other is part of a real gap.
+// An open edge is part of a seam if another open edge lies on top of it and their faces don't lie
+// together, or if its own two ends are in the same place. Any other is part of a real gap.
 pub fn Openings.new(mesh: read Mesh, surface: read Surface, stand_ins: [Size]) -> Openings {
-  var openings = Openings { mesh, surface, stand_ins }
+  var openings = Openings { mesh, surface, stand_ins, folds: Folds(mesh, surface) }
   var by_place = Map<Edge, List<Side>>()
   for _, along in surface.edges {
     if along is [side] { by_place.get_or_insert(openings.place(side), []).push(side) }
   }
 
   for place, sides in by_place {
-    if sides.size == 1 and place.0 != place.1 {
+    if place.0 != place.1 and sides[1..].all(side => openings.folds.lie_together(sides[0], side)) {
       openings.gaps.extend(sides)
+      if sides.size > 1 { openings.forks.extend([place.0, place.1]) }
     } else {
       openings.seamed.extend(sides)
       openings.seam_neighbors.extend(sides.map(side => (sides[0].face, side.face)))
@@ -68,10 +73,15 @@ pub fn Openings.real_gaps(self, heeds_other_shells: Bool = true) -> List<Defect>
   for index, piece in connected_groups(@surface.face_indexes(), links) {
     for face in piece { piece_of[face] = index }
     gaps = piece.flat_map(face => gaps_by_face[face])
-    rims = trace_rims(gaps.map(side => @place(side)))
+    rims = trace_rims(
+      gaps.map(side => @place(side)),
+      (last, point, next) => @cost_of_turn(gaps[last], point, gaps[next]),
+    )
     for rim in rims {
       sides = @in_rim_order(rim, gaps)
-      kind = if rim.is_loop() {
+
+      // Two edges that lie together go round nothing.
+      kind = if rim.is_loop() and sides.size > 2 {
         @classify_loop(sides, if rims.size == 1 { piece } else { none })
       } else {
         :flap(@length(sides))
@@ -89,6 +99,20 @@ pub fn Openings.real_gaps(self, heeds_other_shells: Bool = true) -> List<Defect>
     pieces,
     (face, piece) => heeds_other_shells or piece_of[face] == piece,
   )
+}
+
+// Seams can tie two houses into one piece, and each rim should still go round its own. So it
+// doesn't turn straight back, and if it can, it keeps to its own points, then to its own direction,
+// and then turns indoors. Each of those outweighs all that come after it.
+fn Openings.cost_of_turn(self, last: Side, point: Size, next: Side) -> F64 {
+  if not @forks.has(point) { return 0.0 }
+  (is_forward, goes_forward) = (@stand_ins[last.to] == point, @stand_ins[next.from] == point)
+  (from, to) = if goes_forward { (next.from, next.to) } else { (next.to, next.from) }
+  var cost = @folds.swerve(last, from, to)
+  if is_forward != goes_forward { cost += 4.0 }
+  if from != last.from and from != last.to { cost += 8.0 }
+  if @place(next) == @place(last) { cost += 16.0 }
+  cost
 }
 
 fn Openings.in_rim_order(self, rim: Rim, gaps: [Side]) -> List<Side> {

@@ -1,6 +1,7 @@
 import ../rules/model { Model }
 import ../rules/boxes {
-  add_box, add_face, add_point, at, box, courtyard_block, detached, flipped, without,
+  Turn, add_box, add_face, add_point, at, block, box, courtyard_block, detached, flipped, moved,
+  surveyed, without,
 }
 import ../rules/twins { find_stand_ins }
 
@@ -183,4 +184,32 @@ test "a tower that stands in the courtyard has a hole of its own" {
   }
 
   expect kinds(mesh) == [:hole(576.0, 156.0), :hole(6.0, 10.0)]
+}
+
+test "the sharp edge of a wedge is a seam, unless its faces touch all the way" (turn: Turn?) {
+  (thickness, is_seam) = each((1.0, true), (0.01, true), (0.001, false))
+  wedge = without(block([(0, 0), (9, 0), (9, thickness)], 4), [0, 1, 3])
+  mesh = detached(flipped(wedge, each([], [0])), [0])
+  found = kinds(if turn is some(how) { moved(mesh, place => surveyed(place, how)) } else { mesh })
+  expect found.any(kind => kind is :seam(_, _, _)) == is_seam
+}
+
+test "faces that meet in one plane have a seam, though one bends back round the other" {
+  var mesh = Mesh {}
+  hook: List<(F64, F64)> = [(0, 0), (1, 0), (1, 1), (-1, 1), (-1, -9), (-0.5, -9), (-0.5, 0)]
+  for (x, y) in hook + [(0, 0), (0, -8), (1, -8), (1, 0)] { add_point(edit mesh, at(x, y, 0)) }
+  add_face(edit mesh, [0, 1, 2, 3, 4, 5, 6])
+  add_face(edit mesh, [7, 8, 9, 10])
+  expect kinds(mesh).has(:seam(1.0, 0.0, 2))
+}
+
+test "the rim of a plate that's 1 mm thick has seams" {
+  var plate = Mesh {}
+  add_box(edit plate, at(0, 0, 0), at(2, 3, 0.001))
+  expect kinds(detached(plate, [2]), reach: 0.0) is [:seam(_, _, 4)]
+}
+
+test "two edges that lie together, and go round nothing, are a free edge and not a hole" {
+  wedge = detached(block([(0, 0), (9, 0), (9, 0.001)], 4), [2])
+  expect kinds(wedge, reach: 0.0) is [:flap(length), :seam(_, _, _)] and length == 8.0
 }

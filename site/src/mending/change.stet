@@ -6,7 +6,8 @@ import ../rules/sides { Side }
 // its rims' points, which stay the same while other choices come and go.
 pub data Choices { struck: Set<Int> = Set(), unticked: Set<List<Size>> = Set() }
 
-// A shell is `spared` from being turned if it may be a hollow.
+// A shell is `spared` from being turned if it may be a hollow. Nor is one turned that's `folded`
+// flat on itself.
 pub type Deed =
   | struck
   | joined(point_count: Int)
@@ -20,6 +21,7 @@ pub type Deed =
   | turned
   | turned_shell
   | spared
+  | folded
 
 // What has become of a face or a line.
 pub type Mark = kept | changed | new | removed
@@ -29,7 +31,7 @@ pub fn Deed.mark(self) -> Mark {
     :struck | :shrunk | :repeat | :party_wall => :removed
     :joined(_) | :crack(_) | :turned | :turned_shell => :changed
     :fill(_, _) => :new
-    :unticked(_) | :left_open(_) | :spared => :kept
+    :unticked(_) | :left_open(_) | :spared | :folded => :kept
   }
 }
 

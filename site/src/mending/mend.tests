@@ -100,7 +100,7 @@ fn lines_of_file(mesh: Mesh, style: Style) -> List<List<u8>> {
 fn keeps_other_lines(made: Mend, mended: MendedCopy, lines: [List<u8>], point_count: Int) -> Bool {
   named = Set.of(
     made.changes
-      .filter(change => change.deed is not :fill(_, _) | :left_open(_) | :spared)
+      .filter(change => change.deed is not :fill(_, _) | :left_open(_) | :spared | :folded)
       .flat_map(change => change.lines)
   )
   var rest = mended.file.bytes[..]

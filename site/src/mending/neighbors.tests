@@ -1,6 +1,6 @@
 // Houses that have walls in the same place, and lack the same faces.
-import ../rules/boxes { at }
-import ../samples/files { outcome }
+import ../rules/boxes { at, block, detached, flipped }
+import ../samples/files { file_of, outcome }
 import ./trials { box_after, described, floorless_after, hall_with, trial }
 
 const open_floor = "Hole: 80 m² open, with a rim of 4 edges and 36 m"
@@ -30,4 +30,12 @@ test "joining folds them into one shell, and none of its faces is turned" {
 test "a roofless house that's written from both sides has two holes" {
   back = box_after(8, at(0, 0, 0), at(10, 8, 6), is_hollow: true).lines()[..13].join("\n")
   expect described("{hall_with([(14, "")])}\n{back}") == [open_floor, open_floor]
+}
+
+test "a box of loose faces, with one wall reversed, still has one seam and no hole" {
+  text = file_of(
+    flipped(detached(block([(0, 0), (10, 0), (10, 8), (0, 8)], 6), [0, 1, 2, 3, 4, 5]), [3])
+  )
+  expect described(text) is [found] and found.starts_with("Seam")
+  expect outcome(trial(text, is_joining: true).text) == ["Watertight", "480 m³"]
 }

@@ -4,6 +4,7 @@ import extra/space/shapes { Ray }
 import ../defects/arrangement { Arrangement }
 import ../defects/defect { Defect }
 import ../defects/facing { find_facing_defects }
+import ../rules/folds { Folds }
 import ../rules/geometry { middle, signed_volume }
 import ../rules/hull { direction, touching_limit }
 import ../rules/mesh { Position }
@@ -20,10 +21,24 @@ pub fn turn_faces(edit revision: Revision, first_new: Size) -> List<Change> {
   surface = Surface(revision.mesh.faces.map(face => face.corners))
   arrangement = Arrangement(revision.mesh, surface)
   defects = find_facing_defects(revision.mesh, surface, arrangement)
-  spared = find_possible_hollows(arrangement, defects)
-  var may_turn = List.filled(surface.faces.size, false)
+  blamed = Set.of(
+    defects.filter(found => found.kind is :reversed(_) | :inside_out).flat_map(found => found.faces)
+  )
+
+  spared = find_possible_hollows(arrangement, defects, blamed)
+  folds = Folds(revision.mesh, surface)
+  var may_turn = List.filled(surface.faces.size, false), left = List<Change>()
   for index, patch in arrangement.patchwork.patches {
-    for face in patch.faces { may_turn[face] = patch.is_closed and not spared.has(index) }
+    if not patch.is_closed or not patch.faces.any(face => blamed.has(face)) { continue }
+
+    // Two solids that are joined along a fold look like one with reversed faces.
+    is_folded = folds.any_among(patch.faces)
+    if is_folded or spared.has(index) {
+      faces = patch.faces.filter(face => face < first_new)
+      left.push(Change.to(revision.mesh, if is_folded { :folded } else { :spared }, faces))
+    } else {
+      for face in patch.faces { may_turn[face] = true }
+    }
   }
 
   var changes = List<Change>()
@@ -48,21 +63,17 @@ pub fn turn_faces(edit revision: Revision, first_new: Size) -> List<Change> {
     )
   }
 
-  for index in spared {
-    faces = arrangement.patchwork.patches[index].faces.filter(face => face < first_new)
-    changes.push(Change.to(revision.mesh, :spared, faces))
-  }
-
-  changes
+  changes + left
 }
 
 // A hollow is taken for a shell that's inside out if the walls round it have a large gap, or are
 // there twice. So a closed patch that mostly faces inward is spared if it stands in such a place.
-fn find_possible_hollows(arrangement: Arrangement, defects: [Defect]) -> Set<Size> {
+fn find_possible_hollows(
+  arrangement: Arrangement,
+  defects: [Defect],
+  blamed: Set<Size>,
+) -> Set<Size> {
   (patches, surrounders) = (arrangement.patchwork.patches, arrangement.nesting.surrounders)
-  blamed = Set.of(
-    defects.filter(found => found.kind is :reversed(_) | :inside_out).flat_map(found => found.faces)
-  )
   buried = Set.of(defects.filter(found => found.kind is :buried).map(found => found.faces[0]))
   indexes = List.filled_by(patches.size, i => Size(i))
   inward = indexes.filter(i => {

@@ -1,6 +1,9 @@
 // Traces open edges into the rims of holes.
 import ./sides { Edge }
 
+// At a fork, no more ways than this are weighed, since thousands of edges may meet at a point.
+const most_ways = 16
+
 // `links` are indexes into the edges that were traced, in order, and `points` has where each one
 // begins. A rim that isn't a loop is the free edge of a flap, and has one more point, where it
 // ends.
@@ -16,8 +19,10 @@ type Tracer {
   rims: List<Rim> = [],
 }
 
-// Puts each edge in just one rim. Holes that touch at a corner get a rim each.
-pub fn trace_rims(edges: [Edge]) -> List<Rim> {
+// Puts each edge in just one rim. Holes that touch at a corner get a rim each. At a fork, a
+// walk takes the way with the least `cost`, which is given the link that it came by, the point and
+// the next link.
+pub fn trace_rims(edges: [Edge], cost: fn(Size, Size, Size) -> F64) -> List<Rim> {
   var waiting = Map<Size, List<Size>>()
   for link, (a, b) in edges {
     waiting.get_or_insert(a, []).push(link)
@@ -30,18 +35,18 @@ pub fn trace_rims(edges: [Edge]) -> List<Rim> {
   var tracer = Tracer { edges, waiting, is_traced: List.filled(edges.size, false) }
   points = tracer.waiting.keys()
   for point in points {
-    if loose_ends.has(point) { loose_ends.swap_remove(tracer.walk(point)) }
+    if loose_ends.has(point) { loose_ends.swap_remove(tracer.walk(point, cost)) }
   }
 
-  for point in points { _ = tracer.walk(point) }
+  for point in points { _ = tracer.walk(point, cost) }
   take tracer.rims
 }
 
 // Follows edges until there are no more, and returns where that was.
-fn Tracer.walk(edit self, start: Size) -> Size {
+fn Tracer.walk(edit self, start: Size, cost: fn(Size, Size, Size) -> F64) -> Size {
   var path = Rim { points: [start] }, places = Map<Size, Size>(), here = start
   places[start] = 0
-  while @leave(here) is some(link) {
+  while @leave(path.links.last(), here, cost) is some(link) {
     (a, b) = @edges[link]
     here = if a == here { b } else { a }
     path.links.push(link)
@@ -61,10 +66,16 @@ fn Tracer.walk(edit self, start: Size) -> Size {
   here
 }
 
-fn Tracer.leave(edit self, point: Size) -> Size? {
+fn Tracer.leave(
+  edit self,
+  came_by: Size?,
+  point: Size,
+  cost: fn(Size, Size, Size) -> F64,
+) -> Size? {
   edit links = try @waiting.get(point)
-  loop {
-    link = try links.pop()
-    if not replace(edit @is_traced[link], true) { return link }
-  }
+  while @is_traced[try links.last()] { _ = links.pop() }
+  ways = links[max(links.size - most_ways, 0)..].reversed().filter(link => not @is_traced[link])
+  link = try ways.min_by(next => if came_by is some(last) { cost(last, point, next) } else { 0.0 })
+  @is_traced[link] = true
+  link
 }

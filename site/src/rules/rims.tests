@@ -1,5 +1,5 @@
 fn shapes(edges: List<Edge>) -> List<(List<Size>, Bool)> {
-  trace_rims(edges).map(rim => (rim.points.sorted(), rim.is_loop())).sorted()
+  trace_rims(edges, (_, _, _) => 0.0).map(rim => (rim.points.sorted(), rim.is_loop())).sorted()
 }
 
 expect shapes([]).is_empty()
@@ -18,10 +18,11 @@ type Corner = Size where it < 7
 
 test "each edge is in one rim, which is unbroken and never meets itself" (
   pairs: List<(Corner, Corner)>,
+  taste: u8,
 ) {
   edges: List<Edge> =
     pairs.filter(((a, b)) => a != b).map(((a, b)) => (Size(min(a, b)), Size(max(a, b))))
-  rims = trace_rims(edges)
+  rims = trace_rims(edges, (last, point, next) => F64((last + point + next * taste) % 5))
   expect rims.flat_map(rim => rim.links).sorted() == List.filled_by(edges.size, link => Size(link))
   for rim in rims {
     expect Set.of(rim.points).size == rim.points.size

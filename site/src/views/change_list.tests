@@ -1,5 +1,6 @@
 import test_tabs { BrowserTab, TestColor, css, open_tab, wait }
-import ../mending/trials { hall_with }
+import ../mending/trials { floorless_after, hall_with }
+import ../rules/boxes { at }
 import ../steps { changes, choose_change, drop_file, open_sample, open_with, verdict }
 
 with test_tabs
@@ -79,4 +80,17 @@ test "a new face is drawn green and a changed one pink, and picking either turns
   expect tab.texts(css(".legend > *")) == ["Mended copy", "New", "Changed"]
   (pink, green) = (color_of(tab, "Face turned"), color_of(tab, "Fill of 80 m²"))
   expect pink.r > pink.b > pink.g and green.g > green.b > green.r
+}
+
+test "a shell that joining has folded says why it isn't turned" {
+  set_time_limit(120s)
+  tab = open_with("{hall_with([(9, "")])}\n{floorless_after(8, at(0, 0, 0), at(10, 8, 5))}")
+  expect steps.defect_titles(tab) == ["Hole", "Hole"]
+  tab.click("Treat nearby points as one")
+  tab.click("Mend")
+  expect verdict(tab) == ["Closed, but faulty"]
+  expect changes(tab)[2..] == [
+    "Shell not turned",
+    "It's folded flat on itself along an edge, so it may be two solids that were joined.",
+  ]
 }

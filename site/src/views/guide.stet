@@ -23,6 +23,10 @@ pub view Guide() {
       "A shell is a set of faces that are joined by their edges. It's closed only when every edge "
       "belongs to exactly two faces, and has a volume only if they also agree in direction."
     </p>
+    <p>
+      "Two open edges in one place are a seam, unless their faces lie one on the other there. So two "
+      "floorless houses that stand wall to wall each have a hole."
+    </p>
     <ul>
       for family in Family.all { <li class="family-{family.name}">{meaning(family)}</li> }
       <li class="back">"The back of a face, which should only be seen from indoors"</li>
@@ -79,7 +83,10 @@ view MendGuide() {
       "Courtyards stay open. A fill is a guess, so you can untick it. "
       "It goes in the part that has the last of the faces along its rim."
     </li>
-    <li>"It turns reversed faces and inside-out shells, in shells that are now closed."</li>
+    <li>
+      "It turns reversed faces and inside-out shells, in shells that are now closed. "
+      "It turns nothing in a shell that's folded flat on itself along an edge."
+    </li>
   </ol>
   <ul>
     <li class="mark-new">"A face that's new in the copy"</li>

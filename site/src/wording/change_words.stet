@@ -17,7 +17,7 @@ pub fn change_title(change: Change) -> Text {
     :left_open(_) => "Hole left open"
     :turned => "{faces} turned"
     :turned_shell => "Shell turned right side out"
-    :spared => "Shell not turned"
+    :spared | :folded => "Shell not turned"
   }
 }
 
@@ -34,6 +34,7 @@ pub fn change_details(change: Change) -> Text {
     :unticked(_) => "Unticked, so the hole stays open"
     :left_open(obstacle) => why_left(obstacle)
     :spared => "It faces inward, but may be a hollow. Mend the walls round it first."
+    :folded => "It's folded flat on itself along an edge, so it may be two solids that were joined."
   }
 }
 

@@ -105,13 +105,13 @@ pub fn advice(kind: Kind) -> Text {
   match kind {
     :skipped(_) => "Everything else was worked out without this line. Mend it first, "
       + "since other defects may follow from it."
-    :hole(_, _) => "This is a real gap: each edge of the rim has one face, and no open edge "
-      + "lies against it. A face is missing, or is further off than the distance for nearby points."
+    :hole(_, _) => "This is a real gap: each edge of the rim has one face, and no other face "
+      + "goes on from it. A face is missing, or is further off than the distance for nearby points."
     :crack(_) =>
       "These faces touch, but one side has a corner that the other lacks (a T-junction). "
         + "Add that corner to the face with the longer edge. Joining points would only move it."
-    :flap(_) => "These open edges end at an overused one, so they don't make a whole rim. "
-      + "Either a face sticks out here, or one is missing. Mend the overused edge first to see which."
+    :flap(_) => "These open edges don't make a whole rim. Either a face sticks out here, or one "
+      + "is missing. If they end at an overused edge or a seam, mend that first to see which."
     :sheet(_) => "This flat piece shares no edge with the rest. Join it on, or remove it."
     :seam(_, _, _) => "Nothing is missing here. The faces meet, but each side has its own numbers "
       + "for the same corners, so they share no edge."
