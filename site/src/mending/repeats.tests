@@ -35,3 +35,27 @@ test "party walls that meet at an edge all go" {
 
   expect outcome(trial(text, is_joining: true).text) == ["Watertight", "1,920 m³"]
 }
+
+test "a floor that a house shares with a story inside it stays" {
+  story = "v 0 0 3\nv 10 0 3\nv 10 8 3\nv 0 8 3\n"
+  walls = "f 1 2 10 9\nf 2 3 11 10\nf 3 4 12 11\nf 4 1 9 12\nf 9 10 11 12"
+  mended = trial("{hall}\n{story}f 1 4 3 2\n{walls}")
+  expect mended.deeds == ["repeat: 19"] and mended.text == "{hall}\n{story}{walls}"
+  expect outcome(mended.text).map(said => Text(said.cut(':').0))
+    == List.filled(1, Text("Not watertight")) + List.filled(4, Text("Edge shared by 3 faces"))
+}
+
+test "so does one that it shares with a lower copy, once that's joined" {
+  mended = trial("{hall}\n{box_after(8, at(0, 0, 0), at(10, 8, 5))}", is_joining: true)
+  expect mended.deeds[1..] == ["repeat: 23"] and outcome(mended.text)[0] == "Not watertight"
+}
+
+test "so does one that it shares with a pyramid, whose faces fold on nothing" {
+  mended = trial("{hall}\nv 5 4 3\nf 1 4 3 2\nf 1 2 9\nf 2 3 9\nf 3 4 9\nf 4 1 9")
+  expect outcome(mended.text)[0] == "Not watertight" and mended.deeds == ["repeat: 16"]
+}
+
+test "the party wall of two whole houses goes, though one side of it is given twice" {
+  text = "{hall}\n{box_after(8, at(10, 0, 0), at(20, 8, 6))}{each("", "\nf 3 7 6 2")}"
+  expect outcome(trial(text, is_joining: true).text) == ["Watertight", "960 m³"]
+}
