@@ -1,4 +1,4 @@
-import ../rules/boxes { at }
+import ../rules/boxes { add_face, add_point, at }
 import ../samples/files { hall, outcome }
 import ./trials { box_after, trial }
 
@@ -58,4 +58,29 @@ test "so does one that it shares with a pyramid, whose faces fold on nothing" {
 test "the party wall of two whole houses goes, though one side of it is given twice" {
   text = "{hall}\n{box_after(8, at(10, 0, 0), at(20, 8, 6))}{each("", "\nf 3 7 6 2")}"
   expect outcome(trial(text, is_joining: true).text) == ["Watertight", "960 m³"]
+}
+
+type Corner = Size where it < 5
+
+// Which way a triangle runs round its corners.
+fn is_rising(ring: [Size]) -> Bool { [0, 1, 2].count(i => ring[i] < ring[(i + 1) % 3]) == 2 }
+
+test "among any faces, the first of its ring stays unless another has that ring the other way round" (
+  drawn: List<(Corner, Corner, Corner)>,
+) {
+  var mesh = Mesh {}
+  for corner in 0..5 { add_point(edit mesh, at(F64(corner), 0, 0)) }
+  for (a, b, c) in drawn {
+    if a != b and b != c and a != c { add_face(edit mesh, [a, b, c]) }
+  }
+
+  rings = mesh.faces.map(face => face.corners)
+  _ = remove_repeats(edit mesh)
+  for face, ring in rings {
+    is_first = not rings[..face].any(other => other.sorted() == ring.sorted())
+    has_back =
+      rings.any(other => other.sorted() == ring.sorted() and is_rising(other) != is_rising(ring))
+    if not is_first { expect mesh.faces[face].corners.is_empty() }
+    if is_first and not has_back { expect mesh.faces[face].corners == ring }
+  }
 }

@@ -2,8 +2,8 @@
 // answers come from counting plots and stories.
 import ../defects/defect { Kind }
 import ../defects/report { Report }
-import ../rules/boxes { Turn, add_box, add_face, at, detached, flipped, moved, surveyed }
-import ../rules/mesh { Mesh }
+import ../rules/boxes { Turn, add_box, add_face, add_point, at, detached, flipped, moved, surveyed }
+import ../rules/mesh { Mesh, Position }
 import ../samples/files { file_of }
 import ../wording/defect_words { family_of }
 import ./trials { mend_of }
@@ -19,12 +19,14 @@ type Houses = List<House> where 1 <= it.size <= 5
 const plot_area = 20.0
 const story_height = 3.0
 
-fn floorless(houses: [House], turn: Turn?) -> Mesh {
+fn House.corner(self) -> Position { at(4.0 * F64(@plot.0), 5.0 * F64(@plot.1), 0) }
+
+fn row_of(houses: [House], have_floors: Bool = false) -> Mesh {
   var mesh = Mesh {}
   for house in houses {
-    low = at(4.0 * F64(house.plot.0), 5.0 * F64(house.plot.1), 0)
-    add_box(edit mesh, low, at(4, 5, story_height * F64(house.stories)))
-    faces = mesh.faces[mesh.faces.size - 5..].map(face => face.corners)
+    add_box(edit mesh, house.corner(), at(4, 5, story_height * F64(house.stories)))
+    faces =
+      mesh.faces[mesh.faces.size - if have_floors { 6 } else { 5 }..].map(face => face.corners)
     mesh.faces.truncate(mesh.faces.size - 6)
     for corners in faces {
       if house.is_cut {
@@ -36,6 +38,10 @@ fn floorless(houses: [House], turn: Turn?) -> Mesh {
     }
   }
 
+  mesh
+}
+
+fn placed(mesh: Mesh, turn: Turn?) -> Mesh {
   if turn is some(how) { moved(mesh, place => surveyed(place, how)) } else { mesh }
 }
 
@@ -54,7 +60,7 @@ test "each floorless house has its own hole and no seam, whichever way its faces
   reversed: List<u8>,
   turn: Turn?,
 ) {
-  built = floorless(houses, turn)
+  built = placed(row_of(houses), turn)
   mesh = flipped(built, reversed.map(pick => Size(pick) % built.faces.size))
   openings = Report.as_written(mesh, 0.001).defects.filter(found => not found.sides.is_empty())
   expect openings.size == houses.size
@@ -62,7 +68,7 @@ test "each floorless house has its own hole and no seam, whichever way its faces
 }
 
 test "each has its own hole though seams tie it to its neighbors" (houses: Houses, turn: Turn?) {
-  built = floorless(houses, turn)
+  built = placed(row_of(houses), turn)
   mesh = detached(built, List.filled_by(built.faces.size, face => Size(face)))
   gaps = Report.as_written(mesh, 0.001).defects.filter(found => family_of(found.kind) == :gap)
   expect gaps.size == houses.size and gaps.all(found => is_open_plot(found.kind))
@@ -73,11 +79,35 @@ test "a copy's total is the space under the roofs, and houses on their own plots
   is_joining: Bool,
   turn: Turn?,
 ) {
-  made = mend_of(file_of(floorless(houses, turn)), is_joining: is_joining)
+  made = mend_of(file_of(placed(row_of(houses), turn)), is_joining: is_joining)
   :ready(mended) = made.proposal else panic("there's no copy")
   if mended.findings.verdict is :watertight(total) {
     expect (total - built_volume(houses)).abs() < 0.5
   } else {
     expect is_joining or Set.of(houses.map(house => house.plot)).size < houses.size
+  }
+}
+
+test "a solid that stands on a house's own floor is never taken off the copy's total" (
+  houses: Houses,
+  tents: List<u8>,
+  turn: Turn?,
+) {
+  var mesh = row_of(houses, have_floors: true)
+  for pick in tents[..min(tents.size, 2)] {
+    // A tent is a pyramid that has the four bottom points of its house.
+    house = Int(pick) % houses.size
+    floor = List.filled_by(4, i => Size(8 * house + i))
+    add_point(edit mesh, houses[house].corner() + at(2, 2, 2))
+    add_face(edit mesh, floor.reversed())
+    for i, corner in floor {
+      add_face(edit mesh, [corner, floor[(i + 1) % 4], mesh.points.size - 1])
+    }
+  }
+
+  made = mend_of(file_of(placed(mesh, turn)), is_joining: each(false, true))
+  :ready(mended) = made.proposal else panic("there's no copy")
+  if mended.findings.verdict is :watertight(total) {
+    expect (total - built_volume(houses)).abs() < 0.5
   }
 }
