@@ -58,7 +58,8 @@ one's result, and other defects stay.
 2. **Join nearby points,** only if that switch is on. Faces name the stand-ins, and those that
    shrink away go.
 3. **Remove repeats.** Of faces with the same ring of point numbers, either way round, the first is
-   kept. That goes too if each of its edges still has three faces, as with a party wall.
+   kept. That goes too if it's a party wall: a repeat faces the opposite way, and each of its edges
+   still has three faces. If all the repeats point the same way, the first always stays.
 4. **Close cracks,** by adding the missing corners to the face with the longer edge.
 5. **Fill each hole that's flat to within 2 mm,** using only its rims' points. A single rim gets one
    face, and courtyards stay open. A hole is left, with the reason, if its rim is bent, crosses
@@ -275,6 +276,9 @@ has to hold what its rooms hold unless it's damaged, and again once its holes ar
 
 - "Still has three faces" means three or more, and all repeats are judged before any party wall
   goes. So party walls that meet at an edge go together.
+- Only direction tells a party wall from a shared floor. So a party wall with one side reversed stays
+  until you strike it out, and a shared floor with one copy reversed goes. The inner solid is then
+  taken off the volume, unless it has a wall that's folded on the outer one's.
 - A crack that opens into a hole is closed too, so that the fill has no spike. A face whose every
   edge is cracked is a loose sheet over a hole: the hole is filled, and the sheet stays.
 - A rim is flat if no corner is over 2 mm from the plane through its middle. So one corner of a

@@ -14,6 +14,11 @@ pub fn remove_repeats(edit mesh: Mesh) -> List<Change> {
 
   groups = by_ring.values().filter(faces => faces.size > 1)
   if groups.is_empty() { return [] }
+  face_both_ways = groups.map(faces => {
+    first = from_least(mesh.faces[faces[0]].corners)
+    faces.any(face => from_least(mesh.faces[face].corners) != first)
+  })
+
   for faces in groups {
     for face in faces[1..] { mesh.faces[face].corners.clear() }
   }
@@ -21,8 +26,9 @@ pub fn remove_repeats(edit mesh: Mesh) -> List<Change> {
   // All are judged before any goes, so party walls that meet at an edge go together.
   surface = Surface(mesh.faces.map(face => face.corners))
   var changes = List<Change>()
-  for faces in groups {
-    if surface.faces[faces[0]].all(side => surface.joint(side) is :crowded) {
+  for index, faces in groups {
+    if face_both_ways[index]
+        and surface.faces[faces[0]].all(side => surface.joint(side) is :crowded) {
       mesh.faces[faces[0]].corners.clear()
       changes.push(Change.to(mesh, :party_wall, faces))
     } else {
@@ -34,13 +40,14 @@ pub fn remove_repeats(edit mesh: Mesh) -> List<Change> {
 }
 
 // It's the same wherever the ring starts, and whichever way round it goes.
-fn least_form(ring: [Size]) -> Ring {
+fn least_form(ring: [Size]) -> Ring { min(from_least(ring), from_least(ring.reversed())) }
+
+// It's the same wherever the ring starts.
+fn from_least(ring: [Size]) -> Ring {
   lowest = ring.min()
   var forms = List<Ring>()
   for start, corner in ring {
-    if corner != lowest { continue }
-    forms.push(ring[start..] + ring[..start])
-    forms.push((ring[start + 1..] + ring[..=start]).reversed())
+    if corner == lowest { forms.push(ring[start..] + ring[..start]) }
   }
 
   forms.min() else panic("a ring has a corner")

@@ -76,7 +76,10 @@ view MendGuide() {
       "It removes the faces that you strike out, in the drawing or the file. You can put them back."
     </li>
     <li>"It joins nearby points, only if that switch is on."</li>
-    <li>"It removes repeated faces, and both sides of a party wall."</li>
+    <li>
+      "It removes repeated faces, and both sides of a party wall, which have the same corners and "
+      "face opposite ways. If all the repeats point the same way, the first stays."
+    </li>
     <li>"It closes cracks, by adding the missing corners."</li>
     <li>
       "It fills each hole that's flat to within 2 mm, and says why it leaves any other. "
