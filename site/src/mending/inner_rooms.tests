@@ -1,7 +1,9 @@
 // Closed shells inside a house, whose faces disagree.
+import ../defects/report { Report }
 import ../parts/parts { find_parts }
-import ../rules/boxes { at }
-import ../samples/files { hall, outcome }
+import ../rules/boxes { Turn, add_box, at, detached, flipped, moved, surveyed }
+import ../rules/mesh { Mesh, Position }
+import ../samples/files { file_of, hall, outcome }
 import ./trials { box_after, described, mend_of, trial }
 
 fn room(after: Int) -> Text { box_after(after, at(1, 1, 1), at(5, 5, 5)) }
@@ -39,4 +41,45 @@ test "a hollow stays one while no more than half of it points outward" {
   meant = "{hall}\n{hollow()}"
   expect trial(reversing(meant, each([28], [26, 27, 28]))).text == meant
   expect outcome(meant) == ["Watertight", "472 m³"]
+}
+
+type Meters = Int where 1 <= it <= 4
+type Mixed = Int where 0 < it < 63
+type Setting = house | loose_walls | in_a_hollow | in_a_solid | round_a_hollow
+
+// The room's faces come first. Each of the other shells is sound.
+fn room_in(setting: Setting, size: Position) -> Mesh {
+  var mesh = Mesh {}
+  add_box(edit mesh, at(2, 2, 2), size)
+  add_box(edit mesh, at(0, 0, 0), at(9, 9, 9))
+  match setting {
+    :house => return mesh
+    :loose_walls => return detached(mesh, [6, 7, 8, 9, 10, 11])
+    :in_a_hollow | :in_a_solid => add_box(edit mesh, at(1, 1, 1), at(7, 7, 7))
+    :round_a_hollow => add_box(edit mesh, at(2.2, 2.2, 2.2), at(0.5, 0.5, 0.5))
+  }
+
+  if setting == :in_a_solid { mesh } else { flipped(mesh, [12, 13, 14, 15, 16, 17]) }
+}
+
+test "in any inner shell, just the faces that go against most of its area are blamed and turned" (
+  size: (Meters, Meters, Meters),
+  mixed: Mixed,
+  turn: Turn?,
+) {
+  (x, y, z) = size
+  areas: List<Int> = [x * y, x * y, x * z, y * z, x * z, y * z]
+  faces: List<Size> = [0, 1, 2, 3, 4, 5]
+  inward = faces.filter(face => (mixed >> face) & 1 == 1)
+  is_solid = 2 * inward.sum(face => areas[face]) < areas.sum()
+  wrong = faces.filter(face => inward.has(face) == is_solid)
+
+  var mesh = flipped(room_in(each(Setting.all), at(F64(x), F64(y), F64(z))), inward)
+  if turn is some(how) { mesh = moved(mesh, place => surveyed(place, how)) }
+  blamed = Report.as_written(mesh, 0.001).defects.filter(found => found.kind is :reversed(_))
+  expect blamed.flat_map(found => found.faces).sorted() == wrong
+
+  :ready(mended) = mend_of(file_of(mesh)).proposal else panic("there's no copy")
+  expect mended.file.mesh.faces.map(face => face.corners)
+    == flipped(mesh, wrong).faces.map(face => face.corners)
 }
