@@ -64,9 +64,9 @@ one's result, and other defects stay.
 5. **Fill each hole that's flat to within 2 mm,** using only its rims' points. A single rim gets one
    face, and courtyards stay open. A hole is left, with the reason, if its rim is bent, crosses
    itself or is broken by a seam, or while any line is left out. You can untick a fill.
-6. **Turn reversed faces and inside-out shells,** only in shells that are now closed. Hollows stay
-   hollows. No face is turned in a shell that's folded flat on itself along an edge, and the list
-   says so.
+6. **Turn reversed faces and inside-out shells,** only in shells that are now closed. Inside another
+   shell, one whose faces disagree becomes a solid or a hollow, as most of its area has it. No face
+   is turned in a shell that's folded flat on itself along an edge, and the list says so.
 
 In Mend (the M key), the drawing, the verdict and the lists are the copy's, and follow your choices.
 New faces are green, and changed ones pink. **Changes** links each change to the source's lines, and
@@ -207,9 +207,15 @@ has to hold what its rooms hold unless it's damaged, and again once its holes ar
   shell, which isn't closed.
 - A face that runs out along an edge and back, as some exporters do to reach a courtyard, isn't two
   faces. So its shell isn't closed, and the page says why.
-- In a closed shell, the reversed faces are those that point inward, even if they're the majority.
-  In an open one it's a best guess, and faces that all agree aren't blamed. Directions aren't
-  compared across a seam or an overused edge, so mending one may reveal more.
+- In a closed shell that isn't inside another, the reversed faces are those that point inward, even
+  if they're the majority. In an open one it's a best guess, and faces that all agree aren't blamed.
+  Directions aren't compared across a seam or an overused edge, so mending one may reveal more.
+- **Inside another shell, a closed shell whose faces disagree** is a solid if more than half of its
+  area points outward, and otherwise a hollow. The faces that go against that are the reversed ones.
+  A lead of up to 0.1% of the area is put down to rounding, and in Mend a fill's area counts too.
+- The limit is that a room with half of its area reversed, or more, is taken for a hollow. Mend then
+  takes it off the total, and makes a solid of any hollow within it. A hollow that's mostly reversed
+  becomes a "Solid inside another".
 - A shell that's inside out has its own volume, but is a defect. One that faces inward inside
   another is a hollow, and is taken off the total. One that faces outward there is a defect.
 - A shell is inside another if no part of it is outside. It may touch the other's walls, to within
@@ -289,7 +295,7 @@ has to hold what its rooms hold unless it's damaged, and again once its holes ar
 - An unticked fill is known by its rims' points. If a later choice changes those, it's a new fill.
 - A shell that faces inward isn't turned if it may be a hollow, and the list says so. That's when
   it stands within walls that have a large gap, or that are there twice. A solid inside another is
-  never turned, so a hollow whose faces are all reversed stays a defect.
+  never made a hollow, so a hollow whose faces are all reversed stays a defect.
 - A part's "last face" is its last face line in the source, even if that's removed. A new face takes
   the ending of the line before it. If that's the file's last, and ends in a backslash, a blank line
   goes between them. OFF's count of edges is left as it is.

@@ -15,9 +15,21 @@ import ./defect { Defect }
 const least_closed_bulge = 1.0e-7
 const least_open_bulge = 0.005
 
-pub fn find_facing_defects(mesh: Mesh, surface: Surface, arrangement: Arrangement) -> List<Defect> {
+// Rounding shouldn't tip an even split, so a lead of this share of the area is no lead.
+const rounding_share = 0.001
+
+// What a patch is meant to be. That goes by where it stands, or else by most of its area.
+pub data Purpose { is_hollow: Bool, is_by_area: Bool = false }
+
+// `purposes` are the patches'.
+pub fn find_facing_defects(
+  mesh: Mesh,
+  surface: Surface,
+  arrangement: Arrangement,
+  purposes: [Purpose],
+) -> List<Defect> {
   (found, skins) = (arrangement.patchwork, arrangement.skins)
-  hollows = find_hollow_patches(arrangement)
+  hollows = purposes.map(purpose => purpose.is_hollow)
 
   var defects = List<Defect>(), reversed = List<Size>()
   for i, patch in found.patches {
@@ -40,9 +52,26 @@ pub fn find_facing_defects(mesh: Mesh, surface: Surface, arrangement: Arrangemen
   defects + group_reversed(mesh, surface, reversed)
 }
 
-// A closed patch bounds a hollow if it lies inside an odd number of others. Seams may cut the walls
-// round it into patches, none of which surrounds it. So one that would be blamed gets a second
-// look, against all the open ones together.
+// Inside another, a closed patch whose faces disagree is a solid if most of its area points
+// outward.
+pub fn find_purposes(arrangement: Arrangement) -> List<Purpose> {
+  (found, hollows) = (arrangement.patchwork, find_hollow_patches(arrangement))
+  List.filled_by(hollows.size, i => {
+    (patch, skin) = (found.patches[i], arrangement.skins[i])
+    is_inside = hollows[i] or not arrangement.nesting.surrounders[i].is_empty()
+    if not is_inside or not patch.faces.any(face => found.is_opposed[face]) {
+      return Purpose { is_hollow: hollows[i] }
+    }
+
+    lead = lead_of_first_face(patch, skin, found.is_opposed)
+    outward_lead = if bulge(skin) > 0.0 { lead } else { -lead }
+    Purpose { is_hollow: outward_lead <= rounding_share * total_area(skin), is_by_area: true }
+  })
+}
+
+// By its place, a closed patch bounds a hollow if it lies inside an odd number of others. Seams may
+// cut the walls round it into patches, none of which surrounds it. So one that would be blamed gets
+// a second look, against all the open ones together.
 fn find_hollow_patches(arrangement: Arrangement) -> List<Bool> {
   (found, skins, surrounders) =
     (arrangement.patchwork, arrangement.skins, arrangement.nesting.surrounders)
@@ -67,7 +96,7 @@ fn find_hollow_patches(arrangement: Arrangement) -> List<Bool> {
   hollows
 }
 
-// For a closed patch this is certain, and for an open one it's a guess.
+// For a closed patch this follows from its purpose, and for an open one it's a guess.
 fn is_first_face_right(patch: Patch, skin: Skin, is_hollow: Bool, is_opposed: [Bool]) -> Bool {
   outward = bulge(skin)
   if patch.is_closed { return (outward > 0.0) != is_hollow }
@@ -77,13 +106,18 @@ fn is_first_face_right(patch: Patch, skin: Skin, is_hollow: Bool, is_opposed: [B
   if outward.abs() >= least_open_bulge { return outward > 0.0 }
 
   // The larger area wins.
+  lead_of_first_face(patch, skin, is_opposed) >= 0.0
+}
+
+// The area that agrees with a patch's first face, less the rest.
+fn lead_of_first_face(patch: Patch, skin: Skin, is_opposed: [Bool]) -> F64 {
   var lead = 0.0
   for i, face in patch.faces {
     area = area_vector(skin[i]).length()
     lead += if is_opposed[face] { -area } else { area }
   }
 
-  lead >= 0.0
+  lead
 }
 
 // How much a skin holds for its size. It's 0.07 for any cube, and negative if the skin faces

@@ -7,7 +7,8 @@ const second_box: List<Size> = [6, 7, 8, 9, 10, 11]
 
 fn find(mesh: Mesh) -> List<(Kind, List<Size>)> {
   surface = Model.as_written(mesh).surface
-  find_facing_defects(mesh, surface, Arrangement(mesh, surface))
+  arrangement = Arrangement(mesh, surface)
+  find_facing_defects(mesh, surface, arrangement, find_purposes(arrangement))
     .map(found => (found.kind, found.faces))
 }
 

@@ -6,7 +6,7 @@ import ../rules/twins { are_fair, find_stand_ins }
 import ./arrangement { Arrangement }
 import ./cuts { find_crossing_shells, find_overlapping_shells }
 import ./defect { Defect }
-import ./facing { find_facing_defects }
+import ./facing { find_facing_defects, find_purposes }
 import ./openings { Openings }
 import ./overlaps { find_overused_edges, find_repeated_faces }
 
@@ -126,7 +126,7 @@ fn find_defects(
   var defects = mesh.skipped.map(skipped => Defect { kind: :skipped(skipped) })
     + openings.real_gaps()
     + openings.seams()
-    + find_facing_defects(mesh, judged.surface, arrangement)
+    + find_facing_defects(mesh, judged.surface, arrangement, find_purposes(arrangement))
     + find_repeated_faces(mesh, judged.surface)
     + find_overused_edges(judged.surface)
     + find_crossing_shells(mesh, judged)

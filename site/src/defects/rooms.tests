@@ -82,6 +82,39 @@ fn Plan.walls(self) -> List<Wall> {
   })
 }
 
+// The faces round the rooms that are carved out of the block's inside, and are open to no other
+// air.
+fn Plan.hollow_faces(self) -> List<Size> {
+  inner: List<Spot> = [(1, 1, 1), (2, 1, 1)].filter(room => not @has_room(room))
+  beside = inner.flat_map(room => room_walls.map(wall => plus(room, wall.toward)))
+  if not beside.all(room => @has_room(room) or inner.has(room)) { return [] }
+  corners =
+    inner.flat_map(room => room_walls.flat_map(wall => wall.corners.map(spot => plus(room, spot))))
+  walls = @walls()
+  List
+    .filled_by(walls.size, face => Size(face))
+    .filter(face => walls[face].corners.all(spot => corners.has(spot)))
+}
+
+// Whether more than half of the hollow's area points outward, once these faces are turned over.
+pub fn Plan.has_solid_for_hollow(self, turned: [Size]) -> Bool {
+  walls = @walls()
+  @hollow_faces().sum(face => walls[face].area * if turned.has(face) { 1.0 } else { -1.0 }) > 0.0
+}
+
+// How much of a face's outline borders these faces, less the rest of it, in meters.
+pub fn Plan.lead_round(self, face: Size, turned: [Size]) -> Int {
+  walls = @walls()
+  var lead = 0
+  for other, wall in walls {
+    [a, b] = wall.corners.filter(spot => walls[face].corners.has(spot)) else continue
+    length = 2 * (a.0 - b.0).abs() + 3 * (a.1 - b.1).abs() + 5 * (a.2 - b.2).abs()
+    lead += if turned.has(other) { length } else { -length }
+  }
+
+  lead
+}
+
 // The block stands askew, in map coordinates. `place` is measured in rooms.
 fn on_the_map(place: Position) -> Position {
   offset = at(1.6, 1.2, 0) * place.x + at(-1.8, 2.4, 0) * place.y + at(0, 0, 5) * place.z
@@ -162,7 +195,7 @@ test "faces that are given their own points leave only seams, and joining closes
   expect (too_short.verdict is :leaky) == has_gap
 }
 
-test "the lines that are blamed are just those of the faces that were turned over" (
+test "the lines that are blamed are those that were turned over, unless that's most of a hollow" (
   drawn: Plan,
   first: u8,
   others: List<u8>,
@@ -172,7 +205,17 @@ test "the lines that are blamed are just those of the faces that were turned ove
   opened = plan.through_a_file(flipped(plan.mesh(), turned))
   findings = Report.as_written(opened, 0.001)
   expect findings.verdict is :flawed
-  expect findings.defects.flat_map(found => found.lines(opened)).sorted() == turned.map(face_line)
+
+  // It's then a solid, whose other faces are the wrong ones. If there are none, it's listed whole.
+  hollow = plan.hollow_faces()
+  rest = hollow.filter(face => not turned.has(face))
+  blamed = if plan.has_solid_for_hollow(turned) and not rest.is_empty() {
+    (turned.filter(face => not hollow.has(face)) + rest).sorted()
+  } else {
+    turned
+  }
+
+  expect findings.defects.flat_map(found => found.lines(opened)).sorted() == blamed.map(face_line)
 }
 
 test "a missing face is one hole, on the lines round it, and joining doesn't close it" (

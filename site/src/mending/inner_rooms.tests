@@ -74,12 +74,20 @@ test "in any inner shell, just the faces that go against most of its area are bl
   is_solid = 2 * inward.sum(face => areas[face]) < areas.sum()
   wrong = faces.filter(face => inward.has(face) == is_solid)
 
-  var mesh = flipped(room_in(each(Setting.all), at(F64(x), F64(y), F64(z))), inward)
+  setting = each(Setting.all)
+  var mesh = flipped(room_in(setting, at(F64(x), F64(y), F64(z))), inward)
   if turn is some(how) { mesh = moved(mesh, place => surveyed(place, how)) }
   blamed = Report.as_written(mesh, 0.001).defects.filter(found => found.kind is :reversed(_))
   expect blamed.flat_map(found => found.faces).sorted() == wrong
 
+  // What faces inward in a hollow is a solid that's inside out.
+  island: List<Size> = if setting == :round_a_hollow and not is_solid {
+    [12, 13, 14, 15, 16, 17]
+  } else {
+    []
+  }
+
   :ready(mended) = mend_of(file_of(mesh)).proposal else panic("there's no copy")
   expect mended.file.mesh.faces.map(face => face.corners)
-    == flipped(mesh, wrong).faces.map(face => face.corners)
+    == flipped(mesh, wrong + island).faces.map(face => face.corners)
 }

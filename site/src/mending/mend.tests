@@ -135,12 +135,13 @@ test "a damaged building is mended to hold what its rooms hold, and its other li
   :ready(mended) = made.proposal else panic("there's no copy")
   expect keeps_other_lines(made, mended, lines, built.points.size)
 
-  // A hollow whose faces were all reversed is a solid inside another, and that defect stays.
-  is_buried = Report.as_written(sound, 0.001).model.shells.any(shell => {
-    (shell.volume else 0.0) < 0.0
-      and shell.faces.all(face => reversed.has(face) or missing.has(face))
-  })
-
+  // A hollow that mostly points outward is a solid inside another, and that defect stays. A fill
+  // points the way that most of its rim does, and either way if that's evenly split.
+  outward = reversed.filter(face => not missing.has(face))
+  lead = missing.sum(face => plan.lead_round(face, outward))
+  is_buried = mended.findings.verdict is :flawed
+  expect (lead <= 0 and is_buried == plan.has_solid_for_hollow(outward))
+    or (lead >= 0 and is_buried == plan.has_solid_for_hollow(outward + missing))
   if is_buried {
     expect mended.findings.defects.map(found => found.kind) == [:buried]
   } else {

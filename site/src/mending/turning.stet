@@ -3,7 +3,7 @@ import extra/space { Bounds }
 import extra/space/shapes { Ray }
 import ../defects/arrangement { Arrangement }
 import ../defects/defect { Defect }
-import ../defects/facing { find_facing_defects }
+import ../defects/facing { Purpose, find_facing_defects, find_purposes }
 import ../rules/folds { Folds }
 import ../rules/geometry { middle, signed_volume }
 import ../rules/hull { direction, touching_limit }
@@ -20,12 +20,13 @@ const ray_count = 60
 pub fn turn_faces(edit revision: Revision, first_new: Size) -> List<Change> {
   surface = Surface(revision.mesh.faces.map(face => face.corners))
   arrangement = Arrangement(revision.mesh, surface)
-  defects = find_facing_defects(revision.mesh, surface, arrangement)
+  purposes = find_purposes(arrangement)
+  defects = find_facing_defects(revision.mesh, surface, arrangement, purposes)
   blamed = Set.of(
     defects.filter(found => found.kind is :reversed(_) | :inside_out).flat_map(found => found.faces)
   )
 
-  spared = find_possible_hollows(arrangement, defects, blamed)
+  spared = find_possible_hollows(arrangement, purposes, defects, blamed)
   folds = Folds(revision.mesh, surface)
   var may_turn = List.filled(surface.faces.size, false), left = List<Change>()
   for index, patch in arrangement.patchwork.patches {
@@ -67,9 +68,11 @@ pub fn turn_faces(edit revision: Revision, first_new: Size) -> List<Change> {
 }
 
 // A hollow is taken for a shell that's inside out if the walls round it have a large gap, or are
-// there twice. So a closed patch that mostly faces inward is spared if it stands in such a place.
+// there twice. So a closed patch that mostly faces inward is spared if it stands in such a place,
+// unless its own area has settled what it is.
 fn find_possible_hollows(
   arrangement: Arrangement,
+  purposes: [Purpose],
   defects: [Defect],
   blamed: Set<Size>,
 ) -> Set<Size> {
@@ -79,6 +82,7 @@ fn find_possible_hollows(
   inward = indexes.filter(i => {
     faces = patches[i].faces
     patches[i].is_closed
+      and not purposes[i].is_by_area
       and 2 * faces.count(face => blamed.has(face)) > faces.size
       and (signed_volume(arrangement.skins[i]) < 0.0) == blamed.has(faces[0])
   })
@@ -88,6 +92,7 @@ fn find_possible_hollows(
   walls = Screen(open_faces.flat_map(face => triangulate(face)))
   Set.of(inward.filter(i => {
     hollows_round_it = surrounders[i].count(outer => {
+      if purposes[outer].is_by_area { return purposes[outer].is_hollow }
       surrounders[outer].size % 2 == 1 and not buried.has(patches[outer].faces[0])
     })
 

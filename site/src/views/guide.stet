@@ -27,6 +27,10 @@ pub view Guide() {
       "Two open edges in one place are a seam, unless their faces lie one on the other there. So two "
       "floorless houses that stand wall to wall each have a hole."
     </p>
+    <p>
+      "Inside another shell, a closed shell whose faces disagree is a solid if more than half of its "
+      "area points outward, and otherwise a hollow. The faces that go against that are the reversed ones."
+    </p>
     <ul>
       for family in Family.all { <li class="family-{family.name}">{meaning(family)}</li> }
       <li class="back">"The back of a face, which should only be seen from indoors"</li>
