@@ -1,8 +1,10 @@
 // Holes whose rims lie one inside another, and not in one plane.
-import ../rules/boxes { courtyard_block, without }
+import ../rules/boxes {
+  Turn, add_box, at, courtyard_block, detached, flipped, moved, surveyed, without,
+}
 import ../rules/mesh { Mesh }
 import ../samples/files { file_of, outcome }
-import ./trials { trial }
+import ./trials { mend_of, trial }
 
 // The block has no floor, and its courtyard's walls stop at this height.
 fn block_with_yard_at(height: F64) -> Mesh {
@@ -26,4 +28,49 @@ test "a level courtyard stays open, and a light well gets a floor" {
   expect names_of(well.deeds) == ["fill of 720 m²", "fill of 144 m²"]
   expect outcome(well.text) == ["Watertight", "6,192 m³"]
   expect trial(file_of(block_with_yard_at(1.001))).differs
+}
+
+type Centimeters = Int where -150 <= it <= 150
+type Heights = (Centimeters, Centimeters, Centimeters, Centimeters)
+
+test "nothing is laid under or in a courtyard whose walls end within 1 m of the floor" (
+  yard: Heights,
+  is_level: Bool,
+  outer_dip: Bool,
+  has_seams: Bool,
+  reversed: List<u8>,
+  turn: Turn?,
+) {
+  heights = if is_level { [yard.0; 4] } else { [yard.0, yard.1, yard.2, yard.3] }
+  var mesh = block_with_yard_at(0.0)
+  for i, height in heights { mesh.points[4 + i].position.z = F64(height) / 100.0 }
+
+  // This bends the outer rim, and moves its plane by under 1 cm at the courtyard.
+  if outer_dip { mesh.points[0].position.z = -0.016 }
+  mesh = flipped(mesh, reversed.map(pick => Size(pick) % 12))
+  if has_seams { mesh = detached(mesh, [8, 9, 10, 11]) }
+  if turn is some(how) { mesh = moved(mesh, place => surveyed(place, how)) }
+
+  fills = names_of(trial(file_of(mesh)).deeds).filter(name => name.starts_with("fill"))
+  furthest = heights.map(height => height.abs()).max() else 0
+  if 0 < furthest < 100 { expect fills.is_empty() }
+  if furthest > 101 and is_level {
+    expect fills.size == if outer_dip { 1 } else { 2 }
+  }
+}
+
+type Meters = Int where 0 <= it <= 8
+
+test "the holes of other shells, and rims that aren't inside, are filled however near they are" (
+  corner: (Meters, Meters),
+  turn: Turn?,
+) {
+  // A low box stands on a low plinth. Each lacks its floor, its floor and its top, or two walls.
+  var mesh = Mesh {}
+  add_box(edit mesh, at(0, 0, 0), at(10, 10, 0.5))
+  add_box(edit mesh, at(F64(corner.0), F64(corner.1), 0.5), at(2, 2, 0.25))
+  mesh = without(mesh, each([0, 6], [0, 1, 6], [0, 1, 6, 7], [2, 4, 6]))
+  if turn is some(how) { mesh = moved(mesh, place => surveyed(place, how)) }
+  :ready(mended) = mend_of(file_of(mesh)).proposal else panic("there's no copy")
+  expect mended.findings.verdict is :watertight(total) and (total - 51.0).abs() < 0.2
 }
