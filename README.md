@@ -63,7 +63,9 @@ one's result, and other defects stay.
 4. **Close cracks,** by adding the missing corners to the face with the longer edge.
 5. **Fill each hole that's flat to within 2 mm,** using only its rims' points. A single rim gets one
    face, and courtyards stay open. A hole is left, with the reason, if its rim is bent, crosses
-   itself or is broken by a seam, or while any line is left out. You can untick a fill.
+   itself or is broken by a seam, or while any line is left out. Where a rim lies inside another rim
+   of its shell, within 1 m of that one's plane, and they aren't one hole, both are left. You can
+   untick a fill.
 6. **Turn reversed faces and inside-out shells,** only in shells that are now closed. Inside another
    shell, one whose faces disagree becomes a solid or a hollow, as most of its area has it. No face
    is turned in a shell that's folded flat on itself along an edge, and the list says so.
@@ -290,8 +292,14 @@ has to hold what its rooms hold unless it's damaged, and again once its holes ar
 - A rim is flat if no corner is over 2 mm from the plane through its middle. So one corner of a
   rectangle can be 8 mm from the plane of the other three.
 - A fill round courtyards is cut into a few faces, two for one plain courtyard. It leaves them open
-  even if the block stands on another shell. But rims that are in different shells or planes are
-  separate holes, so a courtyard's own rim can then get a fill, which you should untick.
+  even if the block stands on another shell.
+- **A rim lies inside another** if, seen square on to the outer one, none of it is outside and it
+  doesn't just run along that rim. Every corner has to be within 1 m of the outer one's plane. Shells
+  that a seam joins count as one.
+- The limit is that a courtyard whose walls stop over 1 m from the floor is taken for a light well.
+  It's floored over, as is one whose walls are another shell, so untick both fills. And some rims are
+  left that could be filled, such as a gap in the top of a low, floorless slab, or the foot of a
+  tower that's joined to the block and stands in its courtyard.
 - An unticked fill is known by its rims' points. If a later choice changes those, it's a new fill.
 - A shell that faces inward isn't turned if it may be a hollow, and the list says so. That's when
   it stands within walls that have a large gap, or that are there twice. A solid inside another is

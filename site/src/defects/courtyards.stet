@@ -95,7 +95,12 @@ fn find_inner_loops(loops: [Loop], pieces: [Size]) -> List<List<Int>> {
   inners
 }
 
-fn covers(veil: Screen, triangle: Triangle) -> Bool {
+// A ring's sides, as triangles that have no width.
+pub fn outline_of(ring: [Position]) -> List<Triangle> {
+  List.filled_by(ring.size, i => (ring[i], ring[i], ring[(i + 1) % ring.size]))
+}
+
+pub fn covers(veil: Screen, triangle: Triangle) -> Bool {
   (a, b, c) = triangle
   not any_part_outside([a, b, c], veil.sleeves_at(triangle, touching_distance), _ => true)
 }
@@ -106,8 +111,7 @@ fn has_face_between(outer: Loop, yards: [Loop], triangles: [Triangle]) -> Bool {
   rim = onto_plane(outer.corners, center, normal)
   within = Screen(triangulate(rim))
   not_between = Screen(
-    List.filled_by(rim.size, i => (rim[i], rim[i], rim[(i + 1) % rim.size]))
-      + yards.flat_map(yard => triangulate(onto_plane(yard.corners, center, normal)))
+    outline_of(rim) + yards.flat_map(yard => triangulate(onto_plane(yard.corners, center, normal)))
   )
 
   triangles.any(triangle => {

@@ -19,7 +19,8 @@ pub const crack_width = 0.001
 const longest_reach = 0.1
 
 // `stand_ins` says which points are in the same place. `forks` are those of them where several
-// gaps' edges begin to run together.
+// gaps' edges begin to run together. A piece is the faces of a shell and of any that seams join it
+// to, and `piece_of` has each face's.
 pub type Openings {
   mesh: read Mesh,
   surface: read Surface,
@@ -28,14 +29,22 @@ pub type Openings {
   gaps: List<Side> = [],
   forks: Set<Size> = Set(),
   seamed: List<Side> = [],
-  seam_neighbors: List<(Size, Size)> = [],
+  pieces: List<List<Size>> = [],
+  pub readonly piece_of: List<Size>,
 }
 
 // An open edge is part of a seam if another open edge lies on top of it and their faces don't lie
 // together, or if its own two ends are in the same place. Any other is part of a real gap.
 pub fn Openings.new(mesh: read Mesh, surface: read Surface, stand_ins: [Size]) -> Openings {
-  var openings = Openings { mesh, surface, stand_ins, folds: Folds(mesh, surface) }
-  var by_place = Map<Edge, List<Side>>()
+  var openings = Openings {
+    mesh,
+    surface,
+    stand_ins,
+    folds: Folds(mesh, surface),
+    piece_of: List.filled(surface.faces.size, Size(0)),
+  }
+
+  var by_place = Map<Edge, List<Side>>(), links = surface.neighbors()
   for _, along in surface.edges {
     if along is [side] { by_place.get_or_insert(openings.place(side), []).push(side) }
   }
@@ -46,8 +55,13 @@ pub fn Openings.new(mesh: read Mesh, surface: read Surface, stand_ins: [Size]) -
       if sides.size > 1 { openings.forks.extend([place.0, place.1]) }
     } else {
       openings.seamed.extend(sides)
-      openings.seam_neighbors.extend(sides.map(side => (sides[0].face, side.face)))
+      links.extend(sides.map(side => (sides[0].face, side.face)))
     }
+  }
+
+  openings.pieces = connected_groups(surface.face_indexes(), links)
+  for index, piece in openings.pieces {
+    for face in piece { openings.piece_of[face] = index }
   }
 
   openings
@@ -68,10 +82,7 @@ pub fn Openings.real_gaps(self, heeds_other_shells: Bool = true) -> List<Defect>
   for side in @gaps { gaps_by_face[side.face].push(side) }
 
   var defects = List<Defect>(), pieces = List<Size>()
-  var piece_of = List.filled(@surface.faces.size, Size(0))
-  links = @surface.neighbors() + @seam_neighbors
-  for index, piece in connected_groups(@surface.face_indexes(), links) {
-    for face in piece { piece_of[face] = index }
+  for index, piece in @pieces {
     gaps = piece.flat_map(face => gaps_by_face[face])
     rims = trace_rims(
       gaps.map(side => @place(side)),
@@ -97,7 +108,7 @@ pub fn Openings.real_gaps(self, heeds_other_shells: Bool = true) -> List<Defect>
     @surface,
     defects,
     pieces,
-    (face, piece) => heeds_other_shells or piece_of[face] == piece,
+    (face, piece) => heeds_other_shells or @piece_of[face] == piece,
   )
 }
 

@@ -36,7 +36,7 @@ pub fn Deed.mark(self) -> Mark {
 }
 
 // Why a hole can't be filled.
-pub type Obstacle = line_left_out | seam | crossing | bend
+pub type Obstacle = line_left_out | seam | crossing | bend | nested
 
 // `faces` and `points` are indexes into the revision's mesh, and `lines` are the source's. A hole
 // that stays open has its rims in `sides`.

@@ -11,26 +11,29 @@ import ../rules/triangles { sides_of_triangle, triangulate }
 import ../rules/twins { find_stand_ins }
 import ./bridges { faces_between }
 import ./change { Change, Obstacle }
+import ./nested { find_nested_holes }
 
-// A mesh's holes, cracks, free edges and loose sheets.
-pub data Gaps { surface: Surface, found: List<Defect> }
+// A mesh's holes, cracks, free edges and loose sheets. `piece_of` has each face's piece.
+pub data Gaps { surface: Surface, found: List<Defect>, piece_of: List<Size> }
 
 pub fn Gaps.new(mesh: Mesh, reach: F64) -> Gaps {
   surface = Surface(mesh.faces.map(face => face.corners))
   stand_ins = find_stand_ins(mesh, reach)
+  openings = Openings(mesh, surface, stand_ins)
 
   // A courtyard has to stay open even if the block stands on another shell.
-  found = Openings(mesh, surface, stand_ins).real_gaps(heeds_other_shells: false)
-  Gaps { surface, found }
+  found = openings.real_gaps(heeds_other_shells: false)
+  Gaps { found, piece_of: openings.piece_of, surface }
 }
 
 // Each hole is listed, whether or not it's filled.
 pub fn fill_holes(edit mesh: Mesh, gaps: Gaps, unticked: Set<List<Size>>) -> List<Change> {
+  nested = find_nested_holes(mesh, gaps.found, gaps.piece_of)
   var changes = List<Change>()
-  for hole in gaps.found {
+  for index, hole in gaps.found {
     :hole(area, _) = hole.kind else continue
     (lines, points) = (hole.lines(mesh), hole.points)
-    rings = rings_to_fill(mesh, gaps.surface, hole) catch obstacle {
+    rings = rings_to_fill(mesh, gaps.surface, hole, nested.has(index)) catch obstacle {
       changes.push(Change { deed: :left_open(obstacle), lines, points, sides: hole.sides })
       continue
     }
@@ -52,7 +55,7 @@ pub fn fill_holes(edit mesh: Mesh, gaps: Gaps, unticked: Set<List<Size>>) -> Lis
   changes
 }
 
-fn rings_to_fill(mesh: Mesh, surface: Surface, hole: Defect) -> List<Ring> {
+fn rings_to_fill(mesh: Mesh, surface: Surface, hole: Defect, is_nested: Bool) -> List<Ring> {
   // The line may be the very face that's missing.
   if not mesh.skipped.is_empty() { fail Obstacle.line_left_out }
   (rim, yards) = (hole.outer_rim(), hole.yard_rims())
@@ -64,6 +67,7 @@ fn rings_to_fill(mesh: Mesh, surface: Surface, hole: Defect) -> List<Ring> {
 
   // A courtyard is only part of the hole if it's in the outer rim's plane.
   if not (is_flat(corners, touching_distance) or is_straight(corners)) { fail Obstacle.bend }
+  if is_nested { fail Obstacle.nested }
   var outer = rim.map(side => side.from)
   if runs_with_its_faces(mesh, surface, rim) { outer.reverse() }
   rings = if yards.is_empty() {

@@ -1,6 +1,7 @@
 import test_tabs { BrowserTab, TestColor, css, open_tab, wait }
 import ../mending/trials { floorless_after, hall_with }
-import ../rules/boxes { at }
+import ../rules/boxes { at, courtyard_block, without }
+import ../samples/files { file_of }
 import ../steps { changes, choose_change, drop_file, open_sample, open_with, verdict }
 
 with test_tabs
@@ -93,4 +94,15 @@ test "a shell that joining has folded says why it isn't turned" {
     "Shell not turned",
     "It's folded flat on itself along an edge, so it may be two solids that were joined.",
   ]
+}
+
+test "a courtyard that's out of level is left open, with the reason, and there's nothing to save" {
+  set_time_limit(120s)
+  var block = without(courtyard_block(), [12, 13, 14, 15])
+  for edit point in block.points[4..8] { point.position.z = 0.01 }
+  tab = open_with(file_of(block))
+  tab.click("Mend")
+  why = "One rim lies inside another, within 1 m of its plane, so it may be a courtyard."
+  expect changes(tab) == ["Hole left open", why, "Hole left open", why]
+  expect tab.is_visible("Nothing would change, so there's nothing to save.")
 }

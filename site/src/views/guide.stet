@@ -87,7 +87,8 @@ view MendGuide() {
     <li>"It closes cracks, by adding the missing corners."</li>
     <li>
       "It fills each hole that's flat to within 2 mm, and says why it leaves any other. "
-      "Courtyards stay open. A fill is a guess, so you can untick it. "
+      "Courtyards stay open, so if one rim of a shell lies inside another, within 1 m of its plane, "
+      "and they aren't one hole, it leaves both. A fill is a guess, so you can untick it. "
       "It goes in the part that has the last of the faces along its rim."
     </li>
     <li>

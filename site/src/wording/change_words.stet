@@ -50,4 +50,5 @@ table why_left(obstacle: Obstacle) -> Str {
   :seam          => "Its rim is broken by a seam. Try treating nearby points as one."
   :crossing      => "Its rim crosses itself."
   :bend          => "Its rim is bent by more than 2 mm."
+  :nested        => "One rim lies inside another, within 1 m of its plane, so it may be a courtyard."
 }
