@@ -59,3 +59,31 @@ test "a large cube with one extra point line is found to be tangled, and is mend
   expect said.count(line => line.starts_with("Faces cut through each other")) == 1
   expect mend_of(text).mended()?.findings.verdict == :flawed
 }
+
+// Each has about 9,600 triangles.
+table Layout | count: Int | size: Int {
+  one_shell  | 1          | 28
+  two_shells | 2          | 20
+  a_street   | 32         | 5
+  a_town     | 800        | 1
+}
+
+type Damage = whole | face_missing | face_reversed | only_late_points
+
+test "however a tangled file is built or damaged, it's judged and mended quickly, and has no total" {
+  set_time_limit(60s)
+  layout = each(Layout.all)
+  var mesh = Mesh {}
+  for i in 0..layout.count {
+    add_tiled_cube(edit mesh, at(F64(i % 30), F64(i / 30), 0) * F64(layout.size + 2), layout.size)
+  }
+
+  damage = each(Damage.all)
+  if damage == :face_missing { _ = mesh.faces.pop() }
+  if damage == :face_reversed { mesh.faces[0].corners.reverse() }
+  doubled = if damage == :only_late_points { mesh.points.size * 9 / 10 } else { 0 }
+  :ready(mended) =
+    mend_of(scrambled_file(mesh, doubled: doubled)).proposal else panic("there's no copy")
+  expect mended.findings.verdict == :flawed
+  expect mended.findings.defects.any(found => found.kind is :crossing(_))
+}
