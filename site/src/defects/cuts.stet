@@ -1,21 +1,32 @@
 // Finds the shells that have a volume, but whose volumes can't be trusted or added up.
 import ../rules/crossings { find_crossing_faces }
+import ../rules/hunt { Hunt, allowance_for }
 import ../rules/mesh { Mesh }
 import ../rules/model { Model }
 import ./arrangement { Arrangement }
 import ./defect { Defect, ascending }
 
 pub fn find_crossing_shells(mesh: Mesh, judged: Model) -> List<Defect> {
-  var defects = List<Defect>()
+  var defects = List<Defect>(), steps = allowance_for(judged.surface)
   for index, shell in judged.shells {
     volume = shell.volume else continue
-    faces = find_crossing_faces(mesh, judged.surface, shell.faces, volume < 0.0)
-    if not faces.is_empty() {
-      defects.push(Defect { kind: :crossing(index), faces: ascending(faces) })
-    }
+    outlines = shell.faces.map(face => judged.surface.faces[face])
+    hunt = find_crossing_faces(mesh, outlines, volume < 0.0, steps)
+    steps = hunt.steps_left
+    if crossing_of(index, hunt) is some(found) { defects.push(found) }
   }
 
   defects
+}
+
+fn crossing_of(shell: Size, hunt: Hunt) -> Defect? {
+  // A search that's cut short always leaves a defect, which says so.
+  claim if hunt.is_cut_short {
+    result is some(found) and found.kind == :crossing(shell) and found.is_partial
+  }
+
+  if hunt.faces.is_empty() { return none }
+  Defect { kind: :crossing(shell), faces: ascending(hunt.faces), is_partial: hunt.is_cut_short }
 }
 
 pub fn find_overlapping_shells(judged: Model, arrangement: Arrangement) -> List<Defect> {

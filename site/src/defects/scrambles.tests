@@ -2,9 +2,14 @@
 // limits that these test, as well as the answers.
 import random
 import ../mending/trials { mend_of }
+import ../reading/source { Source }
 import ../rules/boxes { add_face, add_point, at }
+import ../rules/crossings { find_crossing_faces }
 import ../rules/mesh { Mesh, Position }
-import ../samples/files { outcome }
+import ../rules/model { Model }
+import ../samples/files { file_of, outcome }
+import ./defect { Defect }
+import ./report { Report }
 
 // Adds a cube whose sides are cut into 1 m squares, each as two triangles.
 pub fn add_tiled_cube(edit mesh: Mesh, low: Position, size: Int) {
@@ -86,4 +91,50 @@ test "however a tangled file is built or damaged, it's judged and mended quickly
     mend_of(scrambled_file(mesh, doubled: doubled)).proposal else panic("there's no copy")
   expect mended.findings.verdict == :flawed
   expect mended.findings.defects.any(found => found.kind is :crossing(_))
+}
+
+fn crossings_in(text: Str) -> List<Defect> {
+  mesh = Source.read("test", text).mesh catch _ { panic("the file was refused") }
+  Report.as_written(mesh, 0.001).defects.filter(found => found.kind is :crossing(_))
+}
+
+test "a small tangled file keeps its full list, and a larger one says that it may not have" {
+  set_time_limit(60s)
+  expect crossings_in(scrambled_file(tiled_cube(10), doubled: 0)) is [found]
+    and not found.is_partial
+    and found.faces.size > 1190
+  expect crossings_in(scrambled_file(tiled_cube(16), doubled: 0)) is [found] and found.is_partial
+}
+
+test "one stray point in a large file has all its faces listed" {
+  set_time_limit(60s)
+  var mesh = tiled_cube(30)
+  stray =
+    mesh.points.find_where(point => point.position == at(5, 5, 30)) else panic("no such point")
+  mesh.points[stray].position = at(5.3, 5.1, -2)
+  [found] = crossings_in(file_of(mesh)) else panic("there should be one")
+  expect not found.is_partial
+  for face, each in mesh.faces {
+    if each.corners.has(stray) { expect found.faces.has(face) }
+  }
+}
+
+type Strays = List<(u8, u8, u8, u8)> where it.size <= 4
+
+test "with any allowance, a search blames only what a full one does, and something if that does" (
+  strays: Strays,
+  steps: u16,
+) {
+  var mesh = tiled_cube(3)
+  for (pick, x, y, z) in strays {
+    place = at(F64(x % 10), F64(y % 10), F64(z % 10)) / 2.0 - at(1, 1, 1)
+    mesh.points[Int(pick) % mesh.points.size].position = place
+  }
+
+  outlines = Model.as_written(mesh).surface.faces
+  full = find_crossing_faces(mesh, outlines, false, 1_000_000_000_000)
+  hurried = find_crossing_faces(mesh, outlines, false, each(0, Int(steps)))
+  expect not full.is_cut_short and hurried.faces.is_empty() == full.faces.is_empty()
+  expect hurried.faces.all(face => full.faces.has(face))
+  expect hurried.is_cut_short or hurried.faces == full.faces
 }

@@ -54,7 +54,12 @@ fn loops_of(mesh: Mesh, gaps: [Defect], piece_of: [Size]) -> List<Loop> {
     if hole.kind is not :hole(_, _) { continue }
     for rim in [hole.outer_rim()] + hole.yard_rims() {
       corners = polygon(mesh, rim)
-      loops.push(Loop { gap, piece: piece_of[rim[0].face], bounds: Bounds.from_points(corners), corners })
+      loops.push(Loop {
+        gap,
+        piece: piece_of[rim[0].face],
+        bounds: Bounds.from_points(corners),
+        corners,
+      })
     }
   }
 

@@ -1,6 +1,7 @@
 // Finds the triangles of a shell that meet another anywhere but at the points that they share. Most
 // shells have none, and then can't cut through themselves.
 import extra/space { Bounds }
+import ./hunt { Hunt }
 import ./mesh { Position }
 import ./sleeve { Sleeve }
 import ./triangles { Triangle, normal_of }
@@ -13,6 +14,13 @@ const most_unsplit = 48
 
 // How many of a group are looked at, to guess how well a plane would split it.
 const sample_count = 16
+
+// How many of a hunt's steps it takes to sort one facet into a group, or to try two that are close.
+const steps_to_split = 5
+const steps_to_try = 10
+
+// It's slow to tell that two facets cut, and this many are enough to show where a tangle is.
+const most_blamed_at_once = 200
 
 // One of a face's triangles. `points` are the mesh's indexes for its corners.
 pub type Facet {
@@ -38,21 +46,31 @@ pub fn Facet.triangle(self) -> Triangle { (@corners[0], @corners[1], @corners[2]
 
 // Returns whether each facet meets another, leaving out the pairs that `is_harmless` vouches for.
 // They're split into groups by their own planes and edges, since a tree of boxes couldn't part the
-// long, thin triangles of a spire.
-pub fn find_contacts(facets: [Facet], is_harmless: fn(Facet, Facet) -> Bool) -> List<Bool> {
+// long, thin triangles of a spire. Two that meet are blamed at once if they `plainly_cut`, so that
+// the hunt can give up.
+pub fn find_contacts(
+  facets: [Facet],
+  edit hunt: Hunt,
+  is_harmless: fn(Facet, Facet) -> Bool,
+  plainly_cut: fn(Int, Int) -> Bool,
+) -> List<Bool> {
   var is_met = List.filled(facets.size, false)
   var pending: List<List<Int>> = [List.filled_by(facets.size, i => i)]
   while pending.pop() is some(group) {
+    if hunt.gives_up(steps_to_split * group.size) { break }
     if split(facets, group) is some((front, back)) {
       pending.extend([front, back])
       continue
     }
 
     for i, one in group {
+      if hunt.gives_up(i) { break }
       for other in group[..i] {
         (a, b) = (facets[one], facets[other])
         if (is_met[one] and is_met[other]) or not a.bounds.intersects(b.bounds) { continue }
-        if not is_harmless(a, b) and a.meets(b) { (is_met[one], is_met[other]) = (true, true) }
+        if hunt.gives_up(steps_to_try) or is_harmless(a, b) or not a.meets(b) { continue }
+        (is_met[one], is_met[other]) = (true, true)
+        if hunt.faces.size < most_blamed_at_once and plainly_cut(one, other) { hunt.blame([a.face, b.face]) }
       }
     }
   }

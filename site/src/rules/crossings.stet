@@ -9,12 +9,13 @@ import extra/space/shapes { Ray }
 import ./contacts { Facet, contact_distance, find_contacts }
 import ./geometry { middle, touching_distance }
 import ./hull { direction }
+import ./hunt { Hunt }
 import ./mesh { Mesh, Position }
 import ./model { polygon }
 import ./screen { Screen }
+import ./sides { Side }
 import ./slabs { Slab }
 import ./sleeve { any_part_outside }
-import ./surface { Surface }
 import ./triangles { cut_up, most_in_order, sides_of_triangle }
 
 // A ray that meets an edge counts two faces for one, so a wrong count has to be seconded.
@@ -23,18 +24,18 @@ const ray_count = 2
 // In a face with up to this many sides, each is compared with all the others.
 const most_sides_unsorted = 16
 
-// Returns the faces that cut or are cut, in no order and perhaps more than once.
-pub fn find_crossing_faces(
-  mesh: Mesh,
-  surface: Surface,
-  shell: [Size],
-  is_inward: Bool,
-) -> List<Size> {
-  var facets = List<Facet>(), slabs = Map<Size, Slab>(), blamed = List<Size>()
-  for face in shell {
-    outline = surface.faces[face]
-    corners = polygon(mesh, outline)
-    if has_crossing_sides(corners) { blamed.push(face) }
+// How many of a hunt's steps it takes to try an edge against a facet, to make a sleeve, and to tell
+// how often a spot is wrapped.
+const steps_to_pierce = 10
+const steps_per_sleeve = 50
+const steps_to_wrap = 200
+
+// `shell` has its faces' outlines. Once one is blamed, the search takes about `steps` more at most.
+pub fn find_crossing_faces(mesh: Mesh, shell: [List<Side>], is_inward: Bool, steps: Int) -> Hunt {
+  var facets = List<Facet>(), slabs = Map<Size, Slab>(), hunt = Hunt(steps)
+  for outline in shell {
+    (face, corners) = (outline[0].face, polygon(mesh, outline))
+    if has_crossing_sides(corners) { hunt.blame([face]) }
     if corners.size > most_in_order and Slab.of(outline, corners) is some(slab) {
       slabs[face] = slab
     }
@@ -45,15 +46,29 @@ pub fn find_crossing_faces(
     }
   }
 
-  is_met = find_contacts(facets, (one, other) => {
-    slabs.get(one.face)?.only_borders(other) == true
-      or slabs.get(other.face)?.only_borders(one) == true
-  })
+  // Most shells have no facets that meet, and need no screen.
+  var screen: Screen? = none
+  is_met = find_contacts(
+    facets,
+    edit hunt,
+    (one, other) => {
+      slabs.get(one.face)?.only_borders(other) == true
+        or slabs.get(other.face)?.only_borders(one) == true
+    },
+    (one, other) => {
+      if screen is none { screen = screen_of(facets) }
+      screen is some(made) and (made.pierces(one, other) or made.pierces(other, one))
+    },
+  )
 
-  if not is_met.has(true) { return blamed }
-  tangle = Tangle(facets, is_met, if is_inward { -1 } else { 1 })
-  blamed + (tangle.cut_where_they_meet() + tangle.cut_further_on()).map(i => facets[i].face)
+  if hunt.is_cut_short or not is_met.has(true) { return hunt }
+  tangle = Tangle(facets, is_met, if is_inward { -1 } else { 1 }, screen.take() else screen_of(facets))
+  tangle.cut_where_they_meet(edit hunt)
+  tangle.cut_further_on(edit hunt)
+  hunt
 }
+
+fn screen_of(facets: [Facet]) -> Screen { Screen(facets.map(facet => facet.triangle())) }
 
 // A shell that meets itself. `inside` is how often it should wrap what it holds.
 type Tangle {
@@ -64,53 +79,55 @@ type Tangle {
   facets_at: Map<Size, List<Int>>,
 }
 
-fn Tangle.new(facets: [Facet], is_met: [Bool], inside: Int) -> Tangle {
+fn Tangle.new(facets: [Facet], is_met: [Bool], inside: Int, take screen: Screen) -> Tangle {
   var facets_at = Map<Size, List<Int>>()
   for i, facet in facets {
     for point in facet.points { facets_at.get_or_insert(point, []).push(i) }
   }
 
-  Tangle {
-    facets,
-    is_met,
-    inside,
-    screen: Screen(facets.map(facet => facet.triangle())),
-    facets_at,
-  }
+  Tangle { facets, is_met, inside, screen, facets_at }
 }
 
-fn Tangle.cut_where_they_meet(self) -> List<Int> {
+fn Tangle.cut_where_they_meet(self, edit hunt: Hunt) {
   met = List.filled_by(@facets.size, i => i).filter(i => @is_met[i])
   var is_cut = List.filled(@facets.size, false)
   for one in met {
     for (from, to) in sides_of_triangle(@facets[one].triangle()) {
-      for other in @screen.indexes_on(from, to) {
+      near = @screen.indexes_on(from, to)
+      if hunt.gives_up(steps_to_pierce * near.size) { return }
+      for other in near {
         if not @is_met[other] or (is_cut[one] and is_cut[other]) { continue }
-        if @screen.is_pierced(other, from, to) { (is_cut[one], is_cut[other]) = (true, true) }
+        if not @screen.is_pierced(other, from, to) { continue }
+        (is_cut[one], is_cut[other]) = (true, true)
+        hunt.blame([@facets[one].face, @facets[other].face])
       }
     }
   }
 
-  met.filter(i => is_cut[i] or @borders_wrong_space(@facets[i]))
+  for i in met {
+    if not is_cut[i] and @borders_wrong_space(@facets[i], edit hunt) {
+      hunt.blame([@facets[i].face])
+    }
+  }
 }
 
 // Small faces that cross at a shallow angle only get far enough apart beyond where they meet. So
 // this follows each stretch that has gone through, and blames the facets at its border.
-fn Tangle.cut_further_on(self) -> List<Int> {
-  var cut = List<Int>(), is_reached: List<Bool> = copy @is_met
+fn Tangle.cut_further_on(self, edit hunt: Hunt) {
+  var is_reached: List<Bool> = copy @is_met
   for met, is_met in @is_met {
     if not is_met { continue }
     for first in @neighbors(met) {
-      if is_reached[first] or not @has_gone_through(@facets[first]) { continue }
+      if is_reached[first] { continue }
+      if hunt.gives_up(2 * steps_to_wrap) { return }
+      if not @has_gone_through(@facets[first]) { continue }
       stretch = @spread_from(first, edit is_reached)
-      if not stretch.any(i => @borders_wrong_space(@facets[i])) { continue }
+      if not stretch.any(i => @borders_wrong_space(@facets[i], edit hunt)) { continue }
       for point in Set.of(stretch.flat_map(i => @facets[i].points)) {
-        cut.extend(@facets_at[point].filter(i => @is_met[i]))
+        hunt.blame(@facets_at[point].filter(i => @is_met[i]).map(i => @facets[i].face))
       }
     }
   }
-
-  cut
 }
 
 fn Tangle.spread_from(self, first: Int, edit is_reached: List<Bool>) -> List<Int> {
@@ -148,14 +165,21 @@ fn Tangle.has_gone_through(self, facet: Facet) -> Bool {
   @is_wrong(middle([a, b, c]) + step) or @is_wrong(middle([a, b, c]) - step)
 }
 
-// Whether a ball that's 2 mm across can rest on the facet in space that's wrongly wrapped.
-fn Tangle.borders_wrong_space(self, facet: Facet) -> Bool {
+// Whether a ball that's 2 mm across can rest on the facet in space that's wrongly wrapped. It's
+// false once the hunt gives up.
+fn Tangle.borders_wrong_space(self, facet: Facet, edit hunt: Hunt) -> Bool {
   (a, b, c) = facet.triangle()
   radius = touching_distance / 2.0
   [facet.normal, -facet.normal].any(side => {
+    if hunt.gives_up(steps_per_sleeve) { return false }
     step = side * (radius + contact_distance)
     sleeves = @screen.sleeves_at((a + step, b + step, c + step), radius)
-    any_part_outside([a + step, b + step, c + step], sleeves, part => @is_wrong(middle(part)))
+    if hunt.gives_up(steps_per_sleeve * sleeves.size) { return false }
+    is_over = any_part_outside([a + step, b + step, c + step], sleeves, part => {
+      hunt.gives_up(steps_to_wrap + sleeves.size) or @is_wrong(middle(part))
+    })
+
+    is_over and not hunt.is_cut_short
   })
 }
 

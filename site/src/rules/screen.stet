@@ -85,6 +85,11 @@ pub fn Screen.indexes_on(self, from: Position, to: Position) -> List<Int> {
   found
 }
 
+// Whether a side of one triangle passes through the other.
+pub fn Screen.pierces(self, one: Int, other: Int) -> Bool {
+  sides_of_triangle(@triangles[one]).any(((from, to)) => @is_pierced(other, from, to))
+}
+
 // Whether an edge passes through this triangle of a closed surface, by more than touching.
 pub fn Screen.is_pierced(self, item: Int, from: Position, to: Position) -> Bool {
   (corner, normal) = (@triangles[item].0, normal_of(@triangles[item]))

@@ -1,4 +1,5 @@
-import test_tabs { BrowserTab, open_tab }
+import test_tabs { BrowserTab, css, open_tab }
+import ../defects/scrambles { scrambled_file, tiled_cube }
 import ../parts/plots { plot }
 import ../samples/files { hall }
 import ../steps { open_box, open_sample, open_with }
@@ -74,4 +75,11 @@ test "the report of a file with one part says nothing of parts" {
     open_sample(tab, title)
     expect not saved_report(tab).contains("Parts")
   }
+}
+
+test "the defect and the saved report both say that a search was cut short" {
+  set_time_limit(120s)
+  tab = open_with(scrambled_file(tiled_cube(16), doubled: 0))
+  warning = "faces. The search was cut short, so some may be missing"
+  expect tab.has_text(css(".defects"), warning) and saved_report(tab).contains(warning)
 }

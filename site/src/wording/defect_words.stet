@@ -73,9 +73,8 @@ pub fn figures(found: Defect, mesh: Mesh) -> Text {
     :sheet(area) | :reversed(area) => area_text(area)
     :crowded_edge | :doubled_edge =>
       "Between points {found.points.map(point => "{mesh.points[point].number}").join(" and ")}"
-    :crossing(shell) => "Shell {shell + 1}, at {faces_text(found.faces.size)}"
-    :overlap(shell, other) =>
-      "Shells {shell + 1} and {other + 1}, at {faces_text(found.faces.size)}"
+    :crossing(shell) => "Shell {shell + 1}, at {faces_found(found)}"
+    :overlap(shell, other) => "Shells {shell + 1} and {other + 1}, at {faces_found(found)}"
     :repeated => "Given {found.faces.size} times"
     :inside_out | :buried | :too_hollow | :one_sided | :flat | :vanished =>
       faces_text(found.faces.size)
@@ -83,6 +82,11 @@ pub fn figures(found: Defect, mesh: Mesh) -> Text {
 }
 
 pub fn faces_text(count: Int) -> Text { count.with_noun("face", "faces") }
+
+fn faces_found(found: Defect) -> Text {
+  faces = faces_text(found.faces.size)
+  if found.is_partial { "{faces}. The search was cut short, so some may be missing" } else { faces }
+}
 
 fn seam_text(length: F64, duplicates: Int) -> Text {
   "{length_text(length)} long, with {duplicates.with_noun("extra point", "extra points")}"
