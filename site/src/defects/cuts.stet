@@ -6,27 +6,30 @@ import ../rules/model { Model }
 import ./arrangement { Arrangement }
 import ./defect { Defect, ascending }
 
-pub fn find_crossing_shells(mesh: Mesh, judged: Model) -> List<Defect> {
+pub fn find_crossing_shells(mesh: Mesh, judged: Model, arrangement: Arrangement) -> List<Defect> {
   var defects = List<Defect>(), steps = allowance_for(judged.surface)
   for index, shell in judged.shells {
     volume = shell.volume else continue
     outlines = shell.faces.map(face => judged.surface.faces[face])
     hunt = find_crossing_faces(mesh, outlines, volume < 0.0, steps)
     steps = hunt.steps_left
-    if crossing_of(index, hunt) is some(found) { defects.push(found) }
+    if crossing_of(index, hunt, arrangement.nesting.is_cut_short) is some(found) {
+      defects.push(found)
+    }
   }
 
   defects
 }
 
-fn crossing_of(shell: Size, hunt: Hunt) -> Defect? {
+fn crossing_of(shell: Size, hunt: Hunt, may_lack_overlaps: Bool) -> Defect? {
   // A search that's cut short always leaves a defect, which says so.
   claim if hunt.is_cut_short {
     result is some(found) and found.kind == :crossing(shell) and found.is_partial
   }
 
   if hunt.faces.is_empty() { return none }
-  Defect { kind: :crossing(shell), faces: ascending(hunt.faces), is_partial: hunt.is_cut_short }
+  is_partial = hunt.is_cut_short or may_lack_overlaps
+  Defect { kind: :crossing(shell), faces: ascending(hunt.faces), is_partial }
 }
 
 pub fn find_overlapping_shells(judged: Model, arrangement: Arrangement) -> List<Defect> {
@@ -38,6 +41,10 @@ pub fn find_overlapping_shells(judged: Model, arrangement: Arrangement) -> List<
 
     // Near copies that each stick out somewhere share their space with no face in it.
     faces = if reaching.is_empty() { one + other } else { reaching }
-    Defect { kind: :overlap(shell_of[one[0]], shell_of[other[0]]), faces: faces.sorted() }
+    Defect {
+      kind: :overlap(shell_of[one[0]], shell_of[other[0]]),
+      faces: faces.sorted(),
+      is_partial: overlap.is_partial,
+    }
   })
 }

@@ -71,7 +71,7 @@ pub fn find_purposes(arrangement: Arrangement) -> List<Purpose> {
 
 // By its place, a closed patch bounds a hollow if it lies inside an odd number of others. Seams may
 // cut the walls round it into patches, none of which surrounds it. So one that would be blamed gets
-// a second look, against all the open ones together.
+// a second look, against all the open ones together, unless the file is too tangled to search.
 fn find_hollow_patches(arrangement: Arrangement) -> List<Bool> {
   (found, skins, surrounders) =
     (arrangement.patchwork, arrangement.skins, arrangement.nesting.surrounders)
@@ -86,11 +86,10 @@ fn find_hollow_patches(arrangement: Arrangement) -> List<Bool> {
   })
 
   open = indexes.filter(i => not is_closed[i])
-  if doubtful.is_empty() or open.is_empty() { return hollows }
+  if doubtful.is_empty() or open.is_empty() or arrangement.nesting.is_cut_short { return hollows }
   walls = Hull(open.flat_map(i => skins[i]), is_closed: false)
   for i in doubtful {
-    placing = Hull(skins[i]).placed_in(walls)
-    if placing.goes_inside and not placing.goes_outside { hollows[i] = not hollows[i] }
+    if Hull(skins[i]).lies_in(walls) { hollows[i] = not hollows[i] }
   }
 
   hollows

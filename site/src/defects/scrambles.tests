@@ -2,12 +2,13 @@
 // limits that these test, as well as the answers.
 import random
 import ../mending/trials { mend_of }
+import ../parts/parts { find_parts }
 import ../reading/source { Source }
-import ../rules/boxes { add_face, add_point, at }
+import ../rules/boxes { add_face, add_point, at, without }
 import ../rules/crossings { find_crossing_faces }
 import ../rules/mesh { Mesh, Position }
 import ../rules/model { Model }
-import ../samples/files { file_of, outcome }
+import ../samples/files { box_from, file_of, outcome }
 import ./defect { Defect }
 import ./report { Report }
 
@@ -73,7 +74,7 @@ table Layout | count: Int | size: Int {
   a_town     | 800        | 1
 }
 
-type Damage = whole | face_missing | face_reversed | only_late_points
+type Damage = whole | faces_missing | face_reversed | only_late_points
 
 test "however a tangled file is built or damaged, it's judged and mended quickly, and has no total" {
   set_time_limit(60s)
@@ -84,13 +85,16 @@ test "however a tangled file is built or damaged, it's judged and mended quickly
   }
 
   damage = each(Damage.all)
-  if damage == :face_missing { _ = mesh.faces.pop() }
+  if damage == :faces_missing { mesh = without(mesh, List.filled_by(150, i => Size(60 * i))) }
   if damage == :face_reversed { mesh.faces[0].corners.reverse() }
   doubled = if damage == :only_late_points { mesh.points.size * 9 / 10 } else { 0 }
   :ready(mended) =
     mend_of(scrambled_file(mesh, doubled: doubled)).proposal else panic("there's no copy")
   expect mended.findings.verdict == :flawed
-  expect mended.findings.defects.any(found => found.kind is :crossing(_))
+
+  // A tangle is folded somewhere, so its reversed face stays, and it has no volume to search.
+  is_searched = damage != :face_reversed or layout.count > 1
+  expect mended.findings.defects.any(found => found.kind is :crossing(_)) == is_searched
 }
 
 fn crossings_in(text: Str) -> List<Defect> {
@@ -137,4 +141,47 @@ test "with any allowance, a search blames only what a full one does, and somethi
   expect not full.is_cut_short and hurried.faces.is_empty() == full.faces.is_empty()
   expect hurried.faces.all(face => full.faces.has(face))
   expect hurried.is_cut_short or hurried.faces == full.faces
+}
+
+// A cube, many of whose points have changed places, and a sound one that it cuts through. Their
+// overlap takes up the whole allowance.
+fn knot() -> Text {
+  var mesh = tiled_cube(20)
+  last = mesh.points.size - 1
+  for i in 0..200 { mesh.points.swap(i, last - i * 7) }
+  add_tiled_cube(edit mesh, at(5, 5, 5), 10)
+  file_of(mesh)
+}
+
+test "a hollow isn't turned because the walls round it weren't searched" {
+  set_time_limit(60s)
+
+  // One corner of the house's roof is under its floor.
+  house = box_from(at(30, 0, 0), at(40, 8, 6)).replace("v 40 8 6", "v 39 7 -1")
+  text = "{house}\n{box_from(at(30.5, 0.5, 0.5), at(31, 1, 1), is_hollow: true)}"
+  expect mend_of(text).changes.is_empty()
+  made = mend_of("{knot()}\n{text}")
+  expect made.changes.map(change => change.deed) == [:spared] and not made.differs
+  expect crossings_in("{knot()}\n{text}").map(found => found.is_partial) == [true, true]
+}
+
+test "sound parts beside a tangled one keep their figures and their marks" {
+  set_time_limit(60s)
+  text = [
+    "o Knot",
+    knot(),
+    "o House",
+    box_from(at(30, 0, 0), at(40, 8, 6)),
+    box_from(at(32, 2, 2), at(34, 4, 4), is_hollow: true),
+    "o Annex",
+    box_from(at(39, 2, 1), at(44, 6, 3)),
+  ].join("\n")
+  opened = Source.read("test", text)
+  findings = Report.as_written(opened.mesh, 0.001)
+  expect findings.defects
+      .filter(found => found.kind is :overlap(_, _))
+      .map(found => found.is_partial)
+    == [true, false]
+  expect find_parts(opened, findings).map(part => part.figure)
+    == [:withheld(:defect), :given(472.0, true), :given(40.0, true)]
 }

@@ -87,7 +87,8 @@ fn find_possible_hollows(
       and (signed_volume(arrangement.skins[i]) < 0.0) == blamed.has(faces[0])
   })
 
-  if inward.is_empty() { return Set() }
+  // There's no telling what stands in walls that were too tangled to search.
+  if inward.is_empty() or arrangement.nesting.is_cut_short { return Set.of(inward) }
   open_faces = indexes.filter(i => not patches[i].is_closed).flat_map(i => arrangement.skins[i])
   walls = Screen(open_faces.flat_map(face => triangulate(face)))
   Set.of(inward.filter(i => {

@@ -70,7 +70,9 @@ pub fn find_contacts(
         if (is_met[one] and is_met[other]) or not a.bounds.intersects(b.bounds) { continue }
         if hunt.gives_up(steps_to_try) or is_harmless(a, b) or not a.meets(b) { continue }
         (is_met[one], is_met[other]) = (true, true)
-        if hunt.faces.size < most_blamed_at_once and plainly_cut(one, other) { hunt.blame([a.face, b.face]) }
+        if hunt.faces.size < most_blamed_at_once and plainly_cut(one, other) {
+          hunt.blame([a.face, b.face])
+        }
       }
     }
   }

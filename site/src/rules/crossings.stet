@@ -62,7 +62,8 @@ pub fn find_crossing_faces(mesh: Mesh, shell: [List<Side>], is_inward: Bool, ste
   )
 
   if hunt.is_cut_short or not is_met.has(true) { return hunt }
-  tangle = Tangle(facets, is_met, if is_inward { -1 } else { 1 }, screen.take() else screen_of(facets))
+  tangle =
+    Tangle(facets, is_met, if is_inward { -1 } else { 1 }, screen.take() else screen_of(facets))
   tangle.cut_where_they_meet(edit hunt)
   tangle.cut_further_on(edit hunt)
   hunt

@@ -49,8 +49,8 @@ pub fn Hull.new(polygons: [List<Position>], is_closed: Bool = true) -> Hull {
 }
 
 // A surface can only change sides where it meets the other, so one triangle speaks for the rest.
-pub fn Hull.placed_in(self, other: Hull) -> Placing {
-  var found = Placing {}
+// What's given as `found` isn't looked for.
+pub fn Hull.placed_in(self, other: Hull, take found: Placing = Placing {}) -> Placing {
   other.add_places(@screen.triangles[0], edit found)
   for index in @near(other) {
     if found.goes_inside and found.goes_outside { break }
@@ -60,10 +60,18 @@ pub fn Hull.placed_in(self, other: Hull) -> Placing {
   found
 }
 
-// The polygons that go inside the other hull.
-pub fn Hull.reaching_into(self, other: Hull) -> List<Size> {
+// Whether it goes inside the other, and nowhere outside. Open walls that are tangled hold nothing,
+// so looking for both at once would try every scrap that they cut this surface into.
+pub fn Hull.lies_in(self, other: Hull) -> Bool {
+  not @placed_in(other, found: Placing { goes_inside: true }).goes_outside
+    and @placed_in(other, found: Placing { goes_outside: true }).goes_inside
+}
+
+// The polygons that go inside the other hull, or just the first of them.
+pub fn Hull.reaching_into(self, other: Hull, only_first: Bool) -> List<Size> {
   var reaching = List<Size>()
   for index in @near(other).sorted() {
+    if only_first and not reaching.is_empty() { break }
     if reaching.last() == @owners[index] { continue }
     var found = Placing { goes_outside: true }
     other.add_places(@screen.triangles[index], edit found)
@@ -72,6 +80,9 @@ pub fn Hull.reaching_into(self, other: Hull) -> List<Size> {
 
   reaching
 }
+
+// How many pairs of triangles may have to be compared, to find all that reach in.
+pub fn Hull.pairs_near(self, other: Hull) -> Int { @near(other).size * other.near(self).size }
 
 // Two surfaces that never go inside each other may still be the walls of the same space.
 pub fn Hull.has_same_core(self, other: Hull) -> Bool {

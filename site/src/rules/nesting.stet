@@ -7,14 +7,23 @@ import ./geometry { signed_volume }
 import ./hull { Hull, touching_limit }
 import ./mesh { Position }
 
+// How many of a hunt's steps it takes to compare two skins at all, and then each pair of triangles.
+const steps_per_overlap = 20_000
+const steps_per_pair = 100
+
 pub type Skin = List<List<Position>>
 
 // Two skins that share space, though neither is inside the other. `reaching` has the polygons of
-// each that go inside the other.
-pub data Overlap { skins: (Size, Size), reaching: (List<Size>, List<Size>) }
+// each that go inside the other, or just some of them if it `is_partial`.
+pub data Overlap { skins: (Size, Size), reaching: (List<Size>, List<Size>), is_partial: Bool }
 
-// `surrounders` has the skins that each closed one lies inside. It may touch them.
-pub data Nesting { surrounders: List<List<Size>>, overlaps: List<Overlap> = [] }
+// `surrounders` has the skins that each closed one lies inside. It may touch them. If the search
+// `is_cut_short`, a skin that cuts through itself may be missing from either list.
+pub data Nesting {
+  surrounders: List<List<Size>>,
+  overlaps: List<Overlap> = [],
+  is_cut_short: Bool = false,
+}
 
 type Relation = apart | inside | around | same_space | overlapping
 
@@ -27,28 +36,44 @@ type Search {
   boxes: List<Bounds<F64>>,
   fences: Map<Int, List<Fence>> = Map(),
   hulls: Map<Int, Hull> = Map(),
+  steps_left: Int,
   found: Nesting,
 }
 
-// Only skins that have a volume are searched for overlaps.
-pub fn find_nesting(skins: [Skin], is_closed: [Bool], has_volume: [Bool]) -> Nesting {
+// Only skins that have a volume are searched for overlaps. Once the overlaps of those that cut
+// through themselves have taken `steps`, they're compared with no others.
+pub fn find_nesting(
+  skins: [Skin],
+  is_closed: [Bool],
+  has_volume: [Bool],
+  steps: Int,
+  is_tangled: fn(Size) -> Bool,
+) -> Nesting {
   corners = skins.map(skin => skin.flatten())
   boxes = corners.map(places => Bounds.from_points(places))
   tree = bvh.new(boxes)
   found = Nesting { surrounders: List.filled(skins.size, List<Size>()) }
-  var search = Search { skins, is_closed, has_volume, corners, boxes, found }, nearby = List<Int>()
+  var search = Search { skins, is_closed, has_volume, corners, boxes, steps_left: steps, found }
+  var nearby = List<Int>()
   for one, skin in skins {
-    if not is_closed[one] { continue }
+    if not is_closed[one] or search.gives_up_on(one, is_tangled) { continue }
     tree.query_box(search.boxes[one], edit nearby)
     for other in nearby {
       // Each pair comes once. An exact copy is left to be listed as repeated faces.
       if (is_closed[other] and other <= one) or skins[other] == skin { continue }
-      if search.is_worth_comparing(one, other) { search.compare(one, other) }
+      if search.gives_up_on(one, is_tangled) or search.gives_up_on(other, is_tangled) { continue }
+      if search.is_worth_comparing(one, other) { search.compare(one, other, is_tangled) }
     }
   }
 
   search.found.overlaps.sort_by(overlap => overlap.skins)
   take search.found
+}
+
+fn Search.gives_up_on(edit self, skin: Size, is_tangled: fn(Size) -> Bool) -> Bool {
+  if @steps_left >= 0 or not is_tangled(skin) { return false }
+  @found.is_cut_short = true
+  true
 }
 
 fn Search.is_worth_comparing(edit self, one: Size, other: Size) -> Bool {
@@ -64,22 +89,35 @@ fn Search.is_worth_comparing(edit self, one: Size, other: Size) -> Bool {
   not @fences[large].any(fence => fence.keeps_out(@corners[small]))
 }
 
-fn Search.compare(edit self, one: Size, other: Size) {
+fn Search.compare(edit self, one: Size, other: Size, is_tangled: fn(Size) -> Bool) {
   for i in [one, other] {
     if not @hulls.has(i) { @hulls[i] = Hull(@skins[i], is_closed: @is_closed[i]) }
   }
 
   (mine, theirs) = (@hulls[one], @hulls[other])
-  match relation(mine, theirs, @is_closed[other]) {
+  if not @is_closed[other] {
+    is_inside = mine.lies_in(theirs) and not theirs.placed_in(mine).goes_inside
+    if is_inside { @found.surrounders[one].push(other) }
+    return
+  }
+
+  match relation(mine, theirs) {
     :inside => @found.surrounders[one].push(other)
-    :around if @is_closed[other] => @found.surrounders[other].push(one)
+    :around => @found.surrounders[other].push(one)
 
     // Of two that face the same way, the later is the one too many.
-    :same_space if @is_closed[other] and face_alike(@skins[one], @skins[other]) =>
+    :same_space if face_alike(@skins[one], @skins[other]) =>
       @found.surrounders[other].push(one)
-    :overlapping if @has_volume[one] and @has_volume[other] => {
-      reaching = (mine.reaching_into(theirs), theirs.reaching_into(mine))
-      @found.overlaps.push(Overlap { skins: (one, other), reaching })
+    :overlapping => {
+      is_charged = is_tangled(one) or is_tangled(other)
+      if is_charged {
+        @steps_left -= steps_per_overlap + steps_per_pair * mine.pairs_near(theirs)
+      }
+
+      if not (@has_volume[one] and @has_volume[other]) { return }
+      is_partial = is_charged and @steps_left < 0
+      reaching = (mine.reaching_into(theirs, is_partial), theirs.reaching_into(mine, is_partial))
+      @found.overlaps.push(Overlap { skins: (one, other), reaching, is_partial })
     }
     else => return
   }
@@ -88,12 +126,12 @@ fn Search.compare(edit self, one: Size, other: Size) {
 fn face_alike(one: Skin, other: Skin) -> Bool { signed_volume(one) * signed_volume(other) > 0.0 }
 
 // Both surfaces count, since a light well can go through a shell that has no part outdoors.
-fn relation(one: Hull, other: Hull, are_closed: Bool) -> Relation {
+fn relation(one: Hull, other: Hull) -> Relation {
   (mine, theirs) = (one.placed_in(other), other.placed_in(one))
   is_within = not mine.goes_outside and not theirs.goes_inside
   is_round = not theirs.goes_outside and not mine.goes_inside
   if is_within and is_round { return :same_space }
-  share = mine.goes_inside or theirs.goes_inside or (are_closed and one.has_same_core(other))
+  share = mine.goes_inside or theirs.goes_inside or one.has_same_core(other)
   if not share { return :apart }
   if is_within { :inside } else if is_round { :around } else { :overlapping }
 }

@@ -80,6 +80,6 @@ test "the report of a file with one part says nothing of parts" {
 test "the defect and the saved report both say that a search was cut short" {
   set_time_limit(120s)
   tab = open_with(scrambled_file(tiled_cube(16), doubled: 0))
-  warning = "faces. The search was cut short, so some may be missing"
+  warning = "faces. The search was cut short, so some faces or overlaps may be missing"
   expect tab.has_text(css(".defects"), warning) and saved_report(tab).contains(warning)
 }

@@ -85,7 +85,11 @@ pub fn faces_text(count: Int) -> Text { count.with_noun("face", "faces") }
 
 fn faces_found(found: Defect) -> Text {
   faces = faces_text(found.faces.size)
-  if found.is_partial { "{faces}. The search was cut short, so some may be missing" } else { faces }
+  if found.is_partial {
+    "{faces}. The search was cut short, so some faces or overlaps may be missing"
+  } else {
+    faces
+  }
 }
 
 fn seam_text(length: F64, duplicates: Int) -> Text {
