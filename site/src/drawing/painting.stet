@@ -1,7 +1,7 @@
 // Paints a scene's faces, pixel by pixel. Its lines are drawn over that.
 import ../rules/mesh { Position }
 import ./camera { Lens }
-import ./raster { Raster, nothing }
+import ./raster { Raster, nothing, scan }
 import ./scene { Panel, Scene }
 
 pub data Color { red: F64, green: F64, blue: F64 }
@@ -88,16 +88,33 @@ fn paint_faces(edit pixels: List<u8>, front: Raster, inks: [(Ink, Ink)]) {
 fn paint_shadow(edit pixels: List<u8>, shown: Scene, lens: Lens, front: Raster) {
   away = Position { x: -lens.right.y, y: lens.right.x, z: 0.0 }
   ray = Position { ..lens.right * 0.4 + away * 0.3, z: -1.0 }
+
+  // The shadow reaches from each pixel up to this column, so that a tangle's thousands of shadows
+  // needn't each be painted.
+  (width, height) = (front.frame.width, front.frame.height)
+  var reaches = List.filled(width * height, i32(0))
   for panel in shown.panels {
     for (a, b, c) in panel.triangles {
-      front.each_in_front(
+      scan(
+        front.frame,
         lens.project(a + ray * (a.z - shown.ground)),
         lens.project(b + ray * (b.z - shown.ground)),
         lens.project(c + ray * (c.z - shown.ground)),
-        pixel => {
-          if front.owners[pixel] == nothing { pixels[4 * pixel + 3] = shadow_opacity }
+        (row, left, right, _, _) => {
+          reaches[row * width + left] = max(reaches[row * width + left], i32(right))
         },
       )
+    }
+  }
+
+  for row in 0..height {
+    var reach = 0
+    for column in 0..width {
+      pixel = row * width + column
+      reach = max(reach, Int(reaches[pixel]))
+      if column < reach and front.owners[pixel] == nothing {
+        pixels[4 * pixel + 3] = shadow_opacity
+      }
     }
   }
 }

@@ -10,8 +10,18 @@ const tie = 0.01
 // An edge shows unless something is this many pixels nearer.
 const edge_slack = 1.5
 
-// `owners` has the number that each pixel was filled with, row by row.
-pub type Raster { pub readonly frame: Frame, pub readonly owners: List<i32>, nearness: List<F32> }
+// Each row is cut into strips of this many pixels. In a tangled file, thousands of large faces lie
+// behind each strip, and are passed over a strip at a time.
+const strip_width = 16
+
+// `owners` has the number that each pixel was filled with, row by row. No pixel of a strip is
+// further off than its `floors` entry.
+pub type Raster {
+  pub readonly frame: Frame,
+  pub readonly owners: List<i32>,
+  nearness: List<F32>,
+  floors: List<F32>,
+}
 
 pub fn Raster.new(frame: Frame) -> Raster {
   count = frame.width * frame.height
@@ -19,22 +29,42 @@ pub fn Raster.new(frame: Frame) -> Raster {
     frame,
     owners: List.filled(count, i32(nothing)),
     nearness: List.filled(count, -F32.infinity()),
+    floors: List.filled(frame.height * frame.width.ceil_div(strip_width), -F32.infinity()),
   }
 }
 
 pub fn Raster.fill(edit self, a: Spot, b: Spot, c: Spot, owner: i32) {
-  scan(@frame, a, b, c, (pixel, z) => {
-    if z > F64(@nearness[pixel]) + tie {
-      @nearness[pixel] = F32(z)
-      @owners[pixel] = owner
+  strips = @frame.width.ceil_div(strip_width)
+  scan(@frame, a, b, c, (row, left, right, first_z, slope) => {
+    start = row * @frame.width
+    for strip in left / strip_width..right.ceil_div(strip_width) {
+      from = max(left, strip * strip_width)
+      to = min(right, (strip + 1) * strip_width)
+      nearest = first_z + F64(if slope > 0.0 { to - 1 } else { from }) * slope
+      if nearest <= F64(@floors[row * strips + strip]) + tie { continue }
+      var floor = F32.infinity()
+      for column in from..to {
+        z = first_z + F64(column) * slope
+        if z > F64(@nearness[start + column]) + tie {
+          @nearness[start + column] = F32(z)
+          @owners[start + column] = owner
+        }
+
+        if @nearness[start + column] < floor { floor = @nearness[start + column] }
+      }
+
+      if to - from == strip_width { @floors[row * strips + strip] = floor }
     }
   })
 }
 
 // Visits the pixels where this triangle would show, without filling them.
 pub fn Raster.each_in_front(self, a: Spot, b: Spot, c: Spot, visit: fn(Int)) {
-  scan(@frame, a, b, c, (pixel, z) => {
-    if z > F64(@nearness[pixel]) - tie { visit(pixel) }
+  scan(@frame, a, b, c, (row, left, right, first_z, slope) => {
+    for column in left..right {
+      pixel = row * @frame.width + column
+      if first_z + F64(column) * slope > F64(@nearness[pixel]) - tie { visit(pixel) }
+    }
   })
 }
 
@@ -55,8 +85,9 @@ pub fn Raster.shows(self, spot: Spot) -> Bool {
   F64(farthest) <= spot.z + edge_slack
 }
 
-// Visits each pixel whose middle is in a triangle, with the triangle's nearness there.
-fn scan(frame: Frame, a: Spot, b: Spot, c: Spot, visit: fn(Int, F64)) {
+// Visits each row, with the columns from which and up to which its pixels' middles are in a
+// triangle. The triangle's nearness at column 0 comes next, and then what each column adds to that.
+pub fn scan(frame: Frame, a: Spot, b: Spot, c: Spot, visit: fn(Int, Int, Int, F64, F64)) {
   normal = (b - a).cross(c - a)
   if normal.z.abs() < 1.0e-9 { return }
   (slope_x, slope_y) = (-normal.x / normal.z, -normal.y / normal.z)
@@ -68,8 +99,7 @@ fn scan(frame: Frame, a: Spot, b: Spot, c: Spot, visit: fn(Int, F64)) {
     left = first_pixel_from(ab.min_ignoring_nan(bc).min_ignoring_nan(ca), frame.width)
     right = first_pixel_from(ab.max_ignoring_nan(bc).max_ignoring_nan(ca), frame.width)
     first_z = a.z + (y - a.y) * slope_y + (0.5 - a.x) * slope_x
-    start = row * frame.width
-    for column in left..right { visit(start + column, first_z + F64(column) * slope_x) }
+    if left < right { visit(row, left, right, first_z, slope_x) }
   }
 }
 
