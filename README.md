@@ -40,14 +40,12 @@ report has the source's.
   listed.
 - A part's volume is that of its shells, less their hollows.
 - A part has no volume if it has a defect of its own, or shares a shell with another part, and the
-  list says why. The other parts keep their figures.
+  list says why. The other parts keep their figures, but for the cases under Limits.
 - Each face that's judged is counted in just one part, and naming parts changes no verdict, total,
   shell or defect of the source.
 
-**A question for the owner:** should a part that shares an edge with another be judged by itself?
-The ticket says that trouble in one part shouldn't hide a sound part's figure, but SPEC.md gives a
-volume only for closed shells. A canopy that's its own part, and hangs from the house's edge, leaves
-the house's shell not closed. I kept SPEC.md's rule, so the house then has no volume.
+A part that shares an edge with another isn't judged by itself, so it has no volume. That goes for a
+house with a canopy hanging from its edge, or a garage that uses two of its corner points.
 
 ## Mending
 
@@ -85,6 +83,35 @@ The copy has the source's format, and `chapel.obj` is saved as `chapel-mended.ob
   part's last face, or later if its points come later, with the file's line endings.
 - A changed face keeps its place, comment and color. Its corners keep their texture and normal
   numbers, unless it gains a corner, when they all lose them.
+
+## Limits
+
+These can mislead you. The rules under Decisions give their own limits.
+
+- **A stray point isn't flagged.** A corner with a height of -9999, or left at `0 0 0` on the map,
+  can give "Watertight" with a huge volume.
+- **Points that no face uses aren't mentioned.** A file that's cut off before a part's faces can be
+  "Watertight" without that part. So can two files that are run together, once they're mended.
+- **Points that carry their own numbers** are only refused if those count up by one from 0 or 1.
+  Otherwise the numbers are read as coordinates, and the volume is wrong.
+- **A thin solid that lacks a face can be called a loose sheet,** as can a low roof with no
+  underside. That's when its faces are under 1% larger than the gap. Mend doesn't fill it.
+- **A flat sheet with an opening is listed as two holes.** Mend leaves both.
+- **A solid that just fills a hollow** is a "Solid inside another", so there's no total, and both
+  parts are marked as sharing space.
+- **A party wall that's cut into triangles isn't removed,** so joining leaves the copy not closed.
+  Its sides also have to have the same corners.
+- **A part that's wholly inside out, within another,** is taken for a hollow and comes off the
+  total.
+- **Where parts share space, a hollow can be taken off the wrong one,** so their figures can be off.
+  If one of them isn't closed, the other isn't even marked.
+- **A hollow that has a gap isn't taken off** the part round it, and that figure isn't marked.
+- **A sound part can have "Has a defect" for another's fault.** That's when its hollow also lies in
+  a part with a reversed face, or when it has the faces of a hollow in another part's open walls.
+- **A `#` in a name begins a comment,** so `o Unit #1` and `o Unit #2` are one part, with their
+  volumes added.
+- **Thousands of defects are slow.** Each pair of shells that overlap is one, so 300 boxes at one
+  spot can take 18 s to open. A tangle of 19,200 loose faces took 9 s.
 
 ## The rules, and what's proved
 
@@ -129,9 +156,15 @@ These are proved of Parts, starting from the `o` line that each face was found t
 14. **A part has a volume only if it's made of whole shells that have volumes.** A figure of zero or
     less is never given, which is checked for every part.
 
+This is proved of the search for faces that cut through each other.
+
+15. **It's only marked as cut short once it has blamed a face,** and then it gives a defect that's
+    marked too. By rule 4, a listed defect denies the total. That the search stops early in no other
+    way, and that its defect reaches the list, are only tested.
+
 **No volume is proved to be the right number,** whether it's a shell's, a part's or a mended copy's.
 Nor is it proved that a sound building or part gets one, or that Mend's changes are the right ones.
-Those are only tested, and REVIEWS.md has cases where they go wrong.
+Those are only tested, and the limits on this page are cases where they go wrong.
 
 **The source is never altered,** by Mend or anything else. The compiler sees to that: an opened
 file's fields are read-only. It's proved that its bytes are kept as they came, and that the lines
@@ -139,9 +172,10 @@ that are shown are those of its text, less their endings (LF, CR LF or CR) and u
 marks at the start. In those lines, any bytes that aren't UTF-8 have been replaced.
 
 The main claims are in site/src, in rules/model.stet, rules/twins.stet, defects/report.stet,
-reading/statements.stet, wording/verdict_words.stet, mending/mend.stet and parts/parts.stet. They
-have their own definitions of a note, a distance and a line, so a slip in the code's can't change
-them. They assume the claims of Stet's libraries, and don't say that the code never panics.
+reading/statements.stet, wording/verdict_words.stet, mending/mend.stet, parts/parts.stet,
+rules/hunt.stet and defects/cuts.stet. They have their own definitions of a note, a distance and a
+line, so a slip in the code's can't change them. They assume the claims of Stet's libraries, and
+don't say that the code never panics.
 
 Everything else is only tested:
 
@@ -152,6 +186,7 @@ Everything else is only tested:
   which faces are reversed and which shells are hollows;
 - finding faces that cut through each other and shells that overlap, and letting those that only
   touch pass. Rule 4 denies a total once one is listed, but would hold if none were found;
+- that a tangled file is quick, and has no total when its shells aren't all compared;
 - that a picked defect is shown from outside, and that picking a hole that's in view never hides it;
 - each defect's lines, the drawing, and that the page and the saved report show the findings that
   the switch and the distance ask for;
@@ -173,6 +208,8 @@ and judged by the pixels that are painted. Mend has to bring damaged buildings b
 rooms hold, in files with mixed endings and comments that aren't UTF-8, and to fill generated floors
 under just the plots that are built on. Rows of such buildings are named at random, and each part
 has to hold what its rooms hold unless it's damaged, and again once its holes are filled.
+Terraces, inner rooms and uneven courtyards are drawn at random too, and checked against the space
+under their roofs, their faces' areas and their rims' heights.
 
 ## Decisions
 
@@ -184,12 +221,14 @@ has to hold what its rooms hold unless it's damaged, and again once its holes ar
   it's written.
 - **Two faces lie one on the other** at an edge if they leave it the same way, whichever way they
   point: within 6°, and no more than 4 mm apart where the shorter one ends. A warped face counts as
-  flat here, and one that's 2 mm wide or less lies on nothing. So two floorless houses with a wall in
-  one place each have a hole. Such edges that go round nothing are a free edge. A shell is **folded** if two of its faces lie so along their edge.
-- The limit is that faces which part by more still make a seam. So a floorless house with a floorless
-  pyramid inside it, on the same corners, has no hole, and Mend with joining takes the pyramid off
-  its volume. And joining pays no heed to folds: a floorless house and a lower copy that faces inward
-  are "Watertight once joined", at what's between their roofs. Mend a terrace with joining off.
+  flat here, and one that's 2 mm wide or less lies on nothing. So two floorless houses with a wall
+  in one place each have a hole. Such edges that go round nothing are a free edge. A shell is
+  **folded** if two of its faces lie so along their edge.
+- The limit is that faces which part by more still make a seam. So a floorless house with a
+  floorless pyramid inside it, on the same corners, has no hole, and Mend with joining takes the
+  pyramid off its volume. And joining pays no heed to folds: a floorless house and a lower copy that
+  faces inward are "Watertight once joined", at what's between their roofs. Mend a terrace with
+  joining off.
 - Rims of one shell that lie inside another of its rims, in that plane to within 2 mm, make one hole
   with it. The area and the hatching are what's between them. They stay apart if any face, of any
   shell, lies between them or goes through the plane there. Shells that a seam joins count as one
@@ -203,8 +242,8 @@ has to hold what its rooms hold unless it's damaged, and again once its holes ar
   follows a point's three coordinates is taken for a weight or a color.
 - OBJ lines that bound nothing are passed over: textures, normals, materials, loose lines and
   points, and hints such as `lod` and `bevel`. Curved surfaces and unknown words are lines left out.
-- A `#` begins a comment unless it follows a dot, so `1.#QNAN` isn't read as 1. A defect is linked to
-  every line of a point or a face that goes on after a backslash.
+- A `#` begins a comment unless it follows a dot, so `1.#QNAN` isn't read as 1. A defect is linked
+  to every line of a point or a face that goes on after a backslash.
 - Faces that touch only at a corner are in different shells. Solids that share an edge are one
   shell, which isn't closed.
 - A face that runs out along an edge and back, as some exporters do to reach a courtyard, isn't two
@@ -243,6 +282,13 @@ has to hold what its rooms hold unless it's damaged, and again once its holes ar
 - Those two searches make a large sound file take up to about twice as long to open. Round or zigzag
   walls with thousands of corners can take up to four times as long, and a floor that's written as a
   fan of 10,000 slivers took 9 s.
+- **A search can be cut short once a shell is known to cut through itself,** if it then runs long.
+  The defect and the saved report say that some faces or overlaps may be missing. A file whose faces
+  make up to 1,200 triangles is always searched in full, and so is a sound shell. A tangled file of
+  one shell or a few took up to about twice as long as a sound one, which was 6 s for 120,000 faces.
+- When it's their overlaps that run long, such shells are compared with no more others. A hollow in
+  one, or in walls with seams, may then be listed as inside out, and a part that one reaches into
+  may be unmarked. Mend then turns no shell that may be a hollow.
 - **A warped face is judged as it's drawn,** which is as flat triangles between its corners. Warping
   is no defect, but those triangles can cut a face that a smooth one would miss, or the other way
   round. That can happen in a thin warped roof, or where two parts share a warped wall. Write such a
@@ -284,9 +330,9 @@ has to hold what its rooms hold unless it's damaged, and again once its holes ar
 
 - "Still has three faces" means three or more, and all repeats are judged before any party wall
   goes. So party walls that meet at an edge go together.
-- Only direction tells a party wall from a shared floor. So a party wall with one side reversed stays
-  until you strike it out, and a shared floor with one copy reversed goes. The inner solid is then
-  taken off the volume, unless it has a wall that's folded on the outer one's.
+- Only direction tells a party wall from a shared floor. So a party wall with one side reversed
+  stays until you strike it out, and a shared floor with one copy reversed goes. The inner solid is
+  then taken off the volume, unless it has a wall that's folded on the outer one's.
 - A crack that opens into a hole is closed too, so that the fill has no spike. A face whose every
   edge is cracked is a loose sheet over a hole: the hole is filled, and the sheet stays.
 - A rim is flat if no corner is over 2 mm from the plane through its middle. So one corner of a
@@ -294,11 +340,11 @@ has to hold what its rooms hold unless it's damaged, and again once its holes ar
 - A fill round courtyards is cut into a few faces, two for one plain courtyard. It leaves them open
   even if the block stands on another shell.
 - **A rim lies inside another** if, seen square on to the outer one, none of it is outside and it
-  doesn't just run along that rim. Every corner has to be within 1 m of the outer one's plane. Shells
-  that a seam joins count as one.
+  doesn't just run along that rim. Every corner has to be within 1 m of the outer one's plane.
+  Shells that a seam joins count as one.
 - The limit is that a courtyard whose walls stop over 1 m from the floor is taken for a light well.
-  It's floored over, as is one whose walls are another shell, so untick both fills. And some rims are
-  left that could be filled, such as a gap in the top of a low, floorless slab, or the foot of a
+  It's floored over, as is one whose walls are another shell, so untick both fills. And some rims
+  are left that could be filled, such as a gap in the top of a low, floorless slab, or the foot of a
   tower that's joined to the block and stands in its courtyard.
 - An unticked fill is known by its rims' points. If a later choice changes those, it's a new fill.
 - A shell that faces inward isn't turned if it may be a hollow, and the list says so. That's when

@@ -1,5 +1,8 @@
 # Reviews
 
+Bugs 1, 6, 7 and 8 have since been fixed, and Mend now leaves bug 9's holes and an uneven courtyard.
+The owner has let the rest stand, and README.md gives them as limits.
+
 ## 2027-01-08, of 88f41bf
 
 **What I tried.** In Chromium: parts that touch, nest, overlap or are copies; odd names; sorting and

@@ -49,3 +49,18 @@ test "the guide explains parts, and which one a fill goes in" {
   expect tab.has_text(css(".guide"), "A part is the faces that follow an o line")
   expect tab.has_text(css(".guide"), "the part that has the last of the faces along its rim")
 }
+
+test "the guide gives the rules for seams, inner shells, party walls, courtyards and tangles" {
+  tab = open_tab("/")
+  tab.click("Guide")
+  rules = [
+    "unless their faces lie one on the other",
+    "folded flat on itself",
+    "more than half of its area",
+    "point the same way, the first stays",
+    "within 1 m of its plane",
+    "may be cut short",
+  ]
+
+  expect rules.all(rule => tab.has_text(css(".guide"), rule))
+}

@@ -74,3 +74,8 @@ test "the holes of other shells, and rims that aren't inside, are filled however
   :ready(mended) = mend_of(file_of(mesh)).proposal else panic("there's no copy")
   expect mended.findings.verdict is :watertight(total) and (total - 51.0).abs() < 0.2
 }
+
+test "a flat canopy isn't filled over for having a skylight" {
+  mended = trial(file_of(without(block_with_yard_at(0.0), [0, 1, 2, 3, 4, 5, 6, 7])))
+  expect names_of(mended.deeds) == ["left for nested", "left for nested"]
+}

@@ -41,7 +41,9 @@ pub view Guide() {
       "trusted. "
       <strong>"Shells overlap"</strong>
       " where two share space and neither lies wholly inside the other. Each keeps its own volume. "
-      "Either way there's no total. Only shells that have a volume are searched."
+      "Either way there's no total. Only shells that have a volume are searched. "
+      "In a large file, the search may be cut short once a shell is known to cut through itself, and "
+      "the defect then says so."
     </p>
     <p>
       "Coordinates are read as meters. Touching is no defect, nor is reaching through by 2 mm or "
