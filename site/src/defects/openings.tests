@@ -213,3 +213,16 @@ test "two edges that lie together, and go round nothing, are a free edge and not
   wedge = detached(block([(0, 0), (9, 0), (9, 0.001)], 4), [2])
   expect kinds(wedge, reach: 0.0) is [:flap(length), :seam(_, _, _)] and length == 8.0
 }
+
+test "a wall lies on its copy though nearly all of its corners are along the ground" {
+  var mesh = Mesh {}
+  count = each(3, 40, 101, 102, 103)
+  for height in [6.0, 5.0] {
+    first = mesh.points.size
+    for i in 0..count { add_point(edit mesh, at(F64(i), 0, 0)) }
+    add_point(edit mesh, at(1, 0, height))
+    add_face(edit mesh, List.filled_by(count + 1, i => Size(first + i)))
+  }
+
+  expect kinds(mesh) is [:sheet(_), :sheet(_)]
+}

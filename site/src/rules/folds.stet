@@ -1,5 +1,5 @@
 // Tells whether two faces meet at an angle along an edge, or lie one on the other there.
-import ./geometry { area_vector, touching_distance }
+import ./geometry { area_vector, hair, touching_distance }
 import ./hull { touching_limit }
 import ./mesh { Mesh, Position }
 import ./model { polygon }
@@ -12,12 +12,13 @@ const widest_fold = 0.1
 // No more of a face's corners than this are looked at for each edge, since it may have thousands.
 const most_corners = 32
 
-// `normals` are the faces'.
-pub type Folds { mesh: read Mesh, surface: read Surface, normals: List<Position> }
+// `areas` has each face's area vector, and `girths` the length of its outline.
+pub type Folds { mesh: read Mesh, surface: read Surface, areas: List<Position>, girths: List<F64> }
 
 pub fn Folds.new(mesh: read Mesh, surface: read Surface) -> Folds {
-  normals = surface.faces.map(outline => area_vector(polygon(mesh, outline)).normalize_or_zero())
-  Folds { mesh, surface, normals }
+  areas = surface.faces.map(outline => area_vector(polygon(mesh, outline)))
+  girths = surface.faces.map(outline => outline.sum(side => mesh.distance(side.from, side.to)))
+  Folds { mesh, surface, areas, girths }
 }
 
 // The two sides are in the same place. Their faces lie together if they leave it the same way, and
@@ -41,7 +42,8 @@ pub fn Folds.any_among(self, faces: [Size]) -> Bool {
 // Of the ways on from the end of a side, this is least for the one that turns furthest behind its
 // face.
 pub fn Folds.swerve(self, side: Side, from: Size, to: Size) -> F64 {
-  @normals[side.face].dot((@mesh.position(to) - @mesh.position(from)).normalize_or_zero())
+  way = (@mesh.position(to) - @mesh.position(from)).normalize_or_zero()
+  @areas[side.face].normalize_or_zero().dot(way)
 }
 
 fn Folds.run(self, side: Side) -> Position { @mesh.position(side.to) - @mesh.position(side.from) }
@@ -49,12 +51,13 @@ fn Folds.run(self, side: Side) -> Position { @mesh.position(side.to) - @mesh.pos
 // The way from a side into its face. It's the same if the face is reversed.
 fn Folds.heading(self, side: Side, along: Position) -> Position {
   forward = if @run(side).dot(along) < 0.0 { -along } else { along }
-  @normals[side.face].cross(forward).normalize_or_zero()
+  @areas[side.face].cross(forward).normalize_or_zero()
 }
 
+// How far a face goes from a side. Its area stands in for any corners that are passed over.
 fn Folds.depth(self, side: Side, heading: Position) -> F64 {
   outline = @surface.faces[side.face]
-  var depth = 0.0
+  var depth = @areas[side.face].length() / max(@girths[side.face], hair)
   for i in 0..outline.size by outline.size.ceil_div(most_corners) {
     depth = max(depth, (@mesh.position(outline[i].from) - @mesh.position(side.from)).dot(heading))
   }
