@@ -106,8 +106,7 @@ fn Search.compare(edit self, one: Size, other: Size, is_tangled: fn(Size) -> Boo
     :around => @found.surrounders[other].push(one)
 
     // Of two that face the same way, the later is the one too many.
-    :same_space if face_alike(@skins[one], @skins[other]) =>
-      @found.surrounders[other].push(one)
+    :same_space if face_alike(@skins[one], @skins[other]) => @found.surrounders[other].push(one)
     :overlapping => {
       is_charged = is_tangled(one) or is_tangled(other)
       if is_charged {
