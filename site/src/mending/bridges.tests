@@ -80,6 +80,15 @@ test "a missing floor is filled under just the plots that are built on, however 
     .all(said => said.ends_with("m³") or said.starts_with("Edge shared by 4"))
 }
 
+fn built_round(yards: [(Int, Int)]) -> List<(Int, Int)> {
+  List.filled_by(49, i => (i % 7, i / 7)).filter(plot => not yards.has(plot))
+}
+
+test "a floor is filled though yards that touch at their corners go right round a plot" {
+  built = built_round([(5, 2), (4, 1), (3, 2), (5, 1), (4, 3)])
+  expect total_area(new_faces(floorless_plots(built))) == 6.0 * 44.0
+}
+
 fn area_of(mesh: Mesh, ring: [Size]) -> F64 {
   area_vector(ring.map(point => mesh.position(point))).length()
 }
