@@ -89,6 +89,19 @@ test "a floor is filled though yards that touch at their corners go right round 
   expect total_area(new_faces(floorless_plots(built))) == 6.0 * 44.0
 }
 
+type Chance = Int where 0 <= it < 10
+
+test "it's filled however many such rings there are" (chances: [Chance; 25], turn: Turn) {
+  // The yards are most of a checkerboard's dark squares, and a few of its light ones.
+  yards = List
+    .filled_by(25, i => i)
+    .filter(i => if i % 2 == 0 { chances[i] < 8 } else { chances[i] == 9 })
+    .map(i => (1 + i % 5, 1 + i / 5))
+  built = built_round(yards)
+  faces = new_faces(moved(floorless_plots(built), place => surveyed(place, turn)))
+  expect (total_area(faces) - 6.0 * F64(built.size)).abs() < 0.2
+}
+
 fn area_of(mesh: Mesh, ring: [Size]) -> F64 {
   area_vector(ring.map(point => mesh.position(point))).length()
 }
