@@ -19,8 +19,8 @@ pub const crack_width = 0.001
 const longest_reach = 0.1
 
 // `stand_ins` says which points are in the same place. `forks` are those of them where several
-// gaps' edges begin to run together. A piece is the faces of a shell and of any that seams join it
-// to, and `piece_of` has each face's.
+// gaps' edges begin to run together, and `pinches` the ends of edges that have four faces. A piece
+// is the faces of a shell and of any that seams join it to, and `piece_of` has each face's.
 pub type Openings {
   mesh: read Mesh,
   surface: read Surface,
@@ -28,6 +28,7 @@ pub type Openings {
   folds: Folds,
   gaps: List<Side> = [],
   forks: Set<Size> = Set(),
+  pinches: Set<Size> = Set(),
   seamed: List<Side> = [],
   pieces: List<List<Size>> = [],
   pub readonly piece_of: List<Size>,
@@ -47,6 +48,9 @@ pub fn Openings.new(mesh: read Mesh, surface: read Surface, stand_ins: [Size]) -
   var by_place = Map<Edge, List<Side>>(), links = surface.neighbors()
   for _, along in surface.edges {
     if along is [side] { by_place.get_or_insert(openings.place(side), []).push(side) }
+    if along is [side, _, _, _] {
+      openings.pinches.extend([stand_ins[side.from], stand_ins[side.to]])
+    }
   }
 
   for place, sides in by_place {
@@ -114,12 +118,13 @@ pub fn Openings.real_gaps(self, heeds_other_shells: Bool = true) -> List<Defect>
 
 // Seams can tie two houses into one piece, and each rim should still go round its own. So it
 // doesn't turn straight back, and if it can, it keeps to its own points, then to its own direction,
-// and then turns indoors. Each of those outweighs all that come after it.
+// and then turns indoors. Each of those outweighs all that come after it. Where yards touch at a
+// pinch, it turns outdoors instead, so that their rims can't cross.
 fn Openings.cost_of_turn(self, last: Side, point: Size, next: Side) -> F64 {
-  if not @forks.has(point) { return 0.0 }
+  if not (@forks.has(point) or @pinches.has(point)) { return 0.0 }
   (is_forward, goes_forward) = (@stand_ins[last.to] == point, @stand_ins[next.from] == point)
   (from, to) = if goes_forward { (next.from, next.to) } else { (next.to, next.from) }
-  var cost = @folds.swerve(last, from, to)
+  var cost = @folds.swerve(last, from, to) * if @forks.has(point) { 1.0 } else { -1.0 }
   if is_forward != goes_forward { cost += 4.0 }
   if from != last.from and from != last.to { cost += 8.0 }
   if @place(next) == @place(last) { cost += 16.0 }

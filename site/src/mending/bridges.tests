@@ -60,6 +60,29 @@ fn floorless_plots(built: [(Int, Int)]) -> Mesh {
   mesh
 }
 
+fn built_round(yards: [(Int, Int)]) -> List<(Int, Int)> {
+  List.filled_by(49, i => (i % 7, i / 7)).filter(plot => not yards.has(plot))
+}
+
+// Whether one yard goes round some plots and meets itself at a corner. Their rim is then a hole of
+// its own inside the block's, so Mend leaves both.
+fn has_island(built: [(Int, Int)]) -> Bool {
+  built_round(built).any(((x, y)) => {
+    var yard: List<(Int, Int)> = [(x, y)], done = 0
+    while yard.get(done) is some((u, v)) {
+      beside = [(u - 1, v), (u + 1, v), (u, v - 1), (u, v + 1)]
+      yard.extend(beside.filter(plot => not built.has(plot) and not yard.has(plot)))
+      done += 1
+    }
+
+    [x - 1, x + 1].any(u => yard.has((u, y + 1)) and built.has((u, y)) and built.has((x, y + 1)))
+  })
+}
+
+fn is_left_for_island(mesh: Mesh) -> Bool {
+  mend_of(file_of(mesh)).changes.count(change => change.deed == :left_open(:nested)) >= 2
+}
+
 test "a missing floor is filled under just the plots that are built on, however it's turned" (
   yards: Yards,
   turn: Turn,
@@ -67,21 +90,21 @@ test "a missing floor is filled under just the plots that are built on, however 
   plots = List.filled_by(49, i => (i % 7, i / 7))
   built = plots.filter(((x, y)) => not yards.any(yard => yard.0 == x and yard.1 == y))
   mesh = moved(floorless_plots(built), place => surveyed(place, turn))
+  expect is_left_for_island(mesh) == has_island(built)
   faces = new_faces(mesh)
   for (x, y) in plots {
     spot = surveyed(at(2.0 * F64(x) + 1.0, 3.0 * F64(y) + 1.5, 0), turn)
-    expect covers(faces, spot) == built.has((x, y))
+    if not (has_island(built) and built.has((x, y))) {
+      expect covers(faces, spot) == built.has((x, y))
+    }
   }
 
+  if has_island(built) { return }
   expect (total_area(faces) - 6.0 * F64(built.size)).abs() < 0.2
 
   // Where yards touch, the walls have four faces at an edge, and that stays.
   expect outcome(trial(file_of(mesh)).text)[1..]
     .all(said => said.ends_with("m³") or said.starts_with("Edge shared by 4"))
-}
-
-fn built_round(yards: [(Int, Int)]) -> List<(Int, Int)> {
-  List.filled_by(49, i => (i % 7, i / 7)).filter(plot => not yards.has(plot))
 }
 
 test "a floor is filled though yards that touch at their corners go right round a plot" {
@@ -98,8 +121,10 @@ test "it's filled however many such rings there are" (chances: [Chance; 25], tur
     .filter(i => if i % 2 == 0 { chances[i] < 8 } else { chances[i] == 9 })
     .map(i => (1 + i % 5, 1 + i / 5))
   built = built_round(yards)
-  faces = new_faces(moved(floorless_plots(built), place => surveyed(place, turn)))
-  expect (total_area(faces) - 6.0 * F64(built.size)).abs() < 0.2
+  mesh = moved(floorless_plots(built), place => surveyed(place, turn))
+  expect is_left_for_island(mesh) == has_island(built)
+  if has_island(built) { return }
+  expect (total_area(new_faces(mesh)) - 6.0 * F64(built.size)).abs() < 0.2
 }
 
 fn area_of(mesh: Mesh, ring: [Size]) -> F64 {
