@@ -50,6 +50,26 @@ test "a file that's refused leaves the last one showing, and says so" {
   expect tab.count(css(".problem")) == 0
 }
 
+test "a file with no faces, the wrong counts or no points is refused, each in its own words" {
+  (name, text, why) = each<(Text, Text, Text)>(
+    ("a.obj", "v 0 0 0\nv 1 0 0\nv 0 1 0", "has points but no faces."),
+    (
+      "a.off",
+      "OFF\n3 2 0\n0 0 0\n1 0 0\n0 1 0\n3 0 1 2",
+      "doesn't have as many points and faces as its OFF header says.",
+    ),
+    (
+      "a.txt",
+      "Dear Sir,",
+      "has no points that this page can read. It takes OBJ and OFF text files.",
+    ),
+  )
+
+  tab = open_tab("/")
+  drop_file(tab, name, text)
+  expect tab.texts(css(".problem p")) == ["{name} {why} You're still looking at chapel.obj."]
+}
+
 test "a comment that isn't UTF-8 does no harm" {
   tab = open_tab("/")
   drop_file(tab, "old.obj", concat(["# Geb", [0xe4], "ude\n", closed_box]))

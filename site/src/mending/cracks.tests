@@ -1,6 +1,6 @@
 import ../rules/boxes { Turn, add_point, at, box, moved, surveyed }
 import ../samples/files { file_of, hall, outcome }
-import ./trials { hall_with, trial }
+import ./trials { described, hall_with, trial }
 
 test "the face with the longer edge gains the corners, in order, and loses its textures" {
   text = hall_with([(10, "f 1/1 2/2 6/3 5/4 # south"), (14, "v 7 0 6\nv 3 0 6\nf 5 10 9 6 7 8")])
@@ -20,6 +20,16 @@ expect not trial("{hall}\nv 20 0 0\nv 21 0 0\nv 22 0 0\nf 9 10 11").differs
 test "a crack that has a seam in it is left as just the seam" {
   text = hall_with([(14, "v 5 0 6\nv 10 0 6\nf 5 9 10 7 8")])
   expect outcome(trial(text).text)[1..].map(said => said.cut(':').0) == ["Seam of duplicate points"]
+}
+
+test "a roof whose every edge is cracked stays as a loose sheet, and the hole under it is filled" {
+  text = hall_with([(14, "v 5 0 6\nv 10 4 6\nv 5 8 6\nv 0 4 6\nf 5 9 6 10 7 11 8 12")])
+  expect described(text)
+    == ["Hole: 80 m² open, with a rim of 4 edges and 36 m", "Loose sheet: 80 m²"]
+  mended = trial(text)
+  expect mended.deeds.size == 1 and mended.text == "{text}\nf 5 6 7 8"
+  expect outcome(mended.text)[0] == "Not watertight"
+  expect described(mended.text) == ["Loose sheet: 80 m²"]
 }
 
 type Wall = Size where 2 <= it <= 4

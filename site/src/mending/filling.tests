@@ -2,7 +2,7 @@ import ../rules/boxes {
   Turn, add_point, at, block, box, moved, surveyed, touching_outlines, without,
 }
 import ../samples/files { file_of, hall, outcome }
-import ./trials { hall_with, mend_of, trial }
+import ./trials { described, floorless_after, hall_with, mend_of, trial }
 
 test "any one missing face is put back, the right way round" {
   line = each(9..=14)
@@ -57,6 +57,14 @@ test "a gap with no width, between corners that are too far apart to join, is fi
   text = hall_with([(10, "v 5 0 6\nv 5.05 0 6\nf 1 2 6 9 5"), (14, "f 5 10 6 7 8")])
   expect outcome(text)[1].starts_with("Hole")
   expect outcome(trial(text).text) == ["Watertight", "480 m³"]
+}
+
+test "a thin slab with no floor is a loose sheet, and one that's a little taller is filled" {
+  thin = floorless_after(0, at(0, 0, 0), at(100, 80, 0.2))
+  expect described(thin) == ["Loose sheet: 8,000 m²"] and not trial(thin).differs
+  taller = floorless_after(0, at(0, 0, 0), at(100, 80, 0.25))
+  expect described(taller) == ["Hole: 8,000 m² open, with a rim of 4 edges and 360 m"]
+  expect outcome(trial(taller).text) == ["Watertight", "2,000 m³"]
 }
 
 test "an OFF file's bytes are kept, though they aren't UTF-8" {

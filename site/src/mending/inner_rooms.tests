@@ -1,6 +1,7 @@
 // Closed shells inside a house, whose faces disagree.
 import ../defects/report { Report }
 import ../parts/parts { find_parts }
+import ../parts/plots { house, listed }
 import ../rules/boxes { Turn, add_box, at, detached, flipped, moved, surveyed }
 import ../rules/mesh { Mesh, Position }
 import ../samples/files { file_of, hall, outcome }
@@ -41,6 +42,29 @@ test "a hollow stays one while no more than half of it points outward" {
   meant = "{hall}\n{hollow()}"
   expect trial(reversing(meant, each([28], [26, 27, 28]))).text == meant
   expect outcome(meant) == ["Watertight", "472 m³"]
+}
+
+test "among shells that lie four deep, just a solid's reversed roof is blamed and turned" {
+  meant = [
+    hall,
+    box_after(8, at(1, 1, 1), at(9, 7, 5), is_hollow: true),
+    box_after(16, at(2, 2, 2), at(6, 6, 4)),
+    box_after(24, at(3, 3, 2.5), at(4, 4, 3.5), is_hollow: true),
+  ].join("\n")
+  text = reversing(meant, [42])
+  expect described(text) == ["Reversed face: 16 m²"]
+  expect outcome(text) == ["Closed, but faulty", "Reversed face: 42"]
+  expect trial(text).deeds == ["turned: 42"] and trial(text).text == meant
+  expect outcome(meant) == ["Watertight", "319 m³"]
+}
+
+test "a hollow that lacks a wall takes nothing off the house until it's filled, and isn't turned" {
+  text = "{house}\no Void\n{hollow().replace("f 13 14 10 9\n", "")}"
+  expect described(text) == ["Hole: 4 m² open, with a rim of 4 edges and 8 m"]
+  expect listed(text) == ["House: 6, 480 m³", "Void: 5, not_closed"]
+  mended = trial(text)
+  expect mended.deeds.size == 1 and mended.text == "{text}\nf 9 13 14 10"
+  expect outcome(mended.text) == ["Watertight", "472 m³"]
 }
 
 type Meters = Int where 1 <= it <= 4

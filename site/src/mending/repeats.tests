@@ -60,6 +60,16 @@ test "the party wall of two whole houses goes, though one side of it is given tw
   expect outcome(trial(text, is_joining: true).text) == ["Watertight", "960 m³"]
 }
 
+test "a party wall with one side reversed is only a repeat, and stays until it's struck out" {
+  neighbor = box_after(8, at(10, 0, 0), at(20, 8, 6)).replace("f 12 9 13 16", "f 16 13 9 12")
+  text = "{hall}\n{neighbor}"
+  mended = trial(text, is_joining: true)
+  expect mended.deeds[1..] == ["repeat: 27"] and mended.text.lines()[10] == "f 2 3 7 6"
+  expect outcome(mended.text)[1..].map(said => Text(said.cut(':').0))
+    == List.filled(4, Text("Edge shared by 3 faces"))
+  expect outcome(trial(text, struck: [11, 27], is_joining: true).text) == ["Watertight", "960 m³"]
+}
+
 type Corner = Size where it < 5
 
 // Which way a triangle runs round its corners.

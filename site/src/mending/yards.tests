@@ -4,7 +4,7 @@ import ../rules/boxes {
 }
 import ../rules/mesh { Mesh }
 import ../samples/files { file_of, outcome }
-import ./trials { mend_of, trial }
+import ./trials { described, mend_of, trial }
 
 // The block has no floor, and its courtyard's walls stop at this height.
 fn block_with_yard_at(height: F64) -> Mesh {
@@ -78,4 +78,35 @@ test "the holes of other shells, and rims that aren't inside, are filled however
 test "a flat canopy isn't filled over for having a skylight" {
   mended = trial(file_of(without(block_with_yard_at(0.0), [0, 1, 2, 3, 4, 5, 6, 7])))
   expect names_of(mended.deeds) == ["left for nested", "left for nested"]
+}
+
+// A floorless block of 52 m by 24 m, with two courtyards. The east one's walls stop at this height.
+fn block_with_two_yards(height: F64) -> Text {
+  lines = "v 0 0 0; v 52 0 0; v 52 24 0; v 0 24 0; v 0 0 10; v 52 0 10; v 52 24 10; v 0 24 10; "
+    + "v 8 8 0; v 20 8 0; v 20 20 0; v 8 20 0; v 8 8 10; v 20 8 10; v 20 20 10; v 8 20 10; "
+    + "v 32 8 Z; v 44 8 Z; v 44 20 Z; v 32 20 Z; v 32 8 10; v 44 8 10; v 44 20 10; v 32 20 10; "
+    + "f 1 2 6 5; f 2 3 7 6; f 3 4 8 7; f 4 1 5 8; "
+    + "f 10 9 13 14; f 11 10 14 15; f 12 11 15 16; f 9 12 16 13; "
+    + "f 18 17 21 22; f 19 18 22 23; f 20 19 23 24; f 17 20 24 21; "
+    + "f 5 6 22 21 14 13; f 6 7 23 22; f 7 8 16 15 24 23; f 8 5 13 16; f 14 21 24 15"
+  lines.replace("Z", "{height}").replace("; ", "\n")
+}
+
+test "a floor and its two level courtyards are one hole, which is filled round both" {
+  text = block_with_two_yards(0.0)
+  expect described(text) == ["Hole: 960 m² open, with a rim of 12 edges and 248 m"]
+  expect outcome(trial(text).text) == ["Watertight", "9,600 m³"]
+}
+
+test "a second courtyard that's out of level is a hole of its own, which is filled if it's a well" {
+  (uneven, well) = (block_with_two_yards(0.5), block_with_two_yards(3.0))
+  expect described(each(uneven, well)) == [
+    "Hole: 1,104 m² open, with a rim of 8 edges and 200 m",
+    "Hole: 144 m² open, with a rim of 4 edges and 48 m",
+  ]
+
+  expect names_of(trial(uneven).deeds) == ["left for nested", "left for nested"]
+  expect not trial(uneven).differs
+  expect names_of(trial(well).deeds) == ["fill of 1,104 m²", "fill of 144 m²"]
+  expect outcome(trial(well).text) == ["Watertight", "10,032 m³"]
 }
