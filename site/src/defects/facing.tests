@@ -1,6 +1,7 @@
 import ../rules/boxes { add_box, add_face, add_point, at, block, box, detached, flipped, without }
 import ../rules/model { Model }
 import ./defect { Kind }
+import ./purposes { find_purposes }
 
 const whole_box: List<Size> = [0, 1, 2, 3, 4, 5]
 const second_box: List<Size> = [6, 7, 8, 9, 10, 11]

@@ -6,18 +6,18 @@ import ../rules/twins { are_fair, find_stand_ins }
 import ./arrangement { Arrangement }
 import ./cuts { find_crossing_shells, find_overlapping_shells }
 import ./defect { Defect }
-import ./facing { find_facing_defects, find_purposes }
+import ./facing { find_facing_defects }
 import ./openings { Openings }
 import ./overlaps { find_overused_edges, find_repeated_faces }
+import ./purposes { Purpose, Standing, find_purposes, find_standings }
 
 // A `flawed` mesh is closed, but has some other defect.
 pub type Verdict = watertight(volume: F64) | flawed | leaky
 
-// `merged_count` is how many points were treated as another. `surrounders` has the shells that each
-// shell lies inside.
+// `merged_count` is how many points were treated as another. `standings` are the shells'.
 pub type Report {
   pub readonly model: Model,
-  pub readonly surrounders: List<List<Size>>,
+  pub readonly standings: List<Standing>,
   pub readonly defects: List<Defect>,
   pub readonly verdict: Verdict,
   pub readonly merged_count: Int,
@@ -72,9 +72,10 @@ pub fn Report.as_written(mesh: Mesh, reach: F64) -> Report {
 
   written = Model.as_written(mesh)
   arrangement = Arrangement(mesh, written.surface)
-  defects = find_defects(mesh, written, arrangement, find_stand_ins(mesh, reach))
-  surrounders = arrangement.shells_round(written)
-  Report { verdict: judge(written, defects), model: written, surrounders, defects, merged_count: 0 }
+  purposes = find_purposes(arrangement)
+  defects = find_defects(mesh, written, arrangement, purposes, find_stand_ins(mesh, reach))
+  standings = find_standings(arrangement, purposes, written)
+  Report { verdict: judge(written, defects), model: written, standings, defects, merged_count: 0 }
 }
 
 // The seams are still in the file, so they stay in the list as notes.
@@ -88,7 +89,8 @@ pub fn Report.merged(mesh: Mesh, reach: F64, written: Report) -> Report {
   stand_ins = find_stand_ins(mesh, reach)
   joined = Model.merged(mesh, stand_ins)
   arrangement = Arrangement(mesh, joined.surface)
-  var defects = find_defects(mesh, joined, arrangement, stand_ins)
+  purposes = find_purposes(arrangement)
+  var defects = find_defects(mesh, joined, arrangement, purposes, stand_ins)
   for found in written.defects {
     if found.kind is :seam(length, _, duplicates) {
       defects.push(Defect { ..found, kind: :bridged_seam(length, duplicates) })
@@ -102,8 +104,8 @@ pub fn Report.merged(mesh: Mesh, reach: F64, written: Report) -> Report {
     if stand_in != point { merged_count += 1 }
   }
 
-  surrounders = arrangement.shells_round(joined)
-  Report { verdict: judge(joined, defects), model: joined, surrounders, defects, merged_count }
+  standings = find_standings(arrangement, purposes, joined)
+  Report { verdict: judge(joined, defects), model: joined, standings, defects, merged_count }
 }
 
 // Such a shell keeps its volume, but that isn't to be trusted.
@@ -115,6 +117,7 @@ fn find_defects(
   mesh: Mesh,
   judged: Model,
   arrangement: Arrangement,
+  purposes: [Purpose],
   stand_ins: [Size],
 ) -> List<Defect> {
   claim every i, line in mesh.skipped { i < result.size and result[i].kind == :skipped(line) }
@@ -126,7 +129,7 @@ fn find_defects(
   var defects = mesh.skipped.map(skipped => Defect { kind: :skipped(skipped) })
     + openings.real_gaps()
     + openings.seams()
-    + find_facing_defects(mesh, judged.surface, arrangement, find_purposes(arrangement))
+    + find_facing_defects(mesh, judged.surface, arrangement, purposes)
     + find_repeated_faces(mesh, judged.surface)
     + find_overused_edges(judged.surface)
     + find_crossing_shells(mesh, judged, arrangement)

@@ -8,26 +8,25 @@ pub type Role = solid(volume: F64) | hollow(volume: F64, host: Size?) | faulty
 // `outers` has the shell that's directly round each shell.
 pub fn find_roles(findings: Report, outers: [Size?]) -> List<Role> {
   shells = findings.model.shells
-  spoiled = shells_with(findings, spoils_a_shell)
-  inside_out = shells_with(findings, kind => kind is :inside_out)
+  spoiled = find_spoiled_shells(findings)
   List.filled_by(shells.size, shell => {
     volume = shells[shell].volume else return Role.faulty
     if spoiled.has(shell) { return :faulty }
     if volume > 0.0 { return :solid(volume) }
 
-    // It may be listed as inside out just because another part stands round its own.
+    // Its purpose may be a solid's just because another part stands round its own.
     if outers[shell] is some(outer) and shells[outer].volume is some(held) and held > 0.0 {
       return :hollow(volume, outer)
     }
 
-    if inside_out.has(shell) { :faulty } else { :hollow(volume, none) }
+    if findings.standings[shell].is_hollow { :hollow(volume, none) } else { :faulty }
   })
 }
 
-fn shells_with(findings: Report, is_wanted: fn(Kind) -> Bool) -> Set<Size> {
+fn find_spoiled_shells(findings: Report) -> Set<Size> {
   shell_of = findings.model.shell_of_each_face()
-  wanted = findings.defects.filter(found => is_wanted(found.kind))
-  Set.of(wanted.flat_map(found => found.faces.map(face => shell_of[face])))
+  spoilers = findings.defects.filter(found => spoils_a_shell(found.kind))
+  Set.of(spoilers.flat_map(found => found.faces.map(face => shell_of[face])))
 }
 
 fn spoils_a_shell(kind: Kind) -> Bool {
@@ -44,8 +43,10 @@ fn spoils_a_shell(kind: Kind) -> Bool {
 // The innermost of the shells round each. Where those overlap, it's one of its own part's.
 // `owners` has each shell's part.
 pub fn find_outers(findings: Report, owners: [Size]) -> List<Size?> {
-  round = findings.surrounders
-  List.filled_by(round.size, shell => {
-    round[shell].max_by(outer => (round[outer].size, owners[outer] == owners[shell]))
+  standings = findings.standings
+  List.filled_by(standings.size, shell => {
+    standings[shell].surrounders.max_by(
+      outer => (standings[outer].surrounders.size, owners[outer] == owners[shell])
+    )
   })
 }

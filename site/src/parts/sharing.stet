@@ -23,7 +23,7 @@ pub fn find_sharers(findings: Report, roles: [Role], outers: [Size?]) -> List<Li
 
     // A hollow belongs inside a solid, and a solid may stand in a hollow.
     if roles[shell] is :hollow(_, _) or roles[around] is :hollow(_, _) { continue }
-    for other in findings.surrounders[shell] { groups.push([shell, other]) }
+    for other in findings.standings[shell].surrounders { groups.push([shell, other]) }
   }
 
   groups

@@ -2,9 +2,17 @@
 import ./surface { Surface }
 
 // Faces that are joined by edges that have just two faces. At any other edge, there's no saying
-// which should agree with which. A patch is one-sided if no turning could make it agree, as with a
-// Möbius strip.
-pub data Patch { faces: List<Size>, is_closed: Bool = true, is_one_sided: Bool = false }
+// which should agree with which. A patch `disagrees` if some of its faces run against its first.
+// It's one-sided if no turning could make it agree, as with a Möbius strip.
+pub data Patch {
+  faces: List<Size>,
+  is_closed: Bool = true,
+  disagrees: Bool = false,
+  is_one_sided: Bool = false,
+}
+
+// Such a patch is a whole shell.
+pub fn Patch.has_volume(self) -> Bool { @is_closed and not @disagrees and not @is_one_sided }
 
 // `is_opposed` says of each face whether it runs against the first face of its patch.
 pub data Patchwork { patches: List<Patch> = [], is_opposed: List<Bool> }
@@ -31,6 +39,7 @@ fn spread(
   is_reached[first] = true
   while pending.pop() is some(face) {
     patch.faces.push(face)
+    if is_opposed[face] { patch.disagrees = true }
     for side in surface.faces[face] {
       joint = surface.joint(side)
       if joint is :open | :crowded | :doubled_back {
