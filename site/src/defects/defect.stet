@@ -29,15 +29,15 @@ pub fn Kind.is_note(self) -> Bool { self is :bridged_seam(_, _) | :vanished }
 
 // `faces` and `points` are indexes into the mesh, in the file's order. A hole's `sides` go round
 // its outer rim and then round each courtyard, each from where the last one ended. `yard_starts`
-// says where in them each courtyard begins. If it `is_partial`, the search for its faces was cut
-// short.
+// says where in them each courtyard begins. If it `is_cut_short`, some faces or overlaps may be
+// missing.
 pub data Defect {
   kind: Kind,
   faces: List<Size> = [],
   points: List<Size> = [],
   sides: List<Side> = [],
   yard_starts: List<Size> = [],
-  is_partial: Bool = false,
+  is_cut_short: Bool = false,
 }
 
 pub fn Defect.along(take kind: Kind, sides: [Side]) -> Defect {

@@ -132,7 +132,7 @@ fn find_defects(
     + find_facing_defects(mesh, judged.surface, arrangement, purposes)
     + find_repeated_faces(mesh, judged.surface)
     + find_overused_edges(judged.surface)
-    + find_crossing_shells(mesh, judged, arrangement)
+    + find_crossing_shells(mesh, judged, arrangement.nesting)
     + find_overlapping_shells(judged, arrangement)
 
   // Until the other defects are mended, a shell that faces inward may not be a hollow.

@@ -4,6 +4,7 @@ import random
 import ../mending/trials { mend_of }
 import ../parts/parts { find_parts }
 import ../reading/source { Source }
+import ../rules/allowance { Allowance }
 import ../rules/boxes { add_face, add_point, at, without }
 import ../rules/crossings { find_crossing_faces }
 import ../rules/mesh { Mesh, Position }
@@ -105,9 +106,9 @@ fn crossings_in(text: Str) -> List<Defect> {
 test "a small tangled file keeps its full list, and a larger one says that it may not have" {
   set_time_limit(60s)
   expect crossings_in(scrambled_file(tiled_cube(10), doubled: 0)) is [found]
-    and not found.is_partial
+    and not found.is_cut_short
     and found.faces.size > 1190
-  expect crossings_in(scrambled_file(tiled_cube(16), doubled: 0)) is [found] and found.is_partial
+  expect crossings_in(scrambled_file(tiled_cube(16), doubled: 0)) is [found] and found.is_cut_short
 }
 
 test "one stray point in a large file has all its faces listed" {
@@ -117,7 +118,7 @@ test "one stray point in a large file has all its faces listed" {
     mesh.points.find_where(point => point.position == at(5, 5, 30)) else panic("no such point")
   mesh.points[stray].position = at(5.3, 5.1, -2)
   [found] = crossings_in(file_of(mesh)) else panic("there should be one")
-  expect not found.is_partial
+  expect not found.is_cut_short
   for face, each in mesh.faces {
     if each.corners.has(stray) { expect found.faces.has(face) }
   }
@@ -136,8 +137,8 @@ test "with any allowance, a search blames only what a full one does, and somethi
   }
 
   outlines = Model.as_written(mesh).surface.faces
-  full = find_crossing_faces(mesh, outlines, false, 1_000_000_000_000)
-  hurried = find_crossing_faces(mesh, outlines, false, each(0, Int(steps)))
+  full = find_crossing_faces(mesh, outlines, false, Allowance(1_000_000_000_000))
+  hurried = find_crossing_faces(mesh, outlines, false, Allowance(each(0, Int(steps))))
   expect not full.is_cut_short and hurried.faces.is_empty() == full.faces.is_empty()
   expect hurried.faces.all(face => full.faces.has(face))
   expect hurried.is_cut_short or hurried.faces == full.faces
@@ -162,7 +163,7 @@ test "a hollow isn't turned because the walls round it weren't searched" {
   expect mend_of(text).changes.is_empty()
   made = mend_of("{knot()}\n{text}")
   expect made.changes.map(change => change.deed) == [:spared] and not made.differs
-  expect crossings_in("{knot()}\n{text}").map(found => found.is_partial) == [true, true]
+  expect crossings_in("{knot()}\n{text}").map(found => found.is_cut_short) == [true, true]
 }
 
 test "sound parts beside a tangled one keep their figures and their marks" {
@@ -180,7 +181,7 @@ test "sound parts beside a tangled one keep their figures and their marks" {
   findings = Report.as_written(opened.mesh, 0.001)
   expect findings.defects
       .filter(found => found.kind is :overlap(_, _))
-      .map(found => found.is_partial)
+      .map(found => found.is_cut_short)
     == [true, false]
   expect find_parts(opened, findings).map(part => part.figure)
     == [:withheld(:defect), :given(472.0, true), :given(40.0, true)]

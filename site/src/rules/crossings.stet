@@ -6,6 +6,7 @@
 import extra/space { Bounds }
 import extra/space/bvh
 import extra/space/shapes { Ray }
+import ./allowance { Allowance }
 import ./contacts { Facet, contact_distance, find_contacts }
 import ./geometry { middle, touching_distance }
 import ./hull { direction }
@@ -30,9 +31,14 @@ const steps_to_pierce = 10
 const steps_per_sleeve = 50
 const steps_to_wrap = 200
 
-// `shell` has its faces' outlines. Once one is blamed, the search takes about `steps` more at most.
-pub fn find_crossing_faces(mesh: Mesh, shell: [List<Side>], is_inward: Bool, steps: Int) -> Hunt {
-  var facets = List<Facet>(), slabs = Map<Size, Slab>(), hunt = Hunt(steps)
+// `shell` has its faces' outlines. Once one is blamed, the rest comes out of the allowance.
+pub fn find_crossing_faces(
+  mesh: Mesh,
+  shell: [List<Side>],
+  is_inward: Bool,
+  allowance: Allowance,
+) -> Hunt {
+  var facets = List<Facet>(), slabs = Map<Size, Slab>(), hunt = Hunt(allowance)
   for outline in shell {
     (face, corners) = (outline[0].face, polygon(mesh, outline))
     if has_crossing_sides(corners) { hunt.blame([face]) }

@@ -1,21 +1,21 @@
-// Finds which skins lie inside which others, and which overlap. A skin is some polygons that agree
-// in direction.
+// Finds which skins lie inside which others, and which overlap.
 import extra/space { Bounds }
 import extra/space/bvh
+import ./allowance { Allowance }
 import ./fence { Fence, fences_round }
 import ./geometry { signed_volume }
 import ./hull { Hull, touching_limit }
 import ./mesh { Position }
+import ./patches { Patch, Skin }
+import ./tangled { TangledPatches }
 
-// How many of a hunt's steps it takes to compare two skins at all, and then each pair of triangles.
+// How many steps it takes to compare two skins at all, and then each pair of triangles.
 const steps_per_overlap = 20_000
 const steps_per_pair = 100
 
-pub type Skin = List<List<Position>>
-
 // Two skins that share space, though neither is inside the other. `reaching` has the polygons of
-// each that go inside the other, or just some of them if it `is_partial`.
-pub data Overlap { skins: (Size, Size), reaching: (List<Size>, List<Size>), is_partial: Bool }
+// each that go inside the other, or just some of them if it `is_cut_short`.
+pub data Overlap { skins: (Size, Size), reaching: (List<Size>, List<Size>), is_cut_short: Bool }
 
 // `surrounders` has the skins that each closed one lies inside. It may touch them. If the search
 // `is_cut_short`, a skin that cuts through itself may be missing from either list.
@@ -29,40 +29,40 @@ type Relation = apart | inside | around | same_space | overlapping
 
 // A skin's fences and hull are made when they're first needed, and most never are.
 type Search {
+  patches: [Patch],
   skins: [Skin],
-  is_closed: [Bool],
-  has_volume: [Bool],
   corners: List<List<Position>>,
   boxes: List<Bounds<F64>>,
   fences: Map<Int, List<Fence>> = Map(),
   hulls: Map<Int, Hull> = Map(),
-  steps_left: Int,
+  tangled: TangledPatches,
+  allowance: Allowance,
   found: Nesting,
 }
 
-// Only skins that have a volume are searched for overlaps. Once the overlaps of those that cut
-// through themselves have taken `steps`, they're compared with no others.
+// The skins are the patches', one for one. Only those that have a volume are searched for overlaps.
+// Once the overlaps of the `tangled` ones have used up the allowance, they're compared with no
+// others.
 pub fn find_nesting(
+  patches: [Patch],
   skins: [Skin],
-  is_closed: [Bool],
-  has_volume: [Bool],
-  steps: Int,
-  is_tangled: fn(Size) -> Bool,
+  take tangled: TangledPatches,
+  allowance: Allowance,
 ) -> Nesting {
   corners = skins.map(skin => skin.flatten())
   boxes = corners.map(places => Bounds.from_points(places))
   tree = bvh.new(boxes)
   found = Nesting { surrounders: List.filled(skins.size, List<Size>()) }
-  var search = Search { skins, is_closed, has_volume, corners, boxes, steps_left: steps, found }
+  var search = Search { patches, skins, corners, boxes, tangled, allowance, found }
   var nearby = List<Int>()
   for one, skin in skins {
-    if not is_closed[one] or search.gives_up_on(one, is_tangled) { continue }
+    if not patches[one].is_closed or search.gives_up_on(one) { continue }
     tree.query_box(search.boxes[one], edit nearby)
     for other in nearby {
       // Each pair comes once. An exact copy is left to be listed as repeated faces.
-      if (is_closed[other] and other <= one) or skins[other] == skin { continue }
-      if search.gives_up_on(one, is_tangled) or search.gives_up_on(other, is_tangled) { continue }
-      if search.is_worth_comparing(one, other) { search.compare(one, other, is_tangled) }
+      if (patches[other].is_closed and other <= one) or skins[other] == skin { continue }
+      if search.gives_up_on(one) or search.gives_up_on(other) { continue }
+      if search.is_worth_comparing(one, other) { search.compare(one, other) }
     }
   }
 
@@ -70,32 +70,38 @@ pub fn find_nesting(
   take search.found
 }
 
-fn Search.gives_up_on(edit self, skin: Size, is_tangled: fn(Size) -> Bool) -> Bool {
-  if @steps_left >= 0 or not is_tangled(skin) { return false }
+fn Search.gives_up_on(edit self, skin: Size) -> Bool {
+  if not (@allowance.is_overdrawn() and @tangled.has(skin)) { return false }
   @found.is_cut_short = true
   true
 }
 
 fn Search.is_worth_comparing(edit self, one: Size, other: Size) -> Bool {
   fits = fits_in(@boxes[one], @boxes[other])
-  if not @is_closed[other] { return fits }
+  if not @patches[other].is_closed { return fits }
   goes_round = fits_in(@boxes[other], @boxes[one])
 
   // Copies of a thin sheet only touch, but one of them is still too many.
   if fits and goes_round { return true }
-  if not (fits or goes_round or (@has_volume[one] and @has_volume[other])) { return false }
+  if not (fits or goes_round or @may_overlap(one, other)) { return false }
   (large, small) = if @skins[other].size > @skins[one].size { (other, one) } else { (one, other) }
   if not @fences.has(large) { @fences[large] = fences_round(@skins[large]) }
   not @fences[large].any(fence => fence.keeps_out(@corners[small]))
 }
 
-fn Search.compare(edit self, one: Size, other: Size, is_tangled: fn(Size) -> Bool) {
+fn Search.may_overlap(self, one: Size, other: Size) -> Bool {
+  @patches[one].has_volume() and @patches[other].has_volume()
+}
+
+fn Search.compare(edit self, one: Size, other: Size) {
   for i in [one, other] {
-    if not @hulls.has(i) { @hulls[i] = Hull(@skins[i], is_closed: @is_closed[i]) }
+    if not @hulls.has(i) {
+      @hulls[i] = Hull(@skins[i], is_closed: @patches[i].is_closed)
+    }
   }
 
   (mine, theirs) = (@hulls[one], @hulls[other])
-  if not @is_closed[other] {
+  if not @patches[other].is_closed {
     is_inside = mine.lies_in(theirs) and not theirs.placed_in(mine).goes_inside
     if is_inside { @found.surrounders[one].push(other) }
     return
@@ -108,15 +114,16 @@ fn Search.compare(edit self, one: Size, other: Size, is_tangled: fn(Size) -> Boo
     // Of two that face the same way, the later is the one too many.
     :same_space if face_alike(@skins[one], @skins[other]) => @found.surrounders[other].push(one)
     :overlapping => {
-      is_charged = is_tangled(one) or is_tangled(other)
+      is_charged = @tangled.has(one) or @tangled.has(other)
       if is_charged {
-        @steps_left -= steps_per_overlap + steps_per_pair * mine.pairs_near(theirs)
+        @allowance.spend(steps_per_overlap + steps_per_pair * mine.pairs_near(theirs))
       }
 
-      if not (@has_volume[one] and @has_volume[other]) { return }
-      is_partial = is_charged and @steps_left < 0
-      reaching = (mine.reaching_into(theirs, is_partial), theirs.reaching_into(mine, is_partial))
-      @found.overlaps.push(Overlap { skins: (one, other), reaching, is_partial })
+      if not @may_overlap(one, other) { return }
+      is_cut_short = is_charged and @allowance.is_overdrawn()
+      reaching =
+        (mine.reaching_into(theirs, is_cut_short), theirs.reaching_into(mine, is_cut_short))
+      @found.overlaps.push(Overlap { skins: (one, other), reaching, is_cut_short })
     }
     else => return
   }

@@ -1,4 +1,6 @@
 // Works out which faces would have to be turned over for neighbors to agree in direction.
+import ./mesh { Mesh, Position }
+import ./sides { Ring }
 import ./surface { Surface }
 
 // Faces that are joined by edges that have just two faces. At any other edge, there's no saying
@@ -16,6 +18,22 @@ pub fn Patch.has_volume(self) -> Bool { @is_closed and not @disagrees and not @i
 
 // `is_opposed` says of each face whether it runs against the first face of its patch.
 pub data Patchwork { patches: List<Patch> = [], is_opposed: List<Bool> }
+
+// A patch's polygons, as they would be if every face agreed with its first.
+pub type Skin = List<List<Position>>
+
+pub fn Patchwork.skins(self, mesh: Mesh, surface: Surface) -> List<Skin> {
+  @patches.map(patch => {
+    patch.faces.map(face => @agreeing_ring(surface, face).map(point => mesh.position(point)))
+  })
+}
+
+// A face's corners, turned over if it runs against the first face of its patch.
+pub fn Patchwork.agreeing_ring(self, surface: Surface, face: Size) -> Ring {
+  var ring = surface.faces[face].map(side => side.from)
+  if @is_opposed[face] { ring.reverse() }
+  ring
+}
 
 pub fn find_patches(surface: Surface) -> Patchwork {
   var found = Patchwork { is_opposed: List.filled(surface.faces.size, false) }

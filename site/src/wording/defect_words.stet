@@ -85,7 +85,7 @@ pub fn faces_text(count: Int) -> Text { count.with_noun("face", "faces") }
 
 fn faces_found(found: Defect) -> Text {
   faces = faces_text(found.faces.size)
-  if found.is_partial {
+  if found.is_cut_short {
     "{faces}. The search was cut short, so some faces or overlaps may be missing"
   } else {
     faces
