@@ -8,7 +8,7 @@ import ../rules/screen { Screen }
 import ../rules/sleeve { any_part_outside }
 import ../rules/surface { Surface }
 import ../rules/triangles { Triangle, sides_of_triangle, triangulate }
-import ./defect { Defect }
+import ./defect { Defect, Hole }
 
 // A hole that has one rim. `gap` is its index among the gaps.
 data Loop { gap: Size, area: F64, length: F64, corners: List<Position>, bounds: Bounds<F64> }
@@ -47,8 +47,8 @@ pub fn join_courtyards(
     if has_face_between(outer, yards, near.map(index => faces.triangles[index])) { continue }
 
     rims = [gaps[outer.gap].sides] + yards.map(yard => gaps[yard.gap].sides)
-    joined[outer.gap] =
-      Defect.round(:hole(area, outer.length + yards.sum(yard => yard.length)), rims)
+    length = outer.length + yards.sum(yard => yard.length)
+    joined[outer.gap] = Defect.along(:hole(Hole { area, length, rims }), rims.flatten())
     for yard in yards { joined[yard.gap] = none }
   }
 
@@ -58,7 +58,7 @@ pub fn join_courtyards(
 fn largest_first(mesh: Mesh, gaps: [Defect]) -> List<Loop> {
   var loops = List<Loop>()
   for gap, found in gaps {
-    :hole(area, length) = found.kind else continue
+    :hole(Hole { area, length, .. }) = found.kind else continue
     corners = polygon(mesh, found.sides)
     loops.push(Loop { gap, area, length, bounds: Bounds.from_points(corners), corners })
   }

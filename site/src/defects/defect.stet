@@ -5,7 +5,7 @@ import ../rules/sides { Side }
 // Lengths are in meters, and areas in square meters.
 pub type Kind =
   | skipped(Skipped)
-  | hole(area: F64, length: F64)
+  | hole(Hole)
   | crack(length: F64)
   | flap(length: F64)
   | sheet(area: F64)
@@ -24,45 +24,29 @@ pub type Kind =
   | bridged_seam(length: F64, duplicates: Int)
   | vanished
 
+// The outer rim comes first, and then each courtyard's. A rim's sides are in order, each from where
+// the last one ended. `length` is that of all the rims.
+pub data Hole { area: F64, length: F64, rims: List<List<Side>> }
+
+pub fn Hole.outer_rim(self) -> [Side] { @rims[0] }
+pub fn Hole.yard_rims(self) -> [List<Side>] { @rims[1..] }
+
 // A note tells what treating nearby points as one has done, and doesn't count against the mesh.
 pub fn Kind.is_note(self) -> Bool { self is :bridged_seam(_, _) | :vanished }
 
-// `faces` and `points` are indexes into the mesh, in the file's order. A hole's `sides` go round
-// its outer rim and then round each courtyard, each from where the last one ended. `yard_starts`
-// says where in them each courtyard begins. If it `is_cut_short`, some faces or overlaps may be
-// missing.
+// `faces` and `points` are indexes into the mesh, in the file's order, and `sides` are the edges to
+// draw. If it `is_cut_short`, some faces or overlaps may be missing.
 pub data Defect {
   kind: Kind,
   faces: List<Size> = [],
   points: List<Size> = [],
   sides: List<Side> = [],
-  yard_starts: List<Size> = [],
   is_cut_short: Bool = false,
 }
 
 pub fn Defect.along(take kind: Kind, sides: [Side]) -> Defect {
   faces = ascending(sides.map(side => side.face))
   Defect { kind, faces, points: ascending(sides.flat_map(side => [side.from, side.to])), sides }
-}
-
-// A hole that has several rims, of which the outer one is first.
-pub fn Defect.round(take kind: Kind, rims: [List<Side>]) -> Defect {
-  var found = Defect.along(kind, rims.flatten()), start = 0
-  for rim in rims[..rims.size - 1] {
-    start += rim.size
-    found.yard_starts.push(start)
-  }
-
-  found
-}
-
-pub fn Defect.outer_rim(self) -> [Side] { @sides[..@yard_starts.first() else @sides.size] }
-
-pub fn Defect.yard_rims(self) -> List<List<Side>> {
-  List.filled_by(
-    @yard_starts.size,
-    i => @sides[@yard_starts[i]..@yard_starts.get(i + 1) else @sides.size],
-  )
 }
 
 // The lines of the file that are to blame.

@@ -9,7 +9,7 @@ import ../rules/rims { Rim, trace_rims }
 import ../rules/sides { Edge, Side }
 import ../rules/surface { Surface }
 import ./courtyards { join_courtyards }
-import ./defect { Defect, Kind, ascending }
+import ./defect { Defect, Hole, Kind, ascending }
 
 // Files round their coordinates, so a point that's meant to lie on an edge may miss it by this
 // much.
@@ -153,7 +153,7 @@ fn Openings.classify_loop(self, rim: [Side], bounded: [Size]?) -> Kind {
     if area_of(@mesh, @surface, faces) < area * 1.01 { return :sheet(area) }
   }
 
-  :hole(area, length)
+  :hole(Hole { area, length, rims: [rim] })
 }
 
 // A rim that twists can also have no area, so this looks for another edge beside each one's middle.

@@ -4,6 +4,7 @@ import ../rules/boxes {
   surveyed, without,
 }
 import ../rules/twins { find_stand_ins }
+import ../samples/files { hole_of, without_rims }
 
 fn find(mesh: Mesh, reach: F64 = 0.001) -> List<Defect> {
   model = Model.as_written(mesh)
@@ -13,19 +14,19 @@ fn find(mesh: Mesh, reach: F64 = 0.001) -> List<Defect> {
 }
 
 fn kinds(mesh: Mesh, reach: F64 = 0.001) -> List<Kind> {
-  find(mesh, reach: reach).map(defect => defect.kind)
+  find(mesh, reach: reach).map(defect => without_rims(defect.kind))
 }
 
 expect kinds(box()).is_empty()
 
 test "a missing lid is a hole, which is blamed on the points and faces round it" {
   mesh = without(box(), [1])
-  expect kinds(mesh) == [:hole(6.0, 10.0)]
+  expect kinds(mesh) == [hole_of(6.0, 10.0)]
   expect find(mesh)[0].lines(mesh) == [5, 6, 7, 8, 1003, 1004, 1005, 1006]
 }
 
 test "a reversed face doesn't break the rim that it's on" {
-  expect kinds(without(flipped(box(), [each(2..6)]), [1])) == [:hole(6.0, 10.0)]
+  expect kinds(without(flipped(box(), [each(2..6)]), [1])) == [hole_of(6.0, 10.0)]
 }
 
 test "a lid with its own points is a seam, which is blamed on both copies of each" {
@@ -37,18 +38,18 @@ test "a lid with its own points is a seam, which is blamed on both copies of eac
 test "a raised lid is a seam only if it's within reach" {
   mesh = detached(box(), [1], shift: at(0, 0, 0.0625))
   expect kinds(mesh, reach: 0.1) == [:seam(10.0, 0.0625, 4)]
-  expect kinds(mesh, reach: 0.05) == [:hole(6.0, 10.0), :sheet(6.0)]
+  expect kinds(mesh, reach: 0.05) == [hole_of(6.0, 10.0), :sheet(6.0)]
 }
 
 test "a hole is found among faces that all have their own points" {
   mesh = without(detached(box(), [0, 1, 2, 3, 4, 5]), [1])
-  expect kinds(mesh) == [:hole(6.0, 10.0), :seam(30.0, 0.0, 12)]
+  expect kinds(mesh) == [hole_of(6.0, 10.0), :seam(30.0, 0.0, 12)]
 }
 
 test "an opening isn't a seam just because it rests against a closed neighbor" {
   var mesh = box()
   add_box(edit mesh, at(2, 0, 0), at(1, 3, 5))
-  expect kinds(without(mesh, [11])) == [:hole(15.0, 16.0)]
+  expect kinds(without(mesh, [11])) == [hole_of(15.0, 16.0)]
 }
 
 test "a point that only one of two neighbors has makes a crack" {
@@ -62,7 +63,7 @@ test "a duplicate point that's just beyond the distance doesn't make a crack" {
   var mesh = box()
   add_point(edit mesh, at(0, 0, 5.0015))
   mesh.faces[1].corners = [8, 5, 6, 7]
-  expect kinds(mesh) is [:hole(_, _)]
+  expect kinds(mesh) is [:hole(_)]
   expect kinds(mesh, reach: 0.002) is [:seam(_, _, 1)]
 }
 
@@ -70,19 +71,19 @@ test "a slit that's 5 mm wide is a hole, and not a crack" {
   var mesh = box()
   add_point(edit mesh, at(0.5, 0.005, 5))
   mesh.faces[1].corners = [4, 8, 5, 6, 7]
-  expect kinds(mesh) is [:hole(area, _)] and area.round_to(6) == 0.005
+  expect kinds(mesh) is [:hole(found)] and found.area.round_to(6) == 0.005
 }
 
 test "a rim that crosses itself is a hole, though its two halves' areas cancel" {
   var mesh = without(box(), [1])
   mesh.points.swap(6, 7)
-  expect kinds(mesh) is [:hole(area, _)] and area == 0.0
+  expect kinds(mesh) is [:hole(found)] and found.area == 0.0
 }
 
 test "a shallow tray has a hole, and isn't a loose sheet" {
   var mesh = Mesh {}
   add_box(edit mesh, at(0, 0, 0), at(2, 3, 0.02))
-  expect kinds(without(mesh, [1])) == [:hole(6.0, 10.0)]
+  expect kinds(without(mesh, [1])) == [hole_of(6.0, 10.0)]
 }
 
 test "a face that sticks out from an edge is a flap" {
@@ -115,7 +116,7 @@ test "a face whose corner is a duplicate has a seam or a hole, however far off t
   mesh.faces[face].corners[corner] = 8
   reach = each(0.0, 0.001, 0.1)
   expect kinds(mesh, reach: reach) is [kind]
-    and if shift.length() <= reach { kind is :seam(_, _, 1) } else { kind is :hole(_, _) }
+    and if shift.length() <= reach { kind is :seam(_, _, 1) } else { kind is :hole(_) }
 }
 
 test "a corner that the next face lacks is a crack, wherever it is and however short the edge" {
@@ -140,37 +141,44 @@ fn floorless_block(lift: F64 = 0.0) -> Mesh {
 }
 
 test "two rims are one hole only if they're in the same plane, to within 2 mm" {
-  expect kinds(floorless_block(lift: each(-0.002, 0.0, 0.002))) == [:hole(576.0, 156.0)]
+  expect kinds(floorless_block(lift: each(-0.002, 0.0, 0.002))) == [hole_of(576.0, 156.0)]
   expect kinds(floorless_block(lift: each(-0.003, 0.003)))
-    == [:hole(720.0, 108.0), :hole(144.0, 48.0)]
+    == [hole_of(720.0, 108.0), hole_of(144.0, 48.0)]
+}
+
+test "a hole has its outer rim and then its courtyard's, and is drawn along both" {
+  [found] = find(floorless_block()) else panic("there should be one defect")
+  :hole(hole) = found.kind else panic("that defect isn't a hole")
+  expect hole.rims.map(rim => rim.map(side => side.from).sorted()) == [[0, 1, 2, 3], [4, 5, 6, 7]]
+  expect found.sides == hole.rims.flatten()
 }
 
 test "a courtyard's seams don't part its rim from the hole" {
-  expect kinds(detached(floorless_block(), [4, 5, 6, 7])) is [:hole(area, _), :seam(_, _, _)]
-    and area == 576.0
+  expect kinds(detached(floorless_block(), [4, 5, 6, 7])) is [:hole(found), :seam(_, _, _)]
+    and found.area == 576.0
 }
 
 test "the rims of two shells are two holes" {
-  expect kinds(without(floorless_block(), [8, 9, 10, 11])).count(kind => kind is :hole(_, _)) == 4
+  expect kinds(without(floorless_block(), [8, 9, 10, 11])).count(kind => kind is :hole(_)) == 4
 }
 
 test "two rims with a face between them are two holes" {
   flat_ring = without(floorless_block(), [0, 1, 2, 3, 4, 5, 6, 7])
-  expect kinds(flat_ring) == [:hole(720.0, 108.0), :hole(144.0, 48.0)]
+  expect kinds(flat_ring) == [hole_of(720.0, 108.0), hole_of(144.0, 48.0)]
 
   // One face of the roof dips down to the floor's plane, or through it.
   var dipped = without(floorless_block(), [8])
   add_point(edit dipped, at(15, 4, each(0.0, -1.0)))
   for (from, to) in [(8, 9), (9, 13), (13, 12), (12, 8)] { add_face(edit dipped, [from, to, 16]) }
-  expect kinds(dipped) == [:hole(720.0, 108.0), :hole(144.0, 48.0)]
+  expect kinds(dipped) == [hole_of(720.0, 108.0), hole_of(144.0, 48.0)]
 }
 
 test "another shell's face can be between two rims, but not if it's in the courtyard" {
   var mesh = floorless_block()
   add_box(edit mesh, at(8, 8, 0), at(2, 2, 2))
-  expect kinds(mesh) == [:hole(576.0, 156.0)]
+  expect kinds(mesh) == [hole_of(576.0, 156.0)]
   add_box(edit mesh, at(2, 2, 0), at(2, 2, 2))
-  expect kinds(mesh) == [:hole(720.0, 108.0), :hole(144.0, 48.0)]
+  expect kinds(mesh) == [hole_of(720.0, 108.0), hole_of(144.0, 48.0)]
 }
 
 test "a tower that stands in the courtyard has a hole of its own" {
@@ -183,7 +191,7 @@ test "a tower that stands in the courtyard has a hole of its own" {
     add_face(edit mesh, [corner, [Size(9), 13, 12, 8][i], 20 + (i + 1) % 4, 20 + i])
   }
 
-  expect kinds(mesh) == [:hole(576.0, 156.0), :hole(6.0, 10.0)]
+  expect kinds(mesh) == [hole_of(576.0, 156.0), hole_of(6.0, 10.0)]
 }
 
 test "the sharp edge of a wedge is a seam, unless its faces touch all the way" (turn: Turn?) {

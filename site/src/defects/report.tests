@@ -1,5 +1,6 @@
 import ../rules/boxes { add_box, add_face, add_point, at, box, detached, flipped, without }
 import ../rules/mesh { Skipped }
+import ../samples/files { hole_of, without_rims }
 import ./defect { Kind }
 
 fn summary(report: Report) -> (Verdict, List<Kind>) {
@@ -9,7 +10,7 @@ fn summary(report: Report) -> (Verdict, List<Kind>) {
     report.verdict
   }
 
-  (verdict, report.defects.map(found => found.kind))
+  (verdict, report.defects.map(found => without_rims(found.kind)))
 }
 
 fn written(mesh: Mesh) -> (Verdict, List<Kind>) { summary(Report.as_written(mesh, 0.001)) }
@@ -25,7 +26,7 @@ expect written(flipped(box(), [0, 1, 2, 3, 4, 5])) == (:flawed, [:inside_out])
 test "treating points as one closes a seam, but not a hole" {
   expect written(detached(box(), [1])) == (:leaky, [:seam(10.0, 0.0, 4)])
   expect joined(detached(box(), [1])) == (:watertight(30.0), [:bridged_seam(10.0, 4)])
-  expect joined(without(box(), [1])) == (:leaky, [:hole(6.0, 10.0)])
+  expect joined(without(box(), [1])) == (:leaky, [hole_of(6.0, 10.0)])
 }
 
 test "a mesh isn't watertight while one of its lines is unread" {

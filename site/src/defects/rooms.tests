@@ -236,7 +236,7 @@ test "a missing face is one hole, on the lines round it, and joining doesn't clo
   for findings in [written, Report.merged(opened, 0.001, written)] {
     expect findings.verdict is :leaky
     expect findings.defects.map(found => found.lines(opened)) == [lines]
-    expect findings.defects[0].kind is :hole(area, _) and (area - missing.area).abs() < 1.0e-6
+    expect findings.defects[0].kind is :hole(hole) and (hole.area - missing.area).abs() < 1.0e-6
   }
 }
 

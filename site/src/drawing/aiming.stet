@@ -118,7 +118,7 @@ pub fn aim_at_change(
     ).camera
   }
 
-  hole = defects.first_where(found => found.kind is :hole(_, _) and found.points == lit.points)
+  hole = defects.first_where(found => found.kind is :hole(_) and found.points == lit.points)
     else return aim(from, shown, lit)
   aim_at_defect(from, frame, shown, hole, lit, defects).camera
 }

@@ -37,7 +37,7 @@ fn shoot(mesh: Mesh, findings: Report, shown: Scene, index: Size, from: Camera) 
 }
 
 fn draw(shown: Scene, hole: Defect, shot: Shot) -> Picture {
-  if hole.kind is not :hole(_, _) { panic("that defect isn't a hole") }
+  if hole.kind is not :hole(_) { panic("that defect isn't a hole") }
   lens = shot.camera.lens(frame)
   front = find_front_faces(shown, lens)
   foot = lens.project(pin_place(hole, shown, perch: shot.perch) else panic("the hole has no pin"))
@@ -101,7 +101,7 @@ test "each face that's left out of the chapel's nave is shown, though a porch or
   whole = Sample.chapel.open().mesh
   mesh = without(whole, [each(0..23)])
   for index, found in Report.as_written(mesh, 0.001).defects {
-    if found.kind is :hole(_, _) { expect pick(mesh, index: index).shows_hole() }
+    if found.kind is :hole(_) { expect pick(mesh, index: index).shows_hole() }
   }
 }
 
@@ -256,7 +256,7 @@ fn floors_of(mesh: Mesh) -> List<Size> {
 // The index of the hole whose rim has just these points.
 fn hole_round(mesh: Mesh, points: [Size]) -> Size? {
   Report.as_written(mesh, 0.001).defects
-    .find_where(found => found.kind is :hole(_, _) and found.points == points.sorted())
+    .find_where(found => found.kind is :hole(_) and found.points == points.sorted())
 }
 
 // A way that the drawing may have been left.
@@ -337,7 +337,7 @@ test "picking a hole that's in view never hides it, whatever stands round it or 
 
   findings = Report.as_written(mesh, 0.001)
   for index, found in findings.defects {
-    if found.kind is not :hole(_, _) { continue }
+    if found.kind is not :hole(_) { continue }
     before = draw(Scene(mesh, findings.model), found, Shot { camera: from.camera() })
     after = pick(mesh, index: index, from: from.camera())
     if before.shows_hole() { expect after.shows_hole() }
@@ -466,7 +466,7 @@ test "any defect is shown when it's picked, whatever the building and wherever t
   mesh = with_fault(whole, Int(face) % whole.faces.size, fault)
   findings = Report.as_written(mesh, 0.001)
   for index, found in findings.defects {
-    if found.kind is :hole(_, _) { continue }
+    if found.kind is :hole(_) { continue }
     expect shows_when_picked(mesh, findings, index, from.camera())
   }
 }

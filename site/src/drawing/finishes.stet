@@ -50,7 +50,8 @@ pub fn light_up(take finishes: List<Finish>, faces: [Size]) -> List<Finish> {
 }
 
 pub fn hang_veils(shown: Scene, defects: [Defect]) -> List<Veil> {
-  defects
-    .filter(found => found.kind is :hole(_, _))
-    .map(hole => Veil { panel: veil_across(hole, shown), color: hole_color })
+  defects.filter_map(found => {
+    :hole(hole) = found.kind else return none
+    Veil { panel: veil_across(hole, shown), color: hole_color }
+  })
 }

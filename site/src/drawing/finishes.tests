@@ -62,8 +62,8 @@ test "each shell's missing floor is one hole, and just what's missing is counted
 
   var area = 0.0, length = 0.0
   for found in findings.defects {
-    :hole(its_area, its_length) = found.kind else panic("that defect isn't a hole")
-    (area, length) = (area + its_area, length + its_length)
+    :hole(hole) = found.kind else panic("that defect isn't a hole")
+    (area, length) = (area + hole.area, length + hole.length)
   }
 
   walls = built.flat_map(((x, y)) => steps.filter(((dx, dy)) => not built.has((x + dx, y + dy))))

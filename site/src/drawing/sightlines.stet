@@ -28,7 +28,7 @@ pub type Approach = from_outside | anywhere
 pub type Sightlines { subject: read Subject, marked: Screen, lids: Screen, faces: Screen }
 
 pub fn Sightlines.new(shown: Scene, subject: read Subject, others: [Defect]) -> Sightlines {
-  gaps = others.filter(found => found.kind is :hole(_, _) | :flap(_))
+  gaps = others.filter(found => found.kind is :hole(_) | :flap(_))
   Sightlines {
     subject,
     marked: Screen(if subject is :hatching(panel) | :faces(panel) { panel.triangles } else { [] }),
@@ -48,7 +48,7 @@ pub fn Sightlines.approaches(self) -> List<Approach> {
 
 // A free edge may be most of a rim, as when a room that shares a wall has no floor.
 fn lid(shown: Scene, gap: Defect) -> List<Triangle> {
-  if gap.kind is :hole(_, _) { return veil_across(gap, shown).triangles }
+  if gap.kind is :hole(hole) { return veil_across(hole, shown).triangles }
   var corners = gap.sides.map(side => shown.place(side.face, side.from))
   if gap.sides.last() is some(last) { corners.push(shown.place(last.face, last.to)) }
   triangulate(corners, meters: shown.meters)

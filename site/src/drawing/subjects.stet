@@ -15,7 +15,7 @@ pub type Subject = hatching(Panel) | faces(Panel) | edges(List<Segment>)
 // The first is what the pin usually stands on, and the second is for when none of that can be seen.
 // There's none for a defect that isn't drawn, such as a line that was left out.
 pub fn subjects_of(found: Defect, shown: Scene) -> List<Subject> {
-  if found.kind is :hole(_, _) { return [:hatching(veil_across(found, shown))] }
+  if found.kind is :hole(hole) { return [:hatching(veil_across(hole, shown))] }
   edges = found.sides.map(side => shown.segment(side))
   if found.kind is :sheet(_) { return [:edges(edges), :faces(as_one(found.faces, shown))] }
   if not edges.is_empty() { return [:edges(edges)] }

@@ -1,6 +1,6 @@
 // The panel that hangs across a hole. Its corners are the outer rim's, and its triangles leave out
 // any courtyards.
-import ../defects/defect { Defect }
+import ../defects/defect { Hole }
 import ../rules/geometry { area_vector, middle, onto_plane }
 import ../rules/mesh { Position }
 import ../rules/sleeve { Sleeve, any_part_outside }
@@ -10,9 +10,9 @@ import ./scene { Panel, Scene }
 // A courtyard is cut out this much too large, so that no hairline is left between its triangles.
 const overcut = 1.0e-6
 
-pub fn veil_across(hole: Defect, shown: Scene) -> Panel {
+pub fn veil_across(hole: Hole, shown: Scene) -> Panel {
   whole = shown.panel(hole.outer_rim())
-  if hole.yard_starts.is_empty() { return whole }
+  if hole.yard_rims().is_empty() { return whole }
   center = middle(whole.corners)
   yards = hole.yard_rims()
     .flat_map(rim => flat_triangles(shown.panel(rim), center, whole.normal))

@@ -51,8 +51,8 @@ pub fn close_cracks(edit mesh: Mesh, gaps: [Defect]) -> List<Change> {
 fn cracks_in(mesh: Mesh, gap: Defect) -> List<(F64, List<Lack>)> {
   match gap.kind {
     :crack(length) => [(length / 2.0, lacks_along(mesh, gap.sides))]
-    :hole(_, _) if not is_straight(polygon(mesh, gap.sides)) =>
-      cracks_off(mesh, gap.outer_rim()) + gap.yard_rims().flat_map(rim => cracks_off(mesh, rim))
+    :hole(hole) if not is_straight(polygon(mesh, gap.sides)) =>
+      hole.rims.flat_map(rim => cracks_off(mesh, rim))
     else => []
   }
 }

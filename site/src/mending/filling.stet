@@ -1,5 +1,5 @@
 // Mend's fifth step, which fills the holes that are flat.
-import ../defects/defect { Defect }
+import ../defects/defect { Defect, Hole }
 import ../defects/openings { Openings }
 import ../rules/crossings { has_crossing_sides }
 import ../rules/geometry { area_vector, is_flat, is_straight, touching_distance }
@@ -30,40 +30,38 @@ pub fn Gaps.new(mesh: Mesh, reach: F64) -> Gaps {
 pub fn fill_holes(edit mesh: Mesh, gaps: Gaps, unticked: Set<List<Size>>) -> List<Change> {
   nested = find_nested_holes(mesh, gaps.found, gaps.piece_of)
   var changes = List<Change>()
-  for index, hole in gaps.found {
-    :hole(area, _) = hole.kind else continue
-    (lines, points) = (hole.lines(mesh), hole.points)
+  for index, gap in gaps.found {
+    :hole(hole) = gap.kind else continue
+    (lines, points) = (gap.lines(mesh), gap.points)
     rings = rings_to_fill(mesh, gaps.surface, hole, nested.has(index)) catch obstacle {
-      changes.push(Change { deed: :left_open(obstacle), lines, points, sides: hole.sides })
+      changes.push(Change { deed: :left_open(obstacle), lines, points, sides: gap.sides })
       continue
     }
 
     if unticked.has(points) {
-      changes.push(Change { deed: :unticked(area), lines, points, sides: hole.sides })
+      changes.push(Change { deed: :unticked(hole.area), lines, points, sides: gap.sides })
       continue
     }
 
     faces = List.filled_by(rings.size, i => Size(mesh.faces.size + i))
 
     // This puts the fill in the part that has the last of the faces along its rim.
-    line = mesh.faces[hole.faces.last() else panic("a rim has a face")].line
+    line = mesh.faces[gap.faces.last() else panic("a rim has a face")].line
     for ring in rings { mesh.faces.push(Face { corners: from_lowest(ring), line }) }
 
-    changes.push(Change { deed: :fill(area, faces.size), lines, faces, points })
+    changes.push(Change { deed: :fill(hole.area, faces.size), lines, faces, points })
   }
 
   changes
 }
 
-fn rings_to_fill(mesh: Mesh, surface: Surface, hole: Defect, is_nested: Bool) -> List<Ring> {
+fn rings_to_fill(mesh: Mesh, surface: Surface, hole: Hole, is_nested: Bool) -> List<Ring> {
   // The line may be the very face that's missing.
   if not mesh.skipped.is_empty() { fail Obstacle.line_left_out }
+  if not hole.rims.all(rim => is_unbroken(rim)) { fail Obstacle.seam }
+  if hole.rims.any(rim => has_crossing_sides(polygon(mesh, rim))) { fail Obstacle.crossing }
   (rim, yards) = (hole.outer_rim(), hole.yard_rims())
-  if not (is_unbroken(rim) and yards.all(yard => is_unbroken(yard))) { fail Obstacle.seam }
   corners = polygon(mesh, rim)
-  if has_crossing_sides(corners) or yards.any(yard => has_crossing_sides(polygon(mesh, yard))) {
-    fail Obstacle.crossing
-  }
 
   // A courtyard is only part of the hole if it's in the outer rim's plane.
   if not (is_flat(corners, touching_distance) or is_straight(corners)) { fail Obstacle.bend }

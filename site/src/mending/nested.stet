@@ -50,9 +50,9 @@ pub fn find_nested_holes(mesh: Mesh, gaps: [Defect], piece_of: [Size]) -> Set<Si
 
 fn loops_of(mesh: Mesh, gaps: [Defect], piece_of: [Size]) -> List<Loop> {
   var loops = List<Loop>()
-  for gap, hole in gaps {
-    if hole.kind is not :hole(_, _) { continue }
-    for rim in [hole.outer_rim()] + hole.yard_rims() {
+  for gap, found in gaps {
+    :hole(hole) = found.kind else continue
+    for rim in hole.rims {
       corners = polygon(mesh, rim)
       loops.push(Loop {
         gap,

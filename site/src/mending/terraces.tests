@@ -53,7 +53,7 @@ fn built_volume(houses: [House]) -> F64 {
   })
 }
 
-fn is_open_plot(kind: Kind) -> Bool { kind is :hole(area, _) and (area - plot_area).abs() < 0.02 }
+fn is_open_plot(kind: Kind) -> Bool { kind is :hole(hole) and (hole.area - plot_area).abs() < 0.02 }
 
 test "each floorless house has its own hole and no seam, whichever way its faces point" (
   houses: Houses,

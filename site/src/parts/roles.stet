@@ -31,7 +31,7 @@ fn find_spoiled_shells(findings: Report) -> Set<Size> {
 
 fn spoils_a_shell(kind: Kind) -> Bool {
   match kind {
-    :hole(_, _) | :crack(_) | :flap(_) | :sheet(_) | :seam(_, _, _) => true
+    :hole(_) | :crack(_) | :flap(_) | :sheet(_) | :seam(_, _, _) => true
     :reversed(_) | :one_sided | :crowded_edge | :doubled_edge | :crossing(_) | :flat => true
 
     // These can be another part's doing.

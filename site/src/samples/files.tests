@@ -1,4 +1,5 @@
 // Writes the files of small buildings for tests, and says what the page makes of them.
+import ../defects/defect { Hole, Kind }
 import ../defects/report { Report }
 import ../reading/source { Source }
 import ../rules/boxes { add_box, flipped }
@@ -55,4 +56,11 @@ pub fn outcome(text: Str) -> List<Text> {
   }
 
   said
+}
+
+// These are for comparing a hole by its figures alone.
+pub fn hole_of(area: F64, length: F64) -> Kind { :hole(Hole { area, length, rims: [] }) }
+
+pub fn without_rims(kind: Kind) -> Kind {
+  if kind is :hole(hole) { hole_of(hole.area, hole.length) } else { kind }
 }

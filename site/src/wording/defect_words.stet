@@ -10,7 +10,7 @@ pub type Family = gap | seam | facing | excess | unread | note
 
 pub fn family_of(kind: Kind) -> Family {
   match kind {
-    :hole(_, _) | :crack(_) | :flap(_) | :sheet(_) => :gap
+    :hole(_) | :crack(_) | :flap(_) | :sheet(_) => :gap
     :seam(_, _, _) => :seam
     :reversed(_) | :inside_out | :buried | :too_hollow | :one_sided => :facing
     :flat | :repeated | :crowded_edge | :doubled_edge | :crossing(_) | :overlap(_, _) => :excess
@@ -23,7 +23,7 @@ pub fn title(found: Defect) -> Text {
   count = found.faces.size
   match found.kind {
     :skipped(_) => "Line left out"
-    :hole(_, _) => "Hole"
+    :hole(_) => "Hole"
     :crack(_) => "Crack"
     :flap(_) => "Free edge"
     :sheet(_) => "Loose sheet"
@@ -53,15 +53,15 @@ pub fn figures(found: Defect, mesh: Mesh) -> Text {
   edges = found.sides.size.with_noun("edge", "edges")
   match found.kind {
     :skipped(skipped) => "Line {skipped.line} {reason_text(skipped.reason)}"
-    :hole(area, length) => {
+    :hole(hole) => {
       // The area of a bent rim is that of its outline from one side, and it takes more to fill it.
-      bound = if is_flat(polygon(mesh, found.outer_rim()), length / 1000.0) {
+      bound = if is_flat(polygon(mesh, hole.outer_rim()), hole.length / 1000.0) {
         ""
       } else {
         "At least "
       }
 
-      "{bound}{area_text(area)} open, with a rim of {edges} and {length_text(length)}"
+      "{bound}{area_text(hole.area)} open, with a rim of {edges} and {length_text(hole.length)}"
     }
     :crack(length) => "{length_text(length / 2.0)} long, between {edges}"
     :flap(length) => "{length_text(length)} along {edges}"
@@ -113,7 +113,7 @@ pub fn advice(kind: Kind) -> Text {
   match kind {
     :skipped(_) => "Everything else was worked out without this line. Mend it first, "
       + "since other defects may follow from it."
-    :hole(_, _) => "This is a real gap: each edge of the rim has one face, and no other face "
+    :hole(_) => "This is a real gap: each edge of the rim has one face, and no other face "
       + "goes on from it. A face is missing, or is further off than the distance for nearby points."
     :crack(_) =>
       "These faces touch, but one side has a corner that the other lacks (a T-junction). "
