@@ -1,29 +1,25 @@
 // Makes one hole of the rims that bound one gap, as when a block with a courtyard has no floor.
-import extra/space { Bounds }
-import extra/space/bvh
 import ../rules/geometry { area_vector, is_flat, middle, onto_plane, touching_distance }
 import ../rules/mesh { Mesh, Position }
 import ../rules/model { polygon }
 import ../rules/screen { Screen }
-import ../rules/sleeve { any_part_outside }
 import ../rules/surface { Surface }
-import ../rules/triangles { Triangle, sides_of_triangle, triangulate }
+import ../rules/triangles { Triangle, outline_of, sides_of_triangle, triangulate }
 import ./defect { Defect, Hole }
+import ./loops { Loop, Loops }
 
-// A hole that has one rim. `gap` is its index among the gaps.
-data Loop { gap: Size, area: F64, length: F64, corners: List<Position>, bounds: Bounds<F64> }
-
-// `pieces` says which piece of the surface each gap is in. A hole takes the place of its outer rim.
-// `can_part` says whether a face counts if it's between the rims of a piece.
+// Each hole among the gaps has one rim so far, and takes the place of its outer one. `piece_of` has
+// each face's piece. A face between the rims keeps them apart if it's in their piece, or if this
+// `heeds_other_shells`.
 pub fn join_courtyards(
   mesh: Mesh,
   surface: Surface,
   gaps: [Defect],
-  pieces: [Size],
-  can_part: fn(Size, Size) -> Bool,
+  piece_of: [Size],
+  heeds_other_shells: Bool,
 ) -> List<Defect> {
-  loops = largest_first(mesh, gaps)
-  inner_loops = find_inner_loops(loops, pieces)
+  loops = Loops(mesh, gaps, piece_of)
+  inner_loops = find_inner_loops(loops)
   if inner_loops.all(inner => inner.is_empty()) { return gaps }
 
   var triangles = List<Triangle>(), owners = List<Size>()
@@ -34,16 +30,16 @@ pub fn join_courtyards(
 
   faces = Screen(triangles)
   var joined: List<Defect?> = gaps.map(gap => some(gap))
-  for i, outer in loops {
+  for i, outer in loops.all {
     // A rim that's inside a courtyard bounds a gap of its own.
     if inner_loops[i].is_empty() or joined[outer.gap] is none { continue }
-    yards = inner_loops[i].map(inner => loops[inner]).sorted_by(yard => yard.gap)
+    yards = inner_loops[i].map(inner => loops.all[inner]).sorted_by(yard => yard.gap)
     area = outer.area - yards.sum(yard => yard.area)
 
     // Two rims may lie one on the other all the way round, but for rounding.
     if area <= outer.length * touching_distance / 2.0 { continue }
     near = faces.indexes_in(outer.bounds.expand(touching_distance))
-      .filter(index => can_part(owners[index], pieces[outer.gap]))
+      .filter(index => heeds_other_shells or piece_of[owners[index]] == outer.piece)
     if has_face_between(outer, yards, near.map(index => faces.triangles[index])) { continue }
 
     rims = [gaps[outer.gap].sides] + yards.map(yard => gaps[yard.gap].sides)
@@ -55,54 +51,27 @@ pub fn join_courtyards(
   joined.filter_map(gap => gap)
 }
 
-fn largest_first(mesh: Mesh, gaps: [Defect]) -> List<Loop> {
-  var loops = List<Loop>()
-  for gap, found in gaps {
-    :hole(Hole { area, length, .. }) = found.kind else continue
-    corners = polygon(mesh, found.sides)
-    loops.push(Loop { gap, area, length, bounds: Bounds.from_points(corners), corners })
-  }
-
-  loops.sorted_by(each => -each.area)
-}
-
-// Returns the loops of the same piece that lie inside each, with no other in between.
-fn find_inner_loops(loops: [Loop], pieces: [Size]) -> List<List<Int>> {
-  tree = bvh.new(loops.map(each => each.bounds))
-  var outers: List<Int?> = List.filled(loops.size, none), near = List<Int>()
-  for i, outer in loops {
-    reach = outer.bounds.expand(touching_distance)
-    tree.query_box(reach, edit near)
-    near.retain(
-      inner => inner > i
-        and pieces[loops[inner].gap] == pieces[outer.gap]
-        and reach.contains_bounds(loops[inner].bounds)
-    )
+// Returns the loops that lie inside each, in its plane, with no other in between. That's the last
+// to cover them, since the largest come first.
+fn find_inner_loops(loops: Loops) -> List<List<Int>> {
+  var outers: List<Int?> = List.filled(loops.all.size, none)
+  for i, outer in loops.all {
+    near = loops.near(outer, outer.bounds.expand(touching_distance)).filter(inner => inner > i)
     if near.is_empty() or not is_flat(outer.corners, touching_distance) { continue }
     veil = Screen(triangulate(outer.corners))
     for inner in near {
-      if triangulate(loops[inner].corners).all(triangle => covers(veil, triangle)) {
+      if triangulate(loops.all[inner].corners).all(triangle => veil.covers(triangle)) {
         outers[inner] = i
       }
     }
   }
 
-  var inners = List.filled(loops.size, List<Int>())
+  var inners = List.filled(outers.size, List<Int>())
   for inner, outer in outers {
     if outer is some(i) { inners[i].push(inner) }
   }
 
   inners
-}
-
-// A ring's sides, as triangles that have no width.
-pub fn outline_of(ring: [Position]) -> List<Triangle> {
-  List.filled_by(ring.size, i => (ring[i], ring[i], ring[(i + 1) % ring.size]))
-}
-
-pub fn covers(veil: Screen, triangle: Triangle) -> Bool {
-  (a, b, c) = triangle
-  not any_part_outside([a, b, c], veil.sleeves_at(triangle, touching_distance), _ => true)
 }
 
 // A face is between the rims if it lies in their plane there, or goes through it.

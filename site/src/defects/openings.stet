@@ -85,8 +85,8 @@ pub fn Openings.real_gaps(self, heeds_other_shells: Bool = true) -> List<Defect>
   var gaps_by_face = List.filled(@surface.faces.size, List<Side>())
   for side in @gaps { gaps_by_face[side.face].push(side) }
 
-  var defects = List<Defect>(), pieces = List<Size>()
-  for index, piece in @pieces {
+  var defects = List<Defect>()
+  for piece in @pieces {
     gaps = piece.flat_map(face => gaps_by_face[face])
     rims = trace_rims(
       gaps.map(side => @place(side)),
@@ -103,17 +103,10 @@ pub fn Openings.real_gaps(self, heeds_other_shells: Bool = true) -> List<Defect>
       }
 
       defects.push(Defect.along(kind, sides))
-      pieces.push(index)
     }
   }
 
-  join_courtyards(
-    @mesh,
-    @surface,
-    defects,
-    pieces,
-    (face, piece) => heeds_other_shells or @piece_of[face] == piece,
-  )
+  join_courtyards(@mesh, @surface, defects, @piece_of, heeds_other_shells)
 }
 
 // Seams can tie two houses into one piece, and each rim should still go round its own. So it

@@ -4,7 +4,7 @@ import extra/space/bvh
 import extra/space/shapes { Ray, closest_point_on_triangle }
 import ./geometry { touching_distance }
 import ./mesh { Position }
-import ./sleeve { Sleeve }
+import ./sleeve { Sleeve, any_part_outside }
 import ./triangles { Triangle, normal_of, sides_of_triangle }
 
 pub type Screen { pub readonly triangles: List<Triangle>, tree: bvh.Tree }
@@ -75,6 +75,12 @@ pub fn Screen.sleeves_at(self, triangle: Triangle, margin: F64) -> List<Sleeve> 
     sleeve = Sleeve((a, b, c), margin)
     if sleeve.misses(corners) { none } else { sleeve }
   })
+}
+
+// Whether every part of a triangle touches these.
+pub fn Screen.covers(self, triangle: Triangle) -> Bool {
+  (a, b, c) = triangle
+  not any_part_outside([a, b, c], @sleeves_at(triangle, touching_distance), _ => true)
 }
 
 // The triangles whose own bounds meet an edge.

@@ -21,6 +21,11 @@ pub fn sides_of_triangle(triangle: Triangle) -> [(Position, Position); 3] {
   [(a, b), (b, c), (c, a)]
 }
 
+// A ring's sides, as triangles that have no width.
+pub fn outline_of(ring: [Position]) -> List<Triangle> {
+  List.filled_by(ring.size, i => (ring[i], ring[i], ring[(i + 1) % ring.size]))
+}
+
 // `meters` is how long one of the polygon's units is.
 pub fn triangulate(polygon: [Position], meters: F64 = 1.0) -> List<Triangle> {
   cut_up(polygon, meters: meters).map(((a, b, c)) => (polygon[a], polygon[b], polygon[c]))
