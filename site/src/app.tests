@@ -1,6 +1,6 @@
 import math { tau }
 import test_tabs { css, open_tab, wait }
-import ./steps { defect_titles, open_with, verdict }
+import ./testing/steps { defect_titles, open_with, verdict }
 
 with test_tabs
 

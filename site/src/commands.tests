@@ -1,5 +1,5 @@
 import test_tabs { BrowserTab, css, open_tab }
-import ./steps { closed_box, marked_lines, open_with }
+import ./testing/steps { closed_box, marked_lines, open_with }
 
 with test_tabs
 

@@ -1,6 +1,6 @@
 import test_tabs { css, open_tab, role, wait }
-import ./samples/files { hall }
-import ./steps { closed_box, defect_titles, drop_file, open_box, open_with, verdict }
+import ./testing/files { hall }
+import ./testing/steps { closed_box, defect_titles, drop_file, open_box, open_with, verdict }
 
 with test_tabs
 

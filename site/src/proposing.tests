@@ -1,7 +1,8 @@
 import test_tabs { css, open_blank_tab, open_tab, wait }
-import ./mending/trials { hall_with }
-import ./samples/files { hall }
-import ./steps { changes, choose_defect, drop_file, open_sample, open_with, save_copy, verdict }
+import ./testing/files { hall, hall_with }
+import ./testing/steps {
+  changes, choose_defect, drop_file, open_sample, open_with, save_copy, verdict,
+}
 
 with test_tabs
 

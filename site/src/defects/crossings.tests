@@ -1,12 +1,13 @@
 // Draws whole families of shells that may cut through themselves, and may only touch themselves.
 // The right answers come from counting cells and comparing heights.
-import ../rules/boxes {
+import ../rules/geometry { area_vector, middle }
+import ../rules/mesh { Mesh, Position }
+import ../testing/files { file_of }
+import ../testing/findings { outcome }
+import ../testing/meshes {
   Turn, add_box, add_face, add_point, at, block, detached, flipped, moved, surveyed,
   touching_outlines,
 }
-import ../rules/geometry { area_vector, middle }
-import ../rules/mesh { Mesh, Position }
-import ../samples/files { file_of, outcome }
 import ./report { Report }
 
 fn judged(mesh: Mesh, turn: Turn?) -> List<Text> {

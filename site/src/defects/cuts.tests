@@ -1,8 +1,9 @@
 // Shells that overlap, and shells that cut through themselves.
 import math { pi }
-import ../rules/boxes { Turn, add_box, at, block, flipped, moved, surveyed }
 import ../rules/mesh { Mesh, Position }
-import ../samples/files { box_from, file_of, hall, outcome }
+import ../testing/files { box_from, file_of, hall }
+import ../testing/findings { outcome }
+import ../testing/meshes { Turn, add_box, at, block, flipped, moved, surveyed }
 
 // The second box's floor and roof are on lines 23 and 24, and its south, east, north and west walls
 // on lines 25 to 28.

@@ -1,5 +1,7 @@
-import ../rules/boxes { add_box, add_face, add_point, at, block, box, detached, flipped, without }
 import ../rules/model { Model }
+import ../testing/meshes {
+  add_box, add_face, add_point, at, block, box, detached, flipped, without,
+}
 import ./defect { Kind }
 import ./purposes { find_purposes }
 

@@ -1,10 +1,10 @@
 import ../rules/model { Model }
-import ../rules/boxes {
+import ../rules/twins { find_stand_ins }
+import ../testing/findings { hole_of, without_rims }
+import ../testing/meshes {
   Turn, add_box, add_face, add_point, at, block, box, courtyard_block, detached, flipped, moved,
   surveyed, without,
 }
-import ../rules/twins { find_stand_ins }
-import ../samples/files { hole_of, without_rims }
 
 fn find(mesh: Mesh, reach: F64 = 0.001) -> List<Defect> {
   model = Model.as_written(mesh)

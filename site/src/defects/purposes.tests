@@ -1,5 +1,5 @@
-import ../rules/boxes { add_box, at, detached, flipped }
 import ../rules/mesh { Mesh }
+import ../testing/meshes { add_box, at, detached, flipped }
 
 // Each box is inside the one before it, and has six faces.
 fn nest(count: Int) -> Mesh {

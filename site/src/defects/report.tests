@@ -1,6 +1,6 @@
-import ../rules/boxes { add_box, add_face, add_point, at, box, detached, flipped, without }
 import ../rules/mesh { Skipped }
-import ../samples/files { hole_of, without_rims }
+import ../testing/findings { hole_of, without_rims }
+import ../testing/meshes { add_box, add_face, at, box, detached, flipped, without }
 import ./defect { Kind }
 
 fn summary(report: Report) -> (Verdict, List<Kind>) {

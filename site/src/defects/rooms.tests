@@ -1,10 +1,10 @@
 // Carves buildings out of a block of equal rooms, and takes each from a file's text to its verdict.
 // The right answers come from counting rooms, so they owe nothing to the code that's tested.
 import ../reading/source { Source }
-import ../rules/boxes {
+import ../rules/mesh { Mesh, Position }
+import ../testing/meshes {
   Turn, add_box, add_face, add_point, at, detached, flipped, surveyed, without,
 }
-import ../rules/mesh { Mesh, Position }
 import ../wording/defect_words { advice, family_of, title }
 import ./report { Report }
 

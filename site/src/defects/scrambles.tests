@@ -1,60 +1,17 @@
 // Files whose points are in no order, and whose numbers are then put out by one. It's the time
 // limits that these test, as well as the answers.
-import random
-import ../mending/trials { mend_of }
 import ../parts/parts { find_parts }
 import ../reading/source { Source }
 import ../rules/allowance { Allowance }
-import ../rules/boxes { add_face, add_point, at, without }
 import ../rules/crossings { find_crossing_faces }
-import ../rules/mesh { Mesh, Position }
+import ../rules/mesh { Mesh }
 import ../rules/model { Model }
-import ../samples/files { box_from, file_of, outcome }
+import ../testing/files { box_from, file_of, scrambled_file }
+import ../testing/findings { outcome }
+import ../testing/meshes { add_tiled_cube, at, tiled_cube, without }
+import ../testing/trials { mend_of }
 import ./defect { Defect }
 import ./report { Report }
-
-// Adds a cube whose sides are cut into 1 m squares, each as two triangles.
-pub fn add_tiled_cube(edit mesh: Mesh, low: Position, size: Int) {
-  var points = Map<(Int, Int, Int), Size>()
-  for side in 0..6 {
-    level = side % 2 * size
-    for cell in 0..size * size {
-      var ring = List<Size>()
-      for (across, up) in [(0, 0), (1, 0), (1, 1), (0, 1)] {
-        (u, v) = (cell % size + across, cell / size + up)
-        (x, y, z) = [(level, u, v), (v, level, u), (u, v, level)][side / 2]
-        point = points.get_or_insert((x, y, z), mesh.points.size)
-        if point == mesh.points.size { add_point(edit mesh, low + at(F64(x), F64(y), F64(z))) }
-        ring.push(point)
-      }
-
-      if level == 0 { ring.reverse() }
-      add_face(edit mesh, ring[..3])
-      add_face(edit mesh, [ring[0], ring[2], ring[3]])
-    }
-  }
-}
-
-pub fn tiled_cube(size: Int) -> Mesh {
-  var mesh = Mesh {}
-  add_tiled_cube(edit mesh, at(0, 0, 0), size)
-  mesh
-}
-
-// The points are in random order, with the faces numbered to match. The line of the point that's
-// `doubled` is written twice, so that all the later ones' numbers are out by one.
-pub fn scrambled_file(mesh: Mesh, doubled: Int? = none, seed: u64 = 1) -> Text {
-  var places = List.filled_by(mesh.points.size, i => i), rng = random.new(seed)
-  rng.shuffle(edit places)
-  var points = List.filled(places.size, Text(""))
-  for i, point in mesh.points {
-    points[places[i]] = "v {point.position.x} {point.position.y} {point.position.z}"
-  }
-
-  if doubled is some(place) { points.insert(place, copy points[place]) }
-  faces = mesh.faces.map(face => "f {face.corners.map(corner => "{places[corner] + 1}").join(" ")}")
-  (points + faces).join("\n")
-}
 
 test "a large cube with one extra point line is found to be tangled, and is mended, in seconds" {
   set_time_limit(60s)

@@ -1,10 +1,10 @@
 // Each mesh here takes a second or two, and would take minutes if the work grew with the square of
 // its size. So it's the time limit that these test, as well as the answers.
 import math { tau }
-import ../rules/boxes {
+import ../rules/mesh { Mesh }
+import ../testing/meshes {
   Turn, add_box, add_face, add_point, at, block, box, detached, moved, surveyed,
 }
-import ../rules/mesh { Mesh }
 import ./report { Report }
 
 test "a face that's given 40,000 times is listed once" {

@@ -1,10 +1,10 @@
 import ../defects/report { Report }
 import ../defects/selection { highlight_of }
-import ../rules/boxes {
-  add_box, add_face, add_point, at, block, box, courtyard_block, detached, flipped, moved, without,
-}
 import ../rules/mesh { Mesh }
 import ../samples/samples { Sample }
+import ../testing/meshes {
+  add_box, add_face, add_point, at, block, box, courtyard_block, detached, flipped, moved, without,
+}
 import ./camera { Frame }
 import ./finishes { choose_finishes, hang_veils }
 import ./painting { find_front_faces, paint }

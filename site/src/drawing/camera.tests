@@ -1,4 +1,4 @@
-import ../rules/boxes { at }
+import ../testing/meshes { at }
 
 const frame = Frame { width: 300, height: 100 }
 const level = Camera { yaw: 0.0, pitch: 0.0 }

@@ -1,8 +1,8 @@
 import ../defects/report { Report }
-import ../rules/boxes { Turn, add_face, add_point, at, moved, surveyed }
 import ../rules/geometry { area_vector }
 import ../rules/mesh { Mesh }
 import ../rules/screen { Screen }
+import ../testing/meshes { Turn, add_face, add_point, at, moved, surveyed }
 
 type Plot = (Int, Int)
 type Inner = Int where 1 <= it <= 5

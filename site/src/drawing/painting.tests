@@ -1,7 +1,7 @@
 import ../defects/report { Report }
-import ../rules/boxes { at, box, flipped, without }
 import ../rules/mesh { Mesh }
 import ../rules/model { Model }
+import ../testing/meshes { at, box, flipped, without }
 import ./camera { Camera, Frame }
 import ./finishes { choose_finishes, hang_veils }
 import ./strokes { stroke }

@@ -1,4 +1,4 @@
-import ../rules/boxes { at }
+import ../testing/meshes { at }
 
 fn add_sheet(edit raster: Raster, left_z: F64, right_z: F64, owner: i32) {
   raster.fill(at(-4, 1, left_z), at(10, 1, right_z), at(10, 3, right_z), owner)

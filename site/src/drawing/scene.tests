@@ -1,4 +1,4 @@
-import ../rules/boxes { add_point, at, box, detached }
+import ../testing/meshes { add_point, at, box, detached }
 import ./ground { grid_lines, grid_meters }
 
 fn staged(mesh: Mesh, up: UpAxis = :z, spread: F64 = 0.0) -> Scene {

@@ -2,8 +2,8 @@
 import ../defects/report { Report }
 import ../defects/selection { annotate, highlight_of }
 import ../reading/source { Source }
-import ../rules/boxes { Turn, add_box, at, moved, surveyed }
 import ../rules/mesh { Mesh }
+import ../testing/meshes { Turn, add_box, at, moved, surveyed }
 import ../wording/written_report { write_report }
 import ./aiming { aim_at_defect, pin_place }
 import ./camera { Camera, Frame }

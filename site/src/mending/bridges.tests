@@ -1,11 +1,12 @@
-import ../rules/boxes {
-  Turn, add_box, add_face, add_point, at, courtyard_block, moved, surveyed, without,
-}
 import ../rules/geometry { total_area }
 import ../rules/screen { Screen }
 import ../rules/triangles { triangulate }
-import ../samples/files { file_of, outcome }
-import ./trials { mend_of, trial }
+import ../testing/files { file_of }
+import ../testing/findings { outcome }
+import ../testing/meshes {
+  Turn, add_box, add_face, add_point, at, courtyard_block, moved, surveyed, without,
+}
+import ../testing/trials { mend_of, trial }
 
 // The new faces of a mesh's copy.
 fn new_faces(mesh: Mesh) -> List<List<Position>> {

@@ -1,6 +1,7 @@
-import ../rules/boxes { Turn, add_point, at, box, moved, surveyed }
-import ../samples/files { file_of, hall, outcome }
-import ./trials { described, hall_with, trial }
+import ../testing/files { file_of, hall, hall_with }
+import ../testing/findings { described, outcome }
+import ../testing/meshes { Turn, add_point, box, moved, surveyed }
+import ../testing/trials { trial }
 
 test "the face with the longer edge gains the corners, in order, and loses its textures" {
   text = hall_with([(10, "f 1/1 2/2 6/3 5/4 # south"), (14, "v 7 0 6\nv 3 0 6\nf 5 10 9 6 7 8")])

@@ -1,8 +1,9 @@
-import ../rules/boxes {
+import ../testing/files { file_of, floorless_after, hall, hall_with }
+import ../testing/findings { described, outcome }
+import ../testing/meshes {
   Turn, add_point, at, block, box, moved, surveyed, touching_outlines, without,
 }
-import ../samples/files { file_of, hall, outcome }
-import ./trials { described, floorless_after, hall_with, mend_of, trial }
+import ../testing/trials { mend_of, trial }
 
 test "any one missing face is put back, the right way round" {
   line = each(9..=14)

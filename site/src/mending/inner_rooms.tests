@@ -1,11 +1,11 @@
 // Closed shells inside a house, whose faces disagree.
 import ../defects/report { Report }
 import ../parts/parts { find_parts }
-import ../parts/plots { house, listed }
-import ../rules/boxes { Turn, add_box, at, detached, flipped, moved, surveyed }
 import ../rules/mesh { Mesh, Position }
-import ../samples/files { file_of, hall, outcome }
-import ./trials { box_after, described, mend_of, trial }
+import ../testing/files { box_after, file_of, hall, house }
+import ../testing/findings { described, listed, outcome }
+import ../testing/meshes { Turn, add_box, at, detached, flipped, moved, surveyed }
+import ../testing/trials { mend_of, trial }
 
 fn room(after: Int) -> Text { box_after(after, at(1, 1, 1), at(5, 5, 5)) }
 fn hollow() -> Text { box_after(8, at(2, 2, 2), at(4, 4, 4), is_hollow: true) }

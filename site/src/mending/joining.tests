@@ -1,5 +1,6 @@
-import ../samples/files { hall, outcome }
-import ./trials { hall_with, trial }
+import ../testing/files { hall, hall_with }
+import ../testing/findings { outcome }
+import ../testing/trials { trial }
 
 const loose_roof = "v 0 0 6.0005\nv 10 0 6\nv 10 8 6\nv 0 8 6\nf 9/1 10/2 11/3 12/4 # roof"
 

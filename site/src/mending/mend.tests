@@ -1,8 +1,9 @@
 import ../defects/rooms { Plan, picked_faces }
-import ../rules/boxes { add_face, add_point, at, box, detached, flipped, without }
-import ../samples/files { hall, outcome }
 import ../samples/samples { Sample }
-import ./trials { hall_with, mend_of, trial }
+import ../testing/files { hall, hall_with }
+import ../testing/findings { outcome }
+import ../testing/meshes { add_face, add_point, at, box, detached, flipped, without }
+import ../testing/trials { mend_of, trial }
 
 test "a box with no floor and a reversed wall gets a fill and a turned face" {
   text = hall_with([(9, ""), (11, "f 6 7 3 2")])

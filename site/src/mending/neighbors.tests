@@ -1,7 +1,8 @@
 // Houses that have walls in the same place, and lack the same faces.
-import ../rules/boxes { at, block, detached, flipped }
-import ../samples/files { file_of, outcome }
-import ./trials { box_after, described, floorless_after, hall_with, trial }
+import ../testing/files { box_after, file_of, floorless_after, hall_with }
+import ../testing/findings { described, outcome }
+import ../testing/meshes { at, block, detached, flipped }
+import ../testing/trials { trial }
 
 const open_floor = "Hole: 80 m² open, with a rim of 4 edges and 36 m"
 

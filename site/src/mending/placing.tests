@@ -1,10 +1,10 @@
 // Which part a fill goes in, and where it's written.
 import ../parts/estates { Building, Estate, file_of_estate }
-import ../parts/plots { garage, listed, parts_in, plot }
-import ../rules/boxes { courtyard_block, without }
-import ../samples/files { file_of, hall }
 import ../samples/samples { Sample }
-import ./trials { mend_of, trial }
+import ../testing/files { file_of, garage, hall, plot }
+import ../testing/findings { listed, parts_in }
+import ../testing/meshes { courtyard_block, without }
+import ../testing/trials { mend_of, trial }
 
 const floor = "f 1 4 3 2"
 const plot_parts: List<Text> = ["House: 6, 480 m³", "Garage: 6, 90 m³"]

@@ -1,6 +1,7 @@
-import ../rules/boxes { add_face, add_point, at }
-import ../samples/files { hall, outcome }
-import ./trials { box_after, trial }
+import ../testing/files { box_after, hall }
+import ../testing/findings { outcome }
+import ../testing/meshes { add_face, add_point, at }
+import ../testing/trials { trial }
 
 test "of faces with the same ring, the first is kept" {
   mended = trial("{hall}\nf 7 8 5 6\nf 8 7 6 5 # again\n")

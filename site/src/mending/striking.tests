@@ -1,5 +1,6 @@
-import ../samples/files { hall, outcome }
-import ./trials { mend_of, trial }
+import ../testing/files { hall }
+import ../testing/findings { outcome }
+import ../testing/trials { mend_of, trial }
 
 test "a canopy that's struck out goes, and its points stay" {
   points = "v 0 -2 6\nv 10 -2 6\n"

@@ -2,11 +2,13 @@
 // answers come from counting plots and stories.
 import ../defects/defect { Kind }
 import ../defects/report { Report }
-import ../rules/boxes { Turn, add_box, add_face, add_point, at, detached, flipped, moved, surveyed }
 import ../rules/mesh { Mesh, Position }
-import ../samples/files { file_of }
+import ../testing/files { file_of }
+import ../testing/meshes {
+  Turn, add_box, add_face, add_point, at, detached, flipped, moved, surveyed,
+}
+import ../testing/trials { mend_of }
 import ../wording/defect_words { family_of }
-import ./trials { mend_of }
 
 type Column = Int where 0 <= it < 3
 type Row = Int where 0 <= it < 2

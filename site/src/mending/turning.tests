@@ -1,6 +1,7 @@
-import ../rules/boxes { at }
-import ../samples/files { hall, outcome }
-import ./trials { box_after, hall_with, trial }
+import ../testing/files { box_after, hall, hall_with }
+import ../testing/findings { outcome }
+import ../testing/meshes { at }
+import ../testing/trials { trial }
 
 test "a reversed face is turned once its shell is closed, and keeps its textures and comment" {
   east = "vt 0 0\nvt 1 0\nvt 1 1\nvt 0 1\nf 6/1 7/2 3/3 2/4 # east"

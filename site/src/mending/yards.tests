@@ -1,10 +1,11 @@
 // Holes whose rims lie one inside another, and not in one plane.
-import ../rules/boxes {
+import ../rules/mesh { Mesh }
+import ../testing/files { file_of }
+import ../testing/findings { described, outcome }
+import ../testing/meshes {
   Turn, add_box, at, courtyard_block, detached, flipped, moved, surveyed, without,
 }
-import ../rules/mesh { Mesh }
-import ../samples/files { file_of, outcome }
-import ./trials { described, mend_of, trial }
+import ../testing/trials { mend_of, trial }
 
 // The block has no floor, and its courtyard's walls stop at this height.
 fn block_with_yard_at(height: F64) -> Mesh {

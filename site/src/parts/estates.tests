@@ -3,9 +3,9 @@
 import ../defects/report { Report }
 import ../defects/rooms { Plan }
 import ../reading/source { Source }
-import ../rules/boxes { at, flipped, moved, without }
 import ../rules/mesh { Mesh }
-import ./plots { parts_in }
+import ../testing/findings { parts_in }
+import ../testing/meshes { at, flipped, moved, without }
 
 pub table Name | heading: Str     | shown: Str {
   no_name      | "o"              | "Unnamed"

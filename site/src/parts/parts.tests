@@ -1,8 +1,8 @@
-import ../rules/boxes { add_box, at, detached, flipped }
 import ../rules/mesh { Mesh }
-import ../samples/files { box_from, file_of, hall, outcome }
 import ../samples/samples { Sample }
-import ./plots { garage, house, listed, plot }
+import ../testing/files { box_from, file_of, garage, hall, house, plot }
+import ../testing/findings { listed, outcome }
+import ../testing/meshes { add_box, at, detached, flipped }
 
 const sound_house = "House: 6, 480 m³"
 const sound_garage = "Garage: 6, 90 m³"

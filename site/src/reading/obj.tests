@@ -1,5 +1,6 @@
 import ../rules/mesh { Face, Point, Position }
-import ../samples/files { hall, outcome }
+import ../testing/files { hall }
+import ../testing/findings { outcome }
 import ./statements { split_lines, split_statements }
 
 const three_points = "v 0 0 0\nv 1 0 0\nv 0 1 0\n"

@@ -1,4 +1,4 @@
-import ./boxes { add_box, at, box, flipped, without }
+import ../testing/meshes { add_box, at, box, flipped, without }
 
 fn verdicts(mesh: Mesh) -> List<(Bool, F64?)> {
   Model.as_written(mesh).shells.map(shell => (shell.is_closed, shell.volume?.round_to(6)))

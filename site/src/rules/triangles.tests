@@ -1,4 +1,4 @@
-import ./boxes { Turn, at, surveyed, touching_outlines }
+import ../testing/meshes { Turn, at, surveyed, touching_outlines }
 import ./geometry { total_area }
 
 type Height = Int where 1 <= it <= 4

@@ -1,5 +1,5 @@
+import ../testing/meshes { add_face, add_point, at, box, detached }
 import ./model { Model }
-import ./boxes { add_face, add_point, at, box, detached }
 
 fn scatter(positions: [Position]) -> Mesh {
   var mesh = Mesh {}

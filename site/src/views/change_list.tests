@@ -1,8 +1,7 @@
 import test_tabs { BrowserTab, TestColor, css, open_tab, wait }
-import ../mending/trials { floorless_after, hall_with }
-import ../rules/boxes { at, courtyard_block, without }
-import ../samples/files { file_of }
-import ../steps { changes, choose_change, drop_file, open_sample, open_with, verdict }
+import ../testing/files { file_of, floorless_after, hall_with }
+import ../testing/meshes { at, courtyard_block, without }
+import ../testing/steps { changes, choose_change, drop_file, open_sample, open_with, verdict }
 
 with test_tabs
 

@@ -1,8 +1,10 @@
 // The kinds of defect that none of the samples has.
 import test_tabs { BrowserTab, css }
-import ../rules/boxes { add_box, add_face, add_point, at, box, courtyard_block, flipped, without }
 import ../rules/mesh { Mesh }
-import ../steps { choose_defect, open_with, verdict }
+import ../testing/meshes {
+  add_box, add_face, add_point, at, box, courtyard_block, flipped, without,
+}
+import ../testing/steps { choose_defect, open_with, verdict }
 
 with test_tabs
 

@@ -1,5 +1,5 @@
 import test_tabs { css, open_tab, wait }
-import ../steps { choose_defect, closed_box, drop_file, marked_lines, open_box, open_with }
+import ../testing/steps { choose_defect, closed_box, drop_file, marked_lines, open_box, open_with }
 
 with test_tabs
 

@@ -1,7 +1,6 @@
 import test_tabs { css, open_tab }
-import ../mending/trials { hall_with }
-import ../samples/files { hall }
-import ../steps { defect_titles, drop_file, open_sample, open_with, save_copy, verdict }
+import ../testing/files { hall, hall_with }
+import ../testing/steps { defect_titles, drop_file, open_sample, open_with, save_copy, verdict }
 
 with test_tabs
 

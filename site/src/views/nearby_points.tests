@@ -1,5 +1,5 @@
 import test_tabs { css, open_tab }
-import ../steps {
+import ../testing/steps {
   choose_defect, closed_box, defect_titles, drop_file, marked_lines, open_box, open_sample,
   open_with, verdict,
 }

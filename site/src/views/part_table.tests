@@ -1,8 +1,7 @@
 import test_tabs { BrowserTab, css, open_tab }
-import ../parts/plots { house, plot }
-import ../rules/boxes { at, box, detached, moved }
-import ../samples/files { box_from, file_of, hall }
-import ../steps { marked_lines, open_sample, open_with, part_rows, save_copy, verdict }
+import ../testing/files { box_from, file_of, hall, house, plot }
+import ../testing/meshes { at, box, detached, moved }
+import ../testing/steps { marked_lines, open_sample, open_with, part_rows, save_copy, verdict }
 
 with test_tabs
 

@@ -1,7 +1,7 @@
 import test_tabs { BrowserTab, css, open_tab }
-import ../rules/boxes { at }
-import ../samples/files { box_from, hall }
-import ../steps { marked_lines, open_box, open_sample, open_with }
+import ../testing/files { box_from, hall }
+import ../testing/meshes { at }
+import ../testing/steps { marked_lines, open_box, open_sample, open_with }
 
 with test_tabs
 

@@ -1,7 +1,7 @@
 import test_tabs { BrowserTab, TestColor, css, in_row, open_tab, wait }
-import ../rules/boxes { courtyard_block, detached }
-import ../samples/files { file_of }
-import ../steps { choose_defect, closed_box, drop_file, marked_lines, open_box, open_with }
+import ../testing/files { file_of }
+import ../testing/meshes { courtyard_block, detached }
+import ../testing/steps { choose_defect, closed_box, drop_file, marked_lines, open_box, open_with }
 
 with test_tabs
 

@@ -1,8 +1,7 @@
 import test_tabs { BrowserTab, css, open_tab }
-import ../defects/scrambles { scrambled_file, tiled_cube }
-import ../parts/plots { plot }
-import ../samples/files { hall }
-import ../steps { open_box, open_sample, open_with }
+import ../testing/files { hall, plot, scrambled_file }
+import ../testing/meshes { tiled_cube }
+import ../testing/steps { open_box, open_sample, open_with }
 
 with test_tabs
 

@@ -1,5 +1,5 @@
-import ../rules/boxes { add_box, at, box, detached, flipped }
 import ../rules/mesh { Mesh }
+import ../testing/meshes { add_box, at, box, detached, flipped }
 
 fn words_once_joined(mesh: Mesh) -> List<Text> {
   written = Report.as_written(mesh, 0.001)

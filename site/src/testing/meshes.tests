@@ -1,6 +1,6 @@
 // Builds small meshes for tests.
 import extra/space { Quat }
-import ./mesh { Face, Mesh, Point, Position }
+import ../rules/mesh { Face, Mesh, Point, Position }
 
 // The floor, the top, and then the south, east, north and west walls, all facing outward.
 const box_faces: List<List<Size>> = [
@@ -79,6 +79,34 @@ pub fn courtyard_block() -> Mesh {
     }
   }
 
+  mesh
+}
+
+// Adds a cube whose sides are cut into 1 m squares, each as two triangles.
+pub fn add_tiled_cube(edit mesh: Mesh, low: Position, size: Int) {
+  var points = Map<(Int, Int, Int), Size>()
+  for side in 0..6 {
+    level = side % 2 * size
+    for cell in 0..size * size {
+      var ring = List<Size>()
+      for (across, up) in [(0, 0), (1, 0), (1, 1), (0, 1)] {
+        (u, v) = (cell % size + across, cell / size + up)
+        (x, y, z) = [(level, u, v), (v, level, u), (u, v, level)][side / 2]
+        point = points.get_or_insert((x, y, z), mesh.points.size)
+        if point == mesh.points.size { add_point(edit mesh, low + at(F64(x), F64(y), F64(z))) }
+        ring.push(point)
+      }
+
+      if level == 0 { ring.reverse() }
+      add_face(edit mesh, ring[..3])
+      add_face(edit mesh, [ring[0], ring[2], ring[3]])
+    }
+  }
+}
+
+pub fn tiled_cube(size: Int) -> Mesh {
+  var mesh = Mesh {}
+  add_tiled_cube(edit mesh, at(0, 0, 0), size)
   mesh
 }
 
