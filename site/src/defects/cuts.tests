@@ -5,20 +5,19 @@ import ../testing/files { box_from, file_of, hall }
 import ../testing/findings { outcome }
 import ../testing/meshes { Turn, add_box, at, block, flipped, moved, surveyed }
 
-// The second box's floor and roof are on lines 23 and 24, and its south, east, north and west walls
-// on lines 25 to 28.
+// The second box's floor, its south, east, north and west walls and its roof are on lines 23 to 28.
 fn hall_and(low: Position, high: Position) -> List<Text> {
   outcome("{hall}\n{box_from(low, high)}")
 }
 
 test "an annex that's sunk into the hall is linked to the faces that reach in" {
   expect hall_and(at(8, 2, 0), at(14, 6, 3))
-    == ["Closed, but faulty", "Shells overlap: 11 24 25 27 28"]
+    == ["Closed, but faulty", "Shells overlap: 11 24 26 27 28"]
 }
 
 test "boxes overlap though their walls run flush" {
   expect hall_and(at(each(5.0, 9.997), 0, 0), at(15, 8, 6))
-    == ["Closed, but faulty", "Shells overlap: 11 28"]
+    == ["Closed, but faulty", "Shells overlap: 11 27"]
 }
 
 test "two hollows can overlap" {
@@ -28,7 +27,7 @@ test "two hollows can overlap" {
     box_from(at(3, 3, 3), at(7, 7, 7), is_hollow: true),
   ]
 
-  expect outcome(boxes.join("\n")) == ["Closed, but faulty", "Shells overlap: 24 26 27 37 39 42"]
+  expect outcome(boxes.join("\n")) == ["Closed, but faulty", "Shells overlap: 25 26 28 37 38 41"]
 }
 
 test "a neighbor or a chimney may touch the hall, or reach 2 mm into it" {
@@ -99,7 +98,7 @@ test "two boxes overlap just when they share over 2 mm each way, and neither is 
 test "thin plates overlap if one goes through the other" {
   plate = box_from(at(0, 0, 1), at(4, 4, 1.001))
   expect outcome("{plate}\n{box_from(at(1, 1, 0), at(1.001, 3, 2))}")
-    == ["Closed, but faulty", "Shells overlap: 25 26 27 28"]
+    == ["Closed, but faulty", "Shells overlap: 24 25 26 27"]
   expect outcome("{plate}\n{box_from(at(1, 1, 0), at(1.001, 3, 1.002))}")[0] == "Watertight"
 }
 

@@ -2,7 +2,7 @@ import ../rules/model { Model }
 import ../rules/twins { find_stand_ins }
 import ../testing/findings { hole_of, without_rims }
 import ../testing/meshes {
-  Turn, add_box, add_face, add_point, at, block, box, courtyard_block, detached, flipped, moved,
+  Turn, add_box, add_face, add_point, at, block, box, detached, flipped, floorless_block, moved,
   surveyed, without,
 }
 
@@ -131,13 +131,6 @@ test "a corner that the next face lacks is a crack, wherever it is and however s
   add_point(edit mesh, at(width * 0.7, 0, 5))
   mesh.faces[2].corners = [0, 1, 5, 9, 4]
   expect kinds(mesh) is [:crack(_)]
-}
-
-// The courtyard's walls begin at this height.
-fn floorless_block(lift: F64 = 0.0) -> Mesh {
-  var mesh = without(courtyard_block(), [12, 13, 14, 15])
-  for edit point in mesh.points[4..8] { point.position.z = lift }
-  mesh
 }
 
 test "two rims are one hole only if they're in the same plane, to within 2 mm" {

@@ -3,7 +3,8 @@ import ../defects/selection { highlight_of }
 import ../rules/mesh { Mesh }
 import ../samples/samples { Sample }
 import ../testing/meshes {
-  add_box, add_face, add_point, at, block, box, courtyard_block, detached, flipped, moved, without,
+  add_box, add_face, add_point, at, block, box, courtyard_block, detached, flipped, floorless_block,
+  moved, without,
 }
 import ./camera { Frame }
 import ./finishes { choose_finishes, hang_veils }
@@ -76,7 +77,7 @@ test "a missing floor is shown from below" {
 }
 
 test "a courtyard block's missing floor is shown from below, with its pin on the hatching" {
-  mesh = without(courtyard_block(), [12, 13, 14, 15])
+  mesh = floorless_block()
   seen = pick(mesh)
   expect seen.shows_hole() and seen.camera.pitch < 0.0
 

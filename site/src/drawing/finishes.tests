@@ -1,8 +1,7 @@
 import ../defects/report { Report }
 import ../rules/geometry { area_vector }
-import ../rules/mesh { Mesh }
 import ../rules/screen { Screen }
-import ../testing/meshes { Turn, add_face, add_point, at, moved, surveyed }
+import ../testing/meshes { Turn, add_point, at, floorless_plots, moved, surveyed }
 
 type Plot = (Int, Int)
 type Inner = Int where 1 <= it <= 5
@@ -24,31 +23,12 @@ fn built_plots(yards: Yards) -> List<Plot> {
   built
 }
 
-// Each plot is 2 m by 3 m, and has a roof but no floor.
-fn floorless(built: [Plot]) -> Mesh {
-  var mesh = Mesh {}
-  for i in 0..128 {
-    add_point(edit mesh, at(2.0 * F64(i % 8), 3.0 * F64(i / 8 % 8), 4.0 * F64(i / 64)))
-  }
-
-  for (x, y) in built {
-    ring = [0, 1, 9, 8].map(step => Size(x + 8 * y + step))
-    add_face(edit mesh, ring.map(corner => Size(corner + 64)))
-    for i, (dx, dy) in steps {
-      (from, to) = (ring[i], ring[(i + 1) % 4])
-      if not built.has((x + dx, y + dy)) { add_face(edit mesh, [from, to, to + 64, from + 64]) }
-    }
-  }
-
-  mesh
-}
-
 test "each shell's missing floor is one hole, and just what's missing is counted and hatched" (
   yards: Yards,
   turn: Turn,
 ) {
   built = built_plots(yards)
-  var mesh = floorless(built)
+  var mesh = floorless_plots(built)
 
   // A point that no face uses marks the middle of each plot's floor.
   plots = List.filled_by(49, i => (i % 7, i / 7))

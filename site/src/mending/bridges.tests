@@ -4,7 +4,7 @@ import ../rules/triangles { triangulate }
 import ../testing/files { file_of }
 import ../testing/findings { outcome }
 import ../testing/meshes {
-  Turn, add_box, add_face, add_point, at, courtyard_block, moved, surveyed, without,
+  Turn, add_box, add_point, at, floorless_block, floorless_plots, moved, surveyed,
 }
 import ../testing/trials { mend_of, trial }
 
@@ -21,7 +21,7 @@ fn covers(faces: [List<Position>], spot: Position) -> Bool {
 }
 
 test "a block with no floor gets one fill, which leaves its courtyard open" {
-  floorless = without(courtyard_block(), [12, 13, 14, 15])
+  floorless = floorless_block()
   mended = trial(file_of(floorless))
   expect mended.deeds is [fill] and fill.starts_with("fill of 576 m²")
   expect outcome(mended.text) == ["Watertight", "5,760 m³"]
@@ -30,7 +30,7 @@ test "a block with no floor gets one fill, which leaves its courtyard open" {
 }
 
 test "a courtyard stays open though the block stands on a podium" {
-  var mesh = without(courtyard_block(), [12, 13, 14, 15])
+  var mesh = floorless_block()
   add_box(edit mesh, at(2, 2, -3), at(26, 20, 3))
   expect outcome(file_of(mesh)).count(said => said.starts_with("Hole")) == 2
   expect total_area(new_faces(mesh)) == 576.0
@@ -39,27 +39,6 @@ test "a courtyard stays open though the block stands on a podium" {
 
 type Inner = Int where 1 <= it <= 5
 type Yards = List<(Inner, Inner)> where it.size <= 14
-
-// A block of 7 by 7 plots, less its yards, which may touch at their corners. Each plot is 2 m by
-// 3 m and has a roof of its own, 4 m up, but no floor. Yards that touch share a point on the
-// ground.
-fn floorless_plots(built: [(Int, Int)]) -> Mesh {
-  var mesh = Mesh {}
-  for i in 0..128 {
-    add_point(edit mesh, at(2.0 * F64(i % 8), 3.0 * F64(i / 8 % 8), 4.0 * F64(i / 64)))
-  }
-
-  for (x, y) in built {
-    ring = [0, 1, 9, 8].map(step => Size(x + 8 * y + step))
-    add_face(edit mesh, ring.map(corner => Size(corner + 64)))
-    for i, (dx, dy) in [(0, -1), (1, 0), (0, 1), (-1, 0)] {
-      (from, to) = (ring[i], ring[(i + 1) % 4])
-      if not built.has((x + dx, y + dy)) { add_face(edit mesh, [from, to, to + 64, from + 64]) }
-    }
-  }
-
-  mesh
-}
 
 fn built_round(yards: [(Int, Int)]) -> List<(Int, Int)> {
   List.filled_by(49, i => (i % 7, i / 7)).filter(plot => not yards.has(plot))

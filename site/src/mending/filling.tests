@@ -1,4 +1,4 @@
-import ../testing/files { file_of, floorless_after, hall, hall_with }
+import ../testing/files { box_from, file_of, hall, hall_with, without_floor }
 import ../testing/findings { described, outcome }
 import ../testing/meshes {
   Turn, add_point, at, block, box, moved, surveyed, touching_outlines, without,
@@ -61,9 +61,9 @@ test "a gap with no width, between corners that are too far apart to join, is fi
 }
 
 test "a thin slab with no floor is a loose sheet, and one that's a little taller is filled" {
-  thin = floorless_after(0, at(0, 0, 0), at(100, 80, 0.2))
+  thin = without_floor(box_from(at(0, 0, 0), at(100, 80, 0.2), after: 0))
   expect described(thin) == ["Loose sheet: 8,000 m²"] and not trial(thin).differs
-  taller = floorless_after(0, at(0, 0, 0), at(100, 80, 0.25))
+  taller = without_floor(box_from(at(0, 0, 0), at(100, 80, 0.25), after: 0))
   expect described(taller) == ["Hole: 8,000 m² open, with a rim of 4 edges and 360 m"]
   expect outcome(trial(taller).text) == ["Watertight", "2,000 m³"]
 }

@@ -2,13 +2,16 @@
 import ../defects/report { Report }
 import ../parts/parts { find_parts }
 import ../rules/mesh { Mesh, Position }
-import ../testing/files { box_after, file_of, hall, house }
+import ../testing/files { box_from, file_of, hall, house }
 import ../testing/findings { described, listed, outcome }
 import ../testing/meshes { Turn, add_box, at, detached, flipped, moved, surveyed }
 import ../testing/trials { mend_of, trial }
 
-fn room(after: Int) -> Text { box_after(after, at(1, 1, 1), at(5, 5, 5)) }
-fn hollow() -> Text { box_after(8, at(2, 2, 2), at(4, 4, 4), is_hollow: true) }
+fn room(after: Int) -> Text { box_from(at(1, 1, 1), at(5, 5, 5), after: after) }
+
+fn hollow() -> Text {
+  box_from(at(2, 2, 2), at(4, 4, 4), is_hollow: true, after: 8)
+}
 
 // The text with the faces on these lines reversed.
 fn reversing(text: Str, numbers: [Int]) -> Text {
@@ -47,9 +50,9 @@ test "a hollow stays one while no more than half of it points outward" {
 test "among shells that lie four deep, just a solid's reversed roof is blamed and turned" {
   meant = [
     hall,
-    box_after(8, at(1, 1, 1), at(9, 7, 5), is_hollow: true),
-    box_after(16, at(2, 2, 2), at(6, 6, 4)),
-    box_after(24, at(3, 3, 2.5), at(4, 4, 3.5), is_hollow: true),
+    box_from(at(1, 1, 1), at(9, 7, 5), is_hollow: true, after: 8),
+    box_from(at(2, 2, 2), at(6, 6, 4), after: 16),
+    box_from(at(3, 3, 2.5), at(4, 4, 3.5), is_hollow: true, after: 24),
   ].join("\n")
   text = reversing(meant, [42])
   expect described(text) == ["Reversed face: 16 m²"]

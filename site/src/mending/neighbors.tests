@@ -1,5 +1,5 @@
 // Houses that have walls in the same place, and lack the same faces.
-import ../testing/files { box_after, file_of, floorless_after, hall_with }
+import ../testing/files { box_from, file_of, hall, hall_with, without_floor }
 import ../testing/findings { described, outcome }
 import ../testing/meshes { at, block, detached, flipped }
 import ../testing/trials { trial }
@@ -7,13 +7,13 @@ import ../testing/trials { trial }
 const open_floor = "Hole: 80 m² open, with a rim of 4 edges and 36 m"
 
 test "two terraced houses with no floors each have a hole, which is filled" {
-  text = "{hall_with([(9, "")])}\n{floorless_after(8, at(10, 0, 0), at(20, 8, 6))}"
+  text = "{without_floor(hall)}\n{without_floor(box_from(at(10, 0, 0), at(20, 8, 6), after: 8))}"
   expect described(text) == [open_floor, open_floor]
   expect outcome(trial(text).text) == ["Watertight", "960 m³"]
 }
 
 fn house_and_lower_copy() -> Text {
-  "{hall_with([(9, "")])}\n{floorless_after(8, at(0, 0, 0), at(10, 8, 5))}"
+  "{without_floor(hall)}\n{without_floor(box_from(at(0, 0, 0), at(10, 8, 5), after: 8))}"
 }
 
 test "a floorless house and a lower copy each have a hole, and are no total once those are filled" {
@@ -29,7 +29,7 @@ test "joining folds them into one shell, and none of its faces is turned" {
 }
 
 test "a roofless house that's written from both sides has two holes" {
-  back = box_after(8, at(0, 0, 0), at(10, 8, 6), is_hollow: true).lines()[..13].join("\n")
+  back = box_from(at(0, 0, 0), at(10, 8, 6), is_hollow: true, after: 8).lines()[..13].join("\n")
   expect described("{hall_with([(14, "")])}\n{back}") == [open_floor, open_floor]
 }
 

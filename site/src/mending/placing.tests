@@ -3,7 +3,7 @@ import ../parts/estates { Building, Estate, file_of_estate }
 import ../samples/samples { Sample }
 import ../testing/files { file_of, garage, hall, plot }
 import ../testing/findings { listed, parts_in }
-import ../testing/meshes { courtyard_block, without }
+import ../testing/meshes { floorless_block }
 import ../testing/trials { mend_of, trial }
 
 const floor = "f 1 4 3 2"
@@ -41,7 +41,7 @@ test "a rim that several parts share is filled in the part of its last face" {
 }
 
 test "a courtyard's rim counts too, and every face of the fill goes in one part" {
-  text = file_of(without(courtyard_block(), [12, 13, 14, 15])).lines()
+  text = file_of(floorless_block()).lines()
   named = "o Outer\n{text[..20].join("\n")}\no Inner\n{text[20..24].join("\n")}\n"
     + "o Roof\n{text[24..].join("\n")}"
   expect parts_in(trial(named).text).map(part => part.faces.size) == [4, 6, 4]

@@ -1,4 +1,4 @@
-import ../testing/files { box_after, hall }
+import ../testing/files { box_from, hall }
 import ../testing/findings { outcome }
 import ../testing/meshes { add_face, add_point, at }
 import ../testing/trials { trial }
@@ -11,7 +11,7 @@ test "of faces with the same ring, the first is kept" {
 expect trial("{hall}\nf 5 7 6 8").deeds.count(deed => deed.starts_with("repeat")) == 0
 
 test "both sides of a party wall go, once its points are joined" {
-  text = "{hall}\n{box_after(8, at(10, 0, 0), at(16, 8, 6))}"
+  text = "{hall}\n{box_from(at(10, 0, 0), at(16, 8, 6), after: 8)}"
   expect not trial(text).differs
   mended = trial(text, is_joining: true)
   expect mended.deeds[1..] == ["party_wall: 11 27"]
@@ -20,7 +20,7 @@ test "both sides of a party wall go, once its points are joined" {
 }
 
 test "a building that's given twice keeps its first faces" {
-  text = "{hall}\n{box_after(8, at(0, 0, 0), at(10, 8, 6))}"
+  text = "{hall}\n{box_from(at(0, 0, 0), at(10, 8, 6), after: 8)}"
   mended = trial(text, is_joining: true)
   expect mended.deeds[1..] == List.filled_by(6, i => "repeat: {23 + i}")
   expect mended.text == "{text.lines()[..22].join("\n")}\n"
@@ -31,7 +31,7 @@ test "party walls that meet at an edge all go" {
   boxes = [(10.0, 0.0), (0.0, 8.0), (10.0, 8.0)]
   var text: Text = hall
   for i, (x, y) in boxes {
-    text.add("\n{box_after(8 * i + 8, at(x, y, 0), at(x + 10.0, y + 8.0, 6))}")
+    text.add("\n{box_from(at(x, y, 0), at(x + 10.0, y + 8.0, 6), after: 8 * i + 8)}")
   }
 
   expect outcome(trial(text, is_joining: true).text) == ["Watertight", "1,920 m³"]
@@ -47,7 +47,7 @@ test "a floor that a house shares with a story inside it stays" {
 }
 
 test "so does one that it shares with a lower copy, once that's joined" {
-  mended = trial("{hall}\n{box_after(8, at(0, 0, 0), at(10, 8, 5))}", is_joining: true)
+  mended = trial("{hall}\n{box_from(at(0, 0, 0), at(10, 8, 5), after: 8)}", is_joining: true)
   expect mended.deeds[1..] == ["repeat: 23"] and outcome(mended.text)[0] == "Not watertight"
 }
 
@@ -57,12 +57,12 @@ test "so does one that it shares with a pyramid, whose faces fold on nothing" {
 }
 
 test "the party wall of two whole houses goes, though one side of it is given twice" {
-  text = "{hall}\n{box_after(8, at(10, 0, 0), at(20, 8, 6))}{each("", "\nf 3 7 6 2")}"
+  text = "{hall}\n{box_from(at(10, 0, 0), at(20, 8, 6), after: 8)}{each("", "\nf 3 7 6 2")}"
   expect outcome(trial(text, is_joining: true).text) == ["Watertight", "960 m³"]
 }
 
 test "a party wall with one side reversed is only a repeat, and stays until it's struck out" {
-  neighbor = box_after(8, at(10, 0, 0), at(20, 8, 6)).replace("f 12 9 13 16", "f 16 13 9 12")
+  neighbor = box_from(at(10, 0, 0), at(20, 8, 6), after: 8).replace("f 12 9 13 16", "f 16 13 9 12")
   text = "{hall}\n{neighbor}"
   mended = trial(text, is_joining: true)
   expect mended.deeds[1..] == ["repeat: 27"] and mended.text.lines()[10] == "f 2 3 7 6"

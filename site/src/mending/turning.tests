@@ -1,4 +1,4 @@
-import ../testing/files { box_after, hall, hall_with }
+import ../testing/files { box_from, hall, hall_with }
 import ../testing/findings { outcome }
 import ../testing/meshes { at }
 import ../testing/trials { trial }
@@ -23,12 +23,14 @@ test "a fill faces outward though all the faces round it were reversed, and isn'
 }
 
 test "a shell that's inside out is turned" {
-  mended = trial(box_after(0, at(0, 0, 0), at(10, 8, 6), is_hollow: true))
+  mended = trial(box_from(at(0, 0, 0), at(10, 8, 6), is_hollow: true, after: 0))
   expect mended.deeds == ["turned_shell: 9 10 11 12 13 14"]
   expect outcome(mended.text) == ["Watertight", "480 m³"]
 }
 
-fn cellar(after: Int = 8) -> Text { box_after(after, at(2, 2, 2), at(4, 4, 4), is_hollow: true) }
+fn cellar(after: Int = 8) -> Text {
+  box_from(at(2, 2, 2), at(4, 4, 4), is_hollow: true, after: after)
+}
 
 test "a hollow stays a hollow, whether it's sound, has a reversed face or lacks one" {
   expect trial("{hall}\n{cellar()}").deeds.is_empty()
@@ -40,8 +42,8 @@ test "a hollow stays a hollow, whether it's sound, has a reversed face or lacks 
 test "a hollow isn't turned because the walls round it have a large gap, or are there twice" {
   text = each(
     "{hall_with([(10, ""), (14, "")])}\n{cellar()}",
-    "{hall}\n{box_after(8, at(0, 0, 0), at(10, 8, 6))}\n{cellar(after: 16)}",
-    "{hall}\n{box_after(8, at(1, 1, 1), at(9, 7, 5))}\n{cellar(after: 16)}",
+    "{hall}\n{box_from(at(0, 0, 0), at(10, 8, 6), after: 8)}\n{cellar(after: 16)}",
+    "{hall}\n{box_from(at(1, 1, 1), at(9, 7, 5), after: 8)}\n{cellar(after: 16)}",
   )
 
   expect outcome(text).any(said => said.starts_with("Shell inside out"))
@@ -49,10 +51,10 @@ test "a hollow isn't turned because the walls round it have a large gap, or are 
 }
 
 test "a shell that's inside out is turned if it stands beside open walls, or in a hollow" {
-  beside = box_after(8, at(10, 0, 0), at(12, 2, 2), is_hollow: true)
+  beside = box_from(at(10, 0, 0), at(12, 2, 2), is_hollow: true, after: 8)
   expect trial("{hall_with([(10, ""), (14, "")])}\n{beside}").deeds[1].starts_with("turned_shell")
-  island = box_after(16, at(2.5, 2.5, 2.5), at(3.5, 3.5, 3.5), is_hollow: true)
+  island = box_from(at(2.5, 2.5, 2.5), at(3.5, 3.5, 3.5), is_hollow: true, after: 16)
   expect outcome(trial("{hall}\n{cellar()}\n{island}").text) == ["Watertight", "473 m³"]
 }
 
-expect not trial("{hall}\n{box_after(8, at(2, 2, 2), at(4, 4, 4))}").differs
+expect not trial("{hall}\n{box_from(at(2, 2, 2), at(4, 4, 4), after: 8)}").differs

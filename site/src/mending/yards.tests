@@ -3,32 +3,25 @@ import ../rules/mesh { Mesh }
 import ../testing/files { file_of }
 import ../testing/findings { described, outcome }
 import ../testing/meshes {
-  Turn, add_box, at, courtyard_block, detached, flipped, moved, surveyed, without,
+  Turn, add_box, at, detached, flipped, floorless_block, moved, surveyed, without,
 }
 import ../testing/trials { mend_of, trial }
-
-// The block has no floor, and its courtyard's walls stop at this height.
-fn block_with_yard_at(height: F64) -> Mesh {
-  var mesh = without(courtyard_block(), [12, 13, 14, 15])
-  for edit point in mesh.points[4..8] { point.position.z = height }
-  mesh
-}
 
 fn names_of(deeds: [Text]) -> List<Text> { deeds.map(deed => Text(deed.cut(':').0)) }
 
 test "a courtyard whose rim is a little off the floor's plane isn't floored over" {
-  mended = trial(file_of(block_with_yard_at(each(0.01, -0.5, 1.0, -1.0))))
+  mended = trial(file_of(floorless_block(lift: each(0.01, -0.5, 1.0, -1.0))))
   expect names_of(mended.deeds) == ["left for nested", "left for nested"] and not mended.differs
 }
 
 test "a level courtyard stays open, and a light well gets a floor" {
-  level = trial(file_of(block_with_yard_at(0.0)))
+  level = trial(file_of(floorless_block()))
   expect names_of(level.deeds) == ["fill of 576 m²"]
   expect outcome(level.text) == ["Watertight", "5,760 m³"]
-  well = trial(file_of(block_with_yard_at(3.0)))
+  well = trial(file_of(floorless_block(lift: 3.0)))
   expect names_of(well.deeds) == ["fill of 720 m²", "fill of 144 m²"]
   expect outcome(well.text) == ["Watertight", "6,192 m³"]
-  expect trial(file_of(block_with_yard_at(1.001))).differs
+  expect trial(file_of(floorless_block(lift: 1.001))).differs
 }
 
 type Centimeters = Int where -150 <= it <= 150
@@ -43,7 +36,7 @@ test "nothing is laid under or in a courtyard whose walls end within 1 m of the 
   turn: Turn?,
 ) {
   heights = if is_level { [yard.0; 4] } else { [yard.0, yard.1, yard.2, yard.3] }
-  var mesh = block_with_yard_at(0.0)
+  var mesh = floorless_block()
   for i, height in heights { mesh.points[4 + i].position.z = F64(height) / 100.0 }
 
   // This bends the outer rim, and moves its plane by under 1 cm at the courtyard.
@@ -77,7 +70,7 @@ test "the holes of other shells, and rims that aren't inside, are filled however
 }
 
 test "a flat canopy isn't filled over for having a skylight" {
-  mended = trial(file_of(without(block_with_yard_at(0.0), [0, 1, 2, 3, 4, 5, 6, 7])))
+  mended = trial(file_of(without(floorless_block(), [0, 1, 2, 3, 4, 5, 6, 7])))
   expect names_of(mended.deeds) == ["left for nested", "left for nested"]
 }
 

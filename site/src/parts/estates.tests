@@ -4,6 +4,7 @@ import ../defects/report { Report }
 import ../defects/rooms { Plan }
 import ../reading/source { Source }
 import ../rules/mesh { Mesh }
+import ../testing/files { hall }
 import ../testing/findings { parts_in }
 import ../testing/meshes { at, flipped, moved, without }
 

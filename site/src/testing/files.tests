@@ -22,21 +22,32 @@ pub const hall = """
   f 5 6 7 8
   """
 
-// Another box, in 14 lines: its points, its floor, its roof, and then its walls.
-pub fn box_from(low: Position, high: Position, is_hollow: Bool = false) -> Text {
+// Another box, in 14 lines that are in the hall's order. It's numbered as in file_of.
+pub fn box_from(
+  low: Position,
+  high: Position,
+  is_hollow: Bool = false,
+  after: Int? = none,
+) -> Text {
   var mesh = Mesh {}
   add_box(edit mesh, low, high - low)
-  file_of(if is_hollow { flipped(mesh, [0, 1, 2, 3, 4, 5]) } else { mesh })
+  roof = mesh.faces.remove(1)
+  mesh.faces.push(roof)
+  file_of(if is_hollow { flipped(mesh, [0, 1, 2, 3, 4, 5]) } else { mesh }, after: after)
+}
+
+// `box` is the hall, or is written as it is.
+pub fn without_floor(box: Str) -> Text {
+  lines = box.lines()
+  (lines[..8] + lines[9..]).join("\n")
 }
 
 // The points, and then the faces. Those count back from the last point, so files can be strung
-// together.
-pub fn file_of(mesh: Mesh) -> Text {
+// together, unless it's given how many points these come `after`.
+pub fn file_of(mesh: Mesh, after: Int? = none) -> Text {
+  first = if after is some(count) { count + 1 } else { -mesh.points.size }
   points = mesh.points.map(point => "v {point.position.x} {point.position.y} {point.position.z}")
-  faces = mesh.faces.map(face => {
-    "f {face.corners.map(corner => "{Int(corner) - mesh.points.size}").join(" ")}"
-  })
-
+  faces = mesh.faces.map(face => "f {face.corners.map(corner => "{first + corner}").join(" ")}")
   (points + faces).join("\n")
 }
 
@@ -47,33 +58,10 @@ pub fn hall_with(edits: [(Int, Str)]) -> Text {
   lines.filter(line => not line.is_empty()).join("\n")
 }
 
-// A box that's written as the hall is, after this many points.
-pub fn box_after(point_count: Int, low: Position, high: Position, is_hollow: Bool = false) -> Text {
-  points = [low.z, high.z].flat_map(z => {
-    [(low.x, low.y), (high.x, low.y), (high.x, high.y), (low.x, high.y)].map(
-      ((x, y)) => "v {x} {y} {z}"
-    )
-  })
-
-  faces = hall.lines()[8..].map(line => {
-    var numbers = line.words().list()[1..].map(word => "{(word.to_int() else 0) + point_count}")
-    if is_hollow { numbers.reverse() }
-    "f {numbers.join(" ")}"
-  })
-
-  (points + faces).join("\n")
-}
-
-// A box that's written as the hall is, less its floor.
-pub fn floorless_after(point_count: Int, low: Position, high: Position) -> Text {
-  lines = box_after(point_count, low, high).lines()
-  (lines[..8] + lines[9..]).join("\n")
-}
-
 // A plot has a house and a garage. The house's faces are on lines 10 to 15, and the garage's on
 // lines 25 to 30.
 pub const house: Text = "o House\n{hall}"
-pub const garage: Text = box_after(8, at(12, 0, 0), at(18, 5, 3))
+pub const garage: Text = box_from(at(12, 0, 0), at(18, 5, 3), after: 8)
 pub const plot: Text = "{house}\no Garage\n{garage}"
 
 // The points are in random order, with the faces numbered to match. The line of the point that's

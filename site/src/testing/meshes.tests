@@ -82,6 +82,33 @@ pub fn courtyard_block() -> Mesh {
   mesh
 }
 
+// That block with no floor. Its courtyard's walls begin at the height of `lift`.
+pub fn floorless_block(lift: F64 = 0.0) -> Mesh {
+  var mesh = without(courtyard_block(), [12, 13, 14, 15])
+  for edit point in mesh.points[4..8] { point.position.z = lift }
+  mesh
+}
+
+// The plots that are `built` on, of a block of 7 by 7. Each is 2 m by 3 m and has a roof of its
+// own, 4 m up, but no floor. Yards that touch at a corner share a point on the ground.
+pub fn floorless_plots(built: [(Int, Int)]) -> Mesh {
+  var mesh = Mesh {}
+  for i in 0..128 {
+    add_point(edit mesh, at(2.0 * F64(i % 8), 3.0 * F64(i / 8 % 8), 4.0 * F64(i / 64)))
+  }
+
+  for (x, y) in built {
+    ring = [0, 1, 9, 8].map(step => Size(x + 8 * y + step))
+    add_face(edit mesh, ring.map(corner => Size(corner + 64)))
+    for i, (dx, dy) in [(0, -1), (1, 0), (0, 1), (-1, 0)] {
+      (from, to) = (ring[i], ring[(i + 1) % 4])
+      if not built.has((x + dx, y + dy)) { add_face(edit mesh, [from, to, to + 64, from + 64]) }
+    }
+  }
+
+  mesh
+}
+
 // Adds a cube whose sides are cut into 1 m squares, each as two triangles.
 pub fn add_tiled_cube(edit mesh: Mesh, low: Position, size: Int) {
   var points = Map<(Int, Int, Int), Size>()

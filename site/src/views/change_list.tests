@@ -1,6 +1,6 @@
 import test_tabs { BrowserTab, TestColor, css, open_tab, wait }
-import ../testing/files { file_of, floorless_after, hall_with }
-import ../testing/meshes { at, courtyard_block, without }
+import ../testing/files { box_from, file_of, hall, hall_with, without_floor }
+import ../testing/meshes { at, floorless_block }
 import ../testing/steps { changes, choose_change, drop_file, open_sample, open_with, verdict }
 
 with test_tabs
@@ -84,7 +84,9 @@ test "a new face is drawn green and a changed one pink, and picking either turns
 
 test "a shell that joining has folded says why it isn't turned" {
   set_time_limit(120s)
-  tab = open_with("{hall_with([(9, "")])}\n{floorless_after(8, at(0, 0, 0), at(10, 8, 5))}")
+  tab = open_with(
+    "{without_floor(hall)}\n{without_floor(box_from(at(0, 0, 0), at(10, 8, 5), after: 8))}"
+  )
   expect steps.defect_titles(tab) == ["Hole", "Hole"]
   tab.click("Treat nearby points as one")
   tab.click("Mend")
@@ -97,9 +99,7 @@ test "a shell that joining has folded says why it isn't turned" {
 
 test "a courtyard that's out of level is left open, with the reason, and there's nothing to save" {
   set_time_limit(120s)
-  var block = without(courtyard_block(), [12, 13, 14, 15])
-  for edit point in block.points[4..8] { point.position.z = 0.01 }
-  tab = open_with(file_of(block))
+  tab = open_with(file_of(floorless_block(lift: 0.01)))
   tab.click("Mend")
   why = "One rim lies inside another, within 1 m of its plane, so it may be a courtyard."
   expect changes(tab) == ["Hole left open", why, "Hole left open", why]

@@ -1,19 +1,15 @@
 // The kinds of defect that none of the samples has.
 import test_tabs { BrowserTab, css }
 import ../rules/mesh { Mesh }
+import ../testing/files { file_of }
 import ../testing/meshes {
-  add_box, add_face, add_point, at, box, courtyard_block, flipped, without,
+  add_box, add_face, add_point, at, box, courtyard_block, flipped, floorless_block, without,
 }
 import ../testing/steps { choose_defect, open_with, verdict }
 
 with test_tabs
 
-// The points are on the first lines, and the faces come straight after them.
-fn open_mesh(built: Mesh) -> BrowserTab {
-  points = built.points.map(point => "v {point.position.x} {point.position.y} {point.position.z}")
-  faces = built.faces.map(face => "f {face.corners.map(corner => "{corner + 1}").join(" ")}")
-  open_with((points + faces).join("\n"))
-}
+fn open_mesh(built: Mesh) -> BrowserTab { open_with(file_of(built, after: 0)) }
 
 fn linked_lines(tab: BrowserTab, title: Str) -> List<Text> {
   choose_defect(tab, title)
@@ -92,7 +88,7 @@ test "a strip with a twist is linked to the edge where its faces clash" {
 
 test "a courtyard block that has no floor has one hole, between its two rims" {
   expect verdict(open_mesh(courtyard_block())) == ["Watertight", "5,760 m³"]
-  tab = open_mesh(without(courtyard_block(), [12, 13, 14, 15]))
+  tab = open_mesh(floorless_block())
   expect tab.texts(css(".defect small")) == ["576 m² open, with a rim of 8 edges and 156 m"]
   expect linked_lines(tab, "Hole") == ["1–8", "17–24"]
 }
