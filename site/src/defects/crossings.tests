@@ -5,16 +5,11 @@ import ../rules/mesh { Mesh, Position }
 import ../testing/files { file_of }
 import ../testing/findings { outcome }
 import ../testing/meshes {
-  Turn, add_box, add_face, add_point, at, block, detached, flipped, moved, surveyed,
-  touching_outlines,
+  Turn, add_box, add_face, add_point, at, block, detached, flipped, placed, touching_outlines,
 }
 import ./report { Report }
 
-fn judged(mesh: Mesh, turn: Turn?) -> List<Text> {
-  outcome(
-    file_of(if turn is some(how) { moved(mesh, place => surveyed(place, how)) } else { mesh })
-  )
-}
+fn judged(mesh: Mesh, turn: Turn?) -> List<Text> { outcome(file_of(placed(mesh, turn))) }
 
 fn crossing_count(said: [Text]) -> Int {
   said.count(line => line.starts_with("Faces cut through each other"))

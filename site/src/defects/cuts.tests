@@ -3,7 +3,7 @@ import math { pi }
 import ../rules/mesh { Mesh, Position }
 import ../testing/files { box_from, file_of, hall }
 import ../testing/findings { outcome }
-import ../testing/meshes { Turn, add_box, at, block, flipped, moved, surveyed }
+import ../testing/meshes { Turn, add_box, at, block, flipped, placed }
 
 // The second box's floor, its south, east, north and west walls and its roof are on lines 23 to 28.
 fn hall_and(low: Position, high: Position) -> List<Text> {
@@ -80,7 +80,7 @@ test "two boxes overlap just when they share over 2 mm each way, and neither is 
     add_box(edit mesh, at(0, 0, 0), at(11, 11, 11))
   }
 
-  if turn is some(how) { mesh = moved(mesh, place => surveyed(place, how)) }
+  mesh = placed(mesh, turn)
   said = outcome(file_of(mesh))
   share = [0, 1, 2].all(axis => min(a[axis].1, b[axis].1) - max(a[axis].0, b[axis].0) > 2)
   expect (said[0] == "Watertight") != share
@@ -115,7 +115,7 @@ test "a round tower may stand in a curved wall, whose floor has over 1,000 corne
   wall = block([(9, 0), (9, 9), (0, 9)] + arc(1100).reversed(), 4)
   tower = block([(0.0, 0.0)] + arc(700), 6)
   turn = Turn { bearing: each(1, 2), tilt: each(none, 1), shift: 3 }
-  files = [wall, tower].map(mesh => file_of(moved(mesh, place => surveyed(place, turn))))
+  files = [wall, tower].map(mesh => file_of(placed(mesh, turn)))
   expect outcome(files.join("\n"))[0] == "Watertight"
 }
 

@@ -2,8 +2,8 @@ import ../rules/model { Model }
 import ../rules/twins { find_stand_ins }
 import ../testing/findings { hole_of, without_rims }
 import ../testing/meshes {
-  Turn, add_box, add_face, add_point, at, block, box, detached, flipped, floorless_block, moved,
-  surveyed, without,
+  Turn, add_box, add_face, add_point, at, block, box, detached, flipped, floorless_block, placed,
+  without,
 }
 
 fn find(mesh: Mesh, reach: F64 = 0.001) -> List<Defect> {
@@ -191,7 +191,7 @@ test "the sharp edge of a wedge is a seam, unless its faces touch all the way" (
   (thickness, is_seam) = each((1.0, true), (0.01, true), (0.001, false))
   wedge = without(block([(0, 0), (9, 0), (9, thickness)], 4), [0, 1, 3])
   mesh = detached(flipped(wedge, each([], [0])), [0])
-  found = kinds(if turn is some(how) { moved(mesh, place => surveyed(place, how)) } else { mesh })
+  found = kinds(placed(mesh, turn))
   expect found.any(kind => kind is :seam(_, _, _)) == is_seam
 }
 

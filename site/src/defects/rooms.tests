@@ -1,7 +1,7 @@
 // Carves buildings out of a block of equal rooms, and takes each from a file's text to its verdict.
 // The right answers come from counting rooms, so they owe nothing to the code that's tested.
-import ../reading/source { Source }
 import ../rules/mesh { Mesh, Position }
+import ../testing/files { source_of }
 import ../testing/meshes {
   Turn, add_box, add_face, add_point, at, detached, flipped, surveyed, without,
 }
@@ -144,7 +144,7 @@ fn Plan.through_a_file(self, built: Mesh) -> Mesh {
     text.add(if @is_off { "4 {numbers}\r\n" } else { "f {numbers}\n" })
   }
 
-  opened = Source.read("rooms", text) catch _ { panic("the file was refused") }
+  opened = source_of(text)
   opened.mesh
 }
 

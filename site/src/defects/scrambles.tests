@@ -6,10 +6,10 @@ import ../rules/allowance { Allowance }
 import ../rules/crossings { find_crossing_faces }
 import ../rules/mesh { Mesh }
 import ../rules/model { Model }
-import ../testing/files { box_from, file_of, scrambled_file }
+import ../testing/files { box_from, file_of, scrambled_file, source_of }
 import ../testing/findings { outcome }
 import ../testing/meshes { add_tiled_cube, at, tiled_cube, without }
-import ../testing/trials { mend_of }
+import ../testing/trials { copy_of, mend_of }
 import ./defect { Defect }
 import ./report { Report }
 
@@ -46,8 +46,7 @@ test "however a tangled file is built or damaged, it's judged and mended quickly
   if damage == :faces_missing { mesh = without(mesh, List.filled_by(150, i => Size(60 * i))) }
   if damage == :face_reversed { mesh.faces[0].corners.reverse() }
   doubled = if damage == :only_late_points { mesh.points.size * 9 / 10 } else { 0 }
-  :ready(mended) =
-    mend_of(scrambled_file(mesh, doubled: doubled)).proposal else panic("there's no copy")
+  mended = copy_of(mend_of(scrambled_file(mesh, doubled: doubled)))
   expect mended.findings.verdict == :flawed
 
   // A tangle is folded somewhere, so its reversed face stays, and it has no volume to search.
@@ -56,7 +55,7 @@ test "however a tangled file is built or damaged, it's judged and mended quickly
 }
 
 fn crossings_in(text: Str) -> List<Defect> {
-  mesh = Source.read("test", text).mesh catch _ { panic("the file was refused") }
+  mesh = source_of(text).mesh
   Report.as_written(mesh, 0.001).defects.filter(found => found.kind is :crossing(_))
 }
 

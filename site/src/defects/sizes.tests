@@ -2,9 +2,7 @@
 // its size. So it's the time limit that these test, as well as the answers.
 import math { tau }
 import ../rules/mesh { Mesh }
-import ../testing/meshes {
-  Turn, add_box, add_face, add_point, at, block, box, detached, moved, surveyed,
-}
+import ../testing/meshes { Turn, add_box, add_face, add_point, at, block, box, detached, placed }
 import ./report { Report }
 
 test "a face that's given 40,000 times is listed once" {
@@ -103,7 +101,7 @@ test "3,000 blocks that all touch keep their total" {
     add_box(edit mesh, at(F64(i % 15), F64(i / 15 % 20), F64(i / 300)), at(1, 1, 1))
   }
 
-  turned = moved(mesh, place => surveyed(place, Turn { bearing: 1, tilt: none, shift: 0 }))
+  turned = placed(mesh, Turn { bearing: 1, tilt: none, shift: 0 })
   expect Report.as_written(turned, 0.001).verdict is :watertight(total)
     and (total - 3000.0).abs() < 0.5
 }

@@ -1,7 +1,7 @@
 import ../defects/report { Report }
 import ../rules/geometry { area_vector }
 import ../rules/screen { Screen }
-import ../testing/meshes { Turn, add_point, at, floorless_plots, moved, surveyed }
+import ../testing/meshes { Turn, add_point, at, floorless_plots, placed }
 
 type Plot = (Int, Int)
 type Inner = Int where 1 <= it <= 5
@@ -36,7 +36,7 @@ test "each shell's missing floor is one hole, and just what's missing is counted
     add_point(edit mesh, at(2.0 * F64(x) + 0.9, 3.0 * F64(y) + 1.6, 0))
   }
 
-  mesh = moved(mesh, place => surveyed(place, turn))
+  mesh = placed(mesh, turn)
   findings = Report.as_written(mesh, 0.001)
   expect findings.defects.size == findings.model.shells.size
 

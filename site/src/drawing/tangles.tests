@@ -3,7 +3,7 @@ import ../defects/report { Report }
 import ../defects/selection { annotate, highlight_of }
 import ../reading/source { Source }
 import ../rules/mesh { Mesh }
-import ../testing/meshes { Turn, add_box, at, moved, surveyed }
+import ../testing/meshes { Turn, add_box, at, placed }
 import ../wording/written_report { write_report }
 import ./aiming { aim_at_defect, pin_place }
 import ./camera { Camera, Frame }
@@ -92,7 +92,7 @@ test "closed shells of any size can be searched, wherever their corners have str
     mesh.points[Int(pick) % mesh.points.size].position = at(x.meters, y.meters, z.meters)
   }
 
-  if turn is some(how) { mesh = moved(mesh, place => surveyed(place, how)) }
+  mesh = placed(mesh, turn)
   findings = Report.as_written(mesh, 0.001)
   expect findings.verdict is not :leaky
   expect findings.defects.all(found => not found.lines(mesh).is_empty())

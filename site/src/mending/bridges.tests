@@ -4,13 +4,13 @@ import ../rules/triangles { triangulate }
 import ../testing/files { file_of }
 import ../testing/findings { outcome }
 import ../testing/meshes {
-  Turn, add_box, add_point, at, floorless_block, floorless_plots, moved, surveyed,
+  Turn, add_box, add_point, at, floorless_block, floorless_plots, placed, surveyed,
 }
-import ../testing/trials { mend_of, trial }
+import ../testing/trials { copy_of, mend_of, trial }
 
 // The new faces of a mesh's copy.
 fn new_faces(mesh: Mesh) -> List<List<Position>> {
-  :ready(mended) = mend_of(file_of(mesh)).proposal else panic("there's no copy")
+  mended = copy_of(mend_of(file_of(mesh)))
   mended.file.mesh.faces[mesh.faces.size..].map(
     face => face.corners.map(point => mended.file.mesh.position(point))
   )
@@ -69,7 +69,7 @@ test "a missing floor is filled under just the plots that are built on, however 
 ) {
   plots = List.filled_by(49, i => (i % 7, i / 7))
   built = plots.filter(((x, y)) => not yards.any(yard => yard.0 == x and yard.1 == y))
-  mesh = moved(floorless_plots(built), place => surveyed(place, turn))
+  mesh = placed(floorless_plots(built), turn)
   expect is_left_for_island(mesh) == has_island(built)
   faces = new_faces(mesh)
   for (x, y) in plots {
@@ -101,7 +101,7 @@ test "it's filled however many such rings there are" (chances: [Chance; 25], tur
     .filter(i => if i % 2 == 0 { chances[i] < 8 } else { chances[i] == 9 })
     .map(i => (1 + i % 5, 1 + i / 5))
   built = built_round(yards)
-  mesh = moved(floorless_plots(built), place => surveyed(place, turn))
+  mesh = placed(floorless_plots(built), turn)
   expect is_left_for_island(mesh) == has_island(built)
   if has_island(built) { return }
   expect (total_area(new_faces(mesh)) - 6.0 * F64(built.size)).abs() < 0.2
@@ -140,7 +140,7 @@ test "star-shaped yards in a triangle are cut round by faces that don't overlap"
   }
 
   (level, rings) = rings_of(outlines)
-  mesh = moved(level, place => surveyed(place, turn))
+  mesh = placed(level, turn)
   faces = faces_between(mesh, rings[0], rings[1..]) else panic("it wasn't cut")
   expect faces.all(face => Set.of(face).size == face.size)
   areas = rings.map(ring => area_of(mesh, ring))

@@ -1,6 +1,6 @@
 import ../testing/files { file_of, hall, hall_with }
 import ../testing/findings { described, outcome }
-import ../testing/meshes { Turn, add_point, box, moved, surveyed }
+import ../testing/meshes { Turn, add_point, box, placed }
 import ../testing/trials { trial }
 
 test "the face with the longer edge gains the corners, in order, and loses its textures" {
@@ -53,7 +53,7 @@ test "corners that the floor or three walls have along the ground leave cracks, 
   }
 
   // Rounding can widen a crack to over 1 mm, and then it's a thin hole, which is filled.
-  text = file_of(moved(mesh, place => surveyed(place, turn)))
+  text = file_of(placed(mesh, turn))
   (found, mended) = (outcome(text), trial(text))
   for (defect, deed) in [("Crack", "crack"), ("Hole", "fill")] {
     expect mended.deeds.count(said => said.starts_with(deed))

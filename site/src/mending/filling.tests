@@ -1,9 +1,7 @@
 import ../testing/files { box_from, file_of, hall, hall_with, without_floor }
 import ../testing/findings { described, outcome }
-import ../testing/meshes {
-  Turn, add_point, at, block, box, moved, surveyed, touching_outlines, without,
-}
-import ../testing/trials { mend_of, trial }
+import ../testing/meshes { Turn, add_point, at, block, box, placed, touching_outlines, without }
+import ../testing/trials { copy_of, mend_of, trial }
 
 test "any one missing face is put back, the right way round" {
   line = each(9..=14)
@@ -72,8 +70,7 @@ test "an OFF file's bytes are kept, though they aren't UTF-8" {
   body = hall.lines()[..8].map(line => line.replace("v ", "")).join("\r\n")
     + "\r\n4 0 3 2 1\r\n4 0 1 5 4\r\n4 1 2 6 5\r\n4 2 3 7 6\r\n4 3 0 4 7"
   start = concat(["OFF\r\n# Stra", [0xdf], "e\r\n"])
-  :ready(mended) =
-    mend_of(concat([start, "8 5 0\r\n", body])).proposal else panic("there's no copy")
+  mended = copy_of(mend_of(concat([start, "8 5 0\r\n", body])))
   expect mended.file.bytes == concat([start, "8 6 0\r\n", body, "\r\n4 4 5 6 7"])
   expect mended.findings.verdict == :watertight(480.0)
 }
@@ -89,7 +86,7 @@ test "cracks that open into a hole are closed, and then just what's missing is f
     mesh.faces[2].corners = [0, 1, 5, 10, 4]
   }
 
-  mended = trial(file_of(moved(mesh, place => surveyed(place, turn))))
+  mended = trial(file_of(placed(mesh, turn)))
   expect mended.deeds[..mended.deeds.size - 1].all(deed => deed.starts_with("crack"))
   expect mended.text.ends_with("\nf 6 7 10 9") and outcome(mended.text)[0] == "Watertight"
 }
@@ -97,6 +94,6 @@ test "cracks that open into a hole are closed, and then just what's missing is f
 test "a rim that only touches itself gets one face, however it's turned" (turn: Turn) {
   // The first outline has duplicate points, which break its rim.
   (outline, _) = touching_outlines[each(1, 2)]
-  mesh = moved(without(block(outline, 5.0), [1]), place => surveyed(place, turn))
+  mesh = placed(without(block(outline, 5.0), [1]), turn)
   expect mend_of(file_of(mesh)).changes.map(change => change.deed) is [:fill(_, 1)]
 }

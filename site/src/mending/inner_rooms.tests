@@ -4,8 +4,8 @@ import ../parts/parts { find_parts }
 import ../rules/mesh { Mesh, Position }
 import ../testing/files { box_from, file_of, hall, house }
 import ../testing/findings { described, listed, outcome }
-import ../testing/meshes { Turn, add_box, at, detached, flipped, moved, surveyed }
-import ../testing/trials { mend_of, trial }
+import ../testing/meshes { Turn, add_box, at, detached, flipped, placed }
+import ../testing/trials { copy_of, mend_of, trial }
 
 fn room(after: Int) -> Text { box_from(at(1, 1, 1), at(5, 5, 5), after: after) }
 
@@ -30,7 +30,7 @@ test "a room with only its roof reversed stays a solid" {
   expect outcome(text) == ["Closed, but faulty", "Reversed face: 30"]
   expect trial(text).deeds == ["turned: 30"] and trial(text).text == meant
   expect outcome(meant) == ["Closed, but faulty", "Solid inside another: 25 26 27 28 29 30"]
-  :ready(mended) = mend_of(text).proposal else panic("there's no copy")
+  mended = copy_of(mend_of(text))
   expect find_parts(mended.file.value, mended.findings).map(part => part.figure)
     == [:given(480.0, true), :given(64.0, true)]
 }
@@ -103,7 +103,7 @@ test "in any inner shell, just the faces that go against most of its area are bl
 
   setting = each(Setting.all)
   var mesh = flipped(room_in(setting, at(F64(x), F64(y), F64(z))), inward)
-  if turn is some(how) { mesh = moved(mesh, place => surveyed(place, how)) }
+  mesh = placed(mesh, turn)
   blamed = Report.as_written(mesh, 0.001).defects.filter(found => found.kind is :reversed(_))
   expect blamed.flat_map(found => found.faces).sorted() == wrong
 
@@ -114,7 +114,7 @@ test "in any inner shell, just the faces that go against most of its area are bl
     []
   }
 
-  :ready(mended) = mend_of(file_of(mesh)).proposal else panic("there's no copy")
+  mended = copy_of(mend_of(file_of(mesh)))
   expect mended.file.mesh.faces.map(face => face.corners)
     == flipped(mesh, wrong + island).faces.map(face => face.corners)
 }

@@ -3,7 +3,7 @@ import ../samples/samples { Sample }
 import ../testing/files { hall, hall_with }
 import ../testing/findings { outcome }
 import ../testing/meshes { add_face, add_point, at, box, detached, flipped, without }
-import ../testing/trials { mend_of, trial }
+import ../testing/trials { copy_of, mend_of, trial }
 
 test "a box with no floor and a reversed wall gets a fill and a turned face" {
   text = hall_with([(9, ""), (11, "f 6 7 3 2")])
@@ -133,7 +133,7 @@ test "a damaged building is mended to hold what its rooms hold, and its other li
   built = detached(built, picked_faces(built, damage.loose))
   lines = lines_of_file(built, style)
   made = mend_of(lines.flatten(), is_joining: true)
-  :ready(mended) = made.proposal else panic("there's no copy")
+  mended = copy_of(made)
   expect keeps_other_lines(made, mended, lines, built.points.size)
 
   // A hollow that mostly points outward is a solid inside another, and that defect stays. A fill

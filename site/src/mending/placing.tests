@@ -4,7 +4,7 @@ import ../samples/samples { Sample }
 import ../testing/files { file_of, garage, hall, plot }
 import ../testing/findings { listed, parts_in }
 import ../testing/meshes { floorless_block }
-import ../testing/trials { mend_of, trial }
+import ../testing/trials { copy_of, mend_of, trial }
 
 const floor = "f 1 4 3 2"
 const plot_parts: List<Text> = ["House: 6, 480 m³", "Garage: 6, 90 m³"]
@@ -17,7 +17,7 @@ test "the house's new floor follows its last face, and is the face that's marked
   expect lines[14..16] == [floor, "o Garage"] and listed(trial(text).text) == plot_parts
 
   made = mend_of(text)
-  :ready(mended) = made.proposal else panic("there's no copy")
+  mended = copy_of(made)
   expect mended.marks.find(:new) == 5 and mended.places[made.changes[0].faces[0]] == 5
 }
 
@@ -70,7 +70,7 @@ test "a repeated o line keeps its bytes, and a part's own fill comes before it" 
   heading = concat(["o Stra", [0xdf], "e\r\n"])
   rest = "{house_walls}\no Garage\n{house_points}\n{garage.replace("\nf 13 14 15 16", "")} \\"
   start = concat([heading, rest.replace("\n", "\r\n")])
-  :ready(mended) = mend_of(start).proposal else panic("there's no copy")
+  mended = copy_of(mend_of(start))
   expect mended.file.bytes == concat([start, "\r\n\r\nf 13 14 15 16\r\n", heading, floor])
 }
 
@@ -81,7 +81,7 @@ test "each part of an estate is mended to hold what its rooms hold" (drawn: Esta
 
   by_name = estate.group_by(building => building.name)
   if by_name.size < 2 { return }
-  :ready(mended) = mend_of(file_of_estate(estate)).proposal else panic("there's no copy")
+  mended = copy_of(mend_of(file_of_estate(estate)))
   parts = parts_in(mended.file.bytes)
   expect parts.size == by_name.size and mended.marks.count(mark => mark == :new) == estate.size
   for name, buildings in by_name {

@@ -4,10 +4,8 @@ import ../defects/defect { Kind }
 import ../defects/report { Report }
 import ../rules/mesh { Mesh, Position }
 import ../testing/files { file_of }
-import ../testing/meshes {
-  Turn, add_box, add_face, add_point, at, detached, flipped, moved, surveyed,
-}
-import ../testing/trials { mend_of }
+import ../testing/meshes { Turn, add_box, add_face, add_point, at, detached, flipped, placed }
+import ../testing/trials { copy_of, mend_of }
 import ../wording/defect_words { family_of }
 
 type Column = Int where 0 <= it < 3
@@ -41,10 +39,6 @@ fn row_of(houses: [House], have_floors: Bool = false) -> Mesh {
   }
 
   mesh
-}
-
-fn placed(mesh: Mesh, turn: Turn?) -> Mesh {
-  if turn is some(how) { moved(mesh, place => surveyed(place, how)) } else { mesh }
 }
 
 // The space that's under a roof.
@@ -82,7 +76,7 @@ test "a copy's total is the space under the roofs, and houses on their own plots
   turn: Turn?,
 ) {
   made = mend_of(file_of(placed(row_of(houses), turn)), is_joining: is_joining)
-  :ready(mended) = made.proposal else panic("there's no copy")
+  mended = copy_of(made)
   if mended.findings.verdict is :watertight(total) {
     expect (total - built_volume(houses)).abs() < 0.5
   } else {
@@ -108,7 +102,7 @@ test "a solid that stands on a house's own floor is never taken off the copy's t
   }
 
   made = mend_of(file_of(placed(mesh, turn)), is_joining: each(false, true))
-  :ready(mended) = made.proposal else panic("there's no copy")
+  mended = copy_of(made)
   if mended.findings.verdict is :watertight(total) {
     expect (total - built_volume(houses)).abs() < 0.5
   }

@@ -2,10 +2,8 @@
 import ../rules/mesh { Mesh }
 import ../testing/files { file_of }
 import ../testing/findings { described, outcome }
-import ../testing/meshes {
-  Turn, add_box, at, detached, flipped, floorless_block, moved, surveyed, without,
-}
-import ../testing/trials { mend_of, trial }
+import ../testing/meshes { Turn, add_box, at, detached, flipped, floorless_block, placed, without }
+import ../testing/trials { copy_of, mend_of, trial }
 
 fn names_of(deeds: [Text]) -> List<Text> { deeds.map(deed => Text(deed.cut(':').0)) }
 
@@ -43,7 +41,7 @@ test "nothing is laid under or in a courtyard whose walls end within 1 m of the 
   if outer_dip { mesh.points[0].position.z = -0.016 }
   mesh = flipped(mesh, reversed.map(pick => Size(pick) % 12))
   if has_seams { mesh = detached(mesh, [8, 9, 10, 11]) }
-  if turn is some(how) { mesh = moved(mesh, place => surveyed(place, how)) }
+  mesh = placed(mesh, turn)
 
   fills = names_of(trial(file_of(mesh)).deeds).filter(name => name.starts_with("fill"))
   furthest = heights.map(height => height.abs()).max() else 0
@@ -64,8 +62,8 @@ test "the holes of other shells, and rims that aren't inside, are filled however
   add_box(edit mesh, at(0, 0, 0), at(10, 10, 0.5))
   add_box(edit mesh, at(F64(corner.0), F64(corner.1), 0.5), at(2, 2, 0.25))
   mesh = without(mesh, each([0, 6], [0, 1, 6], [0, 1, 6, 7], [2, 4, 6]))
-  if turn is some(how) { mesh = moved(mesh, place => surveyed(place, how)) }
-  :ready(mended) = mend_of(file_of(mesh)).proposal else panic("there's no copy")
+  mesh = placed(mesh, turn)
+  mended = copy_of(mend_of(file_of(mesh)))
   expect mended.findings.verdict is :watertight(total) and (total - 51.0).abs() < 0.2
 }
 

@@ -1,3 +1,4 @@
+import ../testing/files { source_of }
 import ./source { Source }
 
 // The index and the name of each face's part, where "f" stands for a face's line.
@@ -7,7 +8,7 @@ fn parts_of(lines: [[u8]]) -> List<(Size, Text)> {
     bytes.extend(concat([line, if line == "f".bytes { " 1 2 3\n" } else { "\n" }]))
   }
 
-  opened = Source.read("test", bytes) catch _ { panic("the file was refused") }
+  opened = source_of(bytes)
   parts = opened.mesh.faces.map(face => opened.naming.part_at(face.line))
   parts.map(part => (part, copy opened.naming.names[part]))
 }

@@ -1,13 +1,8 @@
 import ../defects/report { Report }
-import ../wording/defect_words { figures, title }
-
-fn described(sample: Sample) -> List<Text> {
-  mesh = sample.open().mesh
-  Report.as_written(mesh, 0.001).defects.map(found => "{title(found)}: {figures(found, mesh)}")
-}
+import ../testing/findings { described }
 
 // The missing piece of roof is 6 m by √61 m, and the reversed wall is 6 m by 7 m.
-expect described(:chapel) == [
+expect described(Sample.chapel.text) == [
   "Hole: 46.86 m² open, with a rim of 4 edges and 27.62 m",
   "Free edge: 8 m along 3 edges",
   "Seam of duplicate points: 28 m long, with 4 extra points in the same place",
@@ -15,13 +10,13 @@ expect described(:chapel) == [
   "Edge shared by 3 faces: Between points 66 and 67",
 ]
 
-expect described(:town_house) == [
+expect described(Sample.town_house.text) == [
   "Seam of duplicate points: 42 m long, with 4 extra points in the same place",
   "Seam of duplicate points: 42 m long, with 4 extra points in the same place",
   "Seam of duplicate points: 34 m long, with 4 extra points up to 0.4 mm off",
 ]
 
-expect described(:mill) == [
+expect described(Sample.mill.text) == [
   "Line left out: Line 88 names point 99, which isn't in the file",
   "Crack: 14 m long, between 3 edges",
   "Shell inside out: 10 faces",
@@ -31,7 +26,7 @@ expect described(:mill) == [
   "Edge shared by 3 faces: Between points 43 and 46",
 ]
 
-expect described(:courtyard).is_empty()
+expect described(Sample.courtyard.text).is_empty()
 
 // The words on each defect's lines.
 fn blamed_words(text: Str) -> List<List<Text>> {

@@ -1,7 +1,12 @@
 // Writes the files of small buildings for tests.
 import random
+import ../reading/source { Source }
 import ../rules/mesh { Mesh, Position }
 import ./meshes { add_box, at, flipped }
+
+pub fn source_of(bytes: [u8]) -> Source {
+  Source.read("test", bytes) catch _ { panic("the file was refused") }
+}
 
 // A box of 10 m by 8 m by 6 m. Its points are on lines 1 to 8, and its floor, its south, east,
 // north and west walls and its roof on lines 9 to 14.

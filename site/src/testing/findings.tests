@@ -2,14 +2,14 @@
 import ../defects/defect { Hole, Kind }
 import ../defects/report { Report }
 import ../parts/parts { Part, find_parts }
-import ../reading/source { Source }
 import ../wording/defect_words { figures, title }
 import ../wording/measures { volume_text }
 import ../wording/verdict_words { headline }
+import ./files { source_of }
 
 // The headline, the total if there is one, and then each defect's title and lines.
 pub fn outcome(text: Str) -> List<Text> {
-  opened = Source.read("test", text) catch _ { panic("the file was refused") }
+  opened = source_of(text)
   findings = Report.as_written(opened.mesh, 0.001)
   var said: List<Text> = [headline(findings)]
   if findings.verdict is :watertight(volume) { said.push(volume_text(volume)) }
@@ -22,7 +22,7 @@ pub fn outcome(text: Str) -> List<Text> {
 
 // Each defect's title and figures.
 pub fn described(text: Str) -> List<Text> {
-  mesh = Source.read("test", text).mesh catch _ { panic("the file was refused") }
+  mesh = source_of(text).mesh
   Report.as_written(mesh, 0.001).defects.map(found => "{title(found)}: {figures(found, mesh)}")
 }
 
@@ -34,7 +34,7 @@ pub fn without_rims(kind: Kind) -> Kind {
 }
 
 pub fn parts_in(bytes: [u8], is_joining: Bool = false) -> List<Part> {
-  opened = Source.read("test", bytes) catch _ { panic("the file was refused") }
+  opened = source_of(bytes)
   written = Report.as_written(opened.mesh, 0.001)
   find_parts(opened, if is_joining { Report.merged(opened.mesh, 0.001, written) } else { written })
 }

@@ -176,6 +176,11 @@ pub fn surveyed(place: Position, turn: Turn) -> Position {
   (origin + turned).map(part => part.round_to(3))
 }
 
+// The mesh as it's surveyed, or just as it is if there's no turn.
+pub fn placed(take mesh: Mesh, turn: Turn?) -> Mesh {
+  if turn is some(how) { moved(mesh, place => surveyed(place, how)) } else { mesh }
+}
+
 // Outlines that touch themselves, with the area of each.
 pub const touching_outlines: List<(List<(F64, F64)>, F64)> = [
   // A slit leads to a courtyard, and its two sides have different corners.

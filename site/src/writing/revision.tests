@@ -1,10 +1,11 @@
 import ../rules/mesh { Face }
+import ../testing/files { source_of }
 
 const points = "v 0 0 0\nv 1 0 0\nv 1 1 0\nv 0 1 0\nv 0 0 0\n"
 const off_points = "0 0 0\n1 0 0\n1 1 0\n0 1 0\n0 0 0\n"
 
 fn revised(text: Str, change: fn(edit Revision)) -> Text {
-  opened = Source.read("test", text) catch _ { panic("the file was refused") }
+  opened = source_of(text)
   var revision = Revision(opened.mesh)
   change(edit revision)
   write_revision(opened, revision).spliced.bytes.utf8_lossy()
