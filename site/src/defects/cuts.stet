@@ -1,11 +1,10 @@
-// Finds the shells that have a volume, but whose volumes can't be trusted or added up.
+// Finds the shells whose faces cut through each other, so that their volumes can't be trusted.
 import ../rules/allowance { Allowance }
 import ../rules/crossings { find_crossing_faces }
 import ../rules/hunt { Hunt }
 import ../rules/mesh { Mesh }
 import ../rules/model { Model }
 import ../rules/nesting { Nesting }
-import ./arrangement { Arrangement }
 import ./defect { Defect, ascending }
 
 pub fn find_crossing_shells(mesh: Mesh, judged: Model, nesting: Nesting) -> List<Defect> {
@@ -32,21 +31,4 @@ fn crossing_of(shell: Size, hunt: Hunt, nesting: Nesting) -> Defect? {
   // An overlap that was never looked for has no defect to carry the warning, so this one does.
   is_cut_short = hunt.is_cut_short or nesting.is_cut_short
   Defect { kind: :crossing(shell), faces: ascending(hunt.faces), is_cut_short }
-}
-
-pub fn find_overlapping_shells(judged: Model, arrangement: Arrangement) -> List<Defect> {
-  shell_of = judged.shell_of_each_face()
-  arrangement.nesting.overlaps.map(overlap => {
-    one = arrangement.patchwork.patches[overlap.skins.0].faces
-    other = arrangement.patchwork.patches[overlap.skins.1].faces
-    reaching = overlap.reaching.0.map(i => one[i]) + overlap.reaching.1.map(i => other[i])
-
-    // Near copies that each stick out somewhere share their space with no face in it.
-    faces = if reaching.is_empty() { one + other } else { reaching }
-    Defect {
-      kind: :overlap(shell_of[one[0]], shell_of[other[0]]),
-      faces: faces.sorted(),
-      is_cut_short: overlap.is_cut_short,
-    }
-  })
 }

@@ -1,142 +1,13 @@
-// Shells that overlap, and shells that cut through themselves.
-import math { pi }
+// Shells that may cut through themselves, and may only touch themselves. Where whole families are
+// drawn, the right answers come from counting cells and comparing heights.
+import ../rules/geometry { area_vector, middle }
 import ../rules/mesh { Mesh, Position }
-import ../testing/files { box_from, file_of, hall }
+import ../testing/files { file_of, hall }
 import ../testing/findings { outcome }
-import ../testing/meshes { Turn, add_box, at, block, flipped, placed }
-
-// The second box's floor, its south, east, north and west walls and its roof are on lines 23 to 28.
-fn hall_and(low: Position, high: Position) -> List<Text> {
-  outcome("{hall}\n{box_from(low, high)}")
+import ../testing/meshes {
+  Turn, add_box, add_face, add_point, at, block, detached, flipped, placed, touching_outlines,
 }
-
-test "an annex that's sunk into the hall is linked to the faces that reach in" {
-  expect hall_and(at(8, 2, 0), at(14, 6, 3))
-    == ["Closed, but faulty", "Shells overlap: 11 24 26 27 28"]
-}
-
-test "boxes overlap though their walls run flush" {
-  expect hall_and(at(each(5.0, 9.997), 0, 0), at(15, 8, 6))
-    == ["Closed, but faulty", "Shells overlap: 11 27"]
-}
-
-test "two hollows can overlap" {
-  boxes = [
-    box_from(at(0, 0, 0), at(10, 10, 10)),
-    box_from(at(1, 1, 1), at(5, 5, 5), is_hollow: true),
-    box_from(at(3, 3, 3), at(7, 7, 7), is_hollow: true),
-  ]
-
-  expect outcome(boxes.join("\n")) == ["Closed, but faulty", "Shells overlap: 25 26 28 37 38 41"]
-}
-
-test "a neighbor or a chimney may touch the hall, or reach 2 mm into it" {
-  expect hall_and(at(10, 0, 0), at(16, 8, 6)) == ["Watertight", "768 m³"]
-  expect hall_and(at(9.999, 0, 0), at(16, 8, 6)) == ["Watertight", "768.05 m³"]
-  expect hall_and(at(9.998, 0, 0), at(16, 8, 6)) == ["Watertight", "768.1 m³"]
-  expect hall_and(at(2, 2, 6), at(3, 3, 8)) == ["Watertight", "482 m³"]
-}
-
-// A box's reach along one axis. Each end is on a grid of 2 m, or a few steps past it.
-type Cell = Int where 0 <= it < 3
-type Steps = Int where 0 <= it <= 3
-data Span { first: Cell, more: Cell, steps: (Steps, Steps) }
-type Box = (Span, Span, Span)
-
-// The two ends along each axis, in millimeters.
-fn ends_of(box: Box, step: Int) -> List<(Int, Int)> {
-  [box.0, box.1, box.2].map(span => {
-    (
-      2000 * span.first + step * span.steps.0,
-      2000 * (span.first + span.more + 1) + step * span.steps.1,
-    )
-  })
-}
-
-fn add_between(edit mesh: Mesh, ends: [(Int, Int)]) {
-  low = at(F64(ends[0].0), F64(ends[1].0), F64(ends[2].0))
-  high = at(F64(ends[0].1), F64(ends[1].1), F64(ends[2].1))
-  add_box(edit mesh, low / 1000.0, (high - low) / 1000.0)
-}
-
-// How far one box sticks out of another along each axis.
-fn overhangs(inner: [(Int, Int)], outer: [(Int, Int)]) -> List<Int> {
-  [0, 1, 2].map(axis => max(0, max(outer[axis].0 - inner[axis].0, inner[axis].1 - outer[axis].1)))
-}
-
-test "two boxes overlap just when they share over 2 mm each way, and neither is within the other" (
-  one: Box,
-  other: Box,
-  are_hollows: Bool,
-  turn: Turn?,
-) {
-  // Rounding blurs the limit, so a step on the map has to be well past it.
-  step = if turn is none { 1 } else { 5 }
-  (a, b) = (ends_of(one, step), ends_of(other, step))
-  var mesh = Mesh {}
-  for ends in [a, b] { add_between(edit mesh, ends) }
-  if are_hollows {
-    mesh = flipped(mesh, List.filled_by(12, face => Size(face)))
-    add_box(edit mesh, at(0, 0, 0), at(11, 11, 11))
-  }
-
-  mesh = placed(mesh, turn)
-  said = outcome(file_of(mesh))
-  share = [0, 1, 2].all(axis => min(a[axis].1, b[axis].1) - max(a[axis].0, b[axis].0) > 2)
-  expect (said[0] == "Watertight") != share
-
-  // A corner that's within 2 mm of each wall's plane, but not of the box, may be taken either way.
-  both = [overhangs(a, b), overhangs(b, a)]
-  count = said.count(line => line.starts_with("Shells overlap"))
-  if not share or both.any(out => out.sum(length => length * length) <= 4) {
-    expect count == 0
-  } else if both.all(out => out.any(length => length > 2)) {
-    expect count == 1
-  }
-}
-
-test "thin plates overlap if one goes through the other" {
-  plate = box_from(at(0, 0, 1), at(4, 4, 1.001))
-  expect outcome("{plate}\n{box_from(at(1, 1, 0), at(1.001, 3, 2))}")
-    == ["Closed, but faulty", "Shells overlap: 24 25 26 27"]
-  expect outcome("{plate}\n{box_from(at(1, 1, 0), at(1.001, 3, 1.002))}")[0] == "Watertight"
-}
-
-// Corners along a quarter circle of 5 m, from east to north.
-fn arc(count: Int) -> List<(F64, F64)> {
-  List.filled_by(count + 1, i => {
-    around = F64(i) * pi / 2.0 / F64(count)
-    (5.0 * around.cos(), 5.0 * around.sin())
-  })
-}
-
-test "a round tower may stand in a curved wall, whose floor has over 1,000 corners" {
-  set_time_limit(60s)
-  wall = block([(9, 0), (9, 9), (0, 9)] + arc(1100).reversed(), 4)
-  tower = block([(0.0, 0.0)] + arc(700), 6)
-  turn = Turn { bearing: each(1, 2), tilt: each(none, 1), shift: 3 }
-  files = [wall, tower].map(mesh => file_of(placed(mesh, turn)))
-  expect outcome(files.join("\n"))[0] == "Watertight"
-}
-
-// A steep roof, whose ridge can move 3 mm and leave its slopes within 2 mm of where they were.
-fn tent(ridge: (F64, F64)) -> Text { file_of(block([(0, 0), (2, 0), ridge], 9)) }
-
-test "a near copy is never added, though no face of either goes inside the other" {
-  expect outcome("{tent((1, 8))}\n{tent((1, 8.003))}")[1] == "Solid inside another: 7 8 9 10 11"
-
-  // Each sticks out at a different sharp corner.
-  diamonds = [0.0, 0.004].map(shift => {
-    file_of(block([(shift - 8.0, 0), (0, -1), (shift + 8.0, 0), (0, 1)], 9))
-  })
-
-  expect outcome(diamonds.join("\n"))[1] == "Shells overlap: 9 10 11 12 13 14 23 24 25 26 27 28"
-}
-
-test "a shell that has no volume isn't searched" {
-  annex = file_of(flipped(block([(8, 2), (14, 2), (14, 6), (8, 6)], 3), [3]))
-  expect outcome("{hall}\n{annex}") == ["Closed, but faulty", "Reversed face: 26"]
-}
+import ./report { Report }
 
 const cut_through = "Faces cut through each other"
 
@@ -157,4 +28,235 @@ test "a roof may dip to the floor, and 2 mm through it, but no further" {
   expect hall_with_funnel(0.0) == ["Watertight", "320 m³"]
   expect hall_with_funnel(-0.001) == ["Watertight", "319.97 m³"]
   expect hall_with_funnel(-0.002) == ["Watertight", "319.95 m³"]
+}
+
+fn judged(mesh: Mesh, turn: Turn?) -> List<Text> { outcome(file_of(placed(mesh, turn))) }
+
+fn crossing_count(said: [Text]) -> Int { said.count(line => line.starts_with(cut_through)) }
+
+type Pushes = List<u8> where it.size <= 12
+
+test "a building that's grown a room at a time has a total just while no room is there twice" (
+  pushed: Pushes,
+  turn: Turn?,
+) {
+  var mesh = Mesh {}, rooms = List.filled(1, at(0.5, 0.5, 0.5)), is_twice = false
+  add_box(edit mesh, at(0, 0, 0), at(1, 1, 1))
+  for pick in pushed {
+    // One face is pushed out by a meter, and four new ones join it to where it was.
+    face = Int(pick) % mesh.faces.size
+    (rim, first) = (copy mesh.faces[face].corners, mesh.points.size)
+    places = rim.map(corner => mesh.position(corner))
+    for i, place in places {
+      add_point(edit mesh, place + area_vector(places))
+      add_face(edit mesh, [rim[i], rim[(i + 1) % 4], first + (i + 1) % 4, first + i])
+      mesh.faces[face].corners[i] = first + i
+    }
+
+    room = middle(places) + area_vector(places) / 2.0
+    if rooms.has(room) { is_twice = true }
+    rooms.push(room)
+  }
+
+  said = judged(mesh, turn)
+  expect crossing_count(said) == if is_twice { 1 } else { 0 }
+  expect (said[0] == "Watertight") != is_twice
+}
+
+// Rounding blurs the limit, so on the map a depth has to be well clear of it.
+table Height | exact: F64 | on_the_map: F64 {
+  low        | 0.5        | 0.5
+  high       | 6.0        | 6.0
+  touching   | 0.0        | 0.0
+  grazing    | -0.002     | 0.0
+  just_under | -0.003     | -0.006
+  far_under  | -0.1       | -0.1
+}
+
+type Row = (Height, Height, Height)
+
+// A hall of 4 by 4 cells, whose roof has these heights away from its eaves.
+fn hall_with_roof(heights: [F64], has_tiled_floor: Bool) -> Mesh {
+  var mesh = Mesh {}
+  for i in 0..50 {
+    (x, y) = (i % 5, i / 5 % 5)
+    roof = if 0 < x < 4 and 0 < y < 4 { heights[x + 3 * y - 4] } else { 6.0 }
+    add_point(edit mesh, at(2.0 * F64(x), 3.0 * F64(y), if i < 25 { 0.0 } else { roof }))
+  }
+
+  rim: List<Size> = [0, 1, 2, 3, 4, 9, 14, 19, 24, 23, 22, 21, 20, 15, 10, 5]
+  for i, from in rim {
+    add_face(edit mesh, [from, rim[(i + 1) % 16], rim[(i + 1) % 16] + 25, from + 25])
+  }
+
+  if not has_tiled_floor { add_face(edit mesh, rim.reversed()) }
+  for cell in 0..16 {
+    first = Size(cell + cell / 4)
+    if has_tiled_floor {
+      add_face(edit mesh, [first, first + 5, first + 6, first + 1])
+    }
+
+    add_face(edit mesh, [first + 25, first + 26, first + 31])
+    add_face(edit mesh, [first + 25, first + 31, first + 30])
+  }
+
+  mesh
+}
+
+test "a roof cuts through the floor just when it dips over 2 mm, even by way of corners on it" (
+  rows: (Row, Row, Row),
+  has_tiled_floor: Bool,
+  turn: Turn?,
+) {
+  heights = [rows.0, rows.1, rows.2]
+    .flat_map(row => [row.0, row.1, row.2])
+    .map(height => if turn is none { height.exact } else { height.on_the_map })
+  is_through = heights.any(height => height < -0.002)
+  said = judged(hall_with_roof(heights, has_tiled_floor), turn)
+  expect crossing_count(said) == if is_through { 1 } else { 0 }
+  expect (said[0] == "Watertight") != is_through
+}
+
+type Meters = Int where 0 <= it <= 6
+type Corners = List<(Meters, Meters)> where it.size <= 6
+type Spot = (Int, Int)
+
+fn turn_at(a: Spot, b: Spot, c: Spot) -> Int {
+  (b.0 - a.0) * (c.1 - a.1) - (b.1 - a.1) * (c.0 - a.0)
+}
+
+fn is_on(spot: Spot, a: Spot, b: Spot) -> Bool {
+  turn_at(a, b, spot) == 0 and min(a, b) <= spot <= max(a, b)
+}
+
+fn times(spot: Spot, factor: Int) -> Spot { (spot.0 * factor, spot.1 * factor) }
+
+// How many of an outline's sides go through the spot where two of them cross.
+fn sides_at_crossing(outline: [Spot], a: Spot, b: Spot, c: Spot, d: Spot) -> Int {
+  (before, after) = (turn_at(c, d, a).abs(), turn_at(c, d, b).abs())
+  spot = (a.0 * after + b.0 * before, a.1 * after + b.1 * before)
+  scaled = outline.map(corner => times(corner, before + after))
+  List
+    .filled_by(scaled.size, i => i)
+    .count(i => is_on(spot, scaled[i], scaled[(i + 1) % scaled.size]))
+}
+
+test "a block cuts through itself if its outline crosses itself, and not if that keeps clear" (
+  first: ((Meters, Meters), (Meters, Meters), (Meters, Meters), (Meters, Meters)),
+  more: Corners,
+  is_inward: Bool,
+  turn: Turn?,
+) {
+  outline: List<Spot> =
+    ([first.0, first.1, first.2, first.3] + more).map(((x, y)) => (Int(x), Int(y)))
+  var crosses = false, touches = false
+  for i, a in outline {
+    b = outline[(i + 1) % outline.size]
+    for j, c in outline {
+      d = outline[(j + 1) % outline.size]
+      if turn_at(a, b, c) * turn_at(a, b, d) < 0 and turn_at(c, d, a) * turn_at(c, d, b) < 0 {
+        crosses = true
+        if sides_at_crossing(outline, a, b, c, d) > 2 { touches = true }
+      }
+
+      if j != i and j != (i + 1) % outline.size and is_on(c, a, b) { touches = true }
+    }
+  }
+
+  // Faces with many corners are cut up and searched in another way. Adding corners where three
+  // sides cross would only make wedges that touch, as in the next test.
+  pieces = if touches { 1 } else { each(1, 9) }
+  corners = List.filled_by(outline.size * pieces, i => {
+    (from, to) = (outline[i / pieces], outline[(i / pieces + 1) % outline.size])
+    share = F64(i % pieces) / F64(pieces)
+    (F64(from.0) + F64(to.0 - from.0) * share, F64(from.1) + F64(to.1 - from.1) * share)
+  })
+
+  mesh = block(corners, 4)
+  all = List.filled_by(mesh.faces.size, face => Size(face))
+  count = crossing_count(judged(if is_inward { flipped(mesh, all) } else { mesh }, turn))
+  if crosses { expect count == 1 } else if not touches { expect count == 0 }
+}
+
+test "three wedges that meet along one line only touch, however their walls are joined" {
+  pinwheel = block([(6, 6), (2, 2), (0, 0), (3, 0), (2, 2), (0, 6), (0, 3), (2, 2), (6, 0)], 4)
+  expect outcome(file_of(pinwheel)) == ["Watertight", "72 m³"]
+}
+
+test "a block whose walls touch each other keeps its total, however it's turned" (turn: Turn?) {
+  (outline, _) = each(touching_outlines)
+  expect judged(block(outline, 4), turn)[0] == "Watertight"
+}
+
+test "a triangle with no area that fills a crack cuts nothing, however it's turned" (
+  turn: Turn?,
+  share: u8,
+) {
+  var mesh = block([(0, 0), (10, 0), (10, 8), (0, 8)], 6)
+  add_point(edit mesh, at((F64(share) + 1.0) / 26.0, 0, 6))
+  mesh.faces[1].corners.insert(1, 8)
+  add_face(edit mesh, [4, 5, 8])
+  expect judged(mesh, turn)[0] == "Watertight"
+}
+
+test "a box whose corners are each moved by up to a meter is only warped" (
+  shifts: List<(i8, i8, i8)>,
+  turn: Turn?,
+) {
+  var mesh = block([(0, 0), (10, 0), (10, 8), (0, 8)], 6)
+  for i, (x, y, z) in shifts[..min(shifts.size, 8)] {
+    mesh.points[i].position += at(F64(x), F64(y), F64(z)) / 128.0
+  }
+
+  expect judged(mesh, turn)[0] == "Watertight"
+}
+
+test "a face whose own edges cross is linked, however it's turned" (turn: Turn?) {
+  var mesh = block([(0, 0), (10, 0), (10, 8), (0, 8)], 6)
+  mesh.points.swap(6, 7)
+  expect judged(mesh, turn) == ["Closed, but faulty", "{cut_through}: 10 12 13 14"]
+}
+
+// A hall whose roof is a bowl of 5 cm tiles, with its middle this high.
+fn hall_with_bowl(lowest: F64) -> Mesh {
+  var mesh = Mesh {}
+  for i in 0..441 {
+    place = at(F64(i % 21 - 10), F64(i / 21 - 10), 0) * 0.05
+    add_point(edit mesh, place + at(0, 0, lowest + 0.02 * place.length_squared()))
+  }
+
+  for cell in 0..400 {
+    first = Size(cell + cell / 20)
+    add_face(edit mesh, [first, first + 1, first + 22, first + 21])
+  }
+
+  var floor = List<Size>()
+  for (start, step) in [(0, 1), (20, 21), (440, -1), (420, -21)] {
+    eaves = List.filled_by(21, i => Size(start + i * step))
+    add_point(edit mesh, Position { ..mesh.position(start), z: 0.0 })
+    floor.push(mesh.points.size - 1)
+    add_face(edit mesh, eaves.reversed() + [floor[floor.size - 1], Size(441 + floor.size % 4)])
+  }
+
+  add_face(edit mesh, floor.reversed())
+  mesh
+}
+
+test "small faces that cross at a shallow angle are blamed where they cross, and only there" {
+  expect outcome(file_of(hall_with_bowl(-0.0019)))[0] == "Watertight"
+  mesh = hall_with_bowl(-0.003)
+  [found] = Report.as_written(mesh, 0.001).defects else panic("there should be one defect")
+  tiles = List.filled_by(400, face => Size(face)).filter(face => {
+    heights = mesh.faces[face].corners.map(corner => mesh.position(corner).z)
+    heights.any(z => z < 0.0) and heights.any(z => z > 0.0)
+  })
+
+  expect found.kind == :crossing(0) and found.faces == tiles + [404]
+}
+
+test "a shell is searched once its seams are joined, and not before" {
+  mesh = detached(block([(0, 0), (9, 0), (0, 4), (6, 4)], 3), [1])
+  written = Report.as_written(mesh, 0.001)
+  expect written.crossed_shells().is_empty()
+  expect Report.merged(mesh, 0.001, written).crossed_shells().has(0)
 }

@@ -4,11 +4,12 @@ import ../rules/model { Model, Shell }
 import ../rules/sides { face_count, is_agreed, sides_of }
 import ../rules/twins { are_fair, find_stand_ins }
 import ./arrangement { Arrangement }
-import ./cuts { find_crossing_shells, find_overlapping_shells }
+import ./cuts { find_crossing_shells }
 import ./defect { Defect }
+import ./excess { find_overused_edges, find_repeated_faces }
 import ./facing { find_facing_defects }
 import ./openings { Openings }
-import ./overlaps { find_overused_edges, find_repeated_faces }
+import ./overlaps { find_overlapping_shells }
 import ./purposes { Purpose, Standing, find_purposes, find_standings }
 
 // A `flawed` mesh is closed, but has some other defect.
