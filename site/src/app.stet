@@ -46,18 +46,18 @@ view Page() {
     <main>
       if @is_wide {
         <Panes panes={@layout}>
-          view pane(index) { <Part index={index}/> }
+          view pane(index) { <PaneContents index={index}/> }
         </Panes>
       } else {
         // The drawing goes first, where it stays in sight while the rest scrolls.
-        for index in [1, 0, 2] { <Part index={index}/> }
+        for index in [1, 0, 2] { <PaneContents index={index}/> }
       }
     </main>
     if commands.shows_guide { <Guide/> }
   </uploads.DropZone>
 }
 
-view Part(index: Int) {
+view PaneContents(index: Int) {
   match index {
     0 => <FindingsPane key={opening.count}/>
     1 => <Stage/>

@@ -19,7 +19,7 @@ const rounding_allowance = 1.001
 // It's frozen so that handing it on copies nothing, which would slow the opening of a large file.
 pub var opened = Frozen.of(Sample.chapel.open())
 pub var reach_step = 3
-pub var is_merging = false
+pub var is_joining = false
 
 type Pick = finding(Choice) | change(Size)
 
@@ -41,8 +41,8 @@ pub live drawn = if proposing.is_on {
 
 pub live findings = if proposing.is_on {
   proposing.mended?.findings else Report.as_written(Mesh {}, @reach)
-} else if @is_merging {
-  Report.merged(@opened.mesh, @reach, @as_written)
+} else if @is_joining {
+  Report.joined(@opened.mesh, @reach, @as_written)
 } else {
   @as_written
 }
@@ -71,18 +71,18 @@ pub live chosen_family: Family? = if @chosen is some(:defect(index)) {
 
 pub fn source_findings() -> Report {
   if not proposing.is_on { return @findings }
-  if @is_merging { Report.merged(@opened.mesh, @reach, @as_written) } else { @as_written }
+  if @is_joining { Report.joined(@opened.mesh, @reach, @as_written) } else { @as_written }
 }
 
 // Each file is first judged as it's written.
 pub fn begin(take next: Source) {
   @opened = Frozen.of(next)
   proposing.start_over()
-  set_merging(false)
+  set_joining(false)
 }
 
-pub fn set_merging(is_on: Bool) {
-  @is_merging = is_on
+pub fn set_joining(is_on: Bool) {
+  @is_joining = is_on
   @pick = none
 }
 

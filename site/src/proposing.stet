@@ -9,7 +9,7 @@ var choices = Choices {}
 
 pub live mend: Mend? = if @is_on {
   Mend(
-    inspection.opened.value, inspection.as_written, inspection.reach, inspection.is_merging,
+    inspection.opened.value, inspection.as_written, inspection.reach, inspection.is_joining,
     @choices,
   )
 } else {

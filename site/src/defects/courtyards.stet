@@ -11,7 +11,7 @@ import ./loops { Loop, Loops }
 // Each hole among the gaps has one rim so far, and takes the place of its outer one. `piece_of` has
 // each face's piece. A face between the rims keeps them apart if it's in their piece, or if this
 // `heeds_other_shells`.
-pub fn join_courtyards(
+pub fn take_in_courtyards(
   mesh: Mesh,
   surface: Surface,
   gaps: [Defect],
@@ -29,10 +29,10 @@ pub fn join_courtyards(
   }
 
   faces = Screen(triangles)
-  var joined: List<Defect?> = gaps.map(gap => some(gap))
+  var kept: List<Defect?> = gaps.map(gap => some(gap))
   for i, outer in loops.all {
     // A rim that's inside a courtyard bounds a gap of its own.
-    if inner_loops[i].is_empty() or joined[outer.gap] is none { continue }
+    if inner_loops[i].is_empty() or kept[outer.gap] is none { continue }
     yards = inner_loops[i].map(inner => loops.all[inner]).sorted_by(yard => yard.gap)
     area = outer.area - yards.sum(yard => yard.area)
 
@@ -44,11 +44,11 @@ pub fn join_courtyards(
 
     rims = [gaps[outer.gap].sides] + yards.map(yard => gaps[yard.gap].sides)
     length = outer.length + yards.sum(yard => yard.length)
-    joined[outer.gap] = Defect.along(:hole(Hole { area, length, rims }), rims.flatten())
-    for yard in yards { joined[yard.gap] = none }
+    kept[outer.gap] = Defect.along(:hole(Hole { area, length, rims }), rims.flatten())
+    for yard in yards { kept[yard.gap] = none }
   }
 
-  joined.filter_map(gap => gap)
+  kept.filter_map(gap => gap)
 }
 
 // Returns the loops that lie inside each, in its plane, with no other in between. That's the last

@@ -258,5 +258,5 @@ test "a shell is searched once its seams are joined, and not before" {
   mesh = detached(block([(0, 0), (9, 0), (0, 4), (6, 4)], 3), [1])
   written = Report.as_written(mesh, 0.001)
   expect written.crossed_shells().is_empty()
-  expect Report.merged(mesh, 0.001, written).crossed_shells().has(0)
+  expect Report.joined(mesh, 0.001, written).crossed_shells().has(0)
 }

@@ -21,7 +21,7 @@ pub type Kind =
   | repeated
   | crowded_edge
   | doubled_edge
-  | bridged_seam(length: F64, duplicates: Int)
+  | joined_seam(length: F64, duplicates: Int)
   | vanished
 
 // The outer rim comes first, and then each courtyard's. A rim's sides are in order, each from where
@@ -32,7 +32,7 @@ pub fn Hole.outer_rim(self) -> [Side] { @rims[0] }
 pub fn Hole.yard_rims(self) -> [List<Side>] { @rims[1..] }
 
 // A note tells what treating nearby points as one has done, and doesn't count against the mesh.
-pub fn Kind.is_note(self) -> Bool { self is :bridged_seam(_, _) | :vanished }
+pub fn Kind.is_note(self) -> Bool { self is :joined_seam(_, _) | :vanished }
 
 // `faces` and `points` are indexes into the mesh, in the file's order, and `sides` are the edges to
 // draw. If it `is_cut_short`, some faces or overlaps may be missing.

@@ -8,7 +8,7 @@ import ../rules/model { area_of, polygon }
 import ../rules/rims { Rim, trace_rims }
 import ../rules/sides { Edge, Side }
 import ../rules/surface { Surface }
-import ./courtyards { join_courtyards }
+import ./courtyards { take_in_courtyards }
 import ./defect { Defect, Hole, Kind, ascending }
 
 // Files round their coordinates, so a point that's meant to lie on an edge may miss it by this
@@ -106,7 +106,7 @@ pub fn Openings.real_gaps(self, heeds_other_shells: Bool = true) -> List<Defect>
     }
   }
 
-  join_courtyards(@mesh, @surface, defects, @piece_of, heeds_other_shells)
+  take_in_courtyards(@mesh, @surface, defects, @piece_of, heeds_other_shells)
 }
 
 // Seams can tie two houses into one piece, and each rim should still go round its own. So it

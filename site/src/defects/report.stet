@@ -15,13 +15,13 @@ import ./purposes { Purpose, Standing, find_purposes, find_standings }
 // A `flawed` mesh is closed, but has some other defect.
 pub type Verdict = watertight(volume: F64) | flawed | leaky
 
-// `merged_count` is how many points were treated as another. `standings` are the shells'.
+// `joined_count` is how many points were treated as another. `standings` are the shells'.
 pub type Report {
   pub readonly model: Model,
   pub readonly standings: List<Standing>,
   pub readonly defects: List<Defect>,
   pub readonly verdict: Verdict,
-  pub readonly merged_count: Int,
+  pub readonly joined_count: Int,
 }
   claim is_earned(@verdict, @model)
   // The page never calls a building watertight above a list of its faults.
@@ -43,7 +43,7 @@ spec fn follows_from(verdict: Verdict, shells: [Shell], defects: [Defect]) -> Bo
 
 // The kinds are named here, and not taken from Kind.is_note, so that a slip there is caught.
 spec fn are_only_notes(defects: [Defect]) -> Bool {
-  every found in defects { found.kind is :bridged_seam(_, _) | :vanished }
+  every found in defects { found.kind is :joined_seam(_, _) | :vanished }
 }
 
 // Each shell's volume, added once, in order. There's no total if a shell has no volume.
@@ -67,7 +67,7 @@ spec fn is_earned(verdict: Verdict, judged: Model) -> Bool {
 // `reach` is how near two points have to be to count as duplicates. Here it only tells seams from
 // gaps.
 pub fn Report.as_written(mesh: Mesh, reach: F64) -> Report {
-  claim result.merged_count == 0 and result.model.surface.faces.size == mesh.faces.size
+  claim result.joined_count == 0 and result.model.surface.faces.size == mesh.faces.size
   claim every i, face in mesh.faces { result.model.surface.faces[i] == sides_of(i, face.corners) }
   claim if result.verdict is :watertight(_) { mesh.skipped.is_empty() }
 
@@ -76,37 +76,37 @@ pub fn Report.as_written(mesh: Mesh, reach: F64) -> Report {
   purposes = find_purposes(arrangement)
   defects = find_defects(mesh, written, arrangement, purposes, find_stand_ins(mesh, reach))
   standings = find_standings(arrangement, purposes, written)
-  Report { verdict: judge(written, defects), model: written, standings, defects, merged_count: 0 }
+  Report { verdict: judge(written, defects), model: written, standings, defects, joined_count: 0 }
 }
 
 // The seams are still in the file, so they stay in the list as notes.
-pub fn Report.merged(mesh: Mesh, reach: F64, written: Report) -> Report {
+pub fn Report.joined(mesh: Mesh, reach: F64, written: Report) -> Report {
   // "Watertight once joined" is about the file's own faces, with no corner moved beyond `reach`.
   spec chosen = find_stand_ins(mesh, reach)
   claim are_fair(mesh, reach, chosen) and result.model.is_joined_from(mesh, chosen)
-  claim result.merged_count == range_list(0, chosen.size).count(point => chosen[point] != point)
+  claim result.joined_count == range_list(0, chosen.size).count(point => chosen[point] != point)
   claim if result.verdict is :watertight(_) { mesh.skipped.is_empty() }
 
   stand_ins = find_stand_ins(mesh, reach)
-  joined = Model.merged(mesh, stand_ins)
+  joined = Model.joined(mesh, stand_ins)
   arrangement = Arrangement(mesh, joined.surface)
   purposes = find_purposes(arrangement)
   var defects = find_defects(mesh, joined, arrangement, purposes, stand_ins)
   for found in written.defects {
     if found.kind is :seam(length, _, duplicates) {
-      defects.push(Defect { ..found, kind: :bridged_seam(length, duplicates) })
+      defects.push(Defect { ..found, kind: :joined_seam(length, duplicates) })
     }
   }
 
   vanished = joined.surface.face_indexes().filter(face => joined.surface.faces[face].is_empty())
   if not vanished.is_empty() { defects.push(Defect { kind: :vanished, faces: vanished }) }
-  var merged_count = 0
+  var joined_count = 0
   for point, stand_in in stand_ins {
-    if stand_in != point { merged_count += 1 }
+    if stand_in != point { joined_count += 1 }
   }
 
   standings = find_standings(arrangement, purposes, joined)
-  Report { verdict: judge(joined, defects), model: joined, standings, defects, merged_count }
+  Report { verdict: judge(joined, defects), model: joined, standings, defects, joined_count }
 }
 
 // Such a shell keeps its volume, but that isn't to be trusted.

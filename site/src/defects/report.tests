@@ -16,7 +16,7 @@ fn summary(report: Report) -> (Verdict, List<Kind>) {
 fn written(mesh: Mesh) -> (Verdict, List<Kind>) { summary(Report.as_written(mesh, 0.001)) }
 
 fn joined(mesh: Mesh, reach: F64 = 0.001) -> (Verdict, List<Kind>) {
-  summary(Report.merged(mesh, reach, Report.as_written(mesh, reach)))
+  summary(Report.joined(mesh, reach, Report.as_written(mesh, reach)))
 }
 
 expect written(box()) == (:watertight(30.0), [])
@@ -25,7 +25,7 @@ expect written(flipped(box(), [0, 1, 2, 3, 4, 5])) == (:flawed, [:inside_out])
 
 test "treating points as one closes a seam, but not a hole" {
   expect written(detached(box(), [1])) == (:leaky, [:seam(10.0, 0.0, 4)])
-  expect joined(detached(box(), [1])) == (:watertight(30.0), [:bridged_seam(10.0, 4)])
+  expect joined(detached(box(), [1])) == (:watertight(30.0), [:joined_seam(10.0, 4)])
   expect joined(without(box(), [1])) == (:leaky, [hole_of(6.0, 10.0)])
 }
 
@@ -76,7 +76,7 @@ test "hollows that overlap leave no total, as written or once they're joined" {
   mesh = with_two_hollows(each(7.75, 7.8125, 8.0))
   expect written(mesh) == (:flawed, [:overlap(1, 2)]) and joined(mesh) == written(mesh)
   expect written(detached(mesh, [7])) == (:leaky, [:seam(32.0, 0.0, 4)])
-  expect joined(detached(mesh, [7])) == (:flawed, [:overlap(1, 2), :bridged_seam(32.0, 4)])
+  expect joined(detached(mesh, [7])) == (:flawed, [:overlap(1, 2), :joined_seam(32.0, 4)])
 }
 
 test "a face that's given twice crowds each of its edges" {
@@ -151,7 +151,7 @@ test "whatever the damage, each bad edge is listed once, and a bad verdict has a
   }
 
   expect report.defects.is_empty() == (report.verdict is :watertight(_))
-  expect Report.merged(mesh, 0.001, report).defects.all(found => not found.lines(mesh).is_empty())
+  expect Report.joined(mesh, 0.001, report).defects.all(found => not found.lines(mesh).is_empty())
 }
 
 test "whatever the damage, a shell is just the faces that a chain of edges joins" (

@@ -179,11 +179,11 @@ test "faces that are given their own points leave only seams, and joining closes
   expect written.verdict is :leaky and written.defects.all(found => found.kind is :seam(_, _, _))
 
   // No more than 24 floors and roofs of 6 m² face one way, and none has moved over 0.5 mm.
-  joined = Report.merged(opened, 0.001, written)
+  joined = Report.joined(opened, 0.001, written)
   expect joined.verdict is :watertight(volume) and (volume - plan.volume()).abs() < 0.073
   expect joined.defects.map(found => found.lines(opened))
     == written.defects.map(found => found.lines(opened))
-  expect joined.merged_count
+  expect joined.joined_count
     == Set.of(opened.faces.flat_map(face => face.corners)).size
       - Set.of(plan.walls().flat_map(wall => wall.corners)).size
 
@@ -191,7 +191,7 @@ test "faces that are given their own points leave only seams, and joining closes
   walls = plan.walls()
   kept = walls.filter(wall => not loose.any(face => walls[face] == wall))
   has_gap = loose.any(face => kept.any(wall => wall.meets(walls[face])))
-  too_short = Report.merged(opened, 0.0004, Report.as_written(opened, 0.0004))
+  too_short = Report.joined(opened, 0.0004, Report.as_written(opened, 0.0004))
   expect (too_short.verdict is :leaky) == has_gap
 }
 
@@ -233,7 +233,7 @@ test "a missing face is one hole, on the lines round it, and joining doesn't clo
 
   opened = plan.through_a_file(without(plan.mesh(), [face]))
   written = Report.as_written(opened, 0.001)
-  for findings in [written, Report.merged(opened, 0.001, written)] {
+  for findings in [written, Report.joined(opened, 0.001, written)] {
     expect findings.verdict is :leaky
     expect findings.defects.map(found => found.lines(opened)) == [lines]
     expect findings.defects[0].kind is :hole(hole) and (hole.area - missing.area).abs() < 1.0e-6

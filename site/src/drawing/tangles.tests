@@ -44,14 +44,14 @@ fn Tangle.text(self) -> Text {
 
 test "whatever a file holds, each of its defects can be worded, picked and drawn" (
   tangle: Tangle,
-  is_merging: Bool,
+  is_joining: Bool,
   is_apart: Bool,
 ) {
   set_time_limit(120s)
   reach = each(0.0, 0.001)
   opened = Source.read("tangle", tangle.text())
   written = Report.as_written(opened.mesh, reach)
-  findings = if is_merging { Report.merged(opened.mesh, reach, written) } else { written }
+  findings = if is_joining { Report.joined(opened.mesh, reach, written) } else { written }
   expect not write_report(opened, findings, written, reach).contains("NaN")
   expect annotate(opened.lines.size, opened.mesh, findings).size == opened.lines.size
 

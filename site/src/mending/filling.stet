@@ -5,7 +5,7 @@ import ../rules/crossings { has_crossing_sides }
 import ../rules/geometry { area_vector, is_flat, is_straight, touching_distance }
 import ../rules/mesh { Face, Mesh, Position }
 import ../rules/model { polygon }
-import ../rules/sides { Ring, Side }
+import ../rules/sides { Ring, Side, from_lowest }
 import ../rules/surface { Surface }
 import ../rules/triangles { sides_of_triangle, triangulate }
 import ../rules/twins { find_stand_ins }
@@ -109,9 +109,4 @@ fn runs_with_its_faces(mesh: Mesh, surface: Surface, rim: [Side]) -> Bool {
   })
 
   lead >= 0.0
-}
-
-fn from_lowest(ring: [Size]) -> Ring {
-  start = ring.find(ring.min() else panic("a ring has a corner")) else panic("it was just found")
-  ring[start..] + ring[..start]
 }

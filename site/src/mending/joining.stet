@@ -1,6 +1,6 @@
 // Mend's second step, which has faces name the stand-ins for their corners.
 import ../defects/defect { ascending }
-import ../rules/twins { find_stand_ins, merged_ring }
+import ../rules/twins { find_stand_ins, joined_ring }
 import ../writing/revision { Revision }
 import ./change { Change }
 
@@ -11,7 +11,7 @@ pub fn join_points(edit revision: Revision, reach: F64) -> List<Change> {
   for index, edit face in mesh.faces {
     twins = face.corners.filter(corner => stand_ins[corner] != corner)
     if twins.is_empty() { continue }
-    face.corners = merged_ring(face.corners, stand_ins)
+    face.corners = joined_ring(face.corners, stand_ins)
     if face.corners.is_empty() {
       shrunk.push(index)
     } else {

@@ -1,6 +1,6 @@
 // Mend's third step, which removes faces that have the same ring as another.
 import ../rules/mesh { Mesh }
-import ../rules/sides { Ring }
+import ../rules/sides { Ring, from_lowest }
 import ../rules/surface { Surface }
 import ./change { Change }
 
@@ -15,8 +15,8 @@ pub fn remove_repeats(edit mesh: Mesh) -> List<Change> {
   groups = by_ring.values().filter(faces => faces.size > 1)
   if groups.is_empty() { return [] }
   face_both_ways = groups.map(faces => {
-    first = from_least(mesh.faces[faces[0]].corners)
-    faces.any(face => from_least(mesh.faces[face].corners) != first)
+    first = from_lowest(mesh.faces[faces[0]].corners)
+    faces.any(face => from_lowest(mesh.faces[face].corners) != first)
   })
 
   for faces in groups {
@@ -40,18 +40,7 @@ pub fn remove_repeats(edit mesh: Mesh) -> List<Change> {
 }
 
 // It's the same wherever the ring starts, and whichever way round it goes.
-fn least_form(ring: [Size]) -> Ring { min(from_least(ring), from_least(ring.reversed())) }
-
-// It's the same wherever the ring starts.
-fn from_least(ring: [Size]) -> Ring {
-  lowest = ring.min()
-  var forms = List<Ring>()
-  for start, corner in ring {
-    if corner == lowest { forms.push(ring[start..] + ring[..start]) }
-  }
-
-  forms.min() else panic("a ring has a corner")
-}
+fn least_form(ring: [Size]) -> Ring { min(from_lowest(ring), from_lowest(ring.reversed())) }
 
 expect least_form(each<Ring>([3, 1, 4, 2], [2, 4, 1, 3], [1, 4, 2, 3])) == [1, 3, 2, 4]
 expect least_form([1, 2, 3, 4]) != least_form([1, 3, 2, 4])

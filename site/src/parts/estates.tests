@@ -83,7 +83,7 @@ test "naming parts changes none of the findings, joined or not" (estate: Estate)
   findings = [named, nameless].map(text => {
     mesh = Source.read("test", text).mesh
     written = Report.as_written(mesh, 0.001)
-    (Report.merged(mesh, 0.001, written), written)
+    (Report.joined(mesh, 0.001, written), written)
   })
 
   expect findings[0] == findings[1]

@@ -36,7 +36,7 @@ fn spoils_a_shell(kind: Kind) -> Bool {
 
     // These can be another part's doing.
     :inside_out | :buried | :overlap(_, _) | :repeated | :too_hollow => false
-    :skipped(_) | :bridged_seam(_, _) | :vanished => false
+    :skipped(_) | :joined_seam(_, _) | :vanished => false
   }
 }
 

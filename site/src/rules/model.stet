@@ -5,7 +5,7 @@ import ./groups { connected_groups, is_all_in_or_out }
 import ./mesh { Mesh, Position }
 import ./sides { Ring, Side, face_count, is_agreed, is_sealed, sides_of, stands_apart, steps_round }
 import ./surface { Surface }
-import ./twins { is_rebuilt_from, merged_ring }
+import ./twins { is_rebuilt_from, joined_ring }
 
 // Faces that are joined by their edges. The volume is negative if they all face inward.
 pub data Shell { faces: List<Size>, is_closed: Bool, volume: F64? }
@@ -53,10 +53,10 @@ pub fn Model.as_written(mesh: Mesh) -> Model {
 
 // The mesh with nearby points treated as one. A face that shrinks to nothing keeps its index, but
 // has no sides and is in no shell.
-pub fn Model.merged(mesh: Mesh, stand_ins: [Size]) -> Model {
+pub fn Model.joined(mesh: Mesh, stand_ins: [Size]) -> Model {
   claim result.is_joined_from(mesh, stand_ins)
 
-  Model(mesh, mesh.faces.map(face => merged_ring(face.corners, stand_ins)))
+  Model(mesh, mesh.faces.map(face => joined_ring(face.corners, stand_ins)))
 }
 
 // The faces that are judged are the file's, one for one, with stand-ins for their corners.

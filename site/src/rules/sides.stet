@@ -54,6 +54,20 @@ pub spec fn goes_somewhere(step: (Size, Size)) -> Bool { step.0 != step.1 }
 expect tidy_ring([1, 1, 2, 3, 3, 1]) == some([1, 2, 3])
 expect tidy_ring([1, 2, 1, 2]) is none
 
+// The ring from its lowest corner, which is the same wherever it started.
+pub fn from_lowest(ring: [Size]) -> Ring {
+  lowest = ring.min()
+  var forms = List<Ring>()
+  for start, corner in ring {
+    if corner == lowest { forms.push(ring[start..] + ring[..start]) }
+  }
+
+  forms.min() else panic("a ring has a corner")
+}
+
+expect from_lowest([3, 1, 4, 2]) == [1, 4, 2, 3]
+expect from_lowest([1, 4, 5, 1, 2, 3]) == [1, 2, 3, 1, 4, 5]
+
 // Two points, the lower first, so that it's the same edge whichever way a face runs along it.
 pub type Edge = (Size, Size)
 

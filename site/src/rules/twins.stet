@@ -93,7 +93,7 @@ fn find_used(mesh: Mesh) -> List<Bool> {
 }
 
 // A face's ring with stand-ins for its corners. It's empty if fewer than three are left.
-pub fn merged_ring(corners: [Size], stand_ins: [Size]) -> Ring {
+pub fn joined_ring(corners: [Size], stand_ins: [Size]) -> Ring {
   claim is_rebuilt_from(corners, stand_ins, steps_round(result))
 
   tidy_ring(corners.map(corner => stand_ins[corner])) else []

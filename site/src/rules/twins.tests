@@ -42,11 +42,11 @@ test "the grid finds what comparing every pair finds" (spots: List<(Tick, Tick, 
 
 test "a lid that's 2 mm too high closes only within that reach" {
   mesh = detached(box(), [1], shift: at(0, 0, 0.002))
-  too_short = Model.merged(mesh, find_stand_ins(mesh, 0.001))
+  too_short = Model.joined(mesh, find_stand_ins(mesh, 0.001))
   expect too_short.shells.map(shell => shell.is_closed) == [false, false]
-  enough = Model.merged(mesh, find_stand_ins(mesh, 0.003))
+  enough = Model.joined(mesh, find_stand_ins(mesh, 0.003))
   expect enough.shells.map(shell => shell.volume?.round_to(6)) == [30.0]
 }
 
-expect merged_ring([0, 1, 2, 3], [0, 1, 2, 0]) == [0, 1, 2]
-expect merged_ring([0, 1, 2], [0, 1, 1]).is_empty()
+expect joined_ring([0, 1, 2, 3], [0, 1, 2, 0]) == [0, 1, 2]
+expect joined_ring([0, 1, 2], [0, 1, 1]).is_empty()

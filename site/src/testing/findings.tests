@@ -36,7 +36,7 @@ pub fn without_rims(kind: Kind) -> Kind {
 pub fn parts_in(bytes: [u8], is_joining: Bool = false) -> List<Part> {
   opened = source_of(bytes)
   written = Report.as_written(opened.mesh, 0.001)
-  find_parts(opened, if is_joining { Report.merged(opened.mesh, 0.001, written) } else { written })
+  find_parts(opened, if is_joining { Report.joined(opened.mesh, 0.001, written) } else { written })
 }
 
 // Each part's name, its number of faces and its figure.

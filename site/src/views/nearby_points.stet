@@ -11,8 +11,8 @@ pub view NearbyPoints() {
       <input
         type="checkbox"
         role="switch"
-        checked={inspection.is_merging}
-        on.change={inspection.set_merging(checked)}
+        checked={inspection.is_joining}
+        on.change={inspection.set_joining(checked)}
       />
       "Treat nearby points as one"
     </label>
@@ -30,10 +30,10 @@ pub view NearbyPoints() {
       <output for="reach">{distance}</output>
     </div>
     <small class="muted">
-      if inspection.is_merging and proposing.is_on {
+      if inspection.is_joining and proposing.is_on {
         "The copy's faces name one point in place of those near it. No point is removed."
-      } else if inspection.is_merging {
-        "{inspection.findings.merged_count.with_noun("point counts", "points count")} as another, "
+      } else if inspection.is_joining {
+        "{inspection.findings.joined_count.with_noun("point counts", "points count")} as another, "
         "for this check only. The file isn't changed."
       } else {
         "Because the switch is off, the distance only tells seams from gaps."

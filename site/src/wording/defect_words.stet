@@ -15,7 +15,7 @@ pub fn family_of(kind: Kind) -> Family {
     :reversed(_) | :inside_out | :buried | :too_hollow | :one_sided => :facing
     :flat | :repeated | :crowded_edge | :doubled_edge | :crossing(_) | :overlap(_, _) => :excess
     :skipped(_) => :unread
-    :bridged_seam(_, _) | :vanished => :note
+    :joined_seam(_, _) | :vanished => :note
   }
 }
 
@@ -43,7 +43,7 @@ pub fn title(found: Defect) -> Text {
     :repeated => "Repeated face"
     :crowded_edge => "Edge shared by {count} faces"
     :doubled_edge => "Edge used twice by one face"
-    :bridged_seam(_, _) => "Seam treated as joined"
+    :joined_seam(_, _) => "Seam treated as joined"
     :vanished => "{faces_text(count)} too small to keep"
   }
 }
@@ -69,7 +69,7 @@ pub fn figures(found: Defect, mesh: Mesh) -> Text {
       apart = if width == 0.0 { "in the same place" } else { "up to {length_text(width)} off" }
       "{seam_text(length, duplicates)} {apart}"
     }
-    :bridged_seam(length, duplicates) => seam_text(length, duplicates)
+    :joined_seam(length, duplicates) => seam_text(length, duplicates)
     :sheet(area) | :reversed(area) => area_text(area)
     :crowded_edge | :doubled_edge =>
       "Between points {found.points.map(point => "{mesh.points[point].number}").join(" and ")}"
@@ -143,7 +143,7 @@ pub fn advice(kind: Kind) -> Text {
       + "a repeated face, or two parts that touch along this edge."
     :doubled_edge => "One face runs out along this edge and back, often to reach a window or "
       + "a courtyard. Split it into faces that each use an edge once."
-    :bridged_seam(_, _) =>
+    :joined_seam(_, _) =>
       "It's closed only for this check. The file still has the duplicate points."
     :vanished => "With nearby points treated as one, fewer than three corners are left. "
       + "If these are real details, choose a shorter distance."

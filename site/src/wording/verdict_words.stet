@@ -9,12 +9,12 @@ pub const distrust = "not to be trusted"
 pub fn headline(findings: Report) -> Text {
   // A building that needed joining is never passed off as watertight by itself.
   spec is_watertight = findings.verdict is :watertight(_)
-  claim (result == "Watertight") == (is_watertight and findings.merged_count <= 0)
-  claim (result == "Watertight once joined") == (is_watertight and findings.merged_count > 0)
+  claim (result == "Watertight") == (is_watertight and findings.joined_count <= 0)
+  claim (result == "Watertight once joined") == (is_watertight and findings.joined_count > 0)
   claim (result == "Not watertight") == (findings.verdict is :leaky)
 
   match findings.verdict {
-    :watertight(_) => if findings.merged_count > 0 {
+    :watertight(_) => if findings.joined_count > 0 {
       "Watertight once joined"
     } else {
       "Watertight"
@@ -42,7 +42,7 @@ pub fn explanation(findings: Report) -> Text {
 
 // A verdict that rests on joined points always comes with the file's own.
 pub fn footnote(findings: Report, as_written: Report) -> Text? {
-  if findings.merged_count > 0 {
+  if findings.joined_count > 0 {
     return match as_written.verdict {
       :watertight(_) => "As written, the file is watertight."
       :flawed => "As written, the file is closed, but faulty."

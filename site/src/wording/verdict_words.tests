@@ -3,7 +3,7 @@ import ../testing/meshes { add_box, at, box, detached, flipped }
 
 fn words_once_joined(mesh: Mesh) -> List<Text> {
   written = Report.as_written(mesh, 0.001)
-  joined = Report.merged(mesh, 0.001, written)
+  joined = Report.joined(mesh, 0.001, written)
   [headline(joined), footnote(joined, written) else ""]
 }
 

@@ -13,7 +13,7 @@ pub fn write_report(opened: Source, findings: Report, as_written: Report, reach:
 
   if footnote(findings, as_written) is some(words) { text.add("{words}\n") }
   text.add("Coordinates were read as meters, and nearby means within {length_text(reach)}.\n")
-  text.add("Points treated as another: {findings.merged_count}\n\n")
+  text.add("Points treated as another: {findings.joined_count}\n\n")
   crossed = findings.crossed_shells()
   for index, shell in findings.model.shells {
     var volume = shell.volume.map(held => volume_text(held.abs())) else "No volume"
