@@ -24,13 +24,12 @@ pub type Report {
   pub readonly joined_count: Int,
 }
   claim is_earned(@verdict, @model)
-  // The page never calls a building watertight above a list of its faults.
-  claim if @verdict is :watertight(_) { are_only_notes(@defects) }
   // Nobody is told that a building holds nothing, or less.
   claim if @verdict is :watertight(total) { total > 0.0 }
   claim follows_from(@verdict, @model.shells, @defects)
 
-// This says when each verdict is given, so "watertight" can't be withheld without a reason either.
+// This says when each verdict is given. So the page never calls a building watertight above a list
+// of its faults, and never withholds that without a reason.
 spec fn follows_from(verdict: Verdict, shells: [Shell], defects: [Defect]) -> Bool {
   is_closed = not shells.is_empty() and every shell in shells { shell.is_closed }
   is_sound = are_only_notes(defects) and every shell in shells { shell.volume is not none }
