@@ -11,7 +11,7 @@ import ./raster { Raster }
 import ./scene { Panel, Scene }
 import ./sightlines { Sightlines }
 import ./strokes { stroke }
-import ./subjects { Subject, perch_count, subjects_of }
+import ./subjects { Subject, perch_count, subjects_of, subjects_of_faces }
 import ./vantage { find_vantage }
 
 // Something small is enlarged until it looks about this large, where the whole building is 1.
@@ -61,8 +61,10 @@ fn shared_normal(shown: Scene, faces: [Size]) -> Position? {
 // Where to stand to see a defect, and which perch its pin shows on from there.
 pub data Shot { camera: Camera, perch: Size = 0 }
 
-// A defect doesn't say which of its sides is outdoors, or what stands in the way, so this looks.
-// `lit` is what lights up for it.
+// What's to be shown, the `places` that should be in the frame, and the views to try first.
+data Target { subjects: List<Subject>, places: List<Position>, usual: List<Camera> }
+
+// `lit` is what lights up for the defect.
 pub fn aim_at_defect(
   from: Camera,
   frame: Frame,
@@ -82,24 +84,10 @@ pub fn aim_at_defect(
   }
 
   others = defects.filter(other => other != found)
-  for index, subject in subjects {
-    perches = subject.perches()
-    seen =
-      find_vantage(Sightlines(shown, subject, others), subject, perches, usual, from) else continue
-    var camera = framing(seen.view, places)
-    if camera.zoom < seen.least_zoom() {
-      camera = closing_in(camera, perches[seen.perch].place, seen.least_zoom())
-    }
-
-    return Shot { camera, perch: index * perch_count + seen.perch }
-  }
-
-  is_glimpsed = subjects.any(subject => shows_any_of(subject, shown, from.lens(frame)))
-  Shot { camera: if is_glimpsed { from } else { usual[0] } }
+  find_shot(from, frame, shown, Target { subjects, places, usual }, others)
 }
 
-// A change is looked for as a defect is: a hole that's left open as itself, and any other by its
-// faces.
+// A change is looked for by its faces, or as a hole if it leaves one open.
 pub fn aim_at_change(
   from: Camera,
   frame: Frame,
@@ -108,19 +96,36 @@ pub fn aim_at_change(
   defects: [Defect],
 ) -> Camera {
   if not lit.faces.is_empty() {
-    return aim_at_defect(
-      from,
-      frame,
-      shown,
-      Defect { kind: :repeated, faces: lit.faces },
-      lit,
-      defects,
-    ).camera
+    target = Target {
+      subjects: subjects_of_faces(lit.faces, shown),
+      places: places_of(lit, shown),
+      usual: [aim(from, shown, lit)],
+    }
+
+    return find_shot(from, frame, shown, target, defects).camera
   }
 
   hole = defects.first_where(found => found.kind is :hole(_) and found.points == lit.points)
     else return aim(from, shown, lit)
   aim_at_defect(from, frame, shown, hole, lit, defects).camera
+}
+
+// A target doesn't say which of its sides is outdoors, or what stands in the way, so this looks.
+// `others` are the defects besides it.
+fn find_shot(from: Camera, frame: Frame, shown: Scene, target: Target, others: [Defect]) -> Shot {
+  for index, subject in target.subjects {
+    (lines, perches) = (Sightlines(shown, subject, others), subject.perches())
+    seen = find_vantage(lines, subject, perches, target.usual, from) else continue
+    var camera = framing(seen.view, target.places)
+    if camera.zoom < seen.least_zoom() {
+      camera = closing_in(camera, perches[seen.perch].place, seen.least_zoom())
+    }
+
+    return Shot { camera, perch: index * perch_count + seen.perch }
+  }
+
+  is_glimpsed = target.subjects.any(subject => shows_any_of(subject, shown, from.lens(frame)))
+  Shot { camera: if is_glimpsed { from } else { target.usual[0] } }
 }
 
 // The side that's away from the building's middle is only the first to be tried. For a flat sheet

@@ -18,9 +18,12 @@ pub fn subjects_of(found: Defect, shown: Scene) -> List<Subject> {
   if found.kind is :hole(hole) { return [:hatching(veil_across(hole, shown))] }
   edges = found.sides.map(side => shown.segment(side))
   if found.kind is :sheet(_) { return [:edges(edges), :faces(as_one(found.faces, shown))] }
-  if not edges.is_empty() { return [:edges(edges)] }
-  outlines = found.faces.flat_map(face => shown.panels[face].outline())
-  if outlines.is_empty() { [] } else { [:faces(as_one(found.faces, shown)), :edges(outlines)] }
+  if edges.is_empty() { subjects_of_faces(found.faces, shown) } else { [:edges(edges)] }
+}
+
+pub fn subjects_of_faces(faces: [Size], shown: Scene) -> List<Subject> {
+  outlines = faces.flat_map(face => shown.panels[face].outline())
+  if outlines.is_empty() { [] } else { [:faces(as_one(faces, shown)), :edges(outlines)] }
 }
 
 // It has the last face's corners and normal.

@@ -27,6 +27,9 @@ pub data Vantage { view: Camera, perch: Size, margin: F64 }
 
 pub fn Vantage.least_zoom(self) -> F64 { least_margin / @margin }
 
+// One round of the search, which tries this many of the first perches from each of some views.
+data Round { perches: Size, views: [Camera] }
+
 // For a hole, it would sooner leave the `usual` views than move the pin. A pin on a seam may show
 // while the rest is hidden, so there it takes the fullest view first. Zooming further in comes
 // next, and then going under the ground, unless that's usual, as it is for a floor.
@@ -48,20 +51,25 @@ pub fn find_vantage(
     for is_below in [false, true] {
       many = all_round.filter(view => (view.pitch < 0.0) == is_below)
       few = usual + likely.filter(view => (view.pitch < 0.0) == is_below)
-      var rounds: List<(Size, List<Camera>)> = [
-        (1, copy usual),
-        (1, copy many),
-        (main_perch_count, many),
-      ]
-      if subject is :hatching(_) {
-        rounds.insert(2, (perch_count, few))
+      at_home = Round { perches: 1, views: usual }
+      from_all_round = Round { perches: 1, views: many }
+      last_resort = Round { perches: main_perch_count, views: many }
+      is_hole = subject is :hatching(_)
+      moving_the_pin = Round {
+        perches: perch_count,
+        views: if is_hole { few } else { fullest_first(lines, perches, few, widest, approach) },
+      }
+
+      rounds = if is_hole {
+        [at_home, from_all_round, moving_the_pin, last_resort]
       } else {
-        rounds.insert(1, (perch_count, fullest_first(lines, perches, few, widest, approach)))
+        [at_home, moving_the_pin, from_all_round, last_resort]
       }
 
       var cramped = List<Vantage>()
-      for (count, views) in rounds {
-        best = clearest(lines, perches[..count], views, widest, approach) else continue
+      for round in rounds {
+        best =
+          clearest(lines, perches[..round.perches], round.views, widest, approach) else continue
         if best.margin >= least_margin / usual[0].zoom { return best }
         cramped.push(best)
       }
