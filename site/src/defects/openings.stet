@@ -18,62 +18,105 @@ pub const crack_width = 0.001
 // This is the longest distance that the page offers to join points over.
 const longest_reach = 0.1
 
-// `stand_ins` says which points are in the same place. `forks` are those of them where several
-// gaps' edges begin to run together, and `pinches` the ends of edges that have four faces. A piece
-// is the faces of a shell and of any that seams join it to, and `piece_of` has each face's.
+// `stand_ins` says which points are in the same place. A piece is the faces of a shell and of any
+// that seams join it to, and `piece_of` has each face's.
 pub type Openings {
   mesh: read Mesh,
   surface: read Surface,
   stand_ins: [Size],
   folds: Folds,
-  gaps: List<Side> = [],
-  forks: Set<Size> = Set(),
-  pinches: Set<Size> = Set(),
-  seamed: List<Side> = [],
-  pieces: List<List<Size>> = [],
+  gaps: List<Side>,
+  seamed: List<Side>,
+  forks: Set<Size>,
+  pinches: Set<Size>,
+  pieces: List<List<Size>>,
   pub readonly piece_of: List<Size>,
 }
 
-// An open edge is part of a seam if another open edge lies on top of it and their faces don't lie
-// together, or if its own two ends are in the same place. Any other is part of a real gap.
+// The open edges that are in one place.
+data Bundle { place: Edge, sides: List<Side> }
+
 pub fn Openings.new(mesh: read Mesh, surface: read Surface, stand_ins: [Size]) -> Openings {
-  var openings = Openings {
+  folds = Folds(mesh, surface)
+  (gaps, seams) = sort_open_edges(surface, stand_ins, folds)
+  pieces = find_pieces(surface, seams)
+  var piece_of = List.filled(surface.faces.size, Size(0))
+  for index, piece in pieces {
+    for face in piece { piece_of[face] = index }
+  }
+
+  Openings {
     mesh,
     surface,
     stand_ins,
-    folds: Folds(mesh, surface),
-    piece_of: List.filled(surface.faces.size, Size(0)),
+    folds,
+    gaps: gaps.flat_map(bundle => bundle.sides),
+    seamed: seams.flat_map(bundle => bundle.sides),
+    forks: find_forks(gaps),
+    pinches: find_pinches(surface, stand_ins),
+    pieces,
+    piece_of,
   }
+}
 
-  var by_place = Map<Edge, List<Side>>(), links = surface.neighbors()
+// Returns the real gaps, and then the seams. An open edge is part of a seam if another open edge
+// lies on top of it and their faces don't lie together, or if its own two ends are in the same
+// place.
+fn sort_open_edges(
+  surface: Surface,
+  stand_ins: [Size],
+  folds: Folds,
+) -> (List<Bundle>, List<Bundle>) {
+  var by_place = Map<Edge, List<Side>>()
   for _, along in surface.edges {
-    if along is [side] { by_place.get_or_insert(openings.place(side), []).push(side) }
-    if along is [side, _, _, _] {
-      openings.pinches.extend([stand_ins[side.from], stand_ins[side.to]])
+    if along is [side] {
+      by_place.get_or_insert(place_of(side, stand_ins), []).push(side)
     }
   }
 
-  for place, sides in by_place {
-    if place.0 != place.1 and sides[1..].all(side => openings.folds.lie_together(sides[0], side)) {
-      openings.gaps.extend(sides)
-      if sides.size > 1 { openings.forks.extend([place.0, place.1]) }
-    } else {
-      openings.seamed.extend(sides)
-      links.extend(sides.map(side => (sides[0].face, side.face)))
-    }
+  var gaps = List<Bundle>(), seams = List<Bundle>()
+  for place, sides in take by_place {
+    is_gap = place.0 != place.1 and sides[1..].all(side => folds.lie_together(sides[0], side))
+    if is_gap { gaps.push(Bundle { place, sides }) } else { seams.push(Bundle { place, sides }) }
   }
 
-  openings.pieces = connected_groups(surface.face_indexes(), links)
-  for index, piece in openings.pieces {
-    for face in piece { openings.piece_of[face] = index }
+  (gaps, seams)
+}
+
+fn find_pieces(surface: Surface, seams: [Bundle]) -> List<List<Size>> {
+  var links = surface.neighbors()
+  for seam in seams {
+    links.extend(seam.sides.map(side => (seam.sides[0].face, side.face)))
   }
 
-  openings
+  connected_groups(surface.face_indexes(), links)
 }
 
-fn Openings.place(self, side: Side) -> Edge {
-  Side { ..side, from: @stand_ins[side.from], to: @stand_ins[side.to] }.edge()
+// A fork is a place where several gaps' edges begin to run together.
+fn find_forks(gaps: [Bundle]) -> Set<Size> {
+  var forks = Set<Size>()
+  for gap in gaps {
+    if gap.sides.size > 1 { forks.extend([gap.place.0, gap.place.1]) }
+  }
+
+  forks
 }
+
+// A pinch is an end of an edge that has four faces, as where two yards touch.
+fn find_pinches(surface: Surface, stand_ins: [Size]) -> Set<Size> {
+  var pinches = Set<Size>()
+  for _, along in surface.edges {
+    if along is [side, _, _, _] { pinches.extend([stand_ins[side.from], stand_ins[side.to]]) }
+  }
+
+  pinches
+}
+
+fn place_of(side: Side, stand_ins: [Size]) -> Edge {
+  Side { ..side, from: stand_ins[side.from], to: stand_ins[side.to] }.edge()
+}
+
+fn Openings.place(self, side: Side) -> Edge { place_of(side, @stand_ins) }
 
 fn Openings.length(self, sides: [Side]) -> F64 {
   sides.sum(side => @mesh.distance(side.from, side.to))
@@ -109,18 +152,27 @@ pub fn Openings.real_gaps(self, heeds_other_shells: Bool = true) -> List<Defect>
   take_in_courtyards(@mesh, @surface, defects, @piece_of, heeds_other_shells)
 }
 
-// Seams can tie two houses into one piece, and each rim should still go round its own. So it
-// doesn't turn straight back, and if it can, it keeps to its own points, then to its own direction,
-// and then turns indoors. Each of those outweighs all that come after it. Where yards touch at a
-// pinch, it turns outdoors instead, so that their rims can't cross.
+// What can speak against a way on from a point, from the least to the worst. Seams can tie two
+// houses into one piece, and each rim should still go round its own.
+type Drawback = changes_direction | leaves_own_points | turns_straight_back
+
+// Each outweighs all the lesser ones together, and any swerve, which is between -1 and 1.
+fn Drawback.weight(self) -> F64 { F64(4 * 2.pow(Int(self))) }
+
+// A rim takes the way with the least drawbacks, and then the one that turns furthest indoors. Where
+// yards touch at a pinch it turns outdoors instead, so that their rims can't cross.
 fn Openings.cost_of_turn(self, last: Side, point: Size, next: Side) -> F64 {
   if not (@forks.has(point) or @pinches.has(point)) { return 0.0 }
   (is_forward, goes_forward) = (@stand_ins[last.to] == point, @stand_ins[next.from] == point)
   (from, to) = if goes_forward { (next.from, next.to) } else { (next.to, next.from) }
-  var cost = @folds.swerve(last, from, to) * if @forks.has(point) { 1.0 } else { -1.0 }
-  if is_forward != goes_forward { cost += 4.0 }
-  if from != last.from and from != last.to { cost += 8.0 }
-  if @place(next) == @place(last) { cost += 16.0 }
+  toward_outdoors = @folds.swerve(last, from, to)
+
+  // These are added up, and not compared one by one, since a weight rounds off the last bits by
+  // which the swerves of two walls in line can differ. That decides which rim some edges go to.
+  var cost = if @forks.has(point) { toward_outdoors } else { -toward_outdoors }
+  if is_forward != goes_forward { cost += Drawback.changes_direction.weight() }
+  if from != last.from and from != last.to { cost += Drawback.leaves_own_points.weight() }
+  if @place(next) == @place(last) { cost += Drawback.turns_straight_back.weight() }
   cost
 }
 

@@ -1,10 +1,12 @@
 import ../rules/model { Model }
 import ../rules/twins { find_stand_ins }
+import ../testing/files { file_of, source_of }
 import ../testing/findings { hole_of, without_rims }
 import ../testing/meshes {
   Turn, add_box, add_face, add_point, at, block, box, detached, flipped, floorless_block, placed,
   without,
 }
+import ./report { Report }
 
 fn find(mesh: Mesh, reach: F64 = 0.001) -> List<Defect> {
   model = Model.as_written(mesh)
@@ -226,4 +228,26 @@ test "a wall lies on its copy though nearly all of its corners are along the gro
   }
 
   expect kinds(mesh) is [:sheet(_), :sheet(_)]
+}
+
+test "a drawback outweighs all the lesser ones together, whichever way the two rims swerve" {
+  for i, drawback in Drawback.all {
+    expect drawback.weight() - 1.0 > Drawback.all[..i].sum(lesser => lesser.weight()) + 1.0
+  }
+}
+
+test "rounding doesn't choose between walls that are in line, where a rim leaves its own points" {
+  // These floorless houses stand askew, and some of them on each other's ground.
+  houses = [
+    without(block([(0.8, 9.4), (3.2, 12.6), (-0.8, 15.6), (-3.2, 12.4)], 3), [0]),
+    without(flipped(block([(2.4, 3.2), (4.8, 6.4), (-3.2, 12.4), (-5.6, 9.2)], 3), [4]), [0, 1]),
+    without(block([(0.8, 9.4), (5.6, 15.8), (1.6, 18.8), (-3.2, 12.4)], 6), [0]),
+    without(block([(0, 0), (0.8, 9.4), (-4, 3)], 6), [0]),
+    without(block([(0, 0), (-1.6, 6.2), (-4, 3)], 6), [0]),
+  ]
+
+  mesh = source_of(houses.map(house => file_of(house)).join("\n")).mesh
+  joined = Report.joined(mesh, 0.001, Report.as_written(mesh, 0.001))
+  holes = joined.defects.filter(found => found.kind is :hole(_))
+  expect holes.map(found => found.sides.size) == [4, 4, 6, 4]
 }
