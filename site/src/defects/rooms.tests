@@ -84,7 +84,7 @@ fn Plan.walls(self) -> List<Wall> {
 
 // The faces round the rooms that are carved out of the block's inside, and are open to no other
 // air.
-fn Plan.hollow_faces(self) -> List<Size> {
+pub fn Plan.hollow_faces(self) -> List<Size> {
   inner: List<Spot> = [(1, 1, 1), (2, 1, 1)].filter(room => not @has_room(room))
   beside = inner.flat_map(room => room_walls.map(wall => plus(room, wall.toward)))
   if not beside.all(room => @has_room(room) or inner.has(room)) { return [] }

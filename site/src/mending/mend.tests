@@ -123,7 +123,11 @@ test "a damaged building is mended to hold what its rooms hold, and its other li
 ) {
   plan = drawn.made_sound()
   sound = plan.mesh()
-  reversed = picked_faces(sound, damage.reversed)
+
+  // Faces that are picked at random are seldom most of a hollow, so it's also tried turned over.
+  (picked, hollow) = (picked_faces(sound, damage.reversed), each([], plan.hollow_faces()))
+  reversed =
+    picked.filter(face => not hollow.has(face)) + hollow.filter(face => not picked.has(face))
   missing = picked_faces(sound, if damage.missing is some(pick) { [pick] } else { [] })
   var built = without(flipped(copy sound, reversed), missing)
   for face in picked_faces(built, damage.repeated) {
