@@ -92,3 +92,26 @@ test "clicking and typing at random in Mend breaks nothing" {
   tab.click("Mend")
   tab.run_random_steps(60)
 }
+
+test "the example in README.md goes as it says" {
+  set_time_limit(120s)
+  points = "v 0 0 0\nv 10 0 0\nv 10 8 0\nv 0 8 0\nv 0 0 6\nv 10 0 6\nv 10 8 6\nv 0 8 6\n"
+  tab = open_tab("/")
+  drop_file(tab, "house.obj", "{points}f 1 2 6 5\nf 6 7 3 2\nf 3 4 8 7\nf 4 1 5 8\nf 5 6 7 8\n")
+  expect verdict(tab) == ["Not watertight"]
+  expect tab.is_visible("Its one shell isn't closed, so it has no volume.")
+  expect tab.texts(css(".defect .summary :is(strong, small)"))
+    == ["Hole", "80 m² open, with a rim of 4 edges and 36 m", "Reversed face", "48 m²"]
+  choose_defect(tab, "Hole")
+  expect tab.texts(css(".line-links button")) == ["1–4", "9–12"]
+  choose_defect(tab, "Reversed face")
+  expect tab.texts(css(".line-links button")) == ["10"]
+
+  tab.click("Mend")
+  expect changes(tab)
+    == ["Fill of 80 m²", "A guess, in 1 new face", "Face turned", "The source's line 10"]
+  expect verdict(tab) == ["Watertight", "480 m³"]
+  (name, text) = save_copy(tab)
+  expect name == "house-mended.obj"
+  expect text == "{points}f 1 2 6 5\nf 2 3 7 6\nf 3 4 8 7\nf 4 1 5 8\nf 5 6 7 8\nf 1 4 3 2\n"
+}
